@@ -1,0 +1,42 @@
+# Notes
+
+## Open questions
+The brief leaves these open. Each has the answer that the app gives today.
+
+- **What is someone's "delay"?** Three figures: the day their part would finish, how many days late
+  that is, and how many days the move costs them. Consent ends if any of the three grows past what
+  they agreed to, whatever the cause, even the mere passing of days.
+- **May the shop lead overrule a refusal, or start jobs out of order?** No, since either would be a
+  move without consent. The lead can cancel a job, and has to say why.
+- **What if the person to ask is away?** The request waits. Silence is never consent.
+- **Who may join?** Only people who are invited, since the queue names parts of unreleased products.
+
+## Rules that must always hold
+
+### Who may see and do what
+- A visitor sees nothing but the sign-in form.
+- A **designer** sees the queue, the finished jobs, the parts and the shop's hours. They order parts,
+  and can change, cancel or ask to move up their own orders, and nobody else's.
+- A **shop lead** can do all that too. Only a lead keeps the list of parts, sets hours and capacity,
+  starts jobs and marks them done. A lead can cancel any job, and invite designers.
+- An **admin** is a lead who also gives out roles.
+- A request, and what's written in it, is seen only by the person asking, the people it has been put
+  to, and the leads.
+
+### The queue
+- A new order joins the back of the queue.
+- A job finishes on the first day by which the shop has had the hours for it and for all the jobs
+  ahead of it. It's late if that's after the day it's needed.
+- Jobs are started in the queue's order, and nothing jumps ahead of a job that has been started.
+- A job that's done or cancelled stays that way, and nobody rewrites what happened to it.
+
+### Moving up
+- A job moves up only because its owner asked.
+- Consent is needed from exactly the colleagues whose parts would become late, or later than they
+  already are. Someone whose part would finish later but still on time isn't asked.
+- Nobody's part is made late or later by a move that they haven't agreed to.
+- Nobody can agree for someone else, not even an admin.
+- People agree to the dates that they were shown. If someone's delay grows, their earlier consent no
+  longer counts, and they're asked again.
+- As soon as everyone whose consent is needed has given it, the job moves.
+- A request that has ended stays ended.
