@@ -6,6 +6,9 @@
 .brand svg { color: var(--primary-text) }
 .me { display: flex; align-items: center; gap: .5rem; color: inherit; text-decoration: none }
 .row-buttons { display: flex; justify-content: end; gap: .25rem }
+.with-aside { display: grid; gap: 2rem; align-items: start }
+@media (width >= 60rem) { .with-aside:has(> aside) { grid-template-columns: minmax(0, 1fr) 22rem } }
+.workdays { display: grid; grid-template-columns: repeat(4, 1fr) }
 .form-dialog { width: 30rem }
 .form-dialog > h2 { margin-bottom: 1rem }
 

@@ -13,6 +13,7 @@ test "each route keeps users apart" with scenarios {
     :shared("/_calls/account/join"),
     :shared("/_calls/reset/*"),
     :shared("/_calls/parts/list"),
+    :shared("/_calls/capacity/show"),
   ])
 }
 
@@ -47,7 +48,11 @@ fn set_up_users(name: Str) -> Customer {
   Customer {
     people: [user],
     staff: [copy admin, copy clerk],  // They may see every user's data.
-    staff_only: ["/_calls/people/*", "/_calls/parts/* except /_calls/parts/list"],
+    staff_only: [
+      "/_calls/people/*",
+      "/_calls/parts/* except /_calls/parts/list",
+      "/_calls/capacity/* except /_calls/capacity/show",
+    ],
     refused: [(signed_out, "/_calls/account/me"), (clerk, only_for_admins)],
     leavers: [(leaver, admin.new_call(Server.people.set_disabled(leaver_id, true)))],
   }

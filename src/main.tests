@@ -1,4 +1,5 @@
 // Scenes run the real main on a simulated network, disk and clock.
+import time { Date }
 import server/scenarios
 import ./account { joined }  // so that stet eval has it
 
@@ -14,3 +15,6 @@ pub fn play(scene: fn()) {
 
   scenarios.run(main, settings: settings, scene)
 }
+
+// A scene starts on Monday, 1 March 2027.
+pub fn march(day: Int) -> Date { Date.of(2027, 3, day) else panic("March has no day {day}") }

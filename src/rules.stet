@@ -15,4 +15,10 @@ pub fn guard_shop(before: State, after: State, edit tx: Tx) {
     after.parts.all_changes(before.parts, (_, _, part) => is_lead and part is not none)
   kept_parts = tx.keeps_rule("only a lead changes a part, and none is removed", parts_are_kept)
   proved require kept_parts
+
+  kept_calendar = tx.keeps_rule(
+    "only a lead changes the shop's hours",
+    is_lead or after.calendar == before.calendar,
+  )
+  proved require kept_calendar
 }

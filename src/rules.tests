@@ -33,3 +33,8 @@ test "only a lead changes a part, and none is removed" {
   expect refusal("ann", db => db.parts.put(each("bracket", "new"), quicker)).contains("a part")
   expect refusal("lee", db => db.parts.remove("bracket")).contains("a part")
 }
+
+test "only a lead changes the shop's hours" {
+  expect refusal("lee", db => { db.calendar.week.daily_hours = 9 }) == ""
+  expect refusal("ann", db => { db.calendar.week.daily_hours = 9 }).contains("the shop's hours")
+}

@@ -2,6 +2,7 @@
 import server/members
 import server/saved_state
 import server/store
+import ../share/calendar { Calendar }
 import ./records { Part, UserName }
 import ../share/roles { Role }
 import ./rules
@@ -10,6 +11,7 @@ pub type State {
   // By user id. Show these to others, and not email addresses.
   pub names: store.Table<Text, UserName> = store.Table(),
   pub parts: store.Table<Text, Part> = store.Table(),  // by id
+  pub calendar: Calendar = Calendar {},
 }
 
 pub State is store.Tables
@@ -32,7 +34,7 @@ pub State is saved_state.Stored {
 
   fn rules(before: State, after: State, edit tx: saved_state.Tx) {
     // A new table won't compile until it's listed here, as a reminder to give it a rule.
-    State { names: _, parts: _ } = after
+    State { names: _, parts: _, calendar: _ } = after
     rules.guard_shop(before, after, edit tx)
   }
 }

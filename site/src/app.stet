@@ -4,6 +4,7 @@ import calls { CallError }
 import site
 import ./layout { Layout }
 import ./account_screen
+import ./hours_screen
 import ./parts_screen
 import ./people_screen
 import ./queue_screen

@@ -35,6 +35,9 @@ pub view Shell(children: view()) in Layout {
       <a class="brand" href="/"><Icon name={icons.fan}/>"May I Go Ahead"</a>
       <nav>
         <a href="/parts" aria-current={current_if("parts")}><Icon name={icons.boxes}/>"Parts"</a>
+        <a href="/hours" aria-current={current_if("hours")}>
+          <Icon name={icons.calendar_days}/>"Hours"
+        </a>
         if @me.is_lead {
           <a href="/people" aria-current={current_if("people")}>
             <Icon name={icons.users}/>"People"

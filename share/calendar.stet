@@ -1,0 +1,63 @@
+// How many hours the shop has on each day.
+import json { Json }
+import time { Date }
+import ./hours { Hours }
+
+pub table Weekday | title: Str {
+  monday          | "Mon"
+  tuesday         | "Tue"
+  wednesday       | "Wed"
+  thursday        | "Thu"
+  friday          | "Fri"
+  saturday        | "Sat"
+  sunday          | "Sun"
+}
+
+pub fn weekday_of(day: Date) -> Weekday { Weekday.all[day.weekday() - 1] }
+
+// These are everyone's hours together, so a day may have more than 24.
+pub type DailyHours = Hours where 0.5 <= it <= 200, "Enter from 0.5 to 200 hours."
+pub type SpecialHours = Hours where 0 <= it <= 200, "Enter from 0 to 200 hours."
+pub type Workdays = List<Weekday> where 1 <= it.size <= 7, "Choose at least one working day."
+pub type DayNote = Text where it.char_count() <= 40, "Keep it to 40 characters."
+
+pub data Week {
+  daily_hours: DailyHours = 8,
+  workdays: Workdays = [:monday, :tuesday, :wednesday, :thursday, :friday],
+}
+
+pub fn Week.hours_on(self, weekday: Weekday) -> Hours {
+  if @workdays.has(weekday) { @daily_hours } else { 0 }
+}
+
+// A holiday, or a day with overtime or a machine down.
+pub data SpecialDay { hours: SpecialHours, note: DayNote }
+
+pub data Calendar {
+  week: Week = Week {},
+  special_days: Map<Date, SpecialDay> = Map(),
+  zone: Text = "UTC",  // The shop's day begins at midnight there.
+}
+
+// Everyone who is signed in may read all of it.
+pub Calendar is Json
+
+pub fn Calendar.hours_on(self, day: Date) -> Hours {
+  claim if @special_days.get(day) is some(special) {
+    result == special.hours
+  } else {
+    result == if @week.workdays.has(weekday_of(day)) { @week.daily_hours } else { 0 }
+  }
+
+  special = @special_days.get(day) else return @week.hours_on(weekday_of(day))
+  special.hours
+}
+
+// How far ahead the shop plans, which limits due dates, special days and the queue's length.
+pub const horizon_weeks = 104
+
+pub fn days_after(day: Date, count: Int) -> Date {
+  day.plus_days(count) else panic("the shop's dates are nowhere near the year 9999")
+}
+
+pub fn horizon(today: Date) -> Date { days_after(today, horizon_weeks * 7) }

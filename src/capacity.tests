@@ -1,0 +1,75 @@
+import test_tabs
+import server/scenarios { wait }
+import ./account { joined, signed_in }
+import ./main { march, play }
+
+test "the lead sets the week, closes for a holiday and takes a day of that back"
+    with scenarios, test_tabs {
+  play(() => {
+    tab = signed_in("admin").open_tab("/hours")
+    tab.type("Hours a day", "7.5")
+    tab.click("Fri")
+    tab.click("Save the week")
+    expect tab.is_visible("Usually 7.5 h a day, on Mon, Tue, Wed, Thu.")
+    expect tab.is_visible("Thu, Mar 4: 7.5 h") and tab.is_visible("Fri, Mar 5: Closed")
+
+    tab.click("Tue, Mar 9: 7.5 h")
+    tab.type("Last day", "2027-03-10")
+    tab.type("Why", "Stocktaking")
+    tab.click("Save")
+    expect tab.is_visible("Tue, Mar 9: Closed") and tab.is_visible("Thu, Mar 11: 7.5 h")
+    tab.click("Wed, Mar 10: Closed")
+    tab.click("Use the usual hours")
+    expect tab.is_visible("Tue, Mar 9: Closed") and tab.is_visible("Wed, Mar 10: 7.5 h")
+  })
+}
+
+test "the shop needs a working day" with scenarios, test_tabs {
+  play(() => {
+    tab = signed_in("admin").open_tab("/hours")
+    for day in ["Mon", "Tue", "Wed", "Thu", "Fri"] { tab.click(day) }
+    tab.click("Save the week")
+    expect tab.is_visible("Choose at least one working day.")
+  })
+}
+
+test "the shop's day begins at midnight in its own time zone" with scenarios, test_tabs {
+  play(() => {
+    lead = signed_in("admin")
+    tab = lead.open_tab("/hours")
+    tab.type("Time zone", "Asia/Tokyo")
+    tab.click("Save the zone")
+    tab.close()
+    wait(5h)
+    expect lead.send(Server.capacity.show()).today == march(1)
+    wait(1h)
+    expect lead.send(Server.capacity.show()).today == march(2)
+    expect lead.send(Server.capacity.set_zone("Mars/Olympus")) fails e and e.kind is :invalid
+  })
+}
+
+test "days that have passed, or are out of order, can't be set" with scenarios {
+  play(() => {
+    lead = signed_in("admin")
+    wait(24h)
+    expect lead.send(Server.capacity.set_days(march(1), march(3), 0, "")) fails e
+      and e.message == "That day has already passed."
+    expect lead.send(Server.capacity.set_days(march(4), march(3), 0, "")) fails e
+      and e.message == "The last day is before the first."
+    far_off = Date { year: 9999, month: 12, day: 31 }
+    expect lead.send(Server.capacity.set_days(march(4), far_off, 0, "")) fails e
+      and e.message == "Choose a day within the next two years."
+  })
+}
+
+test "a designer can see the hours but not change them" with scenarios, test_tabs {
+  play(() => {
+    ann = joined("ann")
+    tab = ann.open_tab("/hours")
+    expect tab.is_disabled("Tue, Mar 2: 8 h") and not tab.is_visible("Save the week")
+    expect ann.send(Server.capacity.set_week(Edit.of(Week {}, Week { daily_hours: 99 }))) fails e
+      and e.kind is :forbidden
+    expect ann.send(Server.capacity.set_days(march(2), march(2), 0, "")) fails e
+      and e.kind is :forbidden
+  })
+}
