@@ -53,6 +53,14 @@ pub fn Calendar.hours_on(self, day: Date) -> Hours {
   special.hours
 }
 
+// A run of days that have the same special hours, as the lead enters it.
+pub data Spell { last: Date, hours: SpecialHours, note: DayNote }
+
+// What's saved for one day, which is where the lead's form begins.
+pub fn Calendar.spell_on(self, day: Date) -> Spell {
+  Spell { last: day, hours: @hours_on(day), note: @special_days.get(day)?.note else "" }
+}
+
 // How far ahead the shop plans, which limits due dates, special days and the queue's length.
 pub const horizon_weeks = 104
 

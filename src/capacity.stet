@@ -3,7 +3,7 @@ import calls { Edit }
 import time { Date }
 import tzdata
 import server/backend { Now, Staff, User }
-import ../share/calendar { Calendar, DayNote, SpecialDay, SpecialHours, Week }
+import ../share/calendar { Calendar, SpecialDay, Spell, Week }
 import ./shop_time
 import ./state { State }
 
@@ -20,24 +20,22 @@ export mutation set_week(_: Staff, edit db: State, change: Edit<Week>) -> Week {
   db.calendar.week
 }
 
-export mutation set_zone(_: Staff, edit db: State, zone: Text) {
-  if tzdata.load(zone) is none {
-    fail calls.invalid("There's no such time zone.", field: "zone")
-  }
-
+export mutation set_zone(_: Staff, edit db: State, change: Edit<Text?>) -> Text? {
+  zone = change.over(db.calendar.zone) else ""
+  if tzdata.load(zone) is none { fail calls.invalid("Choose a time zone from the list.") }
   db.calendar.zone = zone
+  zone
 }
 
-// Gives each day from `first` through `last` the same hours, in place of its usual ones.
+// Gives a run of days the same hours, in place of their usual ones.
 export mutation set_days(
   _: Staff,
   edit db: State,
   now: Now,
   first: Date,
-  last: Date,
-  hours: SpecialHours,
-  note: DayNote,
-) {
+  change: Edit<Spell>,
+) -> Spell {
+  Spell { last, hours, note } = change.over(db.calendar.spell_on(first))
   today = shop_time.today(db.calendar, now)
   shop_time.check_upcoming(first, today, "first")
   shop_time.check_upcoming(last, today, "last")
@@ -46,6 +44,7 @@ export mutation set_days(
   }
 
   for day in first.through(last) { db.calendar.special_days[day] = SpecialDay { hours, note } }
+  db.calendar.spell_on(first)
 }
 
 export mutation reset_day(_: Staff, edit db: State, now: Now, day: Date) {

@@ -1,7 +1,14 @@
+import calls { ExportCall }
 import test_tabs
 import server/scenarios { wait }
 import ./account { joined, signed_in }
 import ./main { march, play }
+
+// Closes the shop, from a day that had its usual 8 hours.
+pub fn closing(first: Date, last: Date) -> ExportCall<Spell> {
+  usual = Spell { last: first, hours: 8, note: "" }
+  Server.capacity.set_days(first, Edit.of(usual, Spell { last, hours: 0, note: "" }))
+}
 
 test "the lead sets the week, closes for a holiday and takes a day of that back"
     with scenarios, test_tabs {
@@ -14,6 +21,7 @@ test "the lead sets the week, closes for a holiday and takes a day of that back"
     expect tab.is_visible("Thu, Mar 4: 7.5 h") and tab.is_visible("Fri, Mar 5: Closed")
 
     tab.click("Tue, Mar 9: 7.5 h")
+    tab.type("Hours each day, or 0 if closed", "0")
     tab.type("Last day", "2027-03-10")
     tab.type("Why", "Stocktaking")
     tab.click("Save")
@@ -44,7 +52,9 @@ test "the shop's day begins at midnight in its own time zone" with scenarios, te
     expect lead.send(Server.capacity.show()).today == march(1)
     wait(1h)
     expect lead.send(Server.capacity.show()).today == march(2)
-    expect lead.send(Server.capacity.set_zone("Mars/Olympus")) fails e and e.kind is :invalid
+    expect lead.send(
+      Server.capacity.set_zone(Edit.of(some("Asia/Tokyo"), some("Mars/Olympus")))
+    ) fails e and e.kind is :invalid
   })
 }
 
@@ -52,12 +62,12 @@ test "days that have passed, or are out of order, can't be set" with scenarios {
   play(() => {
     lead = signed_in("admin")
     wait(24h)
-    expect lead.send(Server.capacity.set_days(march(1), march(3), 0, "")) fails e
+    expect lead.send(closing(march(1), march(3))) fails e
       and e.message == "That day has already passed."
-    expect lead.send(Server.capacity.set_days(march(4), march(3), 0, "")) fails e
+    expect lead.send(closing(march(4), march(3))) fails e
       and e.message == "The last day is before the first."
     far_off = Date { year: 9999, month: 12, day: 31 }
-    expect lead.send(Server.capacity.set_days(march(4), far_off, 0, "")) fails e
+    expect lead.send(closing(march(4), far_off)) fails e
       and e.message == "Choose a day within the next two years."
   })
 }
@@ -69,7 +79,6 @@ test "a designer can see the hours but not change them" with scenarios, test_tab
     expect tab.is_disabled("Tue, Mar 2: 8 h") and not tab.is_visible("Save the week")
     expect ann.send(Server.capacity.set_week(Edit.of(Week {}, Week { daily_hours: 99 }))) fails e
       and e.kind is :forbidden
-    expect ann.send(Server.capacity.set_days(march(2), march(2), 0, "")) fails e
-      and e.kind is :forbidden
+    expect ann.send(closing(march(2), march(2))) fails e and e.kind is :forbidden
   })
 }

@@ -63,6 +63,7 @@ view WeekForm(week: Week) {
 }
 
 view ZoneForm(zone: Text) {
+  var draft = Draft.of(some(zone))
   var typed = ""
   live zones = Server.capacity.zones()
   live options = @zones.map(names => {
@@ -71,6 +72,8 @@ view ZoneForm(zone: Text) {
 
   <form
     class="card"
+    edits={edit @draft}
+    key={1}
     on.submit={
       await Server.capacity.set_zone(form)
       toasts.show("The time zone has been saved.", kind: :success)
@@ -78,11 +81,11 @@ view ZoneForm(zone: Text) {
   >
     <label>
       "Time zone"
-      <combobox.SearchableSelect
-        name="zone"
+      <combobox.SelectField
+        value={edit @draft}
         aria-label="Time zone"
         options={@options}
-        initial={zone_option(zone)}
+        saved={zone_option(zone)}
         on.search={@typed = value}
         required
       />

@@ -1,4 +1,5 @@
 // A month of the shop's calendar, with each day's hours.
+import editing { Draft }
 import icons { Icon }
 import locale
 import time { Date }
@@ -77,9 +78,12 @@ view DayTile(shop: ShopHours, day: Date, ...button) {
 
 view DayEditor(shop_calendar: Calendar, day: Date, on.close) {
   live special = shop_calendar.special_days.get(day)
+  var draft = Draft.of(shop_calendar.spell_on(day))
 
   <FormDialog title="Hours from {day_text(day)}" on.close={on.close()}>
     <form
+      edits={edit @draft}
+      key={day}
       on.submit={
         await Server.capacity.set_days(day, form)
         on.close()
@@ -87,14 +91,13 @@ view DayEditor(shop_calendar: Calendar, day: Date, on.close) {
     >
       <Field
         label="Hours each day, or 0 if closed"
-        name="hours"
         inputmode="decimal"
-        value={@special?.hours else 0}
+        value={edit @draft.hours}
         required
         autofocus
       />
-      <Field label="Last day" name="last" type="date" value={day} min={day} required/>
-      <Field label="Why" name="note" value={@special?.note else ""} placeholder="Public holiday"/>
+      <Field label="Last day" type="date" value={edit @draft.last} min={day} required/>
+      <Field label="Why" value={edit @draft.note} placeholder="Public holiday"/>
       <footer>
         if @special is not none {
           <button
