@@ -1,4 +1,4 @@
-// What the server saves. rules.stet has the rules that every change to it must follow.
+// What the server saves. rules.stet says what each of its rules means.
 import server/members
 import server/saved_state
 import server/store
@@ -32,9 +32,24 @@ pub State is saved_state.Stored {
   keeps_jobs = true
   staff_role = Role.lead.rank()  // The lowest rank for an export that takes `Staff`.
 
+  // This runs after every change, and if a rule is broken, nothing is saved. One that has `proved
+  // require` below it is also proved for every mutation, including any that's added later.
   fn rules(before: State, after: State, edit tx: saved_state.Tx) {
     // A new table won't compile until it's listed here, as a reminder to give it a rule.
     State { names: _, parts: _, calendar: _ } = after
-    rules.guard_shop(before, after, edit tx)
+
+    tx.guard_rule("only a lead can set someone else's name", rules.names_are_own(before, after, tx))
+
+    kept_parts = tx.keeps_rule(
+      "only a lead changes a part, and none is removed",
+      rules.lead_keeps_parts(before, after, tx),
+    )
+    proved require kept_parts
+
+    kept_calendar = tx.keeps_rule(
+      "only a lead changes the shop's hours",
+      rules.lead_keeps_calendar(before, after, tx),
+    )
+    proved require kept_calendar
   }
 }
