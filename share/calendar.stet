@@ -30,6 +30,8 @@ pub fn Week.hours_on(self, weekday: Weekday) -> Hours {
   if @workdays.has(weekday) { @daily_hours } else { 0 }
 }
 
+pub fn Week.total(self) -> Hours { Weekday.all.sum(weekday => @hours_on(weekday)) }
+
 // A holiday, or a day with overtime or a machine down.
 pub data SpecialDay { hours: SpecialHours, note: DayNote }
 

@@ -3,7 +3,9 @@ import server/scenarios { anonymous }
 import server/two_worlds
 import ./account { joined, signed_in }
 import ./main { play }
+import ./parts { PartDetails }
 import ./people { invited }
+import ./shop { order }
 
 // This fails if a user can see or change what's another's, or use what's only for staff. It finds
 // each export by itself, so what the whole shop is meant to see has to be listed here.
@@ -13,6 +15,9 @@ test "each route keeps users apart" with scenarios {
     :shared("/_calls/account/join"),
     :shared("/_calls/reset/*"),
     :shared("/_calls/parts/list"),
+    :shared("/_calls/queue/list"),
+    :shared("/_calls/orders/quote"),
+    :shared_input("POST /_calls/orders/place", "part_id"),
     :shared("/_calls/capacity/show"),
   ])
 }
@@ -45,6 +50,9 @@ fn set_up_users(name: Str) -> Customer {
   expect signed_out.post("/_calls/sign_out", "").status() == 204
   ((clerk, _), (leaver, leaver_id)) =
     (invited("clerk-{name}", :lead), invited("left-{name}", :lead))
+  part = "Part {admin.send(Server.parts.list()).size}"
+  _ = admin.send(Server.parts.add(PartDetails { name: part, hours: 8 }))
+  _ = order(user, part, 2)
   Customer {
     people: [user],
     staff: [copy admin, copy clerk],  // They may see every user's data.

@@ -4,6 +4,7 @@ import time { Date }
 import tzdata
 import server/backend { Now, Staff, User }
 import ../share/calendar { Calendar, SpecialDay, Spell, Week }
+import ./outlook
 import ./shop_time
 import ./state { State }
 
@@ -17,6 +18,7 @@ export query zones(_: Staff) -> List<Text> { tzdata.names() }
 
 export mutation set_week(_: Staff, edit db: State, change: Edit<Week>) -> Week {
   db.calendar.week = change.over(db.calendar.week)
+  outlook.check_fits(db)
   db.calendar.week
 }
 

@@ -1,4 +1,5 @@
 // The rows that the server saves. A form shows the message that follows each `where`.
+import time { Date }
 import ../share/hours { Hours }
 
 pub type UserName = Text
@@ -13,3 +14,21 @@ pub type PartHours = Hours where 0 < it <= 500, "Enter more than 0 hours, and at
 
 // A part is never removed, since jobs refer to it. One that's retired can't be ordered.
 pub data Part { name: PartName, hours: PartHours, is_retired: Bool = false }
+
+// ## Jobs
+
+pub type Quantity = Int where 1 <= it <= 99, "Order from 1 to 99."
+pub type Note = Text where it.char_count() <= 500, "Keep it to 500 characters."
+pub type Stage = waiting | started | done | cancelled
+
+pub fn Stage.is_in_queue(self) -> Bool { self is :waiting | :started }
+
+pub data Job {
+  owner_id: Text,
+  part_id: Text,
+  quantity: Quantity,
+  need_by: Date,
+  note: Note,
+  hours: Hours,
+  stage: Stage = :waiting,
+}

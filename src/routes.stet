@@ -4,8 +4,10 @@ import server/http
 import ./account
 import ./account_mail
 import ./capacity
+import ./orders
 import ./parts
 import ./people
+import ./queue
 import ./reset
 import ./state { database }
 
@@ -20,8 +22,10 @@ pub fn config() -> http.Config {
 pub fn add(edit router: backend.Router) {
   account.add_routes(edit router)
   capacity.add_routes(edit router)
+  orders.add_routes(edit router)
   parts.add_routes(edit router)
   people.add_routes(edit router)
+  queue.add_routes(edit router)
   reset.add_routes(edit router)
   backend.add_sign_out(edit router, database)
   router.background(() => account_mail.send_codes(database))

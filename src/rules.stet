@@ -17,3 +17,34 @@ pub fn lead_keeps_parts(before: State, after: State, tx: Tx) -> Bool {
 pub fn lead_keeps_calendar(before: State, after: State, tx: Tx) -> Bool {
   is_by_lead(tx) or after.calendar == before.calendar
 }
+
+// ## Jobs
+
+pub fn jobs_begin_as_own(before: State, after: State, tx: Tx) -> Bool {
+  after.jobs.all_changes(before.jobs, (_, old_job, new_job) => {
+    old_job is not none or (new_job?.owner_id == tx.user_id and new_job?.stage == :waiting)
+  })
+}
+
+// A job that could grow after it had moved up would delay people who were never asked.
+pub fn orders_are_fixed(before: State, after: State) -> Bool {
+  after.jobs.all_changes(before.jobs, (_, old_job, new_job) => {
+    was = old_job else return true
+    job = new_job else return false
+    job.owner_id == was.owner_id and job.part_id == was.part_id and job.quantity == was.quantity
+  })
+}
+
+pub fn queue_lists_open_jobs(before: State, after: State) -> Bool {
+  Set.of(after.queue).size == after.queue.size
+    and after.queue.all(number => after.jobs.get(number) is some(job) and job.stage.is_in_queue())
+    and before.queue.all(number => after.queue.has(number) == is_open(after, number))
+    and after.jobs.all_changes(
+      before.jobs,
+      (number, _, _) => after.queue.has(number) == is_open(after, number),
+    )
+}
+
+fn is_open(db: State, number: Int) -> Bool {
+  db.jobs.get(number) is some(job) and job.stage.is_in_queue()
+}

@@ -1,13 +1,29 @@
 // These tests break each rule on purpose. The mutations never do, so nothing else would notice if a
 // rule were weakened or removed.
 import server/saved_state
-import ./records { Part }
+import ./main { march }
+import ./records { Job, Part }
 
 const bracket = Part { name: "Bracket", hours: 8 }
 
+fn job_for(owner_id: Str, need_by: Int = 9) -> Job {
+  Job { owner_id, part_id: "bracket", quantity: 1, need_by: march(need_by), note: "", hours: 8 }
+}
+
+fn add_job(edit db: State, job: Job) {
+  db.jobs.put(db.jobs.size() + 1, job)
+  db.queue.push(db.jobs.size())
+}
+
+fn edit_job(edit db: State, number: Int, change: fn(edit Job)) {
+  _ = db.jobs.update(number, job => change(edit job))
+}
+
+// Ann has job 1.
 fn sample_state() -> State {
   var sample = State {}
   sample.parts.insert("bracket", bracket)
+  add_job(edit sample, job_for("ann"))
   sample
 }
 
@@ -37,4 +53,23 @@ test "only a lead changes a part, and none is removed" {
 test "only a lead changes the shop's hours" {
   expect refusal("lee", db => { db.calendar.week.daily_hours = 9 }) == ""
   expect refusal("ann", db => { db.calendar.week.daily_hours = 9 }).contains("the shop's hours")
+}
+
+test "nobody orders in someone else's name" {
+  expect refusal("bo", db => add_job(edit db, job_for("bo"))) == ""
+  expect refusal(each("bo", "lee"), db => add_job(edit db, job_for("ann")))
+    .contains("nobody orders")
+}
+
+test "a job keeps its owner, part and quantity" {
+  expect refusal("ann", db => edit_job(edit db, 1, job => { job.quantity = 2 }))
+    .contains("keeps its")
+  expect refusal("lee", db => edit_job(edit db, 1, job => { job.owner_id = "lee" }))
+    .contains("keeps its")
+}
+
+test "the queue has each open job once" {
+  expect refusal("lee", db => db.queue.push(1)).contains("each open job once")
+  expect refusal("lee", db => db.queue.clear()).contains("each open job once")
+  expect refusal("bo", db => db.jobs.put(9, job_for("bo"))).contains("each open job once")
 }

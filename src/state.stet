@@ -3,7 +3,7 @@ import server/members
 import server/saved_state
 import server/store
 import ../share/calendar { Calendar }
-import ./records { Part, UserName }
+import ./records { Job, Part, UserName }
 import ../share/roles { Role }
 import ./rules
 
@@ -12,9 +12,25 @@ pub type State {
   pub names: store.Table<Text, UserName> = store.Table(),
   pub parts: store.Table<Text, Part> = store.Table(),  // by id
   pub calendar: Calendar = Calendar {},
+  pub jobs: store.Table<Int, Job> = store.Table(),  // by number, from 1
+
+  // The numbers of the jobs that are started or waiting, in the order that they're made.
+  pub queue: List<Int> = [],
 }
 
 pub State is store.Tables
+
+// Only for a number that's in saved data. access.job finds one that a caller has given.
+pub fn State.job(self, number: Int) -> Job {
+  @jobs.get(number) else panic("jobs are never removed")
+}
+
+// Gives "Bracket × 3", or just "Bracket" for one.
+pub fn State.title_of(self, number: Int) -> Text {
+  job = @job(number)
+  part = @parts.get(job.part_id) else panic("parts are never removed")
+  if job.quantity == 1 { part.name } else { "{part.name} × {job.quantity}" }
+}
 
 pub const database = saved_state.Database<State>.new()
 
@@ -36,7 +52,7 @@ pub State is saved_state.Stored {
   // require` below it is also proved for every mutation, including any that's added later.
   fn rules(before: State, after: State, edit tx: saved_state.Tx) {
     // A new table won't compile until it's listed here, as a reminder to give it a rule.
-    State { names: _, parts: _, calendar: _ } = after
+    State { names: _, parts: _, calendar: _, jobs: _, queue: _ } = after
 
     tx.guard_rule("only a lead can set someone else's name", rules.names_are_own(before, after, tx))
 
@@ -51,5 +67,25 @@ pub State is saved_state.Stored {
       rules.lead_keeps_calendar(before, after, tx),
     )
     proved require kept_calendar
+
+    kept_new_jobs = tx.keeps_rule(
+      "nobody orders in someone else's name",
+      rules.jobs_begin_as_own(before, after, tx),
+    )
+    proved require kept_new_jobs
+
+    kept_orders = tx.keeps_rule(
+      "a job keeps its owner, part and quantity",
+      rules.orders_are_fixed(before, after),
+    )
+    proved require kept_orders
+  }
+
+  // These are also tested on all the saved rows, when a new release starts.
+  fn invariants(before: State, after: State, edit checks: saved_state.Checks) {
+    checks.guard_rule(
+      "the queue has each open job once",
+      rules.queue_lists_open_jobs(before, after),
+    )
   }
 }

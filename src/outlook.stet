@@ -1,0 +1,47 @@
+// The queue as it stands at one moment, with what's needed to put dates on it.
+import calls
+import time { Date }
+import ../share/calendar { horizon_weeks }
+import ../share/hours { Hours }
+import ./forecast { Runway, Slot, total_hours }
+import ./records { Job }
+import ./shop_time
+import ./state { State }
+
+pub data Outlook { slots: List<Slot>, runway: Runway }
+
+// `extra` leaves room on the runway for work that hasn't been ordered yet.
+pub fn Outlook.new(db: State, now: Moment, extra: Hours = 0) -> Outlook {
+  today = shop_time.today(db.calendar, now)
+  slots = saved_slots(db)
+  runway = Runway(db.calendar, today, 0, total_hours(slots) + extra)
+  Outlook { slots, runway }
+}
+
+pub fn Outlook.finish(self, place: Int) -> Date { @runway.finish(@slots, place) }
+
+fn saved_slots(db: State) -> List<Slot> { db.queue.map(number => slot_for(number, db.job(number))) }
+
+fn slot_for(number: Int, job: Job) -> Slot {
+  Slot {
+    job: number,
+    owner_id: job.owner_id,
+    hours_left: job.hours,
+    need_by: job.need_by,
+    is_started: job.stage == :started,
+  }
+}
+
+// Every change goes through the whole queue, so it can't be allowed to grow without end.
+pub const max_jobs = 300
+
+// Whether the shop could get through the queue, and `extra`, in the time that it plans for.
+pub fn fits(db: State, extra: Hours = 0) -> Bool {
+  total_hours(saved_slots(db)) + extra <= db.calendar.week.total() * horizon_weeks
+}
+
+pub fn check_fits(db: State, extra: Hours = 0) {
+  if not fits(db, extra: extra) {
+    fail calls.invalid("That would make the queue more than two years long.")
+  }
+}

@@ -1,0 +1,47 @@
+// The queue, as everyone sees it.
+import fields
+import time { Date }
+import server/backend { Now, User }
+import ../share/hours { Hours }
+import ../share/lateness { days_late }
+import ./account
+import ./outlook { Outlook }
+import ./state { State }
+
+pub data QueuedJob {
+  key number: Int,
+  place: Int,  // from 1
+  title: Text,
+  owner: Text,
+  is_mine: Bool,
+  is_started: Bool,
+  hours_left: Hours,
+  need_by: Date,
+  start: Date,
+  finish: Date,
+  days_late: Int,
+}
+
+pub QueuedJob is fields.Fields
+
+export query list(user: User, db: State, now: Now) -> List<QueuedJob> {
+  outlook = Outlook(db, now)
+  List.filled_by(outlook.slots.size, place => queued_job(db, user, outlook, place))
+}
+
+pub fn queued_job(db: State, user: User, outlook: Outlook, place: Int) -> QueuedJob {
+  (slot, finish) = (outlook.slots[place], outlook.finish(place))
+  QueuedJob {
+    number: slot.job,
+    place: place + 1,
+    title: db.title_of(slot.job),
+    owner: account.name_of(db, slot.owner_id),
+    is_mine: slot.owner_id == user.id,
+    is_started: slot.is_started,
+    hours_left: slot.hours_left,
+    need_by: slot.need_by,
+    start: outlook.runway.start(outlook.slots, place),
+    finish,
+    days_late: days_late(finish, slot.need_by),
+  }
+}

@@ -1,0 +1,38 @@
+// A small shop for scenes to begin from. It works 8 hours a day, Monday to Friday.
+import server/scenarios { TestClient }
+import ./account { joined, signed_in }
+import ./main { march }
+import ./orders { Order }
+import ./parts { PartDetails }
+import ./queue
+
+pub data Shop { lead: TestClient, ann: TestClient, bo: TestClient, cy: TestClient }
+
+pub fn open_shop() -> Shop {
+  lead = signed_in("admin")
+  _ = lead.send(Server.parts.add(PartDetails { name: "Bracket", hours: 4 }))
+  _ = lead.send(Server.parts.add(PartDetails { name: "Grille", hours: 8 }))
+  _ = lead.send(Server.parts.add(PartDetails { name: "Housing", hours: 16 }))
+  Shop { lead, ann: joined("ann"), bo: joined("bo"), cy: joined("cy") }
+}
+
+pub fn part_id(client: TestClient, name: Str) -> Text {
+  listed = client.send(Server.parts.list())
+  copy (listed.first_where(part => part.details.name == name) else panic("no part {name}")).id
+}
+
+// Orders a part for a day in March, and returns the job's number.
+pub fn order(designer: TestClient, part: Str, need_by: Int, quantity: Int = 1) -> Int {
+  wanted = Order { part_id: part_id(designer, part), quantity, need_by: march(need_by) }
+  designer.send(Server.orders.place(wanted))
+}
+
+// The jobs' numbers, in the queue's order.
+pub fn numbers(client: TestClient) -> List<Int> {
+  client.send(Server.queue.list()).map(job => job.number)
+}
+
+// The days of the month on which they'll finish.
+pub fn finishes(client: TestClient) -> List<Int> {
+  client.send(Server.queue.list()).map(job => Int(job.finish.day))
+}
