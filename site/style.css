@@ -3,14 +3,33 @@
 /* A blueprint's blue. The build works out the page's other colors from it. */
 @palette { color: #1d5fa8; gray: cool }
 
-.brand svg { color: var(--primary-text) }
+.stats dt + dd { font-size: 1.4rem }
 .me { display: flex; align-items: center; gap: .5rem; color: inherit; text-decoration: none }
 .row-buttons { display: flex; justify-content: end; gap: .25rem }
 .with-aside { display: grid; gap: 2rem; align-items: start }
 @media (width >= 60rem) { .with-aside:has(> aside) { grid-template-columns: minmax(0, 1fr) 22rem } }
 .workdays { display: grid; grid-template-columns: repeat(4, 1fr) }
+.pair { display: grid; grid-template-columns: 1fr 1fr; gap: 1rem; align-items: start }
+.two-lines { display: grid; justify-items: start }
+.two-lines .status { font-size: .8rem }
 .form-dialog { width: 30rem }
 .form-dialog > h2 { margin-bottom: 1rem }
+
+/* The queue */
+.queue td:has(.track) { padding-block: 0 }
+.queue tr:has(.mine) { --row-background: var(--selected) }
+.job { display: flex; align-items: center; gap: .75rem }
+.job > div { display: grid; justify-items: start }
+.job small { color: var(--muted-foreground); font-weight: 400 }
+.job-title { font-weight: 600 }
+.place { flex: none; display: grid; place-items: center; width: 1.9rem; height: 1.9rem; border: 1px solid var(--border); border-radius: 50%; font-size: .8rem; font-variant-numeric: tabular-nums }
+.place.started { border-color: var(--primary); background: var(--primary); color: var(--primary-foreground) }
+.legend { display: flex; gap: 1rem; font-size: .8rem; color: var(--muted-foreground) }
+@media (width < 40rem) { .legend { display: none } }
+.legend span { display: flex; align-items: center; gap: .4rem }
+.legend span::before { content: ""; width: 1rem; height: .6rem; border-radius: 2px; background: var(--chart-1) }
+.legend .overdue::before { background: var(--destructive-fill) }
+.legend .due::before { width: 2px; height: 1rem; background: var(--foreground) }
 
 /* Signing in */
 .welcome { display: flex; flex-wrap: wrap; place-content: center; align-items: center; gap: 2rem 5rem; min-height: 90dvh; padding: 1.5rem }

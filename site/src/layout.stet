@@ -34,6 +34,7 @@ pub view Shell(children: view()) in Layout {
     <header>
       <a class="brand" href="/"><Icon name={icons.fan}/>"May I Go Ahead"</a>
       <nav>
+        <a href="/" aria-current={current_if("")}><Icon name={icons.list_ordered}/>"Queue"</a>
         <a href="/parts" aria-current={current_if("parts")}><Icon name={icons.boxes}/>"Parts"</a>
         <a href="/hours" aria-current={current_if("hours")}>
           <Icon name={icons.calendar_days}/>"Hours"

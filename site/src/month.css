@@ -2,7 +2,7 @@
 .weekday { padding: 0 .5rem; font-size: .8rem; color: var(--muted-foreground) }
 
 .day {
-  display: grid; align-content: start; justify-items: start; gap: .1rem;
+  display: grid; place-content: start; justify-items: start; gap: .1rem;
   min-height: 5.25rem; padding: .5rem; overflow: hidden; text-align: start;
   border: 1px solid var(--border); border-radius: var(--radius); background: var(--card);
 }

@@ -1,6 +1,117 @@
+// The first screen: every open job, in the order that the shop will make them.
+import icons { Icon }
+import extra/data_table
+import ../../share/hours { hours_text }
+import ../../src/capacity { ShopHours }
+import ../../src/queue { QueuedJob }
+import ./dates { Lateness, day_text }
 import ./layout { Shell }
+import ./order_form { OrderDialog }
+import ./timeline { Bar, Ruler, Timeline }
 
 view QueueScreen() at "/" in Shell {
+  live jobs = await Server.queue.list()
+  live shop = await Server.capacity.show()
+  var is_ordering = false
+
   <title>"Queue"</title>
-  <main class="flow"><h1>"Queue"</h1><p class="empty">"Nothing has been ordered yet."</p></main>
+  <main class="flow">
+    <header>
+      <hgroup><h1>"Queue"</h1><p>"Today is {day_text(@shop.today)}."</p></hgroup>
+      <button class="primary" on.click={@is_ordering = true}>
+        <Icon name={icons.plus}/>"Order a part"
+      </button>
+    </header>
+    if @jobs.last() is some(last) {
+      <Totals jobs={@jobs} last={last}/>
+      <QueueTable jobs={@jobs} shop={@shop}/>
+    } else {
+      <p class="empty">"The queue is empty, so the next order goes straight to the front."</p>
+    }
+  </main>
+  if @is_ordering {
+    <OrderDialog today={@shop.today} on.close={@is_ordering = false}/>
+  }
+}
+
+view Totals(jobs: List<QueuedJob>, last: QueuedJob) {
+  live late = jobs.filter(job => job.days_late > 0)
+
+  <dl class="stats">
+    <div><dt>"Jobs"</dt><dd>"{jobs.size}"</dd></div>
+    <div><dt>"Work left"</dt><dd>{hours_text(jobs.sum(job => job.hours_left))}</dd></div>
+    <div><dt>"Booked through"</dt><dd>{day_text(last.finish)}</dd></div>
+    <div>
+      <dt>"Running late"</dt>
+      <dd>"{@late.size}"</dd>
+      if @late.any(job => job.is_mine) {
+        <dd class="danger">"{@late.count(job => job.is_mine)} of yours"</dd>
+      }
+    </div>
+  </dl>
+}
+
+const columns = [
+  data_table.column("title", "Job", sortable: false, cell_class: "wrap", also_shows: ["owner"]),
+  data_table.column("need_by", "Needed", sortable: false, width: 130),
+  data_table.column("finish", "Finishes", sortable: false, width: 140),
+  data_table.column("timeline", "Timeline", width: 390, cell_class: "wide-only", has_data: false),
+]
+
+view QueueTable(jobs: List<QueuedJob>, shop: ShopHours) {
+  var is_only_mine = false
+  live shown = jobs.filter(job => job.is_mine or not @is_only_mine)
+  live table = data_table.table(@shown, job => "{job.number}", columns, is_paged: false)
+  live timeline = Timeline(shop, jobs)
+
+  <div class="row">
+    <data_table.Search table={@table} label="Search parts and people"/>
+    <label><input type="checkbox" role="switch" checked={edit @is_only_mine}/> "Only mine"</label>
+    <p class="legend end">
+      <span class="work">"Being made"</span>
+      <span class="overdue">"Past its date"</span>
+      <span class="due">"Needed"</span>
+    </p>
+  </div>
+  <data_table.Table
+    table={@table}
+    label="Queue"
+    class="queue"
+    empty="You have nothing in the queue."
+  >
+    view header(index, column) {
+      if column.field == "timeline" {
+        <th scope="col" aria-label="Timeline">
+          <Ruler timeline={@timeline}/>
+        </th>
+      } else {
+        <data_table.Header table={@table} index={index} column={column}/>
+      }
+    }
+    view cell(job, field) {
+      match field {
+        "title" => <JobCell job={job}/>
+        "need_by" => <span class="need-by">{day_text(job.need_by)}</span>
+        "finish" => <FinishCell job={job}/>
+        else => <Bar timeline={@timeline} job={job}/>
+      }
+    }
+  </data_table.Table>
+}
+
+view JobCell(job: QueuedJob) {
+  <div class="job" class.mine={job.is_mine}>
+    <span class="place" class.started={job.is_started}>"{job.place}"</span>
+    <div>
+      <span class="job-title">{job.title}</span>
+      <small>"{if job.is_mine { "You" } else { job.owner }} · {hours_text(job.hours_left)}"</small>
+    </div>
+  </div>
+}
+
+view FinishCell(job: QueuedJob) {
+  <div class="two-lines">
+    <span class="finish">{day_text(job.finish)}</span>
+    <Lateness days={job.days_late}/>
+  </div>
 }

@@ -1,0 +1,64 @@
+import test_tabs { css }
+import server/scenarios { becomes_true }
+import ./main { play }
+import ./shop { Shop, open_shop, order }
+
+with scenarios, test_tabs
+
+test "a designer sees a quote, and orders a part" {
+  play(() => {
+    Shop { ann, bo, .. } = open_shop()
+    tab = ann.open_tab("/")
+    expect tab.has_text(css("main"), "The queue is empty")
+    _ = order(bo, "Housing", 9)
+
+    tab.click("Order a part")
+    tab.type("Part", "Bracket (4 h)")
+    tab.type("How many", "3")
+    tab.type("Needed by", "2027-03-04")
+    expect tab.texts(css(".quote")) == ["That's 12 h of work, and would be ready on Thu, Mar 4."]
+    tab.type("Needed by", "2027-03-03")
+    expect tab.has_text(css(".quote"), "It would be 1 day late")
+    tab.click("Place order")
+    expect tab.texts(css(".job-title")) == ["Housing", "Bracket × 3"]
+  })
+}
+
+test "the queue shows each job's dates, and the totals" {
+  play(() => {
+    Shop { ann, bo, .. } = open_shop()
+    _ = (order(ann, "Housing", 2), order(bo, "Bracket", 5, quantity: 7))
+    tab = ann.open_tab("/")
+    _ = order(ann, "Grille", 8)
+    expect becomes_true(3s, () => tab.count(css(".job")) == 3)
+
+    expect tab.texts(css(".job small")) == ["You · 16 h", "bo · 28 h", "You · 8 h"]
+    expect tab.texts(css(".need-by")) == ["Tue, Mar 2", "Fri, Mar 5", "Mon, Mar 8"]
+    expect tab.texts(css(".finish")) == ["Tue, Mar 2", "Mon, Mar 8", "Tue, Mar 9"]
+    expect tab.texts(css(".lateness")) == ["On time", "3 days late", "1 day late"]
+    expect tab.texts(css(".stats dd")) == ["3", "52 h", "Tue, Mar 9", "2", "1 of yours"]
+
+    tab.click("Only mine")
+    expect tab.texts(css(".place")) == ["1", "3"]
+  })
+}
+
+test "a job's bar runs from its first day to its last, and turns red after the day it's needed" {
+  play(() => {
+    Shop { ann, bo, .. } = open_shop()
+
+    // The last job ends on the 18th, so 20 days are drawn, and each is 5% wide.
+    _ = (order(ann, "Housing", 3), order(bo, "Housing", 10, quantity: 6))
+    tab = ann.open_tab("/")
+    expect tab.texts(css(".ruler span")) == ["Mar 1", "Mar 8", "Mar 15"]
+    expect extent(tab, ".job-1 .work") == "left: 0%; width: 10%;"
+    expect extent(tab, ".job-1 .due") == "left: 15%;"
+    expect extent(tab, ".job-2 .work") == "left: 10%; width: 40%;"
+    expect extent(tab, ".job-2 .overdue") == "left: 50%; width: 40%;"
+    expect tab.count(css(".job-1 .overdue")) == 0 and tab.count(css(".job-1 .closed")) == 5
+  })
+}
+
+fn extent(tab: test_tabs.BrowserTab, selector: Str) -> Text {
+  tab.attribute(css(selector), "style") else ""
+}
