@@ -1,7 +1,48 @@
 // Who may see and do what. Queries and mutations ask these functions, and don't test the user
 // themselves. An export that takes `Staff` is for leads alone.
+import calls
 import server/backend { User }
 import ../share/roles { Role }
+import ./records { Job, Stage }
+import ./state { State }
 
 pub fn is_lead(user: User) -> Bool { user.role >= Role.lead.rank() }
 pub fn is_admin(user: User) -> Bool { user.role >= Role.admin.rank() }
+
+// ## Jobs
+
+pub type JobAction = read | start | finish
+
+// Returns the job if `user` may do `action` to it. Otherwise the page shows why they may not.
+pub fn job(db: State, user: User, number: Int, action: JobAction) -> Job {
+  saved = db.jobs.get(number) else fail calls.not_found("There's no such job.")
+  if job_refusal(db, user, number, action) is some(reason) { fail calls.forbidden(reason) }
+  saved
+}
+
+// The screens ask this, so that they offer only what the server would allow.
+pub fn may(db: State, user: User, number: Int, action: JobAction) -> Bool {
+  job_refusal(db, user, number, action) is none
+}
+
+fn job_refusal(db: State, user: User, number: Int, action: JobAction) -> Str? {
+  saved = db.job(number)
+  if who_may(action, is_lead: is_lead(user)) is some(reason) { return reason }
+  when_possible(action, saved.stage, is_next: db.next_to_start() == number)
+}
+
+// In these tables, the first row that matches wins.
+table who_may(action: JobAction, is_lead: Bool) -> Str? {
+  :start or :finish | false => "Only the shop lead can do that."
+  _                 | _     => none
+}
+
+table when_possible(action: JobAction, stage: Stage, is_next: Bool) -> Str? {
+  :read   | _          | _     => none
+  _       | :done      | _     => "That job is already done."
+  _       | :cancelled | _     => "That job has been cancelled."
+  :start  | :started   | _     => "That job has already been started."
+  :start  | :waiting   | false => "That job isn't next. Jobs are started in the queue's order."
+  :finish | :waiting   | _     => "That job hasn't been started yet."
+  _       | _          | _     => none
+}

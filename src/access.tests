@@ -58,6 +58,7 @@ fn set_up_users(name: Str) -> Customer {
     staff: [copy admin, copy clerk],  // They may see every user's data.
     staff_only: [
       "/_calls/people/*",
+      "/_calls/bench/*",
       "/_calls/parts/* except /_calls/parts/list",
       "/_calls/capacity/* except /_calls/capacity/show",
     ],

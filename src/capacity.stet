@@ -16,13 +16,15 @@ export query show(_: User, db: State, now: Now) -> ShopHours {
 
 export query zones(_: Staff) -> List<Text> { tzdata.names() }
 
-export mutation set_week(_: Staff, edit db: State, change: Edit<Week>) -> Week {
+export mutation set_week(_: Staff, edit db: State, now: Now, change: Edit<Week>) -> Week {
+  outlook.save_progress(edit db, now)
   db.calendar.week = change.over(db.calendar.week)
   outlook.check_fits(db)
   db.calendar.week
 }
 
-export mutation set_zone(_: Staff, edit db: State, change: Edit<Text?>) -> Text? {
+export mutation set_zone(_: Staff, edit db: State, now: Now, change: Edit<Text?>) -> Text? {
+  outlook.save_progress(edit db, now)
   zone = change.over(db.calendar.zone) else ""
   if tzdata.load(zone) is none { fail calls.invalid("Choose a time zone from the list.") }
   db.calendar.zone = zone

@@ -4,6 +4,7 @@ import time { Date }
 import ../share/calendar { horizon_weeks }
 import ../share/hours { Hours }
 import ./forecast { Runway, Slot, total_hours }
+import ./progress { Progress }
 import ./records { Job }
 import ./shop_time
 import ./state { State }
@@ -13,12 +14,27 @@ pub data Outlook { slots: List<Slot>, runway: Runway }
 // `extra` leaves room on the runway for work that hasn't been ordered yet.
 pub fn Outlook.new(db: State, now: Moment, extra: Hours = 0) -> Outlook {
   today = shop_time.today(db.calendar, now)
-  slots = saved_slots(db)
-  runway = Runway(db.calendar, today, 0, total_hours(slots) + extra)
+  var slots = saved_slots(db)
+  db.progress.work_off(edit slots, db.calendar, today)
+  runway = Runway(db.calendar, today, db.progress.spent_on(today), total_hours(slots) + extra)
   Outlook { slots, runway }
 }
 
 pub fn Outlook.finish(self, place: Int) -> Date { @runway.finish(@slots, place) }
+
+// Call this before changing what's started or how many hours the shop has, so that the change
+// doesn't reach back to days that have passed.
+pub fn save_progress(edit db: State, now: Moment) {
+  Outlook { slots, runway } = Outlook(db, now)
+  if runway.today <= db.progress.day { return }
+  db.progress = Progress { day: runway.today }
+  for slot in slots {
+    job = db.job(slot.job)
+    if job.stage == :started {
+      db.jobs.put(slot.job, Job { ..job, hours_worked: job.hours - slot.hours_left })
+    }
+  }
+}
 
 fn saved_slots(db: State) -> List<Slot> { db.queue.map(number => slot_for(number, db.job(number))) }
 
@@ -26,7 +42,7 @@ fn slot_for(number: Int, job: Job) -> Slot {
   Slot {
     job: number,
     owner_id: job.owner_id,
-    hours_left: job.hours,
+    hours_left: job.hours_left(),
     need_by: job.need_by,
     is_started: job.stage == :started,
   }

@@ -4,6 +4,7 @@ import time { Date }
 import server/backend { Now, User }
 import ../share/hours { Hours }
 import ../share/lateness { days_late }
+import ./access
 import ./account
 import ./outlook { Outlook }
 import ./state { State }
@@ -20,6 +21,8 @@ pub data QueuedJob {
   start: Date,
   finish: Date,
   days_late: Int,
+  may_start: Bool,
+  may_finish: Bool,
 }
 
 pub QueuedJob is fields.Fields
@@ -43,5 +46,7 @@ pub fn queued_job(db: State, user: User, outlook: Outlook, place: Int) -> Queued
     start: outlook.runway.start(outlook.slots, place),
     finish,
     days_late: days_late(finish, slot.need_by),
+    may_start: access.may(db, user, slot.job, :start),
+    may_finish: access.may(db, user, slot.job, :finish),
   }
 }

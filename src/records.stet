@@ -30,5 +30,9 @@ pub data Job {
   need_by: Date,
   note: Note,
   hours: Hours,
+  hours_worked: Hours = 0,  // as of the State's `progress.day`
   stage: Stage = :waiting,
+  ended_at: Moment? = none,
 }
+
+pub fn Job.hours_left(self) -> Hours { @hours - @hours_worked }

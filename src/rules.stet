@@ -2,6 +2,7 @@
 // State after it.
 import server/saved_state { Tx }
 import ../share/roles { Role }
+import ./records { Stage }
 import ./state { State }
 
 pub fn is_by_lead(tx: Tx) -> Bool { tx.role >= Role.lead.rank() }
@@ -15,7 +16,7 @@ pub fn lead_keeps_parts(before: State, after: State, tx: Tx) -> Bool {
 }
 
 pub fn lead_keeps_calendar(before: State, after: State, tx: Tx) -> Bool {
-  is_by_lead(tx) or after.calendar == before.calendar
+  is_by_lead(tx) or (after.calendar == before.calendar and after.progress == before.progress)
 }
 
 // ## Jobs
@@ -47,4 +48,28 @@ pub fn queue_lists_open_jobs(before: State, after: State) -> Bool {
 
 fn is_open(db: State, number: Int) -> Bool {
   db.jobs.get(number) is some(job) and job.stage.is_in_queue()
+}
+
+pub fn jobs_go_forward(before: State, after: State, tx: Tx) -> Bool {
+  after.jobs.all_changes(before.jobs, (_, old_job, new_job) => {
+    was = old_job else return true
+    job = new_job else return false
+    may_go(was.stage, job.stage, is_lead: is_by_lead(tx))
+  })
+}
+
+table may_go(from: Stage, to: Stage, is_lead: Bool) -> Bool {
+  :waiting | :waiting | _    => true
+  :waiting | :started | true => true
+  :started | :started | _    => true
+  :started | :done    | true => true
+  _        | _        | _    => false
+}
+
+// ## The queue's order
+
+// The started jobs lead the queue, in the order that they had before.
+pub fn started_jobs_stay_ahead(before: State, after: State) -> Bool {
+  started = before.queue.filter(number => after.jobs.get(number)?.stage == :started)
+  after.queue[..min(started.size, after.queue.size)] == started[..]
 }

@@ -4,6 +4,7 @@ import server/saved_state
 import ./main { march }
 import ./records { Job, Part }
 
+const now = march(1).start_of_day()
 const bracket = Part { name: "Bracket", hours: 8 }
 
 fn job_for(owner_id: Str, need_by: Int = 9) -> Job {
@@ -19,11 +20,13 @@ fn edit_job(edit db: State, number: Int, change: fn(edit Job)) {
   _ = db.jobs.update(number, job => change(edit job))
 }
 
-// Ann has job 1.
+// Ann has job 1, which is started, and Bo and Cy have the next two.
 fn sample_state() -> State {
   var sample = State {}
   sample.parts.insert("bracket", bracket)
-  add_job(edit sample, job_for("ann"))
+  add_job(edit sample, Job { ..job_for("ann"), stage: :started })
+  add_job(edit sample, job_for("bo"))
+  add_job(edit sample, job_for("cy"))
   sample
 }
 
@@ -31,7 +34,7 @@ fn sample_state() -> State {
 fn refusal(user_id: Str, make_edit: fn(edit State)) -> Text {
   before = sample_state()
   role = if user_id == "lee" { Role.lead } else { Role.designer }
-  var after = copy before, tx = saved_state.fake_tx(user_id, Moment.epoch(), role.rank())
+  var after = copy before, tx = saved_state.fake_tx(user_id, now, role.rank())
   make_edit(edit after)
   saved_state.run_rules(before, after, edit tx)
   broken = tx.broken_rule else return ""
@@ -69,7 +72,24 @@ test "a job keeps its owner, part and quantity" {
 }
 
 test "the queue has each open job once" {
-  expect refusal("lee", db => db.queue.push(1)).contains("each open job once")
-  expect refusal("lee", db => db.queue.clear()).contains("each open job once")
+  expect refusal("lee", db => db.queue.push(3)).contains("each open job once")
+  expect refusal("lee", db => db.queue.truncate(2)).contains("each open job once")
   expect refusal("bo", db => db.jobs.put(9, job_for("bo"))).contains("each open job once")
+}
+
+test "only a lead starts or finishes a job, and it never goes back" {
+  expect refusal("lee", db => edit_job(edit db, 2, job => { job.stage = :started })) == ""
+  expect refusal("lee", db => db.end_job(1, :done, now)) == ""
+  expect refusal("bo", db => edit_job(edit db, 2, job => { job.stage = :started }))
+    .contains("starts or finishes")
+  expect refusal("ann", db => db.end_job(1, :done, now)).contains("starts or finishes")
+  expect refusal("lee", db => db.end_job(3, :done, now)).contains("starts or finishes")
+  expect refusal("lee", db => edit_job(edit db, 1, job => { job.stage = :waiting }))
+    .contains("never goes back")
+}
+
+test "nothing jumps ahead of a started job" {
+  expect refusal("lee", db => db.queue.swap(0, 1)).contains("nothing jumps")
+  expect refusal("lee", db => edit_job(edit db, 3, job => { job.stage = :started }))
+    .contains("nothing jumps")
 }

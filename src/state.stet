@@ -3,7 +3,8 @@ import server/members
 import server/saved_state
 import server/store
 import ../share/calendar { Calendar }
-import ./records { Job, Part, UserName }
+import ./progress { Progress }
+import ./records { Job, Part, Stage, UserName }
 import ../share/roles { Role }
 import ./rules
 
@@ -16,6 +17,7 @@ pub type State {
 
   // The numbers of the jobs that are started or waiting, in the order that they're made.
   pub queue: List<Int> = [],
+  pub progress: Progress = Progress {},
 }
 
 pub State is store.Tables
@@ -30,6 +32,15 @@ pub fn State.title_of(self, number: Int) -> Text {
   job = @job(number)
   part = @parts.get(job.part_id) else panic("parts are never removed")
   if job.quantity == 1 { part.name } else { "{part.name} × {job.quantity}" }
+}
+
+pub fn State.next_to_start(self) -> Int? {
+  @queue.first_where(number => @job(number).stage == :waiting)
+}
+
+pub fn State.end_job(edit self, number: Int, stage: Stage, now: Moment) {
+  @jobs.put(number, Job { ..@job(number), stage, ended_at: now })
+  @queue.retain(other => other != number)
 }
 
 pub const database = saved_state.Database<State>.new()
@@ -52,7 +63,7 @@ pub State is saved_state.Stored {
   // require` below it is also proved for every mutation, including any that's added later.
   fn rules(before: State, after: State, edit tx: saved_state.Tx) {
     // A new table won't compile until it's listed here, as a reminder to give it a rule.
-    State { names: _, parts: _, calendar: _, jobs: _, queue: _ } = after
+    State { names: _, parts: _, calendar: _, jobs: _, queue: _, progress: _ } = after
 
     tx.guard_rule("only a lead can set someone else's name", rules.names_are_own(before, after, tx))
 
@@ -79,6 +90,17 @@ pub State is saved_state.Stored {
       rules.orders_are_fixed(before, after),
     )
     proved require kept_orders
+
+    kept_stages = tx.keeps_rule(
+      "only a lead starts or finishes a job, and it never goes back",
+      rules.jobs_go_forward(before, after, tx),
+    )
+    proved require kept_stages
+
+    tx.guard_rule(
+      "nothing jumps ahead of a started job",
+      rules.started_jobs_stay_ahead(before, after),
+    )
   }
 
   // These are also tested on all the saved rows, when a new release starts.

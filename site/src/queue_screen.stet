@@ -5,6 +5,7 @@ import ../../share/hours { hours_text }
 import ../../src/capacity { ShopHours }
 import ../../src/queue { QueuedJob }
 import ./dates { Lateness, day_text }
+import ./job_buttons { JobButtons }
 import ./layout { Shell }
 import ./order_form { OrderDialog }
 import ./timeline { Bar, Ruler, Timeline }
@@ -56,6 +57,7 @@ const columns = [
   data_table.column("need_by", "Needed", sortable: false, width: 130),
   data_table.column("finish", "Finishes", sortable: false, width: 140),
   data_table.column("timeline", "Timeline", width: 390, cell_class: "wide-only", has_data: false),
+  data_table.actions_column("Actions", width: 130),
 ]
 
 view QueueTable(jobs: List<QueuedJob>, shop: ShopHours) {
@@ -93,7 +95,8 @@ view QueueTable(jobs: List<QueuedJob>, shop: ShopHours) {
         "title" => <JobCell job={job}/>
         "need_by" => <span class="need-by">{day_text(job.need_by)}</span>
         "finish" => <FinishCell job={job}/>
-        else => <Bar timeline={@timeline} job={job}/>
+        "timeline" => <Bar timeline={@timeline} job={job}/>
+        else => <span class="row-buttons"><JobButtons job={job}/></span>
       }
     }
   </data_table.Table>
@@ -104,9 +107,15 @@ view JobCell(job: QueuedJob) {
     <span class="place" class.started={job.is_started}>"{job.place}"</span>
     <div>
       <span class="job-title">{job.title}</span>
-      <small>"{if job.is_mine { "You" } else { job.owner }} · {hours_text(job.hours_left)}"</small>
+      <small>"{if job.is_mine { "You" } else { job.owner }} · {work_text(job)}"</small>
     </div>
   </div>
+}
+
+fn work_text(job: QueuedJob) -> Text {
+  if not job.is_started { return hours_text(job.hours_left) }
+  if job.hours_left == 0 { return "started, past its estimate" }
+  "started, {hours_text(job.hours_left)} left"
 }
 
 view FinishCell(job: QueuedJob) {

@@ -1,0 +1,31 @@
+// The next thing that someone can do to a job, as a button.
+import icons { Icon }
+import widgets/dialog
+import ../../src/bench
+import ../../src/queue { QueuedJob }
+
+pub view JobButtons(job: QueuedJob) {
+  action finish() {
+    skip if running
+
+    detail = "It leaves the queue, and this can't be undone."
+    if await dialog.confirm("Is {job.title} done?", detail: detail, accept: "Mark done") {
+      await Server.bench.finish(job.number)
+    }
+  }
+
+  if job.may_start {
+    <button
+      class="small"
+      aria-label="Start job {job.number}"
+      on.click={await Server.bench.start(job.number)}
+    >
+      <Icon name={icons.play}/>"Start"
+    </button>
+  }
+  if job.may_finish {
+    <button class="small" aria-label="Job {job.number} is done" on.click={finish()}>
+      <Icon name={icons.check}/>"Done"
+    </button>
+  }
+}

@@ -1,0 +1,98 @@
+import calls { Edit }
+import test_tabs { css }
+import server/scenarios { wait }
+import ../share/calendar { Week }
+import ./capacity
+import ./main { play }
+import ./queue
+import ./shop { Shop, finishes, numbers, open_shop, order }
+
+with scenarios
+
+test "the lead starts the next job, and marks it done" with test_tabs {
+  play(() => {
+    Shop { lead, ann, bo, .. } = open_shop()
+    _ = (order(ann, "Grille", 3), order(bo, "Housing", 3))
+    tab = lead.open_tab("/")
+    expect not tab.is_visible("Start job 2") and not tab.is_visible("Job 1 is done")
+    tab.click("Start job 1")
+    expect tab.texts(css(".job small")) == ["ann · started, 8 h left", "bo · 16 h"]
+    tab.click("Job 1 is done")
+    tab.click("Mark done")
+    expect tab.texts(css(".job-title")) == ["Housing"]
+    expect not ann.open_tab("/").is_visible("Start job 2")
+  })
+}
+
+test "only the lead starts and finishes jobs, in order, and once" {
+  play(() => {
+    Shop { lead, ann, bo, .. } = open_shop()
+    _ = (order(ann, "Grille", 3), order(bo, "Housing", 3))
+    expect ann.send(Server.bench.start(1)) fails e
+      and e.message == "Only the shop lead can do that."
+    expect lead.send(Server.bench.start(2)) fails e and e.message.contains("isn't next")
+    expect lead.send(Server.bench.finish(2)) fails e and e.message.contains("hasn't been started")
+    expect lead.send(Server.bench.start(3)) fails e and e.kind is :not_found
+
+    lead.send(Server.bench.start(1))
+    expect lead.send(Server.bench.start(1)) fails e and e.message.contains("already been started")
+    expect ann.send(Server.bench.finish(1)) fails e and e.kind is :forbidden
+
+    // With two benches, the second job may be done first.
+    lead.send(Server.bench.start(2))
+    lead.send(Server.bench.finish(2))
+    expect lead.send(Server.bench.finish(2)) fails e and e.message == "That job is already done."
+    expect numbers(ann) == [1]
+  })
+}
+
+test "dates hold while a started job is on schedule, and slip once it overruns" {
+  play(() => {
+    Shop { lead, ann, bo, .. } = open_shop()
+    _ = (order(ann, "Grille", 9, quantity: 3), order(bo, "Grille", 9))
+    lead.send(Server.bench.start(1))
+    for left in [16, 8, 0] {
+      expect finishes(ann) == [3, 4]
+      wait(24h)
+      expect ann.send(Server.queue.list())[0].hours_left.units == left * 100
+    }
+
+    wait(24h)
+    expect finishes(ann) == [5, 5]
+  })
+}
+
+test "dates slip while nothing is started, and idle days aren't credited later" {
+  play(() => {
+    Shop { lead, ann, .. } = open_shop()
+    _ = order(ann, "Housing", 9)
+    wait(48h)
+    expect finishes(ann) == [4]
+    lead.send(Server.bench.start(1))
+    expect finishes(ann) == [4]
+  })
+}
+
+test "a job that's done has used its share of today" {
+  play(() => {
+    Shop { lead, ann, bo, .. } = open_shop()
+    _ = (order(ann, "Bracket", 9), order(bo, "Grille", 9))
+    lead.send(Server.bench.start(1))
+    lead.send(Server.bench.finish(1))
+    lead.send(Server.bench.start(2))
+    expect finishes(ann) == [2]
+    wait(24h)
+    expect ann.send(Server.queue.list())[0].hours_left == 4
+  })
+}
+
+test "new capacity doesn't change what was done on earlier days" {
+  play(() => {
+    Shop { lead, ann, .. } = open_shop()
+    _ = order(ann, "Housing", 9, quantity: 2)
+    lead.send(Server.bench.start(1))
+    wait(48h)
+    _ = lead.send(Server.capacity.set_week(Edit.of(Week {}, Week { daily_hours: 4 })))
+    expect ann.send(Server.queue.list())[0].hours_left == 16 and finishes(ann) == [8]
+  })
+}
