@@ -12,6 +12,7 @@
 .pair { display: grid; grid-template-columns: 1fr 1fr; gap: 1rem; align-items: start }
 .two-lines { display: grid; justify-items: start }
 .two-lines .status { font-size: .8rem }
+.written { white-space: pre-wrap; overflow-wrap: anywhere }
 .form-dialog { width: 30rem }
 .form-dialog > h2 { margin-bottom: 1rem }
 
@@ -21,7 +22,8 @@
 .job { display: flex; align-items: center; gap: .75rem }
 .job > div { display: grid; justify-items: start }
 .job small { color: var(--muted-foreground); font-weight: 400 }
-.job-title { font-weight: 600 }
+.job-title { font-weight: 600; color: inherit; text-decoration: none }
+.job-title:hover { text-decoration: underline }
 .place { flex: none; display: grid; place-items: center; width: 1.9rem; height: 1.9rem; border: 1px solid var(--border); border-radius: 50%; font-size: .8rem; font-variant-numeric: tabular-nums }
 .place.started { border-color: var(--primary); background: var(--primary); color: var(--primary-foreground) }
 .legend { display: flex; gap: 1rem; font-size: .8rem; color: var(--muted-foreground) }

@@ -11,7 +11,7 @@ pub fn is_admin(user: User) -> Bool { user.role >= Role.admin.rank() }
 
 // ## Jobs
 
-pub type JobAction = read | start | finish
+pub type JobAction = read | change | cancel | estimate | start | finish
 
 // Returns the job if `user` may do `action` to it. Otherwise the page shows why they may not.
 pub fn job(db: State, user: User, number: Int, action: JobAction) -> Job {
@@ -27,14 +27,21 @@ pub fn may(db: State, user: User, number: Int, action: JobAction) -> Bool {
 
 fn job_refusal(db: State, user: User, number: Int, action: JobAction) -> Str? {
   saved = db.job(number)
-  if who_may(action, is_lead: is_lead(user)) is some(reason) { return reason }
+  if who_may(action, saved.stage, is_lead: is_lead(user), is_owner: saved.owner_id == user.id)
+      is some(reason) {
+    return reason
+  }
+
   when_possible(action, saved.stage, is_next: db.next_to_start() == number)
 }
 
 // In these tables, the first row that matches wins.
-table who_may(action: JobAction, is_lead: Bool) -> Str? {
-  :start or :finish | false => "Only the shop lead can do that."
-  _                 | _     => none
+table who_may(action: JobAction, stage: Stage, is_lead: Bool, is_owner: Bool) -> Str? {
+  :start or :finish or :estimate | _        | false | _     => "Only the shop lead can do that."
+  :cancel                        | _        | true  | _     => none
+  :change or :cancel             | _        | _     | false => "That isn't your order."
+  :cancel                        | :started | _     | _     => "That job has been started, so ask the shop lead to cancel it."
+  _                              | _        | _     | _     => none
 }
 
 table when_possible(action: JobAction, stage: Stage, is_next: Bool) -> Str? {

@@ -1,23 +1,53 @@
 // What the lead does as jobs are made.
-import server/backend { Now, User }
+import calls { Edit }
+import server/backend { Tx, User }
+import ../share/hours { Hours }
 import ./access
 import ./outlook
 import ./records { Job }
 import ./state { State }
 
-export mutation start(user: User, edit db: State, now: Now, number: Int) {
+export mutation start(user: User, edit db: State, edit tx: Tx, number: Int) {
   job = access.job(db, user, number, :start)
-  outlook.save_progress(edit db, now)
+  outlook.save_progress(edit db, tx.now)
   db.jobs.put(number, Job { ..job, stage: :started })
+  db.record(tx, number, :started)
 }
 
-export mutation finish(user: User, edit db: State, now: Now, number: Int) {
+export mutation finish(user: User, edit db: State, edit tx: Tx, number: Int) {
   _ = access.job(db, user, number, :finish)
-  outlook.save_progress(edit db, now)
+  outlook.save_progress(edit db, tx.now)
 
   // What was left of it was made today, so the next job can't have those hours too.
   job = db.job(number)
   db.progress.spent =
     min(db.progress.spent + job.hours_left(), db.calendar.hours_on(db.progress.day))
-  db.end_job(number, :done, now)
+  db.end_job(number, :done, tx.now)
+  db.record(tx, number, :done)
+}
+
+pub type HoursLeft = Hours where 0 <= it <= 50_000, "Enter from 0 to 50,000 hours."
+
+// The job keeps this estimate even if its part's hours are changed later.
+export mutation estimate(
+  user: User,
+  edit db: State,
+  edit tx: Tx,
+  number: Int,
+  change: Edit<HoursLeft>,
+) -> HoursLeft {
+  _ = access.job(db, user, number, :estimate)
+  outlook.save_progress(edit db, tx.now)
+  job = db.job(number)
+  hours_left = change.over(HoursLeft.of(job.hours_left()) else panic("no job is that long"))
+  if hours_left == job.hours_left() { return hours_left }
+  if hours_left == 0 and job.stage == :waiting {
+    fail calls.invalid("A job that hasn't been started takes more than 0 hours.")
+  }
+
+  hours = job.hours_worked + hours_left
+  db.jobs.put(number, Job { ..job, hours, has_own_estimate: true })
+  outlook.check_fits(db)
+  db.record(tx, number, :new_estimate(hours))
+  hours_left
 }

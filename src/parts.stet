@@ -49,7 +49,7 @@ export mutation change(
 fn update_waiting_jobs(edit db: State, part_id: Str, hours_each: PartHours) {
   for number in copy db.queue {
     job = db.job(number)
-    if job.part_id == part_id and job.stage == :waiting {
+    if job.part_id == part_id and job.stage == :waiting and not job.has_own_estimate {
       db.jobs.put(number, Job { ..job, hours: hours_each * job.quantity })
     }
   }

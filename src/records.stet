@@ -30,9 +30,21 @@ pub data Job {
   need_by: Date,
   note: Note,
   hours: Hours,
-  hours_worked: Hours = 0,  // as of the State's `progress.day`
+  has_own_estimate: Bool = false,  // If not, `hours` follows its part's while it waits.
+  hours_worked: Hours = 0,         // as of the State's `progress.day`
   stage: Stage = :waiting,
   ended_at: Moment? = none,
 }
 
 pub fn Job.hours_left(self) -> Hours { @hours - @hours_worked }
+
+// Something that happened to a job. Everyone can read these.
+pub data Event { at: Moment, by_id: Text, what: Happening }
+
+pub type Happening =
+  | ordered
+  | new_date(was: Date, now: Date)
+  | new_estimate(hours: Hours)
+  | started
+  | done
+  | cancelled(reason: Text)

@@ -5,6 +5,7 @@ import ./account
 import ./account_mail
 import ./bench
 import ./capacity
+import ./jobs
 import ./orders
 import ./parts
 import ./people
@@ -24,6 +25,7 @@ pub fn add(edit router: backend.Router) {
   account.add_routes(edit router)
   bench.add_routes(edit router)
   capacity.add_routes(edit router)
+  jobs.add_routes(edit router)
   orders.add_routes(edit router)
   parts.add_routes(edit router)
   people.add_routes(edit router)

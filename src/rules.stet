@@ -54,16 +54,32 @@ pub fn jobs_go_forward(before: State, after: State, tx: Tx) -> Bool {
   after.jobs.all_changes(before.jobs, (_, old_job, new_job) => {
     was = old_job else return true
     job = new_job else return false
-    may_go(was.stage, job.stage, is_lead: is_by_lead(tx))
+    may_go(was.stage, job.stage, is_lead: is_by_lead(tx), is_owner: was.owner_id == tx.user_id)
   })
 }
 
-table may_go(from: Stage, to: Stage, is_lead: Bool) -> Bool {
-  :waiting | :waiting | _    => true
-  :waiting | :started | true => true
-  :started | :started | _    => true
-  :started | :done    | true => true
-  _        | _        | _    => false
+// A job that has ended has no row here, so it can't be changed at all.
+table may_go(from: Stage, to: Stage, is_lead: Bool, is_owner: Bool) -> Bool {
+  :waiting | :waiting               | _    | _    => true
+  :waiting | :started or :cancelled | true | _    => true
+  :waiting | :cancelled             | _    | true => true
+  :started | :started               | _    | _    => true
+  :started | :done or :cancelled    | true | _    => true
+  _        | _                      | _    | _    => false
+}
+
+pub fn jobs_are_edited_by_right(before: State, after: State, tx: Tx) -> Bool {
+  after.jobs.all_changes(before.jobs, (_, old_job, new_job) => {
+    was = old_job else return true
+    job = new_job else return false
+    has_same_terms = job.need_by == was.need_by and job.note == was.note
+    has_same_hours = job.hours == was.hours and job.hours_worked == was.hours_worked
+    (has_same_terms or was.owner_id == tx.user_id) and (has_same_hours or is_by_lead(tx))
+  })
+}
+
+pub fn history_is_fixed(before: State, after: State) -> Bool {
+  after.history.all_old_rows(before.history, _ => false)
 }
 
 // ## The queue's order

@@ -27,6 +27,7 @@ fn sample_state() -> State {
   add_job(edit sample, Job { ..job_for("ann"), stage: :started })
   add_job(edit sample, job_for("bo"))
   add_job(edit sample, job_for("cy"))
+  sample.record(saved_state.fake_tx("ann", now), 1, :ordered)
   sample
 }
 
@@ -92,4 +93,22 @@ test "nothing jumps ahead of a started job" {
   expect refusal("lee", db => db.queue.swap(0, 1)).contains("nothing jumps")
   expect refusal("lee", db => edit_job(edit db, 3, job => { job.stage = :started }))
     .contains("nothing jumps")
+}
+
+test "a job is cancelled only by a lead, or by its owner while it waits" {
+  expect refusal(each("bo", "lee"), db => db.end_job(2, :cancelled, now)) == ""
+  expect refusal("cy", db => db.end_job(2, :cancelled, now)).contains("starts or finishes")
+  expect refusal("ann", db => db.end_job(1, :cancelled, now)).contains("starts or finishes")
+}
+
+test "only its owner changes an order, and only a lead its hours" {
+  expect refusal("bo", db => edit_job(edit db, 2, job => { job.need_by = march(20) })) == ""
+  expect refusal(each("cy", "lee"), db => edit_job(edit db, 2, job => { job.need_by = march(20) }))
+    .contains("only its owner")
+  expect refusal("lee", db => edit_job(edit db, 2, job => { job.hours = 1 })) == ""
+  expect refusal("bo", db => edit_job(edit db, 2, job => { job.hours = 1 })).contains("its hours")
+}
+
+test "history isn't rewritten" {
+  expect refusal("lee", db => db.history.remove((1, 0))).contains("history")
 }

@@ -1,8 +1,11 @@
 // A small shop for scenes to begin from. It works 8 hours a day, Monday to Friday.
+import calls { Edit, Seen }
 import server/scenarios { TestClient }
 import ./account { joined, signed_in }
+import ./bench { HoursLeft }
+import ./jobs
 import ./main { march }
-import ./orders { Order }
+import ./orders { Order, Terms }
 import ./parts { PartDetails }
 import ./queue
 
@@ -35,4 +38,24 @@ pub fn numbers(client: TestClient) -> List<Int> {
 // The days of the month on which they'll finish.
 pub fn finishes(client: TestClient) -> List<Int> {
   client.send(Server.queue.list()).map(job => Int(job.finish.day))
+}
+
+pub fn set_need_by(client: TestClient, number: Int, day: Int) {
+  terms = client.send(Server.jobs.show(number)).terms
+  _ = client.send(Server.orders.change(number, Edit.of(terms, Terms {
+    ..terms,
+    need_by: march(day),
+  })))
+}
+
+pub fn estimate(client: TestClient, number: Int, hours: HoursLeft) {
+  queued = client.send(Server.jobs.show(number)).queued else panic("it has left the queue")
+  _ = client.send(
+    Server.bench.estimate(number, Edit.of(HoursLeft.of(queued.hours_left) else never, hours))
+  )
+}
+
+pub fn cancel(client: TestClient, number: Int, reason: Str = "Not needed") {
+  stage = client.send(Server.jobs.show(number)).stage
+  client.send(Server.orders.cancel(number, Seen.of(stage), reason))
 }

@@ -4,7 +4,7 @@ import server/saved_state
 import server/store
 import ../share/calendar { Calendar }
 import ./progress { Progress }
-import ./records { Job, Part, Stage, UserName }
+import ./records { Event, Happening, Job, Part, Stage, UserName }
 import ../share/roles { Role }
 import ./rules
 
@@ -13,7 +13,8 @@ pub type State {
   pub names: store.Table<Text, UserName> = store.Table(),
   pub parts: store.Table<Text, Part> = store.Table(),  // by id
   pub calendar: Calendar = Calendar {},
-  pub jobs: store.Table<Int, Job> = store.Table(),  // by number, from 1
+  pub jobs: store.Table<Int, Job> = store.Table(),              // by number, from 1
+  pub history: store.Table<(Int, Int), Event> = store.Table(),  // by job, and then in order
 
   // The numbers of the jobs that are started or waiting, in the order that they're made.
   pub queue: List<Int> = [],
@@ -43,6 +44,14 @@ pub fn State.end_job(edit self, number: Int, stage: Stage, now: Moment) {
   @queue.retain(other => other != number)
 }
 
+pub fn State.record(edit self, tx: saved_state.Tx, number: Int, what: Happening) {
+  @history.insert((number, @history.count_under(number)), Event {
+    at: tx.now,
+    by_id: tx.user_id,
+    what,
+  })
+}
+
 pub const database = saved_state.Database<State>.new()
 
 // Users sign in with an email address that they've shown is theirs. Their session is in a cookie.
@@ -63,7 +72,7 @@ pub State is saved_state.Stored {
   // require` below it is also proved for every mutation, including any that's added later.
   fn rules(before: State, after: State, edit tx: saved_state.Tx) {
     // A new table won't compile until it's listed here, as a reminder to give it a rule.
-    State { names: _, parts: _, calendar: _, jobs: _, queue: _, progress: _ } = after
+    State { names: _, parts: _, calendar: _, jobs: _, history: _, queue: _, progress: _ } = after
 
     tx.guard_rule("only a lead can set someone else's name", rules.names_are_own(before, after, tx))
 
@@ -96,6 +105,15 @@ pub State is saved_state.Stored {
       rules.jobs_go_forward(before, after, tx),
     )
     proved require kept_stages
+
+    kept_terms = tx.keeps_rule(
+      "only its owner changes an order, and only a lead its hours",
+      rules.jobs_are_edited_by_right(before, after, tx),
+    )
+    proved require kept_terms
+
+    kept_history = tx.keeps_rule("history isn't rewritten", rules.history_is_fixed(before, after))
+    proved require kept_history
 
     tx.guard_rule(
       "nothing jumps ahead of a started job",

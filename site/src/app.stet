@@ -5,6 +5,7 @@ import site
 import ./layout { Layout }
 import ./account_screen
 import ./hours_screen
+import ./job_screen
 import ./parts_screen
 import ./people_screen
 import ./queue_screen

@@ -106,7 +106,7 @@ view JobCell(job: QueuedJob) {
   <div class="job" class.mine={job.is_mine}>
     <span class="place" class.started={job.is_started}>"{job.place}"</span>
     <div>
-      <span class="job-title">{job.title}</span>
+      <a class="job-title" href="/jobs/{job.number}">{job.title}</a>
       <small>"{if job.is_mine { "You" } else { job.owner }} · {work_text(job)}"</small>
     </div>
   </div>

@@ -1,0 +1,96 @@
+// One job: where it stands, and what has happened to it.
+import widgets/relative_time { RelativeTime }
+import ../../share/hours { hours_text }
+import ../../src/jobs { JobDetails, Line }
+import ../../src/records { Happening, Stage }
+import ./dates { Lateness, day_text }
+import ./job_buttons { JobButtons }
+import ./job_forms { CancelButton, EstimateForm, TermsForm }
+import ./layout { Shell }
+
+view JobScreen(number: Int) at "/jobs/{number}" in Shell {
+  live job = await Server.jobs.show(number)
+
+  <title>{@job.title}</title>
+  <main class="flow">
+    <header>
+      <hgroup>
+        <h1>{@job.title}</h1>
+        <p>"Job {number}, for {@job.owner} " <StageBadge stage={@job.stage}/></p>
+      </hgroup>
+      <div class="row">
+        if @job.queued is some(queued) { <JobButtons job={queued}/> }
+        if @job.may_cancel { <CancelButton job={@job}/> }
+      </div>
+    </header>
+    <Facts job={@job}/>
+    <div class="with-aside">
+      <div class="stack">
+        if not @job.terms.note.is_blank() {
+          <h2>"Note for the shop"</h2>
+          <p class="written">{@job.terms.note}</p>
+        }
+        <h2>"History"</h2>
+        <ul class="list history">
+          for line in @job.history { <HistoryLine line={line}/> }
+        </ul>
+      </div>
+      if @job.may_change or @job.may_estimate {
+        <aside class="stack">
+          if @job.may_estimate and @job.queued is some(queued) { <EstimateForm job={queued}/> }
+          if @job.may_change { <TermsForm number={number} terms={@job.terms}/> }
+        </aside>
+      }
+    </div>
+  </main>
+}
+
+view StageBadge(stage: Stage) {
+  match stage {
+    :waiting => <span class="badge">"Waiting"</span>
+    :started => <span class="badge primary">"Started"</span>
+    :done => <span class="badge success">"Done"</span>
+    :cancelled => <span class="badge warning">"Cancelled"</span>
+  }
+}
+
+view Facts(job: JobDetails) {
+  <dl class="stats">
+    <div><dt>"Needed"</dt><dd>{day_text(job.terms.need_by)}</dd></div>
+    if job.queued is some(queued) {
+      <div>
+        <dt>"Finishes"</dt>
+        <dd>{day_text(queued.finish)}</dd>
+        <dd><Lateness days={queued.days_late}/></dd>
+      </div>
+      <div><dt>"Place in the queue"</dt><dd>"{queued.place}"</dd></div>
+    }
+    <div>
+      <dt>"Work"</dt>
+      <dd>{hours_text(job.hours)}</dd>
+      if job.queued is some(queued) and queued.is_started {
+        <dd>"{hours_text(queued.hours_left)} left"</dd>
+      }
+    </div>
+  </dl>
+}
+
+view HistoryLine(line: Line) {
+  <li>
+    <div class="written">{sentence(line.by, line.what)}</div>
+    <RelativeTime at={line.at} is_past={true} class="muted"/>
+  </li>
+}
+
+fn sentence(name: Str, what: Happening) -> Text {
+  match what {
+    :ordered => "{name} ordered it."
+    :new_date(was, now) =>
+      "{name} changed the day it's needed from {day_text(was)} to {day_text(now)}."
+    :new_estimate(hours) => "{name} put the work at {hours_text(hours)} in all."
+    :started => "{name} started it."
+    :done => "{name} marked it done."
+    :cancelled(reason) if reason.is_blank() => "{name} cancelled it."
+    :cancelled(reason) => "{name} cancelled it: “{reason}”"
+  }
+}

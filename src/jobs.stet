@@ -1,0 +1,57 @@
+// One job, as everyone sees it.
+import server/backend { Now, User }
+import ../share/hours { Hours }
+import ./access
+import ./account
+import ./orders { Terms }
+import ./outlook { Outlook }
+import ./queue { QueuedJob }
+import ./records { Happening, Stage }
+import ./state { State }
+
+pub data Line { key position: Int, at: Moment, by: Text, what: Happening }
+
+pub data JobDetails {
+  number: Int,
+  title: Text,
+  owner: Text,
+  is_mine: Bool,
+  stage: Stage,
+  hours: Hours,
+  terms: Terms,
+  queued: QueuedJob?,   // none once it's done or cancelled
+  history: List<Line>,  // newest first
+  may_change: Bool,
+  may_estimate: Bool,
+  may_cancel: Bool,
+}
+
+export query show(user: User, db: State, now: Now, number: Int) -> JobDetails {
+  job = access.job(db, user, number, :read)
+  JobDetails {
+    number,
+    title: db.title_of(number),
+    owner: account.name_of(db, job.owner_id),
+    is_mine: job.owner_id == user.id,
+    stage: job.stage,
+    hours: job.hours,
+    terms: Terms(job),
+    queued: db.queue.find(number).map(place => queue.queued_job(db, user, Outlook(db, now), place)),
+    history: history_of(db, number),
+    may_change: access.may(db, user, number, :change),
+    may_estimate: access.may(db, user, number, :estimate),
+    may_cancel: access.may(db, user, number, :cancel),
+  }
+}
+
+fn history_of(db: State, number: Int) -> List<Line> {
+  db.history.all().under(number).reversed().map(row => {
+    event = row.value()
+    Line {
+      position: row.key().1,
+      at: event.at,
+      by: account.name_of(db, event.by_id),
+      what: event.what,
+    }
+  })
+}
