@@ -10,7 +10,7 @@ import ./state { State }
 export mutation start(user: User, edit db: State, edit tx: Tx, number: Int) {
   job = access.job(db, user, number, :start)
   outlook.save_progress(edit db, tx.now)
-  db.jobs.put(number, Job { ..job, stage: :started })
+  db.jobs.put(number, Job { ..job, stage: :started, fixed_hours: db.hours_for(job) })
   db.record(tx, number, :started)
 }
 
@@ -19,9 +19,8 @@ export mutation finish(user: User, edit db: State, edit tx: Tx, number: Int) {
   outlook.save_progress(edit db, tx.now)
 
   // What was left of it was made today, so the next job can't have those hours too.
-  job = db.job(number)
   db.progress.spent =
-    min(db.progress.spent + job.hours_left(), db.calendar.hours_on(db.progress.day))
+    min(db.progress.spent + db.hours_left(number), db.calendar.hours_on(db.progress.day))
   db.end_job(number, :done, tx.now)
   db.record(tx, number, :done)
 }
@@ -36,17 +35,16 @@ export mutation estimate(
   number: Int,
   change: Edit<HoursLeft>,
 ) -> HoursLeft {
-  _ = access.job(db, user, number, :estimate)
+  job = access.job(db, user, number, :estimate)
   outlook.save_progress(edit db, tx.now)
-  job = db.job(number)
-  hours_left = change.over(HoursLeft.of(job.hours_left()) else panic("no job is that long"))
-  if hours_left == job.hours_left() { return hours_left }
+  hours_left = change.over(HoursLeft.of(db.hours_left(number)) else panic("no job is that long"))
+  if hours_left == db.hours_left(number) { return hours_left }
   if hours_left == 0 and job.stage == :waiting {
     fail calls.invalid("A job that hasn't been started takes more than 0 hours.")
   }
 
-  hours = job.hours_worked + hours_left
-  db.jobs.put(number, Job { ..job, hours, has_own_estimate: true })
+  hours = db.progress.worked_on(number) + hours_left
+  db.jobs.put(number, Job { ..job, fixed_hours: hours })
   outlook.check_fits(db)
   db.record(tx, number, :new_estimate(hours))
   hours_left

@@ -34,7 +34,7 @@ export query show(user: User, db: State, now: Now, number: Int) -> JobDetails {
     owner: account.name_of(db, job.owner_id),
     is_mine: job.owner_id == user.id,
     stage: job.stage,
-    hours: job.hours,
+    hours: db.hours_for(job),
     terms: Terms(job),
     queued: db.queue.find(number).map(place => queue.queued_job(db, user, Outlook(db, now), place)),
     history: history_of(db, number),

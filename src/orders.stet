@@ -37,11 +37,10 @@ export mutation place(user: User, edit db: State, edit tx: Tx, order: Order) -> 
     fail calls.invalid("The queue is full. Please talk to the shop lead.")
   }
 
-  hours = part.hours * quantity
-  outlook.check_fits(db, extra: hours)
+  outlook.check_fits(db, extra: part.hours * quantity)
 
   number = db.jobs.size() + 1
-  db.jobs.insert(number, Job { owner_id: user.id, part_id, quantity, need_by, note, hours })
+  db.jobs.insert(number, Job { owner_id: user.id, part_id, quantity, need_by, note })
   db.queue.push(number)
   db.record(tx, number, :ordered)
   number

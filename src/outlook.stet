@@ -5,7 +5,6 @@ import ../share/calendar { horizon_weeks }
 import ../share/hours { Hours }
 import ./forecast { Runway, Slot, total_hours }
 import ./progress { Progress }
-import ./records { Job }
 import ./shop_time
 import ./state { State }
 
@@ -27,22 +26,21 @@ pub fn Outlook.finish(self, place: Int) -> Date { @runway.finish(@slots, place) 
 pub fn save_progress(edit db: State, now: Moment) {
   Outlook { slots, runway } = Outlook(db, now)
   if runway.today <= db.progress.day { return }
-  db.progress = Progress { day: runway.today }
-  for slot in slots {
-    job = db.job(slot.job)
-    if job.stage == :started {
-      db.jobs.put(slot.job, Job { ..job, hours_worked: job.hours - slot.hours_left })
-    }
-  }
+  worked = Map.of(
+    slots.filter(slot => slot.is_started),
+    slot => (slot.job, db.hours_for(db.job(slot.job)) - slot.hours_left),
+  )
+  db.progress = Progress { day: runway.today, worked }
 }
 
-fn saved_slots(db: State) -> List<Slot> { db.queue.map(number => slot_for(number, db.job(number))) }
+fn saved_slots(db: State) -> List<Slot> { db.queue.map(number => saved_slot(db, number)) }
 
-fn slot_for(number: Int, job: Job) -> Slot {
+fn saved_slot(db: State, number: Int) -> Slot {
+  job = db.job(number)
   Slot {
     job: number,
     owner_id: job.owner_id,
-    hours_left: job.hours_left(),
+    hours_left: db.hours_left(number),
     need_by: job.need_by,
     is_started: job.stage == :started,
   }

@@ -4,7 +4,7 @@ import fields
 import unicode
 import server/backend { Staff, Tx, User }
 import ./outlook
-import ./records { Job, Part, PartHours, PartName }
+import ./records { Part, PartHours, PartName }
 import ./state { State }
 
 pub data PartDetails { name: PartName, hours: PartHours }
@@ -41,18 +41,8 @@ export mutation change(
   details = change.over(details_of(part))
   check_name_is_free(db, details.name, id)
   db.parts.put(id, Part { ..part, name: details.name, hours: details.hours })
-  update_waiting_jobs(edit db, id, details.hours)
   outlook.check_fits(db)
   details
-}
-
-fn update_waiting_jobs(edit db: State, part_id: Str, hours_each: PartHours) {
-  for number in copy db.queue {
-    job = db.job(number)
-    if job.part_id == part_id and job.stage == :waiting and not job.has_own_estimate {
-      db.jobs.put(number, Job { ..job, hours: hours_each * job.quantity })
-    }
-  }
 }
 
 export mutation set_retired(_: Staff, edit db: State, id: Text, is_retired: Bool) {

@@ -5,9 +5,13 @@ import ../share/calendar { Calendar, days_after }
 import ../share/hours { Hours }
 import ./forecast { Slot }
 
-// Each job's saved hours are right as of the start of `day`. `spent` is how much of that day has
-// gone to jobs that are now done.
-pub data Progress { day: Date = Date { year: 1970, month: 1, day: 1 }, spent: Hours = 0 }
+pub data Progress {
+  day: Date = Date { year: 1970, month: 1, day: 1 },
+  worked: Map<Int, Hours> = Map(),  // the hours that each started job had had before `day`
+  spent: Hours = 0,                 // how much of `day` has gone to jobs that are now done
+}
+
+pub fn Progress.worked_on(self, job: Int) -> Hours { @worked.get(job) else 0 }
 
 pub fn Progress.spent_on(self, day: Date) -> Hours {
   if day == @day { @spent } else { 0 }

@@ -29,14 +29,11 @@ pub data Job {
   quantity: Quantity,
   need_by: Date,
   note: Note,
-  hours: Hours,
-  has_own_estimate: Bool = false,  // If not, `hours` follows its part's while it waits.
-  hours_worked: Hours = 0,         // as of the State's `progress.day`
+  // The whole job's hours. Until the lead gives it its own or starts it, it follows its part's.
+  fixed_hours: Hours? = none,
   stage: Stage = :waiting,
   ended_at: Moment? = none,
 }
-
-pub fn Job.hours_left(self) -> Hours { @hours - @hours_worked }
 
 // Something that happened to a job. Everyone can read these.
 pub data Event { at: Moment, by_id: Text, what: Happening }

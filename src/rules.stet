@@ -23,7 +23,9 @@ pub fn lead_keeps_calendar(before: State, after: State, tx: Tx) -> Bool {
 
 pub fn jobs_begin_as_own(before: State, after: State, tx: Tx) -> Bool {
   after.jobs.all_changes(before.jobs, (_, old_job, new_job) => {
-    old_job is not none or (new_job?.owner_id == tx.user_id and new_job?.stage == :waiting)
+    if old_job is not none { return true }
+    job = new_job else return false
+    job.owner_id == tx.user_id and job.stage == :waiting and job.fixed_hours is none
   })
 }
 
@@ -73,7 +75,7 @@ pub fn jobs_are_edited_by_right(before: State, after: State, tx: Tx) -> Bool {
     was = old_job else return true
     job = new_job else return false
     has_same_terms = job.need_by == was.need_by and job.note == was.note
-    has_same_hours = job.hours == was.hours and job.hours_worked == was.hours_worked
+    has_same_hours = job.fixed_hours == was.fixed_hours
     (has_same_terms or was.owner_id == tx.user_id) and (has_same_hours or is_by_lead(tx))
   })
 }

@@ -8,7 +8,7 @@ const now = march(1).start_of_day()
 const bracket = Part { name: "Bracket", hours: 8 }
 
 fn job_for(owner_id: Str, need_by: Int = 9) -> Job {
-  Job { owner_id, part_id: "bracket", quantity: 1, need_by: march(need_by), note: "", hours: 8 }
+  Job { owner_id, part_id: "bracket", quantity: 1, need_by: march(need_by), note: "" }
 }
 
 fn add_job(edit db: State, job: Job) {
@@ -105,8 +105,9 @@ test "only its owner changes an order, and only a lead its hours" {
   expect refusal("bo", db => edit_job(edit db, 2, job => { job.need_by = march(20) })) == ""
   expect refusal(each("cy", "lee"), db => edit_job(edit db, 2, job => { job.need_by = march(20) }))
     .contains("only its owner")
-  expect refusal("lee", db => edit_job(edit db, 2, job => { job.hours = 1 })) == ""
-  expect refusal("bo", db => edit_job(edit db, 2, job => { job.hours = 1 })).contains("its hours")
+  expect refusal("lee", db => edit_job(edit db, 2, job => { job.fixed_hours = 1 })) == ""
+  expect refusal("bo", db => edit_job(edit db, 2, job => { job.fixed_hours = 1 }))
+    .contains("its hours")
 }
 
 test "history isn't rewritten" {

@@ -3,6 +3,7 @@ import server/members
 import server/saved_state
 import server/store
 import ../share/calendar { Calendar }
+import ../share/hours { Hours }
 import ./progress { Progress }
 import ./records { Event, Happening, Job, Part, Stage, UserName }
 import ../share/roles { Role }
@@ -28,10 +29,23 @@ pub fn State.job(self, number: Int) -> Job {
   @jobs.get(number) else panic("jobs are never removed")
 }
 
+fn State.part_for(self, job: Job) -> Part {
+  @parts.get(job.part_id) else panic("parts are never removed")
+}
+
+pub fn State.hours_for(self, job: Job) -> Hours {
+  job.fixed_hours else (@part_for(job).hours * job.quantity)
+}
+
+// As of the start of `progress.day`.
+pub fn State.hours_left(self, number: Int) -> Hours {
+  @hours_for(@job(number)) - @progress.worked_on(number)
+}
+
 // Gives "Bracket × 3", or just "Bracket" for one.
 pub fn State.title_of(self, number: Int) -> Text {
   job = @job(number)
-  part = @parts.get(job.part_id) else panic("parts are never removed")
+  part = @part_for(job)
   if job.quantity == 1 { part.name } else { "{part.name} × {job.quantity}" }
 }
 
