@@ -1,0 +1,116 @@
+// Who a move up the queue would hurt, and whether it may go ahead. These are plain functions of the
+// queue, so what they claim is proved for every queue and every calendar.
+import ../share/lateness { days_late }
+import ../share/setback { Setback }
+import ./forecast { Runway, Slot }
+
+// The job at `from` goes to `to`, and those in between each drop one place. Places count from 0.
+pub data Move { from: Size, to: Size } where to < from
+
+pub fn Move.apply<T: Copy + Owned>(self, items: [T]) -> List<T> {
+  require @from < items.size
+  claim result.size == items.size
+  claim every place in 0..items.size { identical(result[@new_place(place)], items[place]) }
+
+  var moved = List<T>()
+  moved.extend(items[..@to])
+  moved.push(items[@from])
+  moved.extend(items[@to..@from])
+  moved.extend(items[@from + 1..])
+  moved
+}
+
+pub fn Move.new_place(self, place: Int) -> Int {
+  if place == @from { @to } else if @to <= place < @from { place + 1 } else { place }
+}
+
+// What the move would do to the job at `place`, whether or not that's any harm.
+pub fn Move.effect(self, slots: [Slot], runway: Runway, place: Int) -> Setback {
+  require @from < slots.size and 0 <= place < slots.size
+
+  Slot { job, owner_id, need_by, .. } = slots[place]
+  was = runway.finish(slots, place)
+  becomes = runway.finish(@apply(slots), @new_place(place))
+  Setback { job, owner_id, need_by, was, becomes }
+}
+
+// The brief's words: the part would become late, or would be later than it already is.
+spec fn Move.hurts(self, slots: [Slot], runway: Runway, place: Int) -> Bool {
+  becomes = runway.finish(@apply(slots), @new_place(place)).day_number()
+  becomes > slots[place].need_by.day_number() and becomes > runway.finish(slots, place).day_number()
+}
+
+// The jobs that the move would make late or later, including any of the mover's own.
+pub fn Move.setbacks(self, slots: [Slot], runway: Runway) -> List<Setback> {
+  require @from < slots.size
+  claim every place in 0..slots.size {
+    if @hurts(slots, runway, place) { result.has(@effect(slots, runway, place)) }
+  }
+
+  claim every setback in result {
+    any place in 0..slots.size {
+      @hurts(slots, runway, place) and setback == @effect(slots, runway, place)
+    }
+  }
+
+  List
+    .filled_by(slots.size, place => @effect(slots, runway, place))
+    .filter(effect => effect.days_late() > days_late(effect.was, effect.need_by))
+}
+
+// The setbacks that still need their owners' consent.
+pub fn unagreed(setbacks: [Setback], asker_id: Str, consents: [Setback]) -> List<Setback> {
+  setbacks.filter(setback => {
+    setback.owner_id != asker_id and not consents.any(consent => consent.covers(setback))
+  })
+}
+
+// A consent is the setback that someone was shown when they agreed.
+pub fn Move.is_allowed(self, slots: [Slot], runway: Runway, consents: [Setback]) -> Bool {
+  require @from < slots.size
+
+  // It needs consent from exactly the colleagues that it hurts, and passes nothing that's started.
+  claim result
+    == ((every place in @to..=@from { not slots[place].is_started })
+      and every place in 0..slots.size {
+        if @hurts(slots, runway, place) and slots[place].owner_id != slots[@from].owner_id {
+          any consent in consents { consent.covers(@effect(slots, runway, place)) }
+        }
+      })
+
+  // No colleague ends up waiting past a day that they had either asked for, been told or accepted.
+  claim every place in 0..slots.size {
+    slot = slots[place]
+    finish = runway.finish(@apply(slots), @new_place(place)).day_number()
+    if result and slot.owner_id != slots[@from].owner_id {
+      finish <= slot.need_by.day_number()
+        or finish <= runway.finish(slots, place).day_number()
+        or any consent in consents {
+          consent.job == slot.job
+            and consent.owner_id == slot.owner_id
+            and finish <= consent.becomes.day_number()
+        }
+    }
+  }
+
+  not slots[@to..@from + 1].any(slot => slot.is_started)
+    and unagreed(@setbacks(slots, runway), slots[@from].owner_id, consents).is_empty()
+}
+
+// Drops everything that a person agreed to if any part of their delay has grown past it.
+pub fn standing_consents(consents: [Setback], setbacks: [Setback]) -> List<Setback> {
+  claim every kept in result { consents.has(kept) }
+  claim every consent in consents {
+    result.has(consent) == every setback in setbacks {
+      if setback.owner_id == consent.owner_id {
+        any given in consents { given.covers(setback) }
+      }
+    }
+  }
+
+  consents.filter(consent => {
+    setbacks.all(setback => {
+      setback.owner_id != consent.owner_id or consents.any(given => given.covers(setback))
+    })
+  })
+}
