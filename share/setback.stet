@@ -1,4 +1,4 @@
-// What a move up the queue would do to another job.
+// What a move up the queue would do to one job.
 import time { Date }
 import ./lateness
 
@@ -7,6 +7,8 @@ pub data Setback { job: Int, owner_id: Text, need_by: Date, was: Date, becomes: 
 
 pub fn Setback.days_late(self) -> Int { lateness.days_late(@becomes, @need_by) }
 pub fn Setback.days_lost(self) -> Int { time.days_between(@was, @becomes) }
+
+pub fn Setback.is_harmful(self) -> Bool { @days_late() > lateness.days_late(@was, @need_by) }
 
 // Whether agreeing to this setback counts as agreeing to `current`, because the delay hasn't grown.
 pub fn Setback.covers(self, current: Setback) -> Bool {

@@ -17,6 +17,7 @@ test "each route keeps users apart" with scenarios {
     :shared("/_calls/parts/list"),
     :shared("/_calls/queue/list"),
     :shared("/_calls/jobs/*"),
+    :shared("/_calls/asking/plan"),
     :shared("/_calls/orders/quote"),
     :shared_input("POST /_calls/orders/place", "part_id"),
     :shared("/_calls/capacity/show"),

@@ -1,6 +1,5 @@
 // Who a move up the queue would hurt, and whether it may go ahead. These are plain functions of the
 // queue, so what they claim is proved for every queue and every calendar.
-import ../share/lateness { days_late }
 import ../share/setback { Setback }
 import ./forecast { Runway, Slot }
 
@@ -55,7 +54,7 @@ pub fn Move.setbacks(self, slots: [Slot], runway: Runway) -> List<Setback> {
 
   List
     .filled_by(slots.size, place => @effect(slots, runway, place))
-    .filter(effect => effect.days_late() > days_late(effect.was, effect.need_by))
+    .filter(effect => effect.is_harmful())
 }
 
 // The setbacks that still need their owners' consent.

@@ -21,6 +21,8 @@ pub fn Outlook.new(db: State, now: Moment, extra: Hours = 0) -> Outlook {
 
 pub fn Outlook.finish(self, place: Int) -> Date { @runway.finish(@slots, place) }
 
+pub fn Outlook.place_of(self, job: Int) -> Size? { @slots.find_where(slot => slot.job == job) }
+
 // Call this before changing what's started or how many hours the shop has, so that the change
 // doesn't reach back to days that have passed.
 pub fn save_progress(edit db: State, now: Moment) {

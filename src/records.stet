@@ -1,6 +1,9 @@
 // The rows that the server saves. A form shows the message that follows each `where`.
 import time { Date }
+import server/store
 import ../share/hours { Hours }
+import ../share/setback { Setback }
+import ./moves
 
 pub type UserName = Text
   where not it.is_blank() and it.char_count() <= 100, "Enter a name of up to 100 characters."
@@ -42,6 +45,69 @@ pub type Happening =
   | ordered
   | new_date(was: Date, now: Date)
   | new_estimate(hours: Hours)
+  | moved_up(from: Int, to: Int)
   | started
   | done
   | cancelled(reason: Text)
+
+// ## Requests to move up
+
+// A request is `overtaken` once its job has left the queue, or has nothing left to pass.
+pub type Status = open | moved | declined(by_id: Text) | withdrawn | overtaken
+
+pub data Request {
+  job: Int,
+  asker_id: Text,
+  asked_at: Moment,
+  passing: List<Int>,  // It asks to go ahead of whichever of these jobs are still waiting.
+  status: Status = :open,
+  consents: List<Setback> = [],  // what people agreed to, for as long as that counts
+
+  // review.stet keeps these up to date while the request is open.
+  gain: Setback,  // what the move would do for the asker's own job
+  setbacks: List<Setback> = [],
+  lapsed: List<Setback> = [],  // each person's last consent that stopped counting
+  shown_to: List<Text> = [],   // everyone it has ever been put to
+  review_at: Moment? = none,
+}
+
+pub fn Request.is_open(self) -> Bool { @status is :open }
+
+// The ids of the people whose answers it's waiting for.
+pub fn Request.awaited(self) -> List<Text> {
+  if not @is_open() { return [] }
+  owners_of(moves.unagreed(@setbacks, @asker_id, @consents))
+}
+
+pub fn owners_of(setbacks: [Setback]) -> List<Text> {
+  var ids = List<Text>()
+  for setback in setbacks {
+    if not ids.has(setback.owner_id) { ids.push(setback.owner_id) }
+  }
+
+  ids
+}
+
+pub data RequestIndexes {
+  job: store.Index<Int>,
+  open: store.Index<Int>,  // by job, so that no job has two
+  person: store.Index<Text>,
+  review: store.Due,
+}
+
+pub RequestIndexes is store.Indexes<Text, Request> {
+  fn add_keys(edit self, _id: Text, request: Request) {
+    @job.add(request.job)
+    @person.add(request.asker_id)
+    for id in request.shown_to { @person.add(id) }
+    if request.is_open() {
+      @open.add_unique(request.job)
+      @review.add(request.review_at)
+    }
+  }
+}
+
+// A line in a request's conversation, with anything that the person wrote.
+pub data Remark { at: Moment, person_id: Text, kind: RemarkKind, words: Text = "" }
+
+pub type RemarkKind = asked | agreed | declined | lapsed | withdrawn | moved | overtaken

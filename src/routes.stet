@@ -3,6 +3,7 @@ import server/backend
 import server/http
 import ./account
 import ./account_mail
+import ./asking
 import ./bench
 import ./capacity
 import ./jobs
@@ -11,6 +12,7 @@ import ./parts
 import ./people
 import ./queue
 import ./reset
+import ./review
 import ./state { database }
 
 // To keep one user from filling the server, add `calls_per_tenant` (`stet doc OVERLOAD`).
@@ -23,6 +25,7 @@ pub fn config() -> http.Config {
 // A file's add_routes serves its queries and mutations.
 pub fn add(edit router: backend.Router) {
   account.add_routes(edit router)
+  asking.add_routes(edit router)
   bench.add_routes(edit router)
   capacity.add_routes(edit router)
   jobs.add_routes(edit router)
@@ -32,6 +35,7 @@ pub fn add(edit router: backend.Router) {
   queue.add_routes(edit router)
   reset.add_routes(edit router)
   backend.add_sign_out(edit router, database)
+  router.background(() => review.each_midnight())
   router.background(() => account_mail.send_codes(database))
   router.background(() => account_mail.send_links(database))
 }

@@ -82,12 +82,5 @@ pub fn jobs_are_edited_by_right(before: State, after: State, tx: Tx) -> Bool {
 
 pub fn history_is_fixed(before: State, after: State) -> Bool {
   after.history.all_old_rows(before.history, _ => false)
-}
-
-// ## The queue's order
-
-// The started jobs lead the queue, in the order that they had before.
-pub fn started_jobs_stay_ahead(before: State, after: State) -> Bool {
-  started = before.queue.filter(number => after.jobs.get(number)?.stage == :started)
-  after.queue[..min(started.size, after.queue.size)] == started[..]
+    and after.remarks.all_old_rows(before.remarks, _ => false)
 }

@@ -4,7 +4,7 @@ import server/saved_state
 import ./main { march }
 import ./records { Job, Part }
 
-const now = march(1).start_of_day()
+pub const now = march(1).start_of_day()
 const bracket = Part { name: "Bracket", hours: 8 }
 
 fn job_for(owner_id: Str, need_by: Int = 9) -> Job {
@@ -16,13 +16,14 @@ fn add_job(edit db: State, job: Job) {
   db.queue.push(db.jobs.size())
 }
 
-fn edit_job(edit db: State, number: Int, change: fn(edit Job)) {
+pub fn edit_job(edit db: State, number: Int, change: fn(edit Job)) {
   _ = db.jobs.update(number, job => change(edit job))
 }
 
 // Ann has job 1, which is started, and Bo and Cy have the next two.
-fn sample_state() -> State {
+pub fn sample_state() -> State {
   var sample = State {}
+  sample.progress.day = march(1)
   sample.parts.insert("bracket", bracket)
   add_job(edit sample, Job { ..job_for("ann"), stage: :started })
   add_job(edit sample, job_for("bo"))
@@ -33,7 +34,10 @@ fn sample_state() -> State {
 
 // Returns the name of the rule that stops this edit, or "" if none does. Lee is the shop lead.
 fn refusal(user_id: Str, make_edit: fn(edit State)) -> Text {
-  before = sample_state()
+  refusal_from(sample_state(), user_id, make_edit)
+}
+
+pub fn refusal_from(before: State, user_id: Str, make_edit: fn(edit State)) -> Text {
   role = if user_id == "lee" { Role.lead } else { Role.designer }
   var after = copy before, tx = saved_state.fake_tx(user_id, now, role.rank())
   make_edit(edit after)

@@ -2,6 +2,7 @@
 import calls { Edit, Seen }
 import server/scenarios { TestClient }
 import ./account { joined, signed_in }
+import ./asking { Proposal }
 import ./bench { HoursLeft }
 import ./jobs
 import ./main { march }
@@ -58,4 +59,17 @@ pub fn estimate(client: TestClient, number: Int, hours: HoursLeft) {
 pub fn cancel(client: TestClient, number: Int, reason: Str = "Not needed") {
   stage = client.send(Server.jobs.show(number)).stage
   client.send(Server.orders.cancel(number, Seen.of(stage), reason))
+}
+
+// What the asker's screen would say about this move.
+pub fn proposal(asker: TestClient, job: Int, ahead_of: Int) -> Proposal {
+  places = asker.send(Server.asking.plan(job)).places
+  first = places.find_where(place => place.passed.number == ahead_of) else panic("it isn't offered")
+  setbacks = places[first..].filter(place => place.is_hurt).map(place => place.effect)
+  Proposal { job, ahead_of, finish: places[first].finish, setbacks }
+}
+
+// Asks to move up, and returns the request's id.
+pub fn ask(asker: TestClient, job: Int, ahead_of: Int, reason: Str = "The lab is booked.") -> Text {
+  asker.send(Server.asking.ask(Seen.of(proposal(asker, job, ahead_of)), reason))
 }

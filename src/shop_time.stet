@@ -3,13 +3,17 @@ import calls
 import time { Date }
 import tzdata
 import zone { Zone }
-import ../share/calendar { Calendar, horizon }
+import ../share/calendar { Calendar, days_after, horizon }
 
 fn zone_of(shop: Calendar) -> Zone {
   tzdata.load(shop.zone) else panic("only a known zone is saved")
 }
 
 pub fn today(shop: Calendar, now: Moment) -> Date { zone_of(shop).to_local(now).date }
+
+pub fn next_midnight(shop: Calendar, now: Moment) -> Moment {
+  zone_of(shop).start_of_day(days_after(today(shop, now), 1))
+}
 
 // Refuses a date that has passed, or that's too far off to plan for.
 pub fn check_upcoming(day: Date, shop_today: Date, field: Str) {

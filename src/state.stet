@@ -1,12 +1,15 @@
 // What the server saves. rules.stet says what each of its rules means.
 import server/members
+import server/private_rows { Private }
 import server/saved_state
 import server/store
 import ../share/calendar { Calendar }
 import ../share/hours { Hours }
 import ./progress { Progress }
-import ./records { Event, Happening, Job, Part, Stage, UserName }
+import ./records { Event, Happening, Job, Part, Remark, Request, RequestIndexes, Stage, UserName }
 import ../share/roles { Role }
+import ./request_rules
+import ./review
 import ./rules
 
 pub type State {
@@ -20,6 +23,10 @@ pub type State {
   // The numbers of the jobs that are started or waiting, in the order that they're made.
   pub queue: List<Int> = [],
   pub progress: Progress = Progress {},
+  pub requests: store.Table<Text, Request, store.InMemory, RequestIndexes> = store.Table(),
+
+  // By request, and then in order. Each row's owner is its request's id.
+  pub remarks: store.Table<(Text, Int), Private<Remark>> = store.Table(),
 }
 
 pub State is store.Tables
@@ -58,12 +65,29 @@ pub fn State.end_job(edit self, number: Int, stage: Stage, now: Moment) {
   @queue.retain(other => other != number)
 }
 
-pub fn State.record(edit self, tx: saved_state.Tx, number: Int, what: Happening) {
+pub fn State.record(
+  edit self,
+  tx: saved_state.Tx,
+  number: Int,
+  what: Happening,
+  by_id: Str? = none,
+) {
   @history.insert((number, @history.count_under(number)), Event {
     at: tx.now,
-    by_id: tx.user_id,
+    by_id: by_id else tx.user_id,
     what,
   })
+}
+
+pub fn State.request(self, id: Str) -> Request {
+  @requests.get(id) else panic("requests are never removed")
+}
+
+// Their ids, oldest first.
+pub fn State.open_requests(self) -> List<Text> { @requests.all_by(it => it.open).keys().sorted() }
+
+pub fn State.add_remark(edit self, request_id: Str, remark: Remark) {
+  @remarks.insert((request_id, @remarks.count_under(request_id)), Private(request_id, remark))
 }
 
 pub const database = saved_state.Database<State>.new()
@@ -82,11 +106,25 @@ pub State is saved_state.Stored {
   keeps_jobs = true
   staff_role = Role.lead.rank()  // The lowest rank for an export that takes `Staff`.
 
+  fn add_to_change(_before: State, edit after: State, edit tx: saved_state.Tx) {
+    review.settle(edit after, edit tx)
+  }
+
   // This runs after every change, and if a rule is broken, nothing is saved. One that has `proved
   // require` below it is also proved for every mutation, including any that's added later.
   fn rules(before: State, after: State, edit tx: saved_state.Tx) {
     // A new table won't compile until it's listed here, as a reminder to give it a rule.
-    State { names: _, parts: _, calendar: _, jobs: _, history: _, queue: _, progress: _ } = after
+    State {
+      names: _,
+      parts: _,
+      calendar: _,
+      jobs: _,
+      history: _,
+      queue: _,
+      progress: _,
+      requests: _,
+      remarks: _,
+    } = after
 
     tx.guard_rule("only a lead can set someone else's name", rules.names_are_own(before, after, tx))
 
@@ -131,7 +169,27 @@ pub State is saved_state.Stored {
 
     tx.guard_rule(
       "nothing jumps ahead of a started job",
-      rules.started_jobs_stay_ahead(before, after),
+      request_rules.started_jobs_stay_ahead(before, after),
+    )
+    tx.guard_rule(
+      "a job only moves up by a request",
+      request_rules.moves_are_requested(before, after),
+    )
+    tx.guard_rule(
+      "a move makes nobody later than they agreed to",
+      request_rules.delays_are_agreed(before, after, tx.now),
+    )
+    tx.guard_rule(
+      "only its owner asks for a job to move",
+      request_rules.asker_owns_job(before, after, tx),
+    )
+    tx.guard_rule(
+      "nobody agrees for someone else",
+      request_rules.consents_are_own(before, after, tx),
+    )
+    tx.guard_rule(
+      "a request that has ended stays ended",
+      request_rules.ended_requests_are_fixed(before, after),
     )
   }
 

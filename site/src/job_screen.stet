@@ -88,6 +88,7 @@ fn sentence(name: Str, what: Happening) -> Text {
     :new_date(was, now) =>
       "{name} changed the day it's needed from {day_text(was)} to {day_text(now)}."
     :new_estimate(hours) => "{name} put the work at {hours_text(hours)} in all."
+    :moved_up(from, to) => "{name} moved it up from place {from} to place {to}."
     :started => "{name} started it."
     :done => "{name} marked it done."
     :cancelled(reason) if reason.is_blank() => "{name} cancelled it."

@@ -1,0 +1,93 @@
+// Choosing how far to move up, and asking for it.
+import calls { Seen }
+import time { Date }
+import server/backend { Now, Tx, User }
+import ../share/setback { Setback }
+import ./access
+import ./moves { Move }
+import ./outlook { Outlook }
+import ./queue { QueuedJob }
+import ./records { Note, Remark, Request }
+import ./state { State }
+
+// A place that a job could take, just ahead of `passed`.
+pub data Place {
+  passed: QueuedJob,
+  finish: Date,  // for the job that moves
+
+  // A job drops back by the same hours however far the other goes, so this holds for every place
+  // from here forward.
+  effect: Setback,
+  is_hurt: Bool,
+}
+
+pub data Plan { job: QueuedJob, started: List<QueuedJob>, places: List<Place> }
+
+export query plan(user: User, db: State, now: Now, number: Int) -> Plan {
+  _ = access.job(db, user, number, :plan)
+  outlook = Outlook(db, now)
+  Outlook { slots, runway } = outlook
+  from = place_in_queue(outlook, number)
+  var plan = Plan { job: queue.queued_job(db, user, outlook, from), started: [], places: [] }
+  for to in 0..from {
+    passed = queue.queued_job(db, user, outlook, to)
+    if passed.is_started {
+      plan.started.push(passed)
+      continue
+    }
+
+    move = Move { from, to }
+    effect = move.effect(slots, runway, to)
+    finish = move.effect(slots, runway, from).becomes
+    plan.places.push(Place { passed, finish, effect, is_hurt: effect.is_harmful() })
+  }
+
+  plan
+}
+
+// A move, and what the asker was told that it would do.
+pub data Proposal { job: Int, ahead_of: Int, finish: Date, setbacks: List<Setback> }
+
+// Returns the request's id. If it needs nobody's consent, the job has moved by then.
+export mutation ask(
+  user: User,
+  edit db: State,
+  edit tx: Tx,
+  seen: Seen<Proposal>,
+  reason: Note,
+) -> Text {
+  Proposal { job, ahead_of, .. } = seen.value
+  _ = access.job(db, user, job, :move_up)
+  outlook = Outlook(db, tx.now)
+  move = move_ahead_of(outlook, job, ahead_of)
+  gain = move.effect(outlook.slots, outlook.runway, move.from)
+  setbacks = move.setbacks(outlook.slots, outlook.runway)
+  seen.check_unchanged(
+    Proposal { job, ahead_of, finish: gain.becomes, setbacks },
+    message: "The queue has changed. Check what the move would do now, and try again.",
+  )
+
+  if reason.is_blank() and setbacks.any(setback => setback.owner_id != user.id) {
+    fail calls.invalid("Tell your colleagues why it can't wait.", field: "reason")
+  }
+
+  id = tx.new_id()
+  passing = db.queue[move.to..move.from]
+  db.requests.insert(id, Request { job, asker_id: user.id, asked_at: tx.now, passing, gain })
+  db.add_remark(id, Remark { at: tx.now, person_id: user.id, kind: :asked, words: reason })
+  id
+}
+
+fn place_in_queue(outlook: Outlook, number: Int) -> Size {
+  outlook.place_of(number) else fail calls.invalid("That job is no longer in the queue.")
+}
+
+fn move_ahead_of(outlook: Outlook, job: Int, other: Int) -> Move {
+  (from, to) = (place_in_queue(outlook, job), place_in_queue(outlook, other))
+  if outlook.slots[to].is_started {
+    fail calls.invalid("That job has been started, so nothing can go ahead of it.")
+  }
+
+  if to >= from { fail calls.invalid("That job isn't ahead of yours.") }
+  Move { from, to }
+}

@@ -1,0 +1,86 @@
+// What the rules about requests and the queue's order in state.stet mean. They look only at the
+// State before and after a change, and share none of the code that decides on a move.
+import time { Date }
+import server/saved_state { Tx }
+import ./forecast { Slot }
+import ./outlook { Outlook }
+import ./records { Request }
+import ./state { State }
+
+pub fn asker_owns_job(before: State, after: State, tx: Tx) -> Bool {
+  after.requests.all_new_values(
+    before.requests,
+    request => (request.asker_id, request.job, request.passing),
+    ((asker_id, job, _)) => asker_id == tx.user_id and after.jobs.get(job)?.owner_id == asker_id,
+  )
+}
+
+pub fn consents_are_own(before: State, after: State, tx: Tx) -> Bool {
+  after.requests.all_changes(before.requests, (_, was, now) => {
+    request = now else return true
+    request.consents.all(consent => {
+      consent.owner_id == tx.user_id or (was is some(earlier) and earlier.consents.has(consent))
+    })
+  })
+}
+
+pub fn ended_requests_are_fixed(before: State, after: State) -> Bool {
+  after.requests.all_old_rows(before.requests, request => request.is_open())
+}
+
+// ## The queue's order
+
+// The started jobs lead the queue, in the order that they had before.
+pub fn started_jobs_stay_ahead(before: State, after: State) -> Bool {
+  started = before.queue.filter(number => after.jobs.get(number)?.stage == :started)
+  after.queue[..min(started.size, after.queue.size)] == started[..]
+}
+
+// The queue as it would be after this change if nothing had moved up.
+fn unmoved_queue(before: State, after: State) -> List<Int> {
+  before.queue.filter(number => after.queue.has(number))
+    + after.queue.filter(number => not before.queue.has(number))
+}
+
+// The requests for a job that were granted by this very change.
+fn granted_for(before: State, after: State, number: Int) -> List<Request> {
+  after.requests
+    .all_with_key(it => it.job, number)
+    .keys()
+    .filter(id => before.requests.get(id)?.status != :moved)
+    .map(id => after.request(id))
+    .filter(request => request.status is :moved)
+}
+
+pub fn moves_are_requested(before: State, after: State) -> Bool {
+  var unplaced = unmoved_queue(before, after)
+  for number in after.queue {
+    jobs_passed = unplaced.find(number) else continue
+    if jobs_passed > 0 and granted_for(before, after, number).is_empty() { return false }
+    _ = unplaced.remove(jobs_passed)
+  }
+
+  true
+}
+
+pub fn delays_are_agreed(before: State, after: State, now: Moment) -> Bool {
+  unmoved = unmoved_queue(before, after)
+  if after.queue == unmoved { return true }
+
+  granted = after.queue.flat_map(number => granted_for(before, after, number))
+  outlook = Outlook(after, now)
+  unmoved_slots = outlook.slots.sorted_by(slot => unmoved.find(slot.job) else 0)
+  for old_place, slot in unmoved_slots {
+    finish = outlook.finish(outlook.place_of(slot.job) else return false)
+    is_hurt = finish > slot.need_by and finish > outlook.runway.finish(unmoved_slots, old_place)
+    if is_hurt and not granted.any(request => accepts(request, slot, finish)) { return false }
+  }
+
+  true
+}
+
+fn accepts(request: Request, slot: Slot, finish: Date) -> Bool {
+  request.asker_id == slot.owner_id or request.consents.any(consent => {
+    consent.job == slot.job and consent.owner_id == slot.owner_id and finish <= consent.becomes
+  })
+}
