@@ -2,8 +2,9 @@
 // themselves. An export that takes `Staff` is for leads alone.
 import calls
 import server/backend { User }
+import server/private_rows { Private }
 import ../share/roles { Role }
-import ./records { Job, Stage }
+import ./records { Job, Remark, Request, Stage }
 import ./state { State }
 
 pub fn is_lead(user: User) -> Bool { user.role >= Role.lead.rank() }
@@ -57,4 +58,85 @@ table when_possible(action: JobAction, stage: Stage, is_next: Bool) -> Str? {
   :move_up           | :waiting   | true  => "That job is already the next to start."
   :finish            | :waiting   | _     => "That job hasn't been started yet."
   _                  | _          | _     => none
+}
+
+// ## Requests
+
+pub type RequestAction = read | agree | decline | withdraw
+
+pub fn may_see(user: User, saved: Request) -> Bool {
+  is_lead(user) or saved.asker_id == user.id or saved.shown_to.has(user.id)
+}
+
+// Someone who may not see a request is told that it doesn't exist.
+pub fn request(db: State, user: User, id: Str, action: RequestAction) -> Request {
+  claim if succeeds { db.requests.row(id) == result and may_see(user, result) }
+
+  saved = db.requests.get(id) else fail calls.not_found(no_such_request)
+  if not may_see(user, saved) { fail calls.not_found(no_such_request) }
+  if request_refusal(user, saved, action) is some(reason) { fail calls.forbidden(reason) }
+  saved
+}
+
+const no_such_request = "There's no such request, or it doesn't involve you."
+
+pub fn request_refusal(user: User, saved: Request, action: RequestAction) -> Str? {
+  standing = if saved.asker_id == user.id {
+    Standing.asker
+  } else if saved.awaited().has(user.id) {
+    Standing.awaited
+  } else if saved.setbacks_for(user.id).is_empty() {
+    Standing.unaffected
+  } else {
+    Standing.agreed
+  }
+
+  who_may_answer(action, is_open: saved.is_open(), standing: standing)
+}
+
+type Standing = asker | awaited | agreed | unaffected
+
+table who_may_answer(action: RequestAction, is_open: Bool, standing: Standing) -> Str? {
+  :read     | _     | _           => none
+  _         | false | _           => "This request has already ended."
+  :withdraw | _     | :asker      => none
+  :withdraw | _     | _           => "That isn't your request."
+  _         | _     | :asker      => "You can't answer your own request."
+  _         | _     | :unaffected => "This move wouldn't make any part of yours late, so it doesn't need your answer."
+  :agree    | _     | :agreed     => "You've already agreed."
+  _         | _     | _           => none
+}
+
+// The ids of the open requests that `user` may see, oldest first.
+pub fn open_requests(db: State, user: User) -> List<Text> {
+  db.open_requests().filter(id => may_see(user, db.request(id)))
+}
+
+// The ids of the latest requests that `user` may see and that have ended, newest first.
+pub fn ended_requests(db: State, user: User, limit: Int) -> List<Text> {
+  enough = limit + db.open_requests().size
+  var ids = if is_lead(user) {
+    db.requests.all().reversed().limit(enough).keys()
+  } else {
+    db.requests.all_with_key(it => it.person, user.id).reversed().limit(enough).keys()
+  }
+
+  ids.retain(id => not db.request(id).is_open())
+  ids.truncate(limit)
+  ids
+}
+
+// This is the only way to look inside a remark, as a claim in main.stet shows.
+pub fn remark(db: State, user: User, stored: Private<Remark>) -> read Remark? {
+  from stored
+
+  claim if result is not none {
+    db.requests.row(stored.owner) is some(saved)
+      and (user.role >= Role.lead.rank()
+        or saved.asker_id == user.id
+        or saved.shown_to.has(user.id))
+  }
+
+  if not may_see(user, try db.requests.get(stored.owner)) { return none }
+  stored.read(private_rows.read_as(stored.owner))
 }

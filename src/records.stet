@@ -73,6 +73,10 @@ pub data Request {
 
 pub fn Request.is_open(self) -> Bool { @status is :open }
 
+pub fn Request.setbacks_for(self, person_id: Str) -> List<Setback> {
+  @setbacks.filter(setback => setback.owner_id == person_id)
+}
+
 // The ids of the people whose answers it's waiting for.
 pub fn Request.awaited(self) -> List<Text> {
   if not @is_open() { return [] }

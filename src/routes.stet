@@ -3,6 +3,7 @@ import server/backend
 import server/http
 import ./account
 import ./account_mail
+import ./answers
 import ./asking
 import ./bench
 import ./capacity
@@ -11,6 +12,7 @@ import ./orders
 import ./parts
 import ./people
 import ./queue
+import ./requests
 import ./reset
 import ./review
 import ./state { database }
@@ -25,6 +27,7 @@ pub fn config() -> http.Config {
 // A file's add_routes serves its queries and mutations.
 pub fn add(edit router: backend.Router) {
   account.add_routes(edit router)
+  answers.add_routes(edit router)
   asking.add_routes(edit router)
   bench.add_routes(edit router)
   capacity.add_routes(edit router)
@@ -33,6 +36,7 @@ pub fn add(edit router: backend.Router) {
   parts.add_routes(edit router)
   people.add_routes(edit router)
   queue.add_routes(edit router)
+  requests.add_routes(edit router)
   reset.add_routes(edit router)
   backend.add_sign_out(edit router, database)
   router.background(() => review.each_midnight())

@@ -1,7 +1,9 @@
 // A small shop for scenes to begin from. It works 8 hours a day, Monday to Friday.
 import calls { Edit, Seen }
 import server/scenarios { TestClient }
+import ../share/setback { Setback }
 import ./account { joined, signed_in }
+import ./answers
 import ./asking { Proposal }
 import ./bench { HoursLeft }
 import ./jobs
@@ -9,6 +11,7 @@ import ./main { march }
 import ./orders { Order, Terms }
 import ./parts { PartDetails }
 import ./queue
+import ./requests { Summary }
 
 pub data Shop { lead: TestClient, ann: TestClient, bo: TestClient, cy: TestClient }
 
@@ -72,4 +75,24 @@ pub fn proposal(asker: TestClient, job: Int, ahead_of: Int) -> Proposal {
 // Asks to move up, and returns the request's id.
 pub fn ask(asker: TestClient, job: Int, ahead_of: Int, reason: Str = "The lab is booked.") -> Text {
   asker.send(Server.asking.ask(Seen.of(proposal(asker, job, ahead_of)), reason))
+}
+
+// What the request's screen would tell this person about their own parts.
+pub fn own_setbacks(person: TestClient, id: Str) -> List<Setback> {
+  person.send(Server.requests.show(id)).affected.filter(it => it.is_mine).map(it => it.setback)
+}
+
+pub fn agree(person: TestClient, id: Str) {
+  person.send(Server.answers.agree(id, Seen.of(own_setbacks(person, id)), ""))
+}
+
+pub fn summary(person: TestClient, id: Str) -> Summary {
+  person.send(Server.requests.show(id)).summary
+}
+
+// Has four jobs of a day each, due to finish from Monday the 1st to Thursday the 4th. Cy then asks
+// for job 4 to go first. That would make Ann's job 1 and Bo's job 2 late, but not the lead's job 3.
+pub fn rush_request(shop: Shop) -> Text {
+  _ = (order(shop.ann, "Grille", 1), order(shop.bo, "Grille", 2), order(shop.lead, "Grille", 31))
+  ask(shop.cy, order(shop.cy, "Grille", 1), ahead_of: 1)
 }

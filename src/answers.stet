@@ -1,0 +1,40 @@
+// Answering a request to move up, or taking one back. review.stet then moves the job if it may.
+import calls { Seen }
+import server/backend { Tx, User }
+import ../share/setback { Setback }
+import ./access
+import ./records { Note, Remark, Request }
+import ./state { State }
+
+// `seen` is what the person was told that the move would do to their parts.
+export mutation agree(
+  user: User,
+  edit db: State,
+  edit tx: Tx,
+  id: Text,
+  seen: Seen<List<Setback>>,
+  words: Note,
+) {
+  var request = access.request(db, user, id, :agree)
+  own_setbacks = request.setbacks_for(user.id)
+  seen.check_unchanged(
+    own_setbacks,
+    message: "Your dates have changed since you saw them. Look again, and then answer.",
+  )
+  request.consents.extend(own_setbacks)
+  db.requests.put(id, request)
+  db.add_remark(id, Remark { at: tx.now, person_id: user.id, kind: :agreed, words })
+}
+
+// Someone who has agreed can still do this, until the job has moved.
+export mutation decline(user: User, edit db: State, edit tx: Tx, id: Text, words: Note) {
+  request = access.request(db, user, id, :decline)
+  db.requests.put(id, Request { ..request, status: :declined(user.id) })
+  db.add_remark(id, Remark { at: tx.now, person_id: user.id, kind: :declined, words })
+}
+
+export mutation withdraw(user: User, edit db: State, edit tx: Tx, id: Text) {
+  request = access.request(db, user, id, :withdraw)
+  db.requests.put(id, Request { ..request, status: :withdrawn })
+  db.add_remark(id, Remark { at: tx.now, person_id: user.id, kind: :withdrawn })
+}

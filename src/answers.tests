@@ -1,0 +1,134 @@
+import tasks
+import server/scenarios { kill, start }
+import ./account { joined }
+import ./bench
+import ./main { play }
+import ./requests
+import ./shop { Shop, agree, ask, numbers, open_shop, order, own_setbacks, rush_request, summary }
+
+with scenarios
+
+test "a job moves when the last of those it would make late agrees" {
+  play(() => {
+    shop = open_shop()
+    id = rush_request(shop)
+    expect summary(shop.cy, id).waiting_for == ["ann", "bo"]
+    agree(shop.bo, id)
+    expect summary(shop.cy, id).waiting_for == ["ann"] and numbers(shop.cy) == [1, 2, 3, 4]
+    expect agree(shop.bo, id) fails e and e.message == "You've already agreed."
+    agree(shop.ann, id)
+    expect summary(shop.cy, id).outcome is :moved and numbers(shop.cy) == [4, 1, 2, 3]
+    expect shop.ann.send(Server.answers.decline(id, "")) fails e
+      and e.message == "This request has already ended."
+  })
+}
+
+test "one refusal ends a request, even from someone who had agreed" {
+  play(() => {
+    shop = open_shop()
+    id = rush_request(shop)
+    agree(shop.bo, id)
+    shop.bo.send(Server.answers.decline(id, "On second thoughts, no."))
+    expect agree(shop.ann, id) fails e and e.message == "This request has already ended."
+    expect summary(shop.cy, id).outcome is :declined and numbers(shop.cy) == [1, 2, 3, 4]
+
+    // Consent to one request isn't consent to the next.
+    expect summary(shop.cy, ask(shop.cy, 4, ahead_of: 2)).waiting_for == ["bo"]
+  })
+}
+
+test "only the asker withdraws a request, and only those it would hurt answer it" {
+  play(() => {
+    shop = open_shop()
+    id = rush_request(shop)
+    anns_dates = Seen.of(own_setbacks(shop.ann, id))
+    for (person, refusal) in [
+      (copy shop.cy, "your own request"),
+      (copy shop.lead, "doesn't need your answer"),
+    ] {
+      expect person.send(Server.answers.agree(id, anns_dates, "")) fails e
+        and e.message.contains(refusal)
+      expect person.send(Server.answers.decline(id, "")) fails e and e.message.contains(refusal)
+    }
+
+    expect shop.bo.send(Server.answers.agree(id, anns_dates, "")) fails e
+      and e.code == "changed_elsewhere"
+    for person in [copy shop.ann, copy shop.lead] {
+      expect person.send(Server.answers.withdraw(id)) fails e
+        and e.message == "That isn't your request."
+    }
+
+    shop.cy.send(Server.answers.withdraw(id))
+    expect summary(shop.ann, id).outcome is :withdrawn
+  })
+}
+
+test "a colleague who is passed but stays on time isn't shown the request" {
+  play(() => {
+    Shop { ann, bo, cy, .. } = open_shop()
+    _ = (order(ann, "Grille", 1), order(bo, "Grille", 3), order(cy, "Grille", 1))
+    id = ask(cy, 3, ahead_of: 1)
+    expect ann.send(Server.requests.open()).map(it => it.needs_my_answer) == [true]
+    for outsider in [copy bo, joined("di")] {
+      expect outsider.send(Server.requests.open()).is_empty()
+      expect outsider.send(Server.requests.show(id)) fails e and e.kind is :not_found
+      expect outsider.send(Server.answers.decline(id, "")) fails e and e.kind is :not_found
+    }
+
+    agree(ann, id)
+    expect bo.send(Server.requests.ended()).is_empty()
+      and ann.send(Server.requests.ended()).size == 1
+  })
+}
+
+test "two people who agree at the same time move the job once" {
+  play(() => {
+    simulate(only: [], () => {
+      shop = open_shop()
+      id = rush_request(shop)
+      people = [copy shop.ann, copy shop.bo]
+      _ = tasks.map_index(2, i => agree(people[i], id))
+      expect numbers(shop.cy) == [4, 1, 2, 3]
+    })
+  })
+}
+
+test "if the last consent races with the lead's Start, nothing passes the started job" {
+  play(() => {
+    simulate(only: [], () => {
+      shop = open_shop()
+      id = rush_request(shop)
+      agree(shop.bo, id)
+      agreeing = Server.answers.agree(id, Seen.of(own_setbacks(shop.ann, id)), "")
+      statuses = tasks.map_index(2, i => {
+        if i == 0 {
+          shop.ann.post_call(agreeing).status()
+        } else {
+          shop.lead.post_call(Server.bench.start(1)).status()
+        }
+      })
+
+      // Once job 1 has started, Bo's consent is enough for job 4 to go next.
+      expect (statuses, numbers(shop.cy)) == ([200, 403], [4, 1, 2, 3])
+        or (statuses, numbers(shop.cy)) == ([403, 200], [1, 4, 2, 3])
+    })
+  })
+}
+
+test "consent outlasts a restart, and is saved once even if the server crashes" {
+  play(() => {
+    shop = open_shop()
+    id = rush_request(shop)
+    agree(shop.bo, id)
+    kill()
+    start([])
+
+    same_call = shop.ann.with_header("idempotency-key", "k1")
+    agreeing = Server.answers.agree(id, Seen.of(own_setbacks(shop.ann, id)), "")
+    _ = simulate(() => same_call.post_call(agreeing))
+    same_call.send(agreeing)
+    expect numbers(shop.cy) == [4, 1, 2, 3]
+    kinds = shop.cy.send(Server.requests.show(id)).conversation.map(said => said.kind)
+    expect kinds == [:asked, :agreed, :agreed, :moved]
+  })
+}
