@@ -1,0 +1,153 @@
+// What happens to an open request as the queue changes around it.
+import calls { Seen }
+import server/scenarios { kill, start, wait }
+import ./answers
+import ./bench
+import ./capacity { closing }
+import ./main { march, play }
+import ./requests
+import ./shop {
+  Shop, agree, ask, cancel, estimate, numbers, open_shop, order, own_setbacks, rush_request,
+  set_need_by, summary,
+}
+
+with scenarios
+
+// Cy's request, to which Bo has agreed and Ann hasn't.
+fn half_agreed() -> (Shop, Text) {
+  shop = open_shop()
+  id = rush_request(shop)
+  agree(shop.bo, id)
+  (shop, id)
+}
+
+type Growth = bigger_rush_job | bigger_job_ahead | holiday | earlier_deadline | day_passes
+
+test "consent stops counting when the delay grows, whatever the cause" {
+  play(() => {
+    (shop, id) = half_agreed()
+    match each(Growth.all) {
+      :bigger_rush_job => estimate(shop.lead, 4, 9)
+      :bigger_job_ahead => estimate(shop.lead, 1, 16)
+      :holiday => _ = shop.lead.send(closing(march(3), march(3)))
+      :earlier_deadline => set_need_by(shop.bo, 2, 1)
+      :day_passes => wait(24h)
+    }
+
+    agree(shop.ann, id)
+    expect summary(shop.cy, id).waiting_for == ["bo"] and numbers(shop.cy) == [1, 2, 3, 4]
+    agree(shop.bo, id)
+    expect numbers(shop.cy) == [4, 1, 2, 3]
+  })
+}
+
+test "consent stands through changes that leave the delay no greater" {
+  play(() => {
+    (shop, id) = half_agreed()
+    estimate(shop.lead, 4, 6)
+    estimate(shop.lead, 3, 40)
+    _ = order(shop.bo, "Housing", 1)
+    agree(shop.ann, id)
+    expect numbers(shop.cy) == [4, 1, 2, 3, 5]
+  })
+}
+
+test "consent stands overnight if the shop keeps to schedule" {
+  play(() => {
+    Shop { lead, ann, bo, cy } = open_shop()
+    _ = (order(lead, "Housing", 9), order(ann, "Grille", 3), order(bo, "Grille", 4))
+    lead.send(Server.bench.start(1))
+    id = ask(cy, order(cy, "Grille", 3), ahead_of: 2)
+    agree(bo, id)
+    wait(24h)
+    agree(ann, id)
+    expect numbers(cy) == [1, 4, 2, 3]
+  })
+}
+
+test "consent that has lapsed doesn't come back when the delay shrinks again" {
+  play(() => {
+    (shop, id) = half_agreed()
+    estimate(shop.lead, 4, 16)
+    estimate(shop.lead, 4, 8)
+    expect summary(shop.cy, id).waiting_for == ["ann", "bo"]
+  })
+}
+
+test "nobody agrees to a delay that grew while their screen was open" {
+  play(() => {
+    (shop, id) = half_agreed()
+    one_day_late = Seen.of(own_setbacks(shop.ann, id))
+    estimate(shop.lead, 4, 40)
+    expect shop.ann.send(Server.answers.agree(id, one_day_late, "")) fails e
+      and e.message.contains("Your dates have changed")
+  })
+}
+
+test "someone who is newly hurt is asked too, and someone who no longer is isn't" {
+  play(() => {
+    (shop, id) = half_agreed()
+    set_need_by(shop.lead, 3, 3)
+    expect summary(shop.cy, id).waiting_for == ["ann", "Admin"]
+    set_need_by(shop.ann, 1, 2)
+    expect summary(shop.ann, id).waiting_for == ["Admin"]
+    expect shop.ann.send(Server.answers.decline(id, "")) fails e and e.kind is :forbidden
+  })
+}
+
+test "agreeing to two requests isn't agreeing to both delays together" {
+  play(() => {
+    Shop { lead, ann, bo, cy } = open_shop()
+    _ = (order(ann, "Grille", 1), order(lead, "Grille", 2))
+    _ = (order(bo, "Grille", 31), order(cy, "Grille", 31))
+    (bos, cys) = (ask(bo, 3, ahead_of: 1), ask(cy, 4, ahead_of: 1))
+    agree(ann, bos)
+    agree(ann, cys)
+    agree(lead, bos)
+    expect numbers(ann) == [3, 1, 2, 4]
+    expect summary(cy, cys).waiting_for == ["ann", "Admin"]
+  })
+}
+
+test "one change can let two requests through, the older first" {
+  play(() => {
+    Shop { ann, bo, cy, .. } = open_shop()
+    _ = (order(ann, "Grille", 1), order(bo, "Grille", 31), order(cy, "Grille", 31))
+    _ = (ask(cy, 3, ahead_of: 1), ask(bo, 2, ahead_of: 1))
+    set_need_by(ann, 1, 31)
+    expect numbers(ann) == [3, 2, 1]
+  })
+}
+
+test "a request stops short of a job that's started meanwhile, and ends with nothing to pass" {
+  play(() => {
+    shop = open_shop()
+    id = rush_request(shop)
+    set_need_by(shop.lead, 3, 3)
+    shop.lead.send(Server.bench.start(1))
+    expect summary(shop.cy, id).waiting_for == ["bo", "Admin"]
+    shop.lead.send(Server.bench.start(2))
+    shop.lead.send(Server.bench.start(3))
+    expect summary(shop.cy, id).outcome is :overtaken and numbers(shop.cy) == [1, 2, 3, 4]
+  })
+}
+
+test "a request ends if its job is cancelled" {
+  play(() => {
+    (shop, id) = half_agreed()
+    cancel(shop.cy, 4)
+    expect summary(shop.ann, id).outcome is :overtaken
+    expect shop.ann.send(Server.requests.open()).is_empty()
+  })
+}
+
+test "a midnight that the server was down for is made up" {
+  play(() => {
+    (shop, id) = half_agreed()
+    kill()
+    wait(48h)
+    start([])
+    wait(1s)
+    expect summary(shop.cy, id).waiting_for == ["ann", "bo"]
+  })
+}
