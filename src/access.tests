@@ -1,41 +1,87 @@
+import calls { Edit, Seen }
 import server/access_test { Customer }
-import server/scenarios { anonymous }
+import server/scenarios { TestClient, anonymous }
 import server/two_worlds
 import ./account { joined, signed_in }
-import ./main { play }
+import ./answers
+import ./bench
+import ./capacity { closing }
+import ./main { march, play }
 import ./parts { PartDetails }
 import ./people { invited }
-import ./shop { order }
+import ./queue
+import ./shop { Shop, agree, ask, cancel, estimate, open_shop, order, proposal, set_need_by }
+import ./asking
 
-// This fails if a user can see or change what's another's, or use what's only for staff. It finds
+with scenarios
+
+// This fails if a user can see or change what's another's, or use what's only for leads. It finds
 // each export by itself, so what the whole shop is meant to see has to be listed here.
-test "each route keeps users apart" with scenarios {
+test "each route keeps users apart" {
   set_time_limit(5m)
-  access_test.run(play, set_up_users, [
+  access_test.run(play_with_jobs, set_up_users, [
     :shared("/_calls/account/join"),
     :shared("/_calls/reset/*"),
     :shared("/_calls/parts/list"),
-    :shared("/_calls/queue/list"),
+    :shared("/_calls/capacity/show"),
+    :shared("/_calls/queue/*"),
     :shared("/_calls/jobs/*"),
     :shared("/_calls/asking/plan"),
     :shared("/_calls/orders/quote"),
     :shared_input("POST /_calls/orders/place", "part_id"),
-    :shared("/_calls/capacity/show"),
   ])
 }
 
-// The test above lets a `:shared` route send anything. This one plays a scene twice, changing only
-// a secret, and fails if any route then sends an outsider something different.
-test "only staff can tell what a member's email address is" with scenarios {
+// The test above lets a `:shared` route send anything. These play a scene twice, changing only a
+// secret, and fail if any route then sends an outsider something different.
+test "only a lead can tell what a designer's email address is" {
   set_time_limit(5m)
   two_worlds.run(play, worlds => {
-    (admin, (bo, _)) = (signed_in("admin"), invited("bo"))
+    Shop { lead, bo, .. } = open_shop()
     _ = worlds.secretly_either(
-      owner: admin,
-      outsiders: [bo, anonymous()],
-      () => admin.post_call(Server.people.invite("Ann", "ann@example.com", :designer)),
-      () => admin.post_call(Server.people.invite("Ann", "amy@example.com", :designer)),
+      owner: lead,
+      outsiders: [copy bo, anonymous()],
+      () => lead.post_call(Server.people.invite("Di", "di@example.com", :designer)),
+      () => lead.post_call(Server.people.invite("Di", "dee@example.com", :designer)),
     )
+    try_writes(bo)
+  })
+}
+
+test "a colleague who isn't asked can't tell what a request says" {
+  set_time_limit(5m)
+  two_worlds.run(play, worlds => {
+    Shop { ann, bo, cy, .. } = open_shop()
+    _ = (order(ann, "Grille", 1), order(bo, "Grille", 31), order(cy, "Grille", 1))
+    to_front = Seen.of(proposal(cy, 3, ahead_of: 1))
+    _ = worlds.secretly_either(
+      owner: cy,
+      outsiders: [copy bo, anonymous()],
+      () => cy.post_call(Server.asking.ask(to_front, "I broke the first one.")),
+      () => cy.post_call(Server.asking.ask(to_front, "The lab is booked.")),
+    )
+    try_writes(bo)
+  })
+}
+
+// The writes whose arguments have to agree with each other, which two_worlds can't make up.
+fn try_writes(outsider: TestClient) {
+  _ = outsider.post_call(closing(march(2), march(2)))
+  _ = outsider.post_call(Server.capacity.set_zone(Edit.of(some("UTC"), some("Asia/Tokyo"))))
+  first = order(outsider, "Grille", 31)
+  set_need_by(outsider, first, 30)
+  _ = ask(outsider, order(outsider, "Grille", 31), ahead_of: first)
+  estimate(outsider, first, 1) catch e { expect e.kind is :forbidden }
+  cancel(outsider, first)
+}
+
+// Begins with jobs of the lead's own, so that each set-up has one to start and finish.
+fn play_with_jobs(scene: fn()) {
+  play(() => {
+    lead = signed_in("admin")
+    _ = lead.send(Server.parts.add(PartDetails { name: "Jig", hours: 1 }))
+    for _ in 0..2 { _ = order(lead, "Jig", 31) }
+    scene()
   })
 }
 
@@ -52,11 +98,10 @@ fn set_up_users(name: Str) -> Customer {
   expect signed_out.post("/_calls/sign_out", "").status() == 204
   ((clerk, _), (leaver, leaver_id)) =
     (invited("clerk-{name}", :lead), invited("left-{name}", :lead))
-  part = "Part {admin.send(Server.parts.list()).size}"
-  _ = admin.send(Server.parts.add(PartDetails { name: part, hours: 8 }))
-  _ = order(user, part, 2)
+  colleague = joined("colleague-{name}")
+  use_the_shop(admin, user, colleague)
   Customer {
-    people: [user],
+    people: [user, colleague],
     staff: [copy admin, copy clerk],  // They may see every user's data.
     staff_only: [
       "/_calls/people/*",
@@ -67,4 +112,21 @@ fn set_up_users(name: Str) -> Customer {
     refused: [(signed_out, "/_calls/account/me"), (clerk, only_for_admins)],
     leavers: [(leaver, admin.new_call(Server.people.set_disabled(leaver_id, true)))],
   }
+}
+
+// Sends each kind of write once, and leaves a request open.
+fn use_the_shop(lead: TestClient, user: TestClient, colleague: TestClient) {
+  part = "Part {lead.send(Server.parts.list()).size}"
+  _ = lead.send(Server.parts.add(PartDetails { name: part, hours: 8 }))
+  (theirs, own) = (order(colleague, part, 1), order(user, part, 2))
+  set_need_by(user, own, 1)
+  estimate(lead, own, 16)
+  user.send(Server.answers.withdraw(ask(user, own, ahead_of: theirs)))
+  colleague.send(Server.answers.decline(ask(user, own, ahead_of: theirs), "Not this time."))
+  agree(colleague, ask(user, own, ahead_of: theirs))
+  _ = ask(colleague, theirs, ahead_of: own)
+
+  next = lead.send(Server.queue.list())[0].number
+  lead.send(Server.bench.start(next))
+  lead.send(Server.bench.finish(next))
 }
