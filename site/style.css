@@ -13,6 +13,9 @@
 .two-lines { display: grid; justify-items: start }
 .two-lines .status { font-size: .8rem }
 .written { white-space: pre-wrap; overflow-wrap: anywhere }
+.date-change { display: grid; grid-template-columns: 6.5rem 2rem minmax(0, 1fr); gap: .25rem 0 }
+.date-change > :first-child { grid-column: 1 / -1; overflow-wrap: anywhere }
+a.badge { text-decoration: none }
 .form-dialog { width: 30rem }
 .form-dialog > h2 { margin-bottom: 1rem }
 

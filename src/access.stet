@@ -112,6 +112,11 @@ pub fn open_requests(db: State, user: User) -> List<Text> {
   db.open_requests().filter(id => may_see(user, db.request(id)))
 }
 
+pub fn open_request_for(db: State, user: User, number: Int) -> Text? {
+  (id, saved) = try db.requests.find(it => it.open, number)
+  if may_see(user, saved) { id } else { none }
+}
+
 // The ids of the latest requests that `user` may see and that have ended, newest first.
 pub fn ended_requests(db: State, user: User, limit: Int) -> List<Text> {
   enough = limit + db.open_requests().size

@@ -1,10 +1,14 @@
 import tasks
-import server/scenarios { kill, start }
+import test_tabs { css }
+import server/scenarios { becomes_true, kill, start, wait }
 import ./account { joined }
+import ./asking { date_changes }
 import ./bench
 import ./main { play }
 import ./requests
-import ./shop { Shop, agree, ask, numbers, open_shop, order, own_setbacks, rush_request, summary }
+import ./shop {
+  Shop, agree, ask, estimate, numbers, open_shop, order, own_setbacks, rush_request, summary,
+}
 
 with scenarios
 
@@ -130,5 +134,73 @@ test "consent outlasts a restart, and is saved once even if the server crashes" 
     expect numbers(shop.cy) == [4, 1, 2, 3]
     kinds = shop.cy.send(Server.requests.show(id)).conversation.map(said => said.kind)
     expect kinds == [:asked, :agreed, :agreed, :moved]
+  })
+}
+
+// ## Through the page
+
+test "colleagues read a request and agree, while the asker watches" with test_tabs {
+  play(() => {
+    shop = open_shop()
+    address = "/requests/{rush_request(shop)}"
+    (ann, bo, cy) =
+      (shop.ann.open_tab(address), shop.bo.open_tab(address), shop.cy.open_tab(address))
+    expect date_changes(bo) == [
+      "Grille", "Thu, Mar 4", "3 days late", "Mon, Mar 1", "On time",
+      "ann's Grille", "Mon, Mar 1", "On time", "Tue, Mar 2", "1 day late",
+      "Your Grille", "Tue, Mar 2", "On time", "Wed, Mar 3", "1 day late",
+    ]
+    expect not cy.is_visible("Yes, go ahead") and not bo.is_visible("Withdraw")
+
+    bo.type("Add a word (optional)", "Good luck!")
+    bo.click("Yes, go ahead")
+    expect becomes_true(3s, () => cy.texts(css(".answer")) == ["Waiting", "Agreed"])
+    expect cy.is_visible("Good luck!") and bo.is_visible("You've agreed")
+
+    wait(1s)
+    ann.click("Yes, go ahead")
+    expect becomes_true(3s, () => cy.is_visible("The job has moved up."))
+    expect cy.texts(css(".said"))
+      == ["cy asked to go ahead.", "bo agreed.", "ann agreed.", "cy's job moved up."]
+  })
+}
+
+test "someone whose delay has grown sees what they had agreed to, and says no" with test_tabs {
+  play(() => {
+    shop = open_shop()
+    id = rush_request(shop)
+    agree(shop.bo, id)
+    estimate(shop.lead, 4, 16)
+    tab = shop.bo.open_tab("/requests/{id}")
+    expect tab.texts(css(".answer")) == ["Waiting", "Asked again"]
+    expect tab.texts(css(".earlier"))
+      == ["The earlier consent was for Tue, Mar 2 → Wed, Mar 3, 1 day late. It no longer counts."]
+    tab.click("No, I can't wait")
+    expect tab.texts(css(".answer")) == ["No answer", "Said no"]
+  })
+}
+
+test "Yes is stopped once if the dates changed under the person's eyes" with test_tabs {
+  play(() => {
+    shop = open_shop()
+    id = rush_request(shop)
+    tab = shop.bo.open_tab("/requests/{id}")
+    estimate(shop.lead, 4, 24)
+    wait(2s)
+    tab.click("Yes, go ahead")
+    expect tab.has_text(css("body"), "has changed since")
+      and summary(shop.cy, id).waiting_for == ["ann", "bo"]
+    tab.click("Yes, go ahead")
+    expect summary(shop.cy, id).waiting_for == ["ann"]
+  })
+}
+
+test "the asker withdraws a request" with test_tabs {
+  play(() => {
+    shop = open_shop()
+    tab = shop.cy.open_tab("/requests/{rush_request(shop)}")
+    tab.click("Withdraw")
+    tab.click("Withdraw it")
+    expect tab.is_visible("The request was withdrawn.")
   })
 }

@@ -1,6 +1,8 @@
-import server/scenarios { anonymous }
+import test_tabs { BrowserTab, css }
+import server/scenarios { anonymous, becomes_true }
 import ./bench
 import ./main { play }
+import ./requests
 import ./shop { Shop, ask, finishes, numbers, open_shop, order, proposal, set_need_by }
 
 with scenarios
@@ -85,4 +87,58 @@ test "only its owner asks for a job to move, and only upward" {
         and e.message == "That job isn't ahead of yours."
     }
   })
+}
+
+// ## Through the page
+
+test "a designer sees whom each move would hurt, and asks them" with test_tabs {
+  play(() => {
+    Shop { lead, ann, bo, cy } = open_shop()
+    _ = (order(lead, "Grille", 1), order(ann, "Grille", 1), order(bo, "Grille", 3))
+    _ = (order(ann, "Grille", 31), order(cy, "Grille", 3))
+    lead.send(Server.bench.start(1))
+    tab = cy.open_tab("/")
+    expect not tab.is_visible("Move up job 4")
+    tab.click("Move up job 5")
+
+    // The shortest move that's in time is suggested.
+    expect tab.is_checked("Ahead of job 3") and not tab.is_visible("Ahead of job 1")
+    expect tab.texts(css(".your-finish"))
+      == ["Yours: Tue, Mar 2", "Yours: Wed, Mar 3", "Yours: Thu, Mar 4"]
+    expect tab.texts(css(".verdict")) == ["Would be 1 day late", "Stays on time"]
+    expect tab.texts(css(".consent")) == ["This needs consent from bo."]
+
+    tab.click("Ahead of job 2")
+    expect tab.texts(css(".consent")) == ["This needs consent from ann and bo."]
+    expect date_changes(tab) == [
+      "Your Grille", "Fri, Mar 5", "2 days late", "Tue, Mar 2", "On time",
+      "ann's Grille", "Tue, Mar 2", "1 day late", "Wed, Mar 3", "2 days late",
+      "bo's Grille", "Wed, Mar 3", "On time", "Thu, Mar 4", "1 day late",
+    ]
+
+    tab.click("Ask to go ahead")
+    expect tab.is_visible("Tell your colleagues why it can't wait.")
+    tab.type("Why can't it wait?", "The noise lab is booked.")
+    tab.click("Ask to go ahead")
+    expect tab.is_visible("Waiting for ann and bo.") and tab.is_visible("The noise lab is booked.")
+  })
+}
+
+test "a harmless move takes one press, even if its reply is lost" with test_tabs {
+  play(() => {
+    Shop { ann, bo, .. } = open_shop()
+    _ = (order(ann, "Grille", 31), order(bo, "Grille", 1))
+    tab = bo.open_tab("/jobs/2/move")
+    tab.set_network(each(:ok, :lost_reply(1)))
+    tab.click("Move up now")
+    expect becomes_true(45s, () => tab.is_visible("The job has moved up."))
+    expect numbers(bo) == [2, 1] and bo.send(Server.requests.ended()).size == 1
+    tab.click("Job 2")
+    expect tab.is_visible("bo moved it up from place 2 to place 1.")
+  })
+}
+
+// Each job's title, and then its date and lateness before and after.
+pub fn date_changes(tab: BrowserTab) -> List<Text> {
+  tab.texts(css(".date-change > span > strong:first-child, .date-change .two-lines > *"))
 }

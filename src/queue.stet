@@ -21,6 +21,8 @@ pub data QueuedJob {
   start: Date,
   finish: Date,
   days_late: Int,
+  request_id: Text?,  // of its open request, if the user may see that
+  may_move_up: Bool,
   may_start: Bool,
   may_finish: Bool,
 }
@@ -46,6 +48,8 @@ pub fn queued_job(db: State, user: User, outlook: Outlook, place: Int) -> Queued
     start: outlook.runway.start(outlook.slots, place),
     finish,
     days_late: days_late(finish, slot.need_by),
+    request_id: access.open_request_for(db, user, slot.job),
+    may_move_up: access.may(db, user, slot.job, :move_up),
     may_start: access.may(db, user, slot.job, :start),
     may_finish: access.may(db, user, slot.job, :finish),
   }

@@ -6,9 +6,11 @@ import ./layout { Layout }
 import ./account_screen
 import ./hours_screen
 import ./job_screen
+import ./move_screen
 import ./parts_screen
 import ./people_screen
 import ./queue_screen
+import ./request_screen
 import ./reset_screens
 import ./sign_in { Welcome }
 

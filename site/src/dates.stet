@@ -1,6 +1,7 @@
 // Dates as the screens write them.
 import locale
 import time { Date }
+import ../../share/lateness { days_late }
 
 // Gives "Mon, Mar 1". The shop thinks in weekdays, and seldom needs the year.
 pub fn day_text(day: Date) -> Text {
@@ -17,4 +18,20 @@ pub view Lateness(days: Int) {
   <span class="status lateness" class.success={days == 0} class.danger={days > 0}>
     {lateness_text(days)}
   </span>
+}
+
+// A job's finishing date before and after a move.
+pub view DateChange(title: Str, need_by: Date, was: Date, becomes: Date) {
+  <div class="date-change">
+    <span><strong>{title}</strong> <small class="muted">" needed {day_text(need_by)}"</small></span>
+    <span class="two-lines muted">
+      <span>{day_text(was)}</span>
+      <small>{lateness_text(days_late(was, need_by))}</small>
+    </span>
+    <span class="muted" aria-label="becomes">"→"</span>
+    <span class="two-lines">
+      <strong>{day_text(becomes)}</strong>
+      <Lateness days={days_late(becomes, need_by)}/>
+    </span>
+  </div>
 }

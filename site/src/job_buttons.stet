@@ -14,6 +14,16 @@ pub view JobButtons(job: QueuedJob) {
     }
   }
 
+  if job.request_id is some(id) {
+    <a class="badge warning" href="/requests/{id}" aria-label="Request for job {job.number}">
+      "Asked to move"
+    </a>
+  }
+  if job.may_move_up {
+    <a class="button small" href="/jobs/{job.number}/move" aria-label="Move up job {job.number}">
+      <Icon name={icons.arrow_up}/>"Move up"
+    </a>
+  }
   if job.may_start {
     <button
       class="small"

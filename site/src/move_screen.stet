@@ -1,0 +1,184 @@
+// Where a designer chooses how far to move up, and sees whom that would hurt before asking.
+import calls
+import icons { Icon }
+import locale
+import router
+import ../../share/lateness { days_late }
+import ../../src/asking { Place, Plan, Proposal }
+import ../../src/queue { QueuedJob }
+import ./dates { DateChange, Lateness, day_text, lateness_text }
+import ./layout { Shell }
+
+view MoveScreen(number: Int) at "/jobs/{number}/move" in Shell {
+  live plan = await Server.asking.plan(number)
+  live job = @plan.job
+
+  // The number of the job to go ahead of. It stays put if the queue changes, unless that job goes.
+  var chosen = suggestion(@plan)
+  live first = @plan.places.find_where(place => place.passed.number == @chosen)
+
+  <title>"Move up {@job.title}"</title>
+  <main class="flow">
+    <header>
+      <hgroup>
+        <h1>"Move up {@job.title}"</h1>
+        <p>"You need it by {day_text(@job.need_by)}. Choose the job that it should go ahead of."</p>
+      </hgroup>
+    </header>
+    if @plan.places.is_empty() {
+      <p class="empty">"There's nothing ahead of this job that it could pass."</p>
+    } else {
+      <div class="with-aside">
+        <div class="places" role="radiogroup" aria-label="Go ahead of">
+          for started in @plan.started { <StartedRow job={started}/> }
+          for index, place in @plan.places key place.passed.number {
+            <PlaceRow
+              place={place}
+              job={@job}
+              is_chosen={index == @first}
+              is_passed={@first is some(first) and index >= first}
+              on.choose={@chosen = place.passed.number}
+            />
+          }
+          <OwnRow job={@job}/>
+        </div>
+        <aside class="ask">
+          if @first is some(first) {
+            <AskForm job={@job} passed={@plan.places[first..]}/>
+          } else {
+            <p class="alert">"The queue has changed. Choose a job to go ahead of."</p>
+          }
+        </aside>
+      </div>
+    }
+  </main>
+}
+
+// The shortest move that gets a late job there in time, or else as early as it can be.
+fn suggestion(plan: Plan) -> Int? {
+  earliest = (try plan.places.first()).finish
+  goal = if plan.job.days_late > 0 { max(plan.job.need_by, earliest) } else { plan.job.finish }
+  plan.places.last_where(place => place.finish <= goal)?.passed.number
+}
+
+fn owner_text(job: QueuedJob) -> Text {
+  if job.is_mine { "You" } else { job.owner }
+}
+
+view StartedRow(job: QueuedJob) {
+  <div class="choice fixed">
+    <Icon name={icons.lock}/>
+    <span class="two-lines">
+      <strong>{job.title}</strong>
+      <small>"{owner_text(job)} · started, so it can't be passed"</small>
+    </span>
+  </div>
+}
+
+view PlaceRow(place: Place, job: QueuedJob, is_chosen: Bool, is_passed: Bool, on.choose) {
+  live other = place.passed
+
+  <label class="choice" class.chosen={is_chosen} class.passed={is_passed}>
+    <input
+      type="radio"
+      name="place"
+      aria-label="Ahead of job {@other.number}"
+      checked={is_chosen}
+      on.change={on.choose()}
+    />
+    <span class="two-lines">
+      <strong>{@other.title}</strong>
+      <small>"{owner_text(@other)} · needed {day_text(@other.need_by)}"</small>
+      if is_passed { <Verdict place={place}/> }
+    </span>
+    <span class="two-lines yours">
+      <span class="your-finish">"Yours: {day_text(place.finish)}"</span>
+      <Lateness days={days_late(place.finish, job.need_by)}/>
+    </span>
+  </label>
+}
+
+view Verdict(place: Place) {
+  if place.is_hurt {
+    <span class="badge warning verdict">"Would be {lateness_text(place.effect.days_late())}"</span>
+  } else if place.effect.days_late() > 0 {
+    <span class="badge verdict">"No later than now"</span>
+  } else {
+    <span class="badge success verdict">"Stays on time"</span>
+  }
+}
+
+view OwnRow(job: QueuedJob) {
+  <div class="choice fixed">
+    <Icon name={icons.arrow_up}/>
+    <span class="two-lines"><strong>{job.title}</strong><small>"Where it is now"</small></span>
+    <span class="two-lines yours">{day_text(job.finish)} <Lateness days={job.days_late}/></span>
+  </div>
+}
+
+// `passed` begins with the place that's chosen.
+view AskForm(job: QueuedJob, passed: List<Place>) {
+  live hurt = passed.filter(place => place.is_hurt)
+  live colleagues = names_to_ask(@hurt)
+  live proposal = Proposal {
+    job: job.number,
+    ahead_of: passed[0].passed.number,
+    finish: passed[0].finish,
+    setbacks: @hurt.map(place => place.effect),
+  }
+
+  live decision = calls.deciding_on(@proposal)
+
+  <form
+    class="card"
+    on.submit={
+      id = await Server.asking.ask(@decision.seen, form)
+      router.push("/requests/{id}")
+    }
+  >
+    <h2>"What this would do"</h2>
+    <DateChange
+      title="Your {job.title}"
+      need_by={job.need_by}
+      was={job.finish}
+      becomes={@proposal.finish}
+    />
+    for place in @hurt key place.passed.number {
+      <DateChange
+        title={
+          if place.passed.is_mine {
+            "Your {place.passed.title}"
+          } else {
+            "{place.passed.owner}'s {place.passed.title}"
+          }
+        }
+        need_by={place.effect.need_by}
+        was={place.effect.was}
+        becomes={place.effect.becomes}
+      />
+    }
+    if @colleagues.is_empty() {
+      <p class="alert success consent">
+        "No colleague would be made late, so you can go ahead now."
+      </p>
+    } else {
+      <p class="alert warning consent">"This needs consent from {locale.list(@colleagues)}."</p>
+    }
+    <label hidden={@colleagues.is_empty()}>
+      "Why can't it wait?"
+      <textarea name="reason" aria-label="Why can't it wait?"></textarea>
+      <small>"Only the people asked and the shop lead will see this."</small>
+    </label>
+    <footer>
+      <button class="primary">
+        if @colleagues.is_empty() { "Move up now" } else { "Ask to go ahead" }
+      </button>
+    </footer>
+  </form>
+}
+
+// Two colleagues may share a name, so they're told apart by id.
+fn names_to_ask(hurt: [Place]) -> List<Text> {
+  others = hurt.filter(place => not place.passed.is_mine)
+  Map.of(others, place => (place.effect.owner_id, place.passed.owner)).values()
+}

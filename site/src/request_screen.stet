@@ -1,0 +1,165 @@
+// One request to move up: what it would do, who has answered, and the buttons to answer it.
+import avatar { Avatar }
+import calls
+import locale
+import widgets/dialog
+import widgets/relative_time { RelativeTime }
+import ../../src/answers
+import ../../src/records { RemarkKind }
+import ../../src/requests { Affected, RequestDetails, Said, Summary }
+import ./dates { DateChange, day_text, lateness_text }
+import ./layout { Shell }
+
+view RequestScreen(id: Text) at "/requests/{id}" in Shell {
+  live request = await Server.requests.show(id)
+  live summary = @request.summary
+  live gain = @request.gain
+
+  <title>{headline(@summary)}</title>
+  <main class="flow">
+    <header>
+      <hgroup>
+        <h1>{headline(@summary)}</h1>
+        <p class="standing">{standing(@summary)}</p>
+      </hgroup>
+      if @request.may_withdraw { <WithdrawButton id={id}/> }
+    </header>
+    <div class="with-aside request">
+      <div class="stack">
+        <h2>"The rush job"</h2>
+        <div class="card effect">
+          <DateChange
+            title={@summary.title}
+            need_by={@gain.need_by}
+            was={@gain.was}
+            becomes={@gain.becomes}
+          />
+          <a href="/jobs/{@summary.job}">"Job {@summary.job}"</a>
+        </div>
+        <h2>"What it costs"</h2>
+        for affected in @request.affected key affected.setback.job {
+          <AffectedCard affected={affected} is_open={@summary.outcome is :open}/>
+        }
+        if @request.affected.is_empty() { <p class="empty">"Nobody's part is made late."</p> }
+      </div>
+      <aside class="stack">
+        <h2>"What's been said"</h2>
+        <ul class="conversation">
+          for said in @request.conversation { <SaidLine said={said}/> }
+        </ul>
+        if @request.may_decline { <AnswerForm request={@request}/> }
+      </aside>
+    </div>
+  </main>
+}
+
+pub fn headline(summary: Summary) -> Text {
+  who = if summary.is_mine { "You" } else { summary.asker }
+  "{who} asked to move up {summary.title}"
+}
+
+pub fn standing(summary: Summary) -> Text {
+  match summary.outcome {
+    :open => "Waiting for {locale.list(summary.waiting_for)}."
+    :moved => "The job has moved up."
+    :declined => "The answer was no, so the job kept its place."
+    :withdrawn => "The request was withdrawn."
+    :overtaken => "The queue moved on, and left nothing to decide."
+  }
+}
+
+view WithdrawButton(id: Text) {
+  <button
+    on.click={
+      detail = "Any consent that you've been given ends with it."
+      if await dialog.confirm("Withdraw this request?", detail: detail, accept: "Withdraw it") {
+        await Server.answers.withdraw(id)
+      }
+    }
+  >
+    "Withdraw"
+  </button>
+}
+
+view AffectedCard(affected: Affected, is_open: Bool) {
+  live setback = affected.setback
+  live whose = if affected.is_mine { "Your" } else { "{affected.owner}'s" }
+
+  <div class="card effect" class.mine={affected.is_mine}>
+    <DateChange
+      title="{@whose} {affected.title}"
+      need_by={@setback.need_by}
+      was={@setback.was}
+      becomes={@setback.becomes}
+    />
+    match affected.answer {
+      :own => <span class="badge answer">"The asker's own"</span>
+      :agreed => <span class="badge success answer">"Agreed"</span>
+      :declined => <span class="badge danger answer">"Said no"</span>
+      :awaited if not is_open => <span class="badge answer">"No answer"</span>
+      :awaited if affected.is_asked_again => <span class="badge warning answer">"Asked again"</span>
+      :awaited => <span class="badge warning answer">"Waiting"</span>
+    }
+    if affected.agreed_before is some(earlier) {
+      <p class="muted earlier">
+        "The earlier consent was for {day_text(earlier.was)} → {day_text(earlier.becomes)}, {lateness_text(earlier.days_late())}. It no longer counts."
+      </p>
+    }
+  </div>
+}
+
+view AnswerForm(request: RequestDetails) {
+  live id = request.summary.id
+  live decision = calls.deciding_on(request.affected.filter(it => it.is_mine).map(it => it.setback))
+  var words = ""
+
+  <div class="card stack">
+    if request.summary.needs_my_answer {
+      <h2>"May {request.summary.asker} go ahead?"</h2>
+      <p class="muted">
+        "You'd only be agreeing to these dates. If your delay grows before the job moves, you'll be asked again."
+      </p>
+    } else {
+      <h2>"You've agreed"</h2>
+      <p class="muted">"You can change your mind until the job has moved."</p>
+    }
+    <label>"Add a word (optional)" <textarea maxlength="500" value={edit @words}></textarea></label>
+    <div class="row">
+      if request.summary.needs_my_answer {
+        <button
+          class="primary"
+          on.click={
+            await Server.answers.agree(@id, @decision.seen, @words)
+            @words = ""
+          }
+        >
+          "Yes, go ahead"
+        </button>
+      }
+      <button on.click={await Server.answers.decline(@id, @words)}>"No, I can't wait"</button>
+    </div>
+  </div>
+}
+
+view SaidLine(said: Said) {
+  <li>
+    <Avatar name={said.person}/>
+    <div>
+      <p class="said">{sentence(said.person, said.kind)}</p>
+      <RelativeTime at={said.at} is_past={true} class="muted"/>
+      if not said.words.is_blank() { <blockquote class="written">{said.words}</blockquote> }
+    </div>
+  </li>
+}
+
+fn sentence(name: Str, kind: RemarkKind) -> Text {
+  match kind {
+    :asked => "{name} asked to go ahead."
+    :agreed => "{name} agreed."
+    :declined => "{name} said no."
+    :lapsed => "{name}'s delay grew, so they were asked again."
+    :withdrawn => "{name} withdrew the request."
+    :moved => "{name}'s job moved up."
+    :overtaken => "{name}'s request ended, as the queue had moved on."
+  }
+}
