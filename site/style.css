@@ -20,6 +20,7 @@ a.badge { text-decoration: none }
 .form-dialog > h2 { margin-bottom: 1rem }
 
 /* The queue */
+.asking { display: flex; flex-wrap: wrap; align-items: center; justify-content: space-between; gap: .5rem 1rem }
 .queue td:has(.track) { padding-block: 0 }
 .queue tr:has(.mine) { --row-background: var(--selected) }
 .job { display: flex; align-items: center; gap: .75rem }

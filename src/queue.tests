@@ -1,7 +1,8 @@
 import test_tabs { css }
 import server/scenarios { becomes_true }
+import ./account { joined }
 import ./main { play }
-import ./shop { Shop, open_shop, order }
+import ./shop { Shop, agree, open_shop, order, rush_request }
 
 with scenarios, test_tabs
 
@@ -61,4 +62,31 @@ test "a job's bar runs from its first day to its last, and turns red after the d
 
 fn extent(tab: test_tabs.BrowserTab, selector: Str) -> Text {
   tab.attribute(css(selector), "style") else ""
+}
+
+test "a request is put in front of those who have to answer it, and nobody else" {
+  play(() => {
+    shop = open_shop()
+    (bo, di) = (shop.bo.open_tab("/"), joined("di").open_tab("/"))
+    id = rush_request(shop)
+    expect becomes_true(3s, () => bo.is_visible("cy asks to go ahead of you with Grille."))
+    expect bo.texts(css("nav .badge")) == ["1"] and bo.is_visible("Request for job 4")
+    expect di.count(css(".job")) == 4 and di.count(css(".asking, .badge")) == 0
+
+    bo.visit("/requests")
+    expect bo.texts(css("h2, .list a")) == ["For you to answer", "cy asked to move up Grille"]
+    agree(shop.bo, id)
+    expect becomes_true(3s, () => bo.texts(css("h2")) == ["Waiting for others"])
+    expect bo.count(css("nav .badge")) == 0
+    agree(shop.ann, id)
+    expect becomes_true(
+      3s,
+      () => bo.texts(css("h2, .list .badge")) == ["Recently ended", "Moved up"],
+    )
+
+    di.visit("/requests")
+    expect di.has_text(css("main"), "None yet.")
+    di.visit("/requests/{id}")
+    expect di.is_visible("There's no such request, or it doesn't involve you.")
+  })
 }

@@ -11,6 +11,7 @@ import ./parts_screen
 import ./people_screen
 import ./queue_screen
 import ./request_screen
+import ./requests_screen
 import ./reset_screens
 import ./sign_in { Welcome }
 

@@ -5,6 +5,7 @@ import router
 import widgets/dialog
 import widgets/toasts
 import ../../src/account
+import ../../src/requests
 import ./sign_in { SignInAgain }
 
 // Goes around every screen.
@@ -27,24 +28,14 @@ pub view Lobby(children: view()) in Layout { <main class="flow narrow">children(
 // Goes around the screens that need an account.
 pub view Shell(children: view()) in Layout {
   live me = await Server.account.me()
+  live open_requests = await Server.requests.open()
 
   task live { await Server.follow_changes() }
 
   <div class="shell">
     <header>
       <a class="brand" href="/"><Icon name={icons.fan}/>"May I Go Ahead"</a>
-      <nav>
-        <a href="/" aria-current={current_if("")}><Icon name={icons.list_ordered}/>"Queue"</a>
-        <a href="/parts" aria-current={current_if("parts")}><Icon name={icons.boxes}/>"Parts"</a>
-        <a href="/hours" aria-current={current_if("hours")}>
-          <Icon name={icons.calendar_days}/>"Hours"
-        </a>
-        if @me.is_lead {
-          <a href="/people" aria-current={current_if("people")}>
-            <Icon name={icons.users}/>"People"
-          </a>
-        }
-      </nav>
+      <Navigation is_lead={@me.is_lead} to_answer={@open_requests.count(it => it.needs_my_answer)}/>
       <div class="row">
         <a class="me" href="/account" aria-label="Your account">
           <Avatar name={@me.name}/>
@@ -55,6 +46,21 @@ pub view Shell(children: view()) in Layout {
     </header>
     children()
   </div>
+}
+
+view Navigation(is_lead: Bool, to_answer: Int) {
+  <nav>
+    <a href="/" aria-current={current_if("")}><Icon name={icons.list_ordered}/>"Queue"</a>
+    <a href="/requests" aria-current={current_if("requests")}>
+      <Icon name={icons.hand}/>"Requests"
+      if to_answer > 0 { <span class="badge warning">"{to_answer}"</span> }
+    </a>
+    <a href="/parts" aria-current={current_if("parts")}><Icon name={icons.boxes}/>"Parts"</a>
+    <a href="/hours" aria-current={current_if("hours")}><Icon name={icons.calendar_days}/>"Hours"</a>
+    if is_lead {
+      <a href="/people" aria-current={current_if("people")}><Icon name={icons.users}/>"People"</a>
+    }
+  </nav>
 }
 
 fn current_if(section: Str) -> Literal? {

@@ -4,6 +4,7 @@ import extra/data_table
 import ../../share/hours { hours_text }
 import ../../src/capacity { ShopHours }
 import ../../src/queue { QueuedJob }
+import ../../src/requests { Summary }
 import ./dates { Lateness, day_text }
 import ./job_buttons { JobButtons }
 import ./layout { Shell }
@@ -13,6 +14,7 @@ import ./timeline { Bar, Ruler, Timeline }
 view QueueScreen() at "/" in Shell {
   live jobs = await Server.queue.list()
   live shop = await Server.capacity.show()
+  live open_requests = await Server.requests.open()
   var is_ordering = false
 
   <title>"Queue"</title>
@@ -23,6 +25,7 @@ view QueueScreen() at "/" in Shell {
         <Icon name={icons.plus}/>"Order a part"
       </button>
     </header>
+    for request in @open_requests if request.needs_my_answer { <Asking request={request}/> }
     if @jobs.last() is some(last) {
       <Totals jobs={@jobs} last={last}/>
       <QueueTable jobs={@jobs} shop={@shop}/>
@@ -33,6 +36,13 @@ view QueueScreen() at "/" in Shell {
   if @is_ordering {
     <OrderDialog today={@shop.today} on.close={@is_ordering = false}/>
   }
+}
+
+view Asking(request: Summary) {
+  <div class="alert warning asking">
+    <span>"{request.asker} asks to go ahead of you with {request.title}."</span>
+    <a class="button small" href="/requests/{request.id}">"See what it costs you"</a>
+  </div>
 }
 
 view Totals(jobs: List<QueuedJob>, last: QueuedJob) {
