@@ -3,6 +3,8 @@ import calls { Seen }
 import server/backend { Tx, User }
 import ../share/setback { Setback }
 import ./access
+import ./account
+import ./notices
 import ./records { Note, Remark, Request }
 import ./state { State }
 
@@ -31,6 +33,9 @@ export mutation decline(user: User, edit db: State, edit tx: Tx, id: Text, words
   request = access.request(db, user, id, :decline)
   db.requests.put(id, Request { ..request, status: :declined(user.id) })
   db.add_remark(id, Remark { at: tx.now, person_id: user.id, kind: :declined, words })
+
+  news = "{account.name_of(db, user.id)} said no to moving up your {db.title_of(request.job)}"
+  notices.tell(edit tx, request.asker_id, news, :request(id))
 }
 
 export mutation withdraw(user: User, edit db: State, edit tx: Tx, id: Text) {

@@ -3,6 +3,7 @@ import calls { Edit }
 import server/backend { Tx, User }
 import ../share/hours { Hours }
 import ./access
+import ./notices
 import ./outlook
 import ./records { Job }
 import ./state { State }
@@ -15,7 +16,7 @@ export mutation start(user: User, edit db: State, edit tx: Tx, number: Int) {
 }
 
 export mutation finish(user: User, edit db: State, edit tx: Tx, number: Int) {
-  _ = access.job(db, user, number, :finish)
+  job = access.job(db, user, number, :finish)
   outlook.save_progress(edit db, tx.now)
 
   // What was left of it was made today, so the next job can't have those hours too.
@@ -23,6 +24,7 @@ export mutation finish(user: User, edit db: State, edit tx: Tx, number: Int) {
     min(db.progress.spent + db.hours_left(number), db.calendar.hours_on(db.progress.day))
   db.end_job(number, :done, tx.now)
   db.record(tx, number, :done)
+  notices.tell(edit tx, job.owner_id, "Your {db.title_of(number)} is ready", :job(number))
 }
 
 pub type HoursLeft = Hours where 0 <= it <= 50_000, "Enter from 0 to 50,000 hours."

@@ -6,6 +6,7 @@ import ../share/calendar { days_after }
 import ../share/hours { Hours }
 import ./access
 import ./forecast { total_hours }
+import ./notices
 import ./outlook { Outlook }
 import ./parts
 import ./records { Job, Note, Quantity, Stage }
@@ -86,4 +87,10 @@ export mutation cancel(
   if job.stage == :started { outlook.save_progress(edit db, tx.now) }
   db.end_job(number, :cancelled, tx.now)
   db.record(tx, number, :cancelled(reason))
+  notices.tell(
+    edit tx,
+    job.owner_id,
+    "The shop has cancelled your {db.title_of(number)}",
+    :job(number),
+  )
 }

@@ -2,7 +2,9 @@
 // mutation can forget it, and again each midnight, since dates also move as days pass.
 import server/jobs
 import server/saved_state { Tx }
+import ./account
 import ./moves { Move }
+import ./notices
 import ./outlook { Outlook }
 import ./records { Remark, Request, owners_of }
 import ./shop_time
@@ -64,6 +66,9 @@ fn grant(edit db: State, edit tx: Tx, id: Str, outlook: Outlook) {
     :moved_up(from: move.from + 1, to: move.to + 1),
     by_id: request.asker_id,
   )
+
+  news = "Your {db.title_of(request.job)} has moved up the queue"
+  notices.tell(edit tx, request.asker_id, news, :request(id))
 }
 
 fn refresh(edit db: State, edit tx: Tx, id: Str, outlook: Outlook) {
@@ -81,6 +86,9 @@ fn refresh(edit db: State, edit tx: Tx, id: Str, outlook: Outlook) {
 
   for person_id in request.awaited() {
     if not request.shown_to.has(person_id) { request.shown_to.push(person_id) }
+    if not saved.awaited().has(person_id) {
+      notices.tell(edit tx, person_id, question(db, request, person_id), :request(id))
+    }
   }
 
   request.review_at = shop_time.next_midnight(db.calendar, tx.now)
@@ -96,4 +104,13 @@ fn drop_outgrown_consents(edit request: Request) -> List<Text> {
   request.consents = standing
   request.lapsed = request.lapsed.filter(earlier => not people.has(earlier.owner_id)) + outgrown
   people
+}
+
+fn question(db: State, request: Request, person_id: Str) -> Text {
+  (asker, title) = (account.name_of(db, request.asker_id), db.title_of(request.job))
+  if request.lapsed.any(earlier => earlier.owner_id == person_id) {
+    "Your delay has grown, so {asker} asks again to go ahead with {title}"
+  } else {
+    "{asker} asks to go ahead of you with {title}"
+  }
 }

@@ -8,6 +8,7 @@ import ./asking
 import ./bench
 import ./capacity
 import ./jobs
+import ./notices
 import ./orders
 import ./parts
 import ./people
@@ -40,6 +41,7 @@ pub fn add(edit router: backend.Router) {
   reset.add_routes(edit router)
   backend.add_sign_out(edit router, database)
   router.background(() => review.each_midnight())
+  router.background(() => notices.send_all())
   router.background(() => account_mail.send_codes(database))
   router.background(() => account_mail.send_links(database))
 }

@@ -56,7 +56,9 @@ view Navigation(is_lead: Bool, to_answer: Int) {
       if to_answer > 0 { <span class="badge warning">"{to_answer}"</span> }
     </a>
     <a href="/parts" aria-current={current_if("parts")}><Icon name={icons.boxes}/>"Parts"</a>
-    <a href="/hours" aria-current={current_if("hours")}><Icon name={icons.calendar_days}/>"Hours"</a>
+    <a href="/hours" aria-current={current_if("hours")}>
+      <Icon name={icons.calendar_days}/>"Hours"
+    </a>
     if is_lead {
       <a href="/people" aria-current={current_if("people")}><Icon name={icons.users}/>"People"</a>
     }

@@ -15,7 +15,9 @@ view RequestsScreen() at "/requests" in Shell {
       <hgroup><h1>"Requests"</h1><p>"Who has asked to go ahead, and what came of it."</p></hgroup>
     </header>
     if @open.is_empty() and @ended.is_empty() {
-      <p class="empty">"None yet. If a part of yours is running late, choose Move up beside it in the queue."</p>
+      <p class="empty">
+        "None yet. If a part of yours is running late, choose Move up beside it in the queue."
+      </p>
     }
     <Group title="For you to answer" listed={@open.filter(it => it.needs_my_answer)}/>
     <Group title="Waiting for others" listed={@open.filter(it => not it.needs_my_answer)}/>
@@ -33,7 +35,9 @@ view Group(title: Str, listed: List<Summary>) {
             <Avatar name={summary.asker}/>
             <div>
               <a class="job-title" href="/requests/{summary.id}">{headline(summary)}</a>
-              <small><RelativeTime at={summary.asked_at} is_past={true}/> ". {standing(summary)}"</small>
+              <small>
+                <RelativeTime at={summary.asked_at} is_past={true}/> ". {standing(summary)}"
+              </small>
             </div>
             <OutcomeBadge outcome={summary.outcome}/>
           </li>

@@ -1,0 +1,57 @@
+// Mail that tells someone what has happened, so that they needn't watch the queue. It never has
+// what people wrote in a request, only a link to it.
+import error
+import json { Json }
+import smtp
+import server/jobs
+import server/mail
+import server/saved_state { Tx }
+import ./mail_settings { Mailer }
+import ./state { database }
+
+pub type Topic = job(Int) | request(Text)
+Topic is Json { is_saved = true }
+
+data Notice { person_id: Text, news: Text, topic: Topic }
+Notice is Json { is_saved = true }
+
+data Notices {}
+
+Notices is jobs.Queue {
+  name = "notices"
+  Value = Notice
+}
+
+// The mail is queued in the same change, so it's sent only if that's saved. Nobody is told of what
+// they've just done themselves.
+pub fn tell(edit tx: Tx, person_id: Str, news: Str, topic: Topic) {
+  if person_id == tx.user_id { return }
+  Notices {}.add(edit tx, person_id, Notice { person_id, news, topic })
+}
+
+// Goes on until the server stops. account_mail.stet logs what's wrong with the settings.
+pub fn send_all() {
+  (mailer, site_url) = (mail_settings.mailer(), mail_settings.site_url()) catch _ { return }
+  Notices {}.run_calls(database, :one_peer, job => send(mailer, site_url, job))
+}
+
+fn send(mailer: Mailer, site_url: Href, job: jobs.Job<Notice>) {
+  Notice { person_id, news, topic } = job.value
+  member = database.members().get(person_id) else return
+  if member.disabled { return }
+  address =
+    smtp.Address.parse_international(member.name) else fail jobs.give_up(error.other("bad address"))
+  link: Href = match topic {
+    :job(number) => "{site_url}/jobs/{number}"
+    :request(id) => "{site_url}/requests/{id}"
+  }
+
+  message = smtp.Mail {
+    sender: smtp.Mailbox { name: "May I Go Ahead", address: mailer.sender },
+    to: [smtp.Mailbox { name: "", address }],
+    subject: news.replace("\r", " ").replace("\n", " "),
+    text: "{news}.\n\n{link}\n",
+  }
+
+  jobs.require_sent(mail.try_send_smtp(mailer.relay, job.idempotency_key, message))
+}

@@ -1,0 +1,57 @@
+import server/scenarios { Checkpoint, checkpoint, wait }
+import ./answers
+import ./bench
+import ./main { play }
+import ./shop { Shop, agree, cancel, estimate, open_shop, order, rush_request }
+
+with scenarios
+
+// The first line of each mail that someone has been sent.
+fn news(name: Str, since: Checkpoint) -> List<Text> {
+  wait(10s)
+  since.outgoing_calls("MAIL {name}@example.com").map(call => Text(call.body.lines()[0]))
+}
+
+test "those who have to answer are mailed, and again if their consent lapses" {
+  play(() => {
+    shop = open_shop()
+    since = checkpoint()
+    id = rush_request(shop)
+    expect news("bo", since) == ["cy asks to go ahead of you with Grille."]
+    agree(shop.bo, id)
+    estimate(shop.lead, 4, 16)
+    agree(shop.bo, id)
+    agree(shop.ann, id)
+
+    expect news("bo", since)[1..]
+      == ["Your delay has grown, so cy asks again to go ahead with Grille."]
+    expect news("ann", since).size == 1 and news("admin", since).is_empty()
+    expect news("cy", since) == ["Your Grille has moved up the queue."]
+    expect since.outgoing_calls("MAIL cy@example.com")[0].body
+      .contains("https://app.example/requests/{id}")
+  })
+}
+
+test "the asker hears of a refusal" {
+  play(() => {
+    shop = open_shop()
+    since = checkpoint()
+    shop.ann.send(Server.answers.decline(rush_request(shop), "Sorry."))
+    expect news("cy", since) == ["ann said no to moving up your Grille."]
+  })
+}
+
+test "a designer hears when the lead finishes or cancels their job" {
+  play(() => {
+    Shop { lead, ann, bo, cy } = open_shop()
+    since = checkpoint()
+    _ = (order(ann, "Bracket", 9, quantity: 2), order(bo, "Grille", 9), order(cy, "Grille", 9))
+    lead.send(Server.bench.start(1))
+    lead.send(Server.bench.finish(1))
+    cancel(lead, 2)
+    cancel(cy, 3)
+    expect news("ann", since) == ["Your Bracket × 2 is ready."]
+    expect news("bo", since) == ["The shop has cancelled your Grille."]
+    expect news("cy", since).is_empty()
+  })
+}
