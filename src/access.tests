@@ -26,6 +26,7 @@ test "each route keeps users apart" {
     :shared("/_calls/capacity/show"),
     :shared("/_calls/queue/*"),
     :shared("/_calls/jobs/*"),
+    :shared("/_calls/finished/list"),
     :shared("/_calls/asking/plan"),
     :shared("/_calls/orders/quote"),
     :shared_input("POST /_calls/orders/place", "part_id"),

@@ -7,6 +7,7 @@ import ./answers
 import ./asking
 import ./bench
 import ./capacity
+import ./finished
 import ./jobs
 import ./notices
 import ./orders
@@ -32,6 +33,7 @@ pub fn add(edit router: backend.Router) {
   asking.add_routes(edit router)
   bench.add_routes(edit router)
   capacity.add_routes(edit router)
+  finished.add_routes(edit router)
   jobs.add_routes(edit router)
   orders.add_routes(edit router)
   parts.add_routes(edit router)

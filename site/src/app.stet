@@ -4,6 +4,7 @@ import calls { CallError }
 import site
 import ./layout { Layout }
 import ./account_screen
+import ./finished_screen
 import ./hours_screen
 import ./job_screen
 import ./move_screen

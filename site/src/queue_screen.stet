@@ -21,9 +21,12 @@ view QueueScreen() at "/" in Shell {
   <main class="flow">
     <header>
       <hgroup><h1>"Queue"</h1><p>"Today is {day_text(@shop.today)}."</p></hgroup>
-      <button class="primary" on.click={@is_ordering = true}>
-        <Icon name={icons.plus}/>"Order a part"
-      </button>
+      <div class="row">
+        <a class="button ghost" href="/finished">"Finished jobs"</a>
+        <button class="primary" on.click={@is_ordering = true}>
+          <Icon name={icons.plus}/>"Order a part"
+        </button>
+      </div>
     </header>
     for request in @open_requests if request.needs_my_answer { <Asking request={request}/> }
     if @jobs.last() is some(last) {
