@@ -3,6 +3,8 @@
 /* A blueprint's blue. The build works out the page's other colors from it. */
 @palette { color: #1d5fa8; gray: cool }
 
+.stats { margin-bottom: .75rem }
+.shell nav .badge { border-radius: 1rem; background: var(--destructive-fill); color: var(--destructive-foreground) }
 .stats dt + dd { font-size: 1.4rem }
 .me { display: flex; align-items: center; gap: .5rem; color: inherit; text-decoration: none }
 .row-buttons { display: flex; justify-content: end; gap: .25rem }
@@ -42,6 +44,7 @@ a.badge { text-decoration: none }
 .welcome .sign-in { margin: 0 }
 .pitch { display: grid; gap: .75rem; max-width: 24rem }
 .pitch svg { width: 3.5rem; height: 3.5rem; color: var(--primary-text) }
+.pitch > * { margin: 0 }
 .pitch h1 { font-size: 2.25rem }
 .pitch p { font-size: 1.1rem; color: var(--muted-foreground) }
 

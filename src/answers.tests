@@ -147,8 +147,8 @@ test "colleagues read a request and agree, while the asker watches" with test_ta
       (shop.ann.open_tab(address), shop.bo.open_tab(address), shop.cy.open_tab(address))
     expect date_changes(bo) == [
       "Grille", "Thu, Mar 4", "3 days late", "Mon, Mar 1", "On time",
-      "ann's Grille", "Mon, Mar 1", "On time", "Tue, Mar 2", "1 day late",
       "Your Grille", "Tue, Mar 2", "On time", "Wed, Mar 3", "1 day late",
+      "ann's Grille", "Mon, Mar 1", "On time", "Tue, Mar 2", "1 day late",
     ]
     expect not cy.is_visible("Yes, go ahead") and not bo.is_visible("Withdraw")
 
@@ -172,11 +172,11 @@ test "someone whose delay has grown sees what they had agreed to, and says no" w
     agree(shop.bo, id)
     estimate(shop.lead, 4, 16)
     tab = shop.bo.open_tab("/requests/{id}")
-    expect tab.texts(css(".answer")) == ["Waiting", "Asked again"]
+    expect tab.texts(css(".answer")) == ["Asked again", "Waiting"]
     expect tab.texts(css(".earlier"))
       == ["The earlier consent was for Tue, Mar 2 → Wed, Mar 3, 1 day late. It no longer counts."]
     tab.click("No, I can't wait")
-    expect tab.texts(css(".answer")) == ["No answer", "Said no"]
+    expect tab.texts(css(".answer")) == ["Said no", "No answer"]
   })
 }
 

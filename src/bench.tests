@@ -16,6 +16,7 @@ test "the lead starts the next job, and marks it done" with test_tabs {
     tab = lead.open_tab("/")
     expect not tab.is_visible("Start job 2") and not tab.is_visible("Job 1 is done")
     tab.click("Start job 1")
+    tab.click("Start it")
     expect tab.texts(css(".job small")) == ["ann · started, 8 h left", "bo · 16 h"]
     tab.click("Job 1 is done")
     tab.click("Mark done")

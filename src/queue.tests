@@ -90,3 +90,15 @@ test "a request is put in front of those who have to answer it, and nobody else"
     expect di.is_visible("There's no such request, or it doesn't involve you.")
   })
 }
+
+test "a day that's far off is shown with its year, so that a slip is noticed" {
+  play(() => {
+    Shop { ann, .. } = open_shop()
+    tab = ann.open_tab("/")
+    tab.click("Order a part")
+    tab.type("Part", "Grille (8 h)")
+    tab.type("Needed by", "2028-03-04")
+    tab.click("Place order")
+    expect tab.texts(css(".need-by")) == ["Mar 4, 2028"]
+  })
+}

@@ -3,8 +3,12 @@ import locale
 import time { Date }
 import ../../share/lateness { days_late }
 
-// Gives "Mon, Mar 1". The shop thinks in weekdays, and seldom needs the year.
+var opened_on = time.date(Clock.now())
+
+// Gives "Mon, Mar 1", since the shop thinks in weekdays. A day that's far off gets its year
+// instead.
 pub fn day_text(day: Date) -> Text {
+  if time.days_between(@opened_on, day).abs() > 180 { return locale.date(day) }
   "{locale.date(day, :short_weekday)}, {locale.date(day, :month_and_day)}"
 }
 

@@ -13,8 +13,13 @@ const columns = [
   data_table.column("stage", "Outcome", sortable: false),
 ]
 
-view FinishedScreen(edit search: Text = "", edit page: Int = 1, edit page_size: Int = 25) at "/finished" in Shell {
-  live found = await Server.finished.list(Query { search: @search, page: @page, page_size: @page_size })
+view FinishedScreen(
+  edit search: Text = "",
+  edit page: Int = 1,
+  edit page_size: Int = 25,
+) at "/finished" in Shell {
+  live found =
+    await Server.finished.list(Query { search: @search, page: @page, page_size: @page_size })
   live query = Query { search: @search, page: @page, page_size: @page_size }
   live table = data_table.table(
     @found.rows,
@@ -39,7 +44,11 @@ view FinishedScreen(edit search: Text = "", edit page: Int = 1, edit page_size: 
           "owner" => "{job.owner}"
           "need_by" => "{locale.date(job.need_by)}"
           "ended_on" => "{locale.date(job.ended_on)}"
-          else => if job.stage is :done { <Lateness days={job.days_late}/> } else { <span class="status">"Cancelled"</span> }
+          else => if job.stage is :done {
+            <Lateness days={job.days_late}/>
+          } else {
+            <span class="status">"Cancelled"</span>
+          }
         }
       }
     </data_table.Table>

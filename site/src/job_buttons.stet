@@ -5,6 +5,15 @@ import ../../src/bench
 import ../../src/queue { QueuedJob }
 
 pub view JobButtons(job: QueuedJob) {
+  action start() {
+    skip if running
+
+    detail = "Once it's started, nothing can go ahead of it."
+    if await dialog.confirm("Start {job.title}?", detail: detail, accept: "Start it") {
+      await Server.bench.start(job.number)
+    }
+  }
+
   action finish() {
     skip if running
 
@@ -25,11 +34,7 @@ pub view JobButtons(job: QueuedJob) {
     </a>
   }
   if job.may_start {
-    <button
-      class="small"
-      aria-label="Start job {job.number}"
-      on.click={await Server.bench.start(job.number)}
-    >
+    <button class="small" aria-label="Start job {job.number}" on.click={start()}>
       <Icon name={icons.play}/>"Start"
     </button>
   }

@@ -16,4 +16,14 @@ label.choice.chosen { background: var(--selected); box-shadow: inset 3px 0 var(-
 
 .yours { min-width: 8.5rem }
 .verdict { margin-top: .3rem }
-.ask { position: sticky; top: 4.5rem }
+.ask form { gap: .9rem }
+.ask footer { margin: 0; padding: 0; border: 0 }
+
+@media (width >= 60rem) {
+  .ask { position: sticky; top: 4.5rem; max-height: calc(100dvh - 5.5rem); overflow-y: auto }
+}
+
+@media (width < 40rem) {
+  .choice { grid-template-columns: 1.25rem minmax(0, 1fr); row-gap: .3rem }
+  .choice .yours { grid-column: 2; display: flex; gap: .75rem }
+}

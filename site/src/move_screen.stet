@@ -25,7 +25,9 @@ view MoveScreen(number: Int) at "/jobs/{number}/move" in Shell {
         <p>"You need it by {day_text(@job.need_by)}. Choose the job that it should go ahead of."</p>
       </hgroup>
     </header>
-    if @plan.places.is_empty() {
+    if @job.request_id is some(id) {
+      <p class="empty">"You've already asked. " <a href="/requests/{id}">"See how it stands"</a></p>
+    } else if @plan.places.is_empty() {
       <p class="empty">"There's nothing ahead of this job that it could pass."</p>
     } else {
       <div class="with-aside">
@@ -167,7 +169,7 @@ view AskForm(job: QueuedJob, passed: List<Place>) {
     <label hidden={@colleagues.is_empty()}>
       "Why can't it wait?"
       <textarea name="reason" aria-label="Why can't it wait?"></textarea>
-      <small>"Only the people asked and the shop lead will see this."</small>
+      <small>"Seen only by those asked and the shop lead."</small>
     </label>
     <footer>
       <button class="primary">

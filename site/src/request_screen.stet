@@ -24,9 +24,8 @@ view RequestScreen(id: Text) at "/requests/{id}" in Shell {
       </hgroup>
       if @request.may_withdraw { <WithdrawButton id={id}/> }
     </header>
-    <div class="with-aside request">
+    <div class="with-aside">
       <div class="stack">
-        <h2>"The rush job"</h2>
         <div class="card effect">
           <DateChange
             title={@summary.title}
@@ -35,19 +34,22 @@ view RequestScreen(id: Text) at "/requests/{id}" in Shell {
             becomes={@gain.becomes}
           />
           <a href="/jobs/{@summary.job}">"Job {@summary.job}"</a>
+          if @request.conversation.first() is some(asking) and not asking.words.is_blank() {
+            <blockquote class="written">{asking.words}</blockquote>
+          }
         </div>
         <h2>"What it costs"</h2>
-        for affected in @request.affected key affected.setback.job {
+        for affected in @request.affected.sorted_by(it => not it.is_mine) key affected.setback.job {
           <AffectedCard affected={affected} is_open={@summary.outcome is :open}/>
         }
         if @request.affected.is_empty() { <p class="empty">"Nobody's part is made late."</p> }
       </div>
       <aside class="stack">
-        <h2>"What's been said"</h2>
+        if @request.may_decline { <AnswerForm request={@request}/> }
+        <h2>"So far"</h2>
         <ul class="conversation">
           for said in @request.conversation { <SaidLine said={said}/> }
         </ul>
-        if @request.may_decline { <AnswerForm request={@request}/> }
       </aside>
     </div>
   </main>
@@ -60,6 +62,7 @@ pub fn headline(summary: Summary) -> Text {
 
 pub fn standing(summary: Summary) -> Text {
   match summary.outcome {
+    :open if summary.needs_my_answer => "Waiting for your answer."
     :open => "Waiting for {locale.list(summary.waiting_for)}."
     :moved => "The job has moved up."
     :declined => "The answer was no, so the job kept its place."
@@ -100,7 +103,7 @@ view AffectedCard(affected: Affected, is_open: Bool) {
       :awaited if affected.is_asked_again => <span class="badge warning answer">"Asked again"</span>
       :awaited => <span class="badge warning answer">"Waiting"</span>
     }
-    if affected.agreed_before is some(earlier) {
+    if affected.agreed_before is some(earlier) and earlier != @setback {
       <p class="muted earlier">
         "The earlier consent was for {day_text(earlier.was)} → {day_text(earlier.becomes)}, {lateness_text(earlier.days_late())}. It no longer counts."
       </p>
@@ -113,7 +116,7 @@ view AnswerForm(request: RequestDetails) {
   live decision = calls.deciding_on(request.affected.filter(it => it.is_mine).map(it => it.setback))
   var words = ""
 
-  <div class="card stack">
+  <div class="card stack answer-form">
     if request.summary.needs_my_answer {
       <h2>"May {request.summary.asker} go ahead?"</h2>
       <p class="muted">
@@ -145,9 +148,11 @@ view SaidLine(said: Said) {
   <li>
     <Avatar name={said.person}/>
     <div>
-      <p class="said">{sentence(said.person, said.kind)}</p>
+      <span class="said">{sentence(said.person, said.kind)}</span>
       <RelativeTime at={said.at} is_past={true} class="muted"/>
-      if not said.words.is_blank() { <blockquote class="written">{said.words}</blockquote> }
+      if said.kind is not :asked and not said.words.is_blank() {
+        <blockquote class="written">{said.words}</blockquote>
+      }
     </div>
   </li>
 }
