@@ -28,6 +28,10 @@ pub fn ended_requests_are_fixed(before: State, after: State) -> Bool {
   after.requests.all_old_rows(before.requests, request => request.is_open())
 }
 
+pub fn remarks_are_fixed(before: State, after: State) -> Bool {
+  after.remarks.all_old_rows(before.remarks, _ => false)
+}
+
 // ## The queue's order
 
 // The started jobs lead the queue, in the order that they had before.

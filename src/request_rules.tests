@@ -1,6 +1,7 @@
 // Like rules.tests, these break each rule on purpose.
 import ../share/setback { Setback }
 import ./main { march }
+import ./records { Remark }
 import ./rules { edit_job, now, refusal_from, sample_state }
 
 // Bo's job 2 would finish on the 3rd if Cy's job 3 passed it, and he needs it on the 2nd.
@@ -68,4 +69,10 @@ test "a request that has ended stays ended" {
   declined = Request { ..cys_request, status: :declined("bo") }
   expect refusal("cy", saved: declined, db => db.requests.put("r", cys_request))
     .contains("stays ended")
+}
+
+test "what was said isn't rewritten" {
+  var before = sample_state()
+  before.add_remark("r", Remark { at: now, person_id: "bo", kind: :declined })
+  expect refusal_from(before, "lee", db => db.remarks.remove(("r", 0))).contains("what was said")
 }

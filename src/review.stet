@@ -20,18 +20,33 @@ pub fn each_midnight() {
 }
 
 pub fn settle(edit db: State, edit tx: Tx) {
+  claim only_reviews(old db, db)
+
   // One move can change what the next would cost, so each gets a fresh outlook.
   loop {
+    invariant only_reviews(old db, db)
+
     open_ids = db.open_requests()
     if open_ids.is_empty() { return }
     outlook = Outlook(db, tx.now)
     if open_ids.first_where(id => is_ready(db.request(id), outlook)) is some(id) {
       grant(edit db, edit tx, id, outlook)
     } else {
-      for id in open_ids { refresh(edit db, edit tx, id, outlook) }
+      for id in open_ids {
+        invariant only_reviews(old db, db)
+
+        refresh(edit db, edit tx, id, outlook)
+      }
+
       return
     }
   }
+}
+
+fn open_request(db: State, id: Str) -> Request {
+  request = db.request(id)
+  if not request.is_open() { panic("only open requests are reviewed") }
+  request
 }
 
 // The move that a request asks for as the queue stands, if there's still one to make.
@@ -55,7 +70,9 @@ fn with_dates(request: Request, move: Move, outlook: Outlook) -> Request {
 }
 
 fn grant(edit db: State, edit tx: Tx, id: Str, outlook: Outlook) {
-  request = db.request(id)
+  claim only_reviews(old db, db)
+
+  request = open_request(db, id)
   move = move_for(request, outlook) else panic("a request that's ready has a move")
   db.queue = move.apply(db.queue)
   db.requests.put(id, Request { ..with_dates(request, move, outlook), status: :moved })
@@ -72,7 +89,9 @@ fn grant(edit db: State, edit tx: Tx, id: Str, outlook: Outlook) {
 }
 
 fn refresh(edit db: State, edit tx: Tx, id: Str, outlook: Outlook) {
-  saved = db.request(id)
+  claim only_reviews(old db, db)
+
+  saved = open_request(db, id)
   move = move_for(saved, outlook) else {
     db.requests.put(id, Request { ..saved, status: :overtaken })
     db.add_remark(id, Remark { at: tx.now, person_id: saved.asker_id, kind: :overtaken })
@@ -84,20 +103,21 @@ fn refresh(edit db: State, edit tx: Tx, id: Str, outlook: Outlook) {
     db.add_remark(id, Remark { at: tx.now, person_id, kind: :lapsed })
   }
 
-  for person_id in request.awaited() {
-    if not request.shown_to.has(person_id) { request.shown_to.push(person_id) }
-    if not saved.awaited().has(person_id) {
-      notices.tell(edit tx, person_id, question(db, request, person_id), :request(id))
-    }
+  awaited = request.awaited()
+  request.shown_to += awaited.filter(person_id => not saved.shown_to.has(person_id))
+  request.review_at = shop_time.next_midnight(db.calendar, tx.now)
+  for person_id in awaited.filter(it => not saved.awaited().has(it)) {
+    notices.tell(edit tx, person_id, question(db, request, person_id), :request(id))
   }
 
-  request.review_at = shop_time.next_midnight(db.calendar, tx.now)
   if request != saved { db.requests.put(id, request) }
 }
 
 // Returns the ids of the people who have to be asked again. What's dropped is gone for good, even
 // if the delay shrinks back.
 fn drop_outgrown_consents(edit request: Request) -> List<Text> {
+  claim if (old request).is_open() { request.is_open() and is_reviewed(old request, request) }
+
   standing = moves.standing_consents(request.consents, request.setbacks)
   outgrown = request.consents.filter(consent => not standing.has(consent))
   people = owners_of(outgrown)
@@ -113,4 +133,35 @@ fn question(db: State, request: Request, person_id: Str) -> Text {
   } else {
     "{asker} asks to go ahead of you with {title}"
   }
+}
+
+// ## What the proofs of the store's rules need to know about a review
+
+// A review adds no consent, leaves what was asked for as it is, and rewrites nothing that's over.
+spec fn only_reviews(before: State, after: State) -> Bool {
+  keeps_history = every key: (Int, Int) {
+    if before.history.row(key) is some(event) { identical(after.history.row(key), some(event)) }
+  }
+
+  keeps_requests = every id: Text {
+    match (before.requests.row(id), after.requests.row(id)) {
+      (some(was), some(now)) => identical(was, now) or is_reviewed(was, now)
+      (was, now) => was is none and now is none
+    }
+  }
+
+  keeps_history and keeps_requests and identical(after, State {
+    ..before,
+    queue: after.queue,
+    history: after.history,
+    requests: after.requests,
+    remarks: after.remarks,
+  })
+}
+
+spec fn is_reviewed(was: Request, now: Request) -> Bool {
+  was.is_open()
+    and (now.job, now.asker_id, now.passing) == (was.job, was.asker_id, was.passing)
+    and now.consents.size <= was.consents.size
+    and every consent in now.consents { was.consents.has(consent) }
 }

@@ -82,5 +82,4 @@ pub fn jobs_are_edited_by_right(before: State, after: State, tx: Tx) -> Bool {
 
 pub fn history_is_fixed(before: State, after: State) -> Bool {
   after.history.all_old_rows(before.history, _ => false)
-    and after.remarks.all_old_rows(before.remarks, _ => false)
 }

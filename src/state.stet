@@ -179,18 +179,26 @@ pub State is saved_state.Stored {
       "a move makes nobody later than they agreed to",
       request_rules.delays_are_agreed(before, after, tx.now),
     )
-    tx.guard_rule(
+
+    kept_askers = tx.keeps_rule(
       "only its owner asks for a job to move",
       request_rules.asker_owns_job(before, after, tx),
     )
-    tx.guard_rule(
+    proved require kept_askers
+
+    kept_consents = tx.keeps_rule(
       "nobody agrees for someone else",
       request_rules.consents_are_own(before, after, tx),
     )
-    tx.guard_rule(
+    proved require kept_consents
+
+    kept_endings = tx.keeps_rule(
       "a request that has ended stays ended",
       request_rules.ended_requests_are_fixed(before, after),
     )
+    proved require kept_endings
+
+    tx.guard_rule("what was said isn't rewritten", request_rules.remarks_are_fixed(before, after))
   }
 
   // These are also tested on all the saved rows, when a new release starts.
