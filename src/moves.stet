@@ -27,9 +27,12 @@ pub fn Move.new_place(self, place: Int) -> Int {
 pub fn Move.effect(self, slots: [Slot], runway: Runway, place: Int) -> Setback {
   require @from < slots.size and 0 <= place < slots.size
 
+  @compare(slots, @apply(slots), runway, place)
+}
+
+fn Move.compare(self, slots: [Slot], moved: [Slot], runway: Runway, place: Int) -> Setback {
   Slot { job, owner_id, need_by, .. } = slots[place]
-  was = runway.finish(slots, place)
-  becomes = runway.finish(@apply(slots), @new_place(place))
+  (was, becomes) = (runway.finish(slots, place), runway.finish(moved, @new_place(place)))
   Setback { job, owner_id, need_by, was, becomes }
 }
 
@@ -52,9 +55,9 @@ pub fn Move.setbacks(self, slots: [Slot], runway: Runway) -> List<Setback> {
     }
   }
 
-  List
-    .filled_by(slots.size, place => @effect(slots, runway, place))
-    .filter(effect => effect.is_harmful())
+  moved = @apply(slots)
+  effects = List.filled_by(slots.size, place => @compare(slots, moved, runway, place))
+  effects.filter(effect => effect.is_harmful())
 }
 
 // The setbacks that still need their owners' consent.
@@ -67,15 +70,17 @@ pub fn unagreed(setbacks: [Setback], asker_id: Str, consents: [Setback]) -> List
 // A consent is the setback that someone was shown when they agreed.
 pub fn Move.is_allowed(self, slots: [Slot], runway: Runway, consents: [Setback]) -> Bool {
   require @from < slots.size
+  spec passes_nothing_started = every place in @to..=@from { not slots[place].is_started }
+  spec has_every_consent = every place in 0..slots.size {
+    if @hurts(slots, runway, place) and slots[place].owner_id != slots[@from].owner_id {
+      any consent in consents { consent.covers(@effect(slots, runway, place)) }
+    }
+  }
 
   // It needs consent from exactly the colleagues that it hurts, and passes nothing that's started.
-  claim result
-    == ((every place in @to..=@from { not slots[place].is_started })
-      and every place in 0..slots.size {
-        if @hurts(slots, runway, place) and slots[place].owner_id != slots[@from].owner_id {
-          any consent in consents { consent.covers(@effect(slots, runway, place)) }
-        }
-      })
+  claim if result { passes_nothing_started }
+  claim if result { has_every_consent }
+  claim if passes_nothing_started and has_every_consent { result }
 
   // No colleague ends up waiting past a day that they had either asked for, been told or accepted.
   claim every place in 0..slots.size {
