@@ -1,7 +1,8 @@
 import test_tabs { css }
 import server/scenarios { becomes_true }
-import ./account { joined }
+import ./account { joined, signed_in }
 import ./main { play }
+import ./parts { PartDetails }
 import ./shop { Shop, agree, open_shop, order, rush_request }
 
 with scenarios, test_tabs
@@ -100,5 +101,18 @@ test "a day that's far off is shown with its year, so that a slip is noticed" {
     tab.type("Needed by", "2028-03-04")
     tab.click("Place order")
     expect tab.texts(css(".need-by")) == ["Mar 4, 2028"]
+  })
+}
+
+test "a new shop's lead is shown what's left to set up" {
+  play(() => {
+    lead = signed_in("admin")
+    tab = lead.open_tab("/")
+    expect tab.count(css(`[aria-label="To do"]`)) == 3
+    _ = lead.send(Server.parts.add(PartDetails { name: "Bracket", hours: 4 }))
+    expect becomes_true(3s, () => tab.count(css(`[aria-label="To do"]`)) == 2)
+    _ = joined("ann")
+    tab.reload()
+    expect not tab.is_visible("Set up the shop")
   })
 }

@@ -2,16 +2,19 @@
 import icons { Icon }
 import extra/data_table
 import ../../share/hours { hours_text }
+import ../../src/account
 import ../../src/capacity { ShopHours }
 import ../../src/queue { QueuedJob }
 import ../../src/requests { Summary }
 import ./dates { Lateness, day_text }
+import ./first_steps { FirstSteps }
 import ./job_buttons { JobButtons }
 import ./layout { Shell }
 import ./order_form { OrderDialog }
 import ./timeline { Bar, Ruler, Timeline }
 
 view QueueScreen() at "/" in Shell {
+  live me = await Server.account.me()
   live jobs = await Server.queue.list()
   live shop = await Server.capacity.show()
   live open_requests = await Server.requests.open()
@@ -33,6 +36,7 @@ view QueueScreen() at "/" in Shell {
       <Totals jobs={@jobs} last={last}/>
       <QueueTable jobs={@jobs} shop={@shop}/>
     } else {
+      if @me.is_lead { <FirstSteps shop_calendar={@shop.calendar}/> }
       <p class="empty">"The queue is empty, so the next order goes straight to the front."</p>
     }
   </main>
