@@ -3,10 +3,12 @@
 /* A blueprint's blue. The build works out the page's other colors from it. */
 @palette { color: #1d5fa8; gray: cool }
 
-.stats { margin-bottom: .75rem }
+.stats { padding-bottom: .75rem }
+.brand { white-space: nowrap }
 .shell nav .badge { border-radius: 1rem; background: var(--destructive-fill); color: var(--destructive-foreground) }
 .stats dt + dd { font-size: 1.4rem }
 .me { display: flex; align-items: center; gap: .5rem; color: inherit; text-decoration: none }
+@media (width < 64rem) { .me .name { display: none } }
 .row-buttons { display: flex; justify-content: end; gap: .25rem }
 .with-aside { display: grid; gap: 2rem; align-items: start }
 @media (width >= 60rem) { .with-aside:has(> aside) { grid-template-columns: minmax(0, 1fr) 22rem } }
@@ -33,7 +35,10 @@ a.badge { text-decoration: none }
 .place { flex: none; display: grid; place-items: center; width: 1.9rem; height: 1.9rem; border: 1px solid var(--border); border-radius: 50%; font-size: .8rem; font-variant-numeric: tabular-nums }
 .place.started { border-color: var(--primary); background: var(--primary); color: var(--primary-foreground) }
 .legend { display: flex; gap: 1rem; font-size: .8rem; color: var(--muted-foreground) }
-@media (width < 40rem) { .legend { display: none } }
+@media (width < 48rem) {
+  .legend { display: none }
+  .queue tbody tr { padding-inline: .6rem }
+}
 .legend span { display: flex; align-items: center; gap: .4rem }
 .legend span::before { content: ""; width: 1rem; height: .6rem; border-radius: 2px; background: var(--chart-1) }
 .legend .overdue::before { background: var(--destructive-fill) }

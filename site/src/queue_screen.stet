@@ -71,9 +71,9 @@ view Totals(jobs: List<QueuedJob>, last: QueuedJob) {
 
 const columns = [
   data_table.column("title", "Job", sortable: false, cell_class: "wrap", also_shows: ["owner"]),
-  data_table.column("need_by", "Needed", sortable: false, width: 130),
-  data_table.column("finish", "Finishes", sortable: false, width: 140),
-  data_table.column("timeline", "Timeline", width: 390, cell_class: "wide-only", has_data: false),
+  data_table.column("need_by", "Needed", sortable: false, width: 116),
+  data_table.column("finish", "Finishes", sortable: false, width: 124),
+  data_table.column("timeline", "Timeline", cell_class: "wide-only", has_data: false),
   data_table.actions_column("Actions", width: 130),
 ]
 

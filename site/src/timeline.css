@@ -1,4 +1,4 @@
-.ruler, .track { position: relative; min-width: 16rem }
+.ruler, .track { position: relative }
 .ruler { height: 1.25rem }
 .ruler span { position: absolute; padding-left: .3rem; border-left: 1px solid var(--input); white-space: nowrap }
 
