@@ -63,6 +63,13 @@ pub fn Calendar.spell_on(self, day: Date) -> Spell {
   Spell { last: day, hours: @hours_on(day), note: @special_days.get(day)?.note else "" }
 }
 
+// A spell that begins on a working day skips the usual days off, or else two weeks of short days
+// would open the shop at the weekend.
+pub fn Calendar.days_of_spell(self, first: Date, last: Date) -> List<Date> {
+  begins_on_workday = @week.workdays.has(weekday_of(first))
+  first.through(last).filter(day => not begins_on_workday or @week.workdays.has(weekday_of(day)))
+}
+
 // How far ahead the shop plans, which limits due dates, special days and the queue's length.
 pub const horizon_weeks = 104
 

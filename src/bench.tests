@@ -2,8 +2,8 @@ import calls { Edit }
 import test_tabs { css }
 import server/scenarios { wait }
 import ../share/calendar { Week }
-import ./capacity
-import ./main { play }
+import ./capacity { closing }
+import ./main { march, play }
 import ./queue
 import ./shop { Shop, finishes, numbers, open_shop, order }
 
@@ -84,6 +84,19 @@ test "a job that's done has used its share of today" {
     expect finishes(ann) == [2]
     wait(24h)
     expect ann.send(Server.queue.list())[0].hours_left == 4
+  })
+}
+
+test "a holiday that has passed isn't counted as work" {
+  play(() => {
+    Shop { lead, ann, .. } = open_shop()
+    _ = (order(ann, "Housing", 9, quantity: 2), order(ann, "Grille", 9))
+    _ = lead.send(closing(march(2), march(2)))
+    lead.send(Server.bench.start(1))
+    wait(72h)
+    expect ann.send(Server.queue.list())[0].hours_left == 16
+    lead.send(Server.bench.start(2))
+    expect ann.send(Server.queue.list())[0].hours_left == 16
   })
 }
 

@@ -47,7 +47,10 @@ export mutation set_days(
     fail calls.invalid("The last day is before the first.", field: "last")
   }
 
-  for day in first.through(last) { db.calendar.special_days[day] = SpecialDay { hours, note } }
+  for day in db.calendar.days_of_spell(first, last) {
+    db.calendar.special_days[day] = SpecialDay { hours, note }
+  }
+
   db.calendar.spell_on(first)
 }
 

@@ -1,6 +1,7 @@
 import calls { ExportCall }
 import test_tabs
 import server/scenarios { wait }
+import ../share/hours { Hours }
 import ./account { joined, signed_in }
 import ./main { march, play }
 
@@ -29,6 +30,25 @@ test "the lead sets the week, closes for a holiday and takes a day of that back"
     tab.click("Wed, Mar 10: Closed")
     tab.click("Use the usual hours")
     expect tab.is_visible("Tue, Mar 9: Closed") and tab.is_visible("Wed, Mar 10: 7.5 h")
+  })
+}
+
+test "a run of short days leaves the weekend closed, but overtime can open it" with scenarios {
+  play(() => {
+    lead = signed_in("admin")
+    for (first, last, usual) in [(5, 8, 8), (13, 14, 0)] {
+      was = Spell { last: march(first), hours: Hours.units(usual * 100), note: "" }
+      _ = lead.send(
+        Server.capacity.set_days(
+          march(first),
+          Edit.of(was, Spell { last: march(last), hours: 4, note: "" }),
+        )
+      )
+    }
+
+    saved = lead.send(Server.capacity.show()).calendar
+    expect [5, 6, 7, 8, 13, 14].map(day => saved.hours_on(march(day)).units / 100)
+      == [4, 0, 0, 4, 4, 4]
   })
 }
 

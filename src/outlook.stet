@@ -33,6 +33,7 @@ pub fn save_progress(edit db: State, now: Moment) {
     slot => (slot.job, db.hours_for(db.job(slot.job)) - slot.hours_left),
   )
   db.progress = Progress { day: runway.today, worked }
+  db.calendar.special_days.retain((day, _) => day >= runway.today)
 }
 
 fn saved_slots(db: State) -> List<Slot> { db.queue.map(number => saved_slot(db, number)) }
