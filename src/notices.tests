@@ -2,7 +2,7 @@ import server/scenarios { Checkpoint, checkpoint, wait }
 import ./answers
 import ./bench
 import ./main { play }
-import ./shop { Shop, agree, cancel, estimate, open_shop, order, rush_request }
+import ./shop { Shop, agree, ask, cancel, estimate, open_shop, order, rush_request }
 
 with scenarios
 
@@ -38,6 +38,17 @@ test "the asker hears of a refusal" {
     since = checkpoint()
     shop.ann.send(Server.answers.decline(rush_request(shop), "Sorry."))
     expect news("cy", since) == ["ann said no to moving up your Grille."]
+  })
+}
+
+test "the asker hears if there's nothing left to pass" {
+  play(() => {
+    Shop { lead, ann, bo, .. } = open_shop()
+    _ = (order(ann, "Grille", 1), order(bo, "Housing", 1))
+    _ = ask(bo, 2, ahead_of: 1)
+    since = checkpoint()
+    lead.send(Server.bench.start(1))
+    expect news("bo", since) == ["The queue has moved on, so your request for Housing has ended."]
   })
 }
 

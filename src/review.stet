@@ -92,12 +92,7 @@ fn refresh(edit db: State, edit tx: Tx, id: Str, outlook: Outlook) {
   claim only_reviews(old db, db)
 
   saved = open_request(db, id)
-  move = move_for(saved, outlook) else {
-    db.requests.put(id, Request { ..saved, status: :overtaken })
-    db.add_remark(id, Remark { at: tx.now, person_id: saved.asker_id, kind: :overtaken })
-    return
-  }
-
+  move = move_for(saved, outlook) else return end_as_overtaken(edit db, edit tx, id, saved)
   var request = with_dates(saved, move, outlook)
   for person_id in drop_outgrown_consents(edit request) {
     db.add_remark(id, Remark { at: tx.now, person_id, kind: :lapsed })
@@ -111,6 +106,15 @@ fn refresh(edit db: State, edit tx: Tx, id: Str, outlook: Outlook) {
   }
 
   if request != saved { db.requests.put(id, request) }
+}
+
+fn end_as_overtaken(edit db: State, edit tx: Tx, id: Str, request: Request) {
+  db.requests.put(id, Request { ..request, status: :overtaken })
+  db.add_remark(id, Remark { at: tx.now, person_id: request.asker_id, kind: :overtaken })
+  if db.job(request.job).stage.is_in_queue() {
+    news = "The queue has moved on, so your request for {db.title_of(request.job)} has ended"
+    notices.tell(edit tx, request.asker_id, news, :request(id))
+  }
 }
 
 // Returns the ids of the people who have to be asked again. What's dropped is gone for good, even
