@@ -1,5 +1,6 @@
 import calls { Edit, Seen }
 import server/access_test { Customer }
+import server/request_search
 import server/scenarios { TestClient, anonymous }
 import server/two_worlds
 import ./account { joined, signed_in }
@@ -33,7 +34,12 @@ test "each route keeps users apart" {
   ])
 }
 
-// The test above lets a `:shared` route send anything. These play a scene twice, changing only a
+test "no request, however odd, breaks a rule or causes a panic" (seed: request_search.Seed) {
+  set_time_limit(5m)
+  request_search.run(play_with_jobs, seed, set_up_users)
+}
+
+// The first test lets a `:shared` route send anything. These play a scene twice, changing only a
 // secret, and fail if any route then sends an outsider something different.
 test "only a lead can tell what a designer's email address is" {
   set_time_limit(5m)

@@ -138,6 +138,17 @@ test "a harmless move takes one press, even if its reply is lost" with test_tabs
   })
 }
 
+test "a move that would make the asker's own part late says so, but asks nobody" with test_tabs {
+  play(() => {
+    Shop { ann, .. } = open_shop()
+    _ = (order(ann, "Grille", 1), order(ann, "Housing", 2))
+    tab = ann.open_tab("/jobs/2/move")
+    expect date_changes(tab)[5..]
+      == ["Your Grille", "Mon, Mar 1", "On time", "Wed, Mar 3", "2 days late"]
+    expect tab.is_visible("Move up now") and not tab.is_visible("Why can't it wait?")
+  })
+}
+
 // Each job's title, and then its date and lateness before and after.
 pub fn date_changes(tab: BrowserTab) -> List<Text> {
   tab.texts(css(".date-change > span > strong:first-child, .date-change .two-lines > *"))

@@ -52,6 +52,15 @@ test "a run of short days leaves the weekend closed, but overtime can open it" w
   })
 }
 
+test "a month's first day is under its weekday" with scenarios, test_tabs {
+  play(() => {
+    tab = signed_in("admin").open_tab("/hours")
+    tab.click("Next month")
+    expect tab.is_visible("April 2027")
+    expect tab.attribute("Thu, Apr 1: 8 h", "style") == "grid-column-start: 4;"
+  })
+}
+
 test "the shop needs a working day" with scenarios, test_tabs {
   play(() => {
     tab = signed_in("admin").open_tab("/hours")

@@ -61,6 +61,17 @@ test "a job's bar runs from its first day to its last, and turns red after the d
   })
 }
 
+test "a job that can't even begin in time has a dotted line from the day it's needed" {
+  play(() => {
+    Shop { ann, bo, .. } = open_shop()
+    _ = (order(ann, "Housing", 31, quantity: 5), order(bo, "Housing", 2, quantity: 2))
+    tab = ann.open_tab("/")
+    expect extent(tab, ".job-2 .gap") == "left: 10%; width: 60%;"
+    expect extent(tab, ".job-2 .overdue") == "left: 70%; width: 20%;"
+    expect tab.count(css(".job-2 .work, .job-1 .gap")) == 0
+  })
+}
+
 fn extent(tab: test_tabs.BrowserTab, selector: Str) -> Text {
   tab.attribute(css(selector), "style") else ""
 }
