@@ -13,7 +13,11 @@ pub table Weekday | title: Str {
   sunday          | "Sun"
 }
 
-pub fn weekday_of(day: Date) -> Weekday { Weekday.all[day.weekday() - 1] }
+pub fn weekday_of(day: Date) -> Weekday {
+  claim Int(result) + 1 == day.weekday()
+
+  Weekday.all[day.weekday() - 1]
+}
 
 // These are everyone's hours together, so a day may have more than 24.
 pub type DailyHours = Hours where 0.5 <= it <= 200, "Enter from 0.5 to 200 hours."
@@ -74,6 +78,8 @@ pub fn Calendar.days_of_spell(self, first: Date, last: Date) -> List<Date> {
 pub const horizon_weeks = 104
 
 pub fn days_after(day: Date, count: Int) -> Date {
+  claim result.day_number() == day.day_number() + count
+
   day.plus_days(count) else panic("the shop's dates are nowhere near the year 9999")
 }
 

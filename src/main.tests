@@ -1,10 +1,10 @@
 // Scenes run the real main on a simulated network, disk and clock.
 import time { Date }
 import server/scenarios
-import ./account { joined }         // so that stet eval has it
-import ./shop { open_shop, order }  // and these
 
-// Starts the server and runs a scene. Put any settings that the server needs here, as in "LIMIT=5".
+// These are imported so that `stet eval src/main.stet` has them.
+
+// Starts the server and runs a scene.
 pub fn play(scene: fn()) {
   settings: [Str] = [
     "ADMIN_EMAIL=admin@example.com",

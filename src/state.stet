@@ -1,13 +1,13 @@
-// What the server saves. rules.stet says what each of its rules means.
+// What the server saves. rules.stet and request_rules.stet say what each of its rules means.
 import server/members
 import server/private_rows { Private }
 import server/saved_state
 import server/store
 import ../share/calendar { Calendar }
 import ../share/hours { Hours }
+import ../share/roles { Role }
 import ./progress { Progress }
 import ./records { Event, Happening, Job, Part, Remark, Request, RequestIndexes, Stage, UserName }
-import ../share/roles { Role }
 import ./request_rules
 import ./review
 import ./rules
