@@ -40,3 +40,38 @@ The brief leaves these open. Each has the answer that the app gives today.
   longer counts, and they're asked again.
 - As soon as everyone whose consent is needed has given it, the job moves.
 - A request that has ended stays ended.
+
+## Other rules that a user would notice
+
+### Dates
+- The shop makes jobs in the queue's order, sharing one daily capacity. It begins with 8 hours a day,
+  Monday to Friday, in UTC. Today counts as a whole day, less the hours of jobs marked done today.
+- A started job's hours count down each night by the day's capacity. If they run out before it's
+  marked done, it's shown as past its estimate, and as finishing on the next day with hours left.
+- A waiting job follows its part's hours, unless the lead has given it its own.
+- A run of special days that begins on a working day skips the usual days off.
+- Lateness is counted in calendar days. No date can be set in the past or over two years ahead.
+
+### Orders
+- An order is for 1 to 99 of one part. Its owner can change its date and note, but not its part or
+  quantity. Everyone can see a changed date in the job's history.
+- Its owner can cancel a job until it's started. After that only a lead can.
+- Several jobs can be started at once, and be done in any order. Start and Done can't be undone.
+- The queue holds at most 300 jobs, and two years of the shop's usual hours.
+- A part is retired and never deleted. Orders that were placed for it stand.
+
+### Requests
+- A move that makes no colleague late happens at once. The asker's own parts never need consent.
+- A job has one open request at a time, which needs a reason if anyone has to be asked.
+- One refusal ends a request. Someone who agreed can still refuse until the job has moved. The asker
+  may ask again, and starts with no consents.
+- Who is asked follows the queue. A request goes through by itself once nobody is left to ask, and if
+  several can, the oldest goes first.
+- If a job that was to be passed is started or cancelled, the request is for passing the rest. It ends
+  when there are none.
+- If any one of a person's parts is delayed more, or another is drawn in, all their consent to that
+  request ends. It doesn't come back if the delay shrinks again.
+- People are mailed when their answer is needed, when their request ends, and when their job is done
+  or cancelled, unless it was their own doing.
+- Someone whose account is disabled can't answer, so their jobs hold up requests until a lead cancels
+  them.
