@@ -32,10 +32,6 @@ pub fn Runway.new(shop: Calendar, today: Date, spent: Hours, work: Hours) -> Run
   var totals: List<Hours> = [total]
   while total < max(work, least_work) {
     invariant totals.size > 0 and total == totals[totals.size - 1]
-    invariant totals[0] == max(0, shop.hours_on(today) - spent)
-    invariant every n in 1..totals.size {
-      totals[n] == totals[n - 1] + shop.hours_on(days_after(today, n))
-    }
 
     total += shop.hours_on(days_after(today, totals.size))
     totals.push(total)

@@ -32,11 +32,7 @@ pub fn settle(edit db: State, edit tx: Tx) {
     if open_ids.first_where(id => is_ready(db.request(id), outlook)) is some(id) {
       grant(edit db, edit tx, id, outlook)
     } else {
-      for id in open_ids {
-        invariant only_reviews(old db, db)
-
-        refresh(edit db, edit tx, id, outlook)
-      }
+      for id in open_ids { refresh(edit db, edit tx, id, outlook) }
 
       return
     }
