@@ -1,8 +1,8 @@
 // Scenes run the real main on a simulated network, disk and clock.
 import time { Date }
 import server/scenarios
-
-// These are imported so that `stet eval src/main.stet` has them.
+import ./account { joined }         // so that stet eval has it
+import ./shop { open_shop, order }  // so that stet eval has them
 
 // Starts the server and runs a scene.
 pub fn play(scene: fn()) {
