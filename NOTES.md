@@ -46,9 +46,10 @@ The brief leaves these open. Each has the answer that the app gives today.
 ### Dates
 - The shop makes jobs in the queue's order, sharing one daily capacity. It begins with 8 hours a day,
   Monday to Friday, in UTC. Today counts as a whole day, less the hours of jobs marked done today.
+  Those never use more than the day had at the time, so overtime that's added afterward is all free.
 - A started job's hours count down each night by the day's capacity. If they run out before it's
   marked done, it's shown as past its estimate, and as finishing on the next day with hours left.
-- A waiting job follows its part's hours, unless the lead has given it its own.
+- A waiting job follows its part's hours, unless the lead has given it different ones of its own.
 - A run of special days that begins on a working day skips the usual days off.
 - Lateness is counted in calendar days. No date can be set in the past or over two years ahead.
 
@@ -68,7 +69,8 @@ The brief leaves these open. Each has the answer that the app gives today.
 - Who is asked follows the queue. A request goes through by itself once nobody is left to ask, and if
   several can, the oldest goes first.
 - If a job that was to be passed is started or cancelled, the request is for passing the rest. It ends
-  when there are none.
+  when there are none. A job that has moved in between meanwhile is passed too, and its owner is asked
+  if that would hurt them.
 - If any one of a person's parts is delayed more, or another is drawn in, all their consent to that
   request ends. It doesn't come back if the delay shrinks again.
 - People are mailed when their answer is needed, when their request ends, and when their job is done

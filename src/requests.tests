@@ -1,149 +1,335 @@
-// Plays generated weeks in the shop against the real server. After each step, what the server says
-// is compared with a plain model, which shares no code with it.
+// Plays generated weeks in the shop, on the real server and on the model in plain_shop.tests. The
+// two have to accept the same steps, and after each to agree on the queue and on every request.
+import calls { CallError, Edit, Seen }
+import random { Rng }
+import sim
 import time { Date }
-import server/scenarios { TestClient, wait }
+import server/scenarios { TestClient, kill, start, wait }
+import ../share/calendar { Spell, Week, Weekday }
 import ../share/hours { Hours }
+import ../share/setback { Setback }
 import ./answers
-import ./bench
+import ./asking { Proposal }
+import ./bench { HoursLeft }
+import ./capacity
 import ./main { march, play }
-import ./queue { QueuedJob }
-import ./shop { agree, ask, cancel, estimate, open_shop, order, own_setbacks, set_need_by }
+import ./orders { Order, Terms }
+import ./parts { PartDetails }
+import ./people
+import ./plain_shop { Delay, Person, PlainPart, PlainRequest, PlainShop, Verdict }
+import ./queue
+import ./shop { Shop, cancel, estimate, open_shop, part_id, proposal }
 
-// Picks a person, a job or a request, by counting round those that there are.
-type Pick = Int where 0 <= it <= 5
+with scenarios
+
+// Picks a job or a request, by counting round those that there are.
+type Pick = Int where 0 <= it <= 11
 type Days = Int where 0 <= it <= 6
-type Estimate = Int where 1 <= it <= 20
+type Count = Int where 1 <= it <= 3
+type Quarters = Int where 0 <= it <= 80
+type SomeQuarters = Int where 8 <= it <= 48
 
+// A step with no `by` is taken by someone who should be allowed to, if there's anyone.
 type Step =
-  | order(owner: Pick, due_in: Days)
-  | ask(job: Pick, ahead_of: Pick)
-  | agree(request: Pick, person: Pick)
-  | decline(request: Pick, person: Pick)
-  | new_date(job: Pick, due_in: Days)
-  | new_estimate(job: Pick, hours: Estimate)
-  | cancel(job: Pick)
-  | start
-  | finish_and_go_home
+  | order(by: Person, part: PlainPart, quantity: Count, due_in: Days)
+  | new_date(by: Person?, job: Pick, due_in: Days)
+  | cancel(by: Person?, job: Pick)
+  | new_estimate(by: Person?, job: Pick, hours: Quarters)
+  | start(by: Person?, job: Pick?)
+  | finish(by: Person?, job: Pick)
+  | ask(by: Person?, job: Pick, ahead_of: Pick)
+  | agree(by: Person?, request: Pick)
+  | decline(by: Person?, request: Pick)
+  | withdraw(by: Person?, request: Pick)
+  | part_hours(part: PlainPart, hours: SomeQuarters)
+  | new_week(daily_hours: SomeQuarters, day_off: Days)
+  | special_day(days_ahead: Days, hours: Quarters)
+  | usual_day(days_ahead: Days)
   | go_home
+  | restart
 
 type Steps = List<Step> where it.size <= 20
 
-data Asked { id: Text, job: Int, passing: List<Int>, agreed: Map<Int, Date> = Map() }
+// This leaves two requests open, of which one has a consent.
+const busy_start: List<Step> = [
+  :order(:ann, :grille, 1, 0), :order(:bo, :grille, 1, 1), :order(:cy, :grille, 1, 4),
+  :order(:ann, :grille, 1, 2), :order(:cy, :grille, 1, 1), :ask(none, 4, 0), :ask(none, 3, 1),
+  :agree(some(:bo), 1),
+]
 
-data Model {
-  lead: TestClient,
-  people: Map<Text, TestClient>,
-  today: Int = 1,
-  asked: List<Asked> = [],
+test "whatever happens, exactly those who would be made late or later are asked" (steps: Steps) {
+  set_time_limit(120s)
+  play_steps(busy_start + steps)
 }
 
-test "whatever happens, exactly those who would be made late or later are asked" (steps: Steps)
-    with scenarios {
+// Short lists seldom get as far as a second lapse, or a move that lets another through.
+test "the server and the model agree through a long and busy spell" (seed: sim.Seed) {
   set_time_limit(120s)
-  play(() => {
-    shop = open_shop()
-    people =
-      Map.of([("ann", shop.ann), ("bo", shop.bo), ("cy", shop.cy)], pair => (Text(pair.0), pair.1))
-    var model = Model { lead: shop.lead, people }
-    busy_start: List<Step> = [
-      :order(0, 0), :order(1, 1), :order(2, 4), :order(0, 2), :order(2, 1), :ask(4, 0), :ask(3, 1),
-      :agree(0, 1),
-    ]
+  var rng = random.new(seed)
+  play_steps(busy_start + List.filled_by(80, _ => likely_step(edit rng)))
+}
 
-    for step in busy_start + steps {
-      // Many steps make no sense, and should be refused. None should break one of the rules.
-      model.take_step(step) catch e { expect e.kind is :invalid | :forbidden | :not_found }
-      model.check()
+fn likely_step(edit rng: Rng) -> Step {
+  person = Person.all[rng.below(4)]
+  by = if rng.chance(0.15) { some(person) } else { none }
+  (job, days, part) = (rng.below(12), rng.below(7), PlainPart.all[rng.below(2)])
+  request = rng.below(3)
+  match rng.below(50) {
+    0..=6 => :order(person, part, rng.between(1, 2), days)
+    7..=10 => :new_date(by, job, days)
+    11 => :cancel(by, job)
+    12..=14 => :new_estimate(by, job, rng.below(50))
+    15..=17 => :start(by, if rng.chance(0.2) { some(job) } else { none })
+    18..=19 => :finish(by, rng.below(2))
+    20..=29 => :ask(by, job, rng.below(4))
+    30..=39 => :agree(by, request)
+    40 => :decline(by, request)
+    41 => :withdraw(by, request)
+    42 => :part_hours(part, rng.between(8, 48))
+    43 => :new_week(rng.between(16, 48), days)
+    44..=45 => :special_day(days, rng.below(3) * 22)
+    46 => if rng.chance(0.5) { :usual_day(days) } else { :restart }
+    else => :go_home
+  }
+}
+
+// The model, and what it takes to say the same things to the server.
+data Twins {
+  model: PlainShop = PlainShop {},
+  clients: List<TestClient>,  // by Person, as are the ids
+  person_ids: List<Text>,
+  request_ids: List<Text> = [],
+}
+
+const names: List<Text> = ["ann", "bo", "cy", "Admin"]
+const part_names: List<Text> = ["Bracket", "Grille"]
+
+fn play_steps(steps: [Step]) {
+  play(() => {
+    Shop { lead, ann, bo, cy } = open_shop()
+    listed = lead.send(Server.people.list())
+    person_ids = names.map(name => listed.first_where(it => it.name == name)?.id else never)
+    var twins = Twins { clients: [ann, bo, cy, lead], person_ids }
+    for step in steps {
+      twins.take_step(step)
+      twins.model.review()
+      twins.compare_queues()
+      twins.compare_requests()
     }
   })
 }
 
-fn Model.take_step(edit self, step: Step) {
-  jobs = @lead.send(Server.queue.list())
-  if jobs.is_empty() and step is not :order(_, _) { return }
+fn date(day: Int) -> Date { march(1).plus_days(day) else never }
+fn quarters(count: Int) -> Hours { Hours.units(count * 25) }
+fn Twins.client(self, person: Person) -> TestClient { @clients[Int(person)] }
+
+fn Twins.setback(self, delay: Delay) -> Setback {
+  Delay { job, owner, due, was, becomes } = delay
+  owner_id = @person_ids[Int(owner)]
+  Setback { job, owner_id, need_by: date(due), was: date(was), becomes: date(becomes) }
+}
+
+fn verdict_on(call: fn() fails CallError) -> Verdict {
+  call() catch e {
+    expect e.kind is :invalid | :forbidden | :not_found and e.code is none
+    return if e.kind is :not_found { :hidden } else { :refused }
+  }
+
+  :done
+}
+
+// ## Taking a step in both
+
+fn Twins.take_step(edit self, step: Step) {
+  (lead, today) = (@client(:lead), @model.today)
   match step {
-    :order(owner, due_in) => _ = order(pick(@people.values(), owner), "Grille", @today + due_in)
-    :ask(job, ahead_of) => @ask_to_pass(jobs, job % jobs.size, ahead_of % jobs.size)
-    :agree(request, person) => @give_consent(request % @asked.size, pick(@people.values(), person))
-    :decline(request, person) =>
-      pick(@people.values(), person).send(Server.answers.decline(pick(@asked, request).id, ""))
-    :new_date(job, due_in) =>
-      set_need_by(@owner_of(pick(jobs, job)), pick(jobs, job).number, @today + due_in)
-    :new_estimate(job, hours) => estimate(@lead, pick(jobs, job).number, Hours.units(hours * 100))
-    :cancel(job) => cancel(@lead, pick(jobs, job).number)
-    :start =>
-      @lead.send(Server.bench.start(jobs.first_where(job => not job.is_started)?.number else 0))
-    :finish_and_go_home => {
-      @lead.send(Server.bench.finish(jobs[0].number))
-      @go_home()
+    :order(by, part, quantity, due_in) => {
+      id = part_id(lead, part_names[Int(part)])
+      wanted = Order { part_id: id, quantity, need_by: date(today + due_in) }
+      @model.order(by, part, quantity, today + due_in)
+      expect @client(by).send(Server.orders.place(wanted)) == @model.jobs_ordered
     }
-    :go_home => @go_home()
+    :new_date(_, job, _)
+      | :cancel(_, job)
+      | :new_estimate(_, job, _)
+      | :finish(_, job)
+      | :ask(_, job, _) => @act_on_job(step, job)
+    :start(_, job) => @act_on_job(step, job else @model.queue.count(it => it.is_started))
+    :agree(by, request) | :decline(by, request) | :withdraw(by, request) =>
+      @answer(step, by, request)
+    :part_hours(part, hours) => {
+      name = part_names[Int(part)]
+      was = PartDetails { name, hours: @model.part_hours[Int(part)] }
+      change = Edit.of(was, PartDetails { name, hours: quarters(hours) })
+      _ = lead.send(Server.parts.change(part_id(lead, name), change))
+      @model.part_hours[Int(part)] = quarters(hours)
+    }
+    :new_week(daily_hours, day_off) => {
+      was = @week()
+      @model.daily_hours = quarters(daily_hours)
+      @model.days_off = [day_off, 6]
+      _ = lead.send(Server.capacity.set_week(Edit.of(was, @week())))
+    }
+    :special_day(days_ahead, hours) => {
+      day = today + days_ahead
+      was = Spell { last: date(day), hours: @model.hours_on(day), note: "" }
+      change = Edit.of(was, Spell { ..was, hours: quarters(hours) })
+      _ = lead.send(Server.capacity.set_days(date(day), change))
+      @model.special_days[day] = quarters(hours)
+    }
+    :usual_day(days_ahead) => {
+      lead.send(Server.capacity.reset_day(date(today + days_ahead)))
+      _ = @model.special_days.swap_remove(today + days_ahead)
+    }
+    :go_home => {
+      wait(24h)
+      @model.pass_night()
+    }
+    :restart => {
+      kill()
+      start([])
+    }
   }
 }
 
-fn pick<T: Copy + Owned>(items: [T], n: Pick) -> T { items[n % items.size] }
-
-fn Model.owner_of(self, job: QueuedJob) -> TestClient { @people.get(job.owner) else never }
-
-fn Model.go_home(edit self) {
-  wait(24h)
-  @today += 1
+fn Twins.week(self) -> Week {
+  workdays = Weekday.all.filter(day => not @model.days_off.has(Int(day)))
+  Week { daily_hours: @model.daily_hours, workdays }
 }
 
-fn Model.ask_to_pass(edit self, jobs: [QueuedJob], from: Int, to: Int) {
-  if to >= from or jobs[to].is_started { return }
-  id = ask(@owner_of(jobs[from]), jobs[from].number, ahead_of: jobs[to].number)
-  @asked.push(Asked { id, job: jobs[from].number, passing: jobs[to..from].map(job => job.number) })
-}
-
-fn Model.give_consent(edit self, index: Int, person: TestClient) {
-  shown = own_setbacks(person, @asked[index].id)
-  agree(person, @asked[index].id)
-  for setback in shown { @asked[index].agreed[setback.job] = setback.becomes }
-}
-
-// The day on which each job would finish, by working an hour at a time, 8 to a weekday.
-fn Model.finishes(self, jobs: [QueuedJob]) -> Map<Int, Date> {
-  var day = march(@today), finishes = Map<Int, Date>()
-  var left_today = if day.weekday() <= 5 { 8 } else { 0 }
-  for job in jobs {
-    var hours = job.hours_left.units / 100
-    while hours > 0 or day.weekday() > 5 {
-      if left_today == 0 {
-        day = day.plus_days(1) else never
-        left_today = if day.weekday() <= 5 { 8 } else { 0 }
-      } else {
-        (hours, left_today) = (hours - 1, left_today - 1)
-      }
+fn Twins.act_on_job(edit self, step: Step, pick: Int) {
+  if @model.queue.is_empty() { return }
+  place = pick % @model.queue.size
+  job = copy @model.queue[place]
+  match step {
+    :new_date(by, _, due_in) => {
+      (person, due) = (by else job.owner, @model.today + due_in)
+      was = Terms { need_by: date(job.due), note: "" }
+      call = Server.orders.change(job.number, Edit.of(was, Terms { ..was, need_by: date(due) }))
+      verdict = verdict_on(() => _ = @client(person).send(call))
+      expect verdict == @model.set_due(person, place, due)
     }
+    :cancel(by, _) => {
+      verdict = verdict_on(() => cancel(@client(by else :lead), job.number))
+      expect verdict == @model.cancel(by else :lead, place)
+    }
+    :new_estimate(by, _, hours) => {
+      verdict = verdict_on(() => estimate(@client(by else :lead), job.number, quarters(hours)))
+      expect verdict == @model.estimate(by else :lead, place, quarters(hours))
+    }
+    :start(by, _) => {
+      verdict = verdict_on(() => @client(by else :lead).send(Server.bench.start(job.number)))
+      expect verdict == @model.start(by else :lead, place)
+    }
+    :finish(by, _) => {
+      verdict = verdict_on(() => @client(by else :lead).send(Server.bench.finish(job.number)))
+      expect verdict == @model.finish(by else :lead, place)
+    }
+    :ask(by, _, ahead_of) => @ask(by else job.owner, place, ahead_of % @model.queue.size)
+    else => never
+  }
+}
 
-    finishes[job.number] = day
+// The server is sent what the model says that the move would do, and refuses it if that's wrong.
+fn Twins.ask(edit self, by: Person, from: Int, to: Int) {
+  (job, ahead_of) = (@model.queue[from].number, @model.queue[to].number)
+  var moved = copy @model.queue
+  moved.insert(to, moved.remove(from))
+  setbacks = @model.delays(moved).map(delay => @setback(delay))
+  expected = Proposal { job, ahead_of, finish: date(@model.finishes(moved)[job]), setbacks }
+  verdict = @model.ask(by, from, to)
+  asker = @client(by)
+  if verdict is :done { expect proposal(asker, job, ahead_of) == expected }
+  asking = Server.asking.ask(Seen.of(expected), "It's urgent.")
+  expect verdict_on(() => @request_ids.push(asker.send(asking))) == verdict
+}
+
+// Counts back from the newest request. Someone who is named may pick one that has ended.
+fn Twins.answer(edit self, step: Step, by: Person?, pick: Int) {
+  var choices = List<Int>()
+  for index, request in reverse @model.requests {
+    if by is not none or request.ending is :open { choices.push(index) }
   }
 
-  finishes
+  if choices.is_empty() { return }
+  index = choices[pick % choices.size]
+  (id, request) = (@request_ids[index], copy @model.requests[index])
+  person = by else rightful(step, request)
+  client = @client(person)
+  verdict = verdict_on(() => match step {
+    :agree(_, _) => {
+      own = request.delays.filter(it => it.owner == person).map(it => @setback(it))
+      client.send(Server.answers.agree(id, Seen.of(own), ""))
+    }
+    :decline(_, _) => client.send(Server.answers.decline(id, ""))
+    else => client.send(Server.answers.withdraw(id))
+  })
+
+  expect verdict == match step {
+    :agree(_, _) => @model.requests[index].agree(person)
+    :decline(_, _) => @model.requests[index].decline(person)
+    else => @model.requests[index].withdraw(person)
+  }
 }
 
-fn Model.check(self) {
-  jobs = @lead.send(Server.queue.list())
-  finishes = @finishes(jobs)
-  expect jobs.map(job => job.finish) == finishes.values()
-  for asked in @asked {
-    shown = @lead.send(Server.requests.show(asked.id))
-    if shown.summary.outcome is not :open { continue }
+fn rightful(step: Step, request: PlainRequest) -> Person {
+  if step is :withdraw(_, _) { return request.asker }
+  Person.all.first_where(person => request.awaits(person)) else never
+}
 
-    mover = jobs.first_where(job => job.number == asked.job) else panic("it should have ended")
-    var moved = jobs.filter(job => job.number != asked.job)
-    to = moved.find_where(job => not job.is_started and asked.passing.has(job.number))
-    moved.insert(to else panic("it should have ended"), mover)
-    after = @finishes(moved)
-    hurt = jobs.filter(job => after[job.number] > job.need_by and after[job.number] > job.finish)
-    expect shown.affected.map(it => (it.setback.job, it.setback.becomes))
-      == hurt.map(job => (job.number, after[job.number]))
+// ## Comparing them
 
-    for it in shown.affected {
-      if it.answer is :agreed { expect it.setback.becomes <= asked.agreed[it.setback.job] }
+fn Twins.compare_queues(self) {
+  finishes = @model.finishes(@model.queue)
+  listed = @client(:lead).send(Server.queue.list())
+  expect listed.map(job => job.number) == @model.queue.map(job => job.number)
+  for place, job in @model.queue {
+    (shown, finish) = (listed[place], finishes[job.number])
+    expect (shown.is_started, shown.hours_left) == (job.is_started, @model.hours_left(job))
+    expect (shown.need_by, shown.finish) == (date(job.due), date(finish))
+    expect shown.days_late == max(0, finish - job.due)
+  }
+}
+
+fn Twins.compare_requests(self) {
+  for index, request in @model.requests {
+    shown = @client(:lead).send(Server.requests.show(@request_ids[index]))
+    expect shown.summary.outcome == outcome_of(request)
+    expect shown.affected.map(it => (it.setback, it.answer))
+      == request.delays.map(delay => (@setback(delay), plain_answer(request, delay)))
+    if request.ending is :open {
+      moved = @model.moved_queue(request.job, request.passing) else never
+      expect shown.gain.was == date(@model.finishes(@model.queue)[request.job])
+      expect shown.gain.becomes == date(@model.finishes(moved)[request.job])
+    }
+  }
+
+  for person in Person.all {
+    var open = List<(Text, Bool)>(), ended = List<Text>()
+    for index, request in @model.requests {
+      if not request.is_seen_by(person) { continue }
+      id = @request_ids[index]
+      if request.ending is :open { open.push((id, request.awaits(person))) } else { ended.push(id) }
     }
 
-    expect shown.affected.any(it => it.answer is :awaited)
+    client = @client(person)
+    expect client.send(Server.requests.open()).map(it => (it.id, it.needs_my_answer)) == open
+    expect client.send(Server.requests.ended()).map(it => it.id) == ended.reversed()
   }
+}
+
+fn outcome_of(request: PlainRequest) -> Outcome {
+  match request.ending {
+    :open => :open
+    :moved => :moved
+    :declined(_) => :declined
+    :withdrawn => :withdrawn
+    :overtaken => :overtaken
+  }
+}
+
+fn plain_answer(request: PlainRequest, delay: Delay) -> Answer {
+  if delay.owner == request.asker { return :own }
+  if request.ending == :declined(delay.owner) { return :declined }
+  if request.has_consent_for(delay) { :agreed } else { :awaited }
 }

@@ -1,0 +1,246 @@
+// The shop as NOTES.md describes it, with no server. It shares no code with the server and is told
+// nothing by it, so that requests.tests can compare the two. Days count from Monday the 1st as 0.
+import ../share/hours { Hours }
+
+pub type Person = ann | bo | cy | lead
+pub type PlainPart = bracket | grille
+
+// A request that's `hidden` from someone looks to them as if it didn't exist.
+pub type Verdict = done | refused | hidden
+
+pub data PlainJob {
+  number: Int,
+  owner: Person,
+  part: PlainPart,
+  quantity: Int,
+  due: Int,
+  own_hours: Hours? = none,  // what's left, once it has been started or estimated
+  is_started: Bool = false,
+}
+
+pub data Delay { job: Int, owner: Person, due: Int, was: Int, becomes: Int }
+
+pub type Ending = open | moved | declined(Person) | withdrawn | overtaken
+
+pub data PlainRequest {
+  job: Int,
+  asker: Person,
+  passing: List<Int>,
+  ending: Ending = :open,
+  delays: List<Delay> = [],
+  agreed: List<Delay> = [],
+  put_to: List<Person> = [],
+}
+
+pub data PlainShop {
+  today: Int = 0,
+  used_today: Hours = 0,
+  daily_hours: Hours = 8,
+  days_off: List<Int> = [5, 6],
+  special_days: Map<Int, Hours> = Map(),
+  part_hours: List<Hours> = [4, 8],
+  jobs_ordered: Int = 0,
+  queue: List<PlainJob> = [],
+  requests: List<PlainRequest> = [],  // oldest first
+}
+
+// ## Dates
+
+pub fn PlainShop.hours_on(self, day: Int) -> Hours {
+  usual: Hours = if @days_off.has(day % 7) { 0 } else { @daily_hours }
+  @special_days.get(day) else usual
+}
+
+pub fn PlainShop.hours_left(self, job: PlainJob) -> Hours {
+  job.own_hours else (@part_hours[Int(job.part)] * job.quantity)
+}
+
+// The day on which each job would finish, by working through them a day at a time.
+pub fn PlainShop.finishes(self, jobs: [PlainJob]) -> Map<Int, Int> {
+  var day = @today, free = @hours_on(@today) - @used_today, finishes = Map<Int, Int>()
+  while free <= 0 {
+    day += 1
+    free = @hours_on(day)
+  }
+
+  for job in jobs {
+    free -= @hours_left(job)
+    while free < 0 {
+      day += 1
+      free += @hours_on(day)
+    }
+
+    finishes[job.number] = day
+  }
+
+  finishes
+}
+
+pub fn PlainShop.pass_night(edit self) {
+  var free = max(0, @hours_on(@today) - @used_today)
+  for edit job in @queue {
+    if not job.is_started { continue }
+    left = job.own_hours else never
+    job.own_hours = max(0, left - free)
+    free = max(0, free - left)
+  }
+
+  @today += 1
+  @used_today = 0
+}
+
+// ## Jobs, each of which is given by its place in the queue
+
+pub fn PlainShop.order(edit self, owner: Person, part: PlainPart, quantity: Int, due: Int) {
+  @jobs_ordered += 1
+  @queue.push(PlainJob { number: @jobs_ordered, owner, part, quantity, due })
+}
+
+pub fn PlainShop.set_due(edit self, by: Person, place: Int, due: Int) -> Verdict {
+  if by != @queue[place].owner { return :refused }
+  @queue[place].due = due
+  :done
+}
+
+pub fn PlainShop.cancel(edit self, by: Person, place: Int) -> Verdict {
+  if by != :lead and (by != @queue[place].owner or @queue[place].is_started) { return :refused }
+  _ = @queue.remove(place)
+  :done
+}
+
+pub fn PlainShop.estimate(edit self, by: Person, place: Int, hours: Hours) -> Verdict {
+  if by != :lead or (hours == 0 and not @queue[place].is_started) { return :refused }
+  if hours != @hours_left(@queue[place]) { @queue[place].own_hours = hours }
+  :done
+}
+
+pub fn PlainShop.start(edit self, by: Person, place: Int) -> Verdict {
+  if by != :lead or place != @queue.count(job => job.is_started) { return :refused }
+  @queue[place].own_hours = @hours_left(@queue[place])
+  @queue[place].is_started = true
+  :done
+}
+
+pub fn PlainShop.finish(edit self, by: Person, place: Int) -> Verdict {
+  if by != :lead or not @queue[place].is_started { return :refused }
+  @used_today = min(@used_today + @hours_left(@queue[place]), @hours_on(@today))
+  _ = @queue.remove(place)
+  :done
+}
+
+// ## Requests
+
+// The queue if this job went ahead of those of `passing` that are waiting, or none if none is.
+pub fn PlainShop.moved_queue(self, number: Int, passing: [Int]) -> List<PlainJob>? {
+  mover = try @queue.first_where(job => job.number == number)
+  var others = @queue.filter(job => job.number != number)
+  to = try others.find_where(job => not job.is_started and passing.has(job.number))
+  others.insert(to, mover)
+  others
+}
+
+// The jobs that would be late or later if the queue were `moved`.
+pub fn PlainShop.delays(self, moved: [PlainJob]) -> List<Delay> {
+  (was, becomes) = (@finishes(@queue), @finishes(moved))
+  @queue
+    .filter(job => becomes[job.number] > max(job.due, was[job.number]))
+    .map(job => Delay {
+      job: job.number,
+      owner: job.owner,
+      due: job.due,
+      was: was[job.number],
+      becomes: becomes[job.number],
+    })
+}
+
+pub fn PlainRequest.has_consent_for(self, delay: Delay) -> Bool {
+  @agreed.any(agreed => {
+    agreed.job == delay.job
+      and delay.becomes <= agreed.becomes
+      and delay.becomes - delay.due <= agreed.becomes - agreed.due
+      and delay.becomes - delay.was <= agreed.becomes - agreed.was
+  })
+}
+
+fn PlainRequest.unanswered(self, delays: [Delay]) -> List<Person> {
+  delays.filter(it => it.owner != @asker and not @has_consent_for(it)).map(it => it.owner)
+}
+
+pub fn PlainRequest.awaits(self, person: Person) -> Bool {
+  @ending is :open and @unanswered(@delays).has(person)
+}
+
+pub fn PlainRequest.is_seen_by(self, person: Person) -> Bool {
+  person == :lead or person == @asker or @put_to.has(person)
+}
+
+pub fn PlainShop.ask(edit self, by: Person, from: Int, to: Int) -> Verdict {
+  job = @queue[from].number
+  is_asked_for = @requests.any(request => request.job == job and request.ending is :open)
+  if by != @queue[from].owner or is_asked_for or to >= from or @queue[to].is_started {
+    return :refused
+  }
+
+  @requests.push(PlainRequest { job, asker: by, passing: @queue[to..from].map(it => it.number) })
+  :done
+}
+
+pub fn PlainRequest.agree(edit self, by: Person) -> Verdict {
+  if not @is_seen_by(by) { return :hidden }
+  if not @awaits(by) { return :refused }
+  @agreed += @delays.filter(delay => delay.owner == by)
+  :done
+}
+
+pub fn PlainRequest.decline(edit self, by: Person) -> Verdict {
+  if not @is_seen_by(by) { return :hidden }
+  if @ending is not :open or by == @asker or not @delays.any(delay => delay.owner == by) {
+    return :refused
+  }
+
+  @ending = :declined(by)
+  :done
+}
+
+pub fn PlainRequest.withdraw(edit self, by: Person) -> Verdict {
+  if not @is_seen_by(by) { return :hidden }
+  if @ending is not :open or by != @asker { return :refused }
+  @ending = :withdrawn
+  :done
+}
+
+// What happens by itself after each step.
+pub fn PlainShop.review(edit self) {
+  while @grant_oldest() {}
+
+  for index in 0..@requests.size {
+    var request = @requests[index]
+    if request.ending is not :open { continue }
+    if @moved_queue(request.job, request.passing) is some(moved) {
+      request.delays = @delays(moved)
+      unanswered = request.unanswered(request.delays)
+      request.agreed.retain(delay => not unanswered.has(delay.owner))
+      request.put_to += unanswered
+    } else {
+      request.ending = :overtaken
+    }
+
+    @requests[index] = request
+  }
+}
+
+fn PlainShop.grant_oldest(edit self) -> Bool {
+  for index in 0..@requests.size {
+    request = @requests[index]
+    if request.ending is not :open { continue }
+    moved = @moved_queue(request.job, request.passing) else continue
+    delays = @delays(moved)
+    if request.unanswered(delays).is_empty() {
+      @requests[index] = PlainRequest { ..request, ending: :moved, delays }
+      @queue = moved
+      return true
+    }
+  }
+
+  false
+}
