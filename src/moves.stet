@@ -60,8 +60,17 @@ pub fn Move.setbacks(self, slots: [Slot], runway: Runway) -> List<Setback> {
   effects.filter(effect => effect.is_harmful())
 }
 
+pub spec fn is_covered(setback: Setback, consents: [Setback]) -> Bool {
+  any consent in consents { consent.covers(setback) }
+}
+
 // The setbacks that still need their owners' consent.
 pub fn unagreed(setbacks: [Setback], asker_id: Str, consents: [Setback]) -> List<Setback> {
+  claim every setback in result { setbacks.has(setback) }
+  claim every setback in setbacks {
+    result.has(setback) == (setback.owner_id != asker_id and not is_covered(setback, consents))
+  }
+
   setbacks.filter(setback => {
     setback.owner_id != asker_id and not consents.any(consent => consent.covers(setback))
   })
