@@ -10,7 +10,7 @@ pub data Slot {
   hours_left: Hours,
   need_by: Date,
   is_started: Bool = false,
-}
+} where hours_left >= 0
 
 // `totals[n]` is how many hours the shop will have had by the end of the nth day after today.
 pub type Runway { pub readonly today: Date, pub readonly totals: List<Hours> }
@@ -18,14 +18,18 @@ pub type Runway { pub readonly today: Date, pub readonly totals: List<Hours> }
 // A job that has used up its estimate isn't done yet, so it still needs the shop to be open.
 const least_work: Hours = 0.01
 
+pub spec fn Runway.follows(self, shop: Calendar, today: Date, spent: Hours) -> Bool {
+  @today == today
+    and @totals.size > 0
+    and @totals[0] == max(0, shop.hours_on(today) - spent)
+    and every n in 1..@totals.size {
+      @totals[n] == @totals[n - 1] + shop.hours_on(days_after(today, n))
+    }
+}
+
 // Makes a runway that's long enough for `work`. `spent` is how much of today has been used already.
 pub fn Runway.new(shop: Calendar, today: Date, spent: Hours, work: Hours) -> Runway {
-  claim result.today == today and result.totals.size > 0
-  claim result.totals[0] == max(0, shop.hours_on(today) - spent)
-  claim every n in 1..result.totals.size {
-    result.totals[n] == result.totals[n - 1] + shop.hours_on(days_after(today, n))
-  }
-
+  claim result.follows(shop, today, spent)
   claim result.totals[result.totals.size - 1] >= work
 
   var total = max(0, shop.hours_on(today) - spent)

@@ -10,6 +10,7 @@ pub fn Move.apply<T: Copy + Owned>(self, items: [T]) -> List<T> {
   require @from < items.size
   claim result.size == items.size
   claim every place in 0..items.size { identical(result[@new_place(place)], items[place]) }
+  claim identical(result, @applied_to(items))
 
   var moved = List<T>()
   moved.extend(items[..@to])
@@ -17,6 +18,12 @@ pub fn Move.apply<T: Copy + Owned>(self, items: [T]) -> List<T> {
   moved.extend(items[@to..@from])
   moved.extend(items[@from + 1..])
   moved
+}
+
+pub spec fn Move.applied_to<T: Copy + Owned>(self, items: [T]) -> [T] {
+  require @from < items.size
+
+  items[..@to] + [items[@from]] + items[@to..@from] + items[@from + 1..]
 }
 
 pub fn Move.new_place(self, place: Int) -> Int {

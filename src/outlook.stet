@@ -3,6 +3,7 @@ import calls
 import time { Date }
 import ../share/calendar { horizon_weeks }
 import ../share/hours { Hours }
+import ./basis { basis_of }
 import ./forecast { Runway, Slot, total_hours }
 import ./progress { Progress }
 import ./shop_time
@@ -12,6 +13,8 @@ pub data Outlook { slots: List<Slot>, runway: Runway }
 
 // `extra` leaves room on the runway for work that hasn't been ordered yet.
 pub fn Outlook.new(db: State, now: Moment, extra: Hours = 0) -> Outlook {
+  claim basis_of(db, now).gives(db.queue, result)
+
   today = shop_time.today(db.calendar, now)
   var slots = saved_slots(db)
   db.progress.work_off(edit slots, db.calendar, today)

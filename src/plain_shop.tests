@@ -142,15 +142,13 @@ pub fn PlainShop.moved_queue(self, number: Int, passing: [Int]) -> List<PlainJob
 // The jobs that would be late or later if the queue were `moved`.
 pub fn PlainShop.delays(self, moved: [PlainJob]) -> List<Delay> {
   (was, becomes) = (@finishes(@queue), @finishes(moved))
-  @queue
-    .filter(job => becomes[job.number] > max(job.due, was[job.number]))
-    .map(job => Delay {
-      job: job.number,
-      owner: job.owner,
-      due: job.due,
-      was: was[job.number],
-      becomes: becomes[job.number],
-    })
+  @queue.filter(job => becomes[job.number] > max(job.due, was[job.number])).map(job => Delay {
+    job: job.number,
+    owner: job.owner,
+    due: job.due,
+    was: was[job.number],
+    becomes: becomes[job.number],
+  })
 }
 
 pub fn PlainRequest.has_consent_for(self, delay: Delay) -> Bool {

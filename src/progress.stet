@@ -19,20 +19,67 @@ pub fn Progress.spent_on(self, day: Date) -> Hours {
 
 // Takes the hours that the shop has had since then off the started jobs, in the queue's order.
 pub fn Progress.work_off(self, edit slots: List<Slot>, shop: Calendar, today: Date) {
-  started_hours = slots.filter(slot => slot.is_started).sum(slot => slot.hours_left)
+  claim is_worked_off(slots, old slots, @hours_since(shop, today))
+
+  started_hours = slots.sum(started_work)
   var available = @hours_before(today, shop, started_hours)
-  for edit slot in slots {
-    if not slot.is_started { continue }
-    worked = min(slot.hours_left, available)
-    slot.hours_left -= worked
+  spec had = available
+  for place in 0..slots.size {
+    invariant slots.size == (old slots).size
+    invariant available == max(0, had - (old slots)[..place].sum(started_work))
+    invariant every later in place..slots.size { slots[later] == (old slots)[later] }
+    invariant every done in 0..place {
+      has_had(
+        slots[done],
+        (old slots)[done],
+        @hours_since(shop, today) - (old slots)[..done].sum(started_work),
+      )
+    }
+
+    worked = min(started_work(slots[place]), available)
+    slots[place].hours_left -= worked
     available -= worked
   }
 }
 
+fn started_work(slot: Slot) -> Hours {
+  if slot.is_started { slot.hours_left } else { 0 }
+}
+
+// Each started job has had what was left of `hours` after the started jobs ahead of it.
+spec fn is_worked_off(slots: [Slot], saved: [Slot], hours: Hours) -> Bool {
+  slots.size == saved.size and every place in 0..slots.size {
+    has_had(slots[place], saved[place], hours - saved[..place].sum(started_work))
+  }
+}
+
+spec fn has_had(slot: Slot, saved: Slot, hours: Hours) -> Bool {
+  worked = min(started_work(saved), max(0, hours))
+  slot.hours_left == saved.hours_left - worked
+    and Slot { ..slot, hours_left: saved.hours_left } == saved
+}
+
+// All the hours that the shop has had from `day` until last night.
+pub spec fn Progress.hours_since(self, shop: Calendar, today: Date) -> Hours {
+  range_list(@day.day_number(), today.day_number()).sum(number => @free_on(shop, number))
+}
+
+spec fn Progress.free_on(self, shop: Calendar, number: Int) -> Hours {
+  day_number = time.DayNumber.of(number) else return 0
+  day = Date.from_day_number(day_number)
+  max(0, shop.hours_on(day) - if day == @day { @spent } else { 0 })
+}
+
 // This stops counting once it has `enough`, since the shop may have been idle for years.
 fn Progress.hours_before(self, today: Date, shop: Calendar, enough: Hours) -> Hours {
+  claim result >= 0
+  claim min(result, enough) == min(@hours_since(shop, today), enough)
+
   var day = @day, total: Hours = 0
   while day < today and total < enough {
+    invariant @day.day_number() <= day.day_number() <= max(@day.day_number(), today.day_number())
+    invariant total == @hours_since(shop, day)
+
     total += max(0, shop.hours_on(day) - @spent_on(day))
     day = days_after(day, 1)
   }

@@ -80,9 +80,10 @@ pub fn Request.setbacks_for(self, person_id: Str) -> List<Setback> {
 // The ids of the people whose answers it's waiting for.
 pub fn Request.awaited(self) -> List<Text> {
   claim every id: Text {
-    result.has(id) == (@is_open() and id != @asker_id and any setback in @setbacks {
-      setback.owner_id == id and not moves.is_covered(setback, @consents)
-    })
+    result.has(id)
+      == (@is_open() and id != @asker_id and any setback in @setbacks {
+        setback.owner_id == id and not moves.is_covered(setback, @consents)
+      })
   }
 
   if not @is_open() { return [] }
@@ -91,7 +92,9 @@ pub fn Request.awaited(self) -> List<Text> {
 
 pub fn owners_of(setbacks: [Setback]) -> List<Text> {
   claim every setback in setbacks { result.has(setback.owner_id) }
-  claim every id in result { any setback in setbacks { setback.owner_id == id } }
+  claim every id in result {
+    any setback in setbacks { setback.owner_id == id }
+  }
 
   var ids = List<Text>()
   for setback in setbacks {
