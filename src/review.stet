@@ -3,9 +3,11 @@
 import server/jobs
 import server/saved_state { Tx }
 import ./account
+import ./basis { basis_of }
 import ./moves { Move }
 import ./notices
 import ./outlook { Outlook }
+import ./queue_claims { has_sound_queue }
 import ./records { Remark, Request, owners_of }
 import ./shop_time
 import ./state { State, database }
@@ -21,10 +23,12 @@ pub fn each_midnight() {
 
 pub fn settle(edit db: State, edit tx: Tx) {
   claim only_reviews(old db, db)
+  claim if has_sound_queue(old db) { has_sound_queue(db) }
 
   // One move can change what the next would cost, so each gets a fresh outlook.
   loop {
     invariant only_reviews(old db, db)
+    invariant if has_sound_queue(old db) { has_sound_queue(db) }
 
     open_ids = db.open_requests()
     if open_ids.is_empty() { return }
@@ -66,7 +70,10 @@ fn with_dates(request: Request, move: Move, outlook: Outlook) -> Request {
 }
 
 fn grant(edit db: State, edit tx: Tx, id: Str, outlook: Outlook) {
+  proved require basis_of(db, tx.now).gives(db.queue, outlook)
+  proved require db.requests.row(id) is some(saved) and is_ready(saved, outlook)
   claim only_reviews(old db, db)
+  claim if has_sound_queue(old db) { has_sound_queue(db) }
 
   request = open_request(db, id)
   move = move_for(request, outlook) else panic("a request that's ready has a move")
@@ -85,7 +92,7 @@ fn grant(edit db: State, edit tx: Tx, id: Str, outlook: Outlook) {
 }
 
 fn refresh(edit db: State, edit tx: Tx, id: Str, outlook: Outlook) {
-  claim only_reviews(old db, db)
+  claim only_reviews(old db, db) and db.queue == old db.queue
 
   saved = open_request(db, id)
   move = move_for(saved, outlook) else return end_as_overtaken(edit db, edit tx, id, saved)

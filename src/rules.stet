@@ -48,6 +48,12 @@ pub fn queue_lists_open_jobs(before: State, after: State) -> Bool {
     )
 }
 
+pub fn started_jobs_lead(db: State) -> Bool {
+  are_started = db.queue.map(number => db.jobs.get(number)?.stage == :started)
+  first_waiting = are_started.find(false) else return true
+  not are_started[first_waiting..].has(true)
+}
+
 fn is_open(db: State, number: Int) -> Bool {
   db.jobs.get(number) is some(job) and job.stage.is_in_queue()
 }

@@ -99,6 +99,14 @@ test "nothing jumps ahead of a started job" {
     .contains("nothing jumps")
 }
 
+// A release tests this on the rows that it starts with, where the rule above isn't run.
+test "the started jobs lead the queue" {
+  var db = sample_state()
+  expect started_jobs_lead(db) and started_jobs_lead(State {})
+  edit_job(edit db, 3, job => { job.stage = :started })
+  expect not started_jobs_lead(db)
+}
+
 test "a job is cancelled only by a lead, or by its owner while it waits" {
   expect refusal(each("bo", "lee"), db => db.end_job(2, :cancelled, now)) == ""
   expect refusal("cy", db => db.end_job(2, :cancelled, now)).contains("starts or finishes")

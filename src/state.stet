@@ -7,6 +7,7 @@ import ../share/calendar { Calendar }
 import ../share/hours { Hours }
 import ../share/roles { Role }
 import ./progress { Progress }
+import ./queue_claims { has_sound_queue }
 import ./records { Event, Happening, Job, Part, Remark, Request, RequestIndexes, Stage, UserName }
 import ./request_rules
 import ./review
@@ -61,6 +62,8 @@ pub fn State.next_to_start(self) -> Int? {
 }
 
 pub fn State.end_job(edit self, number: Int, stage: Stage, now: Moment) {
+  claim if has_sound_queue(old self) and stage is :done | :cancelled { has_sound_queue(self) }
+
   @jobs.put(number, Job { ..@job(number), stage, ended_at: now })
   @queue.retain(other => other != number)
 }
@@ -199,6 +202,10 @@ pub State is saved_state.Stored {
     proved require kept_endings
 
     tx.guard_rule("what was said isn't rewritten", request_rules.remarks_are_fixed(before, after))
+
+    if not tx.skips_proof {
+      proved require if has_sound_queue(before) { has_sound_queue(after) }
+    }
   }
 
   // These are also tested on all the saved rows, when a new release starts.
@@ -207,5 +214,7 @@ pub State is saved_state.Stored {
       "the queue has each open job once",
       rules.queue_lists_open_jobs(before, after),
     )
+    checks.guard_rule("the started jobs lead the queue", rules.started_jobs_lead(after))
+    proved require if has_sound_queue(before) and checks.have_passed() { has_sound_queue(after) }
   }
 }
