@@ -1,4 +1,9 @@
 // What's proved of the queue that the server saves. None of this runs.
+import ./basis { Basis, basis_of }
+import ./forecast { Slot }
+import ./moves { Move }
+import ./outlook { Outlook }
+import ./records { Request }
 import ./state { State }
 
 // The queue has each job that's waiting or started once, and the started ones come first.
@@ -18,3 +23,163 @@ pub spec fn has_sound_queue(db: State) -> Bool {
 spec fn is_started(db: State, number: Int) -> Bool { db.jobs.row(number)?.stage == :started }
 
 pub proof fn new_queue_is_sound() { claim has_sound_queue(State {}) }
+
+// ## How its order changes
+
+// The jobs whose requests have been granted have moved up, one at a time and each of them fairly.
+// Nothing else has changed in the queue.
+pub spec fn moves_fairly(before: State, after: State, now: Moment) -> Bool {
+  opaque
+  any trail: Trail {
+    identical(trail.start, before.queue)
+      and trail.leads_to(after.queue)
+      and trail.is_fair(basis_of(after, now))
+      and trail.has_each_grant_once(before, after)
+  }
+}
+
+// The jobs that are left are in the order that they had, ahead of any new ones.
+pub spec fn keeps_order(was: [Int], now: [Int]) -> Bool {
+  opaque
+
+  claim if was.is_prefix_of(now) { result } by {
+    prove every number in was { now.has(number) }
+    filter_all(was, number => now.has(number))
+  }
+
+  was.filter(number => now.has(number)).is_prefix_of(now)
+}
+
+// The moves that one review made, in order, beginning from the queue `start`.
+pub spec data Trail { start: List<Int>, grants: [Grant] }
+
+// A request as it was saved when it was granted, and the queue before and after its move.
+pub data Grant {
+  id: Text,
+  request: Request,
+  move: Move,
+  outlook: Outlook,
+  was: List<Int>,
+  becomes: List<Int>,
+}
+
+pub spec fn Trail.queue_after(self, count: Int) -> [Int] {
+  if 0 < count <= @grants.size { @grants[count - 1].becomes } else { @start }
+}
+
+pub spec fn Trail.leads_to(self, queue: [Int]) -> Bool {
+  opaque
+  identical(@queue_after(@grants.size), queue)
+    and every at in 0..@grants.size { identical(@grants[at].was, @queue_after(at)) }
+}
+
+pub spec fn Trail.is_fair(self, basis: Basis) -> Bool {
+  opaque
+  every at in 0..@grants.size { @grants[at].is_fair(basis) }
+}
+
+// Its grants are just the requests that this review marked as moved.
+pub spec fn Trail.has_each_grant_once(self, before: State, after: State) -> Bool {
+  opaque
+  are_saved = every at in 0..@grants.size {
+    Grant { id, request, .. } = @grants[at]
+    is_newly_granted(before, after, id)
+      and identical(after.requests.row(id), some(request))
+      and every earlier in 0..at { @grants[earlier].id != id }
+  }
+
+  are_saved and every id: Text {
+    if is_newly_granted(before, after, id) {
+      any at in 0..@grants.size { @grants[at].id == id }
+    }
+  }
+}
+
+pub spec fn is_newly_granted(before: State, after: State, id: Str) -> Bool {
+  is_granted(after, id) and not is_granted(before, id)
+}
+
+pub spec fn is_granted(db: State, id: Str) -> Bool { db.requests.row(id)?.status == :moved }
+
+// The job went just where its request asked, and on the real dates, `Move.is_allowed` said yes. The
+// claims on that function say what that takes: no started job passed, and every consent that's due.
+pub spec fn Grant.is_fair(self, basis: Basis) -> Bool {
+  opaque
+  basis.gives(@was, @outlook)
+    and is_asked_for(@move, @request, @outlook.slots)
+    and @move.is_allowed(@outlook.slots, @outlook.runway, @request.consents)
+    and has_dates(@request, @move, @outlook)
+    and identical(@becomes, @move.applied_to(@was))
+}
+
+// It takes the request's job to just ahead of the first waiting job that it asked to pass.
+pub spec fn is_asked_for(move: Move, request: Request, slots: [Slot]) -> Bool {
+  move.from < slots.size
+    and slots[move.from].job == request.job
+    and is_to_be_passed(slots[move.to], request)
+    and (every place in 0..move.from { slots[place].job != request.job })
+    and every place in 0..move.to { not is_to_be_passed(slots[place], request) }
+}
+
+spec fn is_to_be_passed(slot: Slot, request: Request) -> Bool {
+  not slot.is_started and request.passing.has(slot.job)
+}
+
+// The dates that the request shows are those that the move would bring about.
+pub spec fn has_dates(request: Request, move: Move, outlook: Outlook) -> Bool {
+  Outlook { slots, runway } = outlook
+  move.from < slots.size
+    and request.setbacks == move.setbacks(slots, runway)
+    and request.gain == move.effect(slots, runway, move.from)
+}
+
+pub spec fn Trail.then(self, grant: Grant) -> Trail { Trail { ..self, grants: @grants + [grant] } }
+
+pub proof fn stays_fair(trail: Trail, grant: Grant, basis: Basis) {
+  require trail.leads_to(grant.was) and trail.is_fair(basis) and grant.is_fair(basis)
+  claim trail.then(grant).leads_to(grant.becomes)
+  claim trail.then(grant).is_fair(basis)
+
+  longer = trail.then(grant)
+  prove every at in 0..longer.grants.size { longer.grants[at].is_fair(basis) } by {
+    if at < trail.grants.size {
+      prove identical(longer.grants[at], trail.grants[at])
+      prove trail.grants[at].is_fair(basis)
+    } else {
+      prove identical(longer.grants[at], grant)
+    }
+  }
+}
+
+pub proof fn counts_a_grant(trail: Trail, grant: Grant, first: State, was: State, now: State) {
+  require trail.has_each_grant_once(first, was)
+  require now.requests.differs_only_at(was.requests, grant.id)
+  require identical(now.requests.row(grant.id), some(grant.request))
+    and grant.request.status == :moved
+  require not is_granted(first, grant.id) and not is_granted(was, grant.id)
+  claim trail.then(grant).has_each_grant_once(first, now)
+
+  longer = trail.then(grant)
+  prove longer.grants[trail.grants.size].id == grant.id
+  prove every at in 0..trail.grants.size {
+    identical(longer.grants[at], trail.grants[at]) and trail.grants[at].id != grant.id
+  }
+}
+
+pub proof fn keeps_its_grants(trail: Trail, first: State, was: State, now: State) {
+  require trail.has_each_grant_once(first, was)
+  require every id: Text {
+    if is_granted(was, id) or is_granted(now, id) {
+      identical(now.requests.row(id), was.requests.row(id))
+    }
+  }
+
+  claim trail.has_each_grant_once(first, now)
+}
+
+pub proof fn explains(trail: Trail, basis: Basis, before: State, after: State, now: Moment) {
+  require identical(trail.start, before.queue) and trail.leads_to(after.queue)
+  require identical(basis, basis_of(after, now))
+  require trail.is_fair(basis) and trail.has_each_grant_once(before, after)
+  claim moves_fairly(before, after, now)
+}

@@ -7,40 +7,67 @@ import ./basis { basis_of }
 import ./moves { Move }
 import ./notices
 import ./outlook { Outlook }
-import ./queue_claims { has_sound_queue }
+import ./queue_claims {
+  Grant, Trail, has_dates, has_sound_queue, is_asked_for, is_granted, moves_fairly, keeps_order,
+}
 import ./records { Remark, Request, owners_of }
 import ./shop_time
 import ./state { State, database }
 
 // Goes on until the server stops. A midnight that it was down for is made up when it starts.
 pub fn each_midnight() {
-  jobs.when_due(
-    database,
-    db => db.requests.times(it => it.review),
-    (edit db, edit tx, _) => settle(edit db, edit tx),
-  )
+  // A change that does nothing is enough, since every change ends with a review.
+  jobs.when_due(database, db => db.requests.times(it => it.review), (edit _db, edit _tx, _) => {})
 }
 
 pub fn settle(edit db: State, edit tx: Tx) {
   claim only_reviews(old db, db)
   claim if has_sound_queue(old db) { has_sound_queue(db) }
+  claim moves_fairly(old db, db, tx.now)
+
+  spec before = db
+  spec var trail = Trail { start: db.queue, grants: [] }
+  spec basis = basis_of(db, tx.now)
 
   // One move can change what the next would cost, so each gets a fresh outlook.
   loop {
     invariant only_reviews(old db, db)
     invariant if has_sound_queue(old db) { has_sound_queue(db) }
+    invariant tx.now == old tx.now and identical(basis_of(db, tx.now), basis)
+    invariant identical(trail.start, before.queue) and trail.leads_to(db.queue)
+    invariant trail.is_fair(basis)
+    invariant every id: Text {
+      if is_granted(before, id) { is_granted(db, id) }
+    }
+
+    invariant trail.has_each_grant_once(before, db)
 
     open_ids = db.open_requests()
+    proof queue_claims.explains(trail, basis, before, db, tx.now)
     if open_ids.is_empty() { return }
     outlook = Outlook(db, tx.now)
+    spec was = db
     if open_ids.first_where(id => is_ready(db.request(id), outlook)) is some(id) {
-      grant(edit db, edit tx, id, outlook)
+      move = grant(edit db, edit tx, id, outlook)
+      spec request = db.requests.row(id) else never
+      spec granted = Grant { id, request, move, outlook, was: was.queue, becomes: db.queue }
+      proof queue_claims.counts_a_grant(trail, granted, before, was, db)
+      proof queue_claims.stays_fair(trail, granted, basis)
+      spec trail = trail.then(granted)
     } else {
-      for id in open_ids { refresh(edit db, edit tx, id, outlook) }
-
+      refresh_all(edit db, edit tx, open_ids, outlook)
+      proof queue_claims.keeps_its_grants(trail, before, was, db)
+      proof queue_claims.explains(trail, basis, before, db, tx.now)
       return
     }
   }
+}
+
+fn refresh_all(edit db: State, edit tx: Tx, ids: [Text], outlook: Outlook) {
+  claim only_reviews(old db, db) and identical(db.queue, old db.queue) and tx.now == old tx.now
+  claim every id: Text { is_granted(db, id) == is_granted(old db, id) }
+
+  for id in ids { refresh(edit db, edit tx, id, outlook) }
 }
 
 fn open_request(db: State, id: Str) -> Request {
@@ -51,6 +78,11 @@ fn open_request(db: State, id: Str) -> Request {
 
 // The move that a request asks for as the queue stands, if there's still one to make.
 fn move_for(request: Request, outlook: Outlook) -> Move? {
+  claim if result is some(move) { is_asked_for(move, request, outlook.slots) }
+  claim every move: Move {
+    if is_asked_for(move, request, outlook.slots) { result == move }
+  }
+
   from = try outlook.place_of(request.job)
   to = try outlook.slots.find_where(slot => not slot.is_started and request.passing.has(slot.job))
   if to < from { Move { from, to } } else { none }
@@ -62,6 +94,8 @@ fn is_ready(request: Request, outlook: Outlook) -> Bool {
 }
 
 fn with_dates(request: Request, move: Move, outlook: Outlook) -> Request {
+  claim has_dates(result, move, outlook)
+
   Request {
     ..request,
     gain: move.effect(outlook.slots, outlook.runway, move.from),
@@ -69,11 +103,17 @@ fn with_dates(request: Request, move: Move, outlook: Outlook) -> Request {
   }
 }
 
-fn grant(edit db: State, edit tx: Tx, id: Str, outlook: Outlook) {
+fn grant(edit db: State, edit tx: Tx, id: Str, outlook: Outlook) -> Move {
   proved require basis_of(db, tx.now).gives(db.queue, outlook)
   proved require db.requests.row(id) is some(saved) and is_ready(saved, outlook)
   claim only_reviews(old db, db)
   claim if has_sound_queue(old db) { has_sound_queue(db) }
+  claim tx.now == old tx.now and db.requests.differs_only_at(old db.requests, id)
+  claim is_granted(db, id) and not is_granted(old db, id)
+  claim db.requests.row(id) is some(request)
+    and Grant { id, request, move: result, outlook, was: old db.queue, becomes: db.queue }.is_fair(
+      basis_of(db, tx.now)
+    )
 
   request = open_request(db, id)
   move = move_for(request, outlook) else panic("a request that's ready has a move")
@@ -89,10 +129,14 @@ fn grant(edit db: State, edit tx: Tx, id: Str, outlook: Outlook) {
 
   news = "Your {db.title_of(request.job)} has moved up the queue"
   notices.tell(edit tx, request.asker_id, news, :request(id))
+  move
 }
 
 fn refresh(edit db: State, edit tx: Tx, id: Str, outlook: Outlook) {
-  claim only_reviews(old db, db) and db.queue == old db.queue
+  claim only_reviews(old db, db) and identical(db.queue, old db.queue) and tx.now == old tx.now
+  claim db.requests.differs_only_at(old db.requests, id)
+    and not is_granted(db, id)
+    and not is_granted(old db, id)
 
   saved = open_request(db, id)
   move = move_for(saved, outlook) else return end_as_overtaken(edit db, edit tx, id, saved)

@@ -7,7 +7,7 @@ import ../share/calendar { Calendar }
 import ../share/hours { Hours }
 import ../share/roles { Role }
 import ./progress { Progress }
-import ./queue_claims { has_sound_queue }
+import ./queue_claims { has_sound_queue, is_granted, keeps_order, moves_fairly }
 import ./records { Event, Happening, Job, Part, Remark, Request, RequestIndexes, Stage, UserName }
 import ./request_rules
 import ./review
@@ -63,6 +63,7 @@ pub fn State.next_to_start(self) -> Int? {
 
 pub fn State.end_job(edit self, number: Int, stage: Stage, now: Moment) {
   claim if has_sound_queue(old self) and stage is :done | :cancelled { has_sound_queue(self) }
+  claim keeps_order(old @queue, @queue)
 
   @jobs.put(number, Job { ..@job(number), stage, ended_at: now })
   @queue.retain(other => other != number)
@@ -109,7 +110,14 @@ pub State is saved_state.Stored {
   keeps_jobs = true
   staff_role = Role.lead.rank()  // The lowest rank for an export that takes `Staff`.
 
-  fn add_to_change(_before: State, edit after: State, edit tx: saved_state.Tx) {
+  fn add_to_change(before: State, edit after: State, edit tx: saved_state.Tx) {
+    // Nothing but a review reorders the queue, or grants a request.
+    proved require keeps_order(before.queue, after.queue)
+    proved require every id: Text { is_granted(after, id) == is_granted(before, id) }
+
+    // And that's all that the review does to it.
+    claim moves_fairly(old after, after, tx.now)
+
     review.settle(edit after, edit tx)
   }
 
