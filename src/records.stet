@@ -107,17 +107,21 @@ pub fn owners_of(setbacks: [Setback]) -> List<Text> {
 pub data RequestIndexes {
   job: store.Index<Int>,
   open: store.Index<Int>,  // by job, so that no job has two
+  is_open: store.Index<Bool>,
   person: store.Index<Text>,
   review: store.Due,
 }
 
 pub RequestIndexes is store.Indexes<Text, Request> {
   fn add_keys(edit self, _id: Text, request: Request) {
+    claim @is_open.has(true) == ((old @is_open).has(true) or request.is_open())
+
     @job.add(request.job)
     @person.add(request.asker_id)
     for id in request.shown_to { @person.add(id) }
     if request.is_open() {
       @open.add_unique(request.job)
+      @is_open.add(true)
       @review.add(request.review_at)
     }
   }

@@ -11,6 +11,10 @@ import ./queue_claims {
   Grant, Trail, has_dates, has_sound_queue, is_asked_for, is_granted, moves_fairly, keeps_order,
 }
 import ./records { Remark, Request, owners_of }
+import ./request_claims {
+  are_followed_up, are_up_to_date, fits, is_followed_up, is_up_to_date, lacks_a_consent,
+  started_lead, waits_rightly,
+}
 import ./shop_time
 import ./state { State, database }
 
@@ -24,6 +28,8 @@ pub fn settle(edit db: State, edit tx: Tx) {
   claim only_reviews(old db, db)
   claim if has_sound_queue(old db) { has_sound_queue(db) }
   claim moves_fairly(old db, db, tx.now)
+  claim are_followed_up(old db, db)
+  claim are_up_to_date(old db, db, tx.now)
 
   spec before = db
   spec var trail = Trail { start: db.queue, grants: [] }
@@ -36,15 +42,16 @@ pub fn settle(edit db: State, edit tx: Tx) {
     invariant tx.now == old tx.now and identical(basis_of(db, tx.now), basis)
     invariant identical(trail.start, before.queue) and trail.leads_to(db.queue)
     invariant trail.is_fair(basis)
-    invariant every id: Text {
-      if is_granted(before, id) { is_granted(db, id) }
-    }
-
+    invariant request_claims.only_grants(before, db)
     invariant trail.has_each_grant_once(before, db)
 
     open_ids = db.open_requests()
     proof queue_claims.explains(trail, basis, before, db, tx.now)
-    if open_ids.is_empty() { return }
+    if open_ids.is_empty() {
+      proof request_claims.none_is_left(before, db, tx.now)
+      return
+    }
+
     outlook = Outlook(db, tx.now)
     spec was = db
     if open_ids.first_where(id => is_ready(db.request(id), outlook)) is some(id) {
@@ -53,9 +60,11 @@ pub fn settle(edit db: State, edit tx: Tx) {
       spec granted = Grant { id, request, move, outlook, was: was.queue, becomes: db.queue }
       proof queue_claims.counts_a_grant(trail, granted, before, was, db)
       proof queue_claims.stays_fair(trail, granted, basis)
+      proof request_claims.grants_one_more(before, was, db, id)
       spec trail = trail.then(granted)
     } else {
       refresh_all(edit db, edit tx, open_ids, outlook)
+      proof request_claims.all_are_refreshed(before, was, db, outlook, tx.now)
       proof queue_claims.keeps_its_grants(trail, before, was, db)
       proof queue_claims.explains(trail, basis, before, db, tx.now)
       return
@@ -64,10 +73,39 @@ pub fn settle(edit db: State, edit tx: Tx) {
 }
 
 fn refresh_all(edit db: State, edit tx: Tx, ids: [Text], outlook: Outlook) {
+  proved require every later in 0..ids.size {
+    every earlier in 0..later { ids[earlier] != ids[later] }
+  }
+
+  proved require every id in ids {
+    db.requests.row(id) is some(saved) and not is_ready(saved, outlook)
+  }
+
   claim only_reviews(old db, db) and identical(db.queue, old db.queue) and tx.now == old tx.now
   claim every id: Text { is_granted(db, id) == is_granted(old db, id) }
+  claim every id: Text {
+    if ids.has(id) {
+      request_claims.is_refreshed(old db, db, id, outlook)
+    } else {
+      identical(db.requests.row(id), (old db).requests.row(id))
+    }
+  }
 
-  for id in ids { refresh(edit db, edit tx, id, outlook) }
+  for done, id in ids {
+    invariant only_reviews(old db, db)
+      and identical(db.queue, old db.queue)
+      and tx.now == old tx.now
+    invariant every other: Text { is_granted(db, other) == is_granted(old db, other) }
+    invariant every other: Text {
+      if ids[..done].has(other) {
+        request_claims.is_refreshed(old db, db, other, outlook)
+      } else {
+        identical(db.requests.row(other), (old db).requests.row(other))
+      }
+    }
+
+    refresh(edit db, edit tx, id, outlook)
+  }
 }
 
 fn open_request(db: State, id: Str) -> Request {
@@ -78,12 +116,17 @@ fn open_request(db: State, id: Str) -> Request {
 
 // The move that a request asks for as the queue stands, if there's still one to make.
 fn move_for(request: Request, outlook: Outlook) -> Move? {
-  claim if result is some(move) { is_asked_for(move, request, outlook.slots) }
+  claim if result is some(move) {
+    is_asked_for(move, request, outlook.slots)
+      and outlook.slots[move.from].owner_id == request.asker_id
+  }
+
   claim every move: Move {
     if is_asked_for(move, request, outlook.slots) { result == move }
   }
 
   from = try outlook.place_of(request.job)
+  if outlook.slots[from].owner_id != request.asker_id { panic("only its owner asks for a job") }
   to = try outlook.slots.find_where(slot => not slot.is_started and request.passing.has(slot.job))
   if to < from { Move { from, to } } else { none }
 }
@@ -110,6 +153,7 @@ fn grant(edit db: State, edit tx: Tx, id: Str, outlook: Outlook) -> Move {
   claim if has_sound_queue(old db) { has_sound_queue(db) }
   claim tx.now == old tx.now and db.requests.differs_only_at(old db.requests, id)
   claim is_granted(db, id) and not is_granted(old db, id)
+  claim request_claims.is_just_granted(old db, db, id)
   claim db.requests.row(id) is some(request)
     and Grant { id, request, move: result, outlook, was: old db.queue, becomes: db.queue }.is_fair(
       basis_of(db, tx.now)
@@ -133,6 +177,8 @@ fn grant(edit db: State, edit tx: Tx, id: Str, outlook: Outlook) -> Move {
 }
 
 fn refresh(edit db: State, edit tx: Tx, id: Str, outlook: Outlook) {
+  proved require db.requests.row(id) is some(was) and not is_ready(was, outlook)
+  claim request_claims.is_refreshed(old db, db, id, outlook)
   claim only_reviews(old db, db) and identical(db.queue, old db.queue) and tx.now == old tx.now
   claim db.requests.differs_only_at(old db.requests, id)
     and not is_granted(db, id)
@@ -140,15 +186,12 @@ fn refresh(edit db: State, edit tx: Tx, id: Str, outlook: Outlook) {
 
   saved = open_request(db, id)
   move = move_for(saved, outlook) else return end_as_overtaken(edit db, edit tx, id, saved)
-  var request = with_dates(saved, move, outlook)
-  for person_id in drop_outgrown_consents(edit request) {
+  request = refreshed(saved, move, outlook, shop_time.next_midnight(db.calendar, tx.now))
+  for person_id in owners_of(saved.consents.filter(consent => not request.consents.has(consent))) {
     db.add_remark(id, Remark { at: tx.now, person_id, kind: :lapsed })
   }
 
-  awaited = request.awaited()
-  request.shown_to += awaited.filter(person_id => not saved.shown_to.has(person_id))
-  request.review_at = shop_time.next_midnight(db.calendar, tx.now)
-  for person_id in awaited.filter(it => not saved.awaited().has(it)) {
+  for person_id in request.awaited().filter(it => not saved.awaited().has(it)) {
     notices.tell(edit tx, person_id, question(db, request, person_id), :request(id))
   }
 
@@ -164,17 +207,34 @@ fn end_as_overtaken(edit db: State, edit tx: Tx, id: Str, request: Request) {
   }
 }
 
-// Returns the ids of the people who have to be asked again. What's dropped is gone for good, even
-// if the delay shrinks back.
-fn drop_outgrown_consents(edit request: Request) -> List<Text> {
-  claim if (old request).is_open() { request.is_open() and is_reviewed(old request, request) }
+// A consent that's dropped is gone for good, even if the delay shrinks back.
+fn refreshed(saved: Request, move: Move, outlook: Outlook, review_at: Moment) -> Request {
+  proved require saved.is_open()
+    and move_for(saved, outlook) == move
+    and not is_ready(saved, outlook)
+  claim result.is_open() and is_reviewed(saved, result)
+  claim is_followed_up(saved, result)
+  claim fits(result, outlook)
+  claim if started_lead(outlook.slots) { lacks_a_consent(result) }
 
-  standing = moves.standing_consents(request.consents, request.setbacks)
-  outgrown = request.consents.filter(consent => not standing.has(consent))
-  people = owners_of(outgrown)
-  request.consents = standing
-  request.lapsed = request.lapsed.filter(earlier => not people.has(earlier.owner_id)) + outgrown
-  people
+  var request = with_dates(saved, move, outlook)
+  request.consents = moves.standing_consents(saved.consents, request.setbacks)
+  outgrown = saved.consents.filter(consent => not request.consents.has(consent))
+  asked_again = owners_of(outgrown)
+  request.lapsed = saved.lapsed.filter(earlier => not asked_again.has(earlier.owner_id)) + outgrown
+  request.shown_to += owners_of(request.setbacks)
+    .filter(id => id != saved.asker_id and not saved.shown_to.has(id))
+  request.review_at = review_at
+  prove if started_lead(outlook.slots) { lacks_a_consent(request) } by {
+    prove every place in move.to..=move.from { not outlook.slots[place].is_started }
+    prove not move.is_allowed(outlook.slots, outlook.runway, saved.consents)
+    unagreed = moves.unagreed(request.setbacks, saved.asker_id, saved.consents)
+    prove unagreed.size > 0
+    prove request.setbacks.has(unagreed[0]) and unagreed[0].owner_id != saved.asker_id
+    prove not moves.is_covered(unagreed[0], request.consents)
+  }
+
+  request
 }
 
 fn question(db: State, request: Request, person_id: Str) -> Text {

@@ -9,6 +9,7 @@ import ../share/roles { Role }
 import ./progress { Progress }
 import ./queue_claims { has_sound_queue, is_granted, keeps_order, moves_fairly }
 import ./records { Event, Happening, Job, Part, Remark, Request, RequestIndexes, Stage, UserName }
+import ./request_claims { are_up_to_date }
 import ./request_rules
 import ./review
 import ./rules
@@ -88,7 +89,14 @@ pub fn State.request(self, id: Str) -> Request {
 }
 
 // Their ids, oldest first.
-pub fn State.open_requests(self) -> List<Text> { @requests.all_by(it => it.open).keys().sorted() }
+pub fn State.open_requests(self) -> List<Text> {
+  claim every id: Text { result.has(id) == (@requests.row(id)?.status == :open) }
+  claim every later in 0..result.size {
+    every earlier in 0..later { result[earlier] != result[later] }
+  }
+
+  @requests.all_with_key(it => it.is_open, true).keys()
+}
 
 pub fn State.add_remark(edit self, request_id: Str, remark: Remark) {
   @remarks.insert((request_id, @remarks.count_under(request_id)), Private(request_id, remark))
@@ -117,6 +125,7 @@ pub State is saved_state.Stored {
 
     // And that's all that the review does to it.
     claim moves_fairly(old after, after, tx.now)
+    claim are_up_to_date(old after, after, tx.now)
 
     review.settle(edit after, edit tx)
   }
