@@ -112,13 +112,17 @@ pub spec fn Grant.is_fair(self, basis: Basis) -> Bool {
     and identical(@becomes, @move.applied_to(@was))
 }
 
-// It takes the request's job to just ahead of the first waiting job that it asked to pass.
+// It takes the asker's own job to just ahead of the first waiting job that it asked to pass.
 pub spec fn is_asked_for(move: Move, request: Request, slots: [Slot]) -> Bool {
   move.from < slots.size
-    and slots[move.from].job == request.job
+    and is_askers_job(slots[move.from], request)
     and is_to_be_passed(slots[move.to], request)
-    and (every place in 0..move.from { slots[place].job != request.job })
+    and (every place in 0..move.from { not is_askers_job(slots[place], request) })
     and every place in 0..move.to { not is_to_be_passed(slots[place], request) }
+}
+
+spec fn is_askers_job(slot: Slot, request: Request) -> Bool {
+  slot.job == request.job and slot.owner_id == request.asker_id
 }
 
 spec fn is_to_be_passed(slot: Slot, request: Request) -> Bool {

@@ -1,10 +1,11 @@
 // What's proved of the requests that a review leaves behind. None of this runs.
 import ./basis { Basis, basis_of }
 import ./forecast { Slot }
-import ./moves { Move, is_covered }
+import ./moves { Move }
 import ./outlook { Outlook }
 import ./queue_claims { has_dates, has_sound_queue, is_asked_for }
 import ./records { Request }
+import ./request_rules { waits_just_for_consent }
 import ./state { State }
 
 // Every request that was open has been looked at, against the queue as it's saved.
@@ -43,49 +44,15 @@ pub spec fn are_followed_up(before: State, after: State) -> Bool {
     if before.requests.row(id) is some(was) and was.is_open() {
       after.requests.row(id) is some(now)
         and is_followed_up(was, now)
-        and (if has_sound_queue(before) { waits_rightly(now) })
+        and (if has_sound_queue(before) { waits_just_for_consent(now) })
     }
   }
 }
 
 pub spec fn is_followed_up(was: Request, now: Request) -> Bool {
-  opaque
-  if not now.is_open() {
-    return identical(now.consents, was.consents) and identical(now.shown_to, was.shown_to)
-  }
-
-  keeps_just_standing_consents = every consent in was.consents {
-    now.consents.has(consent) == every setback in now.setbacks {
-      if setback.owner_id == consent.owner_id { is_covered(setback, was.consents) }
-    }
-  }
-
-  has_no_outgrown_consent = every setback in now.setbacks {
-    is_covered(setback, now.consents)
-      or every consent in now.consents { consent.owner_id != setback.owner_id }
-  }
-
-  is_put_to_the_hurt = every id: Text {
-    now.shown_to.has(id)
-      == (was.shown_to.has(id)
-        or (id != now.asker_id and any setback in now.setbacks { setback.owner_id == id }))
-  }
-
-  keeps_just_standing_consents and has_no_outgrown_consent and is_put_to_the_hurt
-}
-
-pub spec fn waits_rightly(request: Request) -> Bool {
-  match request.status {
-    :open => lacks_a_consent(request)
-    :moved => not lacks_a_consent(request)
-    else => true
-  }
-}
-
-pub spec fn lacks_a_consent(request: Request) -> Bool {
-  any setback in request.setbacks {
-    setback.owner_id != request.asker_id and not is_covered(setback, request.consents)
-  }
+  request_rules.has_no_outgrown_consent(now)
+    and request_rules.keeps_standing_consents(now, was.consents)
+    and request_rules.is_put_to_just_the_hurt(now, was.shown_to)
 }
 
 // ## Steps of the proof
@@ -99,7 +66,10 @@ pub spec fn started_lead(slots: [Slot]) -> Bool {
 pub spec fn is_just_granted(before: State, after: State, id: Str) -> Bool {
   was = before.requests.row(id) else return false
   now = after.requests.row(id) else return false
-  was.is_open() and now.status is :moved and is_followed_up(was, now) and not lacks_a_consent(now)
+  was.is_open()
+    and now.status is :moved
+    and is_followed_up(was, now)
+    and waits_just_for_consent(now)
 }
 
 pub spec fn only_grants(before: State, after: State) -> Bool {
@@ -114,7 +84,7 @@ pub spec fn is_refreshed(before: State, after: State, id: Str, outlook: Outlook)
   now.status is not :moved
     and is_followed_up(was, now)
     and fits(now, outlook)
-    and (if started_lead(outlook.slots) { waits_rightly(now) })
+    and (if started_lead(outlook.slots) { waits_just_for_consent(now) })
 }
 
 pub proof fn grants_one_more(first: State, was: State, now: State, id: Str) {

@@ -2,6 +2,7 @@
 // State before and after a change, and share none of the code that decides on a move.
 import time { Date }
 import server/saved_state { Tx }
+import ../share/setback { Setback }
 import ./forecast { Slot }
 import ./outlook { Outlook }
 import ./records { Request }
@@ -24,12 +25,88 @@ pub fn consents_are_own(before: State, after: State, tx: Tx) -> Bool {
   })
 }
 
+pub fn consents_are_for_shown_dates(before: State, after: State) -> Bool {
+  after.requests.all_changes(before.requests, (_, was, now) => {
+    request = now else return true
+    request.consents.all(consent => {
+      was is some(earlier) and (earlier.consents.has(consent) or earlier.setbacks.has(consent))
+    })
+  })
+}
+
 pub fn ended_requests_are_fixed(before: State, after: State) -> Bool {
   after.requests.all_old_rows(before.requests, request => request.is_open())
 }
 
 pub fn remarks_are_fixed(before: State, after: State) -> Bool {
   after.remarks.all_old_rows(before.remarks, _ => false)
+}
+
+// ## Who is asked, and whose consent stands
+
+pub fn outgrown_consents_are_dropped(before: State, after: State) -> Bool {
+  after.requests.all_changes(before.requests, (_, _, now) => {
+    has_no_outgrown_consent(now else return true)
+  })
+}
+
+// Whoever has a setback that's greater than they agreed to is left with no consent at all.
+pub fn has_no_outgrown_consent(request: Request) -> Bool {
+  not request.is_open() or request.setbacks.all(setback => {
+    is_agreed(setback, request.consents)
+      or not request.consents.any(consent => consent.owner_id == setback.owner_id)
+  })
+}
+
+pub fn other_consents_stand(before: State, after: State) -> Bool {
+  after.requests.all_changes(before.requests, (_, was, now) => {
+    earlier = was else return true
+    keeps_standing_consents(now else return false, earlier.consents)
+  })
+}
+
+pub fn keeps_standing_consents(request: Request, earlier: [Setback]) -> Bool {
+  earlier.all(consent => {
+    request.consents.has(consent) or request.setbacks.any(setback => {
+      setback.owner_id == consent.owner_id and not is_agreed(setback, earlier)
+    })
+  })
+}
+
+pub fn requests_reach_just_the_hurt(before: State, after: State) -> Bool {
+  after.requests.all_changes(before.requests, (_, was, now) => {
+    request = now else return true
+    earlier = was else return is_put_to_just_the_hurt(request, [])
+    is_put_to_just_the_hurt(request, earlier.shown_to)
+  })
+}
+
+// Those on `shown_to` may read the request, so this keeps it private too.
+pub fn is_put_to_just_the_hurt(request: Request, earlier: [Text]) -> Bool {
+  Request { asker_id, setbacks, shown_to, .. } = request
+  reaches_the_hurt = setbacks.all(it => it.owner_id == asker_id or shown_to.has(it.owner_id))
+  (reaches_the_hurt or not request.is_open())
+    and shown_to.all(id => earlier.has(id) or setbacks.any(it => it.owner_id == id))
+}
+
+pub fn requests_wait_just_for_consent(before: State, after: State) -> Bool {
+  after.requests.all_changes(before.requests, (_, _, now) => {
+    waits_just_for_consent(now else return true)
+  })
+}
+
+pub fn waits_just_for_consent(request: Request) -> Bool {
+  Request { asker_id, setbacks, consents, status, .. } = request
+  lacks_a_consent = setbacks.any(it => it.owner_id != asker_id and not is_agreed(it, consents))
+  match status {
+    :open => lacks_a_consent
+    :moved => not lacks_a_consent
+    else => true
+  }
+}
+
+fn is_agreed(setback: Setback, consents: [Setback]) -> Bool {
+  consents.any(consent => consent.covers(setback))
 }
 
 // ## The queue's order

@@ -19,6 +19,8 @@ const cys_request = Request {
   asked_at: now,
   passing: [2],
   gain: Setback { job: 3, owner_id: "cy", need_by: march(9), was: march(3), becomes: march(2) },
+  setbacks: [bos_setback],
+  shown_to: ["bo"],
 }
 
 fn refusal(user_id: Str, saved: Request? = cys_request, make_edit: fn(edit State)) -> Text {
@@ -63,6 +65,77 @@ test "only its owner asks for a job to move" {
 
 test "nobody agrees for someone else" {
   expect refusal(each("cy", "lee"), db => force_move(edit db, [bos_setback])).contains("agrees for")
+}
+
+fn refusal_to_save(user_id: Str, saved: Request, request: Request) -> Text {
+  refusal(user_id, saved: saved, db => db.requests.put("r", request))
+}
+
+// Ann and Bo would both be hurt, and Bo has agreed.
+const anns_setback = Setback { ..bos_setback, job: 1, owner_id: "ann" }
+
+const none_agreed = Request {
+  ..cys_request,
+  setbacks: [anns_setback, bos_setback],
+  shown_to: ["ann", "bo"],
+}
+
+const bo_agreed = Request { ..none_agreed, consents: [bos_setback] }
+
+test "people agree to the dates that their request showed" {
+  expect refusal_to_save("bo", none_agreed, bo_agreed) == ""
+  blank_check = Request { ..none_agreed, consents: [Setback { ..bos_setback, becomes: march(31) }] }
+  expect refusal_to_save("bo", none_agreed, blank_check).contains("the dates that")
+}
+
+// The review would mend an open request before the rules saw it, so this tries one rule without it.
+fn allows(rule: fn(State, State) -> Bool, saved: Request, request: Request) -> Bool {
+  var before = sample_state()
+  before.requests.insert("r", saved)
+  var after = copy before
+  after.requests.put("r", request)
+  rule(before, after)
+}
+
+test "a consent ends when its delay grows" {
+  grown = each(
+    Setback { ..bos_setback, need_by: march(3), was: march(3), becomes: march(4) },
+    Setback { ..bos_setback, need_by: march(1) },
+    Setback { ..bos_setback, was: march(1) },
+    Setback { ..bos_setback, job: 4 },
+  )
+  request = Request { ..bo_agreed, setbacks: [anns_setback, grown] }
+  expect not allows(outgrown_consents_are_dropped, bo_agreed, request)
+  expect allows(outgrown_consents_are_dropped, bo_agreed, Request { ..request, consents: [] })
+  expect allows(other_consents_stand, bo_agreed, Request { ..request, consents: [] })
+}
+
+test "a consent stands until its delay grows" {
+  expect refusal_to_save(each("bo", "lee"), bo_agreed, none_agreed).contains("stands until")
+}
+
+test "a request is put to exactly those it would hurt" {
+  also_di = Request { ..cys_request, shown_to: ["bo", "di"] }
+  expect refusal_to_save("cy", cys_request, also_di).contains("exactly those")
+  expect not allows(requests_reach_just_the_hurt, cys_request, Request {
+    ..none_agreed,
+    shown_to: ["bo"],
+  })
+
+  // Ann can still read it once she's no longer hurt.
+  expect allows(requests_reach_just_the_hurt, none_agreed, Request {
+    ..none_agreed,
+    setbacks: [bos_setback],
+  })
+}
+
+test "a request is granted just when all have agreed" {
+  all_agreed = Request { ..cys_request, consents: [bos_setback] }
+  expect not allows(requests_wait_just_for_consent, cys_request, all_agreed)
+  expect refusal("lee", saved: bo_agreed, db => {
+    db.queue.swap(1, 2)
+    db.requests.put("r", Request { ..bo_agreed, status: :moved })
+  }).contains("just when all have agreed")
 }
 
 test "a request that has ended stays ended" {

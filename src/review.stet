@@ -11,10 +11,8 @@ import ./queue_claims {
   Grant, Trail, has_dates, has_sound_queue, is_asked_for, is_granted, moves_fairly, keeps_order,
 }
 import ./records { Remark, Request, owners_of }
-import ./request_claims {
-  are_followed_up, are_up_to_date, fits, is_followed_up, is_up_to_date, lacks_a_consent,
-  started_lead, waits_rightly,
-}
+import ./request_claims { are_followed_up, are_up_to_date, fits, is_followed_up, started_lead }
+import ./request_rules { waits_just_for_consent }
 import ./shop_time
 import ./state { State, database }
 
@@ -57,11 +55,11 @@ pub fn settle(edit db: State, edit tx: Tx) {
     if open_ids.first_where(id => is_ready(db.request(id), outlook)) is some(id) {
       move = grant(edit db, edit tx, id, outlook)
       spec request = db.requests.row(id) else never
-      spec granted = Grant { id, request, move, outlook, was: was.queue, becomes: db.queue }
-      proof queue_claims.counts_a_grant(trail, granted, before, was, db)
-      proof queue_claims.stays_fair(trail, granted, basis)
+      spec made = Grant { id, request, move, outlook, was: was.queue, becomes: db.queue }
+      proof queue_claims.counts_a_grant(trail, made, before, was, db)
+      proof queue_claims.stays_fair(trail, made, basis)
       proof request_claims.grants_one_more(before, was, db, id)
-      spec trail = trail.then(granted)
+      spec trail = trail.then(made)
     } else {
       refresh_all(edit db, edit tx, open_ids, outlook)
       proof request_claims.all_are_refreshed(before, was, db, outlook, tx.now)
@@ -116,17 +114,15 @@ fn open_request(db: State, id: Str) -> Request {
 
 // The move that a request asks for as the queue stands, if there's still one to make.
 fn move_for(request: Request, outlook: Outlook) -> Move? {
-  claim if result is some(move) {
-    is_asked_for(move, request, outlook.slots)
-      and outlook.slots[move.from].owner_id == request.asker_id
-  }
+  claim if result is some(move) { is_asked_for(move, request, outlook.slots) }
 
   claim every move: Move {
     if is_asked_for(move, request, outlook.slots) { result == move }
   }
 
-  from = try outlook.place_of(request.job)
-  if outlook.slots[from].owner_id != request.asker_id { panic("only its owner asks for a job") }
+  from = try outlook.slots.find_where(
+    slot => slot.job == request.job and slot.owner_id == request.asker_id
+  )
   to = try outlook.slots.find_where(slot => not slot.is_started and request.passing.has(slot.job))
   if to < from { Move { from, to } } else { none }
 }
@@ -146,6 +142,28 @@ fn with_dates(request: Request, move: Move, outlook: Outlook) -> Request {
   }
 }
 
+fn granted(saved: Request, move: Move, outlook: Outlook) -> Request {
+  proved require saved.is_open() and move_for(saved, outlook) == move and is_ready(saved, outlook)
+  claim identical(result, Request {
+    ..saved,
+    status: :moved,
+    gain: result.gain,
+    setbacks: result.setbacks,
+  })
+
+  claim has_dates(result, move, outlook)
+  claim is_followed_up(saved, result)
+  claim waits_just_for_consent(result)
+
+  request = Request { ..with_dates(saved, move, outlook), status: :moved }
+  prove moves.unagreed(request.setbacks, saved.asker_id, saved.consents).size == 0
+  prove every setback in request.setbacks {
+    setback.owner_id == saved.asker_id or moves.is_covered(setback, saved.consents)
+  }
+
+  request
+}
+
 fn grant(edit db: State, edit tx: Tx, id: Str, outlook: Outlook) -> Move {
   proved require basis_of(db, tx.now).gives(db.queue, outlook)
   proved require db.requests.row(id) is some(saved) and is_ready(saved, outlook)
@@ -162,7 +180,7 @@ fn grant(edit db: State, edit tx: Tx, id: Str, outlook: Outlook) -> Move {
   request = open_request(db, id)
   move = move_for(request, outlook) else panic("a request that's ready has a move")
   db.queue = move.apply(db.queue)
-  db.requests.put(id, Request { ..with_dates(request, move, outlook), status: :moved })
+  db.requests.put(id, granted(request, move, outlook))
   db.add_remark(id, Remark { at: tx.now, person_id: request.asker_id, kind: :moved })
   db.record(
     tx,
@@ -215,7 +233,7 @@ fn refreshed(saved: Request, move: Move, outlook: Outlook, review_at: Moment) ->
   claim result.is_open() and is_reviewed(saved, result)
   claim is_followed_up(saved, result)
   claim fits(result, outlook)
-  claim if started_lead(outlook.slots) { lacks_a_consent(result) }
+  claim if started_lead(outlook.slots) { waits_just_for_consent(result) }
 
   var request = with_dates(saved, move, outlook)
   request.consents = moves.standing_consents(saved.consents, request.setbacks)
@@ -225,7 +243,15 @@ fn refreshed(saved: Request, move: Move, outlook: Outlook, review_at: Moment) ->
   request.shown_to += owners_of(request.setbacks)
     .filter(id => id != saved.asker_id and not saved.shown_to.has(id))
   request.review_at = review_at
-  prove if started_lead(outlook.slots) { lacks_a_consent(request) } by {
+  prove every setback in request.setbacks {
+    setback.owner_id == saved.asker_id or request.shown_to.has(setback.owner_id)
+  }
+
+  prove every id in request.shown_to {
+    saved.shown_to.has(id) or any setback in request.setbacks { setback.owner_id == id }
+  }
+
+  prove if started_lead(outlook.slots) { waits_just_for_consent(request) } by {
     prove every place in move.to..=move.from { not outlook.slots[place].is_started }
     prove not move.is_allowed(outlook.slots, outlook.runway, saved.consents)
     unagreed = moves.unagreed(request.setbacks, saved.asker_id, saved.consents)

@@ -212,6 +212,33 @@ pub State is saved_state.Stored {
     )
     proved require kept_consents
 
+    kept_dates = tx.keeps_rule(
+      "people agree to the dates that their request showed",
+      request_rules.consents_are_for_shown_dates(before, after),
+    )
+    proved require kept_dates
+
+    kept_lapses = tx.keeps_rule(
+      "a consent ends when its delay grows",
+      request_rules.outgrown_consents_are_dropped(before, after),
+    )
+    proved require kept_lapses
+
+    kept_standing = tx.keeps_rule(
+      "a consent stands until its delay grows",
+      request_rules.other_consents_stand(before, after),
+    )
+    proved require kept_standing
+
+    kept_audience = tx.keeps_rule(
+      "a request is put to exactly those it would hurt",
+      request_rules.requests_reach_just_the_hurt(before, after),
+    )
+    proved require kept_audience
+
+    waits_just_for_consent = request_rules.requests_wait_just_for_consent(before, after)
+    tx.guard_rule("a request is granted just when all have agreed", waits_just_for_consent)
+
     kept_endings = tx.keeps_rule(
       "a request that has ended stays ended",
       request_rules.ended_requests_are_fixed(before, after),
@@ -222,6 +249,7 @@ pub State is saved_state.Stored {
 
     if not tx.skips_proof {
       proved require if has_sound_queue(before) { has_sound_queue(after) }
+      proved require if has_sound_queue(before) { waits_just_for_consent }
     }
   }
 
