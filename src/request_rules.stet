@@ -3,7 +3,7 @@
 import time { Date }
 import server/saved_state { Tx }
 import ../share/setback { Setback }
-import ./forecast { Slot }
+import ./forecast { Runway, Slot }
 import ./outlook { Outlook }
 import ./records { Request }
 import ./state { State }
@@ -123,34 +123,87 @@ fn unmoved_queue(before: State, after: State) -> List<Int> {
     + after.queue.filter(number => not before.queue.has(number))
 }
 
-// The requests for a job that were granted by this very change.
-fn granted_for(before: State, after: State, number: Int) -> List<Request> {
-  after.requests
-    .all_with_key(it => it.job, number)
-    .keys()
-    .filter(id => before.requests.get(id)?.status != :moved)
-    .map(id => after.request(id))
-    .filter(request => request.status is :moved)
+// The requests that were granted by this very change, oldest first.
+fn newly_granted(before: State, after: State) -> List<Request> {
+  var ids = List<Text>()
+  _ = after.requests.all_changes(before.requests, (id, was, now) => {
+    if now?.status == :moved and was?.status != :moved { ids.push(id) }
+    true
+  })
+
+  ids.sorted().map(id => after.request(id))
 }
 
 pub fn moves_are_requested(before: State, after: State) -> Bool {
+  granted = newly_granted(before, after)
   var unplaced = unmoved_queue(before, after)
   for number in after.queue {
     jobs_passed = unplaced.find(number) else continue
-    if jobs_passed > 0 and granted_for(before, after, number).is_empty() { return false }
+    if jobs_passed > 0 and not granted.any(request => request.job == number) { return false }
     _ = unplaced.remove(jobs_passed)
   }
 
   true
 }
 
+// What comes of making the granted requests' moves again, one at a time.
+pub data Replay { lands_as_asked: Bool = true, has_every_consent: Bool = true }
+
+// One move can change what the next would cost, so their order matters. The oldest that has its
+// consents goes first.
+pub fn Replay.new(before: State, after: State, now: Moment) -> Replay {
+  var granted = newly_granted(before, after), replay = Replay {}
+  if granted.is_empty() { return replay }
+
+  outlook = Outlook(after, now)
+  var slots = in_order(outlook.slots, unmoved_queue(before, after))
+  while not granted.is_empty() {
+    next = granted.find_where(request => has_consents_due(request, slots, outlook.runway))
+    if next is none { replay.has_every_consent = false }
+    slots = moved_by(granted.remove(next else 0), slots)
+      else return Replay { lands_as_asked: false }
+  }
+
+  Replay { ..replay, lands_as_asked: slots.map(slot => slot.job) == after.queue }
+}
+
+fn in_order(slots: [Slot], queue: [Int]) -> List<Slot> {
+  slots.sorted_by(slot => queue.find(slot.job) else 0)
+}
+
+// Puts the request's job just ahead of the first waiting job that it asked to pass.
+fn moved_by(request: Request, slots: [Slot]) -> List<Slot>? {
+  mover = try slots.first_where(slot => slot.job == request.job)
+  var moved = slots.filter(slot => slot.job != request.job)
+  to = try moved.find_where(slot => not slot.is_started and request.passing.has(slot.job))
+  moved.insert(to, mover)
+  moved
+}
+
+fn has_consents_due(request: Request, slots: [Slot], runway: Runway) -> Bool {
+  moved = moved_by(request, slots) else return false
+  for place in 1..slots.size {
+    // Each job that's passed drops back one place.
+    Slot { job, owner_id, need_by, .. } = moved[place]
+    if job != slots[place - 1].job or owner_id == request.asker_id { continue }
+    (was, becomes) = (runway.finish(slots, place - 1), runway.finish(moved, place))
+    setback = Setback { job, owner_id, need_by, was, becomes }
+    if becomes > need_by and becomes > was and not is_agreed(setback, request.consents) {
+      return false
+    }
+  }
+
+  true
+}
+
+// Whatever order the moves were made in, this looks at where they leave each job.
 pub fn delays_are_agreed(before: State, after: State, now: Moment) -> Bool {
   unmoved = unmoved_queue(before, after)
   if after.queue == unmoved { return true }
 
-  granted = after.queue.flat_map(number => granted_for(before, after, number))
+  granted = newly_granted(before, after)
   outlook = Outlook(after, now)
-  unmoved_slots = outlook.slots.sorted_by(slot => unmoved.find(slot.job) else 0)
+  unmoved_slots = in_order(outlook.slots, unmoved)
   for old_place, slot in unmoved_slots {
     finish = outlook.finish(outlook.place_of(slot.job) else return false)
     is_hurt = finish > slot.need_by and finish > outlook.runway.finish(unmoved_slots, old_place)

@@ -2,7 +2,7 @@
 import ../share/setback { Setback }
 import ./main { march }
 import ./records { Remark }
-import ./rules { edit_job, now, refusal_from, sample_state }
+import ./rules { add_job, edit_job, job_for, now, refusal_from, sample_state }
 
 // Bo's job 2 would finish on the 3rd if Cy's job 3 passed it, and he needs it on the 2nd.
 const bos_setback = Setback {
@@ -54,6 +54,31 @@ test "a move makes nobody later than they agreed to" {
     edit_job(edit db, 3, job => { job.fixed_hours = 16 })
     force_move(edit db, [bos_setback])
   }).contains("later than they agreed")
+}
+
+test "a move makes nobody more days late, and costs them no more days, than they agreed to" {
+  // Each of these has the day that Bo's job would really finish.
+  consent =
+    each(Setback { ..bos_setback, need_by: march(3) }, Setback { ..bos_setback, was: march(3) })
+  agreed = Request { ..cys_request, consents: [consent] }
+  expect refusal("lee", saved: agreed, db => force_move(edit db, [consent]))
+    .contains("later than they agreed")
+}
+
+test "a job moves to just where its request asked" {
+  var before = sample_state()
+  add_job(edit before, job_for("di"))
+  add_job(edit before, job_for("ed"))
+  request = Request { ..cys_request, job: 5, asker_id: "ed", passing: [3, 4], setbacks: [] }
+  before.requests.insert("r", request)
+  for to in 1..=4 {
+    refused = refusal_from(before, "lee", db => {
+      db.queue.insert(to, db.queue.remove(4))
+      db.requests.put("r", Request { ..request, status: :moved })
+    })
+
+    expect refused == if to == 2 { "" } else { "a job moves to just where its request asked" }
+  }
 }
 
 test "only its owner asks for a job to move" {

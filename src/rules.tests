@@ -7,11 +7,11 @@ import ./records { Job, Part }
 pub const now = march(1).start_of_day()
 const bracket = Part { name: "Bracket", hours: 8 }
 
-fn job_for(owner_id: Str, need_by: Int = 9) -> Job {
+pub fn job_for(owner_id: Str, need_by: Int = 9) -> Job {
   Job { owner_id, part_id: "bracket", quantity: 1, need_by: march(need_by), note: "" }
 }
 
-fn add_job(edit db: State, job: Job) {
+pub fn add_job(edit db: State, job: Job) {
   db.jobs.put(db.jobs.size() + 1, job)
   db.queue.push(db.jobs.size())
 }

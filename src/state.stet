@@ -195,9 +195,12 @@ pub State is saved_state.Stored {
       "a job only moves up by a request",
       request_rules.moves_are_requested(before, after),
     )
+
+    replay = request_rules.Replay(before, after, tx.now)
+    tx.guard_rule("a job moves to just where its request asked", replay.lands_as_asked)
     tx.guard_rule(
       "a move makes nobody later than they agreed to",
-      request_rules.delays_are_agreed(before, after, tx.now),
+      replay.has_every_consent and request_rules.delays_are_agreed(before, after, tx.now),
     )
 
     kept_askers = tx.keeps_rule(
