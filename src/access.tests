@@ -1,7 +1,7 @@
-import calls { Edit, Seen }
+import calls { Edit, ExportCall, Seen }
 import server/access_test { Customer }
 import server/request_search
-import server/scenarios { TestClient, anonymous }
+import server/scenarios { Reply, TestClient, anonymous }
 import server/two_worlds
 import ./account { joined, signed_in }
 import ./answers
@@ -11,7 +11,9 @@ import ./main { march, play }
 import ./parts { PartDetails }
 import ./people { invited }
 import ./queue
-import ./shop { Shop, agree, ask, cancel, estimate, open_shop, order, proposal, set_need_by }
+import ./shop {
+  Shop, agree, ask, cancel, estimate, open_shop, order, own_setbacks, proposal, set_need_by,
+}
 import ./asking
 
 with scenarios
@@ -69,6 +71,65 @@ test "a colleague who isn't asked can't tell what a request says" {
     )
     try_writes(bo)
   })
+}
+
+// Cy's job 4 would pass Bo's job 3 and leave it on time, but would make Ann's and the lead's late.
+fn rush_past_bo(shop: Shop) -> ExportCall<Text> {
+  _ = (order(shop.ann, "Grille", 1), order(shop.lead, "Grille", 2), order(shop.bo, "Grille", 31))
+  to_front = proposal(shop.cy, order(shop.cy, "Grille", 1), ahead_of: 1)
+  Server.asking.ask(Seen.of(to_front), "The lab is booked.")
+}
+
+test "a colleague who isn't asked can't tell that there's a request" {
+  set_time_limit(5m)
+  two_worlds.run(play, worlds => {
+    shop = open_shop()
+    asking = rush_past_bo(shop)
+    asked = worlds.secretly(
+      owner: shop.cy,
+      outsiders: [copy shop.bo, anonymous()],
+      () => shop.cy.post_call(asking),
+    )
+    try_answers(shop.bo, asked.text_at(""))
+    try_writes(shop.bo)
+  })
+}
+
+type Turn = ann_agrees | lead_agrees | ann_declines | cy_withdraws
+
+test "a colleague who isn't asked can't tell who has answered a request, or how it ended" {
+  set_time_limit(5m)
+  (first, second): (Turn, Turn) =
+    each((:ann_agrees, :lead_agrees), (:ann_agrees, :ann_declines), (:ann_declines, :cy_withdraws))
+  two_worlds.run(play, worlds => {
+    shop = open_shop()
+    id = shop.cy.send(rush_past_bo(shop))
+    _ = worlds.secretly_either(
+      owner: shop.cy,
+      outsiders: [copy shop.bo, anonymous()],
+      () => take_turn(shop, id, first),
+      () => take_turn(shop, id, second),
+    )
+    try_answers(shop.bo, id)
+    try_writes(shop.bo)
+  })
+}
+
+fn take_turn(shop: Shop, id: Str, turn: Turn) -> Reply {
+  match turn {
+    :ann_agrees | :lead_agrees => {
+      person = if turn is :ann_agrees { shop.ann } else { shop.lead }
+      person.post_call(Server.answers.agree(id, Seen.of(own_setbacks(person, id)), ""))
+    }
+    :ann_declines => shop.ann.post_call(Server.answers.decline(id, ""))
+    :cy_withdraws => shop.cy.post_call(Server.answers.withdraw(id))
+  }
+}
+
+fn try_answers(outsider: TestClient, id: Str) {
+  _ = outsider.post_call(Server.answers.agree(id, Seen.of([]), ""))
+  _ = outsider.post_call(Server.answers.decline(id, ""))
+  _ = outsider.post_call(Server.answers.withdraw(id))
 }
 
 // The writes whose arguments have to agree with each other, which two_worlds can't make up.
