@@ -68,17 +68,25 @@ pub fn may_see(user: User, saved: Request) -> Bool {
   is_lead(user) or saved.asker_id == user.id or saved.shown_to.has(user.id)
 }
 
+// Who may know of a request, for claims. It doesn't call `may_see`, so as to notice a slip there.
+pub spec fn is_involved(db: State, user: User, id: Str) -> Bool {
+  db.requests.row(id) is some(saved)
+    and (user.role >= Role.lead.rank() or saved.asker_id == user.id or saved.shown_to.has(user.id))
+}
+
 // Someone who may not see a request is told that it doesn't exist.
 pub fn request(db: State, user: User, id: Str, action: RequestAction) -> Request {
   claim if succeeds { db.requests.row(id) == result and may_see(user, result) }
+  claim if not is_involved(db, user, id) { fails refusal and refusal == unknown_request }
+  claim if is_involved(db, user, id) and action is :read { succeeds }
 
-  saved = db.requests.get(id) else fail calls.not_found(no_such_request)
-  if not may_see(user, saved) { fail calls.not_found(no_such_request) }
+  saved = db.requests.get(id) else fail unknown_request
+  if not may_see(user, saved) { fail unknown_request }
   if request_refusal(user, saved, action) is some(reason) { fail calls.forbidden(reason) }
   saved
 }
 
-const no_such_request = "There's no such request, or it doesn't involve you."
+pub const unknown_request = calls.not_found("There's no such request, or it doesn't involve you.")
 
 pub fn request_refusal(user: User, saved: Request, action: RequestAction) -> Str? {
   standing = if saved.asker_id == user.id {
@@ -109,16 +117,24 @@ table who_may_answer(action: RequestAction, is_open: Bool, standing: Standing) -
 
 // The ids of the open requests that `user` may see, oldest first.
 pub fn open_requests(db: State, user: User) -> List<Text> {
+  claim every id: Text {
+    result.has(id) == (db.requests.row(id)?.status == :open and is_involved(db, user, id))
+  }
+
   db.open_requests().filter(id => may_see(user, db.request(id)))
 }
 
 pub fn open_request_for(db: State, user: User, number: Int) -> Text? {
+  claim if result is some(id) { is_involved(db, user, id) }
+
   (id, saved) = try db.requests.find(it => it.open, number)
   if may_see(user, saved) { id } else { none }
 }
 
 // The ids of the latest requests that `user` may see and that have ended, newest first.
 pub fn ended_requests(db: State, user: User, limit: Int) -> List<Text> {
+  claim every id in result { is_involved(db, user, id) }
+
   enough = limit + db.open_requests().size
   var ids = if is_lead(user) {
     db.requests.all().reversed().limit(enough).keys()
@@ -135,12 +151,7 @@ pub fn ended_requests(db: State, user: User, limit: Int) -> List<Text> {
 pub fn remark(db: State, user: User, stored: Private<Remark>) -> read Remark? {
   from stored
 
-  claim if result is not none {
-    db.requests.row(stored.owner) is some(saved)
-      and (user.role >= Role.lead.rank()
-        or saved.asker_id == user.id
-        or saved.shown_to.has(user.id))
-  }
+  claim if result is not none { is_involved(db, user, stored.owner) }
 
   if not may_see(user, try db.requests.get(stored.owner)) { return none }
   stored.read(private_rows.read_as(stored.owner))

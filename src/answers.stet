@@ -1,8 +1,8 @@
 // Answering a request to move up, or taking one back. review.stet then moves the job if it may.
-import calls { Seen }
+import calls { CallError, Seen }
 import server/backend { Tx, User }
 import ../share/setback { Setback }
-import ./access
+import ./access { is_involved, unknown_request }
 import ./account
 import ./notices
 import ./records { Note, Remark, Request }
@@ -17,6 +17,10 @@ export mutation agree(
   seen: Seen<List<Setback>>,
   words: Note,
 ) {
+  claim if not is_involved(old db, user, id) {
+    fails CallError(refusal) and refusal == unknown_request
+  }
+
   var request = access.request(db, user, id, :agree)
   own_setbacks = request.setbacks_for(user.id)
   seen.check_unchanged(
@@ -30,6 +34,10 @@ export mutation agree(
 
 // Someone who has agreed can still do this, until the job has moved.
 export mutation decline(user: User, edit db: State, edit tx: Tx, id: Text, words: Note) {
+  claim if not is_involved(old db, user, id) {
+    fails CallError(refusal) and refusal == unknown_request
+  }
+
   request = access.request(db, user, id, :decline)
   db.requests.put(id, Request { ..request, status: :declined(user.id) })
   db.add_remark(id, Remark { at: tx.now, person_id: user.id, kind: :declined, words })
@@ -39,6 +47,10 @@ export mutation decline(user: User, edit db: State, edit tx: Tx, id: Text, words
 }
 
 export mutation withdraw(user: User, edit db: State, edit tx: Tx, id: Text) {
+  claim if not is_involved(old db, user, id) {
+    fails CallError(refusal) and refusal == unknown_request
+  }
+
   request = access.request(db, user, id, :withdraw)
   db.requests.put(id, Request { ..request, status: :withdrawn })
   db.add_remark(id, Remark { at: tx.now, person_id: user.id, kind: :withdrawn })

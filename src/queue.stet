@@ -35,6 +35,8 @@ export query list(user: User, db: State, now: Now) -> List<QueuedJob> {
 }
 
 pub fn queued_job(db: State, user: User, outlook: Outlook, place: Int) -> QueuedJob {
+  claim if result.request_id is some(id) { access.is_involved(db, user, id) }
+
   (slot, finish) = (outlook.slots[place], outlook.finish(place))
   QueuedJob {
     number: slot.job,

@@ -115,6 +115,10 @@ pub data RequestIndexes {
 pub RequestIndexes is store.Indexes<Text, Request> {
   fn add_keys(edit self, _id: Text, request: Request) {
     claim @is_open.has(true) == ((old @is_open).has(true) or request.is_open())
+    claim every id: Text {
+      @person.has(id)
+        == ((old @person).has(id) or id == request.asker_id or request.shown_to.has(id))
+    }
 
     @job.add(request.job)
     @person.add(request.asker_id)

@@ -1,7 +1,8 @@
 // Requests to move up, as the people involved see them.
+import calls { CallError }
 import server/backend { User }
 import ../share/setback { Setback }
-import ./access
+import ./access { is_involved, unknown_request }
 import ./account
 import ./records { RemarkKind, Request }
 import ./state { State }
@@ -45,14 +46,24 @@ pub data RequestDetails {
 }
 
 export query open(user: User, db: State) -> List<Summary> {
+  claim if succeeds {
+    every listed in result { is_involved(db, user, listed.id) }
+  }
+
   access.open_requests(db, user).map(id => summary(db, user, id))
 }
 
 export query ended(user: User, db: State) -> List<Summary> {
+  claim if succeeds {
+    every listed in result { is_involved(db, user, listed.id) }
+  }
+
   access.ended_requests(db, user, 50).map(id => summary(db, user, id))
 }
 
 export query show(user: User, db: State, id: Text) -> RequestDetails {
+  claim if not is_involved(db, user, id) { fails CallError(refusal) and refusal == unknown_request }
+
   request = access.request(db, user, id, :read)
   RequestDetails {
     summary: summary(db, user, id),
