@@ -79,6 +79,9 @@ pub fn request(db: State, user: User, id: Str, action: RequestAction) -> Request
   claim if succeeds { db.requests.row(id) == result and may_see(user, result) }
   claim if not is_involved(db, user, id) { fails refusal and refusal == unknown_request }
   claim if is_involved(db, user, id) and action is :read { succeeds }
+  claim if succeeds and action is :decline {
+    any setback in result.setbacks { setback.owner_id == user.id }
+  }
 
   saved = db.requests.get(id) else fail unknown_request
   if not may_see(user, saved) { fail unknown_request }

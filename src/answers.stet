@@ -21,6 +21,14 @@ export mutation agree(
     fails CallError(refusal) and refusal == unknown_request
   }
 
+  // The consent that's saved is for just what they saw.
+  claim if succeeds {
+    (old db).requests.row(id) is some(was)
+      and db.requests.row(id) is some(now)
+      and now.consents == was.consents + seen.value
+      and every consent in was.consents { now.consents.has(consent) }
+  }
+
   var request = access.request(db, user, id, :agree)
   own_setbacks = request.setbacks_for(user.id)
   seen.check_unchanged(

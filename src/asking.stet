@@ -56,6 +56,17 @@ export mutation ask(
   seen: Seen<Proposal>,
   reason: Note,
 ) -> Text {
+  // The request that's saved is for the move that they chose.
+  claim if succeeds {
+    db.requests.row(result) is some(request) and any from in 0..db.queue.size {
+      any to in 0..from {
+        (db.queue[from], db.queue[to]) == (seen.value.job, seen.value.ahead_of)
+          and request.job == seen.value.job
+          and request.passing == db.queue[to..from]
+      }
+    }
+  }
+
   Proposal { job, ahead_of, .. } = seen.value
   _ = access.job(db, user, job, :move_up)
   outlook = Outlook(db, tx.now)

@@ -34,6 +34,19 @@ pub fn consents_are_for_shown_dates(before: State, after: State) -> Bool {
   })
 }
 
+pub fn requests_are_ended_by_right(before: State, after: State, tx: Tx) -> Bool {
+  after.requests.all_changes(before.requests, (_, was, now) => {
+    request = now else return true
+    match request.status {
+      :withdrawn => request.asker_id == tx.user_id
+      :declined(by_id) => by_id == tx.user_id
+        and was is some(earlier)
+        and earlier.setbacks.any(it => it.owner_id == by_id)
+      else => true
+    }
+  })
+}
+
 pub fn ended_requests_are_fixed(before: State, after: State) -> Bool {
   after.requests.all_old_rows(before.requests, request => request.is_open())
 }
@@ -66,6 +79,12 @@ pub fn other_consents_stand(before: State, after: State) -> Bool {
 }
 
 pub fn keeps_standing_consents(request: Request, earlier: [Setback]) -> Bool {
+  claim result == every consent in earlier {
+    request.consents.has(consent) or any setback in request.setbacks {
+      setback.owner_id == consent.owner_id and every given in earlier { not given.covers(setback) }
+    }
+  }
+
   earlier.all(consent => {
     request.consents.has(consent) or request.setbacks.any(setback => {
       setback.owner_id == consent.owner_id and not is_agreed(setback, earlier)

@@ -163,6 +163,19 @@ test "a request is granted just when all have agreed" {
   }).contains("just when all have agreed")
 }
 
+test "only the asker withdraws a request, and only someone it hurts says no" {
+  withdrawn = Request { ..cys_request, status: :withdrawn }
+  bo_declined = Request { ..cys_request, status: :declined("bo") }
+  expect refusal_to_save("cy", cys_request, withdrawn) == ""
+  expect refusal_to_save("bo", cys_request, bo_declined) == ""
+  (user_id, request) = each(
+    ("lee", withdrawn),
+    ("lee", bo_declined),
+    ("lee", Request { ..cys_request, status: :declined("lee") }),
+  )
+  expect refusal_to_save(user_id, cys_request, request).contains("only the asker withdraws")
+}
+
 test "a request that has ended stays ended" {
   declined = Request { ..cys_request, status: :declined("bo") }
   expect refusal("cy", saved: declined, db => db.requests.put("r", cys_request))

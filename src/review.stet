@@ -280,6 +280,10 @@ spec fn only_reviews(before: State, after: State) -> Bool {
     if before.history.row(key) is some(event) { identical(after.history.row(key), some(event)) }
   }
 
+  keeps_remarks = every key: (Text, Int) {
+    if before.remarks.row(key) is some(remark) { identical(after.remarks.row(key), some(remark)) }
+  }
+
   keeps_requests = every id: Text {
     match (before.requests.row(id), after.requests.row(id)) {
       (some(was), some(now)) => identical(was, now) or is_reviewed(was, now)
@@ -287,7 +291,7 @@ spec fn only_reviews(before: State, after: State) -> Bool {
     }
   }
 
-  keeps_history and keeps_requests and identical(after, State {
+  keeps_history and keeps_remarks and keeps_requests and identical(after, State {
     ..before,
     queue: after.queue,
     history: after.history,
@@ -298,6 +302,7 @@ spec fn only_reviews(before: State, after: State) -> Bool {
 
 spec fn is_reviewed(was: Request, now: Request) -> Bool {
   was.is_open()
+    and now.status is :open | :moved | :overtaken
     and (now.job, now.asker_id, now.passing) == (was.job, was.asker_id, was.passing)
     and now.consents.size <= was.consents.size
     and every consent in now.consents { was.consents.has(consent) }

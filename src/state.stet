@@ -248,7 +248,15 @@ pub State is saved_state.Stored {
     )
     proved require kept_endings
 
-    tx.guard_rule("what was said isn't rewritten", request_rules.remarks_are_fixed(before, after))
+    kept_refusals = tx.keeps_rule(
+      "only the asker withdraws a request, and only someone it hurts says no",
+      request_rules.requests_are_ended_by_right(before, after, tx),
+    )
+    proved require kept_refusals
+
+    kept_remarks =
+      tx.keeps_rule("what was said isn't rewritten", request_rules.remarks_are_fixed(before, after))
+    proved require kept_remarks
 
     if not tx.skips_proof {
       proved require if has_sound_queue(before) { has_sound_queue(after) }
