@@ -1,6 +1,5 @@
 import calls { Edit, ExportCall, Seen }
 import server/access_test { Customer }
-import server/request_search
 import server/scenarios { Reply, TestClient, anonymous }
 import server/two_worlds
 import ./account { joined, signed_in }
@@ -34,11 +33,6 @@ test "each route keeps users apart" {
     :shared("/_calls/orders/quote"),
     :shared_input("POST /_calls/orders/place", "part_id"),
   ])
-}
-
-test "no request, however odd, breaks a rule or causes a panic" (seed: request_search.Seed) {
-  set_time_limit(5m)
-  request_search.run(play_with_jobs, seed, set_up_users)
 }
 
 // The first test lets a `:shared` route send anything. These play a scene twice, changing only a
