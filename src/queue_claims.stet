@@ -136,54 +136,3 @@ pub spec fn has_dates(request: Request, move: Move, outlook: Outlook) -> Bool {
     and request.setbacks == move.setbacks(slots, runway)
     and request.gain == move.effect(slots, runway, move.from)
 }
-
-pub spec fn Trail.then(self, grant: Grant) -> Trail { Trail { ..self, grants: @grants + [grant] } }
-
-pub proof fn stays_fair(trail: Trail, grant: Grant, basis: Basis) {
-  require trail.leads_to(grant.was) and trail.is_fair(basis) and grant.is_fair(basis)
-  claim trail.then(grant).leads_to(grant.becomes)
-  claim trail.then(grant).is_fair(basis)
-
-  longer = trail.then(grant)
-  prove every at in 0..longer.grants.size { longer.grants[at].is_fair(basis) } by {
-    if at < trail.grants.size {
-      prove identical(longer.grants[at], trail.grants[at])
-      prove trail.grants[at].is_fair(basis)
-    } else {
-      prove identical(longer.grants[at], grant)
-    }
-  }
-}
-
-pub proof fn counts_a_grant(trail: Trail, grant: Grant, first: State, was: State, now: State) {
-  require trail.has_each_grant_once(first, was)
-  require now.requests.differs_only_at(was.requests, grant.id)
-  require identical(now.requests.row(grant.id), some(grant.request))
-    and grant.request.status == :moved
-  require not is_granted(first, grant.id) and not is_granted(was, grant.id)
-  claim trail.then(grant).has_each_grant_once(first, now)
-
-  longer = trail.then(grant)
-  prove longer.grants[trail.grants.size].id == grant.id
-  prove every at in 0..trail.grants.size {
-    identical(longer.grants[at], trail.grants[at]) and trail.grants[at].id != grant.id
-  }
-}
-
-pub proof fn keeps_its_grants(trail: Trail, first: State, was: State, now: State) {
-  require trail.has_each_grant_once(first, was)
-  require every id: Text {
-    if is_granted(was, id) or is_granted(now, id) {
-      identical(now.requests.row(id), was.requests.row(id))
-    }
-  }
-
-  claim trail.has_each_grant_once(first, now)
-}
-
-pub proof fn explains(trail: Trail, basis: Basis, before: State, after: State, now: Moment) {
-  require identical(trail.start, before.queue) and trail.leads_to(after.queue)
-  require identical(basis, basis_of(after, now))
-  require trail.is_fair(basis) and trail.has_each_grant_once(before, after)
-  claim moves_fairly(before, after, now)
-}

@@ -8,11 +8,12 @@ import ./moves { Move }
 import ./notices
 import ./outlook { Outlook }
 import ./queue_claims {
-  Grant, Trail, has_dates, has_sound_queue, is_asked_for, is_granted, moves_fairly, keeps_order,
+  Grant, Trail, has_dates, has_sound_queue, is_asked_for, is_granted, moves_fairly,
 }
 import ./records { Remark, Request, owners_of }
-import ./request_claims { are_followed_up, are_up_to_date, fits, is_followed_up, started_lead }
+import ./request_claims { are_followed_up, are_up_to_date, fits, is_followed_up }
 import ./request_rules { waits_just_for_consent }
+import ./review_proof { has_refreshed, is_reviewed, only_reviews, started_lead }
 import ./shop_time
 import ./state { State, database }
 
@@ -40,13 +41,13 @@ pub fn settle(edit db: State, edit tx: Tx) {
     invariant tx.now == old tx.now and identical(basis_of(db, tx.now), basis)
     invariant identical(trail.start, before.queue) and trail.leads_to(db.queue)
     invariant trail.is_fair(basis)
-    invariant request_claims.only_grants(before, db)
+    invariant review_proof.only_grants(before, db)
     invariant trail.has_each_grant_once(before, db)
 
     open_ids = db.open_requests()
-    proof queue_claims.explains(trail, basis, before, db, tx.now)
+    proof review_proof.explains(trail, basis, before, db, tx.now)
     if open_ids.is_empty() {
-      proof request_claims.none_is_left(before, db, tx.now)
+      proof review_proof.none_is_left(before, db, tx.now)
       return
     }
 
@@ -56,53 +57,17 @@ pub fn settle(edit db: State, edit tx: Tx) {
       move = grant(edit db, edit tx, id, outlook)
       spec request = db.requests.row(id) else never
       spec made = Grant { id, request, move, outlook, was: was.queue, becomes: db.queue }
-      proof queue_claims.counts_a_grant(trail, made, before, was, db)
-      proof queue_claims.stays_fair(trail, made, basis)
-      proof request_claims.grants_one_more(before, was, db, id)
-      spec trail = trail.then(made)
+      proof review_proof.counts_a_grant(trail, made, before, was, db)
+      proof review_proof.stays_fair(trail, made, basis)
+      proof review_proof.grants_one_more(before, was, db, id)
+      spec trail = review_proof.extended(trail, made)
     } else {
       refresh_all(edit db, edit tx, open_ids, outlook)
-      proof request_claims.all_are_refreshed(before, was, db, outlook, tx.now)
-      proof queue_claims.keeps_its_grants(trail, before, was, db)
-      proof queue_claims.explains(trail, basis, before, db, tx.now)
+      proof review_proof.all_are_refreshed(before, was, db, outlook, tx.now)
+      proof review_proof.keeps_its_grants(trail, before, was, db)
+      proof review_proof.explains(trail, basis, before, db, tx.now)
       return
     }
-  }
-}
-
-fn refresh_all(edit db: State, edit tx: Tx, ids: [Text], outlook: Outlook) {
-  proved require every later in 0..ids.size {
-    every earlier in 0..later { ids[earlier] != ids[later] }
-  }
-
-  proved require every id in ids {
-    db.requests.row(id) is some(saved) and not is_ready(saved, outlook)
-  }
-
-  claim only_reviews(old db, db) and identical(db.queue, old db.queue) and tx.now == old tx.now
-  claim every id: Text { is_granted(db, id) == is_granted(old db, id) }
-  claim every id: Text {
-    if ids.has(id) {
-      request_claims.is_refreshed(old db, db, id, outlook)
-    } else {
-      identical(db.requests.row(id), (old db).requests.row(id))
-    }
-  }
-
-  for done, id in ids {
-    invariant only_reviews(old db, db)
-      and identical(db.queue, old db.queue)
-      and tx.now == old tx.now
-    invariant every other: Text { is_granted(db, other) == is_granted(old db, other) }
-    invariant every other: Text {
-      if ids[..done].has(other) {
-        request_claims.is_refreshed(old db, db, other, outlook)
-      } else {
-        identical(db.requests.row(other), (old db).requests.row(other))
-      }
-    }
-
-    refresh(edit db, edit tx, id, outlook)
   }
 }
 
@@ -115,7 +80,6 @@ fn open_request(db: State, id: Str) -> Request {
 // The move that a request asks for as the queue stands, if there's still one to make.
 fn move_for(request: Request, outlook: Outlook) -> Move? {
   claim if result is some(move) { is_asked_for(move, request, outlook.slots) }
-
   claim every move: Move {
     if is_asked_for(move, request, outlook.slots) { result == move }
   }
@@ -142,28 +106,6 @@ fn with_dates(request: Request, move: Move, outlook: Outlook) -> Request {
   }
 }
 
-fn granted(saved: Request, move: Move, outlook: Outlook) -> Request {
-  proved require saved.is_open() and move_for(saved, outlook) == move and is_ready(saved, outlook)
-  claim identical(result, Request {
-    ..saved,
-    status: :moved,
-    gain: result.gain,
-    setbacks: result.setbacks,
-  })
-
-  claim has_dates(result, move, outlook)
-  claim is_followed_up(saved, result)
-  claim waits_just_for_consent(result)
-
-  request = Request { ..with_dates(saved, move, outlook), status: :moved }
-  prove moves.unagreed(request.setbacks, saved.asker_id, saved.consents).size == 0
-  prove every setback in request.setbacks {
-    setback.owner_id == saved.asker_id or moves.is_covered(setback, saved.consents)
-  }
-
-  request
-}
-
 fn grant(edit db: State, edit tx: Tx, id: Str, outlook: Outlook) -> Move {
   proved require basis_of(db, tx.now).gives(db.queue, outlook)
   proved require db.requests.row(id) is some(saved) and is_ready(saved, outlook)
@@ -171,7 +113,7 @@ fn grant(edit db: State, edit tx: Tx, id: Str, outlook: Outlook) -> Move {
   claim if has_sound_queue(old db) { has_sound_queue(db) }
   claim tx.now == old tx.now and db.requests.differs_only_at(old db.requests, id)
   claim is_granted(db, id) and not is_granted(old db, id)
-  claim request_claims.is_just_granted(old db, db, id)
+  claim review_proof.is_just_granted(old db, db, id)
   claim db.requests.row(id) is some(request)
     and Grant { id, request, move: result, outlook, was: old db.queue, becomes: db.queue }.is_fair(
       basis_of(db, tx.now)
@@ -194,9 +136,49 @@ fn grant(edit db: State, edit tx: Tx, id: Str, outlook: Outlook) -> Move {
   move
 }
 
+fn granted(saved: Request, move: Move, outlook: Outlook) -> Request {
+  proved require saved.is_open() and move_for(saved, outlook) == move and is_ready(saved, outlook)
+  claim identical(result, Request {
+    ..saved,
+    status: :moved,
+    gain: result.gain,
+    setbacks: result.setbacks,
+  })
+
+  claim has_dates(result, move, outlook)
+  claim is_followed_up(saved, result)
+  claim waits_just_for_consent(result)
+
+  request = Request { ..with_dates(saved, move, outlook), status: :moved }
+  prove moves.unagreed(request.setbacks, saved.asker_id, saved.consents).size == 0
+  prove every setback in request.setbacks {
+    setback.owner_id == saved.asker_id or moves.is_covered(setback, saved.consents)
+  }
+
+  request
+}
+
+fn refresh_all(edit db: State, edit tx: Tx, ids: [Text], outlook: Outlook) {
+  proved require every later in 0..ids.size {
+    every earlier in 0..later { ids[earlier] != ids[later] }
+  }
+
+  proved require every id in ids {
+    db.requests.row(id) is some(saved) and not is_ready(saved, outlook)
+  }
+
+  claim has_refreshed(old db, db, ids, outlook) and tx.now == old tx.now
+
+  for done, id in ids {
+    invariant has_refreshed(old db, db, ids[..done], outlook) and tx.now == old tx.now
+
+    refresh(edit db, edit tx, id, outlook)
+  }
+}
+
 fn refresh(edit db: State, edit tx: Tx, id: Str, outlook: Outlook) {
   proved require db.requests.row(id) is some(was) and not is_ready(was, outlook)
-  claim request_claims.is_refreshed(old db, db, id, outlook)
+  claim review_proof.is_refreshed(old db, db, id, outlook)
   claim only_reviews(old db, db) and identical(db.queue, old db.queue) and tx.now == old tx.now
   claim db.requests.differs_only_at(old db.requests, id)
     and not is_granted(db, id)
@@ -243,6 +225,7 @@ fn refreshed(saved: Request, move: Move, outlook: Outlook, review_at: Moment) ->
   request.shown_to += owners_of(request.setbacks)
     .filter(id => id != saved.asker_id and not saved.shown_to.has(id))
   request.review_at = review_at
+
   prove every setback in request.setbacks {
     setback.owner_id == saved.asker_id or request.shown_to.has(setback.owner_id)
   }
@@ -270,40 +253,4 @@ fn question(db: State, request: Request, person_id: Str) -> Text {
   } else {
     "{asker} asks to go ahead of you with {title}"
   }
-}
-
-// ## What the proofs of the store's rules need to know about a review
-
-// A review adds no consent, leaves what was asked for as it is, and rewrites nothing that's over.
-spec fn only_reviews(before: State, after: State) -> Bool {
-  keeps_history = every key: (Int, Int) {
-    if before.history.row(key) is some(event) { identical(after.history.row(key), some(event)) }
-  }
-
-  keeps_remarks = every key: (Text, Int) {
-    if before.remarks.row(key) is some(remark) { identical(after.remarks.row(key), some(remark)) }
-  }
-
-  keeps_requests = every id: Text {
-    match (before.requests.row(id), after.requests.row(id)) {
-      (some(was), some(now)) => identical(was, now) or is_reviewed(was, now)
-      (was, now) => was is none and now is none
-    }
-  }
-
-  keeps_history and keeps_remarks and keeps_requests and identical(after, State {
-    ..before,
-    queue: after.queue,
-    history: after.history,
-    requests: after.requests,
-    remarks: after.remarks,
-  })
-}
-
-spec fn is_reviewed(was: Request, now: Request) -> Bool {
-  was.is_open()
-    and now.status is :open | :moved | :overtaken
-    and (now.job, now.asker_id, now.passing) == (was.job, was.asker_id, was.passing)
-    and now.consents.size <= was.consents.size
-    and every consent in now.consents { was.consents.has(consent) }
 }

@@ -3,7 +3,6 @@ import calls { CallError, Edit }
 import server/access_test { Customer }
 import server/request_search
 import server/scenarios { TestClient }
-import ../share/calendar { Week }
 import ./account { joined, signed_in }
 import ./answers
 import ./bench { HoursLeft }

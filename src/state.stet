@@ -9,7 +9,7 @@ import ../share/roles { Role }
 import ./progress { Progress }
 import ./queue_claims { has_sound_queue, is_granted, keeps_order, moves_fairly }
 import ./records { Event, Happening, Job, Part, Remark, Request, RequestIndexes, Stage, UserName }
-import ./request_claims { are_up_to_date }
+import ./request_claims { are_followed_up, are_up_to_date }
 import ./request_rules
 import ./review
 import ./rules
@@ -123,9 +123,9 @@ pub State is saved_state.Stored {
     proved require keeps_order(before.queue, after.queue)
     proved require every id: Text { is_granted(after, id) == is_granted(before, id) }
 
-    // And that's all that the review does to it.
+    // The review makes only the moves that are allowed, and leaves every open request up to date.
     claim moves_fairly(old after, after, tx.now)
-    claim are_up_to_date(old after, after, tx.now)
+    claim are_up_to_date(old after, after, tx.now) and are_followed_up(old after, after)
 
     review.settle(edit after, edit tx)
   }
@@ -187,6 +187,7 @@ pub State is saved_state.Stored {
     kept_history = tx.keeps_rule("history isn't rewritten", rules.history_is_fixed(before, after))
     proved require kept_history
 
+    // These four check at run time what `add_to_change` proves, by code of their own.
     tx.guard_rule(
       "nothing jumps ahead of a started job",
       request_rules.started_jobs_stay_ahead(before, after),
@@ -258,6 +259,7 @@ pub State is saved_state.Stored {
       tx.keeps_rule("what was said isn't rewritten", request_rules.remarks_are_fixed(before, after))
     proved require kept_remarks
 
+    // The queue starts out sound, and `invariants` tests that of rows that another release saved.
     if not tx.skips_proof {
       proved require if has_sound_queue(before) { has_sound_queue(after) }
       proved require if has_sound_queue(before) { waits_just_for_consent }

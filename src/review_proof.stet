@@ -1,0 +1,180 @@
+// The steps by which review.stet proves what queue_claims.stet and request_claims.stet say.
+import ./basis { Basis, basis_of }
+import ./forecast { Slot }
+import ./outlook { Outlook }
+import ./queue_claims { Grant, Trail, has_sound_queue, is_granted, moves_fairly }
+import ./records { Request }
+import ./request_claims { are_followed_up, are_up_to_date, fits, is_followed_up }
+import ./request_rules { waits_just_for_consent }
+import ./state { State }
+
+// ## What the proofs of the store's rules need to know about a review
+
+// A review adds no consent, leaves what was asked for as it is, and rewrites nothing that's over.
+pub spec fn only_reviews(before: State, after: State) -> Bool {
+  keeps_history = every key: (Int, Int) {
+    if before.history.row(key) is some(event) { identical(after.history.row(key), some(event)) }
+  }
+
+  keeps_remarks = every key: (Text, Int) {
+    if before.remarks.row(key) is some(remark) { identical(after.remarks.row(key), some(remark)) }
+  }
+
+  keeps_requests = every id: Text {
+    match (before.requests.row(id), after.requests.row(id)) {
+      (some(was), some(now)) => identical(was, now) or is_reviewed(was, now)
+      (was, now) => was is none and now is none
+    }
+  }
+
+  keeps_history and keeps_remarks and keeps_requests and identical(after, State {
+    ..before,
+    queue: after.queue,
+    history: after.history,
+    requests: after.requests,
+    remarks: after.remarks,
+  })
+}
+
+pub spec fn is_reviewed(was: Request, now: Request) -> Bool {
+  was.is_open()
+    and now.status is :open | :moved | :overtaken
+    and (now.job, now.asker_id, now.passing) == (was.job, was.asker_id, was.passing)
+    and now.consents.size <= was.consents.size
+    and every consent in now.consents { was.consents.has(consent) }
+}
+
+// ## The trail grows by one grant at a time
+
+pub spec fn extended(trail: Trail, grant: Grant) -> Trail {
+  Trail { ..trail, grants: trail.grants + [grant] }
+}
+
+pub proof fn stays_fair(trail: Trail, grant: Grant, basis: Basis) {
+  require trail.leads_to(grant.was) and trail.is_fair(basis) and grant.is_fair(basis)
+  claim extended(trail, grant).leads_to(grant.becomes)
+  claim extended(trail, grant).is_fair(basis)
+
+  longer = extended(trail, grant)
+  prove every at in 0..longer.grants.size { longer.grants[at].is_fair(basis) } by {
+    if at < trail.grants.size {
+      prove identical(longer.grants[at], trail.grants[at])
+      prove trail.grants[at].is_fair(basis)
+    } else {
+      prove identical(longer.grants[at], grant)
+    }
+  }
+}
+
+pub proof fn counts_a_grant(trail: Trail, grant: Grant, first: State, was: State, now: State) {
+  require trail.has_each_grant_once(first, was)
+  require now.requests.differs_only_at(was.requests, grant.id)
+  require identical(now.requests.row(grant.id), some(grant.request))
+    and grant.request.status == :moved
+  require not is_granted(first, grant.id) and not is_granted(was, grant.id)
+  claim extended(trail, grant).has_each_grant_once(first, now)
+
+  longer = extended(trail, grant)
+  prove longer.grants[trail.grants.size].id == grant.id
+  prove every at in 0..trail.grants.size {
+    identical(longer.grants[at], trail.grants[at]) and trail.grants[at].id != grant.id
+  }
+}
+
+pub proof fn keeps_its_grants(trail: Trail, first: State, was: State, now: State) {
+  require trail.has_each_grant_once(first, was)
+  require every id: Text {
+    if is_granted(was, id) or is_granted(now, id) {
+      identical(now.requests.row(id), was.requests.row(id))
+    }
+  }
+
+  claim trail.has_each_grant_once(first, now)
+}
+
+pub proof fn explains(trail: Trail, basis: Basis, before: State, after: State, now: Moment) {
+  require identical(trail.start, before.queue) and trail.leads_to(after.queue)
+  require identical(basis, basis_of(after, now))
+  require trail.is_fair(basis) and trail.has_each_grant_once(before, after)
+  claim moves_fairly(before, after, now)
+}
+
+// ## Each open request is either granted or refreshed
+
+pub spec fn started_lead(slots: [Slot]) -> Bool {
+  every later in 0..slots.size {
+    every earlier in 0..later { slots[earlier].is_started or not slots[later].is_started }
+  }
+}
+
+pub spec fn is_just_granted(before: State, after: State, id: Str) -> Bool {
+  was = before.requests.row(id) else return false
+  now = after.requests.row(id) else return false
+  was.is_open()
+    and now.status is :moved
+    and is_followed_up(was, now)
+    and waits_just_for_consent(now)
+}
+
+pub spec fn only_grants(before: State, after: State) -> Bool {
+  every id: Text {
+    identical(after.requests.row(id), before.requests.row(id)) or is_just_granted(before, after, id)
+  }
+}
+
+pub spec fn is_refreshed(before: State, after: State, id: Str, outlook: Outlook) -> Bool {
+  was = before.requests.row(id) else return false
+  now = after.requests.row(id) else return false
+  now.status is not :moved
+    and is_followed_up(was, now)
+    and fits(now, outlook)
+    and (if started_lead(outlook.slots) { waits_just_for_consent(now) })
+}
+
+// These requests have been refreshed, and nothing else has happened.
+pub spec fn has_refreshed(before: State, after: State, ids: [Text], outlook: Outlook) -> Bool {
+  only_reviews(before, after) and identical(after.queue, before.queue) and every id: Text {
+    is_granted(after, id) == is_granted(before, id)
+      and if ids.has(id) {
+        is_refreshed(before, after, id, outlook)
+      } else {
+        identical(after.requests.row(id), before.requests.row(id))
+      }
+  }
+}
+
+pub proof fn grants_one_more(first: State, was: State, now: State, id: Str) {
+  require only_grants(first, was) and is_just_granted(was, now, id)
+  require now.requests.differs_only_at(was.requests, id)
+  claim only_grants(first, now)
+}
+
+pub proof fn none_is_left(before: State, after: State, now: Moment) {
+  require only_grants(before, after)
+  require every id: Text { after.requests.row(id)?.status != :open }
+  claim are_followed_up(before, after)
+  claim are_up_to_date(before, after, now)
+}
+
+pub proof fn all_are_refreshed(
+  first: State,
+  was: State,
+  after: State,
+  outlook: Outlook,
+  now: Moment,
+) {
+  require only_grants(first, was) and basis_of(after, now).gives(after.queue, outlook)
+  require if has_sound_queue(first) { has_sound_queue(after) }
+  require every id: Text {
+    if was.requests.row(id)?.status == :open {
+      is_refreshed(was, after, id, outlook)
+    } else {
+      identical(after.requests.row(id), was.requests.row(id))
+    }
+  }
+
+  claim are_followed_up(first, after)
+  claim are_up_to_date(first, after, now)
+
+  prove if has_sound_queue(after) { started_lead(outlook.slots) }
+}
