@@ -21,7 +21,7 @@ The brief leaves these open. Each has the answer that the app gives today.
   starts jobs and marks them done. A lead can cancel any job, and invite designers.
 - An **admin** is a lead who also gives out roles.
 - A request, and what's written in it, is seen only by the person asking, the people it has been put
-  to, and the leads.
+  to, and the leads. Nobody else can tell that it exists, until its job moves.
 
 ### The queue
 - A new order joins the back of the queue.
@@ -31,11 +31,12 @@ The brief leaves these open. Each has the answer that the app gives today.
 - A job that's done or cancelled stays that way, and nobody rewrites what happened to it.
 
 ### Moving up
-- A job moves up only because its owner asked.
+- A job moves up only because its owner asked, and to just ahead of the first waiting job that they
+  asked to pass.
 - Consent is needed from exactly the colleagues whose parts would become late, or later than they
   already are. Someone whose part would finish later but still on time isn't asked.
 - Nobody's part is made late or later by a move that they haven't agreed to.
-- Nobody can agree for someone else, not even an admin.
+- Nobody can agree, refuse or withdraw for someone else, not even an admin.
 - People agree to the dates that they were shown. If someone's delay grows, their earlier consent no
   longer counts, and they're asked again.
 - As soon as everyone whose consent is needed has given it, the job moves.

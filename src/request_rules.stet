@@ -1,5 +1,6 @@
 // What the rules about requests and the queue's order in state.stet mean. They look only at the
-// State before and after a change, and share none of the code that decides on a move.
+// State before and after a change, and share none of the code that decides on a move. They do share
+// the forecast and `Setback.covers`, which have claims of their own.
 import time { Date }
 import server/saved_state { Tx }
 import ../share/setback { Setback }
