@@ -113,8 +113,16 @@ pub fn Move.is_allowed(self, slots: [Slot], runway: Runway, consents: [Setback])
     }
   }
 
-  not slots[@to..@from + 1].any(slot => slot.is_started)
-    and unagreed(@setbacks(slots, runway), slots[@from].owner_id, consents).is_empty()
+  if slots[@to..@from + 1].any(slot => slot.is_started) { return false }
+  missing = unagreed(@setbacks(slots, runway), slots[@from].owner_id, consents)
+  prove if missing.size > 0 { not has_every_consent } by {
+    prove missing[0].owner_id != slots[@from].owner_id and not is_covered(missing[0], consents)
+    prove any place in 0..slots.size {
+      @hurts(slots, runway, place) and missing[0] == @effect(slots, runway, place)
+    }
+  }
+
+  missing.is_empty()
 }
 
 // Drops everything that a person agreed to if any part of their delay has grown past it.
