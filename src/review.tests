@@ -1,5 +1,5 @@
 // What happens to an open request as the queue changes around it.
-import calls { Seen }
+import calls { Edit, Seen }
 import server/scenarios { kill, start, wait }
 import ./answers
 import ./bench
@@ -7,8 +7,8 @@ import ./capacity { closing }
 import ./main { march, play }
 import ./requests
 import ./shop {
-  Shop, agree, ask, cancel, estimate, numbers, open_shop, order, own_setbacks, rush_request,
-  set_need_by, summary,
+  Shop, agree, ask, cancel, estimate, finishes, numbers, open_shop, order, own_setbacks,
+  rush_request, set_need_by, summary,
 }
 
 with scenarios
@@ -149,5 +149,23 @@ test "a midnight that the server was down for is made up" {
     start([])
     wait(1s)
     expect summary(shop.cy, id).waiting_for == ["ann", "bo"]
+  })
+}
+
+test "a time zone where it's still yesterday doesn't give the shop that day's hours twice" {
+  play(() => {
+    Shop { lead, ann, bo, cy } = open_shop()
+    _ = (order(ann, "Housing", 2), order(bo, "Grille", 3), order(cy, "Grille", 3))
+    lead.send(Server.bench.start(1))
+    id = ask(cy, 3, ahead_of: 2)
+
+    // It's then 01:00 on Tuesday in UTC, and 17:00 on Monday in Los Angeles.
+    wait(16h)
+    _ = lead.send(Server.capacity.set_zone(Edit.of(some("UTC"), some("America/Los_Angeles"))))
+    for today in [1, 2] {
+      expect lead.send(Server.capacity.show()).today == march(today)
+      expect summary(cy, id).waiting_for == ["bo"] and finishes(cy) == [2, 3, 4]
+      wait(16h)
+    }
   })
 }
