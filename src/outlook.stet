@@ -15,6 +15,9 @@ pub data Outlook { slots: List<Slot>, runway: Runway }
 pub fn Outlook.new(db: State, now: Moment, extra: Hours = 0) -> Outlook {
   claim basis_of(db, now).gives(db.queue, result)
 
+  // Hours that have been counted against the started jobs are never offered again.
+  claim result.runway.today.day_number() >= db.progress.day.day_number()
+
   today = shop_time.today(db.calendar, now)
   var slots = saved_slots(db)
   db.progress.work_off(edit slots, db.calendar, today)

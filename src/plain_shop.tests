@@ -33,7 +33,8 @@ pub data PlainRequest {
 }
 
 pub data PlainShop {
-  today: Int = 0,
+  clock_day: Int = 0,  // in the shop's zone
+  today: Int = 0,      // the latest that it has ever been
   used_today: Hours = 0,
   daily_hours: Hours = 8,
   days_off: List<Int> = [5, 6],
@@ -76,7 +77,13 @@ pub fn PlainShop.finishes(self, jobs: [PlainJob]) -> Map<Int, Int> {
   finishes
 }
 
-pub fn PlainShop.pass_night(edit self) {
+// The clock goes back if the shop's zone is moved west, but a day that's over stays over.
+pub fn PlainShop.turn_clock(edit self, days: Int) {
+  @clock_day += days
+  while @today < @clock_day { @pass_night() }
+}
+
+fn PlainShop.pass_night(edit self) {
   var free = max(0, @hours_on(@today) - @used_today)
   for edit job in @queue {
     if not job.is_started { continue }

@@ -45,6 +45,7 @@ type Step =
   | new_week(daily_hours: SomeQuarters, day_off: Days)
   | special_day(days_ahead: Days, hours: Quarters)
   | usual_day(days_ahead: Days)
+  | other_zone
   | go_home
   | restart
 
@@ -74,7 +75,7 @@ fn likely_step(edit rng: Rng) -> Step {
   by = if rng.chance(0.15) { some(person) } else { none }
   (job, days, part) = (rng.below(12), rng.below(7), PlainPart.all[rng.below(2)])
   request = rng.below(3)
-  match rng.below(50) {
+  match rng.below(52) {
     0..=6 => :order(person, part, rng.between(1, 2), days)
     7..=10 => :new_date(by, job, days)
     11 => :cancel(by, job)
@@ -89,6 +90,7 @@ fn likely_step(edit rng: Rng) -> Step {
     43 => :new_week(rng.between(16, 48), days)
     44..=45 => :special_day(days, rng.below(3) * 22)
     46 => if rng.chance(0.5) { :usual_day(days) } else { :restart }
+    47..=48 => :other_zone
     else => :go_home
   }
 }
@@ -99,6 +101,7 @@ data Twins {
   clients: List<TestClient>,  // by Person, as are the ids
   person_ids: List<Text>,
   request_ids: List<Text> = [],
+  zone: Text = "UTC",
 }
 
 const names: List<Text> = ["ann", "bo", "cy", "Admin"]
@@ -181,9 +184,16 @@ fn Twins.take_step(edit self, step: Step) {
       lead.send(Server.capacity.reset_day(date(today + days_ahead)))
       _ = @model.special_days.swap_remove(today + days_ahead)
     }
+    :other_zone => {
+      // Steps are taken soon after 09:00 in UTC, when it's still yesterday in Honolulu.
+      (zone, days) = if @zone == "UTC" { ("Pacific/Honolulu", -1) } else { ("UTC", 1) }
+      _ = lead.send(Server.capacity.set_zone(Edit.of<Text?>(@zone, zone)))
+      @zone = zone
+      @model.turn_clock(days)
+    }
     :go_home => {
       wait(24h)
-      @model.pass_night()
+      @model.turn_clock(1)
     }
     :restart => {
       kill()
