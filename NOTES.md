@@ -48,6 +48,7 @@ The brief leaves these open. Each has the answer that the app gives today.
 - The shop makes jobs in the queue's order, sharing one daily capacity. It begins with 8 hours a day,
   Monday to Friday, in UTC. Today counts as a whole day, less the hours of jobs marked done today.
   Those never use more than the day had at the time, so overtime that's added afterward is all free.
+- If a new time zone puts the shop back into yesterday, that day has no hours left.
 - A started job's hours count down each night by the day's capacity. If they run out before it's
   marked done, it's shown as past its estimate, and as finishing on the next day with hours left.
 - A waiting job follows its part's hours, unless the lead has given it different ones of its own.

@@ -26,7 +26,7 @@ pub spec fn basis_of(db: State, now: Moment) -> Basis {
 
 pub spec fn Basis.gives(self, queue: [Int], outlook: Outlook) -> Bool {
   opaque
-  today = shop_time.today(@calendar, @now)
+  today = @progress.first_uncounted(shop_time.today(@calendar, @now))
   spent = if today == @progress.day { @progress.spent } else { 0 }
   outlook.runway.follows(@calendar, today, spent)
     and @has_slots(queue, outlook.slots, @progress.hours_since(@calendar, today))

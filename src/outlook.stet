@@ -18,7 +18,7 @@ pub fn Outlook.new(db: State, now: Moment, extra: Hours = 0) -> Outlook {
   // Hours that have been counted against the started jobs are never offered again.
   claim result.runway.today.day_number() >= db.progress.day.day_number()
 
-  today = shop_time.today(db.calendar, now)
+  today = db.progress.first_uncounted(shop_time.today(db.calendar, now))
   var slots = saved_slots(db)
   db.progress.work_off(edit slots, db.calendar, today)
   runway = Runway(db.calendar, today, db.progress.spent_on(today), total_hours(slots) + extra)
