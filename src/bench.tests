@@ -5,7 +5,7 @@ import ../share/calendar { Week }
 import ./capacity { closing }
 import ./main { march, play }
 import ./queue
-import ./shop { Shop, finishes, numbers, open_shop, order }
+import ./shop { Shop, ask, finishes, numbers, open_shop, order, summary }
 
 with scenarios
 
@@ -84,6 +84,22 @@ test "a job that's done has used its share of today" {
     expect finishes(ann) == [2]
     wait(24h)
     expect ann.send(Server.queue.list())[0].hours_left == 4
+  })
+}
+
+test "the hours that went into a job that's done out of turn aren't counted for another too" {
+  play(() => {
+    Shop { lead, ann, bo, cy } = open_shop()
+    _ = (order(ann, "Grille", 31, quantity: 5), order(ann, "Grille", 31, quantity: 5))
+    _ = (order(bo, "Grille", 15), order(cy, "Grille", 15))
+    for number in [1, 2] { lead.send(Server.bench.start(number)) }
+    id = ask(cy, 4, ahead_of: 3)
+
+    // The shop spends the week on job 2, so all of job 1 is left for the next.
+    wait(96h)
+    expect finishes(ann) == [5, 12, 15, 16]
+    lead.send(Server.bench.finish(2))
+    expect finishes(ann) == [12, 15, 16] and summary(cy, id).waiting_for == ["bo"]
   })
 }
 
