@@ -1,4 +1,6 @@
 import calls { Edit }
+import random
+import sim
 import test_tabs { css }
 import server/scenarios { wait }
 import ../share/calendar { Week }
@@ -124,5 +126,40 @@ test "new capacity doesn't change what was done on earlier days" {
     wait(48h)
     _ = lead.send(Server.capacity.set_week(Edit.of(Week {}, Week { daily_hours: 4 })))
     expect ann.send(Server.queue.list())[0].hours_left == 16 and finishes(ann) == [8]
+  })
+}
+
+type Load = Int where 1 <= it <= 6  // in brackets, of 4 hours each
+type Loads = List<Load> where it.size <= 4
+
+// This knows nothing of how the server counts progress, only what a real shop can get through.
+test "if every estimate is right, a waiting job's date holds whichever started jobs are worked on" (
+  loads: Loads,
+  seed: sim.Seed,
+) {
+  set_time_limit(120s)
+  play(() => {
+    Shop { lead, ann, bo, .. } = open_shop()
+    var rng = random.new(seed), left = Map<Int, Int>()
+    for load in loads + [3, 5] { left[order(ann, "Bracket", 31, quantity: load)] = load }
+    for number, _ in left { lead.send(Server.bench.start(number)) }
+    _ = order(bo, "Grille", 31)
+    promised = finishes(bo).last()
+
+    for half_day in 0..60 {
+      if left.size == 0 { break }
+      if half_day > 0 and half_day % 2 == 0 { wait(24h) }
+      if half_day % 14 >= 10 { continue }  // the weekend
+      number = left.keys()[rng.below(left.size)]
+      left[number] -= 1
+      if left[number] == 0 {
+        _ = left.swap_remove(number)
+        lead.send(Server.bench.finish(number))
+      }
+
+      expect finishes(bo).last() == promised
+    }
+
+    expect left.size == 0
   })
 }
