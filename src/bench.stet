@@ -18,10 +18,8 @@ export mutation start(user: User, edit db: State, edit tx: Tx, number: Int) {
 export mutation finish(user: User, edit db: State, edit tx: Tx, number: Int) {
   job = access.job(db, user, number, :finish)
   outlook.save_progress(edit db, tx.now)
-
-  // What was left of it was made today, so the next job can't have those hours too.
-  db.progress.spent =
-    min(db.progress.spent + db.hours_left(number), db.calendar.hours_on(db.progress.day))
+  place = db.queue.find(number) else panic("a started job is in the queue")
+  db.progress.count_as_done(db.hours_left(number), db.calendar, db.queue[..place])
   db.end_job(number, :done, tx.now)
   db.record(tx, number, :done)
   notices.tell(edit tx, job.owner_id, "Your {db.title_of(number)} is ready", :job(number))
@@ -40,6 +38,7 @@ export mutation estimate(
   job = access.job(db, user, number, :estimate)
   outlook.save_progress(edit db, tx.now)
   hours_left = change.over(HoursLeft.of(db.hours_left(number)) else panic("no job is that long"))
+  db.progress.confirmed[number] = db.progress.worked_on(number)
   if hours_left == db.hours_left(number) { return hours_left }
   if hours_left == 0 and job.stage == :waiting {
     fail calls.invalid("A job that hasn't been started takes more than 0 hours.")

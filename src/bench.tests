@@ -7,7 +7,7 @@ import ../share/calendar { Week }
 import ./capacity { closing }
 import ./main { march, play }
 import ./queue
-import ./shop { Shop, ask, finishes, numbers, open_shop, order, summary }
+import ./shop { Shop, ask, estimate, finishes, numbers, open_shop, order, summary }
 
 with scenarios
 
@@ -102,6 +102,22 @@ test "the hours that went into a job that's done out of turn aren't counted for 
     expect finishes(ann) == [5, 12, 15, 16]
     lead.send(Server.bench.finish(2))
     expect finishes(ann) == [12, 15, 16] and summary(cy, id).waiting_for == ["bo"]
+  })
+}
+
+test "the lead's own figure for a started job stands when another is done out of turn" {
+  play(() => {
+    Shop { lead, ann, .. } = open_shop()
+    for _ in 0..2 {
+      lead.send(Server.bench.start(order(ann, "Grille", 31, quantity: 5)))
+    }
+
+    wait(48h)
+    estimate(lead, 1, 30)
+    wait(24h)
+    expect ann.send(Server.queue.list())[0].hours_left == 22
+    lead.send(Server.bench.finish(2))
+    expect ann.send(Server.queue.list())[0].hours_left == 30
   })
 }
 

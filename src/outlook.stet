@@ -38,7 +38,8 @@ pub fn save_progress(edit db: State, now: Moment) {
     slots.filter(slot => slot.is_started),
     slot => (slot.job, db.hours_for(db.job(slot.job)) - slot.hours_left),
   )
-  db.progress = Progress { day: runway.today, worked }
+  db.progress.confirmed.retain((number, _) => worked.has(number))
+  db.progress = Progress { ..db.progress, day: runway.today, worked, spent: 0 }
   db.calendar.special_days.retain((day, _) => day >= runway.today)
 }
 

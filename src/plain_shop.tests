@@ -16,6 +16,7 @@ pub data PlainJob {
   due: Int,
   own_hours: Hours? = none,  // what's left, once it has been started or estimated
   is_started: Bool = false,
+  counted_off: Hours = 0,    // by the nights since it was last estimated
 }
 
 pub data Delay { job: Int, owner: Person, due: Int, was: Int, becomes: Int }
@@ -89,6 +90,7 @@ fn PlainShop.pass_night(edit self) {
     if not job.is_started { continue }
     left = job.own_hours else never
     job.own_hours = max(0, left - free)
+    job.counted_off += min(left, free)
     free = max(0, free - left)
   }
 
@@ -118,6 +120,7 @@ pub fn PlainShop.cancel(edit self, by: Person, place: Int) -> Verdict {
 pub fn PlainShop.estimate(edit self, by: Person, place: Int, hours: Hours) -> Verdict {
   if by != :lead or (hours == 0 and not @queue[place].is_started) { return :refused }
   if hours != @hours_left(@queue[place]) { @queue[place].own_hours = hours }
+  @queue[place].counted_off = 0
   :done
 }
 
@@ -130,7 +133,16 @@ pub fn PlainShop.start(edit self, by: Person, place: Int) -> Verdict {
 
 pub fn PlainShop.finish(edit self, by: Person, place: Int) -> Verdict {
   if by != :lead or not @queue[place].is_started { return :refused }
-  @used_today = min(@used_today + @hours_left(@queue[place]), @hours_on(@today))
+  step: Hours = 0.25  // Every figure in the generated weeks is a multiple of this.
+  for _ in 0..@hours_left(@queue[place]).units / step.units {
+    if @used_today < @hours_on(@today) {
+      @used_today += step
+    } else if @queue[..place].find_last_where(job => job.counted_off > 0) is some(ahead) {
+      @queue[ahead].own_hours = @hours_left(@queue[ahead]) + step
+      @queue[ahead].counted_off -= step
+    }
+  }
+
   _ = @queue.remove(place)
   :done
 }

@@ -9,6 +9,9 @@ pub data Progress {
   day: Date = Date { year: 1970, month: 1, day: 1 },
   worked: Map<Int, Hours> = Map(),  // the hours that each started job had had before `day`
   spent: Hours = 0,                 // how much of `day` has gone to jobs that are now done
+
+  // What `worked` was when the lead last said how much of a job was left.
+  confirmed: Map<Int, Hours> = Map(),
 }
 
 pub fn Progress.worked_on(self, job: Int) -> Hours { @worked.get(job) else 0 }
@@ -22,6 +25,20 @@ pub fn Progress.first_uncounted(self, today: Date) -> Date {
 
 pub fn Progress.spent_on(self, day: Date) -> Hours {
   if day == @day { @spent } else { 0 }
+}
+
+// A job that's done has had the hours that it had left, so no other job can have them too. They
+// come out of `day`, and any more must have been among those counted for the jobs `ahead` of it.
+pub fn Progress.count_as_done(edit self, hours_left: Hours, shop: Calendar, ahead: [Int]) {
+  from_today = min(hours_left, max(0, shop.hours_on(@day) - @spent))
+  @spent += from_today
+
+  var owed = hours_left - from_today
+  for job in reverse ahead {
+    taken_back = min(owed, @worked_on(job) - (@confirmed.get(job) else 0))
+    @worked[job] = @worked_on(job) - taken_back
+    owed -= taken_back
+  }
 }
 
 // Takes the hours that the shop has had since then off the started jobs, in the queue's order.
