@@ -52,6 +52,16 @@ test "a run of short days leaves the weekend closed, but overtime can open it" w
   })
 }
 
+test "closing the shop for a fortnight closes it on a Saturday that had overtime" with scenarios {
+  play(() => {
+    lead = signed_in("admin")
+    was = Spell { last: march(6), hours: 0, note: "" }
+    _ = lead.send(Server.capacity.set_days(march(6), Edit.of(was, Spell { ..was, hours: 8 })))
+    _ = lead.send(closing(march(1), march(12)))
+    expect lead.send(Server.capacity.show()).calendar.hours_on(march(6)) == 0
+  })
+}
+
 test "a month's first day is under its weekday" with scenarios, test_tabs {
   play(() => {
     tab = signed_in("admin").open_tab("/hours")
