@@ -1,6 +1,7 @@
 import calls { ExportCall }
 import test_tabs
-import server/scenarios { wait }
+import server/scenarios { TestClient, wait }
+import ../share/calendar { Workdays }
 import ../share/hours { Hours }
 import ./account { joined, signed_in }
 import ./main { march, play }
@@ -59,6 +60,44 @@ test "closing the shop for a fortnight closes it on a Saturday that had overtime
     _ = lead.send(Server.capacity.set_days(march(6), Edit.of(was, Spell { ..was, hours: 8 })))
     _ = lead.send(closing(march(1), march(12)))
     expect lead.send(Server.capacity.show()).calendar.hours_on(march(6)) == 0
+  })
+}
+
+type MarchDay = Int where 1 <= it <= 15
+type DayCount = Int where 1 <= it <= 14
+type WholeHours = Int where 0 <= it <= 12
+data Run { first: MarchDay, days: DayCount, hours: WholeHours }
+type Runs = List<Run> where it.size <= 4
+
+fn set_run(lead: TestClient, run: Run) {
+  was = lead.send(Server.capacity.show()).calendar.spell_on(march(run.first))
+  spell = Spell {
+    ..was,
+    last: march(run.first + run.days - 1),
+    hours: Hours.units(run.hours * 100),
+  }
+
+  _ = lead.send(Server.capacity.set_days(march(run.first), Edit.of(was, spell)))
+}
+
+test "a closure shuts just its own days, whatever they had and however the week then changes" (
+  earlier: Runs,
+  first: MarchDay,
+  days: DayCount,
+  workdays: Workdays,
+) with scenarios {
+  play(() => {
+    lead = signed_in("admin")
+    for run in earlier { set_run(lead, run) }
+    var before = lead.send(Server.capacity.show()).calendar
+    set_run(lead, Run { first, days, hours: 0 })
+    before.week = lead.send(Server.capacity.set_week(Edit.of(Week {}, Week { workdays })))
+
+    after = lead.send(Server.capacity.show()).calendar
+    for day in 1..=31 {
+      is_closed = first <= day < first + days
+      expect after.hours_on(march(day)) == if is_closed { 0 } else { before.hours_on(march(day)) }
+    }
   })
 }
 
