@@ -54,7 +54,8 @@ The brief leaves these open. Each has the answer that the app gives today.
   The hours go to the first started job, and then the next. If a later one is marked done with more
   left than today has, the rest is put back on those ahead of it, up to what the lead last gave them.
 - A waiting job follows its part's hours, unless the lead has given it different ones of its own.
-- A run of special days that begins on a working day skips the usual days off.
+- A run of special days that begins on a working day skips the usual days off, unless it closes the
+  shop.
 - Lateness is counted in calendar days. No date can be set in the past or over two years ahead.
 
 ### Orders

@@ -68,10 +68,10 @@ pub fn Calendar.spell_on(self, day: Date) -> Spell {
 }
 
 // A spell that begins on a working day skips the usual days off, or else two weeks of short days
-// would open the shop at the weekend.
-pub fn Calendar.days_of_spell(self, first: Date, last: Date) -> List<Date> {
-  begins_on_workday = @week.workdays.has(weekday_of(first))
-  first.through(last).filter(day => not begins_on_workday or @week.workdays.has(weekday_of(day)))
+// would open the shop at the weekend. A closure skips nothing.
+pub fn Calendar.days_of_spell(self, first: Date, last: Date, hours: Hours) -> List<Date> {
+  skips_days_off = hours > 0 and @week.workdays.has(weekday_of(first))
+  first.through(last).filter(day => not skips_days_off or @week.workdays.has(weekday_of(day)))
 }
 
 // How far ahead the shop plans, which limits due dates, special days and the queue's length.

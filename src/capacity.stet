@@ -47,7 +47,7 @@ export mutation set_days(
     fail calls.invalid("The last day is before the first.", field: "last")
   }
 
-  for day in db.calendar.days_of_spell(first, last) {
+  for day in db.calendar.days_of_spell(first, last, hours) {
     db.calendar.special_days[day] = SpecialDay { hours, note }
   }
 
