@@ -32,6 +32,21 @@ test "those who have to answer are mailed, and again if their consent lapses" {
   })
 }
 
+test "someone is mailed if their yes to one request means that another needs it again" {
+  play(() => {
+    Shop { ann, bo, cy, lead } = open_shop()
+    _ = (order(ann, "Grille", 1), order(lead, "Grille", 2))
+    _ = (order(bo, "Grille", 31), order(cy, "Grille", 31))
+    (bos, cys) = (ask(bo, 3, ahead_of: 1), ask(cy, 4, ahead_of: 1))
+    agree(ann, cys)
+    agree(lead, bos)
+    wait(10s)
+    since = checkpoint()
+    agree(ann, bos)
+    expect news("ann", since) == ["Your delay has grown, so cy asks again to go ahead with Grille."]
+  })
+}
+
 test "the asker hears of a refusal" {
   play(() => {
     shop = open_shop()
