@@ -4,7 +4,7 @@ import calls { CallError, Edit, Seen }
 import random { Rng }
 import sim
 import time { Date }
-import server/scenarios { TestClient, kill, start, wait }
+import server/scenarios { Checkpoint, TestClient, checkpoint, kill, start, wait }
 import ../share/calendar { Spell, Week, Weekday }
 import ../share/hours { Hours }
 import ../share/setback { Setback }
@@ -114,8 +114,11 @@ fn play_steps(steps: [Step]) {
     person_ids = names.map(name => listed.first_where(it => it.name == name)?.id else never)
     var twins = Twins { clients: [ann, bo, cy, lead], person_ids }
     for step in steps {
+      since = checkpoint()
       twins.take_step(step)
+      were_awaited = twins.awaited()
       twins.model.review()
+      twins.compare_questions(since, twins.awaited().filter(it => not were_awaited.has(it)))
       twins.compare_queues()
       twins.compare_requests()
     }
@@ -325,6 +328,31 @@ fn Twins.compare_requests(self) {
     client = @client(person)
     expect client.send(Server.requests.open()).map(it => (it.id, it.needs_my_answer)) == open
     expect client.send(Server.requests.ended()).map(it => it.id) == ended.reversed()
+  }
+}
+
+// Each person whose answer the model is waiting for, with the request's id.
+fn Twins.awaited(self) -> List<(Person, Text)> {
+  var awaited = List<(Person, Text)>()
+  for index, request in @model.requests {
+    for person in Person.all {
+      if request.awaits(person) { awaited.push((person, @request_ids[index])) }
+    }
+  }
+
+  awaited
+}
+
+// Whoever a request has begun to wait for gets one mail that asks them, and nobody else gets any.
+fn Twins.compare_questions(self, since: Checkpoint, asked: [(Person, Text)]) {
+  wait(2s)
+  for person in Person.all {
+    mails = since.outgoing_calls("MAIL {person.name.replace("lead", "admin")}@example.com")
+    questions = mails.filter(mail => mail.body.contains(" asks "))
+    for id in @request_ids {
+      expect questions.count(mail => mail.body.contains(id))
+        == asked.count(it => it == (person, id))
+    }
   }
 }
 
