@@ -78,7 +78,7 @@ The brief leaves these open. Each has the answer that the app gives today.
   if that would hurt them.
 - If any one of a person's parts is delayed more, or another is drawn in, all their consent to that
   request ends. It doesn't come back if the delay shrinks again.
-- People are mailed when their answer is needed, when their request ends, and when their job is done
-  or cancelled, unless it was their own doing.
+- People are mailed whenever their answer is needed. They're also mailed when their request ends, and
+  when their job is done or cancelled, unless it was their own doing.
 - Someone whose account is disabled can't answer, so their jobs hold up requests until a lead cancels
   them.

@@ -29,6 +29,15 @@ pub fn tell(edit tx: Tx, person_id: Str, news: Str, topic: Topic) {
   Notices {}.add(edit tx, person_id, Notice { person_id, news, topic })
 }
 
+// This goes even to whoever made the change, who may have no idea that it affected the request.
+pub fn ask_for_answer(edit tx: Tx, person_id: Str, question: Str, request_id: Str) {
+  Notices {}.add(edit tx, person_id, Notice {
+    person_id,
+    news: question,
+    topic: :request(request_id),
+  })
+}
+
 // Goes on until the server stops. account_mail.stet logs what's wrong with the settings.
 pub fn send_all() {
   (mailer, site_url) = (mail_settings.mailer(), mail_settings.site_url()) catch _ { return }

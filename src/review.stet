@@ -192,7 +192,7 @@ fn refresh(edit db: State, edit tx: Tx, id: Str, outlook: Outlook) {
   }
 
   for person_id in request.awaited().filter(it => not saved.awaited().has(it)) {
-    notices.tell(edit tx, person_id, question(db, request, person_id), :request(id))
+    notices.ask_for_answer(edit tx, person_id, question(db, request, person_id), id)
   }
 
   if request != saved { db.requests.put(id, request) }
