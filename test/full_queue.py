@@ -1,7 +1,7 @@
 #!/usr/bin/env python3
 """Fills the built server's queue, opens a request for a third of its jobs, and restarts it.
 
-Every change reviews every open request against the whole queue, so this is its heaviest load.
+Every change reviews every open request, and every consent to it, against the whole queue.
 """
 import datetime
 import http.cookiejar
@@ -58,22 +58,25 @@ class Person:
         return json.loads(reply.read() or "null")
 
 
-def sign_in_both():
-    lead, ann = Person(), Person()
-    lead.call("account/sign_in", email="lead@example.com", password=PASSWORD)
-    lead.call("people/invite", name="Ann", email="ann@example.com", role="designer")
-    code = wait_for(lambda: re.search(r"/reset#(\w+)", open("server.log").read()))[1]
-    ann.call("reset/set_password", code=code, password=PASSWORD)
-    ann.call("account/sign_in", email="ann@example.com", password=PASSWORD)
-    return lead, ann
+def mailed_codes():
+    return re.findall(r"/reset#(\w+)", open("server.log").read())
 
 
-def fill_queue(lead, ann):
+def invite(lead, name):
+    designer, email, earlier = Person(), f"{name}@example.com", len(mailed_codes())
+    lead.call("people/invite", name=name, email=email, role="designer")
+    code = wait_for(lambda: mailed_codes()[earlier:])[0]
+    designer.call("reset/set_password", code=code, password=PASSWORD)
+    designer.call("account/sign_in", email=email, password=PASSWORD)
+    return designer
+
+
+def fill_queue(lead, ann, bo):
     part = lead.call("parts/add", details={"name": "Housing", "hours": 13})
     tomorrow = datetime.datetime.now(datetime.timezone.utc).date() + datetime.timedelta(days=1)
     order = {"part_id": part, "quantity": 1, "need_by": str(tomorrow), "note": "n" * 500}
-    for number in range(MAX_JOBS):
-        (lead if number < MAX_JOBS - REQUESTS else ann).call("orders/place", order=order)
+    for owner in [bo] + [lead] * (MAX_JOBS - REQUESTS - 1) + [ann] * REQUESTS:
+        owner.call("orders/place", order=order)
     try:
         ann.call("orders/place", order=order)
         raise SystemExit("the queue took one job too many")
@@ -88,27 +91,49 @@ def ask_for_the_front(ann, job):
     return ann.call("asking/ask", seen=seen, reason="It's urgent.")
 
 
-def agree(lead, request):
-    affected = lead.call("requests/show", id=request)["affected"]
+def agree(person, request):
+    affected = person.call("requests/show", id=request)["affected"]
     seen = [it["setback"] for it in affected if it["is_mine"]]
+    person.call("answers/agree", id=request, seen=seen, words="")
+
+
+def seconds_for(work):
     began = time.monotonic()
-    lead.call("answers/agree", id=request, seen=seen, words="")
-    print(f"a move with {REQUESTS} requests open took {time.monotonic() - began:.2f} s")
+    work()
+    return time.monotonic() - began
+
+
+def seconds_for_a_small_change(lead):
+    part = lead.call("parts/list")[0]["id"]
+    return min(
+        seconds_for(lambda: lead.call("parts/set_retired", id=part, is_retired=n % 2 == 0))
+        for n in range(6)
+    )
 
 
 server = start_server()
 try:
     wait_for(lambda: urllib.request.urlopen(f"{URL}/healthz"))
-    lead, ann = sign_in_both()
-    fill_queue(lead, ann)
+    lead = Person()
+    lead.call("account/sign_in", email="lead@example.com", password=PASSWORD)
+    ann, bo = invite(lead, "ann"), invite(lead, "bo")
+    fill_queue(lead, ann, bo)
     requests = [ask_for_the_front(ann, job) for job in range(MAX_JOBS - REQUESTS + 1, MAX_JOBS + 1)]
+
+    # Each request is left waiting for Bo. The two times are compared so that any machine will do.
+    unanswered = seconds_for_a_small_change(lead)
+    for request in requests:
+        agree(lead, request)
+    answered = seconds_for_a_small_change(lead)
+    print(f"a small change took {unanswered:.2f} s, and {answered:.2f} s with the consents")
+    assert answered < 8 * unanswered, "the consents hold up every change"
 
     server.terminate()
     server.wait()
     server = start_server()
     wait_for(lambda: urllib.request.urlopen(f"{URL}/healthz"))
 
-    agree(lead, requests[-1])
+    print(f"a move took {seconds_for(lambda: agree(bo, requests[-1])):.2f} s")
     assert [job["number"] for job in ann.call("queue/list")] == [MAX_JOBS, *range(1, MAX_JOBS)]
     assert len(ann.call("requests/open")) == REQUESTS - 1
 finally:
