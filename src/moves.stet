@@ -136,9 +136,6 @@ pub fn standing_consents(consents: [Setback], setbacks: [Setback]) -> List<Setba
     }
   }
 
-  consents.filter(consent => {
-    setbacks.all(setback => {
-      setback.owner_id != consent.owner_id or consents.any(given => given.covers(setback))
-    })
-  })
+  uncovered = setbacks.filter(setback => not consents.any(given => given.covers(setback)))
+  consents.filter(consent => uncovered.all(setback => setback.owner_id != consent.owner_id))
 }

@@ -191,7 +191,8 @@ fn refresh(edit db: State, edit tx: Tx, id: Str, outlook: Outlook) {
     db.add_remark(id, Remark { at: tx.now, person_id, kind: :lapsed })
   }
 
-  for person_id in request.awaited().filter(it => not saved.awaited().has(it)) {
+  were_awaited = saved.awaited()
+  for person_id in request.awaited().filter(it => not were_awaited.has(it)) {
     notices.ask_for_answer(edit tx, person_id, question(db, request, person_id), id)
   }
 
