@@ -109,6 +109,20 @@ test "agreeing to two requests isn't agreeing to both delays together" {
   })
 }
 
+test "a waiting request doesn't make another of the asker's parts late without their say" {
+  play(() => {
+    Shop { ann, cy, .. } = open_shop()
+    _ = (order(cy, "Grille", 2), order(ann, "Grille", 2), order(cy, "Grille", 9))
+    id = ask(cy, 3, ahead_of: 2)
+
+    // This hurts nobody, but Cy's job 3 would now pass his job 1 too, and make it late.
+    _ = ask(ann, 2, ahead_of: 1)
+    expect numbers(cy) == [2, 1, 3] and summary(cy, id).waiting_for == ["cy"]
+    agree(cy, id)
+    expect numbers(cy) == [3, 2, 1]
+  })
+}
+
 test "one change can let two requests through, the older first" {
   play(() => {
     Shop { ann, bo, cy, .. } = open_shop()
