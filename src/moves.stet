@@ -88,21 +88,21 @@ pub fn Move.is_allowed(self, slots: [Slot], runway: Runway, consents: [Setback])
   require @from < slots.size
   spec passes_nothing_started = every place in @to..=@from { not slots[place].is_started }
   spec has_every_consent = every place in 0..slots.size {
-    if @hurts(slots, runway, place) and slots[place].owner_id != slots[@from].owner_id {
+    if @hurts(slots, runway, place) {
       any consent in consents { consent.covers(@effect(slots, runway, place)) }
     }
   }
 
-  // It needs consent from exactly the colleagues that it hurts, and passes nothing that's started.
+  // It needs consent from exactly the people that it hurts, and passes nothing that's started.
   claim if result { passes_nothing_started }
   claim if result { has_every_consent }
   claim if passes_nothing_started and has_every_consent { result }
 
-  // No colleague ends up waiting past a day that they had either asked for, been told or accepted.
+  // Nobody ends up waiting past a day that they had either asked for, been told or accepted.
   claim every place in 0..slots.size {
     slot = slots[place]
     finish = runway.finish(@apply(slots), @new_place(place)).day_number()
-    if result and slot.owner_id != slots[@from].owner_id {
+    if result {
       finish <= slot.need_by.day_number()
         or finish <= runway.finish(slots, place).day_number()
         or any consent in consents {

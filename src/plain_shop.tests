@@ -180,7 +180,7 @@ pub fn PlainRequest.has_consent_for(self, delay: Delay) -> Bool {
 }
 
 fn PlainRequest.unanswered(self, delays: [Delay]) -> List<Person> {
-  delays.filter(it => it.owner != @asker and not @has_consent_for(it)).map(it => it.owner)
+  delays.filter(it => not @has_consent_for(it)).map(it => it.owner)
 }
 
 pub fn PlainRequest.awaits(self, person: Person) -> Bool {
@@ -198,7 +198,9 @@ pub fn PlainShop.ask(edit self, by: Person, from: Int, to: Int) -> Verdict {
     return :refused
   }
 
-  @requests.push(PlainRequest { job, asker: by, passing: @queue[to..from].map(it => it.number) })
+  passing = @queue[to..from].map(it => it.number)
+  agreed = @delays(@moved_queue(job, passing) else never).filter(delay => delay.owner == by)
+  @requests.push(PlainRequest { job, asker: by, passing, agreed })
   :done
 }
 

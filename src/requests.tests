@@ -348,7 +348,8 @@ fn Twins.compare_questions(self, since: Checkpoint, asked: [(Person, Text)]) {
   wait(2s)
   for person in Person.all {
     mails = since.outgoing_calls("MAIL {person.name.replace("lead", "admin")}@example.com")
-    questions = mails.filter(mail => mail.body.contains(" asks "))
+    questions =
+      mails.filter(mail => mail.body.contains(" asks ") or mail.body.contains("your answer"))
     for id in @request_ids {
       expect questions.count(mail => mail.body.contains(id))
         == asked.count(it => it == (person, id))
@@ -367,7 +368,7 @@ fn outcome_of(request: PlainRequest) -> Outcome {
 }
 
 fn plain_answer(request: PlainRequest, delay: Delay) -> Answer {
-  if delay.owner == request.asker { return :own }
+  if delay.owner == request.asker and not request.awaits(delay.owner) { return :own }
   if request.ending == :declined(delay.owner) { return :declined }
   if request.has_consent_for(delay) { :agreed } else { :awaited }
 }
