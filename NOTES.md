@@ -33,8 +33,9 @@ The brief leaves these open. Each has the answer that the app gives today.
 ### Moving up
 - A job moves up only because its owner asked, and to just ahead of the first waiting job that they
   asked to pass.
-- Consent is needed from exactly the colleagues whose parts would become late, or later than they
-  already are. Someone whose part would finish later but still on time isn't asked.
+- Consent is needed from exactly the people whose parts would become late, or later than they
+  already are. Someone whose part would finish later but still on time isn't asked. Asking is the
+  asker's consent for their own parts.
 - Nobody's part is made late or later by a move that they haven't agreed to.
 - Nobody can agree, refuse or withdraw for someone else, not even an admin.
 - People agree to the dates that they were shown. If someone's delay grows, their earlier consent no
@@ -67,7 +68,8 @@ The brief leaves these open. Each has the answer that the app gives today.
 - A part is retired and never deleted. Orders that were placed for it stand.
 
 ### Requests
-- A move that makes no colleague late happens at once. The asker's own parts never need consent.
+- A move that makes no colleague late happens at once. If a request waits, and comes to cost the
+  asker's other parts more than they were shown, they have to say yes again or withdraw it.
 - A job has one open request at a time, which needs a reason if anyone has to be asked.
 - One refusal ends a request. Someone who agreed can still refuse until the job has moved. The asker
   may ask again, and starts with no consents.

@@ -92,9 +92,7 @@ pub fn request(db: State, user: User, id: Str, action: RequestAction) -> Request
 pub const unknown_request = calls.not_found("There's no such request, or it doesn't involve you.")
 
 pub fn request_refusal(user: User, saved: Request, action: RequestAction) -> Str? {
-  standing = if saved.asker_id == user.id {
-    Standing.asker
-  } else if saved.awaited().has(user.id) {
+  standing = if saved.awaited().has(user.id) {
     Standing.awaited
   } else if saved.setbacks_for(user.id).is_empty() {
     Standing.unaffected
@@ -102,20 +100,32 @@ pub fn request_refusal(user: User, saved: Request, action: RequestAction) -> Str
     Standing.agreed
   }
 
-  who_may_answer(action, is_open: saved.is_open(), standing: standing)
+  who_may_answer(
+    action,
+    is_open: saved.is_open(),
+    is_asker: saved.asker_id == user.id,
+    standing: standing,
+  )
 }
 
-type Standing = asker | awaited | agreed | unaffected
+type Standing = awaited | agreed | unaffected
 
-table who_may_answer(action: RequestAction, is_open: Bool, standing: Standing) -> Str? {
-  :read     | _     | _           => none
-  _         | false | _           => "This request has already ended."
-  :withdraw | _     | :asker      => none
-  :withdraw | _     | _           => "That isn't your request."
-  _         | _     | :asker      => "You can't answer your own request."
-  _         | _     | :unaffected => "This move wouldn't make any part of yours late, so it doesn't need your answer."
-  :agree    | _     | :agreed     => "You've already agreed."
-  _         | _     | _           => none
+// The asker is awaited once the move would cost their other parts more than they were shown.
+table who_may_answer(
+  action: RequestAction,
+  is_open: Bool,
+  is_asker: Bool,
+  standing: Standing,
+) -> Str? {
+  :read     | _     | _    | _           => none
+  _         | false | _    | _           => "This request has already ended."
+  :withdraw | _     | true | _           => none
+  :withdraw | _     | _    | _           => "That isn't your request."
+  :agree    | _     | _    | :awaited    => none
+  _         | _     | true | _           => "You can't answer your own request."
+  _         | _     | _    | :unaffected => "This move wouldn't make any part of yours late, so it doesn't need your answer."
+  :agree    | _     | _    | :agreed     => "You've already agreed."
+  _         | _     | _    | _           => none
 }
 
 // The ids of the open requests that `user` may see, oldest first.

@@ -195,6 +195,26 @@ test "Yes is stopped once if the dates changed under the person's eyes" with tes
   })
 }
 
+test "an asker whose own delay has grown is asked, and goes ahead" with test_tabs {
+  play(() => {
+    Shop { lead, ann, cy, .. } = open_shop()
+    _ = (order(ann, "Grille", 1), order(cy, "Grille", 2), order(cy, "Grille", 1))
+    id = ask(cy, 3, ahead_of: 1)
+    expect summary(cy, id).waiting_for == ["ann"]
+    estimate(lead, 3, 16)
+    agree(ann, id)
+    expect cy.send(Server.answers.decline(id, "")) fails e and e.kind is :forbidden
+
+    tab = cy.open_tab("/")
+    expect tab.is_visible("Moving up your Grille would now cost your other parts more.")
+    tab.click("See what it costs you")
+    expect tab.texts(css(".answer")) == ["Asked again", "Agreed"]
+    expect tab.is_visible("Withdraw") and not tab.is_visible("No, I can't wait")
+    tab.click("Yes, go ahead")
+    expect tab.is_visible("The job has moved up.") and numbers(cy) == [3, 1, 2]
+  })
+}
+
 test "the asker withdraws a request" with test_tabs {
   play(() => {
     shop = open_shop()

@@ -67,6 +67,11 @@ export mutation ask(
     }
   }
 
+  // Asking is consent to what they were told that it would do to their own parts, and no more.
+  claim if succeeds {
+    db.requests.row(result)?.consents == seen.value.setbacks.filter(it => it.owner_id == user.id)
+  }
+
   Proposal { job, ahead_of, .. } = seen.value
   _ = access.job(db, user, job, :move_up)
   outlook = Outlook(db, tx.now)
@@ -84,8 +89,14 @@ export mutation ask(
 
   id = tx.new_id()
   passing = db.queue[move.to..move.from]
-  db.requests.insert(id, Request { job, asker_id: user.id, asked_at: tx.now, passing, gain })
+  consents = setbacks.filter(it => it.owner_id == user.id)
+  request = Request { job, asker_id: user.id, asked_at: tx.now, passing, consents, gain }
+  db.requests.insert(id, request)
   db.add_remark(id, Remark { at: tx.now, person_id: user.id, kind: :asked, words: reason })
+  prove db.requests.row(id) is some(saved) and every consent: Setback {
+    if saved.consents.has(consent) { consent.owner_id == user.id }
+  }
+
   id
 }
 

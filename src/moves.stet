@@ -72,18 +72,14 @@ pub spec fn is_covered(setback: Setback, consents: [Setback]) -> Bool {
 }
 
 // The setbacks that still need their owners' consent.
-pub fn unagreed(setbacks: [Setback], asker_id: Str, consents: [Setback]) -> List<Setback> {
+pub fn unagreed(setbacks: [Setback], consents: [Setback]) -> List<Setback> {
   claim every setback in result { setbacks.has(setback) }
-  claim every setback in setbacks {
-    result.has(setback) == (setback.owner_id != asker_id and not is_covered(setback, consents))
-  }
+  claim every setback in setbacks { result.has(setback) == (not is_covered(setback, consents)) }
 
-  setbacks.filter(setback => {
-    setback.owner_id != asker_id and not consents.any(consent => consent.covers(setback))
-  })
+  setbacks.filter(setback => not consents.any(consent => consent.covers(setback)))
 }
 
-// A consent is the setback that someone was shown when they agreed.
+// A consent is the setback that someone was shown when they agreed, or when they asked.
 pub fn Move.is_allowed(self, slots: [Slot], runway: Runway, consents: [Setback]) -> Bool {
   require @from < slots.size
   spec passes_nothing_started = every place in @to..=@from { not slots[place].is_started }
@@ -114,9 +110,9 @@ pub fn Move.is_allowed(self, slots: [Slot], runway: Runway, consents: [Setback])
   }
 
   if slots[@to..@from + 1].any(slot => slot.is_started) { return false }
-  missing = unagreed(@setbacks(slots, runway), slots[@from].owner_id, consents)
+  missing = unagreed(@setbacks(slots, runway), consents)
   prove if missing.size > 0 { not has_every_consent } by {
-    prove missing[0].owner_id != slots[@from].owner_id and not is_covered(missing[0], consents)
+    prove not is_covered(missing[0], consents)
     prove any place in 0..slots.size {
       @hurts(slots, runway, place) and missing[0] == @effect(slots, runway, place)
     }
@@ -136,6 +132,6 @@ pub fn standing_consents(consents: [Setback], setbacks: [Setback]) -> List<Setba
     }
   }
 
-  uncovered = setbacks.filter(setback => not consents.any(given => given.covers(setback)))
+  uncovered = unagreed(setbacks, consents)
   consents.filter(consent => uncovered.all(setback => setback.owner_id != consent.owner_id))
 }

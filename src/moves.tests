@@ -33,11 +33,12 @@ test "a late job isn't hurt if it still finishes on the same day" {
   expect Move { from: 1, to: 0 }.setbacks(slots, runway_for(slots)).is_empty()
 }
 
-test "a move needs every hurt colleague's consent, but not the mover's own" {
+test "a move needs the consent of everyone it hurts, even the mover" {
   runway = runway_for(week_of_jobs)
-  (anns, cys) = (setback(1, "ann", 1, 1, 2), setback(3, "cy", 1, 3, 4))
-  expect to_front.is_allowed(week_of_jobs, runway, [anns, cys])
-  expect not to_front.is_allowed(week_of_jobs, runway, [each(anns, cys)])
+  consents = [setback(1, "ann", 1, 1, 2), setback(3, "cy", 1, 3, 4), setback(4, "di", 4, 4, 5)]
+  expect to_front.is_allowed(week_of_jobs, runway, consents)
+  silent = each("ann", "cy", "di")
+  expect not to_front.is_allowed(week_of_jobs, runway, consents.filter(it => it.owner_id != silent))
 }
 
 test "no consent lets a job pass one that's started" {

@@ -16,7 +16,7 @@ pub data PlainJob {
   due: Int,
   own_hours: Hours? = none,  // what's left, once it has been started or estimated
   is_started: Bool = false,
-  counted_off: Hours = 0,    // by the nights since it was last estimated
+  counted_off: Hours = 0,  // by the nights since it was last estimated
 }
 
 pub data Delay { job: Int, owner: Person, due: Int, was: Int, becomes: Int }

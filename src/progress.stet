@@ -16,7 +16,8 @@ pub data Progress {
 
 pub fn Progress.worked_on(self, job: Int) -> Hours { @worked.get(job) else 0 }
 
-// That's today, unless a new time zone has put the shop back in a day whose hours have been counted.
+// That's today, unless a new time zone has put the shop back in a day whose hours have been
+// counted.
 pub fn Progress.first_uncounted(self, today: Date) -> Date {
   claim result.day_number() == max(today.day_number(), @day.day_number())
 

@@ -81,13 +81,13 @@ pub fn Request.setbacks_for(self, person_id: Str) -> List<Setback> {
 pub fn Request.awaited(self) -> List<Text> {
   claim every id: Text {
     result.has(id)
-      == (@is_open() and id != @asker_id and any setback in @setbacks {
+      == (@is_open() and any setback in @setbacks {
         setback.owner_id == id and not moves.is_covered(setback, @consents)
       })
   }
 
   if not @is_open() { return [] }
-  owners_of(moves.unagreed(@setbacks, @asker_id, @consents))
+  owners_of(moves.unagreed(@setbacks, @consents))
 }
 
 pub fn owners_of(setbacks: [Setback]) -> List<Text> {

@@ -26,12 +26,12 @@ pub fn consents_are_own(before: State, after: State, tx: Tx) -> Bool {
   })
 }
 
+// A new request has only its asker's consents, and a claim on `asking.ask` says what those are.
 pub fn consents_are_for_shown_dates(before: State, after: State) -> Bool {
   after.requests.all_changes(before.requests, (_, was, now) => {
     request = now else return true
-    request.consents.all(consent => {
-      was is some(earlier) and (earlier.consents.has(consent) or earlier.setbacks.has(consent))
-    })
+    earlier = was else return true
+    request.consents.all(consent => earlier.consents.has(consent) or earlier.setbacks.has(consent))
   })
 }
 
@@ -116,8 +116,8 @@ pub fn requests_wait_just_for_consent(before: State, after: State) -> Bool {
 }
 
 pub fn waits_just_for_consent(request: Request) -> Bool {
-  Request { asker_id, setbacks, consents, status, .. } = request
-  lacks_a_consent = setbacks.any(it => it.owner_id != asker_id and not is_agreed(it, consents))
+  Request { setbacks, consents, status, .. } = request
+  lacks_a_consent = setbacks.any(it => not is_agreed(it, consents))
   match status {
     :open => lacks_a_consent
     :moved => not lacks_a_consent
@@ -205,7 +205,7 @@ fn has_consents_due(request: Request, slots: [Slot], runway: Runway) -> Bool {
   for place in 1..slots.size {
     // Each job that's passed drops back one place.
     Slot { job, owner_id, need_by, .. } = moved[place]
-    if job != slots[place - 1].job or owner_id == request.asker_id { continue }
+    if job != slots[place - 1].job { continue }
     (was, becomes) = (runway.finish(slots, place - 1), runway.finish(moved, place))
     setback = Setback { job, owner_id, need_by, was, becomes }
     if becomes > need_by and becomes > was and not is_agreed(setback, request.consents) {
@@ -234,7 +234,7 @@ pub fn delays_are_agreed(before: State, after: State, now: Moment) -> Bool {
 }
 
 fn accepts(request: Request, slot: Slot, finish: Date) -> Bool {
-  request.asker_id == slot.owner_id or request.consents.any(consent => {
+  request.consents.any(consent => {
     consent.job == slot.job and consent.owner_id == slot.owner_id and finish <= consent.becomes
   })
 }

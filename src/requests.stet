@@ -21,7 +21,7 @@ pub data Summary {
   needs_my_answer: Bool,
 }
 
-// `own` is for the asker's other jobs, which need no answer.
+// `own` is for the asker's other jobs, unless the request is waiting for the asker.
 pub type Answer = own | awaited | agreed | declined
 
 pub data Affected {
@@ -112,9 +112,10 @@ fn affected(db: State, user: User, request: Request, setback: Setback) -> Affect
 }
 
 fn answer_to(request: Request, setback: Setback) -> Answer {
-  if setback.owner_id == request.asker_id { return :own }
+  is_covered = request.consents.any(consent => consent.covers(setback))
+  if setback.owner_id == request.asker_id and (is_covered or not request.is_open()) { return :own }
   if request.status == :declined(setback.owner_id) { return :declined }
-  if request.consents.any(consent => consent.covers(setback)) { :agreed } else { :awaited }
+  if is_covered { :agreed } else { :awaited }
 }
 
 fn conversation(db: State, user: User, id: Str) -> List<Said> {

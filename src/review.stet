@@ -150,10 +150,8 @@ fn granted(saved: Request, move: Move, outlook: Outlook) -> Request {
   claim waits_just_for_consent(result)
 
   request = Request { ..with_dates(saved, move, outlook), status: :moved }
-  prove moves.unagreed(request.setbacks, saved.asker_id, saved.consents).size == 0
-  prove every setback in request.setbacks {
-    setback.owner_id == saved.asker_id or moves.is_covered(setback, saved.consents)
-  }
+  prove moves.unagreed(request.setbacks, saved.consents).size == 0
+  prove every setback in request.setbacks { moves.is_covered(setback, saved.consents) }
 
   request
 }
@@ -238,9 +236,9 @@ fn refreshed(saved: Request, move: Move, outlook: Outlook, review_at: Moment) ->
   prove if started_lead(outlook.slots) { waits_just_for_consent(request) } by {
     prove every place in move.to..=move.from { not outlook.slots[place].is_started }
     prove not move.is_allowed(outlook.slots, outlook.runway, saved.consents)
-    unagreed = moves.unagreed(request.setbacks, saved.asker_id, saved.consents)
+    unagreed = moves.unagreed(request.setbacks, saved.consents)
     prove unagreed.size > 0
-    prove request.setbacks.has(unagreed[0]) and unagreed[0].owner_id != saved.asker_id
+    prove request.setbacks.has(unagreed[0])
     prove not moves.is_covered(unagreed[0], request.consents)
   }
 
@@ -249,7 +247,9 @@ fn refreshed(saved: Request, move: Move, outlook: Outlook, review_at: Moment) ->
 
 fn question(db: State, request: Request, person_id: Str) -> Text {
   (asker, title) = (account.name_of(db, request.asker_id), db.title_of(request.job))
-  if request.lapsed.any(earlier => earlier.owner_id == person_id) {
+  if person_id == request.asker_id {
+    "Moving up your {title} would now cost your other parts more, so it needs your answer"
+  } else if request.lapsed.any(earlier => earlier.owner_id == person_id) {
     "Your delay has grown, so {asker} asks again to go ahead with {title}"
   } else {
     "{asker} asks to go ahead of you with {title}"

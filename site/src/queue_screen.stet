@@ -47,7 +47,11 @@ view QueueScreen() at "/" in Shell {
 
 view Asking(request: Summary) {
   <div class="alert warning asking">
-    <span>"{request.asker} asks to go ahead of you with {request.title}."</span>
+    if request.is_mine {
+      <span>"Moving up your {request.title} would now cost your other parts more."</span>
+    } else {
+      <span>"{request.asker} asks to go ahead of you with {request.title}."</span>
+    }
     <a class="button small" href="/requests/{request.id}">"See what it costs you"</a>
   </div>
 }

@@ -45,7 +45,7 @@ view RequestScreen(id: Text) at "/requests/{id}" in Shell {
         if @request.affected.is_empty() { <p class="empty">"Nobody's part is made late."</p> }
       </div>
       <aside class="stack">
-        if @request.may_decline { <AnswerForm request={@request}/> }
+        if @request.may_decline or @summary.needs_my_answer { <AnswerForm request={@request}/> }
         <h2>"So far"</h2>
         <ul class="conversation">
           for said in @request.conversation { <SaidLine said={said}/> }
@@ -117,7 +117,12 @@ view AnswerForm(request: RequestDetails) {
   var words = ""
 
   <div class="card stack answer-form">
-    if request.summary.needs_my_answer {
+    if request.summary.is_mine {
+      <h2>"Do you still want to go ahead?"</h2>
+      <p class="muted">
+        "The move would now cost your other parts more than you were shown. If that's too much, withdraw the request."
+      </p>
+    } else if request.summary.needs_my_answer {
       <h2>"May {request.summary.asker} go ahead?"</h2>
       <p class="muted">
         "You'd only be agreeing to these dates. If your delay grows before the job moves, you'll be asked again."
@@ -139,7 +144,9 @@ view AnswerForm(request: RequestDetails) {
           "Yes, go ahead"
         </button>
       }
-      <button on.click={await Server.answers.decline(@id, @words)}>"No, I can't wait"</button>
+      if request.may_decline {
+        <button on.click={await Server.answers.decline(@id, @words)}>"No, I can't wait"</button>
+      }
     </div>
   </div>
 }
