@@ -1,4 +1,4 @@
-// What's proved of the requests that a review leaves behind. None of this runs.
+// What's proved of the requests that a review finds, and leaves behind. None of this runs.
 import ./basis { Basis, basis_of }
 import ./moves { Move }
 import ./outlook { Outlook }
@@ -6,6 +6,14 @@ import ./queue_claims { has_dates, has_sound_queue, is_asked_for }
 import ./records { Request }
 import ./request_rules { waits_just_for_consent }
 import ./state { State }
+
+// What a mutation has to leave as it is, in a request. A new one begins open.
+pub spec fn is_left_to_review(before: State, after: State, id: Str) -> Bool {
+  now = after.requests.row(id) else return true
+  was = before.requests.row(id) else return now.status is :open
+  (now.asker_id, now.job, now.passing) == (was.asker_id, was.job, was.passing)
+    and (now.status is :overtaken) == (was.status is :overtaken)
+}
 
 // Every request that was open has been looked at, against the queue as it's saved.
 pub spec fn are_up_to_date(before: State, after: State, now: Moment) -> Bool {

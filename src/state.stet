@@ -9,7 +9,7 @@ import ../share/roles { Role }
 import ./progress { Progress }
 import ./queue_claims { has_sound_queue, is_granted, keeps_order, moves_fairly }
 import ./records { Event, Happening, Job, Part, Remark, Request, RequestIndexes, Stage, UserName }
-import ./request_claims { are_followed_up, are_up_to_date }
+import ./request_claims { are_followed_up, are_up_to_date, is_left_to_review }
 import ./request_rules
 import ./review
 import ./rules
@@ -122,6 +122,9 @@ pub State is saved_state.Stored {
     // Nothing but a review reorders the queue, or grants a request.
     proved require keeps_order(before.queue, after.queue)
     proved require every id: Text { is_granted(after, id) == is_granted(before, id) }
+
+    // Nothing else ends a request as overtaken either, or changes whose it is or what it asks for.
+    proved require every id: Text { is_left_to_review(before, after, id) }
 
     // The review makes only the moves that are allowed, and leaves every open request up to date.
     claim moves_fairly(old after, after, tx.now)
