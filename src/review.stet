@@ -225,6 +225,7 @@ fn refreshed(saved: Request, move: Move, outlook: Outlook, review_at: Moment) ->
     .filter(id => id != saved.asker_id and not saved.shown_to.has(id))
   request.review_at = review_at
 
+  prove is_asked_for(move, request, outlook.slots) and has_dates(request, move, outlook)
   prove every setback in request.setbacks {
     setback.owner_id == saved.asker_id or request.shown_to.has(setback.owner_id)
   }
