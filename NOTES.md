@@ -6,10 +6,22 @@ The brief leaves these open. Each has the answer that the app gives today.
 - **What is someone's "delay"?** Three figures: the day their part would finish, how many days late
   that is, and how many days the move costs them. Consent ends if any of the three grows past what
   they agreed to, whatever the cause, even the mere passing of days.
+- **Does the asker's own delay count?** Yes. Asking is consent to what they were shown, and they're
+  asked again like anyone else. The alternative is to let their other parts become late unseen.
+- **Should a request go through by itself when the figures change?** It does, and a move is never
+  undone. So a slip such as 80 hours a day for 8 grants waiting requests, and correcting it leaves
+  parts late with no consent. A lead could do that on purpose, by shrinking their own job's hours.
+  The alternative is to wait for those who were asked, or to reopen a move when its figures change.
 - **May the shop lead overrule a refusal, or start jobs out of order?** No, since either would be a
   move without consent. The lead can cancel a job, and has to say why.
 - **What if the person to ask is away?** The request waits. Silence is never consent.
 - **Who may join?** Only people who are invited, since the queue names parts of unreleased products.
+- **May people take any name?** Yes, even a colleague's, and requests and mail show only the name.
+  The alternative is to keep names unique, or to have only leads set them.
+- **Should someone who is no longer hurt still read a request?** They can. So anyone that it passes
+  can read it, by bringing their date forward and back again, which shows in their job's history.
+- **How often may someone ask?** There's no limit, even after a refusal. Each request mails those it
+  would hurt, and is kept for good.
 
 ## Rules that must always hold
 
@@ -72,12 +84,12 @@ The brief leaves these open. Each has the answer that the app gives today.
   asker's other parts more than they were shown, they have to say yes again or withdraw it.
 - A job has one open request at a time, which needs a reason if anyone has to be asked.
 - One refusal ends a request. Someone who agreed can still refuse until the job has moved. The asker
-  may ask again, and starts with no consents.
+  may ask again, and starts with no colleague's consent.
 - Who is asked follows the queue. A request goes through by itself once nobody is left to ask, and if
   several can, the oldest goes first.
 - If a job that was to be passed is started or cancelled, the request is for passing the rest. It ends
-  when there are none. A job that has moved in between meanwhile is passed too, and its owner is asked
-  if that would hurt them.
+  when there are none. If a job has come to be in between meanwhile, because it moved up or one that
+  was to be passed did, it's passed too, and its owner is asked if that would hurt them.
 - If any one of a person's parts is delayed more, or another is drawn in, all their consent to that
   request ends. It doesn't come back if the delay shrinks again.
 - People are mailed whenever their answer is needed. They're also mailed when their request ends, and

@@ -17,42 +17,42 @@ Open http://127.0.0.1:8081 and sign in with those. The first screen then leads y
 The proofs are about calls that return, and a change that panics saves nothing. They take Stet's word for its store and for who is signed in.
 
 **Proved of the dates,** for any queue and calendar (src/forecast.stet, src/moves.stet and src/basis.stet):
-- A forecast is made from the saved jobs, in the queue's order, with each started job's hours counted down by those that the shop has had since its progress was last saved.
+- A forecast is made from the saved jobs, in the queue's order, with each started job's hours counted down by those that the shop has had since its progress was last saved. It never begins before the day of that save, even if the time zone has changed.
 - A job's finishing day is the first by which the shop has had the hours for it and for the jobs ahead.
 - A move's list of setbacks has exactly the jobs that it would make late or later.
-- A move is allowed exactly when it passes no started job, and each colleague's setback is covered by a consent.
+- A move is allowed exactly when it passes no started job, and each setback is covered by a consent, including any to the asker's own parts.
 - A consent covers a setback exactly when it's for the same job and owner, and the finishing day, the days late and the days lost are no greater.
 
-Which day it is in the shop's time zone, saving that progress, and how much of today a finished job used, are only tested.
+Which day it is in the shop's time zone, saving that progress, and which hours a finished job used, are only tested. The proofs take the lead's hours and capacity as they were entered, right or wrong.
 
 **Proved of the queue, for every change that the server can make** (src/state.stet and src/queue_claims.stet):
 - It has each waiting or started job once, and the started ones come first. A new order joins the back.
 - Its order only changes by one move for each request that's granted in that change. That takes the asker's own job to just ahead of the first waiting job that they asked to pass.
-- Each of those moves is allowed, as above, on the dates that stood just before it. So it passes no started job, and makes no colleague late or later by more than they agreed to.
+- Each of those moves is allowed, as above, on the dates that stood just before it. So it passes no started job, and makes nobody late or later by more than they agreed to.
 
 **Proved of requests, for every change** (src/request_claims.stet and src/request_rules.stet):
 - After each change, an open request has the setbacks that its move would now cause. It has been put to every colleague who has one, and nobody is added to that list without one.
-- A consent is added only by its owner, and only for a setback that the request showed. The Yes button's call saves just the dates that were sent as seen.
+- A consent is added only by its owner, and once a request is made, only for a setback that it showed. The calls to ask and to say yes save consent to just the caller's own dates that were sent as seen.
 - While a request is open, anyone whose delay has grown loses all their consent to it. No consent is dropped otherwise, and only agreeing again brings one back.
 - A request stays open only while a consent is missing, and is granted only when none is.
-- Only the asker withdraws a request, and only someone it would hurt says no. It only ends by itself if it's granted or has no move left to make. One that has ended never changes, and nothing said in it is rewritten.
+- Only the asker withdraws a request, and only someone it would hurt says no. It only ends by itself if it's granted or has no move left to make. Its asker, its job and the jobs that it asked to pass never change. One that has ended doesn't change at all, and nothing said in it is rewritten.
 
 Dates also move as days pass, with no change. That the server then makes one each midnight is only tested.
 
 **Proved of the rest, for every change** (src/rules.stet):
-- Nobody orders or asks in someone else's name.
+- Nobody orders or asks from someone else's account. The name that an account shows isn't checked.
 - Only a lead changes parts, hours or capacity, or starts or finishes a job. Only its owner changes a job's date or note.
 - A job keeps its part and quantity, and never goes back a stage. Nothing in its history is rewritten.
 
 **Only checked on every change,** which isn't saved if the check fails:
 - Only a lead sets someone else's name.
-- If one change grants several requests, each move is that of the oldest of them that has its consents. Together they make no part late or later beyond a day that its owner agreed to, unless one of the moves is that owner's own.
+- If one change grants several requests, each move is that of the oldest of them that has its consents. Together they make no part late or later beyond a day that its owner agreed to.
 
 The proved rules about the queue's order and about consent are checked then too, apart from the dates on an open request.
 
 **Privacy.** A request is for the asker, the leads and those it has been put to. It's proved that only they can open what's written in it, find it in the lists of requests, or get a link to it from the queue. Anyone else who tries to open, answer or withdraw it gets the same refusal as for one that doesn't exist. That no other reply gives away whether it exists, what it says, who has answered or how it ended is only tested, by playing a scene twice. Everyone can see that a job has moved up, and nothing tests the timing of replies.
 
-**Only tested:** everything else, including the screens, the mail, the limits on orders, and that valid calls are accepted. src/requests.tests plays generated weeks on the server and on a plain model, which have to agree on what's refused, on the queue and its dates, and on every request. src/search.tests looks for a call that breaks a rule, and gets every route to save a change but joining and setting a password. Other tests have several people act at once, lose replies and crash the server.
+**Only tested:** everything else, including the screens, the mail, the limits on orders, and that valid calls are accepted. src/requests.tests plays generated weeks on the server and on a plain model, which have to agree on what's refused, on the queue and its dates, on every request, and on who is mailed for an answer. src/search.tests looks for a call that breaks a rule, and gets every route to save a change but joining and setting a password. Other tests have several people act at once, lose replies and crash the server.
 
 ## Finding your way
 - src/records.stet and src/state.stet have the saved data and its rules, and src/access.stet says who may see and do what.
