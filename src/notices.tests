@@ -7,7 +7,7 @@ import ./shop { Shop, agree, ask, cancel, estimate, open_shop, order, rush_reque
 with scenarios
 
 // The first line of each mail that someone has been sent.
-fn news(name: Str, since: Checkpoint) -> List<Text> {
+pub fn news(name: Str, since: Checkpoint) -> List<Text> {
   wait(10s)
   since.outgoing_calls("MAIL {name}@example.com").map(call => Text(call.body.lines()[0]))
 }
