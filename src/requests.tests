@@ -18,7 +18,7 @@ import ./parts { PartDetails }
 import ./people
 import ./plain_shop { Delay, Person, PlainPart, PlainRequest, PlainShop, Verdict }
 import ./queue
-import ./shop { Shop, cancel, estimate, open_shop, part_id, proposal }
+import ./shop { Shop, cancel, estimate, numbers, open_shop, part_id, proposal }
 
 with scenarios
 
@@ -48,6 +48,15 @@ type Step =
   | other_zone
   | go_home
   | restart
+
+fn Step.enters_figures(self) -> Bool {
+  self is :new_estimate(_, _, _)
+    | :part_hours(_, _)
+    | :new_week(_, _)
+    | :special_day(_, _)
+    | :usual_day(_)
+    | :other_zone
+}
 
 type Steps = List<Step> where it.size <= 20
 
@@ -114,8 +123,9 @@ fn play_steps(steps: [Step]) {
     person_ids = names.map(name => listed.first_where(it => it.name == name)?.id else never)
     var twins = Twins { clients: [ann, bo, cy, lead], person_ids }
     for step in steps {
-      since = checkpoint()
+      (since, order_before) = (checkpoint(), numbers(twins.client(:lead)))
       twins.take_step(step)
+      if step.enters_figures() { expect numbers(twins.client(:lead)) == order_before }
       were_awaited = twins.awaited()
       twins.model.review()
       twins.compare_questions(since, twins.awaited().filter(it => not were_awaited.has(it)))

@@ -6,6 +6,7 @@ import server/store
 import ../share/calendar { Calendar }
 import ../share/hours { Hours }
 import ../share/roles { Role }
+import ./figures
 import ./progress { Progress }
 import ./queue_claims { has_sound_queue, is_granted, keeps_order, moves_fairly }
 import ./records { Event, Happening, Job, Part, Remark, Request, RequestIndexes, Stage, UserName }
@@ -129,6 +130,9 @@ pub State is saved_state.Stored {
     // The review makes only the moves that are allowed, and leaves every open request up to date.
     claim moves_fairly(old after, after, tx.now)
     claim are_up_to_date(old after, after, tx.now) and are_followed_up(old after, after)
+
+    // Changing the shop's hours, an estimate or the time zone never changes the queue's order.
+    claim if figures.have_changed(before, old after) { identical(after.queue, old after.queue) }
 
     review.settle(edit after, edit tx)
   }
