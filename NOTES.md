@@ -8,10 +8,6 @@ The brief leaves these open. Each has the answer that the app gives today.
   they agreed to, whatever the cause, even the mere passing of days.
 - **Does the asker's own delay count?** Yes. Asking is consent to what they were shown, and they're
   asked again like anyone else. The alternative is to let their other parts become late unseen.
-- **Should a request go through by itself when the figures change?** It does, and a move is never
-  undone. So a slip such as 80 hours a day for 8 grants waiting requests, and correcting it leaves
-  parts late with no consent. A lead could do that on purpose, by shrinking their own job's hours.
-  The alternative is to wait for those who were asked, or to reopen a move when its figures change.
 - **May the shop lead overrule a refusal, or start jobs out of order?** No, since either would be a
   move without consent. The lead can cancel a job, and has to say why.
 - **What if the person to ask is away?** The request waits. Silence is never consent.
@@ -52,7 +48,12 @@ The brief leaves these open. Each has the answer that the app gives today.
 - Nobody can agree, refuse or withdraw for someone else, not even an admin.
 - People agree to the dates that they were shown. If someone's delay grows, their earlier consent no
   longer counts, and they're asked again.
-- As soon as everyone whose consent is needed has given it, the job moves.
+- Changing the shop's week, special days or time zone, or a part's or a job's hours, never changes
+  the queue's order. A request that this leaves with nobody to ask is *held*: it stays open, and
+  waits for its asker alone.
+- A held request moves only on its asker's own yes, and only if nobody's consent is missing then. No
+  night and no other change moves it.
+- Any other request moves as soon as everyone whose consent is needed has given it.
 - A request that has ended stays ended.
 
 ## Other rules that a user would notice
@@ -85,8 +86,13 @@ The brief leaves these open. Each has the answer that the app gives today.
 - A job has one open request at a time, which needs a reason if anyone has to be asked.
 - One refusal ends a request. Someone who agreed can still refuse until the job has moved. The asker
   may ask again, and starts with no colleague's consent.
-- Who is asked follows the queue. A request goes through by itself once nobody is left to ask, and if
-  several can, the oldest goes first.
+- Who is asked follows the queue. A request that isn't held goes through by itself once nobody is
+  left to ask, and if several can, the oldest goes first. Start and Done never hold a request.
+- When a request is held, its asker is mailed once, and their screens say that the shop's figures
+  have changed and that nobody is left to ask. They can withdraw it, and it can end like any other.
+- If a held request needs anyone's consent again, they're asked, and it's an ordinary request again.
+  A yes from the asker that arrives after that is refused, as is one for dates of their own other
+  parts that have since changed. A hold makes no difference to which consents stand.
 - If a job that was to be passed is started or cancelled, the request is for passing the rest. It ends
   when there are none. If a job has come to be in between meanwhile, because it moved up or one that
   was to be passed did, it's passed too, and its owner is asked if that would hurt them.

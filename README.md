@@ -4,6 +4,8 @@ The order queue of a model shop, where a rush job moves up only with the consent
 
 Designers order test parts from the shop's list, and see when each will be ready. Someone in a hurry picks the job to go ahead of, sees exactly whose parts that would make late, and asks them. The job moves when the last of them agrees, and anyone whose delay grows meanwhile is asked again. The shop lead keeps the parts and the shop's hours, starts jobs and marks them done. NOTES.md has the rules.
 
+A slip in the hours doesn't move a job. If the lead's change to the shop's hours, an estimate or the time zone leaves a request with nobody to ask, it's *held* until its asker says yes. That has a limit: whoever asks or says yes while a figure is wrong acts on that figure, and a lead is trusted with their own jobs' hours. A request that something else clears meanwhile, such as a cancellation, goes through on that figure too. A move is never undone.
+
 ## Starting it
 
     ADMIN_EMAIL=you@example.com ADMIN_PASSWORD=a-long-password stet run --watch
@@ -29,12 +31,14 @@ Which day it is in the shop's time zone, saving that progress, and which hours a
 - It has each waiting or started job once, and the started ones come first. A new order joins the back.
 - Its order only changes by one move for each request that's granted in that change. That takes the asker's own job to just ahead of the first waiting job that they asked to pass.
 - Each of those moves is allowed, as above, on the dates that stood just before it. So it passes no started job, and makes nobody late or later by more than they agreed to.
+- A change to the time zone, to the hours of a day that's still to come, or to the hours of a job in the queue moves nothing (src/figures.stet).
 
 **Proved of requests, for every change** (src/request_claims.stet and src/request_rules.stet):
 - After each change, an open request has the setbacks that its move would now cause. It has been put to every colleague who has one, and nobody is added to that list without one.
 - A consent is added only by its owner, and once a request is made, only for a setback that it showed. The calls to ask and to say yes save consent to just the caller's own dates that were sent as seen.
 - While a request is open, anyone whose delay has grown loses all their consent to it. No consent is dropped otherwise, and only agreeing again brings one back.
-- A request stays open only while a consent is missing, and is granted only when none is.
+- A request is granted only when no consent is missing. It stays open only while one is, or else while it's held.
+- Only a change to the shop's figures holds a request. That nothing else is mistaken for one, such as Start, is only tested.
 - Only the asker withdraws a request, and only someone it would hurt says no. It only ends by itself if it's granted or has no move left to make. Its asker, its job and the jobs that it asked to pass never change. One that has ended doesn't change at all, and nothing said in it is rewritten.
 
 Dates also move as days pass, with no change. That the server then makes one each midnight is only tested.

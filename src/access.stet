@@ -110,7 +110,8 @@ pub fn request_refusal(user: User, saved: Request, action: RequestAction) -> Str
 
 type Standing = awaited | agreed | unaffected
 
-// The asker is awaited once the move would cost their other parts more than they were shown.
+// The asker is awaited once the move would cost their other parts more than they were shown, or
+// once new figures have left nobody else to ask.
 table who_may_answer(
   action: RequestAction,
   is_open: Bool,
@@ -122,6 +123,7 @@ table who_may_answer(
   :withdraw | _     | true | _           => none
   :withdraw | _     | _    | _           => "That isn't your request."
   :agree    | _     | _    | :awaited    => none
+  :agree    | _     | true | _           => "You can't answer your own request while it's waiting for a colleague."
   _         | _     | true | _           => "You can't answer your own request."
   _         | _     | _    | :unaffected => "This move wouldn't make any part of yours late, so it doesn't need your answer."
   :agree    | _     | _    | :agreed     => "You've already agreed."

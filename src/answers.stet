@@ -36,6 +36,7 @@ export mutation agree(
     message: "Your dates have changed since you saw them. Look again, and then answer.",
   )
   request.consents.extend(own_setbacks)
+  request.is_held = false  // Only its asker may say yes to one that's held.
   db.requests.put(id, request)
   db.add_remark(id, Remark { at: tx.now, person_id: user.id, kind: :agreed, words })
 }

@@ -31,6 +31,7 @@ pub data PlainRequest {
   delays: List<Delay> = [],
   agreed: List<Delay> = [],
   put_to: List<Person> = [],
+  waits_for_asker: Bool = false,
 }
 
 pub data PlainShop {
@@ -184,7 +185,8 @@ fn PlainRequest.unanswered(self, delays: [Delay]) -> List<Person> {
 }
 
 pub fn PlainRequest.awaits(self, person: Person) -> Bool {
-  @ending is :open and @unanswered(@delays).has(person)
+  if @ending is not :open { return false }
+  if @waits_for_asker { person == @asker } else { @unanswered(@delays).has(person) }
 }
 
 pub fn PlainRequest.is_seen_by(self, person: Person) -> Bool {
@@ -208,6 +210,7 @@ pub fn PlainRequest.agree(edit self, by: Person) -> Verdict {
   if not @is_seen_by(by) { return :hidden }
   if not @awaits(by) { return :refused }
   @agreed += @delays.filter(delay => delay.owner == by)
+  if by == @asker { @waits_for_asker = false }
   :done
 }
 
@@ -229,7 +232,13 @@ pub fn PlainRequest.withdraw(edit self, by: Person) -> Verdict {
 }
 
 // What happens by itself after each step.
-pub fn PlainShop.review(edit self) {
+pub fn PlainShop.review(edit self, has_new_figures: Bool) {
+  if has_new_figures {
+    for index in 0..@requests.size {
+      if @has_nobody_to_ask(@requests[index]) { @requests[index].waits_for_asker = true }
+    }
+  }
+
   while @grant_oldest() {}
 
   for index in 0..@requests.size {
@@ -240,6 +249,7 @@ pub fn PlainShop.review(edit self) {
       unanswered = request.unanswered(request.delays)
       request.agreed.retain(delay => not unanswered.has(delay.owner))
       request.put_to += unanswered
+      if not unanswered.is_empty() { request.waits_for_asker = false }
     } else {
       request.ending = :overtaken
     }
@@ -248,10 +258,15 @@ pub fn PlainShop.review(edit self) {
   }
 }
 
+fn PlainShop.has_nobody_to_ask(self, request: PlainRequest) -> Bool {
+  moved = @moved_queue(request.job, request.passing) else return false
+  request.ending is :open and request.unanswered(@delays(moved)).is_empty()
+}
+
 fn PlainShop.grant_oldest(edit self) -> Bool {
   for index in 0..@requests.size {
     request = @requests[index]
-    if request.ending is not :open { continue }
+    if request.ending is not :open or request.waits_for_asker { continue }
     moved = @moved_queue(request.job, request.passing) else continue
     delays = @delays(moved)
     if request.unanswered(delays).is_empty() {

@@ -69,6 +69,9 @@ pub data Request {
   lapsed: List<Setback> = [],  // each person's last consent that stopped counting
   shown_to: List<Text> = [],   // everyone it has ever been put to
   review_at: Moment? = none,
+
+  // New figures have left it with nobody to ask, so it waits for its asker's own yes.
+  is_held: Bool = false,
 }
 
 pub fn Request.is_open(self) -> Bool { @status is :open }
@@ -81,12 +84,18 @@ pub fn Request.setbacks_for(self, person_id: Str) -> List<Setback> {
 pub fn Request.awaited(self) -> List<Text> {
   claim every id: Text {
     result.has(id)
-      == (@is_open() and any setback in @setbacks {
-        setback.owner_id == id and not moves.is_covered(setback, @consents)
-      })
+      == (@is_open()
+        and if @is_held {
+          id == @asker_id
+        } else {
+          any setback in @setbacks {
+            setback.owner_id == id and not moves.is_covered(setback, @consents)
+          }
+        })
   }
 
   if not @is_open() { return [] }
+  if @is_held { return [@asker_id] }
   owners_of(moves.unagreed(@setbacks, @consents))
 }
 

@@ -2,7 +2,7 @@
 import ./basis { Basis, basis_of }
 import ./moves { Move }
 import ./outlook { Outlook }
-import ./queue_claims { has_dates, has_sound_queue, is_asked_for }
+import ./queue_claims { has_dates, is_asked_for }
 import ./records { Request }
 import ./request_rules { waits_just_for_consent }
 import ./state { State }
@@ -52,7 +52,7 @@ pub spec fn are_followed_up(before: State, after: State) -> Bool {
     if before.requests.row(id) is some(was) and was.is_open() {
       after.requests.row(id) is some(now)
         and is_followed_up(was, now)
-        and (if has_sound_queue(before) { waits_just_for_consent(now) })
+        and waits_just_for_consent(now)
     }
   }
 }
@@ -61,4 +61,12 @@ pub spec fn is_followed_up(was: Request, now: Request) -> Bool {
   request_rules.has_no_outgrown_consent(now)
     and request_rules.keeps_standing_consents(now, was.consents)
     and request_rules.is_put_to_just_the_hurt(now, was.shown_to)
+}
+
+// ## Requests that wait for their asker alone
+
+pub spec fn is_held(db: State, id: Str) -> Bool { db.requests.row(id)?.is_held == true }
+
+pub spec fn holds_no_more(before: State, after: State) -> Bool {
+  every id: Text { is_held(before, id) or not is_held(after, id) }
 }

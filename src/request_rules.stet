@@ -115,11 +115,12 @@ pub fn requests_wait_just_for_consent(before: State, after: State) -> Bool {
   })
 }
 
+// An open request either lacks a consent or is held for its asker, and never both.
 pub fn waits_just_for_consent(request: Request) -> Bool {
-  Request { setbacks, consents, status, .. } = request
+  Request { setbacks, consents, status, is_held, .. } = request
   lacks_a_consent = setbacks.any(it => not is_agreed(it, consents))
   match status {
-    :open => lacks_a_consent
+    :open => lacks_a_consent != is_held
     :moved => not lacks_a_consent
     else => true
   }

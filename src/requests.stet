@@ -19,9 +19,10 @@ pub data Summary {
   outcome: Outcome,
   waiting_for: List<Text>,  // names
   needs_my_answer: Bool,
+  is_held: Bool,  // New figures have left nobody to ask but the asker.
 }
 
-// `own` is for the asker's other jobs, unless the request is waiting for the asker.
+// `own` is for the asker's other jobs, unless they need the asker's consent again.
 pub type Answer = own | awaited | agreed | declined
 
 pub data Affected {
@@ -93,6 +94,7 @@ fn summary(db: State, user: User, id: Str) -> Summary {
     },
     waiting_for: request.awaited().map(person_id => account.name_of(db, person_id)),
     needs_my_answer: access.request_refusal(user, request, :agree) is none,
+    is_held: request.is_open() and request.is_held,
   }
 }
 

@@ -72,6 +72,16 @@ test "whatever happens, exactly those who would be made late or later are asked"
   play_steps(busy_start + steps)
 }
 
+// With these figures, neither of those requests has anybody left to ask.
+const slips: List<Step> = [:special_day(0, 80), :part_hours(:grille, 8)]
+
+test "whatever happens, a request that waits for its asker alone moves only on their yes" (
+  steps: Steps,
+) {
+  set_time_limit(120s)
+  play_steps(busy_start + slips + steps)
+}
+
 // Short lists seldom get as far as a second lapse, or a move that lets another through.
 test "the server and the model agree through a long and busy spell" (seed: sim.Seed) {
   set_time_limit(120s)
@@ -126,9 +136,9 @@ fn play_steps(steps: [Step]) {
       (since, order_before) = (checkpoint(), numbers(twins.client(:lead)))
       twins.take_step(step)
       if step.enters_figures() { expect numbers(twins.client(:lead)) == order_before }
-      were_awaited = twins.awaited()
-      twins.model.review()
-      twins.compare_questions(since, twins.awaited().filter(it => not were_awaited.has(it)))
+      earlier = twins.questions()
+      twins.model.review(has_new_figures: step.enters_figures())
+      twins.compare_questions(since, twins.questions().filter(it => not earlier.has(it)))
       twins.compare_queues()
       twins.compare_requests()
     }
@@ -318,6 +328,7 @@ fn Twins.compare_requests(self) {
   for index, request in @model.requests {
     shown = @client(:lead).send(Server.requests.show(@request_ids[index]))
     expect shown.summary.outcome == outcome_of(request)
+    expect shown.summary.is_held == (request.ending is :open and request.waits_for_asker)
     expect shown.affected.map(it => (it.setback, it.answer))
       == request.delays.map(delay => (@setback(delay), plain_answer(request, delay)))
     if request.ending is :open {
@@ -341,20 +352,24 @@ fn Twins.compare_requests(self) {
   }
 }
 
-// Each person whose answer the model is waiting for, with the request's id.
-fn Twins.awaited(self) -> List<(Person, Text)> {
-  var awaited = List<(Person, Text)>()
+// An answer that the model is waiting for.
+data Question { person: Person, id: Text, is_for_asker_alone: Bool }
+
+fn Twins.questions(self) -> List<Question> {
+  var questions = List<Question>()
   for index, request in @model.requests {
     for person in Person.all {
-      if request.awaits(person) { awaited.push((person, @request_ids[index])) }
+      if not request.awaits(person) { continue }
+      id = @request_ids[index]
+      questions.push(Question { person, id, is_for_asker_alone: request.waits_for_asker })
     }
   }
 
-  awaited
+  questions
 }
 
 // Whoever a request has begun to wait for gets one mail that asks them, and nobody else gets any.
-fn Twins.compare_questions(self, since: Checkpoint, asked: [(Person, Text)]) {
+fn Twins.compare_questions(self, since: Checkpoint, asked: [Question]) {
   wait(2s)
   for person in Person.all {
     mails = since.outgoing_calls("MAIL {person.name.replace("lead", "admin")}@example.com")
@@ -362,7 +377,7 @@ fn Twins.compare_questions(self, since: Checkpoint, asked: [(Person, Text)]) {
       mails.filter(mail => mail.body.contains(" asks ") or mail.body.contains("your answer"))
     for id in @request_ids {
       expect questions.count(mail => mail.body.contains(id))
-        == asked.count(it => it == (person, id))
+        == asked.count(it => it.person == person and it.id == id)
     }
   }
 }
@@ -378,7 +393,8 @@ fn outcome_of(request: PlainRequest) -> Outcome {
 }
 
 fn plain_answer(request: PlainRequest, delay: Delay) -> Answer {
-  if delay.owner == request.asker and not request.awaits(delay.owner) { return :own }
+  lacks_consent = request.awaits(delay.owner) and not request.waits_for_asker
+  if delay.owner == request.asker and not lacks_consent { return :own }
   if request.ending == :declined(delay.owner) { return :declined }
   if request.has_consent_for(delay) { :agreed } else { :awaited }
 }

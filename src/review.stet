@@ -11,7 +11,7 @@ import ./queue_claims {
   Grant, Trail, has_dates, has_sound_queue, is_asked_for, is_granted, moves_fairly,
 }
 import ./records { Remark, Request, owners_of }
-import ./request_claims { are_followed_up, are_up_to_date, fits, is_followed_up }
+import ./request_claims { are_followed_up, are_up_to_date, fits, holds_no_more, is_followed_up }
 import ./request_rules { waits_just_for_consent }
 import ./review_proof { has_refreshed, is_reviewed, only_reviews, started_lead }
 import ./shop_time
@@ -23,12 +23,15 @@ pub fn each_midnight() {
   jobs.when_due(database, db => db.requests.times(it => it.review), (edit _db, edit _tx, _) => {})
 }
 
-pub fn settle(edit db: State, edit tx: Tx) {
+// New figures may be a slip, so a change that has them grants nothing.
+pub fn settle(edit db: State, edit tx: Tx, has_new_figures: Bool) {
   claim only_reviews(old db, db)
   claim if has_sound_queue(old db) { has_sound_queue(db) }
   claim moves_fairly(old db, db, tx.now)
   claim are_followed_up(old db, db)
   claim are_up_to_date(old db, db, tx.now)
+  claim if has_new_figures { identical(db.queue, old db.queue) }
+  claim if has_sound_queue(old db) and not has_new_figures { holds_no_more(old db, db) }
 
   spec before = db
   spec var trail = Trail { start: db.queue, grants: [] }
@@ -43,6 +46,8 @@ pub fn settle(edit db: State, edit tx: Tx) {
     invariant trail.is_fair(basis)
     invariant review_proof.only_grants(before, db)
     invariant trail.has_each_grant_once(before, db)
+    invariant if has_new_figures { identical(db.queue, old db.queue) }
+    invariant holds_no_more(old db, db)
 
     open_ids = db.open_requests()
     proof review_proof.explains(trail, basis, before, db, tx.now)
@@ -53,7 +58,8 @@ pub fn settle(edit db: State, edit tx: Tx) {
 
     outlook = Outlook(db, tx.now)
     spec was = db
-    if open_ids.first_where(id => is_ready(db.request(id), outlook)) is some(id) {
+    if not has_new_figures
+        and open_ids.first_where(id => is_ready(db.request(id), outlook)) is some(id) {
       move = grant(edit db, edit tx, id, outlook)
       spec request = db.requests.row(id) else never
       spec made = Grant { id, request, move, outlook, was: was.queue, becomes: db.queue }
@@ -62,6 +68,7 @@ pub fn settle(edit db: State, edit tx: Tx) {
       proof review_proof.grants_one_more(before, was, db, id)
       spec trail = review_proof.extended(trail, made)
     } else {
+      proof review_proof.started_slots_lead(db, outlook, tx.now)
       refresh_all(edit db, edit tx, open_ids, outlook)
       proof review_proof.all_are_refreshed(before, was, db, outlook, tx.now)
       proof review_proof.keeps_its_grants(trail, before, was, db)
@@ -93,7 +100,13 @@ fn move_for(request: Request, outlook: Outlook) -> Move? {
 
 fn is_ready(request: Request, outlook: Outlook) -> Bool {
   move = move_for(request, outlook) else return false
-  move.is_allowed(outlook.slots, outlook.runway, request.consents)
+  not request.is_held and move.is_allowed(outlook.slots, outlook.runway, request.consents)
+}
+
+spec fn none_is_ready(db: State, ids: [Text], outlook: Outlook) -> Bool {
+  every id in ids {
+    db.requests.row(id) is some(saved) and not is_ready(saved, outlook)
+  }
 }
 
 fn with_dates(request: Request, move: Move, outlook: Outlook) -> Request {
@@ -113,7 +126,7 @@ fn grant(edit db: State, edit tx: Tx, id: Str, outlook: Outlook) -> Move {
   claim if has_sound_queue(old db) { has_sound_queue(db) }
   claim tx.now == old tx.now and db.requests.differs_only_at(old db.requests, id)
   claim is_granted(db, id) and not is_granted(old db, id)
-  claim review_proof.is_just_granted(old db, db, id)
+  claim review_proof.is_just_granted(old db, db, id) and holds_no_more(old db, db)
   claim db.requests.row(id) is some(request)
     and Grant { id, request, move: result, outlook, was: old db.queue, becomes: db.queue }.is_fair(
       basis_of(db, tx.now)
@@ -161,26 +174,30 @@ fn refresh_all(edit db: State, edit tx: Tx, ids: [Text], outlook: Outlook) {
     every earlier in 0..later { ids[earlier] != ids[later] }
   }
 
-  proved require every id in ids {
-    db.requests.row(id) is some(saved) and not is_ready(saved, outlook)
-  }
-
   claim has_refreshed(old db, db, ids, outlook) and tx.now == old tx.now
+  claim if started_lead(outlook.slots) and none_is_ready(old db, ids, outlook) {
+    holds_no_more(old db, db)
+  }
 
   for done, id in ids {
     invariant has_refreshed(old db, db, ids[..done], outlook) and tx.now == old tx.now
+    invariant if started_lead(outlook.slots) and none_is_ready(old db, ids, outlook) {
+      holds_no_more(old db, db)
+    }
 
     refresh(edit db, edit tx, id, outlook)
   }
 }
 
 fn refresh(edit db: State, edit tx: Tx, id: Str, outlook: Outlook) {
-  proved require db.requests.row(id) is some(was) and not is_ready(was, outlook)
   claim review_proof.is_refreshed(old db, db, id, outlook)
   claim only_reviews(old db, db) and identical(db.queue, old db.queue) and tx.now == old tx.now
   claim db.requests.differs_only_at(old db.requests, id)
     and not is_granted(db, id)
     and not is_granted(old db, id)
+  claim if started_lead(outlook.slots) and (old db).requests.row(id) is some(was) {
+    is_ready(was, outlook) or holds_no_more(old db, db)
+  }
 
   saved = open_request(db, id)
   move = move_for(saved, outlook) else return end_as_overtaken(edit db, edit tx, id, saved)
@@ -189,7 +206,8 @@ fn refresh(edit db: State, edit tx: Tx, id: Str, outlook: Outlook) {
     db.add_remark(id, Remark { at: tx.now, person_id, kind: :lapsed })
   }
 
-  were_awaited = saved.awaited()
+  // A hold that begins or ends is a new question, even for an asker who was awaited already.
+  were_awaited = if request.is_held == saved.is_held { saved.awaited() } else { [] }
   for person_id in request.awaited().filter(it => not were_awaited.has(it)) {
     notices.ask_for_answer(edit tx, person_id, question(db, request, person_id), id)
   }
@@ -208,13 +226,14 @@ fn end_as_overtaken(edit db: State, edit tx: Tx, id: Str, request: Request) {
 
 // A consent that's dropped is gone for good, even if the delay shrinks back.
 fn refreshed(saved: Request, move: Move, outlook: Outlook, review_at: Moment) -> Request {
-  proved require saved.is_open()
-    and move_for(saved, outlook) == move
-    and not is_ready(saved, outlook)
+  proved require saved.is_open() and move_for(saved, outlook) == move
   claim result.is_open() and is_reviewed(saved, result)
   claim is_followed_up(saved, result)
   claim fits(result, outlook)
-  claim if started_lead(outlook.slots) { waits_just_for_consent(result) }
+  claim waits_just_for_consent(result)
+  claim if started_lead(outlook.slots) and result.is_held {
+    saved.is_held or is_ready(saved, outlook)
+  }
 
   var request = with_dates(saved, move, outlook)
   request.consents = moves.standing_consents(saved.consents, request.setbacks)
@@ -224,6 +243,7 @@ fn refreshed(saved: Request, move: Move, outlook: Outlook, review_at: Moment) ->
   request.shown_to += owners_of(request.setbacks)
     .filter(id => id != saved.asker_id and not saved.shown_to.has(id))
   request.review_at = review_at
+  request.is_held = moves.unagreed(request.setbacks, request.consents).is_empty()
 
   prove is_asked_for(move, request, outlook.slots) and has_dates(request, move, outlook)
   prove every setback in request.setbacks {
@@ -234,7 +254,9 @@ fn refreshed(saved: Request, move: Move, outlook: Outlook, review_at: Moment) ->
     saved.shown_to.has(id) or any setback in request.setbacks { setback.owner_id == id }
   }
 
-  prove if started_lead(outlook.slots) { waits_just_for_consent(request) } by {
+  prove if started_lead(outlook.slots) and not saved.is_held and not is_ready(saved, outlook) {
+    not request.is_held
+  } by {
     prove every place in move.to..=move.from { not outlook.slots[place].is_started }
     prove not move.is_allowed(outlook.slots, outlook.runway, saved.consents)
     unagreed = moves.unagreed(request.setbacks, saved.consents)
@@ -248,7 +270,9 @@ fn refreshed(saved: Request, move: Move, outlook: Outlook, review_at: Moment) ->
 
 fn question(db: State, request: Request, person_id: Str) -> Text {
   (asker, title) = (account.name_of(db, request.asker_id), db.title_of(request.job))
-  if person_id == request.asker_id {
+  if request.is_held {
+    "The shop's figures have changed and nobody is left to ask, so moving up your {title} needs your answer"
+  } else if person_id == request.asker_id {
     "Moving up your {title} would now cost your other parts more, so it needs your answer"
   } else if request.lapsed.any(earlier => earlier.owner_id == person_id) {
     "Your delay has grown, so {asker} asks again to go ahead with {title}"

@@ -107,6 +107,11 @@ pub spec fn started_lead(slots: [Slot]) -> Bool {
   }
 }
 
+pub proof fn started_slots_lead(db: State, outlook: Outlook, now: Moment) {
+  require basis_of(db, now).gives(db.queue, outlook)
+  claim if has_sound_queue(db) { started_lead(outlook.slots) }
+}
+
 pub spec fn is_just_granted(before: State, after: State, id: Str) -> Bool {
   was = before.requests.row(id) else return false
   now = after.requests.row(id) else return false
@@ -128,7 +133,7 @@ pub spec fn is_refreshed(before: State, after: State, id: Str, outlook: Outlook)
   now.status is not :moved
     and is_followed_up(was, now)
     and fits(now, outlook)
-    and (if started_lead(outlook.slots) { waits_just_for_consent(now) })
+    and waits_just_for_consent(now)
 }
 
 // These requests have been refreshed, and nothing else has happened.
@@ -164,7 +169,6 @@ pub proof fn all_are_refreshed(
   now: Moment,
 ) {
   require only_grants(first, was) and basis_of(after, now).gives(after.queue, outlook)
-  require if has_sound_queue(first) { has_sound_queue(after) }
   require every id: Text {
     if was.requests.row(id)?.status == :open {
       is_refreshed(was, after, id, outlook)
@@ -175,6 +179,4 @@ pub proof fn all_are_refreshed(
 
   claim are_followed_up(first, after)
   claim are_up_to_date(first, after, now)
-
-  prove if has_sound_queue(after) { started_lead(outlook.slots) }
 }

@@ -10,7 +10,7 @@ import ./figures
 import ./progress { Progress }
 import ./queue_claims { has_sound_queue, is_granted, keeps_order, moves_fairly }
 import ./records { Event, Happening, Job, Part, Remark, Request, RequestIndexes, Stage, UserName }
-import ./request_claims { are_followed_up, are_up_to_date, is_left_to_review }
+import ./request_claims { are_followed_up, are_up_to_date, holds_no_more, is_left_to_review }
 import ./request_rules
 import ./review
 import ./rules
@@ -134,7 +134,14 @@ pub State is saved_state.Stored {
     // Changing the shop's hours, an estimate or the time zone never changes the queue's order.
     claim if figures.have_changed(before, old after) { identical(after.queue, old after.queue) }
 
-    review.settle(edit after, edit tx)
+    // Only such a change holds a request, so one that's cleared in any other way goes through.
+    proved require holds_no_more(before, after)
+
+    claim if has_sound_queue(old after) and not figures.have_changed(before, old after) {
+      holds_no_more(old after, after)
+    }
+
+    review.settle(edit after, edit tx, has_new_figures: figures.have_changed(before, after))
   }
 
   // This runs after every change, and if a rule is broken, nothing is saved. One that has `proved
@@ -247,8 +254,11 @@ pub State is saved_state.Stored {
     )
     proved require kept_audience
 
-    waits_just_for_consent = request_rules.requests_wait_just_for_consent(before, after)
-    tx.guard_rule("a request is granted just when all have agreed", waits_just_for_consent)
+    kept_waiting = tx.keeps_rule(
+      "a request is granted just when all have agreed, unless it's held for its asker",
+      request_rules.requests_wait_just_for_consent(before, after),
+    )
+    proved require kept_waiting
 
     kept_endings = tx.keeps_rule(
       "a request that has ended stays ended",
@@ -269,7 +279,6 @@ pub State is saved_state.Stored {
     // The queue starts out sound, and `invariants` tests that of rows that another release saved.
     if not tx.skips_proof {
       proved require if has_sound_queue(before) { has_sound_queue(after) }
-      proved require if has_sound_queue(before) { waits_just_for_consent }
     }
   }
 

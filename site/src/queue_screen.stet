@@ -11,6 +11,7 @@ import ./first_steps { FirstSteps }
 import ./job_buttons { JobButtons }
 import ./layout { Shell }
 import ./order_form { OrderDialog }
+import ./request_screen { held_news }
 import ./timeline { Bar, Ruler, Timeline }
 
 view QueueScreen() at "/" in Shell {
@@ -47,12 +48,16 @@ view QueueScreen() at "/" in Shell {
 
 view Asking(request: Summary) {
   <div class="alert warning asking">
-    if request.is_mine {
+    if request.is_held {
+      <span>"{held_news} Do you still want to move up your {request.title}?"</span>
+    } else if request.is_mine {
       <span>"Moving up your {request.title} would now cost your other parts more."</span>
     } else {
       <span>"{request.asker} asks to go ahead of you with {request.title}."</span>
     }
-    <a class="button small" href="/requests/{request.id}">"See what it costs you"</a>
+    <a class="button small" href="/requests/{request.id}">
+      if request.is_held { "See the new dates" } else { "See what it costs you" }
+    </a>
   </div>
 }
 

@@ -60,8 +60,11 @@ pub fn headline(summary: Summary) -> Text {
   "{who} asked to move up {summary.title}"
 }
 
+pub const held_news = "The shop's figures have changed, and nobody is left to ask."
+
 pub fn standing(summary: Summary) -> Text {
   match summary.outcome {
+    :open if summary.is_held and summary.is_mine => "{held_news} Waiting for your answer."
     :open if summary.needs_my_answer => "Waiting for your answer."
     :open => "Waiting for {locale.list(summary.waiting_for)}."
     :moved => "The job has moved up."
@@ -120,7 +123,11 @@ view AnswerForm(request: RequestDetails) {
     if request.summary.is_mine {
       <h2>"Do you still want to go ahead?"</h2>
       <p class="muted">
-        "The move would now cost your other parts more than you were shown. If that's too much, withdraw the request."
+        if request.summary.is_held {
+          "Your job stays put until you say yes. A move can't be undone, so if these dates look wrong, ask the shop lead first."
+        } else {
+          "The move would now cost your other parts more than you were shown. If that's too much, withdraw the request."
+        }
       </p>
     } else if request.summary.needs_my_answer {
       <h2>"May {request.summary.asker} go ahead?"</h2>
