@@ -39,6 +39,7 @@ Which day it is in the shop's time zone, saving that progress, and which hours a
 - While a request is open, anyone whose delay has grown loses all their consent to it. No consent is dropped otherwise, and only agreeing again brings one back.
 - A request is granted only when no consent is missing. It stays open only while one is, or else while it's held.
 - Only a change to the shop's figures holds a request. That nothing else is mistaken for one, such as Start, is only tested.
+- A held request is granted only in a change that its asker makes, and that saves their yes.
 - Only the asker withdraws a request, and only someone it would hurt says no. It only ends by itself if it's granted or has no move left to make. Its asker, its job and the jobs that it asked to pass never change. One that has ended doesn't change at all, and nothing said in it is rewritten.
 
 Dates also move as days pass, with no change. That the server then makes one each midnight is only tested.

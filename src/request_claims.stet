@@ -1,9 +1,11 @@
 // What's proved of the requests that a review finds, and leaves behind. None of this runs.
+import server/private_rows { Private }
+import server/saved_state { Tx }
 import ./basis { Basis, basis_of }
 import ./moves { Move }
 import ./outlook { Outlook }
 import ./queue_claims { has_dates, is_asked_for }
-import ./records { Request }
+import ./records { Remark, Request }
 import ./request_rules { waits_just_for_consent }
 import ./state { State }
 
@@ -61,6 +63,7 @@ pub spec fn is_followed_up(was: Request, now: Request) -> Bool {
   request_rules.has_no_outgrown_consent(now)
     and request_rules.keeps_standing_consents(now, was.consents)
     and request_rules.is_put_to_just_the_hurt(now, was.shown_to)
+    and not (was.is_held and now.status is :moved)
 }
 
 // ## Requests that wait for their asker alone
@@ -69,4 +72,14 @@ pub spec fn is_held(db: State, id: Str) -> Bool { db.requests.row(id)?.is_held =
 
 pub spec fn holds_no_more(before: State, after: State) -> Bool {
   every id: Text { is_held(before, id) or not is_held(after, id) }
+}
+
+// A mutation ends a hold only if the asker called it, and it saves their yes in the conversation.
+pub spec fn stays_held_until_yes(before: State, after: State, tx: Tx, id: Str) -> Bool {
+  was = before.requests.row(id) else return true
+  if not was.is_held or is_held(after, id) { return true }
+  said = after.remarks.row((id, before.remarks.count_under(id))) else return false
+  tx.user_id == was.asker_id and any yes: Remark {
+    yes.kind is :agreed and yes.person_id == was.asker_id and identical(said, Private(id, yes))
+  }
 }

@@ -10,7 +10,9 @@ import ./figures
 import ./progress { Progress }
 import ./queue_claims { has_sound_queue, is_granted, keeps_order, moves_fairly }
 import ./records { Event, Happening, Job, Part, Remark, Request, RequestIndexes, Stage, UserName }
-import ./request_claims { are_followed_up, are_up_to_date, holds_no_more, is_left_to_review }
+import ./request_claims {
+  are_followed_up, are_up_to_date, holds_no_more, is_left_to_review, stays_held_until_yes,
+}
 import ./request_rules
 import ./review
 import ./rules
@@ -140,6 +142,10 @@ pub State is saved_state.Stored {
     claim if has_sound_queue(old after) and not figures.have_changed(before, old after) {
       holds_no_more(old after, after)
     }
+
+    // Only its asker's own yes moves a held request, since `are_followed_up` lets no review grant
+    // one.
+    proved require every id: Text { stays_held_until_yes(before, after, tx, id) }
 
     review.settle(edit after, edit tx, has_new_figures: figures.have_changed(before, after))
   }
