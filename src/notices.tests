@@ -1,5 +1,10 @@
+import calls { Edit }
+import test_tabs { css }
 import server/scenarios { Checkpoint, checkpoint, wait }
+import ./account
 import ./answers
+import ./queue
+import ./requests
 import ./bench
 import ./main { play }
 import ./shop { Shop, agree, ask, cancel, estimate, open_shop, order, rush_request }
@@ -44,6 +49,31 @@ test "someone is mailed if their yes to one request means that another needs it 
     since = checkpoint()
     agree(ann, bos)
     expect news("ann", since) == ["Your delay has grown, so cy asks again to go ahead with Grille."]
+  })
+}
+
+test "a colleague can tell who is asking, even if the asker has taken another's name"
+    with test_tabs {
+  play(() => {
+    Shop { lead, ann, bo, cy } = open_shop()
+    _ = (order(ann, "Grille", 1), order(bo, "Grille", 2))
+    _ = (order(lead, "Grille", 31), order(cy, "Grille", 1))
+    since = checkpoint()
+    _ = cy.send(Server.account.rename(Edit.of<account.UserName>("cy", "bo")))
+    id = ask(cy, 4, ahead_of: 1)
+
+    expect news("ann", since) == ["bo (cy@example.com) asks to go ahead of you with Grille."]
+    tab = ann.open_tab("/requests/{id}")
+    expect tab.texts(css("h1")) == ["bo (cy@example.com) asked to move up Grille"]
+
+    sent: List<Text> = [
+      since.outgoing_calls("MAIL ann@example.com")[0].body,
+      tab.screen(),
+      ann.post_call(Server.requests.show(id)).body,
+      ann.post_call(Server.requests.open()).body,
+      ann.post_call(Server.queue.list()).body,
+    ]
+    for text in sent { expect text.contains("bo") and not text.contains("bo@") }
   })
 }
 
