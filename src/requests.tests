@@ -8,6 +8,7 @@ import server/scenarios { Checkpoint, TestClient, checkpoint, kill, start, wait 
 import ../share/calendar { Spell, Week, Weekday }
 import ../share/hours { Hours }
 import ../share/setback { Setback }
+import ./account { UserName }
 import ./answers
 import ./asking { Proposal }
 import ./bench { HoursLeft }
@@ -46,6 +47,7 @@ type Step =
   | special_day(days_ahead: Days, hours: Quarters)
   | usual_day(days_ahead: Days)
   | other_zone
+  | rename(by: Person, like: Person)
   | go_home
   | restart
 
@@ -94,7 +96,7 @@ fn likely_step(edit rng: Rng) -> Step {
   by = if rng.chance(0.15) { some(person) } else { none }
   (job, days, part) = (rng.below(12), rng.below(7), PlainPart.all[rng.below(2)])
   request = rng.below(3)
-  match rng.below(52) {
+  match rng.below(54) {
     0..=6 => :order(person, part, rng.between(1, 2), days)
     7..=10 => :new_date(by, job, days)
     11 => :cancel(by, job)
@@ -110,6 +112,7 @@ fn likely_step(edit rng: Rng) -> Step {
     44..=45 => :special_day(days, rng.below(3) * 22)
     46 => if rng.chance(0.5) { :usual_day(days) } else { :restart }
     47..=48 => :other_zone
+    49..=50 => :rename(person, Person.all[rng.below(4)])
     else => :go_home
   }
 }
@@ -117,13 +120,14 @@ fn likely_step(edit rng: Rng) -> Step {
 // The model, and what it takes to say the same things to the server.
 data Twins {
   model: PlainShop = PlainShop {},
-  clients: List<TestClient>,  // by Person, as are the ids
+  clients: List<TestClient>,  // by Person, as are the ids and names
   person_ids: List<Text>,
+  shown_names: List<UserName> = names,
   request_ids: List<Text> = [],
   zone: Text = "UTC",
 }
 
-const names: List<Text> = ["ann", "bo", "cy", "Admin"]
+const names: List<UserName> = ["ann", "bo", "cy", "Admin"]
 const part_names: List<Text> = ["Bracket", "Grille"]
 
 fn play_steps(steps: [Step]) {
@@ -146,6 +150,7 @@ fn play_steps(steps: [Step]) {
 }
 
 fn date(day: Int) -> Date { march(1).plus_days(day) else never }
+fn address(person: Person) -> Text { "{person.name.replace("lead", "admin")}@example.com" }
 fn quarters(count: Int) -> Hours { Hours.units(count * 25) }
 fn Twins.client(self, person: Person) -> TestClient { @clients[Int(person)] }
 
@@ -213,6 +218,10 @@ fn Twins.take_step(edit self, step: Step) {
       _ = lead.send(Server.capacity.set_zone(Edit.of<Text?>(@zone, zone)))
       @zone = zone
       @model.turn_clock(days)
+    }
+    :rename(by, like) => {
+      change = Edit.of(@shown_names[Int(by)], names[Int(like)])
+      @shown_names[Int(by)] = @client(by).send(Server.account.rename(change))
     }
     :go_home => {
       wait(24h)
@@ -372,12 +381,25 @@ fn Twins.questions(self) -> List<Question> {
 fn Twins.compare_questions(self, since: Checkpoint, asked: [Question]) {
   wait(2s)
   for person in Person.all {
-    mails = since.outgoing_calls("MAIL {person.name.replace("lead", "admin")}@example.com")
+    mails = since.outgoing_calls("MAIL {address(person)}")
     questions =
       mails.filter(mail => mail.body.contains(" asks ") or mail.body.contains("your answer"))
     for id in @request_ids {
       expect questions.count(mail => mail.body.contains(id))
         == asked.count(it => it.person == person and it.id == id)
+    }
+
+    // A colleague who is asked is given the asker's address, and no mail gives any other.
+    for mail in mails {
+      var rest = copy mail.body
+      index = @request_ids.find_where(id => mail.body.contains(id))
+      if index.map(it => @model.requests[it].asker) is some(asker) and asker != person {
+        who = "{@shown_names[Int(asker)]} ({address(asker)})"
+        expect mail.body.contains("{who} asks ")
+        rest = rest.replace(who, "")
+      }
+
+      expect not rest.contains("@")
     }
   }
 }
