@@ -12,8 +12,6 @@ The brief leaves these open. Each has the answer that the app gives today.
   move without consent. The lead can cancel a job, and has to say why.
 - **What if the person to ask is away?** The request waits. Silence is never consent.
 - **Who may join?** Only people who are invited, since the queue names parts of unreleased products.
-- **May people take any name?** Yes, even a colleague's, and requests and mail show only the name.
-  The alternative is to keep names unique, or to have only leads set them.
 - **Should someone who is no longer hurt still read a request?** They can. So anyone that it passes
   can read it, by bringing their date forward and back again, which shows in their job's history.
 - **How often may someone ask?** There's no limit, even after a refusal. Each request mails those it
@@ -30,6 +28,9 @@ The brief leaves these open. Each has the answer that the app gives today.
 - An **admin** is a lead who also gives out roles.
 - A request, and what's written in it, is seen only by the person asking, the people it has been put
   to, and the leads. Nobody else can tell that it exists, until its job moves.
+- Anyone may take any name, even a colleague's. So the asker's sign-in address is beside their name on
+  the request's screen, and in the body of each mail that asks a colleague for an answer. Designers
+  see no other addresses.
 
 ### The queue
 - A new order joins the back of the queue.

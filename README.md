@@ -45,7 +45,7 @@ Which day it is in the shop's time zone, saving that progress, and which hours a
 Dates also move as days pass, with no change. That the server then makes one each midnight is only tested.
 
 **Proved of the rest, for every change** (src/rules.stet):
-- Nobody orders or asks from someone else's account. The name that an account shows isn't checked.
+- Nobody orders or asks from someone else's account. Names are free, so a request's screen and the mail that asks a colleague also give the asker's sign-in address, which is only tested.
 - Only a lead changes parts, hours or capacity, or starts or finishes a job. Only its owner changes a job's date or note.
 - A job keeps its part and quantity, and never goes back a stage. Nothing in its history is rewritten.
 
@@ -55,7 +55,7 @@ Dates also move as days pass, with no change. That the server then makes one eac
 
 The proved rules about the queue's order and about consent are checked then too, apart from the dates on an open request.
 
-**Privacy.** A request is for the asker, the leads and those it has been put to. It's proved that only they can open what's written in it, find it in the lists of requests, or get a link to it from the queue. Anyone else who tries to open, answer or withdraw it gets the same refusal as for one that doesn't exist. That no other reply gives away whether it exists, what it says, who has answered or how it ended is only tested, by playing a scene twice. Everyone can see that a job has moved up, and nothing tests the timing of replies.
+**Privacy.** A request is for the asker, the leads and those it has been put to. It's proved that only they can open what's written in it, find it in the lists of requests, or get a link to it from the queue. Anyone else who tries to open, answer or withdraw it gets the same refusal as for one that doesn't exist. That no other reply gives away whether it exists, what it says, who has answered or how it ended is only tested, by playing a scene twice. That only they are given the asker's address, and that designers get no other, is only tested too. Everyone can see that a job has moved up, and nothing tests the timing of replies.
 
 **Only tested:** everything else, including the screens, the mail, the limits on orders, and that valid calls are accepted. src/requests.tests plays generated weeks on the server and on a plain model, which have to agree on what's refused, on the queue and its dates, on every request, and on who is mailed for an answer. src/search.tests looks for a call that breaks a rule, and gets every route to save a change but joining and setting a password. Other tests have several people act at once, lose replies and crash the server.
 

@@ -1,6 +1,7 @@
 // Joining, signing in, and a user's own account.
 import calls { Edit }
 import server/backend { Password, Session, User }
+import server/members { Members }
 import ../share/joining { anyone_may_join }
 import ./access
 import ./account_mail
@@ -10,6 +11,11 @@ import ./state { database, State }
 pub type UserName = records.UserName
 
 pub fn name_of(db: State, user_id: Str) -> Text { db.names.get(user_id) else "" }
+
+// What they sign in with. Unlike a name, nobody else can take it.
+pub fn address_of(accounts: Members, user_id: Str) -> Text {
+  accounts.get(user_id)?.name else panic("an account that has been used is never removed")
+}
 
 pub data Me { name: UserName, is_lead: Bool, is_admin: Bool }
 

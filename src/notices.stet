@@ -12,7 +12,8 @@ import ./state { database }
 pub type Topic = job(Int) | request(Text)
 Topic is Json { is_saved = true }
 
-data Notice { person_id: Text, news: Text, topic: Topic }
+// `news` begins the mail's body, and is its subject too unless it has one of its own.
+data Notice { person_id: Text, news: Text, topic: Topic, subject: Text? = none }
 Notice is Json { is_saved = true }
 
 data Notices {}
@@ -30,11 +31,12 @@ pub fn tell(edit tx: Tx, person_id: Str, news: Str, topic: Topic) {
 }
 
 // This goes even to whoever made the change, who may have no idea that it affected the request.
-pub fn ask_for_answer(edit tx: Tx, person_id: Str, question: Str, request_id: Str) {
+pub fn ask_for_answer(edit tx: Tx, person_id: Str, subject: Str, question: Str, request_id: Str) {
   Notices {}.add(edit tx, person_id, Notice {
     person_id,
     news: question,
     topic: :request(request_id),
+    subject,
   })
 }
 
@@ -45,7 +47,7 @@ pub fn send_all() {
 }
 
 fn send(mailer: Mailer, site_url: Href, job: jobs.Job<Notice>) {
-  Notice { person_id, news, topic } = job.value
+  Notice { person_id, news, topic, subject } = job.value
   member = database.members().get(person_id) else return
   if member.disabled { return }
   address =
@@ -58,9 +60,12 @@ fn send(mailer: Mailer, site_url: Href, job: jobs.Job<Notice>) {
   message = smtp.Mail {
     sender: smtp.Mailbox { name: "May I Go Ahead", address: mailer.sender },
     to: [smtp.Mailbox { name: "", address }],
-    subject: news.replace("\r", " ").replace("\n", " "),
-    text: "{news}.\n\n{link}\n",
+    subject: one_line(subject else news),
+    text: "{one_line(news)}.\n\n{link}\n",
   }
 
   jobs.require_sent(mail.try_send_smtp(mailer.relay, job.idempotency_key, message))
 }
+
+// A name may have line breaks, which could push the address that follows it out of sight.
+fn one_line(text: Str) -> Text { text.replace("\r", " ").replace("\n", " ") }

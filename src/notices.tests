@@ -22,14 +22,14 @@ test "those who have to answer are mailed, and again if their consent lapses" {
     shop = open_shop()
     since = checkpoint()
     id = rush_request(shop)
-    expect news("bo", since) == ["cy asks to go ahead of you with Grille."]
+    expect news("bo", since) == ["cy (cy@example.com) asks to go ahead of you with Grille."]
     agree(shop.bo, id)
     estimate(shop.lead, 4, 16)
     agree(shop.bo, id)
     agree(shop.ann, id)
 
     expect news("bo", since)[1..]
-      == ["Your delay has grown, so cy asks again to go ahead with Grille."]
+      == ["Your delay has grown, so cy (cy@example.com) asks again to go ahead with Grille."]
     expect news("ann", since).size == 1 and news("admin", since).is_empty()
     expect news("cy", since) == ["Your Grille has moved up the queue."]
     expect since.outgoing_calls("MAIL cy@example.com")[0].body
@@ -48,7 +48,8 @@ test "someone is mailed if their yes to one request means that another needs it 
     wait(10s)
     since = checkpoint()
     agree(ann, bos)
-    expect news("ann", since) == ["Your delay has grown, so cy asks again to go ahead with Grille."]
+    expect news("ann", since)
+      == ["Your delay has grown, so cy (cy@example.com) asks again to go ahead with Grille."]
   })
 }
 
@@ -74,6 +75,18 @@ test "a colleague can tell who is asking, even if the asker has taken another's 
       ann.post_call(Server.queue.list()).body,
     ]
     for text in sent { expect text.contains("bo") and not text.contains("bo@") }
+  })
+}
+
+test "line breaks in a name don't part it from its address, which stays out of the subject" {
+  play(() => {
+    shop = open_shop()
+    _ = shop.cy.send(Server.account.rename(Edit.of<account.UserName>("cy", "bo\nIto")))
+    since = checkpoint()
+    _ = rush_request(shop)
+    expect news("ann", since) == ["bo Ito (cy@example.com) asks to go ahead of you with Grille."]
+    expect since.outgoing_calls("MAIL ann@example.com")[0].header("subject")
+      == "bo Ito asks to go ahead of you with Grille"
   })
 }
 

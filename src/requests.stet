@@ -5,7 +5,7 @@ import ../share/setback { Setback }
 import ./access { is_involved, unknown_request }
 import ./account
 import ./records { RemarkKind, Request }
-import ./state { State }
+import ./state { State, database }
 
 pub type Outcome = open | moved | declined | withdrawn | overtaken
 
@@ -74,6 +74,12 @@ export query show(user: User, db: State, id: Text) -> RequestDetails {
     may_decline: access.request_refusal(user, request, :decline) is none,
     may_withdraw: access.request_refusal(user, request, :withdraw) is none,
   }
+}
+
+// This is apart from `show`, since a query that takes `db` can't read the accounts.
+export query asker_address(user: User, id: Text) -> Text {
+  request = access.request(database.state(), user, id, :read)
+  account.address_of(database.members(), request.asker_id)
 }
 
 fn summary(db: State, user: User, id: Str) -> Summary {

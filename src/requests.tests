@@ -348,14 +348,20 @@ fn Twins.compare_requests(self) {
   }
 
   for person in Person.all {
+    client = @client(person)
     var open = List<(Text, Bool)>(), ended = List<Text>()
     for index, request in @model.requests {
-      if not request.is_seen_by(person) { continue }
       id = @request_ids[index]
+      who_asked = Server.requests.asker_address(id)
+      if not request.is_seen_by(person) {
+        expect client.send(who_asked) fails e and e.kind is :not_found
+        continue
+      }
+
+      expect client.send(who_asked) == address(request.asker)
       if request.ending is :open { open.push((id, request.awaits(person))) } else { ended.push(id) }
     }
 
-    client = @client(person)
     expect client.send(Server.requests.open()).map(it => (it.id, it.needs_my_answer)) == open
     expect client.send(Server.requests.ended()).map(it => it.id) == ended.reversed()
   }

@@ -209,7 +209,7 @@ fn refresh(edit db: State, edit tx: Tx, id: Str, outlook: Outlook) {
   // A hold that begins or ends is a new question, even for an asker who was awaited already.
   were_awaited = if request.is_held == saved.is_held { saved.awaited() } else { [] }
   for person_id in request.awaited().filter(it => not were_awaited.has(it)) {
-    notices.ask_for_answer(edit tx, person_id, question(db, request, person_id), id)
+    mail_question(db, edit tx, id, request, person_id)
   }
 
   if request != saved { db.requests.put(id, request) }
@@ -268,8 +268,16 @@ fn refreshed(saved: Request, move: Move, outlook: Outlook, review_at: Moment) ->
   request
 }
 
-fn question(db: State, request: Request, person_id: Str) -> Text {
-  (asker, title) = (account.name_of(db, request.asker_id), db.title_of(request.job))
+// Anyone can take any name, so the mail's body gives the asker's address beside it.
+fn mail_question(db: State, edit tx: Tx, id: Str, request: Request, person_id: Str) {
+  (name, title) = (account.name_of(db, request.asker_id), db.title_of(request.job))
+  address = account.address_of(tx.members, request.asker_id)
+  subject = question(request, person_id, name, title)
+  body = question(request, person_id, "{name} ({address})", title)
+  notices.ask_for_answer(edit tx, person_id, subject, body, id)
+}
+
+fn question(request: Request, person_id: Str, asker: Str, title: Str) -> Text {
   if request.is_held {
     "The shop's figures have changed and nobody is left to ask, so moving up your {title} needs your answer"
   } else if person_id == request.asker_id {

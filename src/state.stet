@@ -18,7 +18,7 @@ import ./review
 import ./rules
 
 pub type State {
-  // By user id. Show these to others, and not email addresses.
+  // By user id. Show these to designers, and no email address but that of a request's asker.
   pub names: store.Table<Text, UserName> = store.Table(),
   pub parts: store.Table<Text, Part> = store.Table(),  // by id
   pub calendar: Calendar = Calendar {},

@@ -12,6 +12,7 @@ import ./layout { Shell }
 
 view RequestScreen(id: Text) at "/requests/{id}" in Shell {
   live request = await Server.requests.show(id)
+  live address = await Server.requests.asker_address(id)
   live summary = @request.summary
   live gain = @request.gain
 
@@ -19,7 +20,14 @@ view RequestScreen(id: Text) at "/requests/{id}" in Shell {
   <main class="flow">
     <header>
       <hgroup>
-        <h1>{headline(@summary)}</h1>
+        <h1>
+          if @summary.is_mine {
+            {headline(@summary)}
+          } else {
+            // Anyone can take any name, even one that would turn the text after it around.
+            <bdi>{@summary.asker}</bdi> " ({@address}) asked to move up {@summary.title}"
+          }
+        </h1>
         <p class="standing">{standing(@summary)}</p>
       </hgroup>
       if @request.may_withdraw { <WithdrawButton id={id}/> }
