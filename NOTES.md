@@ -94,6 +94,7 @@ The brief leaves these open. Each has the answer that the app gives today.
 - If a held request needs anyone's consent again, they're asked, and it's an ordinary request again.
   A yes from the asker that arrives after that is refused, as is one for dates of their own other
   parts that have since changed. A hold makes no difference to which consents stand.
+- Open requests are reviewed at midnight in the shop's own zone, as well as after each change.
 - If a job that was to be passed is started or cancelled, the request is for passing the rest. It ends
   when there are none. If a job has come to be in between meanwhile, because it moved up or one that
   was to be passed did, it's passed too, and its owner is asked if that would hurt them.

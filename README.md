@@ -42,7 +42,7 @@ Which day it is in the shop's time zone, saving that progress, and which hours a
 - A held request is granted only in a change that its asker makes, and that saves their yes.
 - Only the asker withdraws a request, and only someone it would hurt says no. It only ends by itself if it's granted or has no move left to make. Its asker, its job and the jobs that it asked to pass never change. One that has ended doesn't change at all, and nothing said in it is rewritten.
 
-Dates also move as days pass, with no change. That the server then makes one each midnight is only tested.
+Dates also move as days pass, with no change. That the server then makes one each midnight, in the shop's zone, is only tested.
 
 **Proved of the rest, for every change** (src/rules.stet):
 - Nobody orders or asks from someone else's account. Names are free, so a request's screen and the mail that asks a colleague also give the asker's sign-in address, which is only tested.

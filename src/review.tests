@@ -1,10 +1,11 @@
 // What happens to an open request as the queue changes around it.
 import calls { Edit, Seen }
-import server/scenarios { kill, start, wait }
+import server/scenarios { checkpoint, kill, start, wait }
 import ./answers
 import ./bench
 import ./capacity { closing }
 import ./main { march, play }
+import ./notices { news }
 import ./requests
 import ./shop {
   Shop, agree, ask, cancel, estimate, finishes, numbers, open_shop, order, own_setbacks,
@@ -152,6 +153,26 @@ test "a request ends if its job is cancelled" {
     cancel(shop.cy, 4)
     expect summary(shop.ann, id).outcome is :overtaken
     expect shop.ann.send(Server.requests.open()).is_empty()
+  })
+}
+
+test "requests are reviewed at midnight in the shop's own zone" {
+  play(() => {
+    // A scene begins at 09:00 in UTC.
+    (zone, until_midnight) =
+      each(("Asia/Tokyo", 6h), ("Asia/Kolkata", 570m), ("America/Los_Angeles", 23h))
+    shop = open_shop()
+    _ = shop.lead.send(Server.capacity.set_zone(Edit.of<Text?>("UTC", zone)))
+    id = rush_request(shop)
+    agree(shop.bo, id)
+    wait(until_midnight - 1m)
+    expect summary(shop.cy, id).waiting_for == ["ann"]
+
+    since = checkpoint()
+    wait(2m)
+    expect summary(shop.cy, id).waiting_for == ["ann", "bo"]
+    expect news("bo", since)
+      == ["Your delay has grown, so cy (cy@example.com) asks again to go ahead with Grille."]
   })
 }
 
