@@ -31,6 +31,7 @@ The brief leaves these open. Each has the answer that the app gives today.
 - Anyone may take any name, even a colleague's. So the asker's sign-in address is beside their name on
   the request's screen, and in the body of each mail that asks a colleague for an answer. Designers
   see no other addresses.
+- Someone whose account is disabled gets no mail, since mail names the parts of unreleased products.
 
 ### The queue
 - A new order joins the back of the queue.

@@ -1,12 +1,14 @@
 import calls { Edit }
 import test_tabs { css }
-import server/scenarios { Checkpoint, checkpoint, wait }
+import server/scenarios { Checkpoint, anonymous, checkpoint, wait }
 import ./account
 import ./answers
-import ./queue
-import ./requests
 import ./bench
 import ./main { play }
+import ./people { id_of }
+import ./queue
+import ./requests
+import ./reset
 import ./shop { Shop, agree, ask, cancel, estimate, open_shop, order, rush_request }
 
 with scenarios
@@ -122,5 +124,23 @@ test "a designer hears when the lead finishes or cancels their job" {
     expect news("ann", since) == ["Your Bracket × 2 is ready."]
     expect news("bo", since) == ["The shop has cancelled your Grille."]
     expect news("cy", since).is_empty()
+  })
+}
+
+test "someone whose account is disabled gets no mail" {
+  play(() => {
+    Shop { lead, ann, cy, .. } = open_shop()
+    _ = (order(ann, "Grille", 1), order(ann, "Housing", 1), order(cy, "Grille", 1))
+    lead.send(Server.people.set_disabled(id_of(lead, "ann"), true))
+    since = checkpoint()
+    cancel(lead, 1)
+    _ = ask(cy, 3, ahead_of: 2)
+    anonymous().send(Server.reset.send_link("ann@example.com"))
+    expect news("ann", since).is_empty()
+
+    // What she missed isn't sent later either.
+    lead.send(Server.people.set_disabled(id_of(lead, "ann"), false))
+    cancel(lead, 2)
+    expect news("ann", since) == ["The shop has cancelled your Housing."]
   })
 }
