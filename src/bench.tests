@@ -19,7 +19,7 @@ test "the lead starts the next job, and marks it done" with test_tabs {
     expect not tab.is_visible("Start job 2") and not tab.is_visible("Job 1 is done")
     tab.click("Start job 1")
     tab.click("Start it")
-    expect tab.texts(css(".job small")) == ["ann · started, 8 h left", "bo · 16 h"]
+    expect tab.texts(css(".job small")) == ["Job 1 · ann · started, 8 h left", "Job 2 · bo · 16 h"]
     tab.click("Job 1 is done")
     tab.click("Mark done")
     expect tab.texts(css(".job-title")) == ["Housing"]

@@ -3,7 +3,7 @@ import server/scenarios { becomes_true }
 import ./account { joined, signed_in }
 import ./main { play }
 import ./parts { PartDetails }
-import ./shop { Shop, agree, open_shop, order, rush_request }
+import ./shop { Shop, agree, ask, open_shop, order, rush_request }
 
 with scenarios, test_tabs
 
@@ -34,7 +34,8 @@ test "the queue shows each job's dates, and the totals" {
     _ = order(ann, "Grille", 8)
     expect becomes_true(3s, () => tab.count(css(".job")) == 3)
 
-    expect tab.texts(css(".job small")) == ["You · 16 h", "bo · 28 h", "You · 8 h"]
+    expect tab.texts(css(".job small"))
+      == ["Job 1 · You · 16 h", "Job 2 · bo · 28 h", "Job 3 · You · 8 h"]
     expect tab.texts(css(".need-by")) == ["Tue, Mar 2", "Fri, Mar 5", "Mon, Mar 8"]
     expect tab.texts(css(".finish")) == ["Tue, Mar 2", "Mon, Mar 8", "Tue, Mar 9"]
     expect tab.texts(css(".lateness")) == ["On time", "3 days late", "1 day late"]
@@ -45,6 +46,17 @@ test "the queue shows each job's dates, and the totals" {
   })
 }
 
+test "a row shows its job's number as well as its place" {
+  play(() => {
+    Shop { ann, bo, .. } = open_shop()
+    _ = (order(ann, "Housing", 31), order(bo, "Grille", 1))
+    _ = ask(bo, 2, ahead_of: 1)
+    tab = ann.open_tab("/")
+    expect tab.texts(css(".place, .job small"))
+      == ["1", "Job 2 · bo · 8 h", "2", "Job 1 · You · 16 h"]
+  })
+}
+
 test "a job's bar runs from its first day to its last, and turns red after the day it's needed" {
   play(() => {
     Shop { ann, bo, .. } = open_shop()
@@ -52,6 +64,7 @@ test "a job's bar runs from its first day to its last, and turns red after the d
     // The last job ends on the 18th, so 20 days are drawn, and each is 5% wide.
     _ = (order(ann, "Housing", 3), order(bo, "Housing", 10, quantity: 6))
     tab = ann.open_tab("/")
+    expect tab.texts(css(".legend span")) == ["Scheduled work", "Past its date", "Needed"]
     expect tab.texts(css(".ruler span")) == ["Mar 1", "Mar 8", "Mar 15"]
     expect extent(tab, ".job-1 .work") == "left: 0%; width: 10%;"
     expect extent(tab, ".job-1 .due") == "left: 15%;"

@@ -96,7 +96,7 @@ view QueueTable(jobs: List<QueuedJob>, shop: ShopHours) {
     <data_table.Search table={@table} label="Search parts and people"/>
     <label><input type="checkbox" role="switch" checked={edit @is_only_mine}/> "Only mine"</label>
     <p class="legend end">
-      <span class="work">"Being made"</span>
+      <span class="work">"Scheduled work"</span>
       <span class="overdue">"Past its date"</span>
       <span class="due">"Needed"</span>
     </p>
@@ -133,7 +133,7 @@ view JobCell(job: QueuedJob) {
     <span class="place" class.started={job.is_started}>"{job.place}"</span>
     <div>
       <a class="job-title" href="/jobs/{job.number}">{job.title}</a>
-      <small>"{if job.is_mine { "You" } else { job.owner }} · {work_text(job)}"</small>
+      <small>"Job {job.number} · {if job.is_mine { "You" } else { job.owner }} · {work_text(job)}"</small>
     </div>
   </div>
 }
