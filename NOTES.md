@@ -1,33 +1,21 @@
 # Notes
 
 ## Open questions
-The brief leaves these open. Each has the answer that the app gives today.
-
-- **What is someone's "delay"?** Three figures: the day their part would finish, how many days late
-  that is, and how many days the move costs them. Consent ends if any of the three grows past what
-  they agreed to, whatever the cause, even the mere passing of days.
-- **Does the asker's own delay count?** Yes. Asking is consent to what they were shown, and they're
-  asked again like anyone else. The alternative is to let their other parts become late unseen.
-- **May the shop lead overrule a refusal, or start jobs out of order?** No, since either would be a
-  move without consent. The lead can cancel a job, and has to say why.
-- **What if the person to ask is away?** The request waits. Silence is never consent.
-- **Who may join?** Only people who are invited, since the queue names parts of unreleased products.
-- **Should someone who is no longer hurt still read a request?** They can. So anyone that it passes
-  can read it, by bringing their date forward and back again, which shows in their job's history.
-- **How often may someone ask?** There's no limit, even after a refusal. Each request mails those it
-  would hurt, and is kept for good.
+There are none.
 
 ## Rules that must always hold
 
 ### Who may see and do what
-- A visitor sees nothing but the sign-in form.
+- A visitor sees nothing but the sign-in form. Joining is by invitation, since the queue names parts
+  of unreleased products.
 - A **designer** sees the queue, the finished jobs, the parts and the shop's hours. They order parts,
   and can change, cancel or ask to move up their own orders, and nobody else's.
 - A **shop lead** can do all that too. Only a lead keeps the list of parts, sets hours and capacity,
   starts jobs and marks them done. A lead can cancel any job, and invite designers.
 - An **admin** is a lead who also gives out roles.
 - A request, and what's written in it, is seen only by the person asking, the people it has been put
-  to, and the leads. Nobody else can tell that it exists, until its job moves.
+  to, and the leads. Nobody else can tell that it exists, until its job moves. Someone who has been
+  asked can go on reading it, even once it would no longer hurt them.
 - Anyone may take any name, even a colleague's. So the asker's sign-in address is beside their name on
   the request's screen, and in the body of each mail that asks a colleague for an answer. Designers
   see no other addresses.
@@ -37,7 +25,8 @@ The brief leaves these open. Each has the answer that the app gives today.
 - A new order joins the back of the queue.
 - A job finishes on the first day by which the shop has had the hours for it and for all the jobs
   ahead of it. It's late if that's after the day it's needed.
-- Jobs are started in the queue's order, and nothing jumps ahead of a job that has been started.
+- Jobs are started in the queue's order, and a lead can't start one out of it. Nothing jumps ahead of
+  a job that has been started.
 - A job that's done or cancelled stays that way, and nobody rewrites what happened to it.
 
 ### Moving up
@@ -47,9 +36,13 @@ The brief leaves these open. Each has the answer that the app gives today.
   already are. Someone whose part would finish later but still on time isn't asked. Asking is the
   asker's consent for their own parts.
 - Nobody's part is made late or later by a move that they haven't agreed to.
-- Nobody can agree, refuse or withdraw for someone else, not even an admin.
+- Nobody can agree, refuse or withdraw for someone else, not even an admin. A lead can't overrule a
+  refusal.
+- Silence is never consent. If the person to ask is away, the request waits.
 - People agree to the dates that they were shown. If someone's delay grows, their earlier consent no
-  longer counts, and they're asked again.
+  longer counts, and they're asked again. That goes for the asker's own delay too.
+- Delay is any of three figures: the day a part would finish, how many days late that is, and how
+  many days the move costs it. It may grow from any cause, even the mere passing of days.
 - Changing the shop's week, special days or time zone, or a part's or a job's hours, never changes
   the queue's order. A request that this leaves with nobody to ask is *held*: it stays open, and
   waits for its asker alone.
@@ -77,7 +70,8 @@ The brief leaves these open. Each has the answer that the app gives today.
 ### Orders
 - An order is for 1 to 99 of one part. Its owner can change its date and note, but not its part or
   quantity. Everyone can see a changed date in the job's history.
-- Its owner can cancel a job until it's started. After that only a lead can.
+- Its owner can cancel a job until it's started. After that only a lead can. A lead who cancels
+  someone else's job has to say why.
 - Several jobs can be started at once, and be done in any order. Start and Done can't be undone.
 - The queue holds at most 300 jobs, and two years of the shop's usual hours.
 - A part is retired and never deleted. Orders that were placed for it stand.
@@ -88,6 +82,8 @@ The brief leaves these open. Each has the answer that the app gives today.
 - A job has one open request at a time, which needs a reason if anyone has to be asked.
 - One refusal ends a request. Someone who agreed can still refuse until the job has moved. The asker
   may ask again, and starts with no colleague's consent.
+- There's no limit on asking, even after a refusal. Each request mails those it would hurt, and is
+  kept for good.
 - Who is asked follows the queue. A request that isn't held goes through by itself once nobody is
   left to ask, and if several can, the oldest goes first. Start and Done never hold a request.
 - When a request is held, its asker is mailed once, and their screens say that the shop's figures
