@@ -111,6 +111,16 @@ def seconds_for_a_small_change(lead):
     )
 
 
+def set_part_hours(lead, hours):
+    part = lead.call("parts/list")[0]
+    change = {"was": part["details"], "now": part["details"] | {"hours": hours}}
+    lead.call("parts/change", id=part["id"], change=change)
+
+
+def held_requests(ann):
+    return [it["id"] for it in ann.call("requests/open") if it["is_held"]]
+
+
 server = start_server()
 try:
     wait_for(lambda: urllib.request.urlopen(f"{URL}/healthz"))
@@ -136,6 +146,16 @@ try:
     print(f"a move took {seconds_for(lambda: agree(bo, requests[-1])):.2f} s")
     assert [job["number"] for job in ann.call("queue/list")] == [MAX_JOBS, *range(1, MAX_JOBS)]
     assert len(ann.call("requests/open")) == REQUESTS - 1
+
+    # On this figure the whole queue is made in a day, so no request has anybody left to ask.
+    print(f"a slip took {seconds_for(lambda: set_part_hours(lead, 0.01)):.2f} s")
+    assert held_requests(ann) == requests[:-1]
+    print(f"the asker's yes took {seconds_for(lambda: agree(ann, requests[-2])):.2f} s")
+    print(f"the correction took {seconds_for(lambda: set_part_hours(lead, 13)):.2f} s")
+    assert held_requests(ann) == []
+    numbers = [job["number"] for job in ann.call("queue/list")]
+    assert numbers == [MAX_JOBS, MAX_JOBS - 1, *range(1, MAX_JOBS - 1)]
+    assert bo.call("requests/asker_address", id=requests[0]) == "ann@example.com"
 finally:
     server.terminate()
     server.wait()
