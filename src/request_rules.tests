@@ -163,6 +163,12 @@ test "a request is granted just when all have agreed" {
   }).contains("just when all have agreed")
 }
 
+test "a request is only held while it lacks no consent" {
+  held = Request { ..cys_request, is_held: true }
+  expect not allows(requests_wait_just_for_consent, cys_request, held)
+  expect allows(requests_wait_just_for_consent, cys_request, Request { ..held, setbacks: [] })
+}
+
 test "only the asker withdraws a request, and only someone it hurts says no" {
   withdrawn = Request { ..cys_request, status: :withdrawn }
   bo_declined = Request { ..cys_request, status: :declined("bo") }
