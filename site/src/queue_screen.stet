@@ -133,7 +133,9 @@ view JobCell(job: QueuedJob) {
     <span class="place" class.started={job.is_started}>"{job.place}"</span>
     <div>
       <a class="job-title" href="/jobs/{job.number}">{job.title}</a>
-      <small>"Job {job.number} · {if job.is_mine { "You" } else { job.owner }} · {work_text(job)}"</small>
+      <small>
+        "Job {job.number} · {if job.is_mine { "You" } else { job.owner }} · {work_text(job)}"
+      </small>
     </div>
   </div>
 }
