@@ -1,7 +1,11 @@
 # Notes
 
 ## Open questions
-There are none.
+- "Two years ahead" for an earliest day is taken to be the 104 weeks that every other date gets. From
+  1 March 2027, the last day allowed is 26 February 2029. Should it be two calendar years?
+- While a job is blocked, a cancellation or a smaller estimate can make someone else late, by letting
+  a bigger job into the wait that theirs was filling. Nobody is asked or mailed, as it's neither a
+  move nor a block. Should they be mailed?
 
 ## Rules that must always hold
 
@@ -11,7 +15,7 @@ There are none.
 - A **designer** sees the queue, the finished jobs, the parts and the shop's hours. They order parts,
   and can change, cancel or ask to move up their own orders, and nobody else's.
 - A **shop lead** can do all that too. Only a lead keeps the list of parts, sets hours and capacity,
-  starts jobs and marks them done. A lead can cancel any job, and invite designers.
+  blocks jobs, starts them and marks them done. A lead can cancel any job, and invite designers.
 - An **admin** is a lead who also gives out roles.
 - A request, and what's written in it, is seen only by the person asking, the people it has been put
   to, and the leads. Nobody else can tell that it exists, until its job moves. Someone who has been
@@ -23,18 +27,24 @@ There are none.
 
 ### The queue
 - A new order joins the back of the queue.
-- A job finishes on the first day by which the shop has had the hours for it and for all the jobs
-  ahead of it. It's late if that's after the day it's needed.
-- Jobs are started in the queue's order, and a lead can't start one out of it. Nothing jumps ahead of
-  a job that has been started.
+- Taken in the queue's order, each job gets the earliest unbroken stretch of the shop's hours that's
+  long enough, that no job ahead has taken, and that doesn't begin before its earliest day. Nights and
+  closed days don't break a stretch. It finishes on the day of its last hour, and is late if that's
+  after the day it's needed.
+- No job is scheduled or started before its earliest day, and no hour goes to two jobs.
+- Only the waiting job whose stretch comes first can be started, and not while it's blocked. It then
+  goes just behind the jobs already started, and the rest keep their order.
+- Starting a job never in itself changes anybody's finishing day.
+- Nothing jumps ahead of a job that has been started.
 - A job that's done or cancelled stays that way, and nobody rewrites what happened to it.
 
 ### Moving up
-- A job moves up only because its owner asked, and to just ahead of the first waiting job that they
-  asked to pass.
+- Unless it's being started, a job moves up only because its owner asked, and to just ahead of the
+  first waiting job that they asked to pass.
+- A blocked job never moves up, and has no open request. Anyone may ask to pass one.
 - Consent is needed from exactly the people whose parts would become late, or later than they
-  already are. Someone whose part would finish later but still on time isn't asked. Asking is the
-  asker's consent for their own parts.
+  already are, wherever those are in the queue. Someone whose part would finish later but still on
+  time isn't asked. Asking is the asker's consent for their own parts.
 - Nobody's part is made late or later by a move that they haven't agreed to.
 - Nobody can agree, refuse or withdraw for someone else, not even an admin. A lead can't overrule a
   refusal.
@@ -43,9 +53,9 @@ There are none.
   longer counts, and they're asked again. That goes for the asker's own delay too.
 - Delay is any of three figures: the day a part would finish, how many days late that is, and how
   many days the move costs it. It may grow from any cause, even the mere passing of days.
-- Changing the shop's week, special days or time zone, or a part's or a job's hours, never changes
-  the queue's order. A request that this leaves with nobody to ask is *held*: it stays open, and
-  waits for its asker alone.
+- Changing the shop's week, special days or time zone, a part's or a job's hours, or a job's block,
+  never changes the queue's order. A request that this leaves with nobody to ask is *held*: it stays
+  open, and waits for its asker alone.
 - A held request moves only on its asker's own yes, and only if nobody's consent is missing then. No
   night and no other change moves it.
 - Any other request moves as soon as everyone whose consent is needed has given it.
@@ -54,9 +64,10 @@ There are none.
 ## Other rules that a user would notice
 
 ### Dates
-- The shop makes jobs in the queue's order, sharing one daily capacity. It begins with 8 hours a day,
-  Monday to Friday, in UTC. Today counts as a whole day, less the hours of jobs marked done today.
-  Those never use more than the day had at the time, so overtime that's added afterward is all free.
+- The jobs share one daily capacity. The shop begins with 8 hours a day, Monday to Friday, in UTC.
+  Today counts as a whole day, less the hours of jobs marked done today. Those never use more than
+  the day had at the time, so overtime that's added afterward is all free.
+- The shop is "booked through" the latest finishing day, whichever job has it.
 - If a new time zone puts the shop back into yesterday, that day has no hours left.
 - A started job's hours count down each night by the day's capacity. If they run out before it's
   marked done, it's shown as past its estimate, and as finishing on the next day with hours left.
@@ -73,13 +84,31 @@ There are none.
 - Its owner can cancel a job until it's started. After that only a lead can. A lead who cancels
   someone else's job has to say why.
 - Several jobs can be started at once, and be done in any order. Start and Done can't be undone.
-- The queue holds at most 300 jobs, and two years of the shop's usual hours.
+- The queue holds at most 300 jobs, and two years of the shop's usual hours. Blocked jobs count, but
+  hours that go unused don't.
 - A part is retired and never deleted. Orders that were placed for it stand.
+
+### Blocks
+- A lead can give a waiting job an earliest day, from tomorrow to two years ahead, with a reason of up
+  to 500 characters. It's *blocked* until that day begins in the shop's zone, and meanwhile a lead can
+  change the day or the reason, or lift the block. Saving a block unchanged does nothing.
+- A new time zone that puts the shop back before a waiting job's earliest day blocks it again.
+- A blocked job keeps its place, and can still be changed, estimated and cancelled.
+- Everyone sees the day in its row, and the day and reason on its screen. Its history has each block,
+  change and lift, but nothing for a block that runs out.
+- If the next job to start is blocked, the queue's screen says which it is, and until when.
+- When a block is set, changed or lifted, the job's owner is mailed its finishing day, and any
+  earliest day and reason. Anyone whose other parts that makes late or later is given those parts and
+  their new days. That's one mail each, even for the owner, and none for the lead who did it.
 
 ### Requests
 - A move that makes no colleague late happens at once. If a request waits, and comes to cost the
   asker's other parts more than they were shown, they have to say yes again or withdraw it.
 - A job has one open request at a time, which needs a reason if anyone has to be asked.
+- The asker sees how many parts each place would hurt, and for the place that they choose, whose they
+  are and their dates. The next job to start can ask too, if a waiting job is ahead of it.
+- Blocking a job ends its open request, and the asker is told why. Lifting the block doesn't bring it
+  back. A request also ends if its own job is started.
 - One refusal ends a request. Someone who agreed can still refuse until the job has moved. The asker
   may ask again, and starts with no colleague's consent.
 - There's no limit on asking, even after a refusal. Each request mails those it would hurt, and is
