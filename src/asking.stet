@@ -26,7 +26,7 @@ pub data Plan { job: QueuedJob, started: List<QueuedJob>, places: List<Place> }
 export query plan(user: User, db: State, now: Now, number: Int) -> Plan {
   _ = access.job(db, user, number, :plan)
   outlook = Outlook(db, now)
-  Outlook { slots, runway } = outlook
+  Outlook { slots, runway, .. } = outlook
   from = place_in_queue(outlook, number)
   var plan = Plan { job: queue.queued_job(db, user, outlook, from), started: [], places: [] }
   for to in 0..from {

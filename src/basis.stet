@@ -30,6 +30,7 @@ pub spec fn Basis.gives(self, queue: [Int], outlook: Outlook) -> Bool {
   spent = if today == @progress.day { @progress.spent } else { 0 }
   outlook.runway.follows(@calendar, today, spent)
     and @has_slots(queue, outlook.slots, @progress.hours_since(@calendar, today))
+    and outlook.runway.allots(outlook.slots, outlook.stretches)
 }
 
 // Each started job has had what was left of `hours_since` after the started jobs ahead of it.

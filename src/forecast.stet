@@ -2,6 +2,7 @@
 import time { Date }
 import ../share/calendar { Calendar, days_after }
 import ../share/hours { Hours }
+import ./stretches { Diary, Stretch, least_work }
 
 // What a forecast needs to know about a job.
 pub data Slot {
@@ -10,13 +11,14 @@ pub data Slot {
   hours_left: Hours,
   need_by: Date,
   is_started: Bool = false,
+  blocked_until: Date? = none,
 } where hours_left >= 0
 
 // `totals[n]` is how many hours the shop will have had by the end of the nth day after today.
 pub type Runway { pub readonly today: Date, pub readonly totals: List<Hours> }
-
-// A job that has used up its estimate isn't done yet, so it still needs the shop to be open.
-const least_work: Hours = 0.01
+  claim every later in 0..@totals.size {
+    every earlier in 0..=later { 0 <= @totals[earlier] <= @totals[later] }
+  }
 
 pub spec fn Runway.follows(self, shop: Calendar, today: Date, spent: Hours) -> Bool {
   @today == today
@@ -27,14 +29,23 @@ pub spec fn Runway.follows(self, shop: Calendar, today: Date, spent: Hours) -> B
     }
 }
 
-// Makes a runway that's long enough for `work`. `spent` is how much of today has been used already.
-pub fn Runway.new(shop: Calendar, today: Date, spent: Hours, work: Hours) -> Runway {
+// Makes a runway that's long enough for `slots` in any order, and `extra` hours behind them.
+// `spent` is how much of today has been used already.
+pub fn Runway.new(
+  shop: Calendar,
+  today: Date,
+  spent: Hours,
+  slots: [Slot],
+  extra: Hours = 0,
+) -> Runway {
   claim result.follows(shop, today, spent)
-  claim result.totals[result.totals.size - 1] >= work
 
+  // At worst, all of the work comes after the longest wait.
+  longest_wait = slots.map(slot => slot.days_to_wait(today)).max() else 0
+  work = max(total_hours(slots) + extra, least_work)
   var total = max(0, shop.hours_on(today) - spent)
   var totals: List<Hours> = [total]
-  while total < max(work, least_work) {
+  while totals.size <= longest_wait or total < totals[longest_wait] + work {
     invariant totals.size > 0 and total == totals[totals.size - 1]
 
     total += shop.hours_on(days_after(today, totals.size))
@@ -44,31 +55,63 @@ pub fn Runway.new(shop: Calendar, today: Date, spent: Hours, work: Hours) -> Run
   Runway { today, totals }
 }
 
+fn Slot.days_to_wait(self, today: Date) -> Int {
+  max(0, time.days_between(today, @blocked_until else today))
+}
+
 // How many days after today the shop will first have had the hours for `work`.
-pub fn Runway.days_for(self, work: Hours) -> Int {
+fn Runway.days_for(self, work: Hours) -> Int {
   claim 0 <= result < @totals.size
   claim @totals[result] >= work and @totals[result] > 0
   claim every n in 0..result { @totals[n] < work or @totals[n] <= 0 }
 
-  @totals.find_where(total => total >= max(work, least_work))
-    else panic("a runway is made long enough for the whole queue")
+  days = @totals.partition_point(total => total < max(work, least_work))
+  if days == @totals.size { panic("a runway is made long enough for the whole queue") }
+  days
 }
 
 pub fn total_hours(slots: [Slot]) -> Hours { slots.sum(slot => slot.hours_left) }
 
-// The day that the job at `place` will finish, if the shop works through `slots` in order.
-pub fn Runway.finish(self, slots: [Slot], place: Int) -> Date {
-  require 0 <= place < slots.size
-  claim time.days_between(@today, result)
-    == @days_for(slots[..place + 1].sum(slot => slot.hours_left))
-
-  days_after(@today, @days_for(total_hours(slots[..place + 1])))
+// The hours that the shop will have had before the job's earliest day.
+pub fn Runway.hours_before(self, slot: Slot) -> Hours {
+  days = slot.days_to_wait(@today)
+  if days == 0 { 0 } else { @totals[days - 1] }
 }
 
-// The day that work on the job at `place` will begin.
-pub fn Runway.start(self, slots: [Slot], place: Int) -> Date {
+// Each job has the earliest stretch that's long enough, that no job ahead has taken, and that
+// doesn't begin before its earliest day.
+pub spec fn Runway.allots(self, slots: [Slot], stretches: [Stretch]) -> Bool {
+  stretches.size == slots.size and every place in 0..slots.size {
+    slot = slots[place]
+    stretches[place].is_first_fit(stretches[..place], @hours_before(slot), slot.hours_left)
+  }
+}
+
+// The hours that each job gets, if the queue is in the order of `slots`.
+pub fn Runway.stretches(self, slots: [Slot]) -> List<Stretch> {
+  claim @allots(slots, result)
+
+  var diary = Diary(), stretches = List<Stretch>()
+  for slot in slots {
+    stretches.push(diary.book(@hours_before(slot), slot.hours_left))
+  }
+
+  stretches
+}
+
+pub fn Runway.first_day(self, stretch: Stretch) -> Date {
+  days_after(@today, @days_for(min(stretch.from + least_work, stretch.to)))
+}
+
+pub fn Runway.last_day(self, stretch: Stretch) -> Date {
+  claim time.days_between(@today, result) == @days_for(stretch.to)
+
+  days_after(@today, @days_for(stretch.to))
+}
+
+// The day that the job at `place` will finish. For several jobs, work out the stretches just once.
+pub fn Runway.finish(self, slots: [Slot], place: Int) -> Date {
   require 0 <= place < slots.size
 
-  first_work = min(slots[place].hours_left, least_work)
-  days_after(@today, @days_for(total_hours(slots[..place]) + first_work))
+  @last_day(@stretches(slots)[place])
 }

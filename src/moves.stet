@@ -2,6 +2,7 @@
 // queue, so what they claim is proved for every queue and every calendar.
 import ../share/setback { Setback }
 import ./forecast { Runway, Slot }
+import ./stretches { Stretch }
 
 // The job at `from` goes to `to`, and those in between each drop one place. Places count from 0.
 pub data Move { from: Size, to: Size } where to < from
@@ -34,13 +35,13 @@ pub fn Move.new_place(self, place: Int) -> Int {
 pub fn Move.effect(self, slots: [Slot], runway: Runway, place: Int) -> Setback {
   require @from < slots.size and 0 <= place < slots.size
 
-  @compare(slots, @apply(slots), runway, place)
+  (before, after) = (runway.stretches(slots), runway.stretches(@apply(slots)))
+  compare(slots[place], runway, before[place], after[@new_place(place)])
 }
 
-fn Move.compare(self, slots: [Slot], moved: [Slot], runway: Runway, place: Int) -> Setback {
-  Slot { job, owner_id, need_by, .. } = slots[place]
-  (was, becomes) = (runway.finish(slots, place), runway.finish(moved, @new_place(place)))
-  Setback { job, owner_id, need_by, was, becomes }
+fn compare(slot: Slot, runway: Runway, before: Stretch, after: Stretch) -> Setback {
+  Slot { job, owner_id, need_by, .. } = slot
+  Setback { job, owner_id, need_by, was: runway.last_day(before), becomes: runway.last_day(after) }
 }
 
 // The brief's words: the part would become late, or would be later than it already is.
@@ -49,7 +50,8 @@ spec fn Move.hurts(self, slots: [Slot], runway: Runway, place: Int) -> Bool {
   becomes > slots[place].need_by.day_number() and becomes > runway.finish(slots, place).day_number()
 }
 
-// The jobs that the move would make late or later, including any of the mover's own.
+// The jobs that the move would make late or later, including any of the mover's own. One that's
+// behind the mover is hurt if the move takes the wait that it was filling.
 pub fn Move.setbacks(self, slots: [Slot], runway: Runway) -> List<Setback> {
   require @from < slots.size
   claim every place in 0..slots.size {
@@ -62,8 +64,11 @@ pub fn Move.setbacks(self, slots: [Slot], runway: Runway) -> List<Setback> {
     }
   }
 
-  moved = @apply(slots)
-  effects = List.filled_by(slots.size, place => @compare(slots, moved, runway, place))
+  (before, after) = (runway.stretches(slots), runway.stretches(@apply(slots)))
+  effects = List.filled_by(
+    slots.size,
+    place => compare(slots[place], runway, before[place], after[@new_place(place)]),
+  )
   effects.filter(effect => effect.is_harmful())
 }
 

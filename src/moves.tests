@@ -1,8 +1,8 @@
 import ../share/calendar { Calendar }
-import ./forecast { slot, total_hours }
+import ./forecast { blocked, slot }
 import ./main { march }
 
-fn runway_for(slots: [Slot]) -> Runway { Runway(Calendar {}, march(1), 0, total_hours(slots)) }
+fn runway_for(slots: [Slot]) -> Runway { Runway(Calendar {}, march(1), 0, slots) }
 
 fn setback(job: Int, owner_id: Str, need_by: Int, was: Int, becomes: Int) -> Setback {
   Setback { job, owner_id, need_by: march(need_by), was: march(was), becomes: march(becomes) }
@@ -24,8 +24,20 @@ test "a move hurts those it makes late or later, and not those with time to spar
     == [setback(1, "ann", 1, 1, 2), setback(3, "cy", 1, 3, 4), setback(4, "di", 4, 4, 5)]
 }
 
-test "a move hurts nobody that it doesn't pass" {
+test "with nothing blocked, a move hurts nobody that it doesn't pass" {
   expect Move { from: 2, to: 1 }.setbacks(week_of_jobs, runway_for(week_of_jobs)).is_empty()
+}
+
+test "a move past a blocked job can hurt one behind, and costs more or less by how far it goes" {
+  // They finish on the 2nd, 4th, 8th and 1st.
+  slots = [
+    blocked(slot(1, "ann", 8, 2), 2), slot(2, "bo", 16, 4), slot(3, "cy", 16, 2),
+    slot(4, "di", 8, 1),
+  ]
+  runway = runway_for(slots)
+  expect Move { from: 2, to: 1 }.setbacks(slots, runway) == [setback(2, "bo", 4, 4, 8)]
+  expect Move { from: 2, to: 0 }.setbacks(slots, runway)
+    == [setback(1, "ann", 2, 2, 3), setback(2, "bo", 4, 4, 5), setback(4, "di", 1, 1, 8)]
 }
 
 test "a late job isn't hurt if it still finishes on the same day" {

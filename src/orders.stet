@@ -2,10 +2,9 @@
 import calls { Edit, Seen }
 import time { Date }
 import server/backend { Now, Tx, User }
-import ../share/calendar { days_after }
 import ../share/hours { Hours }
 import ./access
-import ./forecast { total_hours }
+import ./forecast { Slot }
 import ./notices
 import ./outlook { Outlook }
 import ./parts
@@ -18,12 +17,15 @@ pub data Order { part_id: Text, quantity: Quantity = 1, need_by: Date, note: Not
 pub data Quote { hours: Hours, finish: Date }
 
 // When a new order would be ready, from the back of the queue.
-export query quote(_: User, db: State, now: Now, part_id: Text, quantity: Quantity) -> Quote? {
+export query quote(user: User, db: State, now: Now, part_id: Text, quantity: Quantity) -> Quote? {
   hours = (try db.parts.get(part_id)).hours * quantity
   if not outlook.fits(db, extra: hours) { return none }
-  Outlook { slots, runway } = Outlook(db, now, extra: hours)
-  Quote { hours, finish: days_after(runway.today, runway.days_for(total_hours(slots) + hours)) }
+  Outlook { slots, runway, .. } = Outlook(db, now, extra: hours)
+  new = Slot { job: next_number(db), owner_id: user.id, hours_left: hours, need_by: runway.today }
+  Quote { hours, finish: runway.finish(slots + [new], slots.size) }
 }
+
+fn next_number(db: State) -> Int { db.jobs.size() + 1 }
 
 // Adds a job at the back of the queue, and returns its number.
 export mutation place(user: User, edit db: State, edit tx: Tx, order: Order) -> Int {
@@ -40,7 +42,7 @@ export mutation place(user: User, edit db: State, edit tx: Tx, order: Order) -> 
 
   outlook.check_fits(db, extra: part.hours * quantity)
 
-  number = db.jobs.size() + 1
+  number = next_number(db)
   db.jobs.insert(number, Job { owner_id: user.id, part_id, quantity, need_by, note })
   db.queue.push(number)
   db.record(tx, number, :ordered)

@@ -8,8 +8,10 @@ import ./forecast { Runway, Slot, total_hours }
 import ./progress { Progress }
 import ./shop_time
 import ./state { State }
+import ./stretches { Stretch }
 
-pub data Outlook { slots: List<Slot>, runway: Runway }
+// `stretches` has the hours that each of the slots gets.
+pub data Outlook { slots: List<Slot>, runway: Runway, stretches: List<Stretch> }
 
 // `extra` leaves room on the runway for work that hasn't been ordered yet.
 pub fn Outlook.new(db: State, now: Moment, extra: Hours = 0) -> Outlook {
@@ -21,18 +23,19 @@ pub fn Outlook.new(db: State, now: Moment, extra: Hours = 0) -> Outlook {
   today = db.progress.first_uncounted(shop_time.today(db.calendar, now))
   var slots = saved_slots(db)
   db.progress.work_off(edit slots, db.calendar, today)
-  runway = Runway(db.calendar, today, db.progress.spent_on(today), total_hours(slots) + extra)
-  Outlook { slots, runway }
+  runway = Runway(db.calendar, today, db.progress.spent_on(today), slots, extra: extra)
+  Outlook { stretches: runway.stretches(slots), slots, runway }
 }
 
-pub fn Outlook.finish(self, place: Int) -> Date { @runway.finish(@slots, place) }
+pub fn Outlook.start(self, place: Int) -> Date { @runway.first_day(@stretches[place]) }
+pub fn Outlook.finish(self, place: Int) -> Date { @runway.last_day(@stretches[place]) }
 
 pub fn Outlook.place_of(self, job: Int) -> Size? { @slots.find_where(slot => slot.job == job) }
 
 // Call this before changing what's started or how many hours the shop has, so that the change
 // doesn't reach back to days that have passed.
 pub fn save_progress(edit db: State, now: Moment) {
-  Outlook { slots, runway } = Outlook(db, now)
+  Outlook { slots, runway, .. } = Outlook(db, now)
   if runway.today <= db.progress.day { return }
   worked = Map.of(
     slots.filter(slot => slot.is_started),

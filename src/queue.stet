@@ -47,7 +47,7 @@ pub fn queued_job(db: State, user: User, outlook: Outlook, place: Int) -> Queued
     is_started: slot.is_started,
     hours_left: slot.hours_left,
     need_by: slot.need_by,
-    start: outlook.runway.start(outlook.slots, place),
+    start: outlook.start(place),
     finish,
     days_late: days_late(finish, slot.need_by),
     request_id: access.open_request_for(db, user, slot.job),

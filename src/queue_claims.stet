@@ -131,7 +131,7 @@ spec fn is_to_be_passed(slot: Slot, request: Request) -> Bool {
 
 // The dates that the request shows are those that the move would bring about.
 pub spec fn has_dates(request: Request, move: Move, outlook: Outlook) -> Bool {
-  Outlook { slots, runway } = outlook
+  Outlook { slots, runway, .. } = outlook
   move.from < slots.size
     and request.setbacks == move.setbacks(slots, runway)
     and request.gain == move.effect(slots, runway, move.from)

@@ -203,11 +203,10 @@ fn moved_by(request: Request, slots: [Slot]) -> List<Slot>? {
 
 fn has_consents_due(request: Request, slots: [Slot], runway: Runway) -> Bool {
   moved = moved_by(request, slots) else return false
-  for place in 1..slots.size {
-    // Each job that's passed drops back one place.
-    Slot { job, owner_id, need_by, .. } = moved[place]
-    if job != slots[place - 1].job { continue }
-    (was, becomes) = (runway.finish(slots, place - 1), runway.finish(moved, place))
+  (before, after) = (finishes(slots, runway), finishes(moved, runway))
+  for slot in slots {
+    Slot { job, owner_id, need_by, .. } = slot
+    (was, becomes) = (before[job], after[job])
     setback = Setback { job, owner_id, need_by, was, becomes }
     if becomes > need_by and becomes > was and not is_agreed(setback, request.consents) {
       return false
@@ -217,6 +216,16 @@ fn has_consents_due(request: Request, slots: [Slot], runway: Runway) -> Bool {
   true
 }
 
+// The day that each job would finish, by its number.
+fn finishes(slots: [Slot], runway: Runway) -> Map<Int, Date> {
+  var days = Map<Int, Date>()
+  for place, stretch in runway.stretches(slots) {
+    days[slots[place].job] = runway.last_day(stretch)
+  }
+
+  days
+}
+
 // Whatever order the moves were made in, this looks at where they leave each job.
 pub fn delays_are_agreed(before: State, after: State, now: Moment) -> Bool {
   unmoved = unmoved_queue(before, after)
@@ -224,10 +233,10 @@ pub fn delays_are_agreed(before: State, after: State, now: Moment) -> Bool {
 
   granted = newly_granted(before, after)
   outlook = Outlook(after, now)
-  unmoved_slots = in_order(outlook.slots, unmoved)
-  for old_place, slot in unmoved_slots {
-    finish = outlook.finish(outlook.place_of(slot.job) else return false)
-    is_hurt = finish > slot.need_by and finish > outlook.runway.finish(unmoved_slots, old_place)
+  was = finishes(in_order(outlook.slots, unmoved), outlook.runway)
+  for place, slot in outlook.slots {
+    finish = outlook.finish(place)
+    is_hurt = finish > slot.need_by and finish > was[slot.job]
     if is_hurt and not granted.any(request => accepts(request, slot, finish)) { return false }
   }
 
