@@ -12,7 +12,7 @@ pub fn is_admin(user: User) -> Bool { user.role >= Role.admin.rank() }
 
 // ## Jobs
 
-pub type JobAction = read | change | cancel | plan | move_up | estimate | start | finish
+pub type JobAction = read | change | cancel | plan | move_up | estimate | block | start | finish
 
 // Returns the job if `user` may do `action` to it. Otherwise the page shows why they may not.
 pub fn job(db: State, user: User, number: Int, action: JobAction) -> Job {
@@ -42,22 +42,22 @@ fn job_refusal(db: State, user: User, number: Int, action: JobAction) -> Str? {
 
 // In these tables, the first row that matches wins.
 table who_may(action: JobAction, stage: Stage, is_lead: Bool, is_owner: Bool) -> Str? {
-  :start or :finish or :estimate          | _        | false | _     => "Only the shop lead can do that."
-  :cancel                                 | _        | true  | _     => none
-  :change or :cancel or :plan or :move_up | _        | _     | false => "That isn't your order."
-  :cancel                                 | :started | _     | _     => "That job has been started, so ask the shop lead to cancel it."
-  _                                       | _        | _     | _     => none
+  :start or :finish or :estimate or :block | _        | false | _     => "Only the shop lead can do that."
+  :cancel                                  | _        | true  | _     => none
+  :change or :cancel or :plan or :move_up  | _        | _     | false => "That isn't your order."
+  :cancel                                  | :started | _     | _     => "That job has been started, so ask the shop lead to cancel it."
+  _                                        | _        | _     | _     => none
 }
 
 table when_possible(action: JobAction, stage: Stage, is_next: Bool) -> Str? {
-  :read              | _          | _     => none
-  _                  | :done      | _     => "That job is already done."
-  _                  | :cancelled | _     => "That job has been cancelled."
-  :start or :move_up | :started   | _     => "That job has already been started."
-  :start             | :waiting   | false => "That job isn't next. Jobs are started in the queue's order."
-  :move_up           | :waiting   | true  => "That job is already the next to start."
-  :finish            | :waiting   | _     => "That job hasn't been started yet."
-  _                  | _          | _     => none
+  :read                        | _          | _     => none
+  _                            | :done      | _     => "That job is already done."
+  _                            | :cancelled | _     => "That job has been cancelled."
+  :start or :move_up or :block | :started   | _     => "That job has already been started."
+  :start                       | :waiting   | false => "That job isn't next. Jobs are started in the queue's order."
+  :move_up                     | :waiting   | true  => "That job is already the next to start."
+  :finish                      | :waiting   | _     => "That job hasn't been started yet."
+  _                            | _          | _     => none
 }
 
 // ## Requests

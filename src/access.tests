@@ -11,7 +11,8 @@ import ./parts { PartDetails }
 import ./people { invited }
 import ./queue
 import ./shop {
-  Shop, agree, ask, cancel, estimate, open_shop, order, own_setbacks, proposal, set_need_by,
+  Shop, agree, ask, block, cancel, estimate, lift, open_shop, order, own_setbacks, proposal,
+  set_need_by,
 }
 import ./asking
 
@@ -134,6 +135,8 @@ fn try_writes(outsider: TestClient) {
   set_need_by(outsider, first, 30)
   _ = ask(outsider, order(outsider, "Grille", 31), ahead_of: first)
   estimate(outsider, first, 1) catch e { expect e.kind is :forbidden }
+  block(outsider, first, 8) catch e { expect e.kind is :forbidden }
+  lift(outsider, first) catch e { expect e.kind is :forbidden }
   cancel(outsider, first)
 }
 
@@ -168,6 +171,7 @@ fn set_up_users(name: Str) -> Customer {
     staff_only: [
       "/_calls/people/*",
       "/_calls/bench/*",
+      "/_calls/blocks/*",
       "/_calls/parts/* except /_calls/parts/list",
       "/_calls/capacity/* except /_calls/capacity/show",
     ],
@@ -183,6 +187,8 @@ fn use_the_shop(lead: TestClient, user: TestClient, colleague: TestClient) {
   (theirs, own) = (order(colleague, part, 1), order(user, part, 2))
   set_need_by(user, own, 1)
   estimate(lead, own, 16)
+  block(lead, own, 8)
+  lift(lead, own)
   user.send(Server.answers.withdraw(ask(user, own, ahead_of: theirs)))
   colleague.send(Server.answers.decline(ask(user, own, ahead_of: theirs), "Not this time."))
   agree(colleague, ask(user, own, ahead_of: theirs))

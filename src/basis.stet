@@ -45,6 +45,7 @@ spec fn Basis.has_slot(self, number: Int, slot: Slot, hours_over: Hours) -> Bool
   worked = if slot.is_started { max(0, hours_over) } else { 0 }
   (slot.job, slot.owner_id, slot.need_by) == (number, job.owner_id, job.need_by)
     and slot.is_started == (job.stage == :started)
+    and slot.blocked_until == job.block_on(shop_time.today(@calendar, @now))?.until
     and slot.hours_left == max(0, @saved_hours(number) - worked)
 }
 

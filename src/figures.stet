@@ -1,5 +1,6 @@
 // The figures that a lead enters and that dates depend on: the shop's week, special days and time
-// zone, and the hours of the queue's jobs. A new figure may be a slip, so it never moves a job.
+// zone, and the hours and blocks of the queue's jobs. A new figure may be a slip, so it never moves
+// a job.
 import time { Date }
 import ./state { State }
 
@@ -14,7 +15,12 @@ pub fn have_changed(before: State, after: State) -> Bool {
     after.hours_for(after.job(number)) == before.hours_for(before.job(number))
   }
 
-  not keeps_calendar(before, after) or before.queue.any(it => not keeps_hours(before, after, it))
+  // Nor does it miss one to a waiting job's block.
+  claim result or every number in before.queue {
+    after.job(number).stage is not :waiting or after.job(number).block == before.job(number).block
+  }
+
+  not keeps_calendar(before, after) or before.queue.any(it => not keeps_job(before, after, it))
 }
 
 // Saving progress forgets the special days that have passed, which changes no figure.
@@ -28,7 +34,9 @@ fn keeps_calendar(before: State, after: State) -> Bool {
 }
 
 // This runs before the rules, so they haven't yet refused a change that removes a part.
-fn keeps_hours(before: State, after: State, number: Int) -> Bool {
-  job = after.job(number)
-  after.parts.has(job.part_id) and after.hours_for(job) == before.hours_for(before.job(number))
+fn keeps_job(before: State, after: State, number: Int) -> Bool {
+  (was, job) = (before.job(number), after.job(number))
+  after.parts.has(job.part_id)
+    and after.hours_for(job) == before.hours_for(was)
+    and (job.block == was.block or job.stage is not :waiting)
 }

@@ -11,8 +11,8 @@ import ./parts { PartDetails }
 import ./main { march, play }
 import ./notices { news }
 import ./shop {
-  Shop, agree, ask, cancel, estimate, finishes, numbers, open_shop, order, own_setbacks, part_id,
-  set_need_by, rush_request, summary,
+  Shop, agree, ask, block, cancel, estimate, finishes, lift, numbers, open_shop, order,
+  own_setbacks, part_id, set_need_by, rush_request, summary,
 }
 import ./requests
 
@@ -101,6 +101,17 @@ test "a slip in a job's hours moves nothing" {
     estimate(lead, 2, 16)
     expect numbers(cy) == [1, 2] and finishes(cy) == [1, 3]
     expect summary(cy, id).waiting_for == ["ann"]
+  })
+}
+
+test "a block that leaves nobody to ask holds the request, until it's lifted" {
+  play(() => {
+    (Shop { lead, cy, .. }, id) = waiting_for_bo()
+    block(lead, 2, 8)
+    expect numbers(cy) == [1, 2, 3, 4] and finishes(cy) == [1, 8, 2, 3]
+    expect summary(cy, id).is_held and summary(cy, id).waiting_for == ["cy"]
+    lift(lead, 2)
+    expect numbers(cy) == [1, 2, 3, 4] and summary(cy, id).waiting_for == ["bo"]
   })
 }
 

@@ -6,7 +6,8 @@ import ./account
 import ./orders { Terms }
 import ./outlook { Outlook }
 import ./queue { QueuedJob }
-import ./records { Happening, Stage }
+import ./records { Block, Happening, Stage }
+import ./shop_time
 import ./state { State }
 
 pub data Line { key position: Int, at: Moment, by: Text, what: Happening }
@@ -19,6 +20,7 @@ pub data JobDetails {
   stage: Stage,
   hours: Hours,
   terms: Terms,
+  block: Block?,        // only while it's in force
   queued: QueuedJob?,   // none once it's done or cancelled
   history: List<Line>,  // newest first
   may_change: Bool,
@@ -36,6 +38,7 @@ export query show(user: User, db: State, now: Now, number: Int) -> JobDetails {
     stage: job.stage,
     hours: db.hours_for(job),
     terms: Terms(job),
+    block: job.block_on(shop_time.today(db.calendar, now)),
     queued: db.queue.find(number).map(place => queue.queued_job(db, user, Outlook(db, now), place)),
     history: history_of(db, number),
     may_change: access.may(db, user, number, :change),

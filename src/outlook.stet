@@ -4,7 +4,7 @@ import time { Date }
 import ../share/calendar { horizon_weeks }
 import ../share/hours { Hours }
 import ./basis { basis_of }
-import ./forecast { Runway, Slot, total_hours }
+import ./forecast { Runway, Slot }
 import ./progress { Progress }
 import ./shop_time
 import ./state { State }
@@ -20,8 +20,9 @@ pub fn Outlook.new(db: State, now: Moment, extra: Hours = 0) -> Outlook {
   // Hours that have been counted against the started jobs are never offered again.
   claim result.runway.today.day_number() >= db.progress.day.day_number()
 
-  today = db.progress.first_uncounted(shop_time.today(db.calendar, now))
-  var slots = saved_slots(db)
+  shop_today = shop_time.today(db.calendar, now)
+  today = db.progress.first_uncounted(shop_today)
+  var slots = db.queue.map(number => saved_slot(db, number, shop_today))
   db.progress.work_off(edit slots, db.calendar, today)
   runway = Runway(db.calendar, today, db.progress.spent_on(today), slots, extra: extra)
   Outlook { stretches: runway.stretches(slots), slots, runway }
@@ -46,9 +47,7 @@ pub fn save_progress(edit db: State, now: Moment) {
   db.calendar.special_days.retain((day, _) => day >= runway.today)
 }
 
-fn saved_slots(db: State) -> List<Slot> { db.queue.map(number => saved_slot(db, number)) }
-
-fn saved_slot(db: State, number: Int) -> Slot {
+fn saved_slot(db: State, number: Int, today: Date) -> Slot {
   job = db.job(number)
   Slot {
     job: number,
@@ -56,6 +55,7 @@ fn saved_slot(db: State, number: Int) -> Slot {
     hours_left: db.hours_left(number),
     need_by: job.need_by,
     is_started: job.stage == :started,
+    blocked_until: job.block_on(today)?.until,
   }
 }
 
@@ -64,7 +64,7 @@ pub const max_jobs = 300
 
 // Whether the shop could get through the queue, and `extra`, in the time that it plans for.
 pub fn fits(db: State, extra: Hours = 0) -> Bool {
-  total_hours(saved_slots(db)) + extra <= db.calendar.week.total() * horizon_weeks
+  db.queue.sum(number => db.hours_left(number)) + extra <= db.calendar.week.total() * horizon_weeks
 }
 
 pub fn check_fits(db: State, extra: Hours = 0) {

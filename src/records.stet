@@ -26,6 +26,10 @@ pub type Stage = waiting | started | done | cancelled
 
 pub fn Stage.is_in_queue(self) -> Bool { self is :waiting | :started }
 
+// A job that can't be made yet isn't scheduled or started before `until`, which is its earliest
+// day.
+pub data Block { until: Date, reason: Note }
+
 pub data Job {
   owner_id: Text,
   part_id: Text,
@@ -36,6 +40,21 @@ pub data Job {
   fixed_hours: Hours? = none,
   stage: Stage = :waiting,
   ended_at: Moment? = none,
+  block: Block? = none,  // This stays when its day comes, so ask `block_on` whether it's in force.
+}
+
+pub fn Job.block_on(self, today: Date) -> Block? {
+  claim result
+    == if @stage is :waiting
+        and @block is some(block)
+        and today.day_number() < block.until.day_number() {
+          @block
+        } else {
+          none
+        }
+
+  block = try @block
+  if @stage is :waiting and time.days_between(today, block.until) > 0 { block } else { none }
 }
 
 // Something that happened to a job. Everyone can read these.
@@ -49,6 +68,9 @@ pub type Happening =
   | started
   | done
   | cancelled(reason: Text)
+  | blocked(Block)
+  | block_changed(Block)
+  | block_lifted
 
 // ## Requests to move up
 

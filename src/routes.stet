@@ -6,6 +6,7 @@ import ./account_mail
 import ./answers
 import ./asking
 import ./bench
+import ./blocks
 import ./capacity
 import ./finished
 import ./jobs
@@ -32,6 +33,7 @@ pub fn add(edit router: backend.Router) {
   answers.add_routes(edit router)
   asking.add_routes(edit router)
   bench.add_routes(edit router)
+  blocks.add_routes(edit router)
   capacity.add_routes(edit router)
   finished.add_routes(edit router)
   jobs.add_routes(edit router)

@@ -25,7 +25,10 @@ pub fn jobs_begin_as_own(before: State, after: State, tx: Tx) -> Bool {
   after.jobs.all_changes(before.jobs, (_, old_job, new_job) => {
     if old_job is not none { return true }
     job = new_job else return false
-    job.owner_id == tx.user_id and job.stage == :waiting and job.fixed_hours is none
+    job.owner_id == tx.user_id
+      and job.stage == :waiting
+      and job.fixed_hours is none
+      and job.block is none
   })
 }
 
@@ -81,8 +84,8 @@ pub fn jobs_are_edited_by_right(before: State, after: State, tx: Tx) -> Bool {
     was = old_job else return true
     job = new_job else return false
     has_same_terms = job.need_by == was.need_by and job.note == was.note
-    has_same_hours = job.fixed_hours == was.fixed_hours
-    (has_same_terms or was.owner_id == tx.user_id) and (has_same_hours or is_by_lead(tx))
+    has_same_figures = job.fixed_hours == was.fixed_hours and job.block == was.block
+    (has_same_terms or was.owner_id == tx.user_id) and (has_same_figures or is_by_lead(tx))
   })
 }
 

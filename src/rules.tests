@@ -2,7 +2,7 @@
 // rule were weakened or removed.
 import server/saved_state
 import ./main { march }
-import ./records { Job, Part }
+import ./records { Block, Job, Part }
 
 pub const now = march(1).start_of_day()
 const bracket = Part { name: "Bracket", hours: 8 }
@@ -120,6 +120,16 @@ test "only its owner changes an order, and only a lead its hours" {
   expect refusal("lee", db => edit_job(edit db, 2, job => { job.fixed_hours = 1 })) == ""
   expect refusal("bo", db => edit_job(edit db, 2, job => { job.fixed_hours = 1 }))
     .contains("its hours")
+}
+
+pub const no_resin = Block { until: march(2), reason: "No resin" }
+
+test "only a lead blocks a job" {
+  expect refusal("lee", db => edit_job(edit db, 2, job => { job.block = no_resin })) == ""
+  expect refusal("bo", db => edit_job(edit db, 2, job => { job.block = no_resin }))
+    .contains("its block")
+  expect refusal("bo", db => add_job(edit db, Job { ..job_for("bo"), block: no_resin }))
+    .contains("nobody orders")
 }
 
 test "history isn't rewritten" {

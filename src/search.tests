@@ -11,7 +11,7 @@ import ./main { march, play }
 import ./parts { PartDetails }
 import ./people { id_of }
 import ./queue
-import ./shop { agree, ask, order, set_need_by }
+import ./shop { agree, ask, block, lift, order, set_need_by }
 
 with scenarios
 
@@ -63,6 +63,8 @@ fn set_up(name: Str) -> Customer {
     16,
     change => _ = lead.send(Server.bench.estimate(users_job, change)),
   )
+  block(lead, users_job, 8)
+  lift(lead, users_job)
   there_and_back<Text?>(
     "UTC",
     "Asia/Tokyo",

@@ -1,16 +1,19 @@
 // A small shop for scenes to begin from. It works 8 hours a day, Monday to Friday.
-import calls { Edit, Seen }
+import calls { Edit, ExportCall, Seen }
+import time { Date }
 import server/scenarios { TestClient }
 import ../share/setback { Setback }
 import ./account { joined, signed_in }
 import ./answers
 import ./asking { Proposal }
 import ./bench { HoursLeft }
+import ./blocks { BlockFields }
 import ./jobs
 import ./main { march }
 import ./orders { Order, Terms }
 import ./parts { PartDetails }
 import ./queue
+import ./records { Note }
 import ./requests { Summary }
 
 pub data Shop { lead: TestClient, ann: TestClient, bo: TestClient, cy: TestClient }
@@ -64,6 +67,25 @@ pub fn cancel(client: TestClient, number: Int, reason: Str = "Not needed") {
   client.send(Server.orders.cancel(number, Seen.of(stage), reason))
 }
 
+// What the lead's form would send, if they filled it in now.
+pub fn block_change(
+  lead: TestClient,
+  number: Int,
+  until: Date?,
+  reason: Note = "No resin",
+) -> ExportCall<BlockFields> {
+  was = BlockFields(lead.send(Server.jobs.show(number)).block)
+  Server.blocks.set(number, Edit.of(was, BlockFields { until, reason }))
+}
+
+pub fn block(lead: TestClient, number: Int, until: Int, reason: Note = "No resin") {
+  _ = lead.send(block_change(lead, number, march(until), reason: reason))
+}
+
+pub fn lift(lead: TestClient, number: Int) {
+  lead.send(Server.blocks.lift(number, Seen.of(lead.send(Server.jobs.show(number)).block)))
+}
+
 // What the asker's screen would say about this move.
 pub fn proposal(asker: TestClient, job: Int, ahead_of: Int) -> Proposal {
   places = asker.send(Server.asking.plan(job)).places
@@ -95,4 +117,24 @@ pub fn summary(person: TestClient, id: Str) -> Summary {
 pub fn rush_request(shop: Shop) -> Text {
   _ = (order(shop.ann, "Grille", 1), order(shop.bo, "Grille", 2), order(shop.lead, "Grille", 31))
   ask(shop.cy, order(shop.cy, "Grille", 1), ahead_of: 1)
+}
+
+// Ann's Housing is blocked until the 8th, and has three Grilles behind it.
+pub fn stuck_housing() -> Shop {
+  shop = open_shop()
+  _ = (order(shop.ann, "Housing", 12), order(shop.bo, "Grille", 3))
+  _ = (order(shop.cy, "Grille", 4), order(shop.bo, "Grille", 5))
+  block(shop.lead, 1, 8)
+  shop
+}
+
+// Ann's Grille is blocked until the 2nd. Bo's and Cy's Housings don't fit in the wait, but the
+// lead's Grille, which is last, does.
+pub fn stuck_grille() -> Shop {
+  shop = open_shop()
+  _ = (order(shop.ann, "Grille", 2), order(shop.bo, "Housing", 4))
+  _ = (order(shop.cy, "Housing", 2), order(shop.lead, "Grille", 1))
+  expect finishes(shop.ann) == [1, 3, 5, 8]
+  block(shop.lead, 1, 2)
+  shop
 }

@@ -133,7 +133,8 @@ pub State is saved_state.Stored {
     claim moves_fairly(old after, after, tx.now)
     claim are_up_to_date(old after, after, tx.now) and are_followed_up(old after, after)
 
-    // Changing the shop's hours, an estimate or the time zone never changes the queue's order.
+    // Changing the shop's hours, an estimate, a block or the time zone never changes the queue's
+    // order.
     claim if figures.have_changed(before, old after) { identical(after.queue, old after.queue) }
 
     // Only such a change holds a request, so one that's cleared in any other way goes through.
@@ -199,7 +200,7 @@ pub State is saved_state.Stored {
     proved require kept_stages
 
     kept_terms = tx.keeps_rule(
-      "only its owner changes an order, and only a lead its hours",
+      "only its owner changes an order, and only a lead its hours or its block",
       rules.jobs_are_edited_by_right(before, after, tx),
     )
     proved require kept_terms

@@ -89,6 +89,10 @@ fn sentence(name: Str, what: Happening) -> Text {
       "{name} changed the day it's needed from {day_text(was)} to {day_text(now)}."
     :new_estimate(hours) => "{name} put the work at {hours_text(hours)} in all."
     :moved_up(from, to) => "{name} moved it up from place {from} to place {to}."
+    :blocked(block) => "{name} blocked it until {day_text(block.until)}: “{block.reason}”"
+    :block_changed(block) =>
+      "{name} changed its block, which is now until {day_text(block.until)}: “{block.reason}”"
+    :block_lifted => "{name} lifted its block."
     :started => "{name} started it."
     :done => "{name} marked it done."
     :cancelled(reason) if reason.is_blank() => "{name} cancelled it."
