@@ -4,8 +4,10 @@ import calls
 import server/backend { User }
 import server/private_rows { Private }
 import ../share/roles { Role }
+import ./outlook { Outlook }
 import ./records { Job, Remark, Request, Stage }
 import ./state { State }
+import ./turns
 
 pub fn is_lead(user: User) -> Bool { user.role >= Role.lead.rank() }
 pub fn is_admin(user: User) -> Bool { user.role >= Role.admin.rank() }
@@ -37,7 +39,7 @@ fn job_refusal(db: State, user: User, number: Int, action: JobAction) -> Str? {
     return "You've already asked to move this job up. Withdraw that request first."
   }
 
-  when_possible(action, saved.stage, is_next: db.next_to_start() == number)
+  when_possible(action, saved.stage)
 }
 
 // In these tables, the first row that matches wins.
@@ -49,15 +51,42 @@ table who_may(action: JobAction, stage: Stage, is_lead: Bool, is_owner: Bool) ->
   _                                        | _        | _     | _     => none
 }
 
-table when_possible(action: JobAction, stage: Stage, is_next: Bool) -> Str? {
-  :read                        | _          | _     => none
-  _                            | :done      | _     => "That job is already done."
-  _                            | :cancelled | _     => "That job has been cancelled."
-  :start or :move_up or :block | :started   | _     => "That job has already been started."
-  :start                       | :waiting   | false => "That job isn't next. Jobs are started in the queue's order."
-  :move_up                     | :waiting   | true  => "That job is already the next to start."
-  :finish                      | :waiting   | _     => "That job hasn't been started yet."
-  _                            | _          | _     => none
+table when_possible(action: JobAction, stage: Stage) -> Str? {
+  :read | _ => none
+  _ | :done => "That job is already done."
+  _ | :cancelled => "That job has been cancelled."
+  :start or :move_up or :block | :started => "That job has already been started."
+  :finish | :waiting => "That job hasn't been started yet."
+  _ | _ => none
+}
+
+// Starting a job or moving it up also depends on the dates, so ask this in place of `job`. It returns
+// the job's place in the queue.
+pub fn place(db: State, user: User, outlook: Outlook, number: Int, action: JobAction) -> Size {
+  _ = job(db, user, number, action)
+  found = outlook.place_of(number) else panic("a waiting job is in the queue")
+  if turn_refusal(outlook, found, action) is some(reason) { fail calls.forbidden(reason) }
+  found
+}
+
+pub fn may_at(db: State, user: User, outlook: Outlook, at: Int, action: JobAction) -> Bool {
+  may(db, user, outlook.slots[at].job, action) and turn_refusal(outlook, at, action) is none
+}
+
+fn turn_refusal(outlook: Outlook, at: Int, action: JobAction) -> Str? {
+  when_in_turn(
+    action,
+    is_blocked: outlook.slots[at].blocked_until is not none,
+    is_next: outlook.next_to_start() == at,
+    is_first: turns.first_waiting(outlook.slots) == at,
+  )
+}
+
+table when_in_turn(action: JobAction, is_blocked: Bool, is_next: Bool, is_first: Bool) -> Str? {
+  :start | true | _ | _ => "That job is blocked, so it can't be started yet."
+  :start | _ | false | _ => "That job isn't next. Jobs are started in the order that they're scheduled."
+  :move_up | _ | _ | true => "That job is already the next to start."
+  _ | _ | _ | _ => none
 }
 
 // ## Requests

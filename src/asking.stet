@@ -73,8 +73,8 @@ export mutation ask(
   }
 
   Proposal { job, ahead_of, .. } = seen.value
-  _ = access.job(db, user, job, :move_up)
   outlook = Outlook(db, tx.now)
+  _ = access.place(db, user, outlook, job, :move_up)
   move = move_ahead_of(outlook, job, ahead_of)
   gain = move.effect(outlook.slots, outlook.runway, move.from)
   setbacks = move.setbacks(outlook.slots, outlook.runway)

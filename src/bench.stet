@@ -4,14 +4,14 @@ import server/backend { Tx, User }
 import ../share/hours { Hours }
 import ./access
 import ./notices
-import ./outlook
+import ./outlook { Outlook }
 import ./records { Job }
 import ./state { State }
 
 export mutation start(user: User, edit db: State, edit tx: Tx, number: Int) {
-  job = access.job(db, user, number, :start)
+  place = access.place(db, user, Outlook(db, tx.now), number, :start)
   outlook.save_progress(edit db, tx.now)
-  db.jobs.put(number, Job { ..job, stage: :started, fixed_hours: db.hours_for(job) })
+  db.start_job(place)
   db.record(tx, number, :started)
 }
 

@@ -9,6 +9,7 @@ import ./progress { Progress }
 import ./shop_time
 import ./state { State }
 import ./stretches { Stretch }
+import ./turns
 
 // `stretches` has the hours that each of the slots gets.
 pub data Outlook { slots: List<Slot>, runway: Runway, stretches: List<Stretch> }
@@ -30,6 +31,8 @@ pub fn Outlook.new(db: State, now: Moment, extra: Hours = 0) -> Outlook {
 
 pub fn Outlook.start(self, place: Int) -> Date { @runway.first_day(@stretches[place]) }
 pub fn Outlook.finish(self, place: Int) -> Date { @runway.last_day(@stretches[place]) }
+
+pub fn Outlook.next_to_start(self) -> Size? { turns.next_to_start(@slots, @stretches) }
 
 pub fn Outlook.place_of(self, job: Int) -> Size? { @slots.find_where(slot => slot.job == job) }
 

@@ -51,8 +51,8 @@ pub fn queued_job(db: State, user: User, outlook: Outlook, place: Int) -> Queued
     finish,
     days_late: days_late(finish, slot.need_by),
     request_id: access.open_request_for(db, user, slot.job),
-    may_move_up: access.may(db, user, slot.job, :move_up),
-    may_start: access.may(db, user, slot.job, :start),
+    may_move_up: access.may_at(db, user, outlook, place, :move_up),
+    may_start: access.may_at(db, user, outlook, place, :start),
     may_finish: access.may(db, user, slot.job, :finish),
   }
 }

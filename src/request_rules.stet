@@ -134,14 +134,33 @@ fn is_agreed(setback: Setback, consents: [Setback]) -> Bool {
 
 // The started jobs lead the queue, in the order that they had before.
 pub fn started_jobs_stay_ahead(before: State, after: State) -> Bool {
-  started = before.queue.filter(number => after.jobs.get(number)?.stage == :started)
+  started = before.queue.filter(number => has_started(after, number))
   after.queue[..min(started.size, after.queue.size)] == started[..]
 }
 
-// The queue as it would be after this change if nothing had moved up.
+// The queue as it would be after this change if no request had been granted.
 fn unmoved_queue(before: State, after: State) -> List<Int> {
-  before.queue.filter(number => after.queue.has(number))
+  kept = before.queue.filter(number => after.queue.has(number))
+  kept.filter(number => has_started(after, number))
+    + kept.filter(number => not has_started(after, number))
     + after.queue.filter(number => not before.queue.has(number))
+}
+
+fn has_started(db: State, number: Int) -> Bool { db.jobs.get(number)?.stage == :started }
+
+// A start may let a request through, so this compares the dates without that request's move.
+pub fn starts_keep_dates(before: State, after: State, now: Moment) -> Bool {
+  started = before.queue.filter(it => has_started(after, it) and not has_started(before, it))
+  if started.is_empty() { return true }
+
+  (was, outlook) = (Outlook(before, now), Outlook(after, now))
+  own = was.stretches[was.place_of(started[0]) else return false]
+  for place, slot in was.slots {
+    if not slot.is_started and was.stretches[place].from < own.from { return false }
+  }
+
+  unmoved = in_order(outlook.slots, unmoved_queue(before, after))
+  started.size == 1 and finishes(unmoved, outlook.runway) == finishes(was.slots, was.runway)
 }
 
 // The requests that were granted by this very change, oldest first.

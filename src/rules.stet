@@ -1,8 +1,10 @@
 // What the rules in state.stet mean. Each function compares the State before a change with the
 // State after it.
+import time
 import server/saved_state { Tx }
 import ../share/roles { Role }
 import ./records { Stage }
+import ./shop_time
 import ./state { State }
 
 pub fn is_by_lead(tx: Tx) -> Bool { tx.role >= Role.lead.rank() }
@@ -86,6 +88,17 @@ pub fn jobs_are_edited_by_right(before: State, after: State, tx: Tx) -> Bool {
     has_same_terms = job.need_by == was.need_by and job.note == was.note
     has_same_figures = job.fixed_hours == was.fixed_hours and job.block == was.block
     (has_same_terms or was.owner_id == tx.user_id) and (has_same_figures or is_by_lead(tx))
+  })
+}
+
+pub fn starts_wait_for_blocks(before: State, after: State, tx: Tx) -> Bool {
+  after.jobs.all_changes(before.jobs, (_, old_job, new_job) => {
+    was = old_job else return true
+    job = new_job else return false
+    if job.stage != :started { return true }
+    if was.stage == :started { return job.block == was.block }
+    until = was.block?.until else return job.block is none
+    job.block is none and time.days_between(until, shop_time.today(before.calendar, tx.now)) >= 0
   })
 }
 

@@ -132,6 +132,34 @@ test "only a lead blocks a job" {
     .contains("nobody orders")
 }
 
+test "no job is started before its earliest day, or has one afterward" {
+  var before = sample_state()
+  edit_job(edit before, 2, job => { job.block = no_resin })
+  expect refusal_from(before, "lee", db => db.start_job(1)).contains("before its earliest day")
+  edit_job(edit before, 2, job => { job.block = Block { ..no_resin, until: march(1) } })
+  expect refusal_from(before, "lee", db => db.start_job(1)) == ""
+  expect refusal("lee", db => edit_job(edit db, 1, job => { job.block = no_resin }))
+    .contains("has one afterward")
+}
+
+test "only the next job is started, and that changes no date" {
+  expect refusal("lee", db => db.start_job(2)).contains("only the next job")
+  expect refusal("lee", db => {
+    edit_job(edit db, 2, job => { job.fixed_hours = 9 })
+    db.start_job(1)
+  }).contains("changes no date")
+
+  // The two would finish on the same day in either order.
+  var before = sample_state()
+  for number in [2, 3] {
+    edit_job(edit before, number, job => { job.fixed_hours = 1 })
+  }
+
+  expect refusal_from(before, "lee", db => db.start_job(2)).contains("only the next job")
+  edit_job(edit before, 2, job => { job.block = Block { ..no_resin, until: march(3) } })
+  expect refusal_from(before, "lee", db => db.start_job(2)) == ""
+}
+
 test "history isn't rewritten" {
   expect refusal("lee", db => db.history.remove((1, 0))).contains("history")
 }

@@ -7,6 +7,7 @@ import ../share/calendar { Calendar }
 import ../share/hours { Hours }
 import ../share/roles { Role }
 import ./figures
+import ./moves { Move }
 import ./progress { Progress }
 import ./queue_claims { has_sound_queue, is_granted, keeps_order, moves_fairly }
 import ./records { Event, Happening, Job, Part, Remark, Request, RequestIndexes, Stage, UserName }
@@ -61,8 +62,15 @@ pub fn State.title_of(self, number: Int) -> Text {
   if job.quantity == 1 { part.name } else { "{part.name} × {job.quantity}" }
 }
 
-pub fn State.next_to_start(self) -> Int? {
-  @queue.first_where(number => @job(number).stage == :waiting)
+// The job at `from` goes just behind those that have been started, and the rest keep their order.
+pub fn State.start_job(edit self, from: Size) {
+  number = @queue[from]
+  job = @job(number)
+  if @queue[..from].find_where(ahead => @job(ahead).stage != :started) is some(to) {
+    @queue = Move { from, to }.apply(@queue)
+  }
+
+  @jobs.put(number, Job { ..job, stage: :started, fixed_hours: @hours_for(job), block: none })
 }
 
 pub fn State.end_job(edit self, number: Int, stage: Stage, now: Moment) {
@@ -205,13 +213,23 @@ pub State is saved_state.Stored {
     )
     proved require kept_terms
 
+    kept_blocks = tx.keeps_rule(
+      "no job is started before its earliest day, or has one afterward",
+      rules.starts_wait_for_blocks(before, after, tx),
+    )
+    proved require kept_blocks
+
     kept_history = tx.keeps_rule("history isn't rewritten", rules.history_is_fixed(before, after))
     proved require kept_history
 
-    // These four check at run time what `add_to_change` proves, by code of their own.
+    // These five check at run time what `add_to_change` proves, by code of their own.
     tx.guard_rule(
       "nothing jumps ahead of a started job",
       request_rules.started_jobs_stay_ahead(before, after),
+    )
+    tx.guard_rule(
+      "only the next job is started, and that changes no date",
+      request_rules.starts_keep_dates(before, after, tx.now),
     )
     tx.guard_rule(
       "a job only moves up by a request",
