@@ -52,16 +52,16 @@ table who_may(action: JobAction, stage: Stage, is_lead: Bool, is_owner: Bool) ->
 }
 
 table when_possible(action: JobAction, stage: Stage) -> Str? {
-  :read | _ => none
-  _ | :done => "That job is already done."
-  _ | :cancelled => "That job has been cancelled."
-  :start or :move_up or :block | :started => "That job has already been started."
-  :finish | :waiting => "That job hasn't been started yet."
-  _ | _ => none
+  :read                        | _          => none
+  _                            | :done      => "That job is already done."
+  _                            | :cancelled => "That job has been cancelled."
+  :start or :move_up or :block | :started   => "That job has already been started."
+  :finish                      | :waiting   => "That job hasn't been started yet."
+  _                            | _          => none
 }
 
-// Starting a job or moving it up also depends on the dates, so ask this in place of `job`. It returns
-// the job's place in the queue.
+// Starting a job or moving it up also depends on the dates, so ask this in place of `job`. It
+// returns the job's place in the queue.
 pub fn place(db: State, user: User, outlook: Outlook, number: Int, action: JobAction) -> Size {
   _ = job(db, user, number, action)
   found = outlook.place_of(number) else panic("a waiting job is in the queue")
@@ -83,10 +83,10 @@ fn turn_refusal(outlook: Outlook, at: Int, action: JobAction) -> Str? {
 }
 
 table when_in_turn(action: JobAction, is_blocked: Bool, is_next: Bool, is_first: Bool) -> Str? {
-  :start | true | _ | _ => "That job is blocked, so it can't be started yet."
-  :start | _ | false | _ => "That job isn't next. Jobs are started in the order that they're scheduled."
-  :move_up | _ | _ | true => "That job is already the next to start."
-  _ | _ | _ | _ => none
+  :start   | true | _     | _    => "That job is blocked, so it can't be started yet."
+  :start   | _    | false | _    => "That job isn't next. Jobs are started in the order that they're scheduled."
+  :move_up | _    | _     | true => "That job is already the next to start."
+  _        | _    | _     | _    => none
 }
 
 // ## Requests

@@ -31,6 +31,7 @@ test "each route keeps users apart" {
     :shared("/_calls/jobs/*"),
     :shared("/_calls/finished/list"),
     :shared("/_calls/asking/plan"),
+    :shared("/_calls/asking/cost"),
     :shared("/_calls/orders/quote"),
     :shared_input("POST /_calls/orders/place", "part_id"),
   ])

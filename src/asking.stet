@@ -14,11 +14,7 @@ import ./state { State }
 pub data Place {
   passed: QueuedJob,
   finish: Date,  // for the job that moves
-
-  // A job drops back by the same hours however far the other goes, so this holds for every place
-  // from here forward.
-  effect: Setback,
-  is_hurt: Bool,
+  parts_hurt: Int,
 }
 
 pub data Plan { job: QueuedJob, started: List<QueuedJob>, places: List<Place> }
@@ -26,7 +22,6 @@ pub data Plan { job: QueuedJob, started: List<QueuedJob>, places: List<Place> }
 export query plan(user: User, db: State, now: Now, number: Int) -> Plan {
   _ = access.job(db, user, number, :plan)
   outlook = Outlook(db, now)
-  Outlook { slots, runway, .. } = outlook
   from = place_in_queue(outlook, number)
   var plan = Plan { job: queue.queued_job(db, user, outlook, from), started: [], places: [] }
   for to in 0..from {
@@ -36,10 +31,8 @@ export query plan(user: User, db: State, now: Now, number: Int) -> Plan {
       continue
     }
 
-    move = Move { from, to }
-    effect = move.effect(slots, runway, to)
-    finish = move.effect(slots, runway, from).becomes
-    plan.places.push(Place { passed, finish, effect, is_hurt: effect.is_harmful() })
+    Proposal { finish, setbacks, .. } = Proposal(outlook, Move { from, to })
+    plan.places.push(Place { passed, finish, parts_hurt: setbacks.size })
   }
 
   plan
@@ -47,6 +40,33 @@ export query plan(user: User, db: State, now: Now, number: Int) -> Plan {
 
 // A move, and what the asker was told that it would do.
 pub data Proposal { job: Int, ahead_of: Int, finish: Date, setbacks: List<Setback> }
+
+fn Proposal.new(outlook: Outlook, move: Move) -> Proposal {
+  Outlook { slots, runway, .. } = outlook
+  Proposal {
+    job: slots[move.from].job,
+    ahead_of: slots[move.to].job,
+    finish: move.effect(slots, runway, move.from).becomes,
+    setbacks: move.setbacks(slots, runway),
+  }
+}
+
+// `hurt` has the job that each of the proposal's setbacks is for.
+pub data Cost { proposal: Proposal, hurt: List<QueuedJob> }
+
+// Each place can cost every job something different, which is too much to send with the plan. This
+// is none if that place is no longer there to ask for.
+export query cost(user: User, db: State, now: Now, number: Int, ahead_of: Int?) -> Cost? {
+  _ = access.job(db, user, number, :plan)
+  outlook = Outlook(db, now)
+  move = move_ahead_of(outlook, number, try ahead_of) catch _ { return none }
+  proposal = Proposal(outlook, move)
+  hurt = proposal.setbacks.map(setback => {
+    queue.queued_job(db, user, outlook, place_in_queue(outlook, setback.job))
+  })
+
+  Cost { proposal, hurt }
+}
 
 // Returns the request's id. If it needs nobody's consent, the job has moved by then.
 export mutation ask(
@@ -76,13 +96,12 @@ export mutation ask(
   outlook = Outlook(db, tx.now)
   _ = access.place(db, user, outlook, job, :move_up)
   move = move_ahead_of(outlook, job, ahead_of)
-  gain = move.effect(outlook.slots, outlook.runway, move.from)
-  setbacks = move.setbacks(outlook.slots, outlook.runway)
   seen.check_unchanged(
-    Proposal { job, ahead_of, finish: gain.becomes, setbacks },
+    Proposal(outlook, move),
     message: "The queue has changed. Check what the move would do now, and try again.",
   )
 
+  setbacks = seen.value.setbacks
   if reason.is_blank() and setbacks.any(setback => setback.owner_id != user.id) {
     fail calls.invalid("Tell your colleagues why it can't wait.", field: "reason")
   }
@@ -90,6 +109,7 @@ export mutation ask(
   id = tx.new_id()
   passing = db.queue[move.to..move.from]
   consents = setbacks.filter(it => it.owner_id == user.id)
+  gain = move.effect(outlook.slots, outlook.runway, move.from)
   request = Request { job, asker_id: user.id, asked_at: tx.now, passing, consents, gain }
   db.requests.insert(id, request)
   db.add_remark(id, Remark { at: tx.now, person_id: user.id, kind: :asked, words: reason })

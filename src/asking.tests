@@ -3,7 +3,10 @@ import server/scenarios { anonymous, becomes_true }
 import ./bench
 import ./main { play }
 import ./requests
-import ./shop { Shop, ask, finishes, numbers, open_shop, order, proposal, set_need_by }
+import ./shop {
+  Shop, agree, ask, finishes, numbers, open_shop, order, proposal, set_need_by, stuck_grille,
+  summary,
+}
 
 with scenarios
 
@@ -89,6 +92,28 @@ test "only its owner asks for a job to move, and only upward" {
   })
 }
 
+test "a move that takes the wait before a blocked job needs the consent of one that's behind" {
+  play(() => {
+    Shop { lead, ann, bo, cy } = stuck_grille()
+    id = ask(cy, 3, ahead_of: 1)
+    expect summary(cy, id).waiting_for == ["ann", "bo", "Admin"]
+    for person in each([ann, bo, lead], [lead, ann, bo], [bo, lead, ann]) {
+      expect numbers(cy) == [1, 2, 3, 4]
+      agree(person, id)
+    }
+
+    expect numbers(cy) == [3, 1, 2, 4] and finishes(cy) == [2, 3, 5, 8]
+  })
+}
+
+test "the next job to start can ask to pass a blocked one" {
+  play(() => {
+    Shop { lead, .. } = stuck_grille()
+    _ = ask(lead, 4, ahead_of: 1, reason: "")
+    expect numbers(lead) == [4, 1, 2, 3] and finishes(lead) == [1, 2, 4, 8]
+  })
+}
+
 // ## Through the page
 
 test "a designer sees whom each move would hurt, and asks them" with test_tabs {
@@ -121,6 +146,51 @@ test "a designer sees whom each move would hurt, and asks them" with test_tabs {
     tab.type("Why can't it wait?", "The noise lab is booked.")
     tab.click("Ask to go ahead")
     expect tab.is_visible("Waiting for ann and bo.") and tab.is_visible("The noise lab is booked.")
+  })
+}
+
+test "behind a blocked job, each place shows its own cost" with test_tabs {
+  play(() => {
+    tab = stuck_grille().cy.open_tab("/jobs/3/move")
+    expect tab.texts(css(".your-finish")) == ["Yours: Tue, Mar 2", "Yours: Thu, Mar 4"]
+    expect tab.texts(css(".parts-hurt")) == ["Sets back 3 parts", "Sets back 1 part"]
+
+    tab.click("Ahead of job 2")
+    expect tab.texts(css(".verdict")) == ["Would be 4 days late"]
+    expect date_changes(tab) == [
+      "Your Housing", "Mon, Mar 8", "6 days late", "Thu, Mar 4", "2 days late",
+      "bo's Housing", "Thu, Mar 4", "On time", "Mon, Mar 8", "4 days late",
+    ]
+
+    // The reason stays when another place is chosen.
+    tab.type("Why can't it wait?", "The noise lab is booked.")
+    tab.click("Ahead of job 1")
+    expect tab.texts(css(".verdict")) == ["Would be 1 day late", "Would be 1 day late"]
+    expect date_changes(tab) == [
+      "Your Housing", "Mon, Mar 8", "6 days late", "Tue, Mar 2", "On time",
+      "ann's Grille", "Tue, Mar 2", "On time", "Wed, Mar 3", "1 day late",
+      "bo's Housing", "Thu, Mar 4", "On time", "Fri, Mar 5", "1 day late",
+      "Admin's Grille", "Mon, Mar 1", "On time", "Mon, Mar 8", "7 days late",
+    ]
+
+    tab.click("Ask to go ahead")
+    expect tab.is_visible("Waiting for ann, bo, and Admin.")
+    expect tab.is_visible("The noise lab is booked.")
+  })
+}
+
+test "asking is stopped once if the cost changed under the person's eyes" with test_tabs {
+  play(() => {
+    Shop { lead, bo, cy, .. } = stuck_grille()
+    tab = cy.open_tab("/jobs/3/move")
+    tab.type("Why can't it wait?", "The noise lab is booked.")
+    set_need_by(bo, 2, 31)
+    expect becomes_true(3s, () => tab.is_visible("This needs consent from ann and Admin."))
+    tab.click("Ask to go ahead")
+    expect tab.has_text(css("body"), "has changed since")
+    expect lead.send(Server.requests.open()).is_empty()
+    tab.click("Ask to go ahead")
+    expect tab.is_visible("Waiting for ann and Admin.")
   })
 }
 

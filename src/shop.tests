@@ -88,10 +88,11 @@ pub fn lift(lead: TestClient, number: Int) {
 
 // What the asker's screen would say about this move.
 pub fn proposal(asker: TestClient, job: Int, ahead_of: Int) -> Proposal {
+  cost = asker.send(Server.asking.cost(job, ahead_of)) else panic("it isn't offered")
   places = asker.send(Server.asking.plan(job)).places
-  first = places.find_where(place => place.passed.number == ahead_of) else panic("it isn't offered")
-  setbacks = places[first..].filter(place => place.is_hurt).map(place => place.effect)
-  Proposal { job, ahead_of, finish: places[first].finish, setbacks }
+  place = places.first_where(it => it.passed.number == ahead_of) else panic("it isn't listed")
+  expect (place.finish, place.parts_hurt) == (cost.proposal.finish, cost.proposal.setbacks.size)
+  cost.proposal
 }
 
 // Asks to move up, and returns the request's id.

@@ -114,6 +114,18 @@ test "starting a job whose block has run out lets a request through, and doesn't
   })
 }
 
+test "a start from the back of the queue can let a request through in the same change" {
+  play(() => {
+    Shop { lead, ann, bo, cy } = open_shop()
+    _ = (order(ann, "Grille", 31), order(bo, "Housing", 31), order(cy, "Grille", 1))
+    block(lead, 1, 2)
+    id = ask(bo, 2, ahead_of: 1)
+    expect summary(bo, id).waiting_for == ["cy"]
+    lead.send(Server.bench.start(3))
+    expect numbers(bo) == [3, 2, 1] and finishes(bo) == [1, 3, 4]
+  })
+}
+
 test "a request ends if its own job is started" {
   play(() => {
     Shop { lead, ann, bo, .. } = open_shop()

@@ -4,7 +4,8 @@ import icons { Icon }
 import locale
 import router
 import ../../share/lateness { days_late }
-import ../../src/asking { Place, Plan, Proposal }
+import ../../share/setback { Setback }
+import ../../src/asking { Cost, Place, Plan }
 import ../../src/queue { QueuedJob }
 import ./dates { DateChange, Lateness, day_text, lateness_text }
 import ./layout { Shell }
@@ -16,6 +17,9 @@ view MoveScreen(number: Int) at "/jobs/{number}/move" in Shell {
   // The number of the job to go ahead of. It stays put if the queue changes, unless that job goes.
   var chosen = suggestion(@plan)
   live first = @plan.places.find_where(place => place.passed.number == @chosen)
+  live answer = Server.asking.cost(number, @chosen)
+  live cost = @answer else none
+  var reason = ""
 
   <title>"Move up {@job.title}"</title>
   <main class="flow">
@@ -39,16 +43,19 @@ view MoveScreen(number: Int) at "/jobs/{number}/move" in Shell {
               job={@job}
               is_chosen={index == @first}
               is_passed={@first is some(first) and index >= first}
+              setbacks={@cost?.proposal.setbacks}
               on.choose={@chosen = place.passed.number}
             />
           }
           <OwnRow job={@job}/>
         </div>
         <aside class="ask">
-          if @first is some(first) {
-            <AskForm job={@job} passed={@plan.places[first..]}/>
-          } else {
+          if @first is none {
             <p class="alert">"The queue has changed. Choose a job to go ahead of."</p>
+          } else if @cost is some(cost) {
+            <AskForm job={@job} cost={cost} reason={edit @reason} key={cost.proposal.ahead_of}/>
+          } else {
+            <div class="card" aria-busy="true"><h2>"What this would do"</h2></div>
           }
         </aside>
       </div>
@@ -77,7 +84,15 @@ view StartedRow(job: QueuedJob) {
   </div>
 }
 
-view PlaceRow(place: Place, job: QueuedJob, is_chosen: Bool, is_passed: Bool, on.choose) {
+// `setbacks` are those of the place that's chosen, once they've come.
+view PlaceRow(
+  place: Place,
+  job: QueuedJob,
+  is_chosen: Bool,
+  is_passed: Bool,
+  setbacks: List<Setback>?,
+  on.choose,
+) {
   live other = place.passed
 
   <label class="choice" class.chosen={is_chosen} class.passed={is_passed}>
@@ -91,19 +106,26 @@ view PlaceRow(place: Place, job: QueuedJob, is_chosen: Bool, is_passed: Bool, on
     <span class="two-lines">
       <strong>{@other.title}</strong>
       <small>"{owner_text(@other)} · needed {day_text(@other.need_by)}"</small>
-      if is_passed { <Verdict place={place}/> }
+      if is_passed and setbacks is some(all) {
+        <Verdict job={@other} setback={all.first_where(it => it.job == @other.number)}/>
+      }
     </span>
     <span class="two-lines yours">
       <span class="your-finish">"Yours: {day_text(place.finish)}"</span>
       <Lateness days={days_late(place.finish, job.need_by)}/>
+      <small class="parts-hurt">{hurt_text(place.parts_hurt)}</small>
     </span>
   </label>
 }
 
-view Verdict(place: Place) {
-  if place.is_hurt {
-    <span class="badge warning verdict">"Would be {lateness_text(place.effect.days_late())}"</span>
-  } else if place.effect.days_late() > 0 {
+fn hurt_text(count: Int) -> Text {
+  if count == 0 { "Sets nothing back" } else { "Sets back {count.with_noun("part", "parts")}" }
+}
+
+view Verdict(job: QueuedJob, setback: Setback?) {
+  if setback is some(delay) {
+    <span class="badge warning verdict">"Would be {lateness_text(delay.days_late())}"</span>
+  } else if job.days_late > 0 {
     <span class="badge verdict">"No later than now"</span>
   } else {
     <span class="badge success verdict">"Stays on time"</span>
@@ -118,17 +140,9 @@ view OwnRow(job: QueuedJob) {
   </div>
 }
 
-// `passed` begins with the place that's chosen.
-view AskForm(job: QueuedJob, passed: List<Place>) {
-  live hurt = passed.filter(place => place.is_hurt)
-  live colleagues = names_to_ask(@hurt)
-  live proposal = Proposal {
-    job: job.number,
-    ahead_of: passed[0].passed.number,
-    finish: passed[0].finish,
-    setbacks: @hurt.map(place => place.effect),
-  }
-
+view AskForm(job: QueuedJob, cost: Cost, edit reason: Text) {
+  live colleagues = names_to_ask(cost)
+  live proposal = cost.proposal
   live decision = calls.deciding_on(@proposal)
 
   <form
@@ -145,18 +159,13 @@ view AskForm(job: QueuedJob, passed: List<Place>) {
       was={job.finish}
       becomes={@proposal.finish}
     />
-    for place in @hurt key place.passed.number {
+    for index, other in cost.hurt {
+      setback = @proposal.setbacks[index]
       <DateChange
-        title={
-          if place.passed.is_mine {
-            "Your {place.passed.title}"
-          } else {
-            "{place.passed.owner}'s {place.passed.title}"
-          }
-        }
-        need_by={place.effect.need_by}
-        was={place.effect.was}
-        becomes={place.effect.becomes}
+        title={if other.is_mine { "Your {other.title}" } else { "{other.owner}'s {other.title}" }}
+        need_by={setback.need_by}
+        was={setback.was}
+        becomes={setback.becomes}
       />
     }
     if @colleagues.is_empty() {
@@ -168,7 +177,7 @@ view AskForm(job: QueuedJob, passed: List<Place>) {
     }
     <label hidden={@colleagues.is_empty()}>
       "Why can't it wait?"
-      <textarea name="reason" aria-label="Why can't it wait?"></textarea>
+      <textarea name="reason" value={edit @reason} aria-label="Why can't it wait?"></textarea>
       <small>"Seen only by those asked and the shop lead."</small>
     </label>
     <footer>
@@ -180,7 +189,11 @@ view AskForm(job: QueuedJob, passed: List<Place>) {
 }
 
 // Two colleagues may share a name, so they're told apart by id.
-fn names_to_ask(hurt: [Place]) -> List<Text> {
-  others = hurt.filter(place => not place.passed.is_mine)
-  Map.of(others, place => (place.effect.owner_id, place.passed.owner)).values()
+fn names_to_ask(cost: Cost) -> List<Text> {
+  var names = Map<Text, Text>()
+  for index, job in cost.hurt {
+    if not job.is_mine { names[cost.proposal.setbacks[index].owner_id] = job.owner }
+  }
+
+  names.values()
 }
