@@ -85,6 +85,7 @@ fn turn_refusal(outlook: Outlook, at: Int, action: JobAction) -> Str? {
 table when_in_turn(action: JobAction, is_blocked: Bool, is_next: Bool, is_first: Bool) -> Str? {
   :start   | true | _     | _    => "That job is blocked, so it can't be started yet."
   :start   | _    | false | _    => "That job isn't next. Jobs are started in the order that they're scheduled."
+  :move_up | true | _     | _    => "That job is blocked, so it can't move up."
   :move_up | _    | _     | true => "That job is already the next to start."
   _        | _    | _     | _    => none
 }

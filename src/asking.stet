@@ -24,6 +24,8 @@ export query plan(user: User, db: State, now: Now, number: Int) -> Plan {
   outlook = Outlook(db, now)
   from = place_in_queue(outlook, number)
   var plan = Plan { job: queue.queued_job(db, user, outlook, from), started: [], places: [] }
+  if outlook.slots[from].blocked_until is not none { return plan }
+
   for to in 0..from {
     passed = queue.queued_job(db, user, outlook, to)
     if passed.is_started {

@@ -112,6 +112,11 @@ test "a block that leaves nobody to ask holds the request, until it's lifted" {
     expect summary(cy, id).is_held and summary(cy, id).waiting_for == ["cy"]
     lift(lead, 2)
     expect numbers(cy) == [1, 2, 3, 4] and summary(cy, id).waiting_for == ["bo"]
+
+    // Blocking the asker's own job ends the request, whether or not it's held.
+    if each(false, true) { block(lead, 2, 8) }
+    block(lead, 4, 3)
+    expect numbers(cy) == [1, 2, 3, 4] and summary(cy, id).outcome is :blocked
   })
 }
 

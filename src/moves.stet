@@ -88,6 +88,7 @@ pub fn unagreed(setbacks: [Setback], consents: [Setback]) -> List<Setback> {
 pub fn Move.is_allowed(self, slots: [Slot], runway: Runway, consents: [Setback]) -> Bool {
   require @from < slots.size
   spec passes_nothing_started = every place in @to..=@from { not slots[place].is_started }
+  spec is_blocked = slots[@from].blocked_until is not none
   spec has_every_consent = every place in 0..slots.size {
     if @hurts(slots, runway, place) {
       any consent in consents { consent.covers(@effect(slots, runway, place)) }
@@ -97,7 +98,10 @@ pub fn Move.is_allowed(self, slots: [Slot], runway: Runway, consents: [Setback])
   // It needs consent from exactly the people that it hurts, and passes nothing that's started.
   claim if result { passes_nothing_started }
   claim if result { has_every_consent }
-  claim if passes_nothing_started and has_every_consent { result }
+  claim if passes_nothing_started and has_every_consent and not is_blocked { result }
+
+  // A blocked job could pass everyone for nothing, and then be released early.
+  claim if is_blocked { not result }
 
   // Nobody ends up waiting past a day that they had either asked for, been told or accepted.
   claim every place in 0..slots.size {
@@ -115,6 +119,7 @@ pub fn Move.is_allowed(self, slots: [Slot], runway: Runway, consents: [Setback])
   }
 
   if slots[@to..@from + 1].any(slot => slot.is_started) { return false }
+  if slots[@from].blocked_until is not none { return false }
   missing = unagreed(@setbacks(slots, runway), consents)
   prove if missing.size > 0 { not has_every_consent } by {
     prove not is_covered(missing[0], consents)

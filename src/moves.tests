@@ -60,6 +60,12 @@ test "no consent lets a job pass one that's started" {
   ])
 }
 
+test "a blocked job can't move up, even though that would hurt nobody" {
+  slots = [slot(1, "ann", 8, 1), blocked(slot(2, "bo", 8, 1), 8)]
+  (move, runway) = (Move { from: 1, to: 0 }, runway_for(slots))
+  expect move.setbacks(slots, runway).is_empty() and not move.is_allowed(slots, runway, [])
+}
+
 test "consent covers a delay that has shrunk, but none that has grown in any way" {
   agreed = setback(1, "ann", 2, 3, 4)
   expect agreed.covers(setback(1, "ann", 2, 2, 3))

@@ -74,8 +74,9 @@ pub type Happening =
 
 // ## Requests to move up
 
-// A request is `overtaken` once its job has left the queue, or has nothing left to pass.
-pub type Status = open | moved | declined(by_id: Text) | withdrawn | overtaken
+// A request is `overtaken` once its job has left the queue, or has nothing left to pass. It
+// ends as `blocked` if its job is.
+pub type Status = open | moved | declined(by_id: Text) | withdrawn | overtaken | blocked
 
 pub data Request {
   job: Int,
@@ -165,4 +166,4 @@ pub RequestIndexes is store.Indexes<Text, Request> {
 // A line in a request's conversation, with anything that the person wrote.
 pub data Remark { at: Moment, person_id: Text, kind: RemarkKind, words: Text = "" }
 
-pub type RemarkKind = asked | agreed | declined | lapsed | withdrawn | moved | overtaken
+pub type RemarkKind = asked | agreed | declined | lapsed | withdrawn | moved | overtaken | blocked

@@ -15,6 +15,7 @@ pub spec fn is_left_to_review(before: State, after: State, id: Str) -> Bool {
   was = before.requests.row(id) else return now.status is :open
   (now.asker_id, now.job, now.passing) == (was.asker_id, was.job, was.passing)
     and (now.status is :overtaken) == (was.status is :overtaken)
+    and (now.status is :blocked) == (was.status is :blocked)
 }
 
 // Every request that was open has been looked at, against the queue as it's saved.
@@ -34,12 +35,18 @@ pub spec fn is_up_to_date(request: Request, queue: [Int], basis: Basis) -> Bool 
     or any outlook: Outlook { basis.gives(queue, outlook) and fits(request, outlook) }
 }
 
-// An open request shows what its move would do now, and one only ends if it has no move left.
+// An open request shows what its move would do now, and its job isn't blocked. One only ends if it
+// has no move left, or its job is.
 pub spec fn fits(request: Request, outlook: Outlook) -> Bool {
   opaque
   match request.status {
     :open => any move: Move {
-      is_asked_for(move, request, outlook.slots) and has_dates(request, move, outlook)
+      is_asked_for(move, request, outlook.slots)
+        and has_dates(request, move, outlook)
+        and outlook.slots[move.from].blocked_until is none
+    }
+    :blocked => any slot in outlook.slots {
+      slot.job == request.job and slot.blocked_until is not none
     }
     :overtaken => every move: Move { not is_asked_for(move, request, outlook.slots) }
     else => false

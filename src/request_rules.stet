@@ -211,9 +211,11 @@ fn in_order(slots: [Slot], queue: [Int]) -> List<Slot> {
   slots.sorted_by(slot => queue.find(slot.job) else 0)
 }
 
-// Puts the request's job just ahead of the first waiting job that it asked to pass.
+// Puts the request's job just ahead of the first waiting job that it asked to pass, unless it's
+// blocked.
 fn moved_by(request: Request, slots: [Slot]) -> List<Slot>? {
   mover = try slots.first_where(slot => slot.job == request.job)
+  if mover.blocked_until is not none { return none }
   var moved = slots.filter(slot => slot.job != request.job)
   to = try moved.find_where(slot => not slot.is_started and request.passing.has(slot.job))
   moved.insert(to, mover)

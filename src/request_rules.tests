@@ -1,8 +1,8 @@
 // Like rules.tests, these break each rule on purpose.
 import ../share/setback { Setback }
 import ./main { march }
-import ./records { Remark }
-import ./rules { add_job, edit_job, job_for, now, refusal_from, sample_state }
+import ./records { Block, Remark }
+import ./rules { add_job, edit_job, job_for, no_resin, now, refusal_from, sample_state }
 
 // Bo's job 2 would finish on the 3rd if Cy's job 3 passed it, and he needs it on the 2nd.
 const bos_setback = Setback {
@@ -79,6 +79,42 @@ test "a job moves to just where its request asked" {
 
     expect refused == if to == 2 { "" } else { "a job moves to just where its request asked" }
   }
+}
+
+test "a blocked job doesn't move up" {
+  expect refusal("lee", db => {
+    edit_job(edit db, 3, job => { job.block = no_resin })
+    db.queue.swap(1, 2)
+    db.requests.put("r", Request { ..cys_request, status: :moved, setbacks: [] })
+  }).contains("where its request asked")
+}
+
+test "a move needs the consent of someone it hurts, even if it doesn't pass them" {
+  // Bo's job 2 is blocked until the 3rd, and Di's job 4 fills the day before.
+  var before = sample_state()
+  edit_job(edit before, 2, job => { job.block = Block { ..no_resin, until: march(3) } })
+  edit_job(edit before, 3, job => { job.fixed_hours = 16 })
+  add_job(edit before, job_for("di", need_by: 2))
+
+  // Both of these have the day that her job would really finish, but the second has too few days
+  // lost.
+  dis = Setback {
+    job: 4,
+    owner_id: "di",
+    need_by: march(2),
+    was: march(each(2, 4)),
+    becomes: march(5),
+  }
+
+  request = Request { ..cys_request, setbacks: [dis], consents: [dis], shown_to: ["di"] }
+  before.requests.insert("r", request)
+  refused = refusal_from(before, "lee", db => {
+    db.queue.swap(1, 2)
+    db.requests.put("r", Request { ..request, status: :moved })
+  })
+
+  expect refused
+    == if dis.was == march(2) { "" } else { "a move makes nobody later than they agreed to" }
 }
 
 test "only its owner asks for a job to move" {

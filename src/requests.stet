@@ -7,7 +7,7 @@ import ./account
 import ./records { RemarkKind, Request }
 import ./state { State, database }
 
-pub type Outcome = open | moved | declined | withdrawn | overtaken
+pub type Outcome = open | moved | declined | withdrawn | overtaken | blocked
 
 pub data Summary {
   key id: Text,
@@ -97,6 +97,7 @@ fn summary(db: State, user: User, id: Str) -> Summary {
       :declined(_) => :declined
       :withdrawn => :withdrawn
       :overtaken => :overtaken
+      :blocked => :blocked
     },
     waiting_for: request.awaited().map(person_id => account.name_of(db, person_id)),
     needs_my_answer: access.request_refusal(user, request, :agree) is none,

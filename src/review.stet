@@ -201,6 +201,10 @@ fn refresh(edit db: State, edit tx: Tx, id: Str, outlook: Outlook) {
 
   saved = open_request(db, id)
   move = move_for(saved, outlook) else return end_as_overtaken(edit db, edit tx, id, saved)
+  if outlook.slots[move.from].blocked_until is not none {
+    return end_as_blocked(edit db, edit tx, id, saved)
+  }
+
   request = refreshed(saved, move, outlook, shop_time.next_midnight(db.calendar, tx.now))
   for person_id in owners_of(saved.consents.filter(consent => not request.consents.has(consent))) {
     db.add_remark(id, Remark { at: tx.now, person_id, kind: :lapsed })
@@ -224,9 +228,17 @@ fn end_as_overtaken(edit db: State, edit tx: Tx, id: Str, request: Request) {
   }
 }
 
+fn end_as_blocked(edit db: State, edit tx: Tx, id: Str, request: Request) {
+  db.requests.put(id, Request { ..request, status: :blocked })
+  db.add_remark(id, Remark { at: tx.now, person_id: request.asker_id, kind: :blocked })
+  news = "A blocked job can't move up, so your request for {db.title_of(request.job)} has ended"
+  notices.tell(edit tx, request.asker_id, news, :request(id))
+}
+
 // A consent that's dropped is gone for good, even if the delay shrinks back.
 fn refreshed(saved: Request, move: Move, outlook: Outlook, review_at: Moment) -> Request {
   proved require saved.is_open() and move_for(saved, outlook) == move
+  proved require outlook.slots[move.from].blocked_until is none
   claim result.is_open() and is_reviewed(saved, result)
   claim is_followed_up(saved, result)
   claim fits(result, outlook)

@@ -2,14 +2,16 @@
 import calls { Edit, Seen }
 import server/scenarios { checkpoint, kill, start, wait }
 import ./answers
+import ./asking
 import ./bench
 import ./capacity { closing }
 import ./main { march, play }
 import ./notices { news }
+import ./queue
 import ./requests
 import ./shop {
-  Shop, agree, ask, cancel, estimate, finishes, numbers, open_shop, order, own_setbacks,
-  rush_request, set_need_by, summary,
+  Shop, agree, ask, block, cancel, estimate, finishes, lift, numbers, open_shop, order,
+  own_setbacks, proposal, rush_request, set_need_by, summary,
 }
 
 with scenarios
@@ -153,6 +155,28 @@ test "a request ends if its job is cancelled" {
     cancel(shop.cy, 4)
     expect summary(shop.ann, id).outcome is :overtaken
     expect shop.ann.send(Server.requests.open()).is_empty()
+  })
+}
+
+test "blocking a job ends its request for good, and it can't ask again while it's blocked" {
+  play(() => {
+    (Shop { lead, ann, cy, .. }, id) = half_agreed()
+    to_front = Seen.of(proposal(cy, 4, ahead_of: 1))
+    since = checkpoint()
+    block(lead, 4, 3)
+    expect summary(cy, id).outcome is :blocked and numbers(cy) == [1, 2, 3, 4]
+    expect news("cy", since)
+      .has("A blocked job can't move up, so your request for Grille has ended.")
+    expect agree(ann, id) fails e and e.message == "This request has already ended."
+
+    expect cy.send(Server.asking.ask(to_front, "Rush")) fails e
+      and e.message == "That job is blocked, so it can't move up."
+    expect not cy.send(Server.queue.list())[3].may_move_up
+    expect cy.send(Server.asking.plan(4)).places.is_empty()
+
+    lift(lead, 4)
+    expect summary(cy, id).outcome is :blocked
+    _ = ask(cy, 4, ahead_of: 1)
   })
 }
 

@@ -38,7 +38,7 @@ pub spec fn only_reviews(before: State, after: State) -> Bool {
 
 pub spec fn is_reviewed(was: Request, now: Request) -> Bool {
   was.is_open()
-    and now.status is :open | :moved | :overtaken
+    and now.status is :open | :moved | :overtaken | :blocked
     and (now.job, now.asker_id, now.passing) == (was.job, was.asker_id, was.passing)
     and now.consents.size <= was.consents.size
     and every consent in now.consents { was.consents.has(consent) }

@@ -134,7 +134,8 @@ pub State is saved_state.Stored {
     proved require keeps_order(before.queue, after.queue)
     proved require every id: Text { is_granted(after, id) == is_granted(before, id) }
 
-    // Nothing else ends a request as overtaken either, or changes whose it is or what it asks for.
+    // Nothing else ends a request as overtaken or blocked either, or changes whose it is or what it
+    // asks for.
     proved require every id: Text { is_left_to_review(before, after, id) }
 
     // The review makes only the moves that are allowed, and leaves every open request up to date.

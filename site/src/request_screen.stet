@@ -79,6 +79,7 @@ pub fn standing(summary: Summary) -> Text {
     :declined => "The answer was no, so the job kept its place."
     :withdrawn => "The request was withdrawn."
     :overtaken => "The queue moved on, and left nothing to decide."
+    :blocked => "The request ended when its job was blocked, since a blocked job can't move up."
   }
 }
 
@@ -188,5 +189,6 @@ fn sentence(name: Str, kind: RemarkKind) -> Text {
     :withdrawn => "{name} withdrew the request."
     :moved => "{name}'s job moved up."
     :overtaken => "{name}'s request ended, as the queue had moved on."
+    :blocked => "{name}'s request ended, as the job was blocked."
   }
 }

@@ -53,6 +53,6 @@ view OutcomeBadge(outcome: Outcome) {
     :moved => <span class="badge success">"Moved up"</span>
     :declined => <span class="badge danger">"Declined"</span>
     :withdrawn => <span class="badge">"Withdrawn"</span>
-    :overtaken => <span class="badge">"Closed"</span>
+    :overtaken | :blocked => <span class="badge">"Closed"</span>
   }
 }
