@@ -3,6 +3,8 @@ import calls { Edit, Seen }
 import time { Date }
 import server/backend { Tx, User }
 import ./access
+import ./block_mail
+import ./outlook { Outlook }
 import ./records { Block, Job, Note }
 import ./shop_time
 import ./state { State }
@@ -29,8 +31,10 @@ export mutation set(
   block = checked(fields, today)
   if block == was { return fields }
 
+  before = Outlook(db, tx.now)
   db.jobs.put(number, Job { ..job, block })
   db.record(tx, number, if was is none { :blocked(block) } else { :block_changed(block) })
+  block_mail.send(db, edit tx, number, before)
   fields
 }
 
@@ -39,8 +43,11 @@ export mutation lift(user: User, edit db: State, edit tx: Tx, number: Int, seen:
   was = job.block_on(shop_time.today(db.calendar, tx.now))
   if was is none { fail calls.invalid("That job isn't blocked.") }
   seen.check_unchanged(was)
+
+  before = Outlook(db, tx.now)
   db.jobs.put(number, Job { ..job, block: none })
   db.record(tx, number, :block_lifted)
+  block_mail.send(db, edit tx, number, before)
 }
 
 fn checked(fields: BlockFields, today: Date) -> Block {

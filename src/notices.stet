@@ -25,9 +25,9 @@ Notices is jobs.Queue {
 
 // The mail is queued in the same change, so it's sent only if that's saved. Nobody is told of what
 // they've just done themselves.
-pub fn tell(edit tx: Tx, person_id: Str, news: Str, topic: Topic) {
+pub fn tell(edit tx: Tx, person_id: Str, news: Str, topic: Topic, subject: Text? = none) {
   if person_id == tx.user_id { return }
-  Notices {}.add(edit tx, person_id, Notice { person_id, news, topic })
+  Notices {}.add(edit tx, person_id, Notice { person_id, news, topic, subject })
 }
 
 // This goes even to whoever made the change, who may have no idea that it affected the request.
