@@ -30,6 +30,7 @@ a.badge { text-decoration: none }
 .job { display: flex; align-items: center; gap: .75rem }
 .job > div { display: grid; justify-items: start }
 .job small { color: var(--muted-foreground); font-weight: 400 }
+.job .blocked { margin-top: .2rem }
 .job-title { font-weight: 600; color: inherit; text-decoration: none }
 .job-title:hover { text-decoration: underline }
 .place { flex: none; display: grid; place-items: center; width: 1.9rem; height: 1.9rem; border: 1px solid var(--border); border-radius: 50%; font-size: .8rem; font-variant-numeric: tabular-nums }

@@ -1,6 +1,7 @@
 // Setting, changing and lifting a block, and the dates that follow.
 import tasks
-import server/scenarios { TestClient, kill, start, wait }
+import test_tabs { css }
+import server/scenarios { TestClient, becomes_true, kill, start, wait }
 import ./bench
 import ./jobs
 import ./main { march, play }
@@ -8,7 +9,7 @@ import ./orders
 import ./queue
 import ./shop {
   Shop, block, block_change, cancel, estimate, finishes, lift, numbers, open_shop, order, part_id,
-  set_need_by, stuck_grille, stuck_housing,
+  rush_request, set_need_by, stuck_grille, stuck_housing,
 }
 
 with scenarios
@@ -129,5 +130,53 @@ test "if a change to a block races with its lift, whichever comes second is refu
 
     outcome = (statuses, finishes(ann)[0])
     expect outcome == ([200, 400], 16) or outcome == ([400, 200], 2)
+  })
+}
+
+// ## Through the page
+
+test "the lead blocks a job, changes the block and lifts it, and everyone can see why"
+    with test_tabs {
+  play(() => {
+    Shop { lead, ann, bo, .. } = open_shop()
+    _ = order(ann, "Housing", 12)
+    (tab, bos) = (lead.open_tab("/jobs/1"), bo.open_tab("/jobs/1"))
+    expect not tab.is_visible("Lift block") and not ann.open_tab("/jobs/1").is_visible("Block job")
+    tab.type("Earliest day", "2027-03-01")
+    tab.type("Reason", "No resin")
+    tab.click("Block job")
+    expect tab.is_visible("Choose a day after today.")
+    tab.type("Earliest day", "2027-03-08")
+    tab.click("Block job")
+    expect becomes_true(3s, () => bos.is_visible("Blocked until Mon, Mar 8: “No resin”"))
+    expect bos.texts(css(".stats dd")) == ["Fri, Mar 12", "Tue, Mar 9", "On time", "1", "16 h"]
+
+    tab.type("Earliest day", "2027-03-04")
+    tab.click("Save block")
+    expect tab.texts(css(".block")) == ["Blocked until Thu, Mar 4: “No resin”"]
+    tab.click("Lift block")
+    expect tab.count(css(".block")) == 0 and tab.value("Reason") == ""
+    expect tab.texts(css(".history div")) == [
+      "Admin lifted its block.",
+      "Admin changed its block, which is now until Thu, Mar 4: “No resin”",
+      "Admin blocked it until Mon, Mar 8: “No resin”",
+      "ann ordered it.",
+    ]
+  })
+}
+
+test "the asker's screens say why a blocked job can't move up" with test_tabs {
+  play(() => {
+    shop = open_shop()
+    id = rush_request(shop)
+    block(shop.lead, 4, 3)
+    tab = shop.cy.open_tab("/requests/{id}")
+    expect tab.texts(css(".standing"))
+      == ["The request ended when its job was blocked, since a blocked job can't move up."]
+    expect tab.is_visible("cy's request ended, as the job was blocked.")
+    tab.visit("/")
+    expect not tab.is_visible("Move up job 4")
+    tab.visit("/jobs/4/move")
+    expect tab.is_visible("This job is blocked until Wed, Mar 3, so it can't move up.")
   })
 }

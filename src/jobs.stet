@@ -25,6 +25,7 @@ pub data JobDetails {
   history: List<Line>,  // newest first
   may_change: Bool,
   may_estimate: Bool,
+  may_block: Bool,
   may_cancel: Bool,
 }
 
@@ -43,6 +44,7 @@ export query show(user: User, db: State, now: Now, number: Int) -> JobDetails {
     history: history_of(db, number),
     may_change: access.may(db, user, number, :change),
     may_estimate: access.may(db, user, number, :estimate),
+    may_block: access.may(db, user, number, :block),
     may_cancel: access.may(db, user, number, :cancel),
   }
 }

@@ -16,6 +16,8 @@ pub data QueuedJob {
   owner: Text,
   is_mine: Bool,
   is_started: Bool,
+  is_next: Bool,  // to start, though it may still be blocked
+  blocked_until: Date?,
   hours_left: Hours,
   need_by: Date,
   start: Date,
@@ -45,6 +47,8 @@ pub fn queued_job(db: State, user: User, outlook: Outlook, place: Int) -> Queued
     owner: account.name_of(db, slot.owner_id),
     is_mine: slot.owner_id == user.id,
     is_started: slot.is_started,
+    is_next: outlook.next_to_start() == place,
+    blocked_until: slot.blocked_until,
     hours_left: slot.hours_left,
     need_by: slot.need_by,
     start: outlook.start(place),

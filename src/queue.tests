@@ -1,9 +1,10 @@
 import test_tabs { css }
-import server/scenarios { becomes_true }
+import server/scenarios { becomes_true, wait }
 import ./account { joined, signed_in }
 import ./main { play }
 import ./parts { PartDetails }
-import ./shop { Shop, agree, ask, open_shop, order, rush_request }
+import ./shop { Shop, agree, ask, block, open_shop, order, rush_request, stuck_housing }
+import ./turns { idle_shop }
 
 with scenarios, test_tabs
 
@@ -82,6 +83,39 @@ test "a job that can't even begin in time has a dotted line from the day it's ne
     expect extent(tab, ".job-2 .gap") == "left: 10%; width: 60%;"
     expect extent(tab, ".job-2 .overdue") == "left: 70%; width: 20%;"
     expect tab.count(css(".job-2 .work, .job-1 .gap")) == 0
+  })
+}
+
+test "a blocked job's row has its day, and the totals and the timeline reach its finish" {
+  play(() => {
+    Shop { lead, bo, .. } = stuck_housing()
+    tab = bo.open_tab("/")
+    expect tab.texts(css(".blocked")) == ["Blocked until Mon, Mar 8"]
+    expect tab.texts(css(".finish")) == ["Tue, Mar 9", "Mon, Mar 1", "Tue, Mar 2", "Wed, Mar 3"]
+    expect tab.texts(css(".stats dd")) == ["4", "40 h", "Tue, Mar 9", "0"]
+    expect tab.count(css(".waiting-for")) == 0
+
+    // It then ends on the 18th, so 20 days are drawn.
+    block(lead, 1, 17)
+    expect becomes_true(3s, () => tab.is_visible("Blocked until Wed, Mar 17"))
+    expect extent(tab, ".job-1 .overdue") == "left: 80%; width: 10%;"
+    expect extent(tab, ".job-4 .work") == "left: 10%; width: 5%;"
+  })
+}
+
+test "the queue says which job the shop is waiting for, until that day begins" {
+  play(() => {
+    tab = idle_shop().lead.open_tab("/")
+    expect tab.texts(css(".waiting-for"))
+      == ["Nothing can be started. The shop is waiting for job 1 (Grille) until Tue, Mar 2."]
+    expect not tab.is_visible("Start job 1") and not tab.is_visible("Start job 2")
+
+    wait(15h + 1m)
+    expect tab.count(css(".waiting-for, .blocked")) == 0
+    expect tab.texts(css(".finish")) == ["Tue, Mar 2", "Thu, Mar 4"]
+    tab.click("Start job 1")
+    tab.click("Start it")
+    expect tab.is_visible("Start job 2")
   })
 }
 

@@ -3,9 +3,11 @@ import calls
 import editing { Draft }
 import widgets/toasts
 import ../../src/bench { HoursLeft }
+import ../../src/blocks { BlockFields }
 import ../../src/jobs { JobDetails }
 import ../../src/orders { Terms }
 import ../../src/queue { QueuedJob }
+import ../../src/records { Block }
 import ./layout { Field, FormDialog }
 
 pub view TermsForm(number: Int, terms: Terms) {
@@ -47,6 +49,43 @@ pub view EstimateForm(job: QueuedJob) {
       required
     />
     <footer><button>"Save hours"</button></footer>
+  </form>
+}
+
+pub view BlockForm(number: Int, block: Block?) {
+  var draft = Draft.of(BlockFields { until: block?.until, reason: block?.reason else "" })
+  live decision = calls.deciding_on(block)
+
+  <form
+    class="card"
+    edits={edit @draft}
+    key={number}
+    on.submit={
+      await Server.blocks.set(number, form)
+      toasts.show("Saved. The shop will work around it until then.", kind: :success)
+    }
+  >
+    <h2>
+      if block is none { "Can't be made yet?" } else { "Change the block" }
+    </h2>
+    <Field label="Earliest day" type="date" value={edit @draft.until} required/>
+    <label>"Reason" <textarea value={edit @draft.reason} required></textarea></label>
+    <footer>
+      if block is not none {
+        <button
+          type="button"
+          on.click={
+            await Server.blocks.lift(number, @decision.seen)
+            toasts.show("The block has been lifted.", kind: :success)
+          }
+        >
+          "Lift block"
+        </button>
+      }
+      <button>
+        if block is none { "Block job" } else { "Save block" }
+      </button>
+    </footer>
   </form>
 }
 

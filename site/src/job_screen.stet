@@ -5,7 +5,7 @@ import ../../src/jobs { JobDetails, Line }
 import ../../src/records { Happening, Stage }
 import ./dates { Lateness, day_text }
 import ./job_buttons { JobButtons }
-import ./job_forms { CancelButton, EstimateForm, TermsForm }
+import ./job_forms { BlockForm, CancelButton, EstimateForm, TermsForm }
 import ./layout { Shell }
 
 view JobScreen(number: Int) at "/jobs/{number}" in Shell {
@@ -23,6 +23,11 @@ view JobScreen(number: Int) at "/jobs/{number}" in Shell {
         if @job.may_cancel { <CancelButton job={@job}/> }
       </div>
     </header>
+    if @job.block is some(block) {
+      <p class="alert warning written block">
+        "Blocked until {day_text(block.until)}: “{block.reason}”"
+      </p>
+    }
     <Facts job={@job}/>
     <div class="with-aside">
       <div class="stack">
@@ -38,6 +43,7 @@ view JobScreen(number: Int) at "/jobs/{number}" in Shell {
       if @job.may_change or @job.may_estimate {
         <aside class="stack">
           if @job.may_estimate and @job.queued is some(queued) { <EstimateForm job={queued}/> }
+          if @job.may_block { <BlockForm number={number} block={@job.block}/> }
           if @job.may_change { <TermsForm number={number} terms={@job.terms}/> }
         </aside>
       }

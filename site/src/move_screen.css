@@ -25,5 +25,5 @@ label.choice.chosen { background: var(--selected); box-shadow: inset 3px 0 var(-
 
 @media (width < 40rem) {
   .choice { grid-template-columns: 1.25rem minmax(0, 1fr); row-gap: .3rem }
-  .choice .yours { grid-column: 2; display: flex; gap: .75rem }
+  .choice .yours { grid-column: 2; display: flex; flex-wrap: wrap; gap: 0 .75rem }
 }

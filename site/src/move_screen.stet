@@ -31,6 +31,8 @@ view MoveScreen(number: Int) at "/jobs/{number}/move" in Shell {
     </header>
     if @job.request_id is some(id) {
       <p class="empty">"You've already asked. " <a href="/requests/{id}">"See how it stands"</a></p>
+    } else if @job.blocked_until is some(day) {
+      <p class="empty">"This job is blocked until {day_text(day)}, so it can't move up."</p>
     } else if @plan.places.is_empty() {
       <p class="empty">"There's nothing ahead of this job that it could pass."</p>
     } else {
@@ -106,6 +108,7 @@ view PlaceRow(
     <span class="two-lines">
       <strong>{@other.title}</strong>
       <small>"{owner_text(@other)} · needed {day_text(@other.need_by)}"</small>
+      if @other.blocked_until is some(day) { <small>"Blocked until {day_text(day)}"</small> }
       if is_passed and setbacks is some(all) {
         <Verdict job={@other} setback={all.first_where(it => it.job == @other.number)}/>
       }

@@ -1,4 +1,4 @@
-// The first screen: every open job, in the order that the shop will make them.
+// The first screen: every open job, in the queue's order.
 import icons { Icon }
 import extra/data_table
 import ../../share/hours { hours_text }
@@ -33,7 +33,16 @@ view QueueScreen() at "/" in Shell {
       </div>
     </header>
     for request in @open_requests if request.needs_my_answer { <Asking request={request}/> }
-    if @jobs.last() is some(last) {
+    if @jobs.first_where(job => job.is_next) is some(next) and next.blocked_until is some(day) {
+      <p class="alert waiting-for">
+        <span>
+          "Nothing can be started. The shop is waiting for "
+          <a href="/jobs/{next.number}">"job {next.number} ({next.title})"</a>
+          " until {day_text(day)}."
+        </span>
+      </p>
+    }
+    if @jobs.max_by(job => job.finish) is some(last) {
       <Totals jobs={@jobs} last={last}/>
       <QueueTable jobs={@jobs} shop={@shop}/>
     } else {
@@ -136,6 +145,9 @@ view JobCell(job: QueuedJob) {
       <small>
         "Job {job.number} · {if job.is_mine { "You" } else { job.owner }} · {work_text(job)}"
       </small>
+      if job.blocked_until is some(day) {
+        <span class="badge warning blocked">"Blocked until {day_text(day)}"</span>
+      }
     </div>
   </div>
 }

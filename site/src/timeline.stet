@@ -12,7 +12,7 @@ pub data Timeline { first: Date, days: Int, closed: List<Int> }
 const most_marked_days = 70
 
 pub fn Timeline.new(shop: ShopHours, jobs: [QueuedJob]) -> Timeline {
-  last_finish = jobs.last()?.finish else shop.today
+  last_finish = jobs.map(job => job.finish).max() else shop.today
   days = max(14, time.days_between(shop.today, last_finish) + 3)
   marked = if days <= most_marked_days { days } else { 0 }
   closed = List
