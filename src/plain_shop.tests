@@ -17,11 +17,12 @@ pub data PlainJob {
   own_hours: Hours? = none,  // what's left, once it has been started or estimated
   is_started: Bool = false,
   counted_off: Hours = 0,  // by the nights since it was last estimated
+  earliest: Int? = none,
 }
 
 pub data Delay { job: Int, owner: Person, due: Int, was: Int, becomes: Int }
 
-pub type Ending = open | moved | declined(Person) | withdrawn | overtaken
+pub type Ending = open | moved | declined(Person) | withdrawn | overtaken | blocked
 
 pub data PlainRequest {
   job: Int,
@@ -47,6 +48,9 @@ pub data PlainShop {
   requests: List<PlainRequest> = [],  // oldest first
 }
 
+// Every figure in the generated weeks is a multiple of this.
+const quarter: Hours = 0.25
+
 // ## Dates
 
 pub fn PlainShop.hours_on(self, day: Int) -> Hours {
@@ -58,25 +62,54 @@ pub fn PlainShop.hours_left(self, job: PlainJob) -> Hours {
   job.own_hours else (@part_hours[Int(job.part)] * job.quantity)
 }
 
-// The day on which each job would finish, by working through them a day at a time.
-pub fn PlainShop.finishes(self, jobs: [PlainJob]) -> Map<Int, Int> {
-  var day = @today, free = @hours_on(@today) - @used_today, finishes = Map<Int, Int>()
-  while free <= 0 {
-    day += 1
-    free = @hours_on(day)
-  }
+pub fn PlainShop.is_blocked(self, job: PlainJob) -> Bool {
+  job.earliest is some(day) and day > @clock_day
+}
 
+// Where a job is on a wall chart that has a square for each quarter of an hour.
+pub data Booking { first_square: Int, first_day: Int, last_day: Int }
+
+// By each job's number.
+pub fn PlainShop.bookings(self, jobs: [PlainJob]) -> Map<Int, Booking> {
+  var days = List<Int>(), taken = List<Bool>(), next_day = @today, bookings = Map<Int, Booking>()
   for job in jobs {
-    free -= @hours_left(job)
-    while free < 0 {
-      day += 1
-      free += @hours_on(day)
+    size = @hours_left(job).units / quarter.units
+    var square = 0, in_a_row = 0
+    while in_a_row < max(size, 1) {
+      while square == days.size {
+        free = @hours_on(next_day) - if next_day == @today { @used_today } else { 0 }
+        days.grow_by(max(0, free.units / quarter.units), next_day)
+        taken.grow_by(days.size - taken.size, false)
+        next_day += 1
+      }
+
+      is_usable = not taken[square] and days[square] >= (job.earliest else @today)
+      in_a_row = if is_usable { in_a_row + 1 } else { 0 }
+      square += 1
     }
 
-    finishes[job.number] = day
+    first_square = square - in_a_row
+    for at in first_square..first_square + size { taken[at] = true }
+
+    // A job that's past its estimate finishes when those ahead of it do.
+    last_day = days[max(0, first_square + size - 1)]
+    first_day = min(days[first_square], last_day)
+    bookings[job.number] = Booking { first_square, first_day, last_day }
   }
 
-  finishes
+  bookings
+}
+
+pub fn PlainShop.finishes(self, jobs: [PlainJob]) -> Map<Int, Int> {
+  bookings = @bookings(jobs)
+  Map.of(jobs, job => (job.number, bookings[job.number].last_day))
+}
+
+pub fn PlainShop.next_to_start(self) -> Int? {
+  bookings = @bookings(@queue)
+  waiting = @queue.filter(job => not job.is_started)
+  next = try waiting.min_by(job => bookings[job.number].first_square)
+  @queue.find_where(job => job.number == next.number)
 }
 
 // The clock goes back if the shop's zone is moved west, but a day that's over stays over.
@@ -126,21 +159,30 @@ pub fn PlainShop.estimate(edit self, by: Person, place: Int, hours: Hours) -> Ve
 }
 
 pub fn PlainShop.start(edit self, by: Person, place: Int) -> Verdict {
-  if by != :lead or place != @queue.count(job => job.is_started) { return :refused }
-  @queue[place].own_hours = @hours_left(@queue[place])
-  @queue[place].is_started = true
+  if by != :lead or place != @next_to_start() or @is_blocked(@queue[place]) { return :refused }
+  job = @queue.remove(place)
+  started = PlainJob { ..job, own_hours: @hours_left(job), is_started: true, earliest: none }
+  @queue.insert(@queue.count(it => it.is_started), started)
+  :done
+}
+
+// With no day, this lifts the block.
+pub fn PlainShop.block(edit self, by: Person, place: Int, until: Int?) -> Verdict {
+  if by != :lead or @queue[place].is_started { return :refused }
+  if until is some(day) and day <= @clock_day { return :refused }
+  if until is none and not @is_blocked(@queue[place]) { return :refused }
+  @queue[place].earliest = until
   :done
 }
 
 pub fn PlainShop.finish(edit self, by: Person, place: Int) -> Verdict {
   if by != :lead or not @queue[place].is_started { return :refused }
-  step: Hours = 0.25  // Every figure in the generated weeks is a multiple of this.
-  for _ in 0..@hours_left(@queue[place]).units / step.units {
+  for _ in 0..@hours_left(@queue[place]).units / quarter.units {
     if @used_today < @hours_on(@today) {
-      @used_today += step
+      @used_today += quarter
     } else if @queue[..place].find_last_where(job => job.counted_off > 0) is some(ahead) {
-      @queue[ahead].own_hours = @hours_left(@queue[ahead]) + step
-      @queue[ahead].counted_off -= step
+      @queue[ahead].own_hours = @hours_left(@queue[ahead]) + quarter
+      @queue[ahead].counted_off -= quarter
     }
   }
 
@@ -152,7 +194,7 @@ pub fn PlainShop.finish(edit self, by: Person, place: Int) -> Verdict {
 
 // The queue if this job went ahead of those of `passing` that are waiting, or none if none is.
 pub fn PlainShop.moved_queue(self, number: Int, passing: [Int]) -> List<PlainJob>? {
-  mover = try @queue.first_where(job => job.number == number)
+  mover = try @queue.first_where(job => job.number == number and not job.is_started)
   var others = @queue.filter(job => job.number != number)
   to = try others.find_where(job => not job.is_started and passing.has(job.number))
   others.insert(to, mover)
@@ -200,6 +242,7 @@ pub fn PlainShop.ask(edit self, by: Person, from: Int, to: Int) -> Verdict {
     return :refused
   }
 
+  if @is_blocked(@queue[from]) { return :refused }
   passing = @queue[to..from].map(it => it.number)
   agreed = @delays(@moved_queue(job, passing) else never).filter(delay => delay.owner == by)
   @requests.push(PlainRequest { job, asker: by, passing, agreed })
@@ -233,6 +276,11 @@ pub fn PlainRequest.withdraw(edit self, by: Person) -> Verdict {
 
 // What happens by itself after each step.
 pub fn PlainShop.review(edit self, has_new_figures: Bool) {
+  blocked = @queue.filter(job => @is_blocked(job)).map(job => job.number)
+  for edit request in @requests {
+    if request.ending is :open and blocked.has(request.job) { request.ending = :blocked }
+  }
+
   if has_new_figures {
     for index in 0..@requests.size {
       if @has_nobody_to_ask(@requests[index]) { @requests[index].waits_for_asker = true }

@@ -19,7 +19,7 @@ import ./parts { PartDetails }
 import ./people
 import ./plain_shop { Delay, Person, PlainPart, PlainRequest, PlainShop, Verdict }
 import ./queue
-import ./shop { Shop, cancel, estimate, numbers, open_shop, part_id, proposal }
+import ./shop { Shop, block_change, cancel, estimate, lift, numbers, open_shop, part_id, proposal }
 
 with scenarios
 
@@ -36,6 +36,8 @@ type Step =
   | new_date(by: Person?, job: Pick, due_in: Days)
   | cancel(by: Person?, job: Pick)
   | new_estimate(by: Person?, job: Pick, hours: Quarters)
+  | block(by: Person?, job: Pick, days_ahead: Days)
+  | lift(by: Person?, job: Pick)
   | start(by: Person?, job: Pick?)
   | finish(by: Person?, job: Pick)
   | ask(by: Person?, job: Pick, ahead_of: Pick)
@@ -53,6 +55,8 @@ type Step =
 
 fn Step.enters_figures(self) -> Bool {
   self is :new_estimate(_, _, _)
+    | :block(_, _, _)
+    | :lift(_, _)
     | :part_hours(_, _)
     | :new_week(_, _)
     | :special_day(_, _)
@@ -84,6 +88,16 @@ test "whatever happens, a request that waits for its asker alone moves only on t
   play_steps(busy_start + slips + steps)
 }
 
+// These leave waits that some jobs fit and others don't.
+const blocks: List<Step> = [
+  :order(:bo, :grille, 2, 3), :order(:lead, :bracket, 1, 0), :block(none, 0, 2), :block(none, 2, 4),
+]
+
+test "whatever happens, the shop works around its blocked jobs" (steps: Steps) {
+  set_time_limit(120s)
+  play_steps(busy_start + blocks + steps)
+}
+
 // Short lists seldom get as far as a second lapse, or a move that lets another through.
 test "the server and the model agree through a long and busy spell" (seed: sim.Seed) {
   set_time_limit(120s)
@@ -96,7 +110,7 @@ fn likely_step(edit rng: Rng) -> Step {
   by = if rng.chance(0.15) { some(person) } else { none }
   (job, days, part) = (rng.below(12), rng.below(7), PlainPart.all[rng.below(2)])
   request = rng.below(3)
-  match rng.below(54) {
+  match rng.below(62) {
     0..=6 => :order(person, part, rng.between(1, 2), days)
     7..=10 => :new_date(by, job, days)
     11 => :cancel(by, job)
@@ -113,6 +127,8 @@ fn likely_step(edit rng: Rng) -> Step {
     46 => if rng.chance(0.5) { :usual_day(days) } else { :restart }
     47..=48 => :other_zone
     49..=50 => :rename(person, Person.all[rng.below(4)])
+    51..=56 => :block(by, job, days)
+    57..=58 => :lift(by, job)
     else => :go_home
   }
 }
@@ -138,11 +154,13 @@ fn play_steps(steps: [Step]) {
     var twins = Twins { clients: [ann, bo, cy, lead], person_ids }
     for step in steps {
       (since, order_before) = (checkpoint(), numbers(twins.client(:lead)))
+      model_before = copy twins.model
       twins.take_step(step)
       if step.enters_figures() { expect numbers(twins.client(:lead)) == order_before }
       earlier = twins.questions()
       twins.model.review(has_new_figures: step.enters_figures())
       twins.compare_questions(since, twins.questions().filter(it => not earlier.has(it)))
+      if step is :block(_, _, _) | :lift(_, _) { twins.compare_block_mail(since, model_before) }
       twins.compare_queues()
       twins.compare_requests()
     }
@@ -178,14 +196,18 @@ fn Twins.take_step(edit self, step: Step) {
       id = part_id(lead, part_names[Int(part)])
       wanted = Order { part_id: id, quantity, need_by: date(today + due_in) }
       @model.order(by, part, quantity, today + due_in)
+      expect @client(by).send(Server.orders.quote(id, quantity))?.finish
+        == date(@model.finishes(@model.queue)[@model.jobs_ordered])
       expect @client(by).send(Server.orders.place(wanted)) == @model.jobs_ordered
     }
     :new_date(_, job, _)
       | :cancel(_, job)
       | :new_estimate(_, job, _)
+      | :block(_, job, _)
+      | :lift(_, job)
       | :finish(_, job)
       | :ask(_, job, _) => @act_on_job(step, job)
-    :start(_, job) => @act_on_job(step, job else @model.queue.count(it => it.is_started))
+    :start(_, job) => @act_on_job(step, job else (@model.next_to_start() else 0))
     :agree(by, request) | :decline(by, request) | :withdraw(by, request) =>
       @answer(step, by, request)
     :part_hours(part, hours) => {
@@ -259,9 +281,20 @@ fn Twins.act_on_job(edit self, step: Step, pick: Int) {
       verdict = verdict_on(() => estimate(@client(by else :lead), job.number, quarters(hours)))
       expect verdict == @model.estimate(by else :lead, place, quarters(hours))
     }
+    :block(by, _, days_ahead) => {
+      (client, day) = (@client(by else :lead), @model.clock_day + days_ahead)
+      verdict = verdict_on(() => _ = client.send(block_change(client, job.number, date(day))))
+      expect verdict == @model.block(by else :lead, place, day)
+    }
+    :lift(by, _) => {
+      verdict = verdict_on(() => lift(@client(by else :lead), job.number))
+      expect verdict == @model.block(by else :lead, place, none)
+    }
     :start(by, _) => {
+      dates = @model.finishes(@model.queue)
       verdict = verdict_on(() => @client(by else :lead).send(Server.bench.start(job.number)))
       expect verdict == @model.start(by else :lead, place)
+      expect @model.finishes(@model.queue) == dates
     }
     :finish(by, _) => {
       verdict = verdict_on(() => @client(by else :lead).send(Server.bench.finish(job.number)))
@@ -322,11 +355,15 @@ fn rightful(step: Step, request: PlainRequest) -> Person {
 // ## Comparing them
 
 fn Twins.compare_queues(self) {
-  finishes = @model.finishes(@model.queue)
+  (bookings, next) = (@model.bookings(@model.queue), @model.next_to_start())
   listed = @client(:lead).send(Server.queue.list())
   expect listed.map(job => job.number) == @model.queue.map(job => job.number)
   for place, job in @model.queue {
-    (shown, finish) = (listed[place], finishes[job.number])
+    (shown, finish) = (listed[place], bookings[job.number].last_day)
+    is_blocked = @model.is_blocked(job)
+    expect shown.blocked_until == if is_blocked { job.earliest.map(date) } else { none }
+    expect (shown.is_next, shown.may_start) == (place == next, place == next and not is_blocked)
+    expect shown.start == date(bookings[job.number].first_day)
     expect (shown.is_started, shown.hours_left) == (job.is_started, @model.hours_left(job))
     expect (shown.need_by, shown.finish) == (date(job.due), date(finish))
     expect shown.days_late == max(0, finish - job.due)
@@ -410,6 +447,24 @@ fn Twins.compare_questions(self, since: Checkpoint, asked: [Question]) {
   }
 }
 
+// The job's owner gets one mail about its block, and so does anyone else that it sets back.
+fn Twins.compare_block_mail(self, since: Checkpoint, before: PlainShop) {
+  (was, becomes) = (before.finishes(before.queue), @model.finishes(@model.queue))
+  changed = @model.queue.first_where(job => not before.queue.has(job))
+  for person in Person.all {
+    mails = since.outgoing_calls("MAIL {address(person)}").filter(it => it.body.contains("/jobs/"))
+    set_back = @model.queue.filter(job => {
+      job.owner == person and job != changed and becomes[job.number] > max(job.due, was[job.number])
+    })
+
+    is_told = person != :lead and (changed?.owner == person or not set_back.is_empty())
+    expect mails.size == if is_told { 1 } else { 0 }
+    for mail in mails {
+      expect @model.queue.filter(job => mail.body.contains("(job {job.number})")) == set_back
+    }
+  }
+}
+
 fn outcome_of(request: PlainRequest) -> Outcome {
   match request.ending {
     :open => :open
@@ -417,6 +472,7 @@ fn outcome_of(request: PlainRequest) -> Outcome {
     :declined(_) => :declined
     :withdrawn => :withdrawn
     :overtaken => :overtaken
+    :blocked => :blocked
   }
 }
 
