@@ -1,5 +1,6 @@
 #!/usr/bin/env python3
 """Fills the built server's queue, opens a request for a third of its jobs, and restarts it.
+It then blocks another third.
 
 Every change reviews every open request, and every consent to it, against the whole queue.
 """
@@ -18,6 +19,7 @@ URL = os.environ["URL"]
 PASSWORD = "a-long-password"
 MAX_JOBS = 300
 REQUESTS = 100
+BLOCKS = 100
 
 
 def wait_for(find):
@@ -85,9 +87,7 @@ def fill_queue(lead, ann, bo):
 
 
 def ask_for_the_front(ann, job):
-    places = ann.call("asking/plan", number=job)["places"]
-    setbacks = [place["effect"] for place in places if place["is_hurt"]]
-    seen = {"job": job, "ahead_of": 1, "finish": places[0]["finish"], "setbacks": setbacks}
+    seen = ann.call("asking/cost", number=job, ahead_of=1)["proposal"]
     return ann.call("asking/ask", seen=seen, reason="It's urgent.")
 
 
@@ -115,6 +115,12 @@ def set_part_hours(lead, hours):
     part = lead.call("parts/list")[0]
     change = {"was": part["details"], "now": part["details"] | {"hours": hours}}
     lead.call("parts/change", id=part["id"], change=change)
+
+
+def block(lead, job, days):
+    until = datetime.datetime.now(datetime.timezone.utc).date() + datetime.timedelta(days=days)
+    fields = {"until": str(until), "reason": "r" * 500}
+    lead.call("blocks/set", number=job, change={"was": {"reason": ""}, "now": fields})
 
 
 def held_requests(ann):
@@ -156,6 +162,21 @@ try:
     numbers = [job["number"] for job in ann.call("queue/list")]
     assert numbers == [MAX_JOBS, MAX_JOBS - 1, *range(1, MAX_JOBS - 1)]
     assert bo.call("requests/asker_address", id=requests[0]) == "ann@example.com"
+
+    # These leave a wait in each week of the next two years.
+    slowest = max(seconds_for(lambda: block(lead, 1 + n, 7 * n + 2)) for n in range(1, BLOCKS + 1))
+    with_blocks = seconds_for_a_small_change(lead)
+    print(f"a block took up to {slowest:.2f} s, and a small change then took {with_blocks:.2f} s")
+    assert with_blocks < 8 * answered, "the blocks hold up every change"
+    planning = seconds_for(lambda: ann.call("asking/plan", number=MAX_JOBS - 2))
+    print(f"the cost of every place took {planning:.2f} s")
+    assert planning < 8 * answered, "the blocks hold up the choice of a place"
+
+    jobs = ann.call("queue/list")
+    blocked = [job for job in jobs if job.get("blocked_until")]
+    assert [job["number"] for job in jobs] == numbers and len(blocked) == BLOCKS
+    assert all(job["start"] >= job["blocked_until"] for job in blocked)
+    assert len(ann.call("requests/open")) == REQUESTS - 2
 finally:
     server.terminate()
     server.wait()
