@@ -63,6 +63,16 @@ table when_possible(action: JobAction, stage: Stage) -> Str? {
 // Starting a job or moving it up also depends on the dates, so ask this in place of `job`. It
 // returns the job's place in the queue.
 pub fn place(db: State, user: User, outlook: Outlook, number: Int, action: JobAction) -> Size {
+  claim if succeeds {
+    result < outlook.slots.size and outlook.slots[result].job == number
+  }
+
+  claim if succeeds and action is :move_up { db.jobs.row(number)?.owner_id == user.id }
+  claim if succeeds and action is :start {
+    turns.is_next(outlook.slots, outlook.stretches, result)
+      and outlook.slots[result].blocked_until is none
+  }
+
   _ = job(db, user, number, action)
   found = outlook.place_of(number) else panic("a waiting job is in the queue")
   if turn_refusal(outlook, found, action) is some(reason) { fail calls.forbidden(reason) }

@@ -94,6 +94,17 @@ export mutation ask(
     db.requests.row(result)?.consents == seen.value.setbacks.filter(it => it.owner_id == user.id)
   }
 
+  // It saves that one request, in the caller's name, and puts it to nobody until it's reviewed.
+  claim if succeeds {
+    db.requests.differs_only_at(old db.requests, result)
+      and (old db).requests.row(result) is none
+      and db.requests.row(result) is some(request)
+      and request.asker_id == user.id
+      and db.jobs.row(request.job)?.owner_id == user.id
+      and request.is_open()
+      and request.shown_to.is_empty()
+  }
+
   Proposal { job, ahead_of, .. } = seen.value
   outlook = Outlook(db, tx.now)
   _ = access.place(db, user, outlook, job, :move_up)

@@ -6,7 +6,7 @@ import ../share/hours { Hours }
 import ./forecast { Slot }
 import ./moves { Move }
 import ./outlook { Outlook }
-import ./progress { Progress }
+import ./progress { Progress, is_worked_off, started_work }
 import ./records { Job, Part }
 import ./shop_time
 import ./state { State }
@@ -34,7 +34,7 @@ pub spec fn Basis.gives(self, queue: [Int], outlook: Outlook) -> Bool {
 }
 
 // Each started job has had what was left of `hours_since` after the started jobs ahead of it.
-spec fn Basis.has_slots(self, queue: [Int], slots: [Slot], hours_since: Hours) -> Bool {
+pub spec fn Basis.has_slots(self, queue: [Int], slots: [Slot], hours_since: Hours) -> Bool {
   slots.size == queue.size and every place in 0..slots.size {
     @has_slot(queue[place], slots[place], hours_since - @started_hours(queue[..place]))
   }
@@ -57,6 +57,42 @@ spec fn Basis.saved_hours(self, number: Int) -> Hours {
   job = @jobs.row(number) else return 0
   part_hours = @parts.row(job.part_id)?.hours else 0
   (job.fixed_hours else (part_hours * job.quantity)) - (@progress.worked.get(number) else 0)
+}
+
+// The slot is that job as it was when progress was last saved.
+pub spec fn Basis.has_saved(self, number: Int, slot: Slot) -> Bool {
+  opaque
+  @has_slot(number, slot, 0) and slot.hours_left == @saved_hours(number)
+}
+
+pub proof fn counts_down(
+  basis: Basis,
+  queue: [Int],
+  saved: [Slot],
+  slots: [Slot],
+  hours_since: Hours,
+) {
+  require saved.size == queue.size and is_worked_off(slots, saved, hours_since)
+  require every place in 0..queue.size { basis.has_saved(queue[place], saved[place]) }
+  claim basis.has_slots(queue, slots, hours_since)
+
+  prove every place in 0..queue.size {
+    basis.has_slot(queue[place], slots[place], hours_since - basis.started_hours(queue[..place]))
+  } by {
+    has_same_started_hours(basis, queue, saved, place)
+    prove basis.has_saved(queue[place], saved[place])
+  }
+}
+
+proof fn has_same_started_hours(basis: Basis, queue: [Int], saved: [Slot], count: Int) {
+  require saved.size == queue.size and 0 <= count <= queue.size
+  require every place in 0..queue.size { basis.has_saved(queue[place], saved[place]) }
+  claim basis.started_hours(queue[..count]) == saved[..count].sum(started_work)
+
+  if count > 0 {
+    has_same_started_hours(basis, queue, saved, count - 1)
+    prove basis.has_saved(queue[count - 1], saved[count - 1])
+  }
 }
 
 // A move changes no job's hours, so the dates that it promises are those that the queue then shows.

@@ -5,14 +5,44 @@ import ../share/hours { Hours }
 import ./access
 import ./notices
 import ./outlook { Outlook }
+import ./queue_claims { brings_one_forward, has_sound_queue, is_next_to_start }
 import ./records { Job }
+import ./shop_time
 import ./state { State }
 
 export mutation start(user: User, edit db: State, edit tx: Tx, number: Int) {
-  place = access.place(db, user, Outlook(db, tx.now), number, :start)
+  // The store's rules are proved from these.
+  claim if fails { identical(db, old db) } else { brings_one_forward(old db, db) }
+  claim if has_sound_queue(old db) { has_sound_queue(db) }
+  claim identical(db.requests, old db.requests) and identical(db.remarks, old db.remarks)
+  claim tx.now == old tx.now
+  claim if succeeds {
+    db.jobs.differs_only_at(old db.jobs, number)
+      and (old db).jobs.row(number) is some(was)
+      and db.jobs.row(number) is some(job)
+      and was.stage is :waiting
+      and was.block_on(shop_time.today(old db.calendar, tx.now)) is none
+      and identical(job, Job { ..was, stage: :started, fixed_hours: job.fixed_hours, block: none })
+  }
+
+  place = place_to_start(db, user, number, tx.now)
   outlook.save_progress(edit db, tx.now)
   db.start_job(place)
   db.record(tx, number, :started)
+}
+
+// Refuses any job but the next, and that one too while it's blocked.
+fn place_to_start(db: State, user: User, number: Int, now: Moment) -> Size {
+  claim if succeeds { is_next_to_start(db, number, now) }
+  claim if succeeds {
+    result < db.queue.size
+      and db.queue[result] == number
+      and db.jobs.row(number) is some(job)
+      and job.stage is :waiting
+      and job.block_on(shop_time.today(db.calendar, now)) is none
+  }
+
+  access.place(db, user, Outlook(db, now), number, :start)
 }
 
 export mutation finish(user: User, edit db: State, edit tx: Tx, number: Int) {

@@ -2,7 +2,7 @@
 import time { Date }
 import ../share/calendar { Calendar, days_after }
 import ../share/hours { Hours }
-import ./stretches { Diary, Stretch, least_work }
+import ./stretches { Diary, Stretch, has_room, least_work }
 
 // What a forecast needs to know about a job.
 pub data Slot {
@@ -73,7 +73,19 @@ fn Runway.days_for(self, work: Hours) -> Int {
 pub fn total_hours(slots: [Slot]) -> Hours { slots.sum(slot => slot.hours_left) }
 
 // The hours that the shop will have had before the job's earliest day.
-pub fn Runway.hours_before(self, slot: Slot) -> Hours {
+pub spec fn Runway.opening(self, slot: Slot) -> Hours {
+  day = slot.blocked_until else return 0
+  @totals.get(day.day_number() - @today.day_number() - 1) else 0
+}
+
+spec fn Runway.reaches(self, slot: Slot) -> Bool {
+  day = slot.blocked_until else return true
+  day.day_number() - @today.day_number() <= @totals.size
+}
+
+fn Runway.hours_before(self, slot: Slot) -> Hours {
+  claim result == @opening(slot) and @reaches(slot)
+
   days = slot.days_to_wait(@today)
   if days == 0 { 0 } else { @totals[days - 1] }
 }
@@ -81,18 +93,36 @@ pub fn Runway.hours_before(self, slot: Slot) -> Hours {
 // Each job has the earliest stretch that's long enough, that no job ahead has taken, and that
 // doesn't begin before its earliest day.
 pub spec fn Runway.allots(self, slots: [Slot], stretches: [Stretch]) -> Bool {
-  stretches.size == slots.size and every place in 0..slots.size {
-    slot = slots[place]
-    stretches[place].is_first_fit(stretches[..place], @hours_before(slot), slot.hours_left)
-  }
+  stretches.size == slots.size
+    and every place in 0..slots.size { @has_first_fit(slots, stretches, place) }
+}
+
+pub spec fn Runway.has_first_fit(self, slots: [Slot], stretches: [Stretch], place: Int) -> Bool {
+  require 0 <= place < slots.size and stretches.size == slots.size
+
+  slot = slots[place]
+  @reaches(slot)
+    and stretches[place].is_first_fit(stretches[..place], @opening(slot), slot.hours_left)
 }
 
 // The hours that each job gets, if the queue is in the order of `slots`.
 pub fn Runway.stretches(self, slots: [Slot]) -> List<Stretch> {
   claim @allots(slots, result)
 
+  // No hour goes to two jobs.
+  claim every later in 0..slots.size {
+    every earlier in 0..later {
+      every hour: Hours { not (result[earlier].has(hour) and result[later].has(hour)) }
+    }
+  }
+
   var diary = Diary(), stretches = List<Stretch>()
-  for slot in slots {
+  for place, slot in slots {
+    invariant @allots(slots[..place], stretches)
+    invariant every from: Hours, hours: Hours {
+      has_room(diary.taken, from, hours) == has_room(stretches, from, hours)
+    }
+
     stretches.push(diary.book(@hours_before(slot), slot.hours_left))
   }
 
@@ -100,6 +130,8 @@ pub fn Runway.stretches(self, slots: [Slot]) -> List<Stretch> {
 }
 
 pub fn Runway.first_day(self, stretch: Stretch) -> Date {
+  claim time.days_between(@today, result) == @days_for(min(stretch.from + least_work, stretch.to))
+
   days_after(@today, @days_for(min(stretch.from + least_work, stretch.to)))
 }
 

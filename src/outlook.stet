@@ -21,10 +21,12 @@ pub fn Outlook.new(db: State, now: Moment, extra: Hours = 0) -> Outlook {
   // Hours that have been counted against the started jobs are never offered again.
   claim result.runway.today.day_number() >= db.progress.day.day_number()
 
-  shop_today = shop_time.today(db.calendar, now)
-  today = db.progress.first_uncounted(shop_today)
-  var slots = db.queue.map(number => saved_slot(db, number, shop_today))
+  today = db.progress.first_uncounted(shop_time.today(db.calendar, now))
+  var slots = saved_slots(db, now)
+  spec saved = slots
   db.progress.work_off(edit slots, db.calendar, today)
+  spec hours_since = db.progress.hours_since(db.calendar, today)
+  proof basis.counts_down(basis_of(db, now), db.queue, saved, slots, hours_since)
   runway = Runway(db.calendar, today, db.progress.spent_on(today), slots, extra: extra)
   Outlook { stretches: runway.stretches(slots), slots, runway }
 }
@@ -48,6 +50,16 @@ pub fn save_progress(edit db: State, now: Moment) {
   db.progress.confirmed.retain((number, _) => worked.has(number))
   db.progress = Progress { ..db.progress, day: runway.today, worked, spent: 0 }
   db.calendar.special_days.retain((day, _) => day >= runway.today)
+}
+
+fn saved_slots(db: State, now: Moment) -> List<Slot> {
+  claim result.size == db.queue.size
+  claim every place in 0..result.size {
+    basis_of(db, now).has_saved(db.queue[place], result[place])
+  }
+
+  today = shop_time.today(db.calendar, now)
+  db.queue.map(number => saved_slot(db, number, today))
 }
 
 fn saved_slot(db: State, number: Int, today: Date) -> Slot {

@@ -67,12 +67,12 @@ pub fn Progress.work_off(self, edit slots: List<Slot>, shop: Calendar, today: Da
   }
 }
 
-fn started_work(slot: Slot) -> Hours {
+pub fn started_work(slot: Slot) -> Hours {
   if slot.is_started { slot.hours_left } else { 0 }
 }
 
 // Each started job has had what was left of `hours` after the started jobs ahead of it.
-spec fn is_worked_off(slots: [Slot], saved: [Slot], hours: Hours) -> Bool {
+pub spec fn is_worked_off(slots: [Slot], saved: [Slot], hours: Hours) -> Bool {
   slots.size == saved.size and every place in 0..slots.size {
     has_had(slots[place], saved[place], hours - saved[..place].sum(started_work))
   }

@@ -5,6 +5,7 @@ import ./moves { Move }
 import ./outlook { Outlook }
 import ./records { Request }
 import ./state { State }
+import ./turns { is_next }
 
 // The queue has each job that's waiting or started once, and the started ones come first.
 pub spec fn has_sound_queue(db: State) -> Bool {
@@ -48,6 +49,34 @@ pub spec fn keeps_order(was: [Int], now: [Int]) -> Bool {
   }
 
   was.filter(number => now.has(number)).is_prefix_of(now)
+}
+
+// It's the waiting job whose stretch comes first, on the real dates.
+pub spec fn is_next_to_start(db: State, number: Int, now: Moment) -> Bool {
+  opaque
+  any outlook: Outlook {
+    basis_of(db, now).gives(db.queue, outlook) and any place in 0..db.queue.size {
+      db.queue[place] == number and is_next(outlook.slots, outlook.stretches, place)
+    }
+  }
+}
+
+// A job has just been started, and has gone just behind those that already were. The rest keep
+// their order.
+pub spec fn brings_one_forward(before: State, after: State) -> Bool {
+  opaque
+  any from in 0..before.queue.size {
+    not is_started(before, before.queue[from]) and is_brought_forward(before, after, from)
+  }
+}
+
+pub spec fn is_brought_forward(before: State, after: State, from: Int) -> Bool {
+  queue = before.queue
+  0 <= from < queue.size and is_started(after, queue[from]) and any to in 0..=from {
+    (every place in 0..to { is_started(before, queue[place]) })
+      and (to == from or not is_started(before, queue[to]))
+      and identical(after.queue, queue[..to] + [queue[from]] + queue[to..from] + queue[from + 1..])
+  }
 }
 
 // The moves that one review made, in order, beginning from the queue `start`.

@@ -9,7 +9,9 @@ import ../share/roles { Role }
 import ./figures
 import ./moves { Move }
 import ./progress { Progress }
-import ./queue_claims { has_sound_queue, is_granted, keeps_order, moves_fairly }
+import ./queue_claims {
+  has_sound_queue, is_granted, is_brought_forward, keeps_order, moves_fairly, brings_one_forward,
+}
 import ./records { Event, Happening, Job, Part, Remark, Request, RequestIndexes, Stage, UserName }
 import ./request_claims {
   are_followed_up, are_up_to_date, holds_no_more, is_left_to_review, stays_held_until_yes,
@@ -64,6 +66,11 @@ pub fn State.title_of(self, number: Int) -> Text {
 
 // The job at `from` goes just behind those that have been started, and the rest keep their order.
 pub fn State.start_job(edit self, from: Size) {
+  require from < @queue.size
+  claim is_brought_forward(old self, self, from)
+  claim identical(self, State { ..old self, queue: @queue, jobs: @jobs })
+  claim if has_sound_queue(old self) { has_sound_queue(self) }
+
   number = @queue[from]
   job = @job(number)
   if @queue[..from].find_where(ahead => @job(ahead).stage != :started) is some(to) {
@@ -130,8 +137,8 @@ pub State is saved_state.Stored {
   staff_role = Role.lead.rank()  // The lowest rank for an export that takes `Staff`.
 
   fn add_to_change(before: State, edit after: State, edit tx: saved_state.Tx) {
-    // Nothing but a review reorders the queue, or grants a request.
-    proved require keeps_order(before.queue, after.queue)
+    // Nothing but a review or a start reorders the queue, and only a review grants a request.
+    proved require keeps_order(before.queue, after.queue) or brings_one_forward(before, after)
     proved require every id: Text { is_granted(after, id) == is_granted(before, id) }
 
     // Nothing else ends a request as overtaken or blocked either, or changes whose it is or what it

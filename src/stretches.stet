@@ -3,6 +3,8 @@ import ../share/hours { Hours }
 
 pub data Stretch { from: Hours, to: Hours } where 0 <= from <= to
 
+pub spec fn Stretch.has(self, hour: Hours) -> Bool { @from <= hour < @to }
+
 // A job that has used up its estimate isn't done yet, so it still needs the shop to be open.
 pub const least_work: Hours = 0.01
 

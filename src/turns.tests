@@ -6,7 +6,6 @@ import ./capacity
 import ./jobs
 import ./main { play }
 import ./queue
-import ./requests
 import ./shop {
   Shop, ask, block, finishes, lift, numbers, open_shop, order, stuck_grille, stuck_housing, summary,
 }
