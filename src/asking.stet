@@ -120,6 +120,7 @@ export mutation ask(
   }
 
   id = tx.new_id()
+  prove (db.queue[move.from], db.queue[move.to]) == (job, ahead_of)
   passing = db.queue[move.to..move.from]
   consents = setbacks.filter(it => it.owner_id == user.id)
   gain = move.effect(outlook.slots, outlook.runway, move.from)

@@ -62,3 +62,16 @@ test "each person gets one mail, with all the parts of theirs that a lift sets b
     ]
   })
 }
+
+test "a mail has room for the longest reason, and for a whole queue of parts" {
+  play(() => {
+    Shop { lead, ann, bo, .. } = open_shop()
+    _ = order(ann, "Grille", 31)
+    for _ in 0..299 { _ = order(bo, "Bracket", 1, quantity: 3) }
+    wait(10s)
+    since = checkpoint()
+    block(lead, 1, 2, reason: "é".repeat(500))
+    expect news("ann", since).map(mail => mail.contains("é".repeat(500))) == [true]
+    expect news("bo", since).map(mail => mail.split_text(" now finishes on ").size - 1) == [299]
+  })
+}

@@ -1,13 +1,15 @@
 // Starting jobs while one is blocked.
 import calls { Edit }
+import tasks
 import server/scenarios { TestClient, wait }
 import ./bench
 import ./capacity
 import ./jobs
-import ./main { play }
+import ./main { march, play }
 import ./queue
 import ./shop {
-  Shop, ask, block, finishes, lift, numbers, open_shop, order, stuck_grille, stuck_housing, summary,
+  Shop, ask, block, block_change, finishes, lift, numbers, open_shop, order, stuck_grille,
+  stuck_housing, summary,
 }
 
 with scenarios
@@ -69,6 +71,24 @@ test "nothing is started while the next job is blocked, until another passes it"
     _ = ask(bo, 2, ahead_of: 1, reason: "")
     expect numbers(bo) == [2, 1] and finishes(bo) == [2, 3]
     lead.send(Server.bench.start(2))
+  })
+}
+
+test "if a start races with a block, the job is either started or blocked, and never both" {
+  play(() => {
+    Shop { lead, ann, .. } = open_shop()
+    blocking = block_change(lead, order(ann, "Grille", 9), march(8))
+    statuses = simulate(only: [], () => tasks.map_index(2, i => {
+      if i == 0 {
+        lead.post_call(blocking).status()
+      } else {
+        lead.post_call(Server.bench.start(1)).status()
+      }
+    }))
+
+    job = ann.send(Server.queue.list())[0]
+    outcome = (statuses, job.is_started, job.blocked_until)
+    expect outcome == ([200, 403], false, some(march(8))) or outcome == ([403, 200], true, none)
   })
 }
 
