@@ -4,7 +4,9 @@ The order queue of a model shop, where a rush job moves up only with the consent
 
 Designers order test parts from the shop's list, and see when each will be ready. Someone in a hurry picks the job to go ahead of, sees exactly whose parts that would make late, and asks them. The job moves when the last of them agrees, and anyone whose delay grows meanwhile is asked again. The shop lead keeps the parts and the shop's hours, starts jobs and marks them done. NOTES.md has the rules.
 
-A slip in the hours doesn't move a job. If the lead's change to the shop's hours, an estimate or the time zone leaves a request with nobody to ask, it's *held* until its asker says yes. That has a limit: whoever asks or says yes while a figure is wrong acts on that figure, and a lead is trusted with their own jobs' hours. A request that something else clears meanwhile, such as a cancellation, goes through on that figure too. A move is never undone.
+When material or a drawing hasn't come, the lead *blocks* the job until an earliest day. It keeps its place, and the jobs behind it fill the wait if they fit. A move can then hurt a job that it doesn't pass, and that job's owner is asked like anyone else.
+
+A slip in the hours doesn't move a job. If the lead's change to the shop's hours, an estimate, a block or the time zone leaves a request with nobody to ask, it's *held* until its asker says yes. That has a limit: whoever asks or says yes while a figure or a block is wrong acts on it, and a lead is trusted with their own jobs' hours and blocks. A request that something else clears meanwhile, such as a cancellation, goes through on that figure too. A move is never undone.
 
 ## Starting it
 
@@ -18,51 +20,57 @@ Open http://127.0.0.1:8081 and sign in with those. The first screen then leads y
 
 The proofs are about calls that return, and a change that panics saves nothing. They take Stet's word for its store and for who is signed in.
 
-**Proved of the dates,** for any queue and calendar (src/forecast.stet, src/moves.stet and src/basis.stet):
+**Proved of the dates,** for any queue and calendar (src/forecast.stet, src/forecast_claims.stet, src/moves.stet and src/basis.stet):
 - A forecast is made from the saved jobs, in the queue's order, with each started job's hours counted down by those that the shop has had since its progress was last saved. It never begins before the day of that save, even if the time zone has changed.
-- A job's finishing day is the first by which the shop has had the hours for it and for the jobs ahead.
-- A move's list of setbacks has exactly the jobs that it would make late or later.
-- A move is allowed exactly when it passes no started job, and each setback is covered by a consent, including any to the asker's own parts.
+- Each job gets the earliest unbroken stretch of hours that's long enough, that no job ahead has taken, and that doesn't begin before its earliest day. It finishes on the day of its last hour.
+- No hour goes to two jobs, and a blocked job's work neither begins nor ends before its earliest day.
+- With nothing blocked, a job finishes once the shop has had the hours for it and for the jobs ahead.
+- Putting the waiting job whose stretch comes first just behind the started ones leaves every job the hours that it had. That takes it that a waiting job has more than 0 hours, which is only tested.
+- A move's list of setbacks has exactly the jobs that it would make late or later, wherever they are in the queue.
+- A move is allowed exactly when its job isn't blocked, it passes no started job, and each setback is covered by a consent, including any to the asker's own parts.
 - A consent covers a setback exactly when it's for the same job and owner, and the finishing day, the days late and the days lost are no greater.
 
-Which day it is in the shop's time zone, saving that progress, and which hours a finished job used, are only tested. The proofs take the lead's hours and capacity as they were entered, right or wrong.
+Which day it is in the shop's time zone, saving that progress, and which hours a finished job used, are only tested. The proofs take the lead's hours, capacity and blocks as they were entered, right or wrong.
 
 **Proved of the queue, for every change that the server can make** (src/state.stet and src/queue_claims.stet):
 - It has each waiting or started job once, and the started ones come first. A new order joins the back.
-- Its order only changes by one move for each request that's granted in that change. That takes the asker's own job to just ahead of the first waiting job that they asked to pass.
-- Each of those moves is allowed, as above, on the dates that stood just before it. So it passes no started job, and makes nobody late or later by more than they agreed to.
-- A change to the time zone, to the hours of a day that's still to come, or to the hours of a job in the queue moves nothing (src/figures.stet).
+- A job that's started in that change may go to just behind those that already were, and the rest keep their order. Otherwise the order only changes by one move for each request that's granted in that change. That takes the asker's own job to just ahead of the first waiting job that they asked to pass.
+- Each of those moves is allowed, as above, on the dates that stood just before it. So it moves no blocked job, passes no started one, and makes nobody late or later by more than they agreed to.
+- A change to the time zone, to the hours of a day that's still to come, to the hours of a job in the queue, or to a waiting job's block lets no request move a job (src/figures.stet).
 
 **Proved of requests, for every change** (src/request_claims.stet and src/request_rules.stet):
-- After each change, an open request has the setbacks that its move would now cause. It has been put to every colleague who has one, and nobody is added to that list without one.
+- After each change, an open request is for a job that isn't blocked, and has the setbacks that its move would now cause. It has been put to every colleague who has one, and nobody is added to that list without one.
 - A consent is added only by its owner, and once a request is made, only for a setback that it showed. The calls to ask and to say yes save consent to just the caller's own dates that were sent as seen.
 - While a request is open, anyone whose delay has grown loses all their consent to it. No consent is dropped otherwise, and only agreeing again brings one back.
 - A request is granted only when no consent is missing. It stays open only while one is, or else while it's held.
 - Only a change to the shop's figures holds a request. That nothing else is mistaken for one, such as Start, is only tested.
 - A held request is granted only in a change that its asker makes, and that saves their yes.
-- Only the asker withdraws a request, and only someone it would hurt says no. It only ends by itself if it's granted or has no move left to make. Its asker, its job and the jobs that it asked to pass never change. One that has ended doesn't change at all, and nothing said in it is rewritten.
+- Only the asker withdraws a request, and only someone it would hurt says no. It only ends by itself if it's granted, has no move left to make, or is for a job that's blocked. Its asker, its job and the jobs that it asked to pass never change. One that has ended doesn't change at all, and nothing said in it is rewritten.
 
 Dates also move as days pass, with no change. That the server then makes one each midnight, in the shop's zone, is only tested.
 
 **Proved of the rest, for every change** (src/rules.stet):
 - Nobody orders or asks from someone else's account. Names are free, so a request's screen and the mail that asks a colleague also give the asker's sign-in address, which is only tested.
-- Only a lead changes parts, hours or capacity, or starts or finishes a job. Only its owner changes a job's date or note.
+- Only a lead changes parts, hours, capacity or blocks, or starts or finishes a job. Only its owner changes a job's date or note.
+- No job is started before its earliest day, and none is given one once it's started.
 - A job keeps its part and quantity, and never goes back a stage. Nothing in its history is rewritten.
 
 **Only checked on every change,** which isn't saved if the check fails:
 - Only a lead sets someone else's name.
+- A job that's started is the waiting one whose stretch comes first, and starting it changes no finishing day. A request that the start lets through may then change some.
 - If one change grants several requests, each move is that of the oldest of them that has its consents. Together they make no part late or later beyond a day that its owner agreed to.
 
 The proved rules about the queue's order and about consent are checked then too, apart from the dates on an open request.
 
 **Privacy.** A request is for the asker, the leads and those it has been put to. It's proved that only they can open what's written in it, find it in the lists of requests, or get a link to it from the queue. Anyone else who tries to open, answer or withdraw it gets the same refusal as for one that doesn't exist. That no other reply gives away whether it exists, what it says, who has answered or how it ended is only tested, by playing a scene twice. That only they are given the asker's address, and that designers get no other, is only tested too. Everyone can see that a job has moved up, and nothing tests the timing of replies.
 
-**Only tested:** everything else, including the screens, the mail, the limits on orders, and that valid calls are accepted. src/requests.tests plays generated weeks on the server and on a plain model, which have to agree on what's refused, on the queue and its dates, on every request, and on who is mailed for an answer. src/search.tests looks for a call that breaks a rule, and gets every route to save a change but joining and setting a password. Other tests have several people act at once, lose replies and crash the server.
+**Only tested:** everything else, including the screens, the mail, the limits on orders and blocks, the dates on the order form, and that valid calls are accepted. src/requests.tests plays generated weeks on the server and on a plain model, which have to agree on what's refused, on the queue and its dates, on every request, and on who is mailed for an answer or about a block. src/search.tests looks for a call that breaks a rule, and gets every route to save a change but joining and setting a password. Other tests have several people act at once, lose replies and crash the server.
 
 ## Finding your way
 - src/records.stet and src/state.stet have the saved data and its rules, and src/access.stet says who may see and do what.
+- src/forecast.stet works out the dates, from the hours that src/stretches.stet hands out. src/turns.stet says which job is next to start.
 - src/moves.stet decides on a move, and src/review.stet applies that to the open requests after every change. Most other files in src/ export what a screen calls.
-- src/queue_claims.stet, src/request_claims.stet and src/basis.stet say what's proved of that review, and src/review_proof.stet has the proof's steps. None of them runs.
+- src/queue_claims.stet, src/request_claims.stet, src/forecast_claims.stet and src/basis.stet say what's proved of the dates and that review, and src/review_proof.stet has the proof's steps. None of them runs.
 - site/src/ is the page, with a file for each screen. share/ is what both sides use.
 
 The page uses Stet's look, data tables, dialogs, toasts and combobox. It doesn't use extra/sortable, since a drop there moves a row at once, and here every place has to show its cost first. The timeline and the month are drawn by hand, as Stet has no part for either.
