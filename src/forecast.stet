@@ -39,6 +39,11 @@ pub fn Runway.new(
   extra: Hours = 0,
 ) -> Runway {
   claim result.follows(shop, today, spent)
+  spec all_hours = result.totals[result.totals.size - 1]
+  claim all_hours >= total_hours(slots) + extra
+  claim every slot in slots {
+    result.reaches(slot) and all_hours >= result.opening(slot) + total_hours(slots) + extra
+  }
 
   // At worst, all of the work comes after the longest wait.
   longest_wait = slots.map(slot => slot.days_to_wait(today)).max() else 0
@@ -144,6 +149,7 @@ pub fn Runway.last_day(self, stretch: Stretch) -> Date {
 // The day that the job at `place` will finish. For several jobs, work out the stretches just once.
 pub fn Runway.finish(self, slots: [Slot], place: Int) -> Date {
   require 0 <= place < slots.size
+  claim time.days_between(@today, result) == @days_for(@stretches(slots)[place].to)
 
   @last_day(@stretches(slots)[place])
 }
