@@ -1,11 +1,10 @@
 # Notes
 
 ## Open questions
-- "Two years ahead" for an earliest day is taken to be the 104 weeks that every other date gets. From
-  1 March 2027, the last day allowed is 26 February 2029. Should it be two calendar years?
-- While a job is blocked, a cancellation or a smaller estimate can make someone else late, by letting
-  a bigger job into the wait that theirs was filling. Nobody is asked or mailed, as it's neither a
-  move nor a block. Should they be mailed?
+- A put-back job's history is to give the asker's reason, but everyone can read a history, and what's
+  written in a request is private. That rule is kept: the line has the reason only for the asker, the
+  leads and those the request was put to. So someone whose part slips but stays on time sees who went
+  ahead, and not why. Should they, or everyone, see it? The form now promises the asker that they won't.
 
 ## Rules that must always hold
 
@@ -19,7 +18,8 @@
 - An **admin** is a lead who also gives out roles.
 - A request, and what's written in it, is seen only by the person asking, the people it has been put
   to, and the leads. Nobody else can tell that it exists, until its job moves. Someone who has been
-  asked can go on reading it, even once it would no longer hurt them.
+  asked can go on reading it, even once it would no longer hurt them. Only they see its reason in a
+  job's history, and nobody else can tell there whether it had one.
 - Anyone may take any name, even a colleague's. So the asker's sign-in address is beside their name on
   the request's screen, and in the body of each mail that asks a colleague for an answer. Designers
   see no other addresses.
@@ -60,6 +60,8 @@
   night and no other change moves it.
 - Any other request moves as soon as everyone whose consent is needed has given it.
 - A request that has ended stays ended.
+- Each move that puts a job's finishing day back leaves exactly one line in that job's history, with
+  the true days from just before that move and just after it.
 
 ## Other rules that a user would notice
 
@@ -76,7 +78,8 @@
 - A waiting job follows its part's hours, unless the lead has given it different ones of its own.
 - A run of special days that begins on a working day skips the usual days off, unless it closes the
   shop.
-- Lateness is counted in calendar days. No date can be set in the past or over two years ahead.
+- Lateness is counted in calendar days. No date can be set in the past or over two years ahead. Two
+  years always means 104 weeks.
 
 ### Orders
 - An order is for 1 to 99 of one part. Its owner can change its date and note, but not its part or
@@ -130,3 +133,13 @@
   when their job is done or cancelled, unless it was their own doing.
 - Someone whose account is disabled can't answer, so their jobs hold up requests until a lead cancels
   them.
+
+### Jobs that are put back
+- A move *puts back* every other job that then finishes on a later day, late or not, wherever it is
+  in the queue, and even if it's the asker's own. No other job gets a line, and nothing but a move
+  writes one.
+- The line says who went ahead, links to their job, and gives the two days and any reason. It stays
+  once either job is done or cancelled, and nobody is mailed about it.
+- Moves that go through together each have their own lines, in the order of the moves. A history is
+  shown newest first, so the later move's line is the higher one.
+- Moves that were made before these lines were kept have none.
