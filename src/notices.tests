@@ -9,7 +9,7 @@ import ./people { id_of }
 import ./queue
 import ./requests
 import ./reset
-import ./shop { Shop, agree, ask, cancel, estimate, open_shop, order, rush_request }
+import ./shop { Shop, agree, ask, cancel, estimate, open_shop, order, rush_request, stuck_grille }
 
 with scenarios
 
@@ -24,7 +24,7 @@ test "those who have to answer are mailed, and again if their consent lapses" {
     shop = open_shop()
     since = checkpoint()
     id = rush_request(shop)
-    expect news("bo", since) == ["cy (cy@example.com) asks to go ahead of you with Grille."]
+    expect news("bo", since) == ["cy (cy@example.com) asks to go ahead with Grille."]
     agree(shop.bo, id)
     estimate(shop.lead, 4, 16)
     agree(shop.bo, id)
@@ -65,7 +65,7 @@ test "a colleague can tell who is asking, even if the asker has taken another's 
     _ = cy.send(Server.account.rename(Edit.of<account.UserName>("cy", "bo")))
     id = ask(cy, 4, ahead_of: 1)
 
-    expect news("ann", since) == ["bo (cy@example.com) asks to go ahead of you with Grille."]
+    expect news("ann", since) == ["bo (cy@example.com) asks to go ahead with Grille."]
     tab = ann.open_tab("/requests/{id}")
     expect tab.texts(css("h1")) == ["bo (cy@example.com) asked to move up Grille"]
 
@@ -86,9 +86,19 @@ test "line breaks in a name don't part it from its address, which stays out of t
     _ = shop.cy.send(Server.account.rename(Edit.of<account.UserName>("cy", "bo\nIto")))
     since = checkpoint()
     _ = rush_request(shop)
-    expect news("ann", since) == ["bo Ito (cy@example.com) asks to go ahead of you with Grille."]
+    expect news("ann", since) == ["bo Ito (cy@example.com) asks to go ahead with Grille."]
     expect since.outgoing_calls("MAIL ann@example.com")[0].header("subject")
-      == "bo Ito asks to go ahead of you with Grille"
+      == "bo Ito asks to go ahead with Grille"
+  })
+}
+
+test "the mail and the banner are true for someone who is asked but isn't passed" with test_tabs {
+  play(() => {
+    Shop { lead, cy, .. } = stuck_grille()
+    since = checkpoint()
+    _ = ask(cy, 3, ahead_of: 1)
+    expect news("admin", since) == ["cy (cy@example.com) asks to go ahead with Housing."]
+    expect lead.open_tab("/").texts(css(".asking span")) == ["cy asks to go ahead with Housing."]
   })
 }
 

@@ -128,7 +128,7 @@ test "a request is put in front of those who have to answer it, and nobody else"
     shop = open_shop()
     (bo, di) = (shop.bo.open_tab("/"), joined("di").open_tab("/"))
     id = rush_request(shop)
-    expect becomes_true(3s, () => bo.is_visible("cy asks to go ahead of you with Grille."))
+    expect becomes_true(3s, () => bo.is_visible("cy asks to go ahead with Grille."))
     expect bo.texts(css("nav .badge")) == ["1"] and bo.is_visible("Request for job 4")
     expect di.count(css(".job")) == 4 and di.count(css(".asking, .badge")) == 0
 

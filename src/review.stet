@@ -297,6 +297,6 @@ fn question(request: Request, person_id: Str, asker: Str, title: Str) -> Text {
   } else if request.lapsed.any(earlier => earlier.owner_id == person_id) {
     "Your delay has grown, so {asker} asks again to go ahead with {title}"
   } else {
-    "{asker} asks to go ahead of you with {title}"
+    "{asker} asks to go ahead with {title}"
   }
 }

@@ -62,7 +62,7 @@ view Asking(request: Summary) {
     } else if request.is_mine {
       <span>"Moving up your {request.title} would now cost your other parts more."</span>
     } else {
-      <span>"{request.asker} asks to go ahead of you with {request.title}."</span>
+      <span>"{request.asker} asks to go ahead with {request.title}."</span>
     }
     <a class="button small" href="/requests/{request.id}">
       if request.is_held { "See the new dates" } else { "See what it costs you" }
