@@ -27,6 +27,7 @@ a.badge { text-decoration: none }
 .asking { display: flex; flex-wrap: wrap; align-items: center; justify-content: space-between; gap: .5rem 1rem }
 .queue td:has(.track) { padding-block: 0 }
 .queue tr:has(.mine) { --row-background: var(--selected) }
+.queue .row-buttons { flex-wrap: wrap; padding-block: .25rem }
 .job { display: flex; align-items: center; gap: .75rem }
 .job > div { display: grid; justify-items: start }
 .job small { color: var(--muted-foreground); font-weight: 400 }

@@ -3,7 +3,9 @@ import server/scenarios { becomes_true, wait }
 import ./account { joined, signed_in }
 import ./main { play }
 import ./parts { PartDetails }
-import ./shop { Shop, agree, ask, block, open_shop, order, rush_request, stuck_housing }
+import ./shop {
+  Shop, agree, ask, block, open_shop, order, rush_request, stuck_grille, stuck_housing,
+}
 import ./turns { idle_shop }
 
 with scenarios, test_tabs
@@ -116,6 +118,27 @@ test "the queue says which job the shop is waiting for, until that day begins" {
     tab.click("Start job 1")
     tab.click("Start it")
     expect tab.is_visible("Start job 2")
+  })
+}
+
+test "both buttons are whole in the row of the lead's own job that fills a wait" {
+  play(() => {
+    tab = stuck_grille().lead.open_tab("/")
+    tab.resize(each(1280, 800, 390, 320), 1200)
+    expect are_whole(tab, ["Move up job 4", "Start job 4"])
+  })
+}
+
+// A cell cuts off whatever spills out of it.
+fn are_whole(tab: test_tabs.BrowserTab, buttons: [Str]) -> Bool {
+  cell = tab.bounding_box(css("tr:has(.mine) td:has(.row-buttons)"))
+  not tab.overflows_horizontally(css("html")) and buttons.all(button => {
+    box = tab.bounding_box(button)
+    cell.x <= box.x
+      and box.x + box.width <= cell.x + cell.width
+      and cell.y <= box.y
+      and box.y + box.height <= cell.y + cell.height
+      and not tab.overflows_horizontally(button)
   })
 }
 
