@@ -10,7 +10,13 @@ import ./records { Block, Happening, Stage }
 import ./shop_time
 import ./state { State }
 
-pub data Line { key position: Int, at: Moment, by: Text, what: Happening }
+pub data Line {
+  key position: Int,
+  at: Moment,
+  by: Text,
+  what: Happening,
+  other_title: Text,  // of the job that put this one back, if that's what happened
+}
 
 pub data JobDetails {
   number: Int,
@@ -57,6 +63,7 @@ fn history_of(db: State, number: Int) -> List<Line> {
       at: event.at,
       by: account.name_of(db, event.by_id),
       what: event.what,
+      other_title: if event.what is :put_back(other, _, _) { db.title_of(other) } else { "" },
     }
   })
 }

@@ -39,6 +39,19 @@ pub fn Move.effect(self, slots: [Slot], runway: Runway, place: Int) -> Setback {
   compare(slots[place], runway, before[place], after[@new_place(place)])
 }
 
+// The same for each job, in the order of `slots`.
+pub fn Move.effects(self, slots: [Slot], runway: Runway) -> List<Setback> {
+  require @from < slots.size
+  claim result.size == slots.size
+  claim every place in 0..slots.size { result[place] == @effect(slots, runway, place) }
+
+  (before, after) = (runway.stretches(slots), runway.stretches(@apply(slots)))
+  List.filled_by(
+    slots.size,
+    place => compare(slots[place], runway, before[place], after[@new_place(place)]),
+  )
+}
+
 fn compare(slot: Slot, runway: Runway, before: Stretch, after: Stretch) -> Setback {
   Slot { job, owner_id, need_by, .. } = slot
   Setback { job, owner_id, need_by, was: runway.last_day(before), becomes: runway.last_day(after) }
@@ -64,12 +77,7 @@ pub fn Move.setbacks(self, slots: [Slot], runway: Runway) -> List<Setback> {
     }
   }
 
-  (before, after) = (runway.stretches(slots), runway.stretches(@apply(slots)))
-  effects = List.filled_by(
-    slots.size,
-    place => compare(slots[place], runway, before[place], after[@new_place(place)]),
-  )
-  effects.filter(effect => effect.is_harmful())
+  @effects(slots, runway).filter(effect => effect.is_harmful())
 }
 
 pub spec fn is_covered(setback: Setback, consents: [Setback]) -> Bool {

@@ -65,6 +65,7 @@ pub type Happening =
   | new_date(was: Date, now: Date)
   | new_estimate(hours: Hours)
   | moved_up(from: Int, to: Int)
+  | put_back(by_job: Int, was: Date, now: Date)  // Another job's move made it finish later.
   | started
   | done
   | cancelled(reason: Text)

@@ -2,6 +2,7 @@
 // mutation can forget it, and again each midnight, since dates also move as days pass.
 import server/jobs
 import server/saved_state { Tx }
+import ../share/setback { Setback }
 import ./account
 import ./basis { basis_of }
 import ./moves { Move }
@@ -10,7 +11,7 @@ import ./outlook { Outlook }
 import ./queue_claims {
   Grant, Trail, has_dates, has_sound_queue, is_asked_for, is_granted, moves_fairly,
 }
-import ./records { Remark, Request, owners_of }
+import ./records { Happening, Remark, Request, owners_of }
 import ./request_claims { are_followed_up, are_up_to_date, fits, holds_no_more, is_followed_up }
 import ./request_rules { waits_just_for_consent }
 import ./review_proof { has_refreshed, is_reviewed, only_reviews, started_lead }
@@ -137,6 +138,7 @@ fn grant(edit db: State, edit tx: Tx, id: Str, outlook: Outlook) -> Move {
   db.queue = move.apply(db.queue)
   db.requests.put(id, granted(request, move, outlook))
   db.add_remark(id, Remark { at: tx.now, person_id: request.asker_id, kind: :moved })
+  record_put_backs(edit db, tx, request, move.effects(outlook.slots, outlook.runway))
   db.record(
     tx,
     request.job,
@@ -147,6 +149,16 @@ fn grant(edit db: State, edit tx: Tx, id: Str, outlook: Outlook) -> Move {
   news = "Your {db.title_of(request.job)} has moved up the queue"
   notices.tell(edit tx, request.asker_id, news, :request(id))
   move
+}
+
+// A job that's still on time gets its line too, though nobody was asked for it.
+fn record_put_backs(edit db: State, tx: Tx, request: Request, effects: [Setback]) {
+  for effect in effects {
+    if effect.days_lost() > 0 {
+      what = Happening.put_back(by_job: request.job, was: effect.was, now: effect.becomes)
+      db.record(tx, effect.job, what, by_id: request.asker_id)
+    }
+  }
 }
 
 fn granted(saved: Request, move: Move, outlook: Outlook) -> Request {

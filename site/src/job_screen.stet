@@ -2,7 +2,7 @@
 import widgets/relative_time { RelativeTime }
 import ../../share/hours { hours_text }
 import ../../src/jobs { JobDetails, Line }
-import ../../src/records { Happening, Stage }
+import ../../src/records { Stage }
 import ./dates { Lateness, day_text }
 import ./job_buttons { JobButtons }
 import ./job_forms { BlockForm, CancelButton, EstimateForm, TermsForm }
@@ -83,25 +83,30 @@ view Facts(job: JobDetails) {
 
 view HistoryLine(line: Line) {
   <li>
-    <div class="written">{sentence(line.by, line.what)}</div>
+    // Anyone can take any name, even one that would turn the text after it around.
+    <div class="written"><bdi>{line.by}</bdi> " " <Deed line={line}/></div>
     <RelativeTime at={line.at} is_past={true} class="muted"/>
   </li>
 }
 
-fn sentence(name: Str, what: Happening) -> Text {
-  match what {
-    :ordered => "{name} ordered it."
-    :new_date(was, now) =>
-      "{name} changed the day it's needed from {day_text(was)} to {day_text(now)}."
-    :new_estimate(hours) => "{name} put the work at {hours_text(hours)} in all."
-    :moved_up(from, to) => "{name} moved it up from place {from} to place {to}."
-    :blocked(block) => "{name} blocked it until {day_text(block.until)}: “{block.reason}”"
+view Deed(line: Line) {
+  match line.what {
+    :ordered => "ordered it."
+    :new_date(was, now) => "changed the day it's needed from {day_text(was)} to {day_text(now)}."
+    :new_estimate(hours) => "put the work at {hours_text(hours)} in all."
+    :moved_up(from, to) => "moved it up from place {from} to place {to}."
+    :put_back(other, was, now) => {
+      "went ahead with "
+      <a href="/jobs/{other}">"job {other} ({line.other_title})"</a>
+      ", putting this one back from {day_text(was)} to {day_text(now)}."
+    }
+    :blocked(block) => "blocked it until {day_text(block.until)}: “{block.reason}”"
     :block_changed(block) =>
-      "{name} changed its block, which is now until {day_text(block.until)}: “{block.reason}”"
-    :block_lifted => "{name} lifted its block."
-    :started => "{name} started it."
-    :done => "{name} marked it done."
-    :cancelled(reason) if reason.is_blank() => "{name} cancelled it."
-    :cancelled(reason) => "{name} cancelled it: “{reason}”"
+      "changed its block, which is now until {day_text(block.until)}: “{block.reason}”"
+    :block_lifted => "lifted its block."
+    :started => "started it."
+    :done => "marked it done."
+    :cancelled(reason) if reason.is_blank() => "cancelled it."
+    :cancelled(reason) => "cancelled it: “{reason}”"
   }
 }

@@ -1,0 +1,169 @@
+// The lines that a move leaves in the histories of the jobs that it puts back.
+import test_tabs { css }
+import server/scenarios { TestClient, checkpoint, kill, start, wait }
+import ./answers
+import ./bench
+import ./jobs
+import ./main { play }
+import ./notices { news }
+import ./shop {
+  Shop, agree, ask, block, cancel, estimate, finishes, numbers, open_shop, order, rush_request,
+  set_need_by, stuck_grille,
+}
+
+with scenarios
+
+// Who went ahead and with which job, and the days in March before and after. The oldest is first.
+fn put_backs(reader: TestClient, number: Int) -> List<(Text, Int, Int, Int)> {
+  reader.send(Server.jobs.show(number)).history.reversed().filter_map(line => {
+    :put_back(other, was, now) = line.what else return none
+    (copy line.by, other, Int(was.day), Int(now.day))
+  })
+}
+
+// Cy has asked for job 4 to go first. Ann has agreed, and Bo hasn't yet.
+fn waiting_for_bo() -> (Shop, Text) {
+  shop = open_shop()
+  id = rush_request(shop)
+  agree(shop.ann, id)
+  (shop, id)
+}
+
+test "each job that a move puts back gets a line, late or not" {
+  play(() => {
+    (Shop { lead, ann, bo, cy }, id) = waiting_for_bo()
+    for number in 1..=4 { expect put_backs(lead, number).is_empty() }
+    agree(bo, id)
+    expect numbers(lead) == [4, 1, 2, 3]
+    expect put_backs(ann, 1) == [("cy", 4, 1, 2)]
+    expect put_backs(bo, 2) == [("cy", 4, 2, 3)]
+    expect put_backs(lead, 3) == [("cy", 4, 3, 4)]
+    expect cy.send(Server.jobs.show(4)).history.map(line => line.what)
+      == [:moved_up(from: 4, to: 1), :ordered]
+  })
+}
+
+test "the line and its link outlast both jobs, and a restart" with test_tabs {
+  play(() => {
+    (Shop { lead, ann, bo, cy }, id) = waiting_for_bo()
+    agree(bo, id)
+    cancel(cy, 4)
+    lead.send(Server.bench.start(1))
+    lead.send(Server.bench.finish(1))
+    kill()
+    start([])
+
+    tab = ann.open_tab("/jobs/1")
+    expect tab.texts(css(".history div")) == [
+      "Admin marked it done.",
+      "Admin started it.",
+      "cy went ahead with job 4 (Grille), putting this one back from Mon, Mar 1 to Tue, Mar 2.",
+      "ann ordered it.",
+    ]
+    tab.click("job 4 (Grille)")
+    expect tab.address() == "/jobs/4" and tab.has_text(css("hgroup"), "Job 4, for cy")
+  })
+}
+
+test "a refusal, an estimate, a block and a start leave no such line" {
+  play(() => {
+    (Shop { lead, bo, .. }, id) = waiting_for_bo()
+    bo.send(Server.answers.decline(id, ""))
+    estimate(lead, 1, 16)
+    block(lead, 1, 8)
+    lead.send(Server.bench.start(2))
+    expect numbers(lead) == [2, 1, 3, 4]
+    for number in 1..=4 { expect put_backs(lead, number).is_empty() }
+  })
+}
+
+test "a move that needs no consent and has no reason leaves a line, and sends no mail"
+    with test_tabs {
+  play(() => {
+    Shop { ann, bo, .. } = open_shop()
+    _ = (order(ann, "Grille", 31), order(bo, "Housing", 31))
+    since = checkpoint()
+    _ = ask(bo, 2, ahead_of: 1, reason: each("", " "))
+    expect ann.open_tab("/jobs/1").texts(css(".history div")) == [
+      "bo went ahead with job 2 (Housing), putting this one back from Mon, Mar 1 to Wed, Mar 3.",
+      "ann ordered it.",
+    ]
+    expect news("ann", since).is_empty()
+  })
+}
+
+test "a job that's passed but finishes on the same day gets no line" {
+  play(() => {
+    Shop { ann, bo, cy, .. } = open_shop()
+    _ = (order(ann, "Bracket", 31), order(bo, "Bracket", 31), order(cy, "Bracket", 31))
+    expect finishes(ann) == [1, 1, 2]
+    _ = ask(cy, 3, ahead_of: 1, reason: "")
+    expect put_backs(bo, 2) == [("cy", 3, 1, 2)] and put_backs(ann, 1).is_empty()
+  })
+}
+
+test "a job that a move brings sooner gets no line" {
+  play(() => {
+    Shop { lead, ann, bo, cy } = open_shop()
+    _ = (order(ann, "Housing", 31), order(bo, "Grille", 31), order(cy, "Housing", 31))
+    _ = order(ann, "Grille", 31)
+    block(lead, 1, 3)
+    expect finishes(lead) == [4, 1, 8, 2]
+
+    // Cy's Housing takes the wait, so the Grilles go after Ann's Housing.
+    _ = ask(cy, 3, ahead_of: 2)
+    expect numbers(lead) == [1, 3, 2, 4] and finishes(lead) == [4, 2, 5, 8]
+
+    // Bo's takes half of it back, which leaves the other half for Ann's.
+    _ = ask(bo, 2, ahead_of: 3)
+    expect finishes(lead) == [4, 1, 8, 2]
+    expect put_backs(ann, 4) == [("cy", 3, 2, 8)] and put_backs(cy, 3) == [("bo", 2, 2, 8)]
+    expect put_backs(ann, 1).is_empty()
+  })
+}
+
+test "moves that go through together each have their own lines, in order" {
+  play(() => {
+    Shop { lead, ann, bo, cy } = open_shop()
+    _ = (order(ann, "Grille", 1), order(bo, "Grille", 31), order(cy, "Grille", 31))
+    _ = (
+      ask(bo, 2, ahead_of: 1, reason: "Fit check"),
+      ask(cy, 3, ahead_of: 1, reason: "Noise test"),
+    )
+    set_need_by(ann, 1, 31)
+    expect numbers(lead) == [3, 2, 1]
+    expect put_backs(lead, 1) == [("bo", 2, 1, 2), ("cy", 3, 2, 3)]
+    expect put_backs(lead, 2) == [("cy", 3, 1, 2)] and put_backs(lead, 3).is_empty()
+  })
+}
+
+test "a job that isn't passed gets a line if the move takes the wait that it was filling" {
+  play(() => {
+    Shop { lead, ann, bo, cy } = stuck_grille()
+    id = ask(cy, 3, ahead_of: 1)
+    for person in [copy ann, copy bo, copy lead] { agree(person, id) }
+    expect put_backs(lead, 1) == [("cy", 3, 2, 3)]
+    expect put_backs(lead, 2) == [("cy", 3, 4, 5)]
+    expect put_backs(lead, 4) == [("cy", 3, 1, 8)]
+  })
+}
+
+test "the asker's own other job gets a line" {
+  play(() => {
+    Shop { ann, .. } = open_shop()
+    _ = (order(ann, "Grille", 1), order(ann, "Grille", 1))
+    _ = ask(ann, 2, ahead_of: 1)
+    expect put_backs(ann, 1) == [("ann", 2, 1, 2)]
+  })
+}
+
+test "the line has the days at the move, and not those at the asking" {
+  play(() => {
+    Shop { ann, bo, cy, .. } = open_shop()
+    _ = (order(ann, "Grille", 1), order(bo, "Grille", 31), order(cy, "Grille", 1))
+    id = ask(cy, 3, ahead_of: 1)
+    wait(48h)
+    agree(ann, id)
+    expect put_backs(bo, 2) == [("cy", 3, 4, 5)]
+  })
+}
