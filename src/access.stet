@@ -202,6 +202,16 @@ pub fn ended_requests(db: State, user: User, limit: Int) -> List<Text> {
   ids
 }
 
+// Why the asker wanted to move up. One that `user` may not see looks just like none at all.
+pub fn reason_for(db: State, user: User, id: Str) -> Text? {
+  claim if result is not none { is_involved(db, user, id) }
+
+  stored = db.remarks.get((id, 0)) else panic("a request begins with its asker's remark")
+  if stored.owner != id { panic("a remark belongs to its request") }
+  words = (try remark(db, user, stored)).words
+  if words.is_blank() { none } else { words }
+}
+
 // This is the only way to look inside a remark, as a claim in main.stet shows.
 pub fn remark(db: State, user: User, stored: Private<Remark>) -> read Remark? {
   from stored

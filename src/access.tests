@@ -6,6 +6,7 @@ import ./account { joined, signed_in }
 import ./answers
 import ./bench
 import ./capacity { closing }
+import ./jobs
 import ./main { march, play }
 import ./parts { PartDetails }
 import ./people { invited }
@@ -65,6 +66,24 @@ test "a colleague who isn't asked can't tell what a request says" {
       () => cy.post_call(Server.asking.ask(to_front, "I broke the first one.")),
       () => cy.post_call(Server.asking.ask(to_front, "The lab is booked.")),
     )
+    try_writes(bo)
+  })
+}
+
+test "a colleague who isn't asked can't tell from their job's history why it was put back" {
+  set_time_limit(5m)
+  other_reason = each("The lab is booked.", "")
+  two_worlds.run(play, worlds => {
+    Shop { bo, cy, .. } = open_shop()
+    _ = (order(bo, "Grille", 31), order(cy, "Grille", 1))
+    to_front = Seen.of(proposal(cy, 2, ahead_of: 1))
+    _ = worlds.secretly_either(
+      owner: cy,
+      outsiders: [copy bo, anonymous()],
+      () => cy.post_call(Server.asking.ask(to_front, "I broke the first one.")),
+      () => cy.post_call(Server.asking.ask(to_front, other_reason)),
+    )
+    expect bo.send(Server.jobs.show(1)).history[0].what is :put_back(_, _, _)
     try_writes(bo)
   })
 }

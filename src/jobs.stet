@@ -1,4 +1,4 @@
-// One job, as everyone sees it.
+// One job, as everyone sees it, apart from the private reasons in its history.
 import server/backend { Now, User }
 import ../share/hours { Hours }
 import ./access
@@ -16,6 +16,7 @@ pub data Line {
   by: Text,
   what: Happening,
   other_title: Text,  // of the job that put this one back, if that's what happened
+  reason: Text?,  // for that job's move, if the user may see its request
 }
 
 pub data JobDetails {
@@ -47,7 +48,7 @@ export query show(user: User, db: State, now: Now, number: Int) -> JobDetails {
     terms: Terms(job),
     block: job.block_on(shop_time.today(db.calendar, now)),
     queued: db.queue.find(number).map(place => queue.queued_job(db, user, Outlook(db, now), place)),
-    history: history_of(db, number),
+    history: history_of(db, user, number),
     may_change: access.may(db, user, number, :change),
     may_estimate: access.may(db, user, number, :estimate),
     may_block: access.may(db, user, number, :block),
@@ -55,7 +56,7 @@ export query show(user: User, db: State, now: Now, number: Int) -> JobDetails {
   }
 }
 
-fn history_of(db: State, number: Int) -> List<Line> {
+fn history_of(db: State, user: User, number: Int) -> List<Line> {
   db.history.all().under(number).reversed().map(row => {
     event = row.value()
     Line {
@@ -64,6 +65,7 @@ fn history_of(db: State, number: Int) -> List<Line> {
       by: account.name_of(db, event.by_id),
       what: event.what,
       other_title: if event.what is :put_back(other, _, _) { db.title_of(other) } else { "" },
+      reason: if event.request_id is some(id) { access.reason_for(db, user, id) } else { none },
     }
   })
 }

@@ -1,4 +1,5 @@
 // The lines that a move leaves in the histories of the jobs that it puts back.
+import calls { Seen }
 import test_tabs { css }
 import server/scenarios { TestClient, checkpoint, kill, start, wait }
 import ./answers
@@ -7,8 +8,8 @@ import ./jobs
 import ./main { play }
 import ./notices { news }
 import ./shop {
-  Shop, agree, ask, block, cancel, estimate, finishes, numbers, open_shop, order, rush_request,
-  set_need_by, stuck_grille,
+  Shop, agree, ask, block, cancel, estimate, finishes, numbers, open_shop, order, own_setbacks,
+  rush_request, set_need_by, stuck_grille,
 }
 
 with scenarios
@@ -19,6 +20,10 @@ fn put_backs(reader: TestClient, number: Int) -> List<(Text, Int, Int, Int)> {
     :put_back(other, was, now) = line.what else return none
     (copy line.by, other, Int(was.day), Int(now.day))
   })
+}
+
+fn reasons(reader: TestClient, number: Int) -> List<Text> {
+  reader.send(Server.jobs.show(number)).history.reversed().filter_map(line => copy line.reason)
 }
 
 // Cy has asked for job 4 to go first. Ann has agreed, and Bo hasn't yet.
@@ -38,6 +43,10 @@ test "each job that a move puts back gets a line, late or not" {
     expect put_backs(ann, 1) == [("cy", 4, 1, 2)]
     expect put_backs(bo, 2) == [("cy", 4, 2, 3)]
     expect put_backs(lead, 3) == [("cy", 4, 3, 4)]
+    for (reader, number) in [(copy ann, 1), (copy bo, 2), (copy lead, 3), (copy cy, 1)] {
+      expect reasons(reader, number) == ["The lab is booked."]
+    }
+
     expect cy.send(Server.jobs.show(4)).history.map(line => line.what)
       == [:moved_up(from: 4, to: 1), :ordered]
   })
@@ -57,7 +66,7 @@ test "the line and its link outlast both jobs, and a restart" with test_tabs {
     expect tab.texts(css(".history div")) == [
       "Admin marked it done.",
       "Admin started it.",
-      "cy went ahead with job 4 (Grille), putting this one back from Mon, Mar 1 to Tue, Mar 2.",
+      "cy went ahead with job 4 (Grille), putting this one back from Mon, Mar 1 to Tue, Mar 2: “The lab is booked.”",
       "ann ordered it.",
     ]
     tab.click("job 4 (Grille)")
@@ -134,6 +143,10 @@ test "moves that go through together each have their own lines, in order" {
     expect numbers(lead) == [3, 2, 1]
     expect put_backs(lead, 1) == [("bo", 2, 1, 2), ("cy", 3, 2, 3)]
     expect put_backs(lead, 2) == [("cy", 3, 1, 2)] and put_backs(lead, 3).is_empty()
+    expect reasons(lead, 1) == ["Fit check", "Noise test"] and reasons(lead, 2) == ["Noise test"]
+
+    // Cy's request was never put to Bo.
+    expect reasons(bo, 1) == ["Fit check"] and reasons(ann, 1) == ["Fit check", "Noise test"]
   })
 }
 
@@ -154,6 +167,22 @@ test "the asker's own other job gets a line" {
     _ = (order(ann, "Grille", 1), order(ann, "Grille", 1))
     _ = ask(ann, 2, ahead_of: 1)
     expect put_backs(ann, 1) == [("ann", 2, 1, 2)]
+  })
+}
+
+test "someone who wasn't asked reads who put their job back, but not why" with test_tabs {
+  play(() => {
+    Shop { ann, bo, cy, .. } = open_shop()
+    _ = (order(ann, "Grille", 1), order(bo, "Grille", 31), order(cy, "Grille", 1))
+    id = ask(cy, 3, ahead_of: 1, reason: "I broke the first one.")
+    ann.send(Server.answers.agree(id, Seen.of(own_setbacks(ann, id)), "Go on."))
+    expect reasons(ann, 2) == ["I broke the first one."]
+
+    tab = bo.open_tab("/jobs/2")
+    expect tab.texts(css(".history div"))[0]
+      == "cy went ahead with job 3 (Grille), putting this one back from Tue, Mar 2 to Wed, Mar 3."
+    sent = tab.received_text()
+    expect sent.contains("put_back") and not sent.contains("broke") and not sent.contains(id)
   })
 }
 

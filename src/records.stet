@@ -57,8 +57,13 @@ pub fn Job.block_on(self, today: Date) -> Block? {
   if @stage is :waiting and time.days_between(today, block.until) > 0 { block } else { none }
 }
 
-// Something that happened to a job. Everyone can read these.
-pub data Event { at: Moment, by_id: Text, what: Happening }
+// Something that happened to a job. Everyone can read when, who and what.
+pub data Event {
+  at: Moment,
+  by_id: Text,
+  what: Happening,
+  request_id: Text? = none,  // of a move that put it back. Its reason stays there, and is private.
+}
 
 pub type Happening =
   | ordered

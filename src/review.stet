@@ -138,7 +138,7 @@ fn grant(edit db: State, edit tx: Tx, id: Str, outlook: Outlook) -> Move {
   db.queue = move.apply(db.queue)
   db.requests.put(id, granted(request, move, outlook))
   db.add_remark(id, Remark { at: tx.now, person_id: request.asker_id, kind: :moved })
-  record_put_backs(edit db, tx, request, move.effects(outlook.slots, outlook.runway))
+  record_put_backs(edit db, tx, id, request, move.effects(outlook.slots, outlook.runway))
   db.record(
     tx,
     request.job,
@@ -152,11 +152,11 @@ fn grant(edit db: State, edit tx: Tx, id: Str, outlook: Outlook) -> Move {
 }
 
 // A job that's still on time gets its line too, though nobody was asked for it.
-fn record_put_backs(edit db: State, tx: Tx, request: Request, effects: [Setback]) {
+fn record_put_backs(edit db: State, tx: Tx, id: Str, request: Request, effects: [Setback]) {
   for effect in effects {
     if effect.days_lost() > 0 {
       what = Happening.put_back(by_job: request.job, was: effect.was, now: effect.becomes)
-      db.record(tx, effect.job, what, by_id: request.asker_id)
+      db.record(tx, effect.job, what, by_id: request.asker_id, request_id: id)
     }
   }
 }

@@ -94,11 +94,13 @@ pub fn State.record(
   number: Int,
   what: Happening,
   by_id: Str? = none,
+  request_id: Text? = none,
 ) {
   @history.insert((number, @history.count_under(number)), Event {
     at: tx.now,
     by_id: by_id else tx.user_id,
     what,
+    request_id,
   })
 }
 

@@ -98,7 +98,8 @@ view Deed(line: Line) {
     :put_back(other, was, now) => {
       "went ahead with "
       <a href="/jobs/{other}">"job {other} ({line.other_title})"</a>
-      ", putting this one back from {day_text(was)} to {day_text(now)}."
+      ", putting this one back from {day_text(was)} to {day_text(now)}"
+      if line.reason is some(reason) { ": “{reason}”" } else { "." }
     }
     :blocked(block) => "blocked it until {day_text(block.until)}: “{block.reason}”"
     :block_changed(block) =>
