@@ -22,6 +22,9 @@ pub data PlainJob {
 
 pub data Delay { job: Int, owner: Person, due: Int, was: Int, becomes: Int }
 
+// A line in a job's history. `request` counts from the oldest.
+pub data PutBack { job: Int, request: Int, was: Int, becomes: Int }
+
 pub type Ending = open | moved | declined(Person) | withdrawn | overtaken | blocked
 
 pub data PlainRequest {
@@ -46,6 +49,7 @@ pub data PlainShop {
   jobs_ordered: Int = 0,
   queue: List<PlainJob> = [],
   requests: List<PlainRequest> = [],  // oldest first
+  put_backs: List<PutBack> = [],  // in the order of the moves
 }
 
 // Every figure in the generated weeks is a multiple of this.
@@ -319,6 +323,13 @@ fn PlainShop.grant_oldest(edit self) -> Bool {
     delays = @delays(moved)
     if request.unanswered(delays).is_empty() {
       @requests[index] = PlainRequest { ..request, ending: :moved, delays }
+      (was, becomes) = (@finishes(@queue), @finishes(moved))
+      for job, day in becomes {
+        if job != request.job and day > was[job] {
+          @put_backs.push(PutBack { job, request: index, was: was[job], becomes: day })
+        }
+      }
+
       @queue = moved
       return true
     }

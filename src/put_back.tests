@@ -15,7 +15,7 @@ import ./shop {
 with scenarios
 
 // Who went ahead and with which job, and the days in March before and after. The oldest is first.
-fn put_backs(reader: TestClient, number: Int) -> List<(Text, Int, Int, Int)> {
+pub fn put_backs(reader: TestClient, number: Int) -> List<(Text, Int, Int, Int)> {
   reader.send(Server.jobs.show(number)).history.reversed().filter_map(line => {
     :put_back(other, was, now) = line.what else return none
     (copy line.by, other, Int(was.day), Int(now.day))

@@ -1,5 +1,6 @@
 // Plays generated weeks in the shop, on the real server and on the model in plain_shop.tests. The
-// two have to accept the same steps, and after each to agree on the queue and on every request.
+// two have to accept the same steps, and after each to agree on the queue, on every request and on
+// which jobs have been put back.
 import calls { CallError, Edit, Seen }
 import random { Rng }
 import sim
@@ -13,12 +14,14 @@ import ./answers
 import ./asking { Proposal }
 import ./bench { HoursLeft }
 import ./capacity
+import ./jobs
 import ./main { march, play }
 import ./orders { Order, Terms }
 import ./parts { PartDetails }
 import ./people
 import ./plain_shop { Delay, Person, PlainPart, PlainRequest, PlainShop, Verdict }
 import ./queue
+import ./records { Happening }
 import ./shop { Shop, block_change, cancel, estimate, lift, numbers, open_shop, part_id, proposal }
 
 with scenarios
@@ -163,12 +166,17 @@ fn play_steps(steps: [Step]) {
       if step is :block(_, _, _) | :lift(_, _) { twins.compare_block_mail(since, model_before) }
       twins.compare_queues()
       twins.compare_requests()
+      if twins.model.put_backs != model_before.put_backs { twins.compare_histories(:lead) }
     }
+
+    // A history is never rewritten, so a line that shouldn't be there is still there now.
+    for person in Person.all { twins.compare_histories(person) }
   })
 }
 
 fn date(day: Int) -> Date { march(1).plus_days(day) else never }
 fn address(person: Person) -> Text { "{person.name.replace("lead", "admin")}@example.com" }
+fn reason_for(request: Int) -> Text { "Reason {request}" }
 fn quarters(count: Int) -> Hours { Hours.units(count * 25) }
 fn Twins.client(self, person: Person) -> TestClient { @clients[Int(person)] }
 
@@ -315,7 +323,7 @@ fn Twins.ask(edit self, by: Person, from: Int, to: Int) {
   verdict = @model.ask(by, from, to)
   asker = @client(by)
   if verdict is :done { expect proposal(asker, job, ahead_of) == expected }
-  asking = Server.asking.ask(Seen.of(expected), "It's urgent.")
+  asking = Server.asking.ask(Seen.of(expected), reason_for(@request_ids.size))
   expect verdict_on(() => @request_ids.push(asker.send(asking))) == verdict
 }
 
@@ -401,6 +409,22 @@ fn Twins.compare_requests(self) {
 
     expect client.send(Server.requests.open()).map(it => (it.id, it.needs_my_answer)) == open
     expect client.send(Server.requests.ended()).map(it => it.id) == ended.reversed()
+  }
+}
+
+// This takes in the jobs that have left the queue too.
+fn Twins.compare_histories(self, reader: Person) {
+  for number in 1..=@model.jobs_ordered {
+    expected = @model.put_backs.filter(it => it.job == number).map(line => {
+      request = @model.requests[line.request]
+      what = Happening.put_back(by_job: request.job, was: date(line.was), now: date(line.becomes))
+      reason = if request.is_seen_by(reader) { some(reason_for(line.request)) } else { none }
+      (Text(@shown_names[Int(request.asker)]), what, reason)
+    })
+
+    history = @client(reader).send(Server.jobs.show(number)).history
+    lines = history.reversed().filter(line => line.what is :put_back(_, _, _))
+    expect lines.map(line => (copy line.by, copy line.what, copy line.reason)) == expected
   }
 }
 
