@@ -5,6 +5,7 @@ import ./account { joined }
 import ./asking { date_changes }
 import ./bench
 import ./main { play }
+import ./put_back { put_backs }
 import ./requests
 import ./shop {
   Shop, agree, ask, estimate, numbers, open_shop, order, own_setbacks, rush_request, summary,
@@ -92,7 +93,7 @@ test "two people who agree at the same time move the job once" {
       id = rush_request(shop)
       people = [copy shop.ann, copy shop.bo]
       _ = tasks.map_index(2, i => agree(people[i], id))
-      expect numbers(shop.cy) == [4, 1, 2, 3]
+      expect numbers(shop.cy) == [4, 1, 2, 3] and put_backs(shop.ann, 1) == [("cy", 4, 1, 2)]
     })
   })
 }
@@ -115,6 +116,8 @@ test "if the last consent races with the lead's Start, nothing passes the starte
       // Once job 1 has started, Bo's consent is enough for job 4 to go next.
       expect (statuses, numbers(shop.cy)) == ([200, 403], [4, 1, 2, 3])
         or (statuses, numbers(shop.cy)) == ([403, 200], [1, 4, 2, 3])
+      expect put_backs(shop.ann, 1).size == if statuses[0] == 200 { 1 } else { 0 }
+      expect put_backs(shop.bo, 2) == [("cy", 4, 2, 3)]
     })
   })
 }
@@ -134,6 +137,7 @@ test "consent outlasts a restart, and is saved once even if the server crashes" 
     expect numbers(shop.cy) == [4, 1, 2, 3]
     kinds = shop.cy.send(Server.requests.show(id)).conversation.map(said => said.kind)
     expect kinds == [:asked, :agreed, :agreed, :moved]
+    expect put_backs(shop.ann, 1) == [("cy", 4, 1, 2)]
   })
 }
 
