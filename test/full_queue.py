@@ -1,6 +1,6 @@
 #!/usr/bin/env python3
 """Fills the built server's queue, opens a request for a third of its jobs, and restarts it.
-It then blocks another third.
+It then blocks another third. Lastly, in a new shop, one change moves every job but the first.
 
 Every change reviews every open request, and every consent to it, against the whole queue.
 """
@@ -33,11 +33,11 @@ def wait_for(find):
     raise SystemExit("gave up waiting for the server")
 
 
-def start_server():
+def start_server(data="data"):
     settings = {
         "ADMIN_EMAIL": "lead@example.com",
         "ADMIN_PASSWORD": PASSWORD,
-        "DATA": "data",
+        "DATA": data,
         "SMTP": "log",
     }
     with open("server.log", "a") as log:
@@ -127,12 +127,42 @@ def held_requests(ann):
     return [it["id"] for it in ann.call("requests/open") if it["is_held"]]
 
 
-server = start_server()
-try:
+def open_shop():
     wait_for(lambda: urllib.request.urlopen(f"{URL}/healthz"))
     lead = Person()
     lead.call("account/sign_in", email="lead@example.com", password=PASSWORD)
-    ann, bo = invite(lead, "ann"), invite(lead, "bo")
+    return lead, invite(lead, "ann"), invite(lead, "bo")
+
+
+def put_backs(person, job):
+    history = reversed(person.call("jobs/show", number=job)["history"])
+    return [line for line in history if "put_back" in line["what"]]
+
+
+def reverse_the_queue(lead, ann, bo):
+    """Each of Ann's jobs waits only for Bo, and then passes all those ahead of it."""
+    part = lead.call("parts/add", details={"name": "Grille", "hours": 8})
+    today = datetime.datetime.now(datetime.timezone.utc).date()
+    soon, far_off = (str(today + datetime.timedelta(days=days)) for days in (1, 700))
+    order = {"part_id": part, "quantity": 1, "need_by": far_off, "note": ""}
+    bo.call("orders/place", order=order | {"need_by": soon, "quantity": 2})
+    for job in range(2, MAX_JOBS + 1):
+        ann.call("orders/place", order=order)
+        ask_for_the_front(ann, job)
+
+    terms = bo.call("jobs/show", number=1)["terms"]
+    change = {"was": terms, "now": terms | {"need_by": far_off}}
+    moving = seconds_for(lambda: bo.call("orders/change", number=1, change=change))
+    print(f"{MAX_JOBS - 1} moves in one change took {moving:.2f} s")
+    for job in range(1, MAX_JOBS + 1):
+        movers = [line["what"]["put_back"][0] for line in put_backs(bo, job)]
+        assert movers == list(range(job + 1, MAX_JOBS + 1))
+    assert all(line["reason"] == "It's urgent." for line in put_backs(bo, 1))
+
+
+server = start_server()
+try:
+    lead, ann, bo = open_shop()
     fill_queue(lead, ann, bo)
     requests = [ask_for_the_front(ann, job) for job in range(MAX_JOBS - REQUESTS + 1, MAX_JOBS + 1)]
 
@@ -177,6 +207,11 @@ try:
     assert [job["number"] for job in jobs] == numbers and len(blocked) == BLOCKS
     assert all(job["start"] >= job["blocked_until"] for job in blocked)
     assert len(ann.call("requests/open")) == REQUESTS - 2
+
+    server.terminate()
+    server.wait()
+    server = start_server("new_data")
+    reverse_the_queue(*open_shop())
 finally:
     server.terminate()
     server.wait()
