@@ -16,7 +16,7 @@ pub data Line {
   by: Text,
   what: Happening,
   other_title: Text,  // of the job that put this one back, if that's what happened
-  reason: Text?,  // for that job's move, if the user may see its request
+  reason: Text?,      // for that job's move, if the user may see its request
 }
 
 pub data JobDetails {

@@ -49,7 +49,7 @@ pub data PlainShop {
   jobs_ordered: Int = 0,
   queue: List<PlainJob> = [],
   requests: List<PlainRequest> = [],  // oldest first
-  put_backs: List<PutBack> = [],  // in the order of the moves
+  put_backs: List<PutBack> = [],      // in the order of the moves
 }
 
 // Every figure in the generated weeks is a multiple of this.

@@ -1,6 +1,7 @@
 // What's proved of the queue that the server saves. None of this runs.
 import ./basis { Basis, basis_of }
 import ./forecast { Slot }
+import ./history_claims { History, are_recorded }
 import ./moves { Move }
 import ./outlook { Outlook }
 import ./records { Request }
@@ -28,7 +29,7 @@ pub proof fn new_queue_is_sound() { claim has_sound_queue(State {}) }
 // ## How its order changes
 
 // The jobs whose requests have been granted have moved up, one at a time and each of them fairly.
-// Nothing else has changed in the queue.
+// Nothing else has changed in the queue, and each move is in the histories of the jobs it put back.
 pub spec fn moves_fairly(before: State, after: State, now: Moment) -> Bool {
   opaque
   any trail: Trail {
@@ -36,6 +37,7 @@ pub spec fn moves_fairly(before: State, after: State, now: Moment) -> Bool {
       and trail.leads_to(after.queue)
       and trail.is_fair(basis_of(after, now))
       and trail.has_each_grant_once(before, after)
+      and (not has_sound_queue(before) or are_recorded(trail.grants, before.history, after.history))
   }
 }
 
@@ -82,7 +84,8 @@ pub spec fn is_brought_forward(before: State, after: State, from: Int) -> Bool {
 // The moves that one review made, in order, beginning from the queue `start`.
 pub spec data Trail { start: List<Int>, grants: [Grant] }
 
-// A request as it was saved when it was granted, and the queue before and after its move.
+// A request as it was saved when it was granted, and the queue and the history before and after its
+// move.
 pub data Grant {
   id: Text,
   request: Request,
@@ -90,6 +93,8 @@ pub data Grant {
   outlook: Outlook,
   was: List<Int>,
   becomes: List<Int>,
+  history_was: History,
+  history_becomes: History,
 }
 
 pub spec fn Trail.queue_after(self, count: Int) -> [Int] {

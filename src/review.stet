@@ -2,16 +2,17 @@
 // mutation can forget it, and again each midnight, since dates also move as days pass.
 import server/jobs
 import server/saved_state { Tx }
-import ../share/setback { Setback }
 import ./account
 import ./basis { basis_of }
+import ./history_claims { are_recorded, is_recorded }
 import ./moves { Move }
 import ./notices
 import ./outlook { Outlook }
+import ./put_back
 import ./queue_claims {
   Grant, Trail, has_dates, has_sound_queue, is_asked_for, is_granted, moves_fairly,
 }
-import ./records { Happening, Remark, Request, owners_of }
+import ./records { Remark, Request, owners_of }
 import ./request_claims { are_followed_up, are_up_to_date, fits, holds_no_more, is_followed_up }
 import ./request_rules { waits_just_for_consent }
 import ./review_proof { has_refreshed, is_reviewed, only_reviews, started_lead }
@@ -45,6 +46,7 @@ pub fn settle(edit db: State, edit tx: Tx, has_new_figures: Bool) {
     invariant tx.now == old tx.now and identical(basis_of(db, tx.now), basis)
     invariant identical(trail.start, before.queue) and trail.leads_to(db.queue)
     invariant trail.is_fair(basis)
+    invariant if has_sound_queue(old db) { are_recorded(trail.grants, before.history, db.history) }
     invariant review_proof.only_grants(before, db)
     invariant trail.has_each_grant_once(before, db)
     invariant if has_new_figures { identical(db.queue, old db.queue) }
@@ -62,10 +64,10 @@ pub fn settle(edit db: State, edit tx: Tx, has_new_figures: Bool) {
     if not has_new_figures
         and open_ids.first_where(id => is_ready(db.request(id), outlook)) is some(id) {
       move = grant(edit db, edit tx, id, outlook)
-      spec request = db.requests.row(id) else never
-      spec made = Grant { id, request, move, outlook, was: was.queue, becomes: db.queue }
+      spec made = review_proof.grant_between(was, db, id, move, outlook)
       proof review_proof.counts_a_grant(trail, made, before, was, db)
       proof review_proof.stays_fair(trail, made, basis)
+      proof review_proof.stays_recorded(trail, made, before.history)
       proof review_proof.grants_one_more(before, was, db, id)
       spec trail = review_proof.extended(trail, made)
     } else {
@@ -128,37 +130,23 @@ fn grant(edit db: State, edit tx: Tx, id: Str, outlook: Outlook) -> Move {
   claim tx.now == old tx.now and db.requests.differs_only_at(old db.requests, id)
   claim is_granted(db, id) and not is_granted(old db, id)
   claim review_proof.is_just_granted(old db, db, id) and holds_no_more(old db, db)
-  claim db.requests.row(id) is some(request)
-    and Grant { id, request, move: result, outlook, was: old db.queue, becomes: db.queue }.is_fair(
-      basis_of(db, tx.now)
-    )
+  claim review_proof.grant_between(old db, db, id, result, outlook).is_fair(basis_of(db, tx.now))
+  claim if has_sound_queue(old db) {
+    is_recorded(review_proof.grant_between(old db, db, id, result, outlook))
+  }
 
   request = open_request(db, id)
   move = move_for(request, outlook) else panic("a request that's ready has a move")
+  proof review_proof.slots_are_distinct(db, outlook, tx.now)
+  moved = granted(request, move, outlook)
+  put_back.record_move(edit db, tx, id, moved, move, outlook)
   db.queue = move.apply(db.queue)
-  db.requests.put(id, granted(request, move, outlook))
+  db.requests.put(id, moved)
   db.add_remark(id, Remark { at: tx.now, person_id: request.asker_id, kind: :moved })
-  record_put_backs(edit db, tx, id, request, move.effects(outlook.slots, outlook.runway))
-  db.record(
-    tx,
-    request.job,
-    :moved_up(from: move.from + 1, to: move.to + 1),
-    by_id: request.asker_id,
-  )
 
   news = "Your {db.title_of(request.job)} has moved up the queue"
   notices.tell(edit tx, request.asker_id, news, :request(id))
   move
-}
-
-// A job that's still on time gets its line too, though nobody was asked for it.
-fn record_put_backs(edit db: State, tx: Tx, id: Str, request: Request, effects: [Setback]) {
-  for effect in effects {
-    if effect.days_lost() > 0 {
-      what = Happening.put_back(by_job: request.job, was: effect.was, now: effect.becomes)
-      db.record(tx, effect.job, what, by_id: request.asker_id, request_id: id)
-    }
-  }
 }
 
 fn granted(saved: Request, move: Move, outlook: Outlook) -> Request {
@@ -204,6 +192,7 @@ fn refresh_all(edit db: State, edit tx: Tx, ids: [Text], outlook: Outlook) {
 fn refresh(edit db: State, edit tx: Tx, id: Str, outlook: Outlook) {
   claim review_proof.is_refreshed(old db, db, id, outlook)
   claim only_reviews(old db, db) and identical(db.queue, old db.queue) and tx.now == old tx.now
+  claim identical(db.history, old db.history)
   claim db.requests.differs_only_at(old db.requests, id)
     and not is_granted(db, id)
     and not is_granted(old db, id)

@@ -1,7 +1,10 @@
 // The steps by which review.stet proves what queue_claims.stet and request_claims.stet say.
 import ./basis { Basis, basis_of }
 import ./forecast { Slot }
+import ./history_claims { History, are_recorded, is_recorded }
+import ./moves { Move }
 import ./outlook { Outlook }
+import ./put_back { has_each_job_once }
 import ./queue_claims { Grant, Trail, has_sound_queue, is_granted, moves_fairly }
 import ./records { Request }
 import ./request_claims { are_followed_up, are_up_to_date, fits, is_followed_up }
@@ -46,6 +49,21 @@ pub spec fn is_reviewed(was: Request, now: Request) -> Bool {
 
 // ## The trail grows by one grant at a time
 
+pub spec fn grant_between(was: State, now: State, id: Str, move: Move, outlook: Outlook) -> Grant {
+  require now.requests.row(id) is not none
+
+  Grant {
+    id,
+    request: now.requests.row(id) else never,
+    move,
+    outlook,
+    was: was.queue,
+    becomes: now.queue,
+    history_was: was.history,
+    history_becomes: now.history,
+  }
+}
+
 pub spec fn extended(trail: Trail, grant: Grant) -> Trail {
   Trail { ..trail, grants: trail.grants + [grant] }
 }
@@ -63,6 +81,17 @@ pub proof fn stays_fair(trail: Trail, grant: Grant, basis: Basis) {
     } else {
       prove identical(longer.grants[at], grant)
     }
+  }
+}
+
+pub proof fn slots_are_distinct(db: State, outlook: Outlook, now: Moment) {
+  require basis_of(db, now).gives(db.queue, outlook)
+  claim if has_sound_queue(db) { has_each_job_once(outlook) }
+}
+
+pub proof fn stays_recorded(trail: Trail, grant: Grant, first: History) {
+  claim if are_recorded(trail.grants, first, grant.history_was) and is_recorded(grant) {
+    are_recorded(extended(trail, grant).grants, first, grant.history_becomes)
   }
 }
 
@@ -96,7 +125,14 @@ pub proof fn explains(trail: Trail, basis: Basis, before: State, after: State, n
   require identical(trail.start, before.queue) and trail.leads_to(after.queue)
   require identical(basis, basis_of(after, now))
   require trail.is_fair(basis) and trail.has_each_grant_once(before, after)
+  require if has_sound_queue(before) { are_recorded(trail.grants, before.history, after.history) }
   claim moves_fairly(before, after, now)
+
+  prove every at in 0..trail.grants.size { trail.grants[at].is_fair(basis_of(after, now)) } by {
+    prove trail.grants[at].is_fair(basis)
+  }
+
+  prove trail.is_fair(basis_of(after, now))
 }
 
 // ## Each open request is either granted or refreshed
@@ -138,7 +174,8 @@ pub spec fn is_refreshed(before: State, after: State, id: Str, outlook: Outlook)
 
 // These requests have been refreshed, and nothing else has happened.
 pub spec fn has_refreshed(before: State, after: State, ids: [Text], outlook: Outlook) -> Bool {
-  only_reviews(before, after) and identical(after.queue, before.queue) and every id: Text {
+  is_unmoved = identical(after.queue, before.queue) and identical(after.history, before.history)
+  only_reviews(before, after) and is_unmoved and every id: Text {
     is_granted(after, id) == is_granted(before, id)
       and if ids.has(id) {
         is_refreshed(before, after, id, outlook)

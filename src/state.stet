@@ -7,6 +7,7 @@ import ../share/calendar { Calendar }
 import ../share/hours { Hours }
 import ../share/roles { Role }
 import ./figures
+import ./history_claims { gains_put_back }
 import ./moves { Move }
 import ./progress { Progress }
 import ./queue_claims {
@@ -147,7 +148,11 @@ pub State is saved_state.Stored {
     // asks for.
     proved require every id: Text { is_left_to_review(before, after, id) }
 
-    // The review makes only the moves that are allowed, and leaves every open request up to date.
+    // Nor does anything else say that a job was put back.
+    proved require every key: (Int, Int) { not gains_put_back(before.history, after.history, key) }
+
+    // The review makes only the moves that are allowed, records them, and leaves every open request
+    // up to date.
     claim moves_fairly(old after, after, tx.now)
     claim are_up_to_date(old after, after, tx.now) and are_followed_up(old after, after)
 

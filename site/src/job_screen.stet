@@ -102,8 +102,9 @@ view Deed(line: Line) {
       if line.reason is some(reason) { ": “{reason}”" } else { "." }
     }
     :blocked(block) => "blocked it until {day_text(block.until)}: “{block.reason}”"
-    :block_changed(block) =>
+    :block_changed(block) => {
       "changed its block, which is now until {day_text(block.until)}: “{block.reason}”"
+    }
     :block_lifted => "lifted its block."
     :started => "started it."
     :done => "marked it done."
