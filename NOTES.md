@@ -4,7 +4,8 @@
 - A put-back job's history is to give the asker's reason, but everyone can read a history, and what's
   written in a request is private. That rule is kept: the line has the reason only for the asker, the
   leads and those the request was put to. So someone whose part slips but stays on time sees who went
-  ahead, and not why. Should they, or everyone, see it? The form now promises the asker that they won't.
+  ahead, and not why, unless they were asked. Should they see it? The form tells the asker that it's
+  "seen only by those asked and the shop lead", so that would have to change too.
 
 ## Rules that must always hold
 

@@ -6,6 +6,10 @@ Designers order test parts from the shop's list, and see when each will be ready
 
 When material or a drawing hasn't come, the lead *blocks* the job until an earliest day. It keeps its place, and the jobs behind it fill the wait if they fit. A move can then hurt a job that it doesn't pass, and that job's owner is asked like anyone else.
 
+When a move makes another job finish on a later day, late or not, that job's history says who went ahead, with which job, and its finishing day before and after. It gives the asker's reason only to those who may see the request: the asker, the leads and whoever was asked. Nobody is mailed about that line.
+
+A cancellation or an estimate can also make someone late. Even a smaller estimate can, by letting a bigger job into the wait that theirs was filling. Nobody is asked or mailed about that, and only the queue's dates show it.
+
 A slip in the hours doesn't move a job. If the lead's change to the shop's hours, an estimate, a block or the time zone leaves a request with nobody to ask, it's *held* until its asker says yes. That has a limit: whoever asks or says yes while a figure or a block is wrong acts on it, and a lead is trusted with their own jobs' hours and blocks. A request that something else clears meanwhile, such as a cancellation, goes through on that figure too. A move is never undone.
 
 ## Starting it
@@ -32,10 +36,11 @@ The proofs are about calls that return, and a change that panics saves nothing. 
 
 Which day it is in the shop's time zone, saving that progress, and which hours a finished job used, are only tested. The proofs take the lead's hours, capacity and blocks as they were entered, right or wrong.
 
-**Proved of the queue, for every change that the server can make** (src/state.stet and src/queue_claims.stet):
+**Proved of the queue, for every change that the server can make** (src/state.stet, src/queue_claims.stet and src/history_claims.stet):
 - It has each waiting or started job once, and the started ones come first. A new order joins the back.
 - A job that's started in that change may go to just behind those that already were, and the rest keep their order. Otherwise the order only changes by one move for each request that's granted in that change. That takes the asker's own job to just ahead of the first waiting job that they asked to pass.
 - Each of those moves is allowed, as above, on the dates that stood just before it. So it moves no blocked job, passes no started one, and makes nobody late or later by more than they agreed to.
+- Each of those moves adds exactly one line to the history of each job that it makes finish on a later day. The line has the asker, their job and request, and the finishing days just before and after that move. Nothing else adds such a line. The order that the lines are listed in, and what the screen makes of them, are only tested.
 - A change to the time zone, to the hours of a day that's still to come, to the hours of a job in the queue, or to a waiting job's block lets no request move a job (src/figures.stet).
 
 **Proved of requests, for every change** (src/request_claims.stet and src/request_rules.stet):
@@ -62,15 +67,15 @@ Dates also move as days pass, with no change. That the server then makes one eac
 
 The proved rules about the queue's order and about consent are checked then too, apart from the dates on an open request.
 
-**Privacy.** A request is for the asker, the leads and those it has been put to. It's proved that only they can open what's written in it, find it in the lists of requests, or get a link to it from the queue. Anyone else who tries to open, answer or withdraw it gets the same refusal as for one that doesn't exist. That no other reply gives away whether it exists, what it says, who has answered or how it ended is only tested, by playing a scene twice. That only they are given the asker's address, and that designers get no other, is only tested too. Everyone can see that a job has moved up, and nothing tests the timing of replies.
+**Privacy.** A request is for the asker, the leads and those it has been put to. It's proved that only they can open what's written in it, even as the reason in a job's history, find it in the lists of requests, or get a link to it from the queue. Anyone else who tries to open, answer or withdraw it gets the same refusal as for one that doesn't exist. That no other reply gives away whether it exists, what it says, who has answered or how it ended is only tested, by playing a scene twice. That only they are given the asker's address, and that designers get no other, is only tested too. Everyone can see that a job has moved up and which jobs it put back, and nothing tests the timing of replies.
 
-**Only tested:** everything else, including the screens, the mail, the limits on orders and blocks, the dates on the order form, and that valid calls are accepted. src/requests.tests plays generated weeks on the server and on a plain model, which have to agree on what's refused, on the queue and its dates, on every request, and on who is mailed for an answer or about a block. src/search.tests looks for a call that breaks a rule, and gets every route to save a change but joining and setting a password. Other tests have several people act at once, lose replies and crash the server.
+**Only tested:** everything else, including the screens, the mail, the limits on orders and blocks, the dates on the order form, and that valid calls are accepted. src/requests.tests plays generated weeks on the server and on a plain model, which have to agree on what's refused, on the queue and its dates, on every request, on the lines about jobs that were put back and who reads their reasons, and on who is mailed for an answer or about a block. src/search.tests looks for a call that breaks a rule, and gets every route to save a change but joining and setting a password. Other tests have several people act at once, lose replies and crash the server.
 
 ## Finding your way
 - src/records.stet and src/state.stet have the saved data and its rules, and src/access.stet says who may see and do what.
 - src/forecast.stet works out the dates, from the hours that src/stretches.stet hands out. src/turns.stet says which job is next to start.
-- src/moves.stet decides on a move, and src/review.stet applies that to the open requests after every change. Most other files in src/ export what a screen calls.
-- src/queue_claims.stet, src/request_claims.stet, src/forecast_claims.stet and src/basis.stet say what's proved of the dates and that review, and src/review_proof.stet has the proof's steps. None of them runs.
+- src/moves.stet decides on a move, and src/review.stet applies that to the open requests after every change. src/put_back.stet writes each move in the histories. Most other files in src/ export what a screen calls.
+- src/queue_claims.stet, src/request_claims.stet, src/history_claims.stet, src/forecast_claims.stet and src/basis.stet say what's proved of the dates and that review, and src/review_proof.stet has the proof's steps. None of them runs.
 - site/src/ is the page, with a file for each screen. share/ is what both sides use.
 
 The page uses Stet's look, data tables, dialogs, toasts and combobox. It doesn't use extra/sortable, since a drop there moves a row at once, and here every place has to show its cost first. The timeline and the month are drawn by hand, as Stet has no part for either.
