@@ -140,6 +140,7 @@ fn grant(edit db: State, edit tx: Tx, id: Str, outlook: Outlook) -> Move {
   proof review_proof.slots_are_distinct(db, outlook, tx.now)
   moved = granted(request, move, outlook)
   put_back.record_move(edit db, tx, id, moved, move, outlook)
+  prove basis_of(db, tx.now).gives(db.queue, outlook)
   db.queue = move.apply(db.queue)
   db.requests.put(id, moved)
   db.add_remark(id, Remark { at: tx.now, person_id: request.asker_id, kind: :moved })
