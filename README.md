@@ -22,14 +22,16 @@ Open http://127.0.0.1:8081 and sign in with those. The first screen then leads y
 
 ## What's proved and what's tested
 
-The proofs are about calls that return, and a change that panics saves nothing. They take Stet's word for its store and for who is signed in.
+The proofs are about calls that return, and a change that panics saves nothing. They take Stet's word for its store and for who is signed in. They cover what's worked out and saved, and not what a screen or a mail shows of it.
+
+A *setback* is a part that a move would make late or later, with its finishing day before and after. A *consent* is a setback that its owner has agreed to.
 
 **Proved of the dates,** for any queue and calendar (src/forecast.stet, src/forecast_claims.stet, src/moves.stet and src/basis.stet):
-- A forecast is made from the saved jobs, in the queue's order, with each started job's hours counted down by those that the shop has had since its progress was last saved. It never begins before the day of that save, even if the time zone has changed.
+- A forecast is made from the saved jobs, in the queue's order, with each started job's hours counted down by those that the shop has had since its progress was last saved. A new time zone never takes it back to before the day of that save.
 - Each job gets the earliest unbroken stretch of hours that's long enough, that no job ahead has taken, and that doesn't begin before its earliest day. It finishes on the day of its last hour.
 - No hour goes to two jobs, and a blocked job's work neither begins nor ends before its earliest day.
 - With nothing blocked, a job finishes once the shop has had the hours for it and for the jobs ahead.
-- Putting the waiting job whose stretch comes first just behind the started ones leaves every job the hours that it had. That takes it that a waiting job has more than 0 hours, which is only tested.
+- The next job to start is the waiting one whose stretch comes first. Putting it just behind the started ones changes no job's stretch. This assumes that a waiting job has more than 0 hours, which is only tested.
 - A move's list of setbacks has exactly the jobs that it would make late or later, wherever they are in the queue.
 - A move is allowed exactly when its job isn't blocked, it passes no started job, and each setback is covered by a consent, including any to the asker's own parts.
 - A consent covers a setback exactly when it's for the same job and owner, and the finishing day, the days late and the days lost are no greater.
@@ -38,19 +40,20 @@ Which day it is in the shop's time zone, saving that progress, and which hours a
 
 **Proved of the queue, for every change that the server can make** (src/state.stet, src/queue_claims.stet and src/history_claims.stet):
 - It has each waiting or started job once, and the started ones come first. A new order joins the back.
-- A job that's started in that change may go to just behind those that already were, and the rest keep their order. Otherwise the order only changes by one move for each request that's granted in that change. That takes the asker's own job to just ahead of the first waiting job that they asked to pass.
-- Each of those moves is allowed, as above, on the dates that stood just before it. So it moves no blocked job, passes no started one, and makes nobody late or later by more than they agreed to.
-- Each of those moves adds exactly one line to the history of each job that it makes finish on a later day. The line has the asker, their job and request, and the finishing days just before and after that move. Nothing else adds such a line. The order that the lines are listed in, and what the screen makes of them, are only tested.
-- A change to the time zone, to the hours of a day that's still to come, to the hours of a job in the queue, or to a waiting job's block lets no request move a job (src/figures.stet).
+- Only a start or a granted request reorders it. A job that's started goes just behind those that already were, and needs nobody's consent for that. A granted request makes one move, which takes the asker's own job to just ahead of the first waiting job that they asked to pass.
+- Each granted move is allowed, as above, on the dates that stood just before it. So it moves no blocked job, passes no started one, and makes nobody late or later by more than their saved consent allows.
+- Each granted move adds exactly one line to the history of each job that it makes finish on a later day. The line has the asker, their job and request, and the finishing days just before and after that move. Nothing else adds such a line. The lines' order, and that the reason beside one is the asker's, are only tested.
+- A change to the time zone, to the hours of a day that's still to come, to the hours of a job in the queue, or to a waiting job's block doesn't itself let a request move a job (src/figures.stet). A later yes or cancellation can, on those same figures.
 
 **Proved of requests, for every change** (src/request_claims.stet and src/request_rules.stet):
 - After each change, an open request is for a job that isn't blocked, and has the setbacks that its move would now cause. It has been put to every colleague who has one, and nobody is added to that list without one.
-- A consent is added only by its owner, and once a request is made, only for a setback that it showed. The calls to ask and to say yes save consent to just the caller's own dates that were sent as seen.
-- While a request is open, anyone whose delay has grown loses all their consent to it. No consent is dropped otherwise, and only agreeing again brings one back.
+- Nobody adds a consent for someone else, and once a request is made, a consent can only be for a setback that it showed. Asking and saying yes save consent to just the caller's own dates, as their page sent them. It's only tested that nothing else they do, such as saying no, is saved as a yes.
+- While a request is open, anyone whose delay has grown loses all their consent to it. No consent is dropped otherwise, and none comes back by itself.
 - A request is granted only when no consent is missing. It stays open only while one is, or else while it's held.
 - Only a change to the shop's figures holds a request. That nothing else is mistaken for one, such as Start, is only tested.
-- A held request is granted only in a change that its asker makes, and that saves their yes.
-- Only the asker withdraws a request, and only someone it would hurt says no. It only ends by itself if it's granted, has no move left to make, or is for a job that's blocked. Its asker, its job and the jobs that it asked to pass never change. One that has ended doesn't change at all, and nothing said in it is rewritten.
+- While a request is held, only its asker's own yes gets it granted. The hold ends without that yes if anyone's consent is needed again.
+- Only the asker withdraws a request, and only someone it would hurt says no. It's only tested that the request then ends.
+- A request only ends by itself if it's granted, has no move left to make, or is for a job that's blocked. Its asker, its job and the jobs that it asked to pass never change. One that has ended doesn't change at all, and nothing said in it is rewritten.
 
 Dates also move as days pass, with no change. That the server then makes one each midnight, in the shop's zone, is only tested.
 
@@ -58,7 +61,7 @@ Dates also move as days pass, with no change. That the server then makes one eac
 - Nobody orders or asks from someone else's account. Names are free, so a request's screen and the mail that asks a colleague also give the asker's sign-in address, which is only tested.
 - Only a lead changes parts, hours, capacity or blocks, or starts or finishes a job. Only its owner changes a job's date or note.
 - No job is started before its earliest day, and none is given one once it's started.
-- A job keeps its part and quantity, and never goes back a stage. Nothing in its history is rewritten.
+- A job keeps its part and quantity, and never goes back a stage. No saved line of its history is rewritten. But people and parts are shown by their present names, so a new name changes how old lines read.
 
 **Only checked on every change,** which isn't saved if the check fails:
 - Only a lead sets someone else's name.
