@@ -37,3 +37,41 @@ README.md or NOTES.md allows each of these, or leaves it open. All were seen.
 - **A slip in the time zone can't be undone that day.** At 16:00 UTC the lead picks Tokyo, and at once picks UTC again. Two Grilles that finished on the 1st and the 2nd now finish on the 2nd and the 3rd.
 - **Asking has no limit.** Asking and withdrawing 30 times in a few seconds sent Ann 30 mails.
 - **A move that needs no consent has no field for a reason,** so its lines only ever get one through bug 1. Should it have one?
+
+## 9 January 2027, of 9cc87d4
+
+This is the same code as above, so those three bugs stand. This review looked elsewhere.
+
+**Tried on the built server:** data and unsent mail that the first release (aca0381) saved, a real mail relay with control characters in names and one full mailbox, inviting again, demoting and disabling, and 20,000 finished jobs. None of that went wrong.
+
+**Tried in scenes:** taking back a yes, ways around a no, jobs that are done early, runs of special days, forms left open overnight, Start and Done while the queue changes, midnights when the clocks change, a browser in another language and zone, the searches, scrolling 300 rows, and long names on each screen of the shop.
+
+The cases begin as above.
+
+### Bugs
+
+1. **Someone who has agreed can be kept from changing their mind, and their old yes then makes them late.**
+   - Input: Ann's and Bo's Grilles are needed on the 1st and the 2nd, and Cy has asked to pass both with a third. Bo agrees. The lead types 12 hours a day for 8, and Bo then comes back to say no. The lead puts the 8 back, and Ann agrees.
+   - Right: Bo's no ends the request, or at least his yes no longer counts. NOTES.md says "Someone who agreed can still refuse until the job has moved", and his screen told him "You can change your mind until the job has moved."
+   - Seen: while it's 12, Bo's screen has no "No, I can't wait", and the server refuses a no, saying that it doesn't need his answer. Once the 8 is back his yes counts again, and he gets no mail. The job moves on Ann's yes, and Bo's part is a day late and marked "Agreed". He also can't say no after changing his own date to the 31st.
+
+2. **"Use the usual hours" ignores the last day that's typed above it.**
+   - Input: Ann's ten Grilles, one job, finish on the 12th. At /hours the lead closes the shop from the 8th to the 19th by mistake. They open the 8th again, set "Last day" to the 19th, and press "Use the usual hours".
+   - Right: the 8th to the 19th have their usual hours, and the job finishes on the 12th. The dialog is headed "Hours from Mon, Mar 8", and its Save does cover the run. Failing that, it should say that it resets one day.
+   - Seen: the dialog closes with no message. Only the 8th is open, and the job finishes on the 25th. Each of the other days takes a dialog of its own.
+
+3. **A part's name with no spaces, such as a drawing's, is cut off.**
+   - Input: order a part named `AC2207_OUTDOOR_FAN_HOUSING_LH_REV3_PA6GF30_SLS`, which is 46 of the 80 characters allowed.
+   - Right: the name wraps, as it does on the request's screen.
+   - Seen: in the queue it ends at `…_PA6` in a window 1,280 pixels wide, and at `…_HOUSING_` in one of 1,024, with no sign that there's more. So a left-hand part would read the same as a right-hand one. On a phone of 360, the move screen cuts it off too, the job's screen is twice the phone's width, and the queue's banner runs off the edge.
+
+### For the owner to decide
+README.md or NOTES.md allows each of these, or leaves it open. All were seen.
+
+- **A designer can get around a refusal alone, while a job is blocked.** The queue is Bo's Grille, blocked until the 3rd, Ann's Grille, needed on the 2nd, and Cy's Housing. Cy asks to pass Ann's, and she says no. Cy orders a Bracket and moves it ahead of hers, and then moves the Housing ahead of hers too. Neither move needs consent, since the Housing no longer fits the wait. Cy cancels the Bracket. That's just the queue that Ann refused, and she finishes on the 4th. She gets no mail, and her history only says that the Bracket put her back to the 2nd. Should cancelling a job that has moved up be able to do that?
+- **A job that's done early takes hours from before it was started.** Ann's four Grilles, one job needed on the 5th, are started on the 1st, and on the 4th have 8 hours left. That morning the lead starts Bo's job of two Housings, and four hours later marks it done. Ann's job goes back to all 32 hours left, and from on time to 5 days late, with no line in its history. Should only the hours since Bo's was started be put back?
+- **Anyone whom a request would put back can let themselves in on it.** Cy asks to pass Ann's Grille and Bo's, which is second and needed on the 31st, so Bo isn't asked. Bo changes his date to the 2nd, and at once changes it back. He can now read Cy's reason, address and answers for good, though the form told Cy "Seen only by those asked and the shop lead."
+- **A run of overtime opens a holiday.** The 10th is closed, for "Public holiday". The lead gives the 8th to the 19th 10 hours a day. The 10th now has 10 hours and has lost its note, with no warning. Should a run skip closed days, as it does weekends?
+- **Nobody is told that a request waits for a disabled account.** With Ann disabled, Cy and the lead both read just "Waiting for ann and bo." And with Cy disabled instead, Cy's request stays open, and moves the job once those two agree.
+- **"Recently ended" goes by when a request was made.** One that has just been refused isn't in the lead's list if 50 later ones have ended.
+- **The zone's field doesn't know a zone's usual spelling.** Typing `America/New_York` finds nothing, though "new york" does.
