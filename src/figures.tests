@@ -3,7 +3,7 @@ import calls { Edit, Seen }
 import tasks
 import test_tabs { css }
 import server/scenarios { becomes_true, TestClient, checkpoint, kill, start, wait }
-import ../share/calendar { DailyHours, Spell, Week }
+import ../share/calendar { Spell, Week }
 import ./answers
 import ./bench
 import ./capacity { closing }
@@ -12,16 +12,11 @@ import ./main { march, play }
 import ./notices { news }
 import ./shop {
   Shop, agree, ask, block, cancel, estimate, finishes, lift, numbers, open_shop, order,
-  own_setbacks, part_id, set_need_by, rush_request, summary,
+  own_setbacks, part_id, set_daily_hours, set_need_by, rush_request, summary,
 }
 import ./requests
 
 with scenarios
-
-fn set_daily_hours(lead: TestClient, daily_hours: DailyHours) {
-  week = lead.send(Server.capacity.show()).calendar.week
-  _ = lead.send(Server.capacity.set_week(Edit.of(week, Week { ..week, daily_hours })))
-}
 
 // Cy's request, to which Ann has agreed and Bo hasn't.
 fn waiting_for_bo() -> (Shop, Text) {

@@ -2,12 +2,14 @@
 import calls { Edit, ExportCall, Seen }
 import time { Date }
 import server/scenarios { TestClient }
+import ../share/calendar { DailyHours, Week }
 import ../share/setback { Setback }
 import ./account { joined, signed_in }
 import ./answers
 import ./asking { Proposal }
 import ./bench { HoursLeft }
 import ./blocks { BlockFields }
+import ./capacity
 import ./jobs
 import ./main { march }
 import ./orders { Order, Terms }
@@ -53,6 +55,11 @@ pub fn set_need_by(client: TestClient, number: Int, day: Int) {
     ..terms,
     need_by: march(day),
   })))
+}
+
+pub fn set_daily_hours(lead: TestClient, daily_hours: DailyHours) {
+  week = lead.send(Server.capacity.show()).calendar.week
+  _ = lead.send(Server.capacity.set_week(Edit.of(week, Week { ..week, daily_hours })))
 }
 
 pub fn estimate(client: TestClient, number: Int, hours: HoursLeft) {

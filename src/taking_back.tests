@@ -1,0 +1,75 @@
+// Someone who has agreed changes their mind, while the move may or may not hurt them.
+import test_tabs { css }
+import server/scenarios { checkpoint, kill, start }
+import ./answers
+import ./main { play }
+import ./notices { news }
+import ./shop {
+  Shop, agree, ask, finishes, numbers, open_shop, order, set_daily_hours, set_need_by, summary,
+}
+
+with scenarios
+
+// Cy has asked to pass Ann's Grille and Bo's. Bo has agreed, and Ann hasn't answered.
+fn bo_has_agreed() -> (Shop, Text) {
+  shop = open_shop()
+  _ = (order(shop.ann, "Grille", 1), order(shop.bo, "Grille", 2))
+  id = ask(shop.cy, order(shop.cy, "Grille", 1), ahead_of: 1)
+  agree(shop.bo, id)
+  (shop, id)
+}
+
+test "a yes that's taken back during a slip doesn't count once that's corrected" with test_tabs {
+  play(() => {
+    (Shop { lead, ann, bo, cy }, id) = bo_has_agreed()
+    set_daily_hours(lead, 12)
+    tab = bo.open_tab("/requests/{id}")
+    tab.type("Add a word (optional)", "The rig is free after all.")
+    tab.click("Take back my yes")
+    expect tab.texts(css(".said"))
+      == ["cy asked to go ahead.", "bo agreed.", "bo took back their yes."]
+    expect tab.is_visible("The rig is free after all.") and tab.count(css(".answer-form")) == 0
+    expect summary(cy, id).outcome is :open and summary(cy, id).waiting_for == ["ann"]
+
+    since = checkpoint()
+    set_daily_hours(lead, 8)
+    expect summary(cy, id).waiting_for == ["ann", "bo"]
+    expect news("bo", since) == ["cy (cy@example.com) asks to go ahead with Grille."]
+    agree(ann, id)
+    expect numbers(cy) == [1, 2, 3]
+    agree(bo, id)
+    expect numbers(cy) == [3, 1, 2] and finishes(cy) == [1, 2, 3]
+  })
+}
+
+test "taking back a yes only stops a move that would hurt" {
+  play(() => {
+    (Shop { ann, bo, cy, .. }, id) = bo_has_agreed()
+    is_hurt = each(false, true)
+    if not is_hurt { set_need_by(bo, 2, 31) }
+    bo.send(Server.answers.decline(id, ""))
+    if is_hurt {
+      expect summary(cy, id).outcome is :declined and numbers(cy) == [1, 2, 3]
+    } else {
+      agree(ann, id)
+      expect summary(cy, id).outcome is :moved and numbers(cy) == [3, 1, 2]
+    }
+  })
+}
+
+test "only Bo takes back his yes to a held request, which stays held through a restart" {
+  play(() => {
+    (Shop { lead, ann, bo, cy }, id) = bo_has_agreed()
+    set_daily_hours(lead, 80)
+    for other in [copy ann, copy cy, copy lead] {
+      expect other.send(Server.answers.decline(id, "")) fails e and e.kind is :forbidden
+    }
+
+    bo.send(Server.answers.decline(id, ""))
+    kill()
+    start([])
+    expect summary(cy, id).is_held and numbers(cy) == [1, 2, 3]
+    set_daily_hours(lead, 8)
+    expect summary(cy, id).waiting_for == ["ann", "bo"]
+  })
+}
