@@ -47,6 +47,26 @@ export mutation decline(user: User, edit db: State, edit tx: Tx, id: Text, words
     fails CallError(refusal) and refusal == unknown_request
   }
 
+  // A colleague can always stop a yes of theirs that's saved, whatever the move would do to them
+  // now.
+  claim if is_involved(old db, user, id) and (old db).requests.row(id) is some(was) {
+    has_agreed = any consent in was.consents { consent.owner_id == user.id }
+    if was.is_open() and has_agreed and was.asker_id != user.id { succeeds }
+  }
+
+  // That ends the request if the move would hurt them. Otherwise it drops their consents alone.
+  claim if succeeds {
+    (old db).requests.row(id) is some(was)
+      and db.requests.row(id) is some(now)
+      and if any setback in was.setbacks { setback.owner_id == user.id } {
+        now.status == :declined(user.id)
+      } else {
+        now.is_open() and every consent: Setback {
+          now.consents.has(consent) == (was.consents.has(consent) and consent.owner_id != user.id)
+        }
+      }
+  }
+
   request = access.request(db, user, id, :decline)
   db.requests.put(id, Request { ..request, status: :declined(user.id) })
   db.add_remark(id, Remark { at: tx.now, person_id: user.id, kind: :declined, words })
@@ -58,6 +78,11 @@ export mutation decline(user: User, edit db: State, edit tx: Tx, id: Text, words
 export mutation withdraw(user: User, edit db: State, edit tx: Tx, id: Text) {
   claim if not is_involved(old db, user, id) {
     fails CallError(refusal) and refusal == unknown_request
+  }
+
+  // This is how the asker stops their own yes.
+  claim if (old db).requests.row(id) is some(was) and was.is_open() and was.asker_id == user.id {
+    succeeds and db.requests.row(id)?.status == :withdrawn
   }
 
   request = access.request(db, user, id, :withdraw)

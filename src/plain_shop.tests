@@ -261,13 +261,18 @@ pub fn PlainRequest.agree(edit self, by: Person) -> Verdict {
   :done
 }
 
+// A no from someone who has agreed, and whom the move wouldn't hurt now, only takes back their yes.
 pub fn PlainRequest.decline(edit self, by: Person) -> Verdict {
   if not @is_seen_by(by) { return :hidden }
-  if @ending is not :open or by == @asker or not @delays.any(delay => delay.owner == by) {
+  if @ending is not :open or by == @asker { return :refused }
+  if @delays.any(delay => delay.owner == by) {
+    @ending = :declined(by)
+  } else if @agreed.any(delay => delay.owner == by) {
+    @agreed.retain(delay => delay.owner != by)
+  } else {
     return :refused
   }
 
-  @ending = :declined(by)
   :done
 }
 

@@ -46,6 +46,7 @@ type Step =
   | ask(by: Person?, job: Pick, ahead_of: Pick)
   | agree(by: Person?, request: Pick)
   | decline(by: Person?, request: Pick)
+  | take_back(request: Pick)
   | withdraw(by: Person?, request: Pick)
   | part_hours(part: PlainPart, hours: SomeQuarters)
   | new_week(daily_hours: SomeQuarters, day_off: Days)
@@ -68,6 +69,7 @@ fn Step.enters_figures(self) -> Bool {
 }
 
 type Steps = List<Step> where it.size <= 20
+type FewSteps = List<Step> where it.size <= 6
 
 // This leaves two requests open, of which one has a consent.
 const busy_start: List<Step> = [
@@ -89,6 +91,16 @@ test "whatever happens, a request that waits for its asker alone moves only on t
 ) {
   set_time_limit(120s)
   play_steps(busy_start + slips + steps)
+}
+
+// Bo has agreed, but with his new date the move wouldn't hurt him. He then has his old date again.
+test "whatever happens, a yes can be taken back, and then doesn't count" (
+  meanwhile: FewSteps,
+  afterward: FewSteps,
+) {
+  set_time_limit(120s)
+  second_thoughts: List<Step> = [:take_back(1), :new_date(none, 1, 1), :agree(some(:ann), 1)]
+  play_steps(busy_start + [:new_date(none, 1, 6)] + meanwhile + second_thoughts + afterward)
 }
 
 // These leave waits that some jobs fit and others don't.
@@ -113,7 +125,7 @@ fn likely_step(edit rng: Rng) -> Step {
   by = if rng.chance(0.15) { some(person) } else { none }
   (job, days, part) = (rng.below(12), rng.below(7), PlainPart.all[rng.below(2)])
   request = rng.below(3)
-  match rng.below(62) {
+  match rng.below(64) {
     0..=6 => :order(person, part, rng.between(1, 2), days)
     7..=10 => :new_date(by, job, days)
     11 => :cancel(by, job)
@@ -132,6 +144,7 @@ fn likely_step(edit rng: Rng) -> Step {
     49..=50 => :rename(person, Person.all[rng.below(4)])
     51..=56 => :block(by, job, days)
     57..=58 => :lift(by, job)
+    59..=60 => :take_back(request)
     else => :go_home
   }
 }
@@ -218,6 +231,7 @@ fn Twins.take_step(edit self, step: Step) {
     :start(_, job) => @act_on_job(step, job else (@model.next_to_start() else 0))
     :agree(by, request) | :decline(by, request) | :withdraw(by, request) =>
       @answer(step, by, request)
+    :take_back(request) => @answer(step, none, request)
     :part_hours(part, hours) => {
       name = part_names[Int(part)]
       was = PartDetails { name, hours: @model.part_hours[Int(part)] }
@@ -344,19 +358,20 @@ fn Twins.answer(edit self, step: Step, by: Person?, pick: Int) {
       own = request.delays.filter(it => it.owner == person).map(it => @setback(it))
       client.send(Server.answers.agree(id, Seen.of(own), ""))
     }
-    :decline(_, _) => client.send(Server.answers.decline(id, ""))
+    :decline(_, _) | :take_back(_) => client.send(Server.answers.decline(id, ""))
     else => client.send(Server.answers.withdraw(id))
   })
 
   expect verdict == match step {
     :agree(_, _) => @model.requests[index].agree(person)
-    :decline(_, _) => @model.requests[index].decline(person)
+    :decline(_, _) | :take_back(_) => @model.requests[index].decline(person)
     else => @model.requests[index].withdraw(person)
   }
 }
 
 fn rightful(step: Step, request: PlainRequest) -> Person {
   if step is :withdraw(_, _) { return request.asker }
+  if step is :take_back(_) { return request.agreed.last()?.owner else request.asker }
   Person.all.first_where(person => request.awaits(person)) else never
 }
 
