@@ -49,6 +49,8 @@
 - Nobody's part is made late or later by a move that they haven't agreed to.
 - Nobody can agree, refuse or withdraw for someone else, not even an admin. A lead can't overrule a
   refusal.
+- Until the job has moved, anyone who agreed can stop their own yes from counting, and nobody else's.
+- A no, or a yes that was taken back, never counts as consent.
 - Silence is never consent. If the person to ask is away, the request waits.
 - People agree to the dates that they were shown. If someone's delay grows, their earlier consent no
   longer counts, and they're asked again. That goes for the asker's own delay too.
@@ -113,8 +115,12 @@
   are and their dates. The next job to start can ask too, if a waiting job is ahead of it.
 - Blocking a job ends its open request, and the asker is told why. Lifting the block doesn't bring it
   back. A request also ends if its own job is started.
-- One refusal ends a request. Someone who agreed can still refuse until the job has moved. The asker
-  may ask again, and starts with no colleague's consent.
+- One refusal ends a request. The asker may ask again, and starts with no colleague's consent.
+- Someone who agreed can take that back while the request is open, even if it's held. If the move
+  would hurt them when that arrives, it's a refusal. Otherwise the request stays open, its screen says
+  that they took back their yes, and nobody is mailed. That yes is gone for good, and if the move
+  comes to hurt them again, they're asked as if for the first time.
+- The asker takes back their own yes by withdrawing the request.
 - There's no limit on asking, even after a refusal. Each request mails those it would hurt, and is
   kept for good.
 - Who is asked follows the queue. A request that isn't held goes through by itself once nobody is

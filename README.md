@@ -2,7 +2,7 @@
 
 The order queue of a model shop, where a rush job moves up only with the consent of the colleagues it would make late.
 
-Designers order test parts from the shop's list, and see when each will be ready. Someone in a hurry picks the job to go ahead of, sees exactly whose parts that would make late, and asks them. The job moves when the last of them agrees, and anyone whose delay grows meanwhile is asked again. The shop lead keeps the parts and the shop's hours, starts jobs and marks them done. NOTES.md has the rules.
+Designers order test parts from the shop's list, and see when each will be ready. Someone in a hurry picks the job to go ahead of, sees exactly whose parts that would make late, and asks them. The job moves when the last of them agrees, and anyone whose delay grows meanwhile is asked again. Until then, a yes can be taken back. The shop lead keeps the parts and the shop's hours, starts jobs and marks them done. NOTES.md has the rules.
 
 When material or a drawing hasn't come, the lead *blocks* the job until an earliest day. It keeps its place, and the jobs behind it fill the wait if they fit. A move can then hurt a job that it doesn't pass, and that job's owner is asked like anyone else.
 
@@ -45,14 +45,15 @@ Which day it is in the shop's time zone, saving that progress, and which hours a
 - Each granted move adds exactly one line to the history of each job that it makes finish on a later day. The line has the asker, their job and request, and the finishing days just before and after that move. Nothing else adds such a line. The lines' order, and that the reason beside one is the asker's, are only tested.
 - A change to the time zone, to the hours of a day that's still to come, to the hours of a job in the queue, or to a waiting job's block doesn't itself let a request move a job (src/figures.stet). A later yes or cancellation can, on those same figures.
 
-**Proved of requests, for every change** (src/request_claims.stet and src/request_rules.stet):
+**Proved of requests, for every change** (src/request_claims.stet, src/request_rules.stet and src/answers.stet):
 - After each change, an open request is for a job that isn't blocked, and has the setbacks that its move would now cause. It has been put to every colleague who has one, and nobody is added to that list without one.
-- Nobody adds a consent for someone else, and once a request is made, a consent can only be for a setback that it showed. Asking and saying yes save consent to just the caller's own dates, as their page sent them. It's only tested that nothing else they do, such as saying no, is saved as a yes.
-- While a request is open, anyone whose delay has grown loses all their consent to it. No consent is dropped otherwise, and none comes back by itself.
+- Nobody adds a consent for someone else, and once a request is made, a consent can only be for a setback that it showed. Asking and saying yes save consent to just the caller's own dates, as their page sent them. Nothing else adds a consent to a request, so a no never counts as one.
+- While a request is open, anyone whose delay has grown loses all their consent to it. No consent is dropped otherwise, unless its owner takes it back, and none comes back by itself.
+- A colleague who can see an open request, and has a consent saved in it, is never refused a no, even if it's held. That ends the request if it shows a setback of theirs. Otherwise it stays open, with all their consents dropped and nobody else's. The asker can always withdraw.
 - A request is granted only when no consent is missing. It stays open only while one is, or else while it's held.
 - Only a change to the shop's figures holds a request. That nothing else is mistaken for one, such as Start, is only tested.
 - While a request is held, only its asker's own yes gets it granted. The hold ends without that yes if anyone's consent is needed again.
-- Only the asker withdraws a request, and only someone it would hurt says no. It's only tested that the request then ends.
+- Only the asker withdraws a request, and only someone it would hurt ends it with a no.
 - A request only ends by itself if it's granted, has no move left to make, or is for a job that's blocked. Its asker, its job and the jobs that it asked to pass never change. One that has ended doesn't change at all, and nothing said in it is rewritten.
 
 Dates also move as days pass, with no change. That the server then makes one each midnight, in the shop's zone, is only tested.

@@ -120,7 +120,8 @@ pub fn request(db: State, user: User, id: Str, action: RequestAction) -> Request
   claim if not is_involved(db, user, id) { fails refusal and refusal == unknown_request }
   claim if is_involved(db, user, id) and action is :read { succeeds }
   claim if succeeds and action is :decline {
-    any setback in result.setbacks { setback.owner_id == user.id }
+    (any setback in result.setbacks { setback.owner_id == user.id })
+      or any consent in result.consents { consent.owner_id == user.id }
   }
 
   saved = db.requests.get(id) else fail unknown_request
@@ -134,10 +135,10 @@ pub const unknown_request = calls.not_found("There's no such request, or it does
 pub fn request_refusal(user: User, saved: Request, action: RequestAction) -> Str? {
   standing = if saved.awaited().has(user.id) {
     Standing.awaited
-  } else if saved.setbacks_for(user.id).is_empty() {
-    Standing.unaffected
-  } else {
+  } else if saved.consents.any(consent => consent.owner_id == user.id) {
     Standing.agreed
+  } else {
+    Standing.unaffected
   }
 
   who_may_answer(
@@ -148,6 +149,7 @@ pub fn request_refusal(user: User, saved: Request, action: RequestAction) -> Str
   )
 }
 
+// Someone has `agreed` for as long as their yes is saved, even while the move wouldn't hurt them.
 type Standing = awaited | agreed | unaffected
 
 // The asker is awaited once the move would cost their other parts more than they were shown, or

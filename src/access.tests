@@ -130,6 +130,23 @@ test "a colleague who isn't asked can't tell who has answered a request, or how 
   })
 }
 
+test "a colleague who isn't asked can't tell that someone has taken back a yes" {
+  set_time_limit(5m)
+  two_worlds.run(play, worlds => {
+    shop = open_shop()
+    id = shop.cy.send(rush_past_bo(shop))
+    agree(shop.ann, id)
+    set_need_by(shop.ann, 1, 31)
+    _ = worlds.secretly(
+      owner: shop.ann,
+      outsiders: [copy shop.bo, anonymous()],
+      () => shop.ann.post_call(Server.answers.decline(id, "")),
+    )
+    try_answers(shop.bo, id)
+    try_writes(shop.bo)
+  })
+}
+
 fn take_turn(shop: Shop, id: Str, turn: Turn) -> Reply {
   match turn {
     :ann_agrees | :lead_agrees => {

@@ -41,7 +41,8 @@ export mutation agree(
   db.add_remark(id, Remark { at: tx.now, person_id: user.id, kind: :agreed, words })
 }
 
-// Someone who has agreed can still do this, until the job has moved.
+// Someone who has agreed can still do this, until the job has moved. If the move wouldn't hurt them
+// now, it only takes back their yes.
 export mutation decline(user: User, edit db: State, edit tx: Tx, id: Text, words: Note) {
   claim if not is_involved(old db, user, id) {
     fails CallError(refusal) and refusal == unknown_request
@@ -67,7 +68,17 @@ export mutation decline(user: User, edit db: State, edit tx: Tx, id: Text, words
       }
   }
 
-  request = access.request(db, user, id, :decline)
+  var request = access.request(db, user, id, :decline)
+  if not request.would_hurt(user.id) {
+    request.consents.retain(consent => consent.owner_id != user.id)
+
+    // If they're asked again, it won't be because their delay has grown.
+    request.lapsed.retain(consent => consent.owner_id != user.id)
+    db.requests.put(id, request)
+    db.add_remark(id, Remark { at: tx.now, person_id: user.id, kind: :took_back, words })
+    return
+  }
+
   db.requests.put(id, Request { ..request, status: :declined(user.id) })
   db.add_remark(id, Remark { at: tx.now, person_id: user.id, kind: :declined, words })
 

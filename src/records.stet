@@ -109,6 +109,10 @@ pub fn Request.setbacks_for(self, person_id: Str) -> List<Setback> {
   @setbacks.filter(setback => setback.owner_id == person_id)
 }
 
+pub fn Request.would_hurt(self, person_id: Str) -> Bool {
+  @setbacks.any(setback => setback.owner_id == person_id)
+}
+
 // The ids of the people whose answers it's waiting for.
 pub fn Request.awaited(self) -> List<Text> {
   claim every id: Text {
@@ -172,4 +176,13 @@ pub RequestIndexes is store.Indexes<Text, Request> {
 // A line in a request's conversation, with anything that the person wrote.
 pub data Remark { at: Moment, person_id: Text, kind: RemarkKind, words: Text = "" }
 
-pub type RemarkKind = asked | agreed | declined | lapsed | withdrawn | moved | overtaken | blocked
+pub type RemarkKind =
+  | asked
+  | agreed
+  | declined
+  | lapsed
+  | withdrawn
+  | moved
+  | overtaken
+  | blocked
+  | took_back

@@ -73,6 +73,22 @@ pub spec fn is_followed_up(was: Request, now: Request) -> Bool {
     and not (was.is_held and now.status is :moved)
 }
 
+// A mutation changes a request's consents only by an answer that it saves in the conversation, and
+// then only the caller's. A yes adds some, and taking it back leaves none.
+pub spec fn consents_follow_answers(before: State, after: State, tx: Tx, id: Str) -> Bool {
+  was = before.requests.row(id) else return true
+  now = after.requests.row(id) else return true
+  if now.consents == was.consents { return true }
+  said = after.remarks.row((id, before.remarks.count_under(id))) else return false
+  any answer: Remark {
+    identical(said, Private(id, answer)) and answer.person_id == tx.user_id and match answer.kind {
+      :agreed => now.consents == was.consents + was.setbacks.filter(it => it.owner_id == tx.user_id)
+      :took_back => now.consents == was.consents.filter(it => it.owner_id != tx.user_id)
+      else => false
+    }
+  }
+}
+
 // ## Requests that wait for their asker alone
 
 pub spec fn is_held(db: State, id: Str) -> Bool { db.requests.row(id)?.is_held == true }

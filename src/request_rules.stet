@@ -72,10 +72,17 @@ pub fn has_no_outgrown_consent(request: Request) -> Bool {
   })
 }
 
-pub fn other_consents_stand(before: State, after: State) -> Bool {
+// Someone whom the move wouldn't hurt may take back their own.
+pub fn other_consents_stand(before: State, after: State, tx: Tx) -> Bool {
   after.requests.all_changes(before.requests, (_, was, now) => {
     earlier = was else return true
-    keeps_standing_consents(now else return false, earlier.consents)
+    request = now else return false
+    keeps_standing_consents(request, earlier.consents)
+      or (not earlier.setbacks.any(it => it.owner_id == tx.user_id)
+        and keeps_standing_consents(
+          request,
+          earlier.consents.filter(it => it.owner_id != tx.user_id),
+        ))
   })
 }
 

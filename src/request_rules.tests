@@ -1,4 +1,5 @@
 // Like rules.tests, these break each rule on purpose.
+import server/saved_state
 import ../share/setback { Setback }
 import ./main { march }
 import ./records { Block, Remark }
@@ -158,6 +159,11 @@ fn allows(rule: fn(State, State) -> Bool, saved: Request, request: Request) -> B
   rule(before, after)
 }
 
+fn lets_drop(user_id: Str, saved: Request, request: Request) -> Bool {
+  tx = saved_state.fake_tx(user_id, now)
+  allows((before, after) => other_consents_stand(before, after, tx), saved, request)
+}
+
 test "a consent ends when its delay grows" {
   grown = each(
     Setback { ..bos_setback, need_by: march(3), was: march(3), becomes: march(4) },
@@ -168,11 +174,17 @@ test "a consent ends when its delay grows" {
   request = Request { ..bo_agreed, setbacks: [anns_setback, grown] }
   expect not allows(outgrown_consents_are_dropped, bo_agreed, request)
   expect allows(outgrown_consents_are_dropped, bo_agreed, Request { ..request, consents: [] })
-  expect allows(other_consents_stand, bo_agreed, Request { ..request, consents: [] })
+  expect lets_drop("lee", bo_agreed, Request { ..request, consents: [] })
 }
 
 test "a consent stands until its delay grows" {
   expect refusal_to_save(each("bo", "lee"), bo_agreed, none_agreed).contains("stands until")
+}
+
+test "only Bo can take back a consent that the move doesn't need now" {
+  unhurt = Request { ..bo_agreed, setbacks: [anns_setback] }
+  user_id = each("bo", "ann", "cy", "lee")
+  expect lets_drop(user_id, unhurt, Request { ..unhurt, consents: [] }) == (user_id == "bo")
 }
 
 test "a request is put to exactly those it would hurt" {

@@ -15,7 +15,8 @@ import ./queue_claims {
 }
 import ./records { Event, Happening, Job, Part, Remark, Request, RequestIndexes, Stage, UserName }
 import ./request_claims {
-  are_followed_up, are_up_to_date, holds_no_more, is_left_to_review, stays_held_until_yes,
+  are_followed_up, are_up_to_date, consents_follow_answers, holds_no_more, is_left_to_review,
+  stays_held_until_yes,
 }
 import ./request_rules
 import ./review
@@ -171,6 +172,9 @@ pub State is saved_state.Stored {
     // one.
     proved require every id: Text { stays_held_until_yes(before, after, tx, id) }
 
+    // Only someone's own yes adds a consent to a request, and only their taking it back drops one.
+    proved require every id: Text { consents_follow_answers(before, after, tx, id) }
+
     review.settle(edit after, edit tx, has_new_figures: figures.have_changed(before, after))
   }
 
@@ -283,8 +287,8 @@ pub State is saved_state.Stored {
     proved require kept_lapses
 
     kept_standing = tx.keeps_rule(
-      "a consent stands until its delay grows",
-      request_rules.other_consents_stand(before, after),
+      "a consent stands until its delay grows, or its owner takes it back",
+      request_rules.other_consents_stand(before, after, tx),
     )
     proved require kept_standing
 

@@ -1,11 +1,17 @@
 // Someone who has agreed changes their mind, while the move may or may not hurt them.
+import calls { Edit }
+import tasks
 import test_tabs { css }
-import server/scenarios { checkpoint, kill, start }
+import server/scenarios { checkpoint, kill, start, wait }
+import ../share/calendar { Week }
 import ./answers
+import ./capacity
 import ./main { play }
 import ./notices { news }
+import ./requests
 import ./shop {
-  Shop, agree, ask, finishes, numbers, open_shop, order, set_daily_hours, set_need_by, summary,
+  Shop, agree, ask, estimate, finishes, numbers, open_shop, order, set_daily_hours, set_need_by,
+  summary,
 }
 
 with scenarios
@@ -71,5 +77,38 @@ test "only Bo takes back his yes to a held request, which stays held through a r
     expect summary(cy, id).is_held and numbers(cy) == [1, 2, 3]
     set_daily_hours(lead, 8)
     expect summary(cy, id).waiting_for == ["ann", "bo"]
+  })
+}
+
+test "someone who took back their yes isn't told that an older one was outgrown" {
+  play(() => {
+    (Shop { lead, bo, .. }, id) = bo_has_agreed()
+    estimate(lead, 3, 16)
+    agree(bo, id)
+    set_need_by(bo, 2, 31)
+    bo.send(Server.answers.decline(id, ""))
+    expect bo.send(Server.answers.decline(id, "")) fails e and e.kind is :forbidden
+
+    wait(10s)
+    since = checkpoint()
+    set_need_by(bo, 2, 2)
+    expect news("bo", since) == ["cy (cy@example.com) asks to go ahead with Grille."]
+    expect not bo.send(Server.requests.show(id)).affected.any(it => it.is_asked_again)
+  })
+}
+
+test "if taking back a yes races with the correction, that yes doesn't count either way" {
+  play(() => {
+    (Shop { lead, ann, bo, cy }, id) = bo_has_agreed()
+    set_daily_hours(lead, 12)
+    correction = Server.capacity.set_week(Edit.of(Week { daily_hours: 12 }, Week {}))
+    _ = simulate(only: [], () => tasks.map_index(2, i => {
+      if i == 0 { bo.send(Server.answers.decline(id, "")) } else { _ = lead.send(correction) }
+    }))
+
+    standing = (summary(cy, id).outcome, summary(cy, id).waiting_for)
+    expect standing == (:open, ["ann", "bo"]) or standing == (:declined, [])
+    if standing.0 is :open { agree(ann, id) }
+    expect numbers(cy) == [1, 2, 3]
   })
 }

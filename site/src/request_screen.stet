@@ -126,6 +126,7 @@ view AffectedCard(affected: Affected, is_open: Bool) {
 view AnswerForm(request: RequestDetails) {
   live id = request.summary.id
   live decision = calls.deciding_on(request.affected.filter(it => it.is_mine).map(it => it.setback))
+  live is_hurt = request.affected.any(it => it.is_mine)
   var words = ""
 
   <div class="card stack answer-form">
@@ -145,7 +146,12 @@ view AnswerForm(request: RequestDetails) {
       </p>
     } else {
       <h2>"You've agreed"</h2>
-      <p class="muted">"You can change your mind until the job has moved."</p>
+      <p class="muted">
+        if not @is_hurt {
+          "The move wouldn't make any part of yours late now, but your yes would count if that changed. "
+        }
+        "You can change your mind until the job has moved."
+      </p>
     }
     <label>"Add a word (optional)" <textarea maxlength="500" value={edit @words}></textarea></label>
     <div class="row">
@@ -161,7 +167,9 @@ view AnswerForm(request: RequestDetails) {
         </button>
       }
       if request.may_decline {
-        <button on.click={await Server.answers.decline(@id, @words)}>"No, I can't wait"</button>
+        <button on.click={await Server.answers.decline(@id, @words)}>
+          if @is_hurt { "No, I can't wait" } else { "Take back my yes" }
+        </button>
       }
     </div>
   </div>
@@ -185,6 +193,7 @@ fn sentence(name: Str, kind: RemarkKind) -> Text {
     :asked => "{name} asked to go ahead."
     :agreed => "{name} agreed."
     :declined => "{name} said no."
+    :took_back => "{name} took back their yes."
     :lapsed => "{name}'s delay grew, so they were asked again."
     :withdrawn => "{name} withdrew the request."
     :moved => "{name}'s job moved up."
