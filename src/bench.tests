@@ -121,6 +121,40 @@ test "the lead's own figure for a started job stands when another is done out of
   })
 }
 
+// Ann's 32 hours are started on Monday the 1st, and Bo's 32 are waiting.
+fn anns_job_is_started() -> Shop {
+  shop = open_shop()
+  _ = (order(shop.ann, "Grille", 5, quantity: 4), order(shop.bo, "Housing", 31, quantity: 2))
+  shop.lead.send(Server.bench.start(1))
+  shop
+}
+
+test "a job that's done on the day it's started takes no hours from the one ahead" {
+  play(() => {
+    Shop { lead, ann, .. } = anns_job_is_started()
+    wait(72h)
+    lead.send(Server.bench.start(2))
+    wait(4h)
+    lead.send(Server.bench.finish(2))
+    anns = ann.send(Server.queue.list())[0]
+    expect (anns.hours_left, anns.finish, anns.days_late) == (8, march(5), 0)
+  })
+}
+
+test "a job goes back at most to what it had when the done one was started, or was given since" {
+  play(() => {
+    (started_on, given, left, finish): (Int, HoursLeft?, Hours, Int) =
+      each((3, none, 16, 8), (3, some(24), 24, 9), (1, none, 32, 10))
+    Shop { lead, ann, .. } = anns_job_is_started()
+    wait(24h * (started_on - 1))
+    lead.send(Server.bench.start(2))
+    if given is some(hours) { estimate(lead, 1, hours) }
+    wait(24h * (4 - started_on))
+    lead.send(Server.bench.finish(2))
+    expect ann.send(Server.queue.list())[0].hours_left == left and finishes(ann) == [finish]
+  })
+}
+
 test "a holiday that has passed isn't counted as work" {
   play(() => {
     Shop { lead, ann, .. } = open_shop()
