@@ -16,7 +16,9 @@ pub data PlainJob {
   due: Int,
   own_hours: Hours? = none,  // what's left, once it has been started or estimated
   is_started: Bool = false,
-  counted_off: Hours = 0,  // by the nights since it was last estimated
+
+  // The hours that each job had left when this one was started, or that it has been given since.
+  others_had: Map<Int, Hours> = Map(),
   earliest: Int? = none,
 }
 
@@ -128,7 +130,6 @@ fn PlainShop.pass_night(edit self) {
     if not job.is_started { continue }
     left = job.own_hours else never
     job.own_hours = max(0, left - free)
-    job.counted_off += min(left, free)
     free = max(0, free - left)
   }
 
@@ -158,14 +159,19 @@ pub fn PlainShop.cancel(edit self, by: Person, place: Int) -> Verdict {
 pub fn PlainShop.estimate(edit self, by: Person, place: Int, hours: Hours) -> Verdict {
   if by != :lead or (hours == 0 and not @queue[place].is_started) { return :refused }
   if hours != @hours_left(@queue[place]) { @queue[place].own_hours = hours }
-  @queue[place].counted_off = 0
+  number = @queue[place].number
+  for edit job in @queue {
+    if job.others_had.has(number) { job.others_had[number] = hours }
+  }
+
   :done
 }
 
 pub fn PlainShop.start(edit self, by: Person, place: Int) -> Verdict {
   if by != :lead or place != @next_to_start() or @is_blocked(@queue[place]) { return :refused }
   job = @queue.remove(place)
-  started = PlainJob { ..job, own_hours: @hours_left(job), is_started: true, earliest: none }
+  others_had = Map.of(@queue, other => (other.number, @hours_left(other)))
+  started = PlainJob { ..job, own_hours: @hours_left(job), is_started: true, others_had, earliest: none }
   @queue.insert(@queue.count(it => it.is_started), started)
   :done
 }
@@ -181,12 +187,12 @@ pub fn PlainShop.block(edit self, by: Person, place: Int, until: Int?) -> Verdic
 
 pub fn PlainShop.finish(edit self, by: Person, place: Int) -> Verdict {
   if by != :lead or not @queue[place].is_started { return :refused }
+  had = copy @queue[place].others_had
   for _ in 0..@hours_left(@queue[place]).units / quarter.units {
     if @used_today < @hours_on(@today) {
       @used_today += quarter
-    } else if @queue[..place].find_last_where(job => job.counted_off > 0) is some(ahead) {
+    } else if @queue[..place].find_last_where(job => @hours_left(job) < had[job.number]) is some(ahead) {
       @queue[ahead].own_hours = @hours_left(@queue[ahead]) + quarter
-      @queue[ahead].counted_off -= quarter
     }
   }
 

@@ -149,6 +149,25 @@ fn likely_step(edit rng: Rng) -> Step {
   }
 }
 
+// Jobs are started on different days, given new hours, and done in any order.
+test "a job that's done takes back only hours that were counted since it was started" (
+  seed: sim.Seed,
+) {
+  set_time_limit(120s)
+  var rng = random.new(seed)
+  play_steps(List.filled_by(40, _ => bench_steps(edit rng)).flat_map(it => it))
+}
+
+fn bench_steps(edit rng: Rng) -> List<Step> {
+  match rng.below(12) {
+    0..=2 => [:order(:ann, :grille, rng.between(1, 3), 6), :start(none, none)]
+    3..=4 => [:finish(none, rng.below(12))]
+    5..=6 => [:new_estimate(none, rng.below(2), rng.below(81))]
+    7 => [:other_zone]
+    else => [:go_home]
+  }
+}
+
 // The model, and what it takes to say the same things to the server.
 data Twins {
   model: PlainShop = PlainShop {},
