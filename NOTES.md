@@ -37,6 +37,7 @@
   goes just behind the jobs already started, and the rest keep their order.
 - Starting a job never in itself changes anybody's finishing day.
 - Nothing jumps ahead of a job that has been started.
+- Marking a job done never takes back hours that were worked before it was started.
 - A job that's done or cancelled stays that way, and nobody rewrites what happened to it.
 
 ### Moving up
@@ -77,7 +78,11 @@
 - A started job's hours count down each night by the day's capacity. If they run out before it's
   marked done, it's shown as past its estimate, and as finishing on the next day with hours left.
   The hours go to the first started job, and then the next. If a later one is marked done with more
-  left than today has, the rest is put back on those ahead of it, up to what the lead last gave them.
+  left than today has, the rest is put back on those ahead of it, nearest first. Each goes back at
+  most to the hours that it had left when that job was started, or to those that the lead has last
+  given it since. One that already has more than that stays as it is.
+- A job that was started before those hours were recorded can put others back to whatever the lead
+  last gave them.
 - A waiting job follows its part's hours, unless the lead has given it different ones of its own.
 - A run of special days that begins on a working day skips the usual days off, unless it closes the
   shop.

@@ -35,8 +35,9 @@ A *setback* is a part that a move would make late or later, with its finishing d
 - A move's list of setbacks has exactly the jobs that it would make late or later, wherever they are in the queue.
 - A move is allowed exactly when its job isn't blocked, it passes no started job, and each setback is covered by a consent, including any to the asker's own parts.
 - A consent covers a setback exactly when it's for the same job and owner, and the finishing day, the days late and the days lost are no greater.
+- A job that's marked done takes from another none of the hours that are on record from when it was started (src/progress.stet).
 
-Which day it is in the shop's time zone, saving that progress, and which hours a finished job used, are only tested. The proofs take the lead's hours, capacity and blocks as they were entered, right or wrong.
+Which day it is in the shop's time zone, saving that progress, keeping that record until the lead gives new hours, and which hours a finished job does use, are only tested. The proofs take the lead's hours, capacity and blocks as they were entered, right or wrong.
 
 **Proved of the queue, for every change that the server can make** (src/state.stet, src/queue_claims.stet and src/history_claims.stet):
 - It has each waiting or started job once, and the started ones come first. A new order joins the back.

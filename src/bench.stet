@@ -27,6 +27,7 @@ export mutation start(user: User, edit db: State, edit tx: Tx, number: Int) {
 
   place = place_to_start(db, user, number, tx.now)
   outlook.save_progress(edit db, tx.now)
+  db.progress.count_as_started(number)
   db.start_job(place)
   db.record(tx, number, :started)
 }
@@ -49,7 +50,7 @@ export mutation finish(user: User, edit db: State, edit tx: Tx, number: Int) {
   job = access.job(db, user, number, :finish)
   outlook.save_progress(edit db, tx.now)
   place = db.queue.find(number) else panic("a started job is in the queue")
-  db.progress.count_as_done(db.hours_left(number), db.calendar, db.queue[..place])
+  db.progress.count_as_done(number, db.hours_left(number), db.calendar, db.queue[..place])
   db.end_job(number, :done, tx.now)
   db.record(tx, number, :done)
   notices.tell(edit tx, job.owner_id, "Your {db.title_of(number)} is ready", :job(number))
@@ -68,7 +69,7 @@ export mutation estimate(
   job = access.job(db, user, number, :estimate)
   outlook.save_progress(edit db, tx.now)
   hours_left = change.over(HoursLeft.of(db.hours_left(number)) else panic("no job is that long"))
-  db.progress.confirmed[number] = db.progress.worked_on(number)
+  db.progress.confirm(number)
   if hours_left == db.hours_left(number) { return hours_left }
   if hours_left == 0 and job.stage == :waiting {
     fail calls.invalid("A job that hasn't been started takes more than 0 hours.")

@@ -155,6 +155,24 @@ test "a job goes back at most to what it had when the done one was started, or w
   })
 }
 
+test "a job that an earlier Done has put back goes no further, unless the lead gives it new hours" {
+  play(() => {
+    Shop { lead, ann, cy, .. } = anns_job_is_started()
+    lead.send(Server.bench.start(2))
+    wait(48h)
+    lead.send(Server.bench.start(order(cy, "Housing", 31, quantity: 2)))
+    lead.send(Server.bench.finish(2))
+    expect ann.send(Server.queue.list())[0].hours_left == 32
+
+    // It had 16 left when job 3 was started.
+    is_given_hours = each(false, true)
+    if is_given_hours { estimate(lead, 1, 32) }
+    wait(48h)
+    lead.send(Server.bench.finish(3))
+    expect ann.send(Server.queue.list())[0].hours_left == if is_given_hours { 32 } else { 24 }
+  })
+}
+
 test "a holiday that has passed isn't counted as work" {
   play(() => {
     Shop { lead, ann, .. } = open_shop()

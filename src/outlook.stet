@@ -48,6 +48,7 @@ pub fn save_progress(edit db: State, now: Moment) {
     slot => (slot.job, db.hours_for(db.job(slot.job)) - slot.hours_left),
   )
   db.progress.confirmed.retain((number, _) => worked.has(number))
+  db.progress.worked_at_start.retain((number, _) => worked.has(number))
   db.progress = Progress { ..db.progress, day: runway.today, worked, spent: 0 }
   db.calendar.special_days.retain((day, _) => day >= runway.today)
 }

@@ -12,6 +12,9 @@ pub data Progress {
 
   // What `worked` was when the lead last said how much of a job was left.
   confirmed: Map<Int, Hours> = Map(),
+
+  // What `worked` was when each job was started, without the jobs that have been confirmed since.
+  worked_at_start: Map<Int, Map<Int, Hours>> = Map(),
 }
 
 pub fn Progress.worked_on(self, job: Int) -> Hours { @worked.get(job) else 0 }
@@ -28,15 +31,39 @@ pub fn Progress.spent_on(self, day: Date) -> Hours {
   if day == @day { @spent } else { 0 }
 }
 
+pub fn Progress.count_as_started(edit self, started: Int) {
+  @worked_at_start[started] = copy @worked
+}
+
+// The lead has said how much of this job is left, which outranks whatever was counted before.
+pub fn Progress.confirm(edit self, job: Int) {
+  @confirmed[job] = @worked_on(job)
+  for _, edit worked in @worked_at_start { _ = worked.swap_remove(job) }
+}
+
+// The hours of `job` that can't have gone to `other`, as they were counted before that was started,
+// or before the lead's last figure.
+fn Progress.settled(self, job: Int, other: Int) -> Hours {
+  @worked_at_start.get(other)?.get(job) else (@confirmed.get(job) else 0)
+}
+
 // A job that's done has had the hours that it had left, so no other job can have them too. They
-// come out of `day`, and any more must have been among those counted for the jobs `ahead` of it.
-pub fn Progress.count_as_done(edit self, hours_left: Hours, shop: Calendar, ahead: [Int]) {
+// come out of `day`, and any more out of those counted for the jobs `ahead` since it was started.
+pub fn Progress.count_as_done(edit self, done: Int, hours_left: Hours, shop: Calendar, ahead: [Int]) {
+  // No job loses an hour that it had when this one was started, unless it has been confirmed since.
+  claim every job: Int {
+    if (old @worked_at_start).get(done) is some(then) and then.get(job) is some(had) {
+      @worked_on(job) >= min(had, (old self).worked_on(job))
+    }
+  }
+
   from_today = min(hours_left, max(0, shop.hours_on(@day) - @spent))
   @spent += from_today
 
   var owed = hours_left - from_today
   for job in reverse ahead {
-    taken_back = min(owed, @worked_on(job) - (@confirmed.get(job) else 0))
+    // An earlier Done may have put it back further than this one could.
+    taken_back = min(owed, max(0, @worked_on(job) - @settled(job, done)))
     @worked[job] = @worked_on(job) - taken_back
     owed -= taken_back
   }
