@@ -1,5 +1,5 @@
 import test_tabs { BrowserTab, css }
-import server/scenarios { anonymous, becomes_true }
+import server/scenarios { TestClient, anonymous, becomes_true }
 import ./bench
 import ./main { play }
 import ./requests
@@ -216,6 +216,49 @@ test "a move that would make the asker's own part late says so, but asks nobody"
     expect date_changes(tab)[5..]
       == ["Your Grille", "Mon, Mar 1", "On time", "Wed, Mar 3", "2 days late"]
     expect tab.is_visible("Move up now") and not tab.is_visible("Why can't it wait?")
+  })
+}
+
+// ## A reason that's typed, and then not needed
+
+const why = "Why can't it wait?"
+
+// Cy's job 3 needs Ann's consent to pass job 1, and nobody's to pass Bo's job 2.
+fn two_places() -> Shop {
+  shop = open_shop()
+  _ = (order(shop.ann, "Grille", 1), order(shop.bo, "Grille", 31), order(shop.cy, "Grille", 1))
+  shop
+}
+
+// What the lead can read on the only request that there is.
+fn words_said(lead: TestClient) -> List<Text> {
+  listed = lead.send(Server.requests.open()) + lead.send(Server.requests.ended())
+  said = lead.send(Server.requests.show(listed[0].id)).conversation
+  said.map(it => it.words).filter(words => words != "")
+}
+
+test "Move up now sends no reason, and is never refused over one" with test_tabs {
+  play(() => {
+    Shop { lead, cy, .. } = two_places()
+    tab = cy.open_tab("/jobs/3/move")
+    tab.type(why, each("I broke the first one.", "x".repeat(501)))
+    tab.click("Ahead of job 2")
+    tab.click("Move up now")
+    expect numbers(cy) == [1, 3, 2] and words_said(lead).is_empty()
+    expect lead.open_tab("/jobs/2").texts(css(".history .written"))[0]
+      == "cy went ahead with job 3 (Grille), putting this one back from Tue, Mar 2 to Wed, Mar 3."
+  })
+}
+
+test "a reason is still there when a place that needs it is chosen again" with test_tabs {
+  play(() => {
+    Shop { ann, cy, .. } = two_places()
+    tab = cy.open_tab("/jobs/3/move")
+    tab.type(why, "I broke the first one.")
+    for place in ["Ahead of job 2", "Ahead of job 1"] { tab.click(place) }
+    expect tab.value(why) == "I broke the first one."
+    tab.click("Ask to go ahead")
+    expect ann.open_tab(tab.address()).is_visible("I broke the first one.")
   })
 }
 
