@@ -1,5 +1,5 @@
 import test_tabs { BrowserTab, css }
-import server/scenarios { TestClient, anonymous, becomes_true }
+import server/scenarios { TestClient, anonymous, becomes_true, wait }
 import ./bench
 import ./main { play }
 import ./requests
@@ -260,6 +260,61 @@ test "a reason is still there when a place that needs it is chosen again" with t
     tab.click("Ask to go ahead")
     expect ann.open_tab(tab.address()).is_visible("I broke the first one.")
   })
+}
+
+type Doing =
+  | type_a_reason
+  | type_too_much
+  | choose_job_1
+  | choose_job_2
+  | press_if_too_long
+  | reload
+  | leave_and_return
+  | ann_changes_her_date
+
+type Doings = List<Doing> where it.size <= 6
+
+test "whatever was done on the move screen, it sends just the words that it shows" (doings: Doings)
+    with test_tabs {
+  set_time_limit(120s)
+  play(() => {
+    Shop { lead, ann, cy, .. } = two_places()
+    tab = cy.open_tab("/jobs/3/move")
+    tab.type(why, each("I broke the first one.", "x".repeat(501)))
+    var anns_day = 1
+    for doing in doings {
+      match doing {
+        :type_a_reason => if tab.is_visible(why) { tab.type(why, "The lab is booked.") }
+        :type_too_much => if tab.is_visible(why) { tab.type(why, "y".repeat(501)) }
+        :choose_job_1 => tab.click("Ahead of job 1")
+        :choose_job_2 => tab.click("Ahead of job 2")
+        :press_if_too_long => if shown_words(tab).size > 500 { tab.click("Ask to go ahead") }
+        :reload => tab.reload()
+        :leave_and_return => for link in ["Queue", "Move up job 3"] { tab.click(link) }
+        :ann_changes_her_date => {
+          anns_day = if anns_day == 1 { 31 } else { 1 }
+          set_need_by(ann, 1, anns_day)
+        }
+      }
+
+      wait(2s)
+    }
+
+    (shown, is_asking) = (shown_words(tab), tab.is_visible("Ask to go ahead"))
+    expect tab.is_visible(why) == is_asking
+    button = if is_asking { "Ask to go ahead" } else { "Move up now" }
+    tab.click(button)
+    if tab.has_text(css("body"), "has changed since") { tab.click(button) }
+    if is_asking and (shown == "" or shown.size > 500) {
+      expect lead.send(Server.requests.open()).is_empty() and tab.is_visible(why)
+    } else {
+      expect tab.address().starts_with("/requests/") and words_said(lead).join("") == shown
+    }
+  })
+}
+
+fn shown_words(tab: BrowserTab) -> Text {
+  if tab.is_visible(why) { tab.value(why) } else { "" }
 }
 
 // Each job's title, and then its date and lateness before and after.
