@@ -115,7 +115,8 @@
 ### Requests
 - A move that makes no colleague late happens at once. If a request waits, and comes to cost the
   asker's other parts more than they were shown, they have to say yes again or withdraw it.
-- A job has one open request at a time, which needs a reason if anyone has to be asked.
+- A job has one open request at a time, which needs a reason if anyone has to be asked. If nobody
+  does, the move screen sends none, but keeps what was typed in case another place is chosen.
 - The asker sees how many parts each place would hurt, and for the place that they choose, whose they
   are and their dates. The next job to start can ask too, if a waiting job is ahead of it.
 - Blocking a job ends its open request, and the asker is told why. Lifting the block doesn't bring it

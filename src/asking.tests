@@ -250,6 +250,20 @@ test "Move up now sends no reason, and is never refused over one" with test_tabs
   })
 }
 
+test "a reason that was too long is no longer complained of once nobody has to be asked"
+    with test_tabs {
+  play(() => {
+    Shop { ann, cy, .. } = two_places()
+    tab = cy.open_tab("/jobs/3/move")
+    tab.type(why, "x".repeat(501))
+    tab.click("Ask to go ahead")
+    expect tab.is_visible("Keep it to 500 characters.")
+    set_need_by(ann, 1, 31)
+    expect becomes_true(3s, () => tab.is_visible("Move up now"))
+    expect not tab.has_text(css("body"), "500 characters")
+  })
+}
+
 test "a reason is still there when a place that needs it is chosen again" with test_tabs {
   play(() => {
     Shop { ann, cy, .. } = two_places()

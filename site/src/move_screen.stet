@@ -151,7 +151,12 @@ view AskForm(job: QueuedJob, cost: Cost, edit reason: Text) {
   <form
     class="card"
     on.submit={
-      id = await Server.asking.ask(@decision.seen, form)
+      id = if @colleagues.is_empty() {
+        await Server.asking.ask(@decision.seen, "")
+      } else {
+        await Server.asking.ask(@decision.seen, form)
+      }
+
       router.push("/requests/{id}")
     }
   >
@@ -177,12 +182,12 @@ view AskForm(job: QueuedJob, cost: Cost, edit reason: Text) {
       </p>
     } else {
       <p class="alert warning consent">"This needs consent from {locale.list(@colleagues)}."</p>
+      <label>
+        "Why can't it wait?"
+        <textarea name="reason" value={edit @reason} aria-label="Why can't it wait?"></textarea>
+        <small>"Seen only by those asked and the shop lead."</small>
+      </label>
     }
-    <label hidden={@colleagues.is_empty()}>
-      "Why can't it wait?"
-      <textarea name="reason" value={edit @reason} aria-label="Why can't it wait?"></textarea>
-      <small>"Seen only by those asked and the shop lead."</small>
-    </label>
     <footer>
       <button class="primary">
         if @colleagues.is_empty() { "Move up now" } else { "Ask to go ahead" }
