@@ -1,10 +1,11 @@
 import calls { ExportCall }
-import test_tabs
+import test_tabs { css }
 import server/scenarios { TestClient, wait }
 import ../share/calendar { Workdays }
 import ../share/hours { Hours }
 import ./account { joined, signed_in }
 import ./main { march, play }
+import ./shop { Shop, finishes, open_shop, order }
 
 // Closes the shop, from a day that had its usual 8 hours.
 pub fn closing(first: Date, last: Date) -> ExportCall<Spell> {
@@ -31,6 +32,32 @@ test "the lead sets the week, closes for a holiday and takes a day of that back"
     tab.click("Wed, Mar 10: Closed")
     tab.click("Use the usual hours")
     expect tab.is_visible("Tue, Mar 9: Closed") and tab.is_visible("Wed, Mar 10: 7.5 h")
+  })
+}
+
+test "the usual hours come back on every day up to the last day" with scenarios, test_tabs {
+  play(() => {
+    Shop { lead, ann, .. } = open_shop()
+    _ = order(ann, "Grille", 31, quantity: 10)
+    _ = lead.send(closing(march(8), march(19)))
+    expect finishes(ann) == [26]
+
+    tab = lead.open_tab("/hours")
+    tab.click("Mon, Mar 8: Closed")
+    tab.type("Last day", "2027-03-10")
+    tab.click("Use the usual hours")
+    expect finishes(ann) == [23]
+
+    tab.click("Thu, Mar 11: Closed")
+    tab.type("Last day", "2027-03-09")
+    tab.click("Use the usual hours")
+    expect tab.texts(css(".field-error")) == ["The last day is before the first."]
+    expect finishes(ann) == [23]
+
+    tab.type("Last day", "2027-03-19")
+    tab.click("Use the usual hours")
+    expect finishes(ann) == [12] and tab.is_visible("Sat, Mar 13: Closed")
+    expect tab.count(css(".special")) == 0
   })
 }
 
