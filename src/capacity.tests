@@ -99,9 +99,9 @@ type Runs = List<Run> where it.size <= 4
 fn set_run(lead: TestClient, run: Run) {
   was = lead.send(Server.capacity.show()).calendar.spell_on(march(run.first))
   spell = Spell {
-    ..was,
     last: march(run.first + run.days - 1),
     hours: Hours.units(run.hours * 100),
+    note: "Noted",
   }
 
   _ = lead.send(Server.capacity.set_days(march(run.first), Edit.of(was, spell)))
@@ -125,6 +125,49 @@ test "a closure shuts just its own days, whatever they had and however the week 
       is_closed = first <= day < first + days
       expect after.hours_on(march(day)) == if is_closed { 0 } else { before.hours_on(march(day)) }
     }
+  })
+}
+
+type Offset = Int where -2 <= it <= 14
+type LastDay = after_first(Offset) | blank | horizon | past_horizon
+
+test "both of the dialog's buttons act on the run that it shows, or refuse it and change nothing" (
+  earlier: Runs,
+  first: MarchDay,
+  choice: LastDay,
+) with scenarios, test_tabs {
+  set_time_limit(120s)
+  play(() => {
+    lead = signed_in("admin")
+    for run in earlier + [Run { first, days: 3, hours: 0 }] { set_run(lead, run) }
+    var expected = lead.send(Server.capacity.show()).calendar.special_days
+    last = match choice {
+      :after_first(days) => march(first).plus_days(days)
+      :blank => none
+      :horizon => march(1).plus_days(728)
+      :past_horizon => march(1).plus_days(729)
+    }
+
+    tab = lead.open_tab("/hours")
+    tab.click("{calendar.weekday_of(march(first)).title}, Mar {first}: Closed")
+    tab.type("Last day", last.map(day => "{day}") else "")
+    button = each("Save", "Use the usual hours")
+    tab.click(button)
+
+    is_valid = last is some(day) and day >= march(first) and choice is not :past_horizon
+    expect tab.is_visible("Last day") != is_valid
+      and tab.is_visible(css(".field-error")) != is_valid
+    if is_valid {
+      for day in march(first).through(last else never) {
+        if button == "Save" {
+          expected[day] = SpecialDay { hours: 0, note: "Noted" }
+        } else {
+          _ = expected.swap_remove(day)
+        }
+      }
+    }
+
+    expect lead.send(Server.capacity.show()).calendar.special_days == expected
   })
 }
 
