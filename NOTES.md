@@ -86,6 +86,8 @@
 - A waiting job follows its part's hours, unless the lead has given it different ones of its own.
 - A run of special days that begins on a working day skips the usual days off, unless it closes the
   shop.
+- "Use the usual hours" gives every day up to the last day its usual hours, days off too, and drops
+  their notes. It refuses the same last days as Save, and pays no heed to the form's other fields.
 - Lateness is counted in calendar days. No date can be set in the past or over two years ahead. Two
   years always means 104 weeks.
 

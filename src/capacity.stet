@@ -40,13 +40,7 @@ export mutation set_days(
   change: Edit<Spell>,
 ) -> Spell {
   Spell { last, hours, note } = change.over(db.calendar.spell_on(first))
-  today = shop_time.today(db.calendar, now)
-  shop_time.check_upcoming(first, today, "first")
-  shop_time.check_upcoming(last, today, "last")
-  if last < first {
-    fail calls.invalid("The last day is before the first.", field: "last")
-  }
-
+  check_run(first, last, shop_time.today(db.calendar, now))
   for day in db.calendar.days_of_spell(first, last, hours) {
     db.calendar.special_days[day] = SpecialDay { hours, note }
   }
@@ -54,7 +48,17 @@ export mutation set_days(
   db.calendar.spell_on(first)
 }
 
-export mutation reset_day(_: Staff, edit db: State, now: Now, day: Date) {
-  shop_time.check_upcoming(day, shop_time.today(db.calendar, now), "day")
-  _ = db.calendar.special_days.swap_remove(day)
+// Gives every day of a run its usual hours, and no note. `last` is none if its field was blank.
+export mutation reset_days(_: Staff, edit db: State, now: Now, first: Date, last: Date?) {
+  last_day = last else fail calls.invalid("Enter the last day.", field: "last")
+  check_run(first, last_day, shop_time.today(db.calendar, now))
+  db.calendar.special_days.retain((day, _) => day < first or day > last_day)
+}
+
+fn check_run(first: Date, last: Date, today: Date) {
+  shop_time.check_upcoming(first, today, "first")
+  shop_time.check_upcoming(last, today, "last")
+  if last < first {
+    fail calls.invalid("The last day is before the first.", field: "last")
+  }
 }

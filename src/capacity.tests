@@ -51,10 +51,11 @@ test "the usual hours come back on every day up to the last day" with scenarios,
     tab.click("Thu, Mar 11: Closed")
     tab.type("Last day", "2027-03-09")
     tab.click("Use the usual hours")
-    expect tab.texts(css(".field-error")) == ["The last day is before the first."]
+    expect tab.is_visible("The last day is before the first.")
     expect finishes(ann) == [23]
 
     tab.type("Last day", "2027-03-19")
+    tab.type("Hours each day, or 0 if closed", "")
     tab.click("Use the usual hours")
     expect finishes(ann) == [12] and tab.is_visible("Sat, Mar 13: Closed")
     expect tab.count(css(".special")) == 0
@@ -155,8 +156,8 @@ test "both of the dialog's buttons act on the run that it shows, or refuse it an
     tab.click(button)
 
     is_valid = last is some(day) and day >= march(first) and choice is not :past_horizon
-    expect tab.is_visible("Last day") != is_valid
-      and tab.is_visible(css(".field-error")) != is_valid
+    refusal = css(if button == "Save" { ".field-error" } else { "#notices button" })
+    expect tab.is_visible("Last day") != is_valid and tab.is_visible(refusal) != is_valid
     if is_valid {
       for day in march(first).through(last else never) {
         if button == "Save" {
@@ -228,5 +229,6 @@ test "a designer can see the hours but not change them" with scenarios, test_tab
     expect ann.send(Server.capacity.set_week(Edit.of(Week {}, Week { daily_hours: 99 }))) fails e
       and e.kind is :forbidden
     expect ann.send(closing(march(2), march(2))) fails e and e.kind is :forbidden
+    expect ann.send(Server.capacity.reset_days(march(2), march(2))) fails e and e.kind is :forbidden
   })
 }

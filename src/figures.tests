@@ -142,7 +142,7 @@ test "every other kind of figure leaves the request to its asker too" {
         _ = lead.send(Server.parts.change(part_id(lead, "Grille"), quicker))
       }
       :workdays => _ = lead.send(Server.capacity.set_week(Edit.of(short_week, Week {})))
-      :usual_day => lead.send(Server.capacity.reset_day(march(3)))
+      :usual_day => lead.send(Server.capacity.reset_days(march(3), march(3)))
 
       // Monday is over in Tokyo, so both jobs finish on Thursday in either order.
       :time_zone =>

@@ -272,8 +272,9 @@ fn Twins.take_step(edit self, step: Step) {
       @model.special_days[day] = quarters(hours)
     }
     :usual_day(days_ahead) => {
-      lead.send(Server.capacity.reset_day(date(today + days_ahead)))
-      _ = @model.special_days.swap_remove(today + days_ahead)
+      day = today + days_ahead
+      lead.send(Server.capacity.reset_days(date(day), date(day)))
+      _ = @model.special_days.swap_remove(day)
     }
     :other_zone => {
       // Steps are taken soon after 09:00 in UTC, when it's still yesterday in Honolulu.

@@ -71,7 +71,7 @@ fn set_up(name: Str) -> Customer {
     change => _ = lead.send(Server.capacity.set_zone(change)),
   )
   _ = lead.send(closing(march(2), march(2)))
-  lead.send(Server.capacity.reset_day(march(2)))
+  lead.send(Server.capacity.reset_days(march(2), march(2)))
   manage_people(lead, "guest-{name}")
   Customer { people: [user], staff: [lead] }
 }

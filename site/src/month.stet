@@ -104,7 +104,7 @@ view DayEditor(shop_calendar: Calendar, day: Date, on.close) {
             type="button"
             class="ghost"
             on.click={
-              await Server.capacity.reset_day(day)
+              await Server.capacity.reset_days(day, @draft.last.value())
               on.close()
             }
           >
