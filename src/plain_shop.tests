@@ -171,7 +171,14 @@ pub fn PlainShop.start(edit self, by: Person, place: Int) -> Verdict {
   if by != :lead or place != @next_to_start() or @is_blocked(@queue[place]) { return :refused }
   job = @queue.remove(place)
   others_had = Map.of(@queue, other => (other.number, @hours_left(other)))
-  started = PlainJob { ..job, own_hours: @hours_left(job), is_started: true, others_had, earliest: none }
+  started = PlainJob {
+    ..job,
+    own_hours: @hours_left(job),
+    is_started: true,
+    others_had,
+    earliest: none,
+  }
+
   @queue.insert(@queue.count(it => it.is_started), started)
   :done
 }
@@ -191,7 +198,8 @@ pub fn PlainShop.finish(edit self, by: Person, place: Int) -> Verdict {
   for _ in 0..@hours_left(@queue[place]).units / quarter.units {
     if @used_today < @hours_on(@today) {
       @used_today += quarter
-    } else if @queue[..place].find_last_where(job => @hours_left(job) < had[job.number]) is some(ahead) {
+    } else if @queue[..place].find_last_where(job => @hours_left(job) < had[job.number])
+        is some(ahead) {
       @queue[ahead].own_hours = @hours_left(@queue[ahead]) + quarter
     }
   }

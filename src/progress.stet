@@ -49,7 +49,13 @@ fn Progress.settled(self, job: Int, other: Int) -> Hours {
 
 // A job that's done has had the hours that it had left, so no other job can have them too. They
 // come out of `day`, and any more out of those counted for the jobs `ahead` since it was started.
-pub fn Progress.count_as_done(edit self, done: Int, hours_left: Hours, shop: Calendar, ahead: [Int]) {
+pub fn Progress.count_as_done(
+  edit self,
+  done: Int,
+  hours_left: Hours,
+  shop: Calendar,
+  ahead: [Int],
+) {
   // No job loses an hour that it had when this one was started, unless it has been confirmed since.
   claim every job: Int {
     if (old @worked_at_start).get(done) is some(then) and then.get(job) is some(had) {
