@@ -1,9 +1,14 @@
 // Names and days are whole in a window of any width from 360 to 1,280 pixels.
+import calls { Edit }
 import test_tabs { BrowserTab, css }
 import server/scenarios
-import ./main { play }
+import server/scenarios { TestClient }
+import ./account { UserName }
+import ./bench
+import ./people
+import ./main { march, play }
 import ./parts { PartDetails }
-import ./shop { Shop, block, open_shop, order }
+import ./shop { Shop, agree, ask, block, block_change, open_shop, order }
 
 with scenarios, test_tabs
 
@@ -50,4 +55,70 @@ test "a drawing's name, a blocked job's day and the timeline's labels are whole"
     anns.click(names[0])
     expect_whole(anns)
   })
+}
+
+// The names are as long and as wide as is allowed, with nowhere to break. Returns a request's id.
+fn fill_with_long_names(shop: Shop) -> Text {
+  Shop { lead, ann, bo, cy } = shop
+  part = "W".repeat(80)
+  _ = lead.send(Server.parts.add(PartDetails { name: part, hours: 8 }))
+  lead.send(Server.people.invite("W".repeat(100), "{"w".repeat(60)}@example.com", :designer))
+  for (person, name) in [(lead, "Admin"), (ann, "ann"), (bo, "bo"), (cy, "cy")] {
+    _ = person.send(Server.account.rename(Edit.of<UserName>(name, name.pad_end(100, fill: 'W'))))
+  }
+
+  for owner in [ann, ann, ann, bo, cy, cy, cy, lead] { _ = order(owner, part, 1, quantity: 10) }
+  for number in [1, 2] { lead.send(Server.bench.start(number)) }
+  lead.send(Server.bench.finish(1))
+  _ = lead.send(block_change(lead, 8, march(1).plus_days(700), reason: "W".repeat(500)))
+  block(lead, 4, 31)
+  id = ask(cy, 5, ahead_of: 3)
+  for person in [ann, bo] { agree(person, id) }
+  ask(cy, 6, ahead_of: 3, reason: "W".repeat(500))
+}
+
+fn expect_whole_everywhere(widths: [Int]) {
+  shop = open_shop()
+  request = "/requests/{fill_with_long_names(shop)}"
+  tours: List<(TestClient, List<Text>)> = [
+    (shop.ann, ["/", "/requests", request, "/jobs/3", "/finished", "/account"]),
+    (shop.cy, [request, "/jobs/7/move"]),
+    (shop.lead, ["/", "/jobs/8", "/parts", "/hours", "/people"]),
+  ]
+
+  for (person, addresses) in tours {
+    for address in addresses {
+      tab = person.open_tab(address)
+      expect_whole_at(tab, widths)
+      tab.close()
+    }
+  }
+
+  dialogs: List<(Text, Text)> = [
+    ("/", "Start job 5"),
+    ("/jobs/3", "Cancel job"),
+    ("/parts", "Edit {"W".repeat(80)}"),
+    ("/hours", "Wed, Mar 31: 8 h"),
+    ("/", "Order a part"),
+  ]
+
+  for (address, button) in dialogs {
+    tab = shop.lead.open_tab(address)
+    tab.click(button)
+    expect_whole_at(tab, widths)
+    tab.close()
+  }
+}
+
+fn expect_whole_at(tab: BrowserTab, widths: [Int]) {
+  for width in widths {
+    tab.resize(width, 900)
+    expect_whole(tab)
+  }
+}
+
+// The layout changes at 640, 768, 960 and 1,024 pixels, and is tightest just past each.
+test "the longest names are whole on every screen and in every dialog" {
+  set_time_limit(5m)
+  play(() => expect_whole_everywhere([360, 640, 768, 960, 1024, 1280]))
 }
