@@ -158,3 +158,8 @@
 - Moves that go through together each have their own lines, in the order of the moves. A history is
   shown newest first, so the later move's line is the higher one.
 - Moves that were made before these lines were kept have none.
+
+### Screens
+- From 360 to 1,280 pixels wide, names and days are whole on every screen, and wrap if need be. A
+  timeline label that doesn't fit is left out.
+- The order form's list of parts can't wrap, so a long name that's chosen is repeated below it.

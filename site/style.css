@@ -3,12 +3,19 @@
 /* A blueprint's blue. The build works out the page's other colors from it. */
 @palette { color: #1d5fa8; gray: cool }
 
+/* A name may be long and have no spaces, as a drawing's does. */
+body { overflow-wrap: anywhere }
+.list small { white-space: normal }
+
 .stats { padding-bottom: .75rem }
 .brand { white-space: nowrap }
 .shell nav .badge { border-radius: 1rem; background: var(--destructive-fill); color: var(--destructive-foreground) }
 .stats dt + dd { font-size: 1.4rem }
 .me { display: flex; align-items: center; gap: .5rem; color: inherit; text-decoration: none }
+.me .name { max-width: 11rem; line-height: 1.2; white-space: normal }
 @media (width < 64rem) { .me .name { display: none } }
+@media (width >= 64rem) { .shell > header { height: auto; min-height: 3.25rem } }
+@media (48rem < width < 54rem) { .shell > header nav svg { display: none } }
 .row-buttons { display: flex; justify-content: end; gap: .25rem }
 .with-aside { display: grid; gap: 2rem; align-items: start }
 @media (width >= 60rem) { .with-aside:has(> aside) { grid-template-columns: minmax(0, 1fr) 22rem } }
@@ -16,9 +23,9 @@
 .pair { display: grid; grid-template-columns: 1fr 1fr; gap: 1rem; align-items: start }
 .two-lines { display: grid; justify-items: start }
 .two-lines .status { font-size: .8rem }
-.written { white-space: pre-wrap; overflow-wrap: anywhere }
+.written { white-space: pre-wrap }
 .date-change { display: grid; grid-template-columns: 6.5rem 2rem minmax(0, 1fr); gap: .25rem 0 }
-.date-change > :first-child { grid-column: 1 / -1; overflow-wrap: anywhere }
+.date-change > :first-child { grid-column: 1 / -1 }
 a.badge { text-decoration: none }
 .form-dialog { width: 30rem }
 .form-dialog > h2 { margin-bottom: 1rem }
@@ -31,7 +38,8 @@ a.badge { text-decoration: none }
 .job { display: flex; align-items: center; gap: .75rem }
 .job > div { display: grid; justify-items: start }
 .job small { color: var(--muted-foreground); font-weight: 400 }
-.job .blocked { margin-top: .2rem }
+.job .blocked { display: block; margin-top: .2rem; white-space: normal }
+.job .blocked span { display: inline-block }
 .job-title { font-weight: 600; color: inherit; text-decoration: none }
 .job-title:hover { text-decoration: underline }
 .place { flex: none; display: grid; place-items: center; width: 1.9rem; height: 1.9rem; border: 1px solid var(--border); border-radius: 50%; font-size: .8rem; font-variant-numeric: tabular-nums }

@@ -1,10 +1,10 @@
 // Names and days are whole in a window of any width from 360 to 1,280 pixels.
 import calls { Edit }
 import test_tabs { BrowserTab, css }
-import server/scenarios
 import server/scenarios { TestClient }
 import ./account { UserName }
 import ./bench
+import ./capacity { closing }
 import ./people
 import ./main { march, play }
 import ./parts { PartDetails }
@@ -15,7 +15,7 @@ with scenarios, test_tabs
 // What holds text. Any of these cuts off, or spills, whatever is too wide for it.
 const holders: List<Text> = [
   "html", "header", "dialog", "form", "h1", "h2", "p", "li", "tbody td", "dd", "label", "button",
-  ".card", ".alert", ".badge", ".two-lines", ".ruler",
+  "small", "nav", "div:has(> table)", ".card", ".alert", ".badge", ".two-lines", ".ruler",
 ]
 
 fn expect_whole(tab: BrowserTab) {
@@ -57,21 +57,26 @@ test "a drawing's name, a blocked job's day and the timeline's labels are whole"
   })
 }
 
+const long_part: Text = "W".repeat(80)
+
 // The names are as long and as wide as is allowed, with nowhere to break. Returns a request's id.
 fn fill_with_long_names(shop: Shop) -> Text {
   Shop { lead, ann, bo, cy } = shop
-  part = "W".repeat(80)
-  _ = lead.send(Server.parts.add(PartDetails { name: part, hours: 8 }))
+  _ = lead.send(Server.parts.add(PartDetails { name: long_part, hours: 8 }))
   lead.send(Server.people.invite("W".repeat(100), "{"w".repeat(60)}@example.com", :designer))
   for (person, name) in [(lead, "Admin"), (ann, "ann"), (bo, "bo"), (cy, "cy")] {
     _ = person.send(Server.account.rename(Edit.of<UserName>(name, name.pad_end(100, fill: 'W'))))
   }
 
-  for owner in [ann, ann, ann, bo, cy, cy, cy, lead] { _ = order(owner, part, 1, quantity: 10) }
+  for owner in [ann, ann, ann, bo, cy, cy, cy, lead] {
+    _ = order(owner, long_part, 1, quantity: 10)
+  }
+
   for number in [1, 2] { lead.send(Server.bench.start(number)) }
   lead.send(Server.bench.finish(1))
   _ = lead.send(block_change(lead, 8, march(1).plus_days(700), reason: "W".repeat(500)))
   block(lead, 4, 31)
+  _ = lead.send(closing(march(31), march(31)))
   id = ask(cy, 5, ahead_of: 3)
   for person in [ann, bo] { agree(person, id) }
   ask(cy, 6, ahead_of: 3, reason: "W".repeat(500))
@@ -97,14 +102,19 @@ fn expect_whole_everywhere(widths: [Int]) {
   dialogs: List<(Text, Text)> = [
     ("/", "Start job 5"),
     ("/jobs/3", "Cancel job"),
-    ("/parts", "Edit {"W".repeat(80)}"),
-    ("/hours", "Wed, Mar 31: 8 h"),
+    ("/parts", "Edit {long_part}"),
+    ("/hours", "Wed, Mar 31: Closed"),
     ("/", "Order a part"),
   ]
 
   for (address, button) in dialogs {
     tab = shop.lead.open_tab(address)
     tab.click(button)
+    if button == "Order a part" {
+      tab.type("Part", "{long_part} (8 h)")
+      expect tab.texts(css(".chosen-part")) == [long_part]
+    }
+
     expect_whole_at(tab, widths)
     tab.close()
   }
@@ -120,5 +130,5 @@ fn expect_whole_at(tab: BrowserTab, widths: [Int]) {
 // The layout changes at 640, 768, 960 and 1,024 pixels, and is tightest just past each.
 test "the longest names are whole on every screen and in every dialog" {
   set_time_limit(5m)
-  play(() => expect_whole_everywhere([360, 640, 768, 960, 1024, 1280]))
+  play(() => expect_whole_everywhere([360, 640, 769, 960, 1024, 1280]))
 }

@@ -7,7 +7,7 @@ import ./layout { Shell }
 
 const columns = [
   data_table.column("title", "Job", sortable: false, cell_class: "wrap"),
-  data_table.column("owner", "For", sortable: false),
+  data_table.column("owner", "For", sortable: false, cell_class: "wrap"),
   data_table.column("need_by", "Needed", sortable: false),
   data_table.column("ended_on", "Ended", sortable: false),
   data_table.column("stage", "Outcome", sortable: false),

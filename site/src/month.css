@@ -8,7 +8,7 @@
 }
 .day:disabled { opacity: 1; cursor: default }
 .day:enabled:hover { border-color: var(--ring) }
-.day small { overflow-wrap: anywhere; line-height: 1.2 }
+.day small { line-height: 1.2 }
 .date { font-size: .8rem; color: var(--muted-foreground) }
 .closed { background: var(--muted); color: var(--muted-foreground) }
 .closed strong { font-weight: 400 }
@@ -17,6 +17,6 @@
 .day[aria-current] { border-color: var(--primary); box-shadow: inset 0 0 0 1px var(--primary) }
 
 @media (width < 40rem) {
-  .day { min-height: 3.5rem; padding: .25rem; font-size: .7rem }
+  .day { min-height: 3.5rem; padding: .25rem 0 .25rem .25rem; font-size: .7rem }
   .day small { display: none }
 }

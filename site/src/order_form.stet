@@ -10,10 +10,14 @@ import ../../src/records { Quantity }
 import ./dates { day_text, days_text }
 import ./layout { Field, FormButtons, FormDialog }
 
+// A select can't wrap, so a name with more characters than this is repeated below it.
+const longest_in_select = 16
+
 pub view OrderDialog(today: Date, on.close) {
   live listed = Server.parts.list()
   live offered = @listed.map(all => all.filter(part => not part.is_retired))
   var draft = Draft<Order>.blank()
+  live chosen = (@offered else []).first_where(part => part.id == @draft.part_id.value())
 
   <FormDialog title="Order a part" on.close={on.close()}>
     <form
@@ -30,7 +34,7 @@ pub view OrderDialog(today: Date, on.close) {
       }
       <label>
         "Part"
-        <select value={edit @draft.part_id} required autofocus>
+        <select value={edit @draft.part_id} aria-label="Part" required autofocus>
           <option value="">"Choose a part"</option>
           for part in @offered else [] {
             <option value={part.id}>
@@ -38,6 +42,9 @@ pub view OrderDialog(today: Date, on.close) {
             </option>
           }
         </select>
+        if @chosen is some(part) and part.details.name.char_count() > longest_in_select {
+          <small class="chosen-part">{part.details.name}</small>
+        }
       </label>
       <div class="pair">
         <Field

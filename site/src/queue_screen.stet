@@ -146,7 +146,7 @@ view JobCell(job: QueuedJob) {
         "Job {job.number} · {if job.is_mine { "You" } else { job.owner }} · {work_text(job)}"
       </small>
       if job.blocked_until is some(day) {
-        <span class="badge warning blocked">"Blocked until {day_text(day)}"</span>
+        <span class="badge warning blocked">"Blocked until " <span>{day_text(day)}</span></span>
       }
     </div>
   </div>

@@ -1,4 +1,3 @@
-h1 { overflow-wrap: anywhere }
 .effect { display: grid; grid-template-columns: minmax(0, 1fr) auto; align-items: start; gap: .6rem 1rem; padding-block: 1rem }
 .effect.mine { border-color: var(--primary) }
 .effect > p, .effect > blockquote { grid-column: 1 / -1 }

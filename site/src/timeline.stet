@@ -25,21 +25,24 @@ fn Timeline.offset(self, day: Date) -> Int { time.days_between(@first, day) }
 
 fn Timeline.percent(self, days: Int) -> F64 { F64(days) * 100.0 / F64(@days) }
 
-// Up to five Mondays to label, leaving out any whose label would run off the end.
+fn Timeline.days_between_ticks(self) -> Int { 7 * @days.ceil_div(35) }
+
+// Up to five Mondays to label.
 fn Timeline.ticks(self) -> List<Date> {
-  weeks_apart = @days.ceil_div(35)
   first_monday = days_after(@first, 6).monday()
   List
-    .filled_by(5, n => days_after(first_monday, n * 7 * weeks_apart))
-    .filter(monday => @percent(@offset(monday)) < 88.0)
+    .filled_by(5, n => days_after(first_monday, n * @days_between_ticks()))
+    .filter(monday => @offset(monday) < @days)
 }
 
 pub view Ruler(timeline: Timeline) {
   <div class="ruler" aria-hidden="true">
     for monday in timeline.ticks() key monday {
-      <span style.left="{timeline.percent(timeline.offset(monday))}%">
-        {locale.date(monday, :month_and_day)}
-      </span>
+      from = timeline.offset(monday)
+      room = min(timeline.days_between_ticks(), timeline.days - from)
+      <div style.margin-left="{timeline.percent(from)}%" style.width="{timeline.percent(room)}%">
+        <span>{locale.date(monday, :month_and_day)}</span>
+      </div>
     }
   </div>
 }
