@@ -1,6 +1,7 @@
 #!/usr/bin/env python3
 """Fills the built server's queue, opens a request for a third of its jobs, and restarts it.
-It then blocks another third. Lastly, in a new shop, one change moves every job but the first.
+It then blocks another third. Lastly, in a new shop, one change moves every job but the first, and
+all of them are started.
 
 Every change reviews every open request, and every consent to it, against the whole queue.
 """
@@ -160,6 +161,25 @@ def reverse_the_queue(lead, ann, bo):
     assert all(line["reason"] == "It's urgent." for line in put_backs(bo, 1))
 
 
+def reopen_for_two_years(lead):
+    shop = lead.call("capacity/show")
+    first = datetime.date.fromisoformat(shop["today"]) + datetime.timedelta(days=1)
+    last = first + datetime.timedelta(weeks=104, days=-1)
+    was = {"last": str(first), "hours": 8 if first.weekday() < 5 else 0, "note": ""}
+    closed = {"last": str(last), "hours": 0, "note": "n" * 40}
+    lead.call("capacity/set_days", first=str(first), change={"was": was, "now": closed})
+    reset = seconds_for(lambda: lead.call("capacity/reset_days", first=str(first), last=str(last)))
+    print(f"giving two years their usual hours took {reset:.2f} s")
+    assert lead.call("capacity/show")["calendar"] == shop["calendar"]
+
+
+def start_every_job(lead):
+    numbers = [job["number"] for job in lead.call("queue/list")]
+    slowest = max(seconds_for(lambda: lead.call("bench/start", number=job)) for job in numbers)
+    done = seconds_for(lambda: lead.call("bench/finish", number=numbers[-1]))
+    print(f"a start took up to {slowest:.2f} s, and finishing the last job {done:.2f} s")
+
+
 server = start_server()
 try:
     lead, ann, bo = open_shop()
@@ -183,12 +203,17 @@ try:
     assert [job["number"] for job in ann.call("queue/list")] == [MAX_JOBS, *range(1, MAX_JOBS)]
     assert len(ann.call("requests/open")) == REQUESTS - 1
 
+    agree(lead, requests[0])  # That move has outgrown the lead's first yes.
+
     # On this figure the whole queue is made in a day, so no request has anybody left to ask.
     print(f"a slip took {seconds_for(lambda: set_part_hours(lead, 0.01)):.2f} s")
     assert held_requests(ann) == requests[:-1]
+    taking_back = seconds_for(lambda: lead.call("answers/decline", id=requests[0], words="w" * 500))
+    print(f"taking back a yes took {taking_back:.2f} s")
     print(f"the asker's yes took {seconds_for(lambda: agree(ann, requests[-2])):.2f} s")
     print(f"the correction took {seconds_for(lambda: set_part_hours(lead, 13)):.2f} s")
     assert held_requests(ann) == []
+    assert lead.call("requests/show", id=requests[0])["conversation"][-1]["kind"] == "took_back"
     numbers = [job["number"] for job in ann.call("queue/list")]
     assert numbers == [MAX_JOBS, MAX_JOBS - 1, *range(1, MAX_JOBS - 1)]
     assert bo.call("requests/asker_address", id=requests[0]) == "ann@example.com"
@@ -211,7 +236,10 @@ try:
     server.terminate()
     server.wait()
     server = start_server("new_data")
-    reverse_the_queue(*open_shop())
+    lead, ann, bo = open_shop()
+    reverse_the_queue(lead, ann, bo)
+    reopen_for_two_years(lead)
+    start_every_job(lead)
 finally:
     server.terminate()
     server.wait()
