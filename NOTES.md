@@ -1,11 +1,7 @@
 # Notes
 
 ## Open questions
-- A put-back job's history is to give the asker's reason, but everyone can read a history, and what's
-  written in a request is private. That rule is kept: the line has the reason only for the asker, the
-  leads and those the request was put to. So someone whose part slips but stays on time sees who went
-  ahead, and not why, unless they were asked. Should they see it? The form tells the asker that it's
-  "seen only by those asked and the shop lead", so that would have to change too.
+None.
 
 ## Rules that must always hold
 
@@ -155,6 +151,7 @@
   writes one.
 - The line says who went ahead, links to their job, and gives the two days and any reason. It stays
   once either job is done or cancelled, and nobody is mailed about it.
+- Someone whose job is put back, but who wasn't asked, sees who went ahead and not why.
 - Moves that go through together each have their own lines, in the order of the moves. A history is
   shown newest first, so the later move's line is the higher one.
 - Moves that were made before these lines were kept have none.
