@@ -75,7 +75,7 @@ Dates also move as days pass, with no change. That the server then makes one eac
 - A job that's started is the waiting one whose stretch comes first, and starting it changes no finishing day. A request that the start lets through may then change some.
 - If one change grants several requests, each move is that of the oldest of them that has its consents. Together they make no part late or later beyond a day that its owner agreed to.
 
-The proved rules about the queue's order and about consent are checked then too, apart from the dates on an open request.
+The proved rules about the queue's order and about consent are checked then too, apart from the dates on an open request and what each kind of answer does.
 
 **Privacy.** A request is for the asker, the leads and those it has been put to. It's proved that only they can open what's written in it, even as the reason in a job's history, find it in the lists of requests, or get a link to it from the queue. Anyone else who tries to open, answer or withdraw it gets the same refusal as for one that doesn't exist. That no other reply gives away whether it exists, what it says, who has answered or how it ended is only tested, by playing a scene twice. That only they are given the asker's address, and that designers get no other, is only tested too. Everyone can see that a job has moved up and which jobs it put back, and nothing tests the timing of replies.
 
