@@ -1,3 +1,4 @@
+import random
 import test_tabs { BrowserTab, css }
 import server/scenarios { TestClient, anonymous, becomes_true, wait }
 import ./bench
@@ -286,18 +287,19 @@ type Doing =
   | leave_and_return
   | ann_changes_her_date
 
-type Doings = List<Doing> where it.size <= 6
+// Each run takes some seconds in Chromium, so there are only this many.
+type Seed = Int where 0 <= it < 24
 
-test "whatever was done on the move screen, it sends just the words that it shows" (doings: Doings)
+test "whatever was done on the move screen, it sends just the words that it shows" (seed: Seed)
     with test_tabs {
   set_time_limit(120s)
   play(() => {
     Shop { lead, ann, cy, .. } = two_places()
     tab = cy.open_tab("/jobs/3/move")
     tab.type(why, each("I broke the first one.", "x".repeat(501)))
-    var anns_day = 1
-    for doing in doings {
-      match doing {
+    var anns_day = 1, rng = random.new(seed)
+    for _ in 0..=seed % 6 {
+      match Doing.all[rng.below(Doing.all.size)] {
         :type_a_reason => if tab.is_visible(why) { tab.type(why, "The lab is booked.") }
         :type_too_much => if tab.is_visible(why) { tab.type(why, "y".repeat(501)) }
         :choose_job_1 => tab.click("Ahead of job 1")
