@@ -5,15 +5,15 @@ import server/two_worlds
 import ./account { joined, signed_in }
 import ./answers
 import ./bench
-import ./capacity { closing }
+import ./capacity
 import ./jobs
 import ./main { march, play }
 import ./parts { PartDetails }
 import ./people { invited }
 import ./queue
 import ./shop {
-  Shop, agree, ask, block, cancel, estimate, lift, open_shop, order, own_setbacks, proposal,
-  set_need_by,
+  Shop, agree, ask, block, cancel, closing, estimate, lift, open_shop, order, own_setbacks,
+  play_with_jobs, proposal, set_need_by,
 }
 import ./asking
 
@@ -175,16 +175,6 @@ fn try_writes(outsider: TestClient) {
   block(outsider, first, 8) catch e { expect e.kind is :forbidden }
   lift(outsider, first) catch e { expect e.kind is :forbidden }
   cancel(outsider, first)
-}
-
-// Begins with jobs of the lead's own, so that each set-up has one to start and finish.
-fn play_with_jobs(scene: fn()) {
-  play(() => {
-    lead = signed_in("admin")
-    _ = lead.send(Server.parts.add(PartDetails { name: "Jig", hours: 1 }))
-    for _ in 0..2 { _ = order(lead, "Jig", 31) }
-    scene()
-  })
 }
 
 // List what a lower role may use after `except`, so that a route that's added later is refused too.

@@ -2,13 +2,12 @@ import tasks
 import test_tabs { css }
 import server/scenarios { becomes_true, kill, start, wait }
 import ./account { joined }
-import ./asking { date_changes }
 import ./bench
 import ./main { play }
-import ./put_back { put_backs }
 import ./requests
 import ./shop {
-  Shop, agree, ask, estimate, numbers, open_shop, order, own_setbacks, rush_request, summary,
+  Shop, agree, ask, date_changes, estimate, numbers, open_shop, order, own_setbacks, put_backs,
+  rush_request, summary,
 }
 
 with scenarios

@@ -5,8 +5,8 @@ import ./bench
 import ./main { play }
 import ./requests
 import ./shop {
-  Shop, agree, ask, finishes, numbers, open_shop, order, proposal, set_need_by, stuck_grille,
-  summary,
+  Shop, agree, ask, date_changes, finishes, numbers, open_shop, order, proposal, set_need_by,
+  stuck_grille, summary,
 }
 
 with scenarios
@@ -331,9 +331,4 @@ test "whatever was done on the move screen, it sends just the words that it show
 
 fn shown_words(tab: BrowserTab) -> Text {
   if tab.is_visible(why) { tab.value(why) } else { "" }
-}
-
-// Each job's title, and then its date and lateness before and after.
-pub fn date_changes(tab: BrowserTab) -> List<Text> {
-  tab.texts(css(".date-change > span > strong:first-child, .date-change .two-lines > *"))
 }

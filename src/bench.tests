@@ -4,10 +4,10 @@ import sim
 import test_tabs { css }
 import server/scenarios { wait }
 import ../share/calendar { Week }
-import ./capacity { closing }
+import ./capacity
 import ./main { march, play }
 import ./queue
-import ./shop { Shop, ask, estimate, finishes, numbers, open_shop, order, summary }
+import ./shop { Shop, ask, closing, estimate, finishes, numbers, open_shop, order, summary }
 
 with scenarios
 

@@ -1,7 +1,9 @@
-import server/scenarios { Checkpoint, checkpoint, wait }
+import server/scenarios { Checkpoint, checkpoint }
 import ./main { play }
-import ./notices { news }
-import ./shop { Shop, block, finishes, lift, open_shop, order, stuck_grille, stuck_housing }
+import ./shop {
+  Shop, block, checkpoint_after_mail, finishes, lift, news, open_shop, order, stuck_grille,
+  stuck_housing,
+}
 
 with scenarios
 
@@ -51,8 +53,7 @@ test "each person gets one mail, with all the parts of theirs that a lift sets b
     block(lead, order(ann, "Grille", 31), 15)
     _ = (order(bo, "Grille", 1), order(ann, "Grille", 2), order(bo, "Bracket", 31))
     _ = order(bo, "Bracket", 1, quantity: 3)
-    wait(10s)
-    since = checkpoint()
+    since = checkpoint_after_mail()
     lift(lead, 1)
     expect news("bo", since) == [
       "Job 1 is no longer blocked, which sets you back. Your Grille (job 2) now finishes on Tue 2 Mar 2027. Your Bracket × 3 (job 5) now finishes on Fri 5 Mar 2027.",
@@ -68,8 +69,7 @@ test "a mail has room for the longest reason, and for a whole queue of parts" {
     Shop { lead, ann, bo, .. } = open_shop()
     _ = order(ann, "Grille", 31)
     for _ in 0..299 { _ = order(bo, "Bracket", 1, quantity: 3) }
-    wait(10s)
-    since = checkpoint()
+    since = checkpoint_after_mail()
     block(lead, 1, 2, reason: "é".repeat(500))
     expect news("ann", since).map(mail => mail.contains("é".repeat(500))) == [true]
     expect news("bo", since).map(mail => mail.split_text(" now finishes on ").size - 1) == [299]

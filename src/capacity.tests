@@ -1,17 +1,10 @@
-import calls { ExportCall }
 import test_tabs { css }
 import server/scenarios { TestClient, wait }
 import ../share/calendar { Workdays }
 import ../share/hours { Hours }
 import ./account { joined, signed_in }
 import ./main { march, play }
-import ./shop { Shop, finishes, open_shop, order }
-
-// Closes the shop, from a day that had its usual 8 hours.
-pub fn closing(first: Date, last: Date) -> ExportCall<Spell> {
-  usual = Spell { last: first, hours: 8, note: "" }
-  Server.capacity.set_days(first, Edit.of(usual, Spell { last, hours: 0, note: "" }))
-}
+import ./shop { Shop, closing, finishes, open_shop, order }
 
 test "the lead sets the week, closes for a holiday and takes a day of that back"
     with scenarios, test_tabs {

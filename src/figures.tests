@@ -2,33 +2,24 @@
 import calls { Edit, Seen }
 import tasks
 import test_tabs { css }
-import server/scenarios { becomes_true, TestClient, checkpoint, kill, start, wait }
+import server/scenarios { becomes_true, checkpoint, kill, start, wait }
 import ../share/calendar { Spell, Week }
 import ./answers
 import ./bench
-import ./capacity { closing }
+import ./capacity
 import ./parts { PartDetails }
 import ./main { march, play }
-import ./notices { news }
 import ./shop {
-  Shop, agree, ask, block, cancel, estimate, finishes, lift, numbers, open_shop, order,
-  own_setbacks, part_id, set_daily_hours, set_need_by, rush_request, summary,
+  Shop, agree, ask, block, cancel, closing, estimate, finishes, half_agreed, lift, news, numbers,
+  open_shop, order, own_setbacks, part_id, set_daily_hours, set_need_by, summary,
 }
 import ./requests
 
 with scenarios
 
-// Cy's request, to which Ann has agreed and Bo hasn't.
-fn waiting_for_bo() -> (Shop, Text) {
-  shop = open_shop()
-  id = rush_request(shop)
-  agree(shop.ann, id)
-  (shop, id)
-}
-
 test "a slip in the day's hours moves nothing, and once it's corrected, Bo is asked again" {
   play(() => {
-    (Shop { lead, bo, cy, .. }, id) = waiting_for_bo()
+    (Shop { lead, bo, cy, .. }, id) = half_agreed(by: :ann)
     since = checkpoint()
     set_daily_hours(lead, 80)
     expect numbers(cy) == [1, 2, 3, 4] and summary(cy, id).waiting_for == ["cy"]
@@ -43,7 +34,7 @@ test "a slip in the day's hours moves nothing, and once it's corrected, Bo is as
 
 test "after overtime, a request waits through an order and a restart for its asker's own yes" {
   play(() => {
-    (Shop { lead, ann, bo, cy }, id) = waiting_for_bo()
+    (Shop { lead, ann, bo, cy }, id) = half_agreed(by: :ann)
     since = checkpoint()
     usual = Spell { last: march(1), hours: 8, note: "" }
     _ = lead.send(Server.capacity.set_days(march(1), Edit.of(usual, Spell { ..usual, hours: 24 })))
@@ -62,7 +53,7 @@ test "after overtime, a request waits through an order and a restart for its ask
 
 test "a night doesn't move it, and nor does a yes that arrives after the slip is corrected" {
   play(() => {
-    (Shop { lead, cy, .. }, id) = waiting_for_bo()
+    (Shop { lead, cy, .. }, id) = half_agreed(by: :ann)
     set_daily_hours(lead, 80)
     wait(24h)
     expect numbers(cy) == [1, 2, 3, 4] and summary(cy, id).waiting_for == ["cy"]
@@ -80,7 +71,7 @@ test "a night doesn't move it, and nor does a yes that arrives after the slip is
 
 test "a request that a cancellation clears still goes through by itself" {
   play(() => {
-    (Shop { bo, cy, .. }, id) = waiting_for_bo()
+    (Shop { bo, cy, .. }, id) = half_agreed(by: :ann)
     cancel(bo, 2)
     expect numbers(cy) == [4, 1, 3] and summary(cy, id).outcome is :moved
   })
@@ -101,7 +92,7 @@ test "a slip in a job's hours moves nothing" {
 
 test "a block that leaves nobody to ask holds the request, until it's lifted" {
   play(() => {
-    (Shop { lead, cy, .. }, id) = waiting_for_bo()
+    (Shop { lead, cy, .. }, id) = half_agreed(by: :ann)
     block(lead, 2, 8)
     expect numbers(cy) == [1, 2, 3, 4] and finishes(cy) == [1, 8, 2, 3]
     expect summary(cy, id).is_held and summary(cy, id).waiting_for == ["cy"]
@@ -167,7 +158,7 @@ test "Start lets a request through, though it fixes a job's hours and forgets a 
 
 test "the asker is mailed once however the figures go on changing, and can withdraw" {
   play(() => {
-    (Shop { lead, bo, cy, .. }, id) = waiting_for_bo()
+    (Shop { lead, bo, cy, .. }, id) = half_agreed(by: :ann)
     since = checkpoint()
     set_daily_hours(lead, 80)
     set_daily_hours(lead, 40)
@@ -214,7 +205,7 @@ test "an asker who was awaited for their own parts is told of a hold, and of its
 
 test "if the asker's yes races with the correction, the job only moves if the yes came first" {
   play(() => {
-    (Shop { lead, cy, .. }, id) = waiting_for_bo()
+    (Shop { lead, cy, .. }, id) = half_agreed(by: :ann)
     set_daily_hours(lead, 80)
     yes = Server.answers.agree(id, Seen.of([]), "")
     correction = Server.capacity.set_week(Edit.of(Week { daily_hours: 80 }, Week {}))
@@ -230,7 +221,7 @@ test "if the asker's yes races with the correction, the job only moves if the ye
 
 test "the asker's screens say that the figures have changed, and they go ahead" with test_tabs {
   play(() => {
-    (Shop { lead, bo, cy, .. }, id) = waiting_for_bo()
+    (Shop { lead, bo, cy, .. }, id) = half_agreed(by: :ann)
     bos_tab = bo.open_tab("/requests/{id}")
     set_daily_hours(lead, 80)
     expect becomes_true(3s, () => bos_tab.texts(css(".standing")) == ["Waiting for cy."])

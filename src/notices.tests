@@ -1,6 +1,6 @@
 import calls { Edit }
 import test_tabs { css }
-import server/scenarios { Checkpoint, anonymous, checkpoint, wait }
+import server/scenarios { anonymous, checkpoint }
 import ./account
 import ./answers
 import ./bench
@@ -9,15 +9,12 @@ import ./people { id_of }
 import ./queue
 import ./requests
 import ./reset
-import ./shop { Shop, agree, ask, cancel, estimate, open_shop, order, rush_request, stuck_grille }
+import ./shop {
+  Shop, agree, ask, cancel, checkpoint_after_mail, estimate, news, open_shop, order, rush_request,
+  stuck_grille,
+}
 
 with scenarios
-
-// The first line of each mail that someone has been sent.
-pub fn news(name: Str, since: Checkpoint) -> List<Text> {
-  wait(10s)
-  since.outgoing_calls("MAIL {name}@example.com").map(call => Text(call.body.lines()[0]))
-}
 
 test "those who have to answer are mailed, and again if their consent lapses" {
   play(() => {
@@ -47,8 +44,7 @@ test "someone is mailed if their yes to one request means that another needs it 
     (bos, cys) = (ask(bo, 3, ahead_of: 1), ask(cy, 4, ahead_of: 1))
     agree(ann, cys)
     agree(lead, bos)
-    wait(10s)
-    since = checkpoint()
+    since = checkpoint_after_mail()
     agree(ann, bos)
     expect news("ann", since)
       == ["Your delay has grown, so cy (cy@example.com) asks again to go ahead with Grille."]

@@ -2,10 +2,10 @@ import calls { Edit }
 import tasks
 import server/scenarios { anonymous, kill, start, wait }
 import ../share/calendar { Week }
-import ./capacity { closing }
+import ./capacity
 import ./main { march, play }
 import ./parts { PartDetails }
-import ./shop { Shop, finishes, numbers, open_shop, order, part_id }
+import ./shop { Shop, closing, finishes, numbers, open_shop, order, part_id }
 import ./queue
 
 with scenarios

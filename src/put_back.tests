@@ -6,37 +6,20 @@ import ./answers
 import ./bench
 import ./jobs
 import ./main { play }
-import ./notices { news }
 import ./shop {
-  Shop, agree, ask, block, cancel, estimate, finishes, numbers, open_shop, order, own_setbacks,
-  rush_request, set_need_by, stuck_grille,
+  Shop, agree, ask, block, cancel, estimate, finishes, half_agreed, news, numbers, open_shop, order,
+  own_setbacks, put_backs, set_need_by, stuck_grille,
 }
 
 with scenarios
-
-// Who went ahead and with which job, and the days in March before and after. The oldest is first.
-pub fn put_backs(reader: TestClient, number: Int) -> List<(Text, Int, Int, Int)> {
-  reader.send(Server.jobs.show(number)).history.reversed().filter_map(line => {
-    :put_back(other, was, now) = line.what else return none
-    (copy line.by, other, Int(was.day), Int(now.day))
-  })
-}
 
 fn reasons(reader: TestClient, number: Int) -> List<Text> {
   reader.send(Server.jobs.show(number)).history.reversed().filter_map(line => copy line.reason)
 }
 
-// Cy has asked for job 4 to go first. Ann has agreed, and Bo hasn't yet.
-fn waiting_for_bo() -> (Shop, Text) {
-  shop = open_shop()
-  id = rush_request(shop)
-  agree(shop.ann, id)
-  (shop, id)
-}
-
 test "each job that a move puts back gets a line, late or not" {
   play(() => {
-    (Shop { lead, ann, bo, cy }, id) = waiting_for_bo()
+    (Shop { lead, ann, bo, cy }, id) = half_agreed(by: :ann)
     for number in 1..=4 { expect put_backs(lead, number).is_empty() }
     agree(bo, id)
     expect numbers(lead) == [4, 1, 2, 3]
@@ -54,7 +37,7 @@ test "each job that a move puts back gets a line, late or not" {
 
 test "the line and its link outlast both jobs, and a restart" with test_tabs {
   play(() => {
-    (Shop { lead, ann, bo, cy }, id) = waiting_for_bo()
+    (Shop { lead, ann, bo, cy }, id) = half_agreed(by: :ann)
     agree(bo, id)
     cancel(cy, 4)
     lead.send(Server.bench.start(1))
@@ -76,7 +59,7 @@ test "the line and its link outlast both jobs, and a restart" with test_tabs {
 
 test "a refusal, an estimate, a block and a start leave no such line" {
   play(() => {
-    (Shop { lead, bo, .. }, id) = waiting_for_bo()
+    (Shop { lead, bo, .. }, id) = half_agreed(by: :ann)
     bo.send(Server.answers.decline(id, ""))
     estimate(lead, 1, 16)
     block(lead, 1, 8)

@@ -4,9 +4,8 @@ import ./account { joined, signed_in }
 import ./main { play }
 import ./parts { PartDetails }
 import ./shop {
-  Shop, agree, ask, block, open_shop, order, rush_request, stuck_grille, stuck_housing,
+  Shop, agree, ask, block, idle_shop, open_shop, order, rush_request, stuck_grille, stuck_housing,
 }
-import ./turns { idle_shop }
 
 with scenarios, test_tabs
 

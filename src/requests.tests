@@ -12,7 +12,7 @@ import ../share/setback { Setback }
 import ./account { UserName }
 import ./answers
 import ./asking { Proposal }
-import ./bench { HoursLeft }
+import ./bench
 import ./capacity
 import ./jobs
 import ./main { march, play }

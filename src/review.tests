@@ -4,31 +4,22 @@ import server/scenarios { checkpoint, kill, start, wait }
 import ./answers
 import ./asking
 import ./bench
-import ./capacity { closing }
+import ./capacity
 import ./main { march, play }
-import ./notices { news }
 import ./queue
 import ./requests
 import ./shop {
-  Shop, agree, ask, block, cancel, estimate, finishes, lift, numbers, open_shop, order,
-  own_setbacks, proposal, rush_request, set_need_by, summary,
+  Shop, agree, ask, block, cancel, closing, estimate, finishes, half_agreed, lift, news, numbers,
+  open_shop, order, own_setbacks, proposal, rush_request, set_need_by, summary,
 }
 
 with scenarios
-
-// Cy's request, to which Bo has agreed and Ann hasn't.
-fn half_agreed() -> (Shop, Text) {
-  shop = open_shop()
-  id = rush_request(shop)
-  agree(shop.bo, id)
-  (shop, id)
-}
 
 type Growth = bigger_rush_job | bigger_job_ahead | holiday | earlier_deadline | day_passes
 
 test "consent stops counting when the delay grows, whatever the cause" {
   play(() => {
-    (shop, id) = half_agreed()
+    (shop, id) = half_agreed(by: :bo)
     match each(Growth.all) {
       :bigger_rush_job => estimate(shop.lead, 4, 9)
       :bigger_job_ahead => estimate(shop.lead, 1, 16)
@@ -46,7 +37,7 @@ test "consent stops counting when the delay grows, whatever the cause" {
 
 test "consent stands through changes that leave the delay no greater" {
   play(() => {
-    (shop, id) = half_agreed()
+    (shop, id) = half_agreed(by: :bo)
     estimate(shop.lead, 4, 6)
     estimate(shop.lead, 3, 40)
     _ = order(shop.bo, "Housing", 1)
@@ -70,7 +61,7 @@ test "consent stands overnight if the shop keeps to schedule" {
 
 test "consent that has lapsed doesn't come back when the delay shrinks again" {
   play(() => {
-    (shop, id) = half_agreed()
+    (shop, id) = half_agreed(by: :bo)
     estimate(shop.lead, 4, 16)
     estimate(shop.lead, 4, 8)
     expect summary(shop.cy, id).waiting_for == ["ann", "bo"]
@@ -79,7 +70,7 @@ test "consent that has lapsed doesn't come back when the delay shrinks again" {
 
 test "nobody agrees to a delay that grew while their screen was open" {
   play(() => {
-    (shop, id) = half_agreed()
+    (shop, id) = half_agreed(by: :bo)
     one_day_late = Seen.of(own_setbacks(shop.ann, id))
     estimate(shop.lead, 4, 40)
     expect shop.ann.send(Server.answers.agree(id, one_day_late, "")) fails e
@@ -89,7 +80,7 @@ test "nobody agrees to a delay that grew while their screen was open" {
 
 test "someone who is newly hurt is asked too, and someone who no longer is isn't" {
   play(() => {
-    (shop, id) = half_agreed()
+    (shop, id) = half_agreed(by: :bo)
     set_need_by(shop.lead, 3, 3)
     expect summary(shop.cy, id).waiting_for == ["ann", "Admin"]
     set_need_by(shop.ann, 1, 2)
@@ -151,7 +142,7 @@ test "a request stops short of a job that's started meanwhile, and ends with not
 
 test "a request ends if its job is cancelled" {
   play(() => {
-    (shop, id) = half_agreed()
+    (shop, id) = half_agreed(by: :bo)
     cancel(shop.cy, 4)
     expect summary(shop.ann, id).outcome is :overtaken
     expect shop.ann.send(Server.requests.open()).is_empty()
@@ -160,7 +151,7 @@ test "a request ends if its job is cancelled" {
 
 test "blocking a job ends its request for good, and it can't ask again while it's blocked" {
   play(() => {
-    (Shop { lead, ann, cy, .. }, id) = half_agreed()
+    (Shop { lead, ann, cy, .. }, id) = half_agreed(by: :bo)
     to_front = Seen.of(proposal(cy, 4, ahead_of: 1))
     since = checkpoint()
     block(lead, 4, 3)
@@ -202,7 +193,7 @@ test "requests are reviewed at midnight in the shop's own zone" {
 
 test "a midnight that the server was down for is made up" {
   play(() => {
-    (shop, id) = half_agreed()
+    (shop, id) = half_agreed(by: :bo)
     kill()
     wait(48h)
     start([])

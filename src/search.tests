@@ -6,12 +6,12 @@ import server/scenarios { TestClient }
 import ./account { joined, signed_in }
 import ./answers
 import ./bench { HoursLeft }
-import ./capacity { closing }
-import ./main { march, play }
+import ./capacity
+import ./main { march }
 import ./parts { PartDetails }
 import ./people { id_of }
 import ./queue
-import ./shop { agree, ask, block, lift, order, set_need_by }
+import ./shop { agree, ask, block, closing, lift, order, play_with_jobs, set_need_by }
 
 with scenarios
 
@@ -26,15 +26,6 @@ test "no request, however odd, breaks a rule or causes a panic" (seed: Seed) {
 
 // These are sent too, but joining takes an invitation, and a password takes a code from a mail.
 const never_saving: [Str] = ["POST /_calls/account/join", "POST /_calls/reset/set_password"]
-
-fn play_with_jobs(scene: fn()) {
-  play(() => {
-    lead = signed_in("admin")
-    _ = lead.send(Server.parts.add(PartDetails { name: "Jig", hours: 1 }))
-    for _ in 0..2 { _ = order(lead, "Jig", 31) }
-    scene()
-  })
-}
 
 // A request is replayed with the job numbers and the values that it had here, and is refused if
 // those are stale. So this undoes what it does, and each of its writes then works a second time.

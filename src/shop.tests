@@ -1,8 +1,10 @@
-// A small shop for scenes to begin from. It works 8 hours a day, Monday to Friday.
-import calls { Edit, ExportCall, Seen }
+// A small shop for scenes to begin from, and the steps that they share. It works 8 hours a day,
+// Monday to Friday.
+import calls { CallError, Edit, ExportCall, Seen }
+import test_tabs { BrowserTab, css }
 import time { Date }
-import server/scenarios { TestClient }
-import ../share/calendar { DailyHours, Week }
+import server/scenarios { Checkpoint, TestClient, checkpoint, wait }
+import ../share/calendar { DailyHours, Spell, Week }
 import ../share/setback { Setback }
 import ./account { joined, signed_in }
 import ./answers
@@ -11,12 +13,14 @@ import ./bench { HoursLeft }
 import ./blocks { BlockFields }
 import ./capacity
 import ./jobs
-import ./main { march }
+import ./main { march, play }
 import ./orders { Order, Terms }
 import ./parts { PartDetails }
 import ./queue
 import ./records { Note }
 import ./requests { Summary }
+
+// ## Where a scene begins
 
 pub data Shop { lead: TestClient, ann: TestClient, bo: TestClient, cy: TestClient }
 
@@ -28,25 +32,94 @@ pub fn open_shop() -> Shop {
   Shop { lead, ann: joined("ann"), bo: joined("bo"), cy: joined("cy") }
 }
 
+// Has four jobs of a day each, due to finish from Monday the 1st to Thursday the 4th. Cy then asks
+// for job 4 to go first. That would make Ann's job 1 and Bo's job 2 late, but not the lead's job 3.
+pub fn rush_request(shop: Shop) -> Text {
+  _ = (order(shop.ann, "Grille", 1), order(shop.bo, "Grille", 2), order(shop.lead, "Grille", 31))
+  ask(shop.cy, order(shop.cy, "Grille", 1), ahead_of: 1)
+}
+
+// The same without the lead's job, so Cy's is job 3.
+pub fn short_rush_request(shop: Shop) -> Text {
+  _ = (order(shop.ann, "Grille", 1), order(shop.bo, "Grille", 2))
+  ask(shop.cy, order(shop.cy, "Grille", 1), ahead_of: 1)
+}
+
+pub type Colleague = ann | bo
+
+// A new shop with Cy's request, to which one colleague has agreed and the other hasn't answered.
+pub fn half_agreed(
+  by: Colleague,
+  asking: fn(Shop) -> Text fails CallError = rush_request,
+) -> (Shop, Text) {
+  shop = open_shop()
+  id = asking(shop)
+  agree(if by is :ann { shop.ann } else { shop.bo }, id)
+  (shop, id)
+}
+
+// Ann's Housing is blocked until the 8th, and has three Grilles behind it.
+pub fn stuck_housing() -> Shop {
+  shop = open_shop()
+  _ = (order(shop.ann, "Housing", 12), order(shop.bo, "Grille", 3))
+  _ = (order(shop.cy, "Grille", 4), order(shop.bo, "Grille", 5))
+  block(shop.lead, 1, 8)
+  shop
+}
+
+// Ann's Grille is blocked until the 2nd. Bo's and Cy's Housings don't fit in the wait, but the
+// lead's Grille, which is last, does.
+pub fn stuck_grille() -> Shop {
+  shop = open_shop()
+  _ = (order(shop.ann, "Grille", 2), order(shop.bo, "Housing", 4))
+  _ = (order(shop.cy, "Housing", 2), order(shop.lead, "Grille", 1))
+  expect finishes(shop.ann) == [1, 3, 5, 8]
+  block(shop.lead, 1, 2)
+  shop
+}
+
+// Bo's Housing doesn't fit in the day before Ann's Grille can be made.
+pub fn idle_shop() -> Shop {
+  shop = open_shop()
+  _ = (order(shop.ann, "Grille", 31), order(shop.bo, "Housing", 31))
+  block(shop.lead, 1, 2)
+  shop
+}
+
+// Begins with jobs of the lead's own, so that each set-up has one to start and finish.
+pub fn play_with_jobs(scene: fn()) {
+  play(() => {
+    lead = signed_in("admin")
+    _ = lead.send(Server.parts.add(PartDetails { name: "Jig", hours: 1 }))
+    for _ in 0..2 { _ = order(lead, "Jig", 31) }
+    scene()
+  })
+}
+
+// ## Parts and hours
+
 pub fn part_id(client: TestClient, name: Str) -> Text {
   listed = client.send(Server.parts.list())
   copy (listed.first_where(part => part.details.name == name) else panic("no part {name}")).id
 }
 
+pub fn set_daily_hours(lead: TestClient, daily_hours: DailyHours) {
+  week = lead.send(Server.capacity.show()).calendar.week
+  _ = lead.send(Server.capacity.set_week(Edit.of(week, Week { ..week, daily_hours })))
+}
+
+// Closes the shop, from a day that had its usual 8 hours.
+pub fn closing(first: Date, last: Date) -> ExportCall<Spell> {
+  usual = Spell { last: first, hours: 8, note: "" }
+  Server.capacity.set_days(first, Edit.of(usual, Spell { last, hours: 0, note: "" }))
+}
+
+// ## Jobs
+
 // Orders a part for a day in March, and returns the job's number.
 pub fn order(designer: TestClient, part: Str, need_by: Int, quantity: Int = 1) -> Int {
   wanted = Order { part_id: part_id(designer, part), quantity, need_by: march(need_by) }
   designer.send(Server.orders.place(wanted))
-}
-
-// The jobs' numbers, in the queue's order.
-pub fn numbers(client: TestClient) -> List<Int> {
-  client.send(Server.queue.list()).map(job => job.number)
-}
-
-// The days of the month on which they'll finish.
-pub fn finishes(client: TestClient) -> List<Int> {
-  client.send(Server.queue.list()).map(job => Int(job.finish.day))
 }
 
 pub fn set_need_by(client: TestClient, number: Int, day: Int) {
@@ -55,11 +128,6 @@ pub fn set_need_by(client: TestClient, number: Int, day: Int) {
     ..terms,
     need_by: march(day),
   })))
-}
-
-pub fn set_daily_hours(lead: TestClient, daily_hours: DailyHours) {
-  week = lead.send(Server.capacity.show()).calendar.week
-  _ = lead.send(Server.capacity.set_week(Edit.of(week, Week { ..week, daily_hours })))
 }
 
 pub fn estimate(client: TestClient, number: Int, hours: HoursLeft) {
@@ -93,6 +161,8 @@ pub fn lift(lead: TestClient, number: Int) {
   lead.send(Server.blocks.lift(number, Seen.of(lead.send(Server.jobs.show(number)).block)))
 }
 
+// ## Requests
+
 // What the asker's screen would say about this move.
 pub fn proposal(asker: TestClient, job: Int, ahead_of: Int) -> Proposal {
   cost = asker.send(Server.asking.cost(job, ahead_of)) else panic("it isn't offered")
@@ -116,33 +186,48 @@ pub fn agree(person: TestClient, id: Str) {
   person.send(Server.answers.agree(id, Seen.of(own_setbacks(person, id)), ""))
 }
 
+// ## Reading back
+
+// The jobs' numbers, in the queue's order.
+pub fn numbers(client: TestClient) -> List<Int> {
+  client.send(Server.queue.list()).map(job => job.number)
+}
+
+// The days of the month on which they'll finish.
+pub fn finishes(client: TestClient) -> List<Int> {
+  client.send(Server.queue.list()).map(job => Int(job.finish.day))
+}
+
 pub fn summary(person: TestClient, id: Str) -> Summary {
   person.send(Server.requests.show(id)).summary
 }
 
-// Has four jobs of a day each, due to finish from Monday the 1st to Thursday the 4th. Cy then asks
-// for job 4 to go first. That would make Ann's job 1 and Bo's job 2 late, but not the lead's job 3.
-pub fn rush_request(shop: Shop) -> Text {
-  _ = (order(shop.ann, "Grille", 1), order(shop.bo, "Grille", 2), order(shop.lead, "Grille", 31))
-  ask(shop.cy, order(shop.cy, "Grille", 1), ahead_of: 1)
+// Who went ahead and with which job, and the days in March before and after. The oldest is first.
+pub fn put_backs(reader: TestClient, number: Int) -> List<(Text, Int, Int, Int)> {
+  reader.send(Server.jobs.show(number)).history.reversed().filter_map(line => {
+    :put_back(other, was, now) = line.what else return none
+    (copy line.by, other, Int(was.day), Int(now.day))
+  })
 }
 
-// Ann's Housing is blocked until the 8th, and has three Grilles behind it.
-pub fn stuck_housing() -> Shop {
-  shop = open_shop()
-  _ = (order(shop.ann, "Housing", 12), order(shop.bo, "Grille", 3))
-  _ = (order(shop.cy, "Grille", 4), order(shop.bo, "Grille", 5))
-  block(shop.lead, 1, 8)
-  shop
+// Each job's title, and then its date and lateness before and after.
+pub fn date_changes(tab: BrowserTab) -> List<Text> {
+  tab.texts(css(".date-change > span > strong:first-child, .date-change .two-lines > *"))
 }
 
-// Ann's Grille is blocked until the 2nd. Bo's and Cy's Housings don't fit in the wait, but the
-// lead's Grille, which is last, does.
-pub fn stuck_grille() -> Shop {
-  shop = open_shop()
-  _ = (order(shop.ann, "Grille", 2), order(shop.bo, "Housing", 4))
-  _ = (order(shop.cy, "Housing", 2), order(shop.lead, "Grille", 1))
-  expect finishes(shop.ann) == [1, 3, 5, 8]
-  block(shop.lead, 1, 2)
-  shop
+// ## Mail
+
+// Mail is sent in the background, a little after the change that caused it.
+fn wait_for_mail() { wait(10s) }
+
+// A plain `checkpoint` would count mail that's still on its way from earlier steps.
+pub fn checkpoint_after_mail() -> Checkpoint {
+  wait_for_mail()
+  checkpoint()
+}
+
+// The first line of each mail that someone has been sent.
+pub fn news(name: Str, since: Checkpoint) -> List<Text> {
+  wait_for_mail()
+  since.outgoing_calls("MAIL {name}@example.com").map(call => Text(call.body.lines()[0]))
 }

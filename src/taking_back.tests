@@ -2,32 +2,22 @@
 import calls { Edit }
 import tasks
 import test_tabs { css }
-import server/scenarios { checkpoint, kill, start, wait }
+import server/scenarios { checkpoint, kill, start }
 import ../share/calendar { Week }
 import ./answers
 import ./capacity
 import ./main { play }
-import ./notices { news }
 import ./requests
 import ./shop {
-  Shop, agree, ask, estimate, finishes, numbers, open_shop, order, set_daily_hours, set_need_by,
-  summary,
+  Shop, agree, checkpoint_after_mail, estimate, finishes, half_agreed, news, numbers,
+  set_daily_hours, set_need_by, short_rush_request, summary,
 }
 
 with scenarios
 
-// Cy has asked to pass Ann's Grille and Bo's. Bo has agreed, and Ann hasn't answered.
-fn bo_has_agreed() -> (Shop, Text) {
-  shop = open_shop()
-  _ = (order(shop.ann, "Grille", 1), order(shop.bo, "Grille", 2))
-  id = ask(shop.cy, order(shop.cy, "Grille", 1), ahead_of: 1)
-  agree(shop.bo, id)
-  (shop, id)
-}
-
 test "a yes that's taken back during a slip doesn't count once that's corrected" with test_tabs {
   play(() => {
-    (Shop { lead, ann, bo, cy }, id) = bo_has_agreed()
+    (Shop { lead, ann, bo, cy }, id) = half_agreed(by: :bo, asking: short_rush_request)
     set_daily_hours(lead, 12)
     tab = bo.open_tab("/requests/{id}")
     tab.type("Add a word (optional)", "The rig is free after all.")
@@ -50,7 +40,7 @@ test "a yes that's taken back during a slip doesn't count once that's corrected"
 
 test "taking back a yes only stops a move that would hurt" {
   play(() => {
-    (Shop { ann, bo, cy, .. }, id) = bo_has_agreed()
+    (Shop { ann, bo, cy, .. }, id) = half_agreed(by: :bo, asking: short_rush_request)
     is_hurt = each(false, true)
     if not is_hurt { set_need_by(bo, 2, 31) }
     bo.send(Server.answers.decline(id, ""))
@@ -65,7 +55,7 @@ test "taking back a yes only stops a move that would hurt" {
 
 test "only Bo takes back his yes to a held request, which stays held through a restart" {
   play(() => {
-    (Shop { lead, ann, bo, cy }, id) = bo_has_agreed()
+    (Shop { lead, ann, bo, cy }, id) = half_agreed(by: :bo, asking: short_rush_request)
     set_daily_hours(lead, 80)
     for other in [copy ann, copy cy, copy lead] {
       expect other.send(Server.answers.decline(id, "")) fails e and e.kind is :forbidden
@@ -82,15 +72,14 @@ test "only Bo takes back his yes to a held request, which stays held through a r
 
 test "someone who took back their yes isn't told that an older one was outgrown" {
   play(() => {
-    (Shop { lead, bo, .. }, id) = bo_has_agreed()
+    (Shop { lead, bo, .. }, id) = half_agreed(by: :bo, asking: short_rush_request)
     estimate(lead, 3, 16)
     agree(bo, id)
     set_need_by(bo, 2, 31)
     bo.send(Server.answers.decline(id, ""))
     expect bo.send(Server.answers.decline(id, "")) fails e and e.kind is :forbidden
 
-    wait(10s)
-    since = checkpoint()
+    since = checkpoint_after_mail()
     set_need_by(bo, 2, 2)
     expect news("bo", since) == ["cy (cy@example.com) asks to go ahead with Grille."]
     expect not bo.send(Server.requests.show(id)).affected.any(it => it.is_asked_again)
@@ -99,7 +88,7 @@ test "someone who took back their yes isn't told that an older one was outgrown"
 
 test "if taking back a yes races with the correction, that yes doesn't count either way" {
   play(() => {
-    (Shop { lead, ann, bo, cy }, id) = bo_has_agreed()
+    (Shop { lead, ann, bo, cy }, id) = half_agreed(by: :bo, asking: short_rush_request)
     set_daily_hours(lead, 12)
     correction = Server.capacity.set_week(Edit.of(Week { daily_hours: 12 }, Week {}))
     _ = simulate(only: [], () => tasks.map_index(2, i => {

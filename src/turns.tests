@@ -8,8 +8,8 @@ import ./jobs
 import ./main { march, play }
 import ./queue
 import ./shop {
-  Shop, ask, block, block_change, finishes, lift, numbers, open_shop, order, stuck_grille,
-  stuck_housing, summary,
+  Shop, ask, block, block_change, finishes, idle_shop, lift, numbers, open_shop, order,
+  stuck_grille, stuck_housing, summary,
 }
 
 with scenarios
@@ -50,14 +50,6 @@ test "the last job is started first if it's the only one that fits the wait" {
     lead.send(Server.bench.start(4))
     expect numbers(lead) == [4, 1, 2, 3] and finishes(lead) == [1, 2, 4, 8]
   })
-}
-
-// Bo's Housing doesn't fit in the day before Ann's Grille can be made.
-pub fn idle_shop() -> Shop {
-  shop = open_shop()
-  _ = (order(shop.ann, "Grille", 31), order(shop.bo, "Housing", 31))
-  block(shop.lead, 1, 2)
-  shop
 }
 
 test "nothing is started while the next job is blocked, until another passes it" {

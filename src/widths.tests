@@ -4,11 +4,10 @@ import test_tabs { BrowserTab, css }
 import server/scenarios { TestClient }
 import ./account { UserName }
 import ./bench
-import ./capacity { closing }
 import ./people
 import ./main { march, play }
 import ./parts { PartDetails }
-import ./shop { Shop, agree, ask, block, block_change, open_shop, order }
+import ./shop { Shop, agree, ask, block, block_change, closing, open_shop, order }
 
 with scenarios, test_tabs
 
