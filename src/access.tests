@@ -8,14 +8,14 @@ import ./bench
 import ./capacity
 import ./jobs
 import ./main { march, play }
-import ./parts { PartDetails }
 import ./people { invited }
 import ./queue
 import ./shop {
-  Shop, agree, ask, block, cancel, closing, estimate, lift, open_shop, order, own_setbacks,
-  play_with_jobs, proposal, set_need_by,
+  Shop, add_part, agree, ask, block, cancel, closing, estimate, lift, open_shop, order,
+  own_setbacks, play_with_jobs, proposal, set_need_by,
 }
 import ./asking
+import ./parts
 
 with scenarios
 
@@ -210,7 +210,7 @@ fn set_up_users(name: Str) -> Customer {
 // Sends each kind of write once, and leaves a request open.
 fn use_the_shop(lead: TestClient, user: TestClient, colleague: TestClient) {
   part = "Part {lead.send(Server.parts.list()).size}"
-  _ = lead.send(Server.parts.add(PartDetails { name: part, hours: 8 }))
+  add_part(lead, part, 8)
   (theirs, own) = (order(colleague, part, 1), order(user, part, 2))
   set_need_by(user, own, 1)
   estimate(lead, own, 16)

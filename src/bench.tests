@@ -1,13 +1,12 @@
-import calls { Edit }
 import random
 import sim
 import test_tabs { css }
 import server/scenarios { wait }
-import ../share/calendar { Week }
-import ./capacity
 import ./main { march, play }
 import ./queue
-import ./shop { Shop, ask, closing, estimate, finishes, numbers, open_shop, order, summary }
+import ./shop {
+  Shop, ask, closing, estimate, finishes, numbers, open_shop, order, set_daily_hours, summary,
+}
 
 with scenarios
 
@@ -192,7 +191,7 @@ test "new capacity doesn't change what was done on earlier days" {
     _ = order(ann, "Housing", 9, quantity: 2)
     lead.send(Server.bench.start(1))
     wait(48h)
-    _ = lead.send(Server.capacity.set_week(Edit.of(Week {}, Week { daily_hours: 4 })))
+    set_daily_hours(lead, 4)
     expect ann.send(Server.queue.list())[0].hours_left == 16 and finishes(ann) == [8]
   })
 }

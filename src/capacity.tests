@@ -4,7 +4,10 @@ import ../share/calendar { Workdays }
 import ../share/hours { Hours }
 import ./account { joined, signed_in }
 import ./main { march, play }
-import ./shop { Shop, closing, finishes, open_shop, order }
+import ./shop {
+  Shop, calendar_of, closing, finishes, open_shop, order, set_daily_hours, set_hours_on,
+  set_workdays, set_zone,
+}
 
 test "the lead sets the week, closes for a holiday and takes a day of that back"
     with scenarios, test_tabs {
@@ -58,17 +61,9 @@ test "the usual hours come back on every day up to the last day" with scenarios,
 test "a run of short days leaves the weekend closed, but overtime can open it" with scenarios {
   play(() => {
     lead = signed_in("admin")
-    for (first, last, usual) in [(5, 8, 8), (13, 14, 0)] {
-      was = Spell { last: march(first), hours: Hours.units(usual * 100), note: "" }
-      _ = lead.send(
-        Server.capacity.set_days(
-          march(first),
-          Edit.of(was, Spell { last: march(last), hours: 4, note: "" }),
-        )
-      )
-    }
-
-    saved = lead.send(Server.capacity.show()).calendar
+    set_hours_on(lead, 5, 4, last: 8)
+    set_hours_on(lead, 13, 4, last: 14)
+    saved = calendar_of(lead)
     expect [5, 6, 7, 8, 13, 14].map(day => saved.hours_on(march(day)).units / 100)
       == [4, 0, 0, 4, 4, 4]
   })
@@ -77,10 +72,9 @@ test "a run of short days leaves the weekend closed, but overtime can open it" w
 test "closing the shop for a fortnight closes it on a Saturday that had overtime" with scenarios {
   play(() => {
     lead = signed_in("admin")
-    was = Spell { last: march(6), hours: 0, note: "" }
-    _ = lead.send(Server.capacity.set_days(march(6), Edit.of(was, Spell { ..was, hours: 8 })))
+    set_hours_on(lead, 6, 8)
     _ = lead.send(closing(march(1), march(12)))
-    expect lead.send(Server.capacity.show()).calendar.hours_on(march(6)) == 0
+    expect calendar_of(lead).hours_on(march(6)) == 0
   })
 }
 
@@ -91,14 +85,8 @@ data Run { first: MarchDay, days: DayCount, hours: WholeHours }
 type Runs = List<Run> where it.size <= 4
 
 fn set_run(lead: TestClient, run: Run) {
-  was = lead.send(Server.capacity.show()).calendar.spell_on(march(run.first))
-  spell = Spell {
-    last: march(run.first + run.days - 1),
-    hours: Hours.units(run.hours * 100),
-    note: "Noted",
-  }
-
-  _ = lead.send(Server.capacity.set_days(march(run.first), Edit.of(was, spell)))
+  hours = Hours.units(run.hours * 100)
+  set_hours_on(lead, run.first, hours, last: run.first + run.days - 1, note: "Noted")
 }
 
 test "a closure shuts just its own days, whatever they had and however the week then changes" (
@@ -110,11 +98,12 @@ test "a closure shuts just its own days, whatever they had and however the week 
   play(() => {
     lead = signed_in("admin")
     for run in earlier { set_run(lead, run) }
-    var before = lead.send(Server.capacity.show()).calendar
+    var before = calendar_of(lead)
     set_run(lead, Run { first, days, hours: 0 })
-    before.week = lead.send(Server.capacity.set_week(Edit.of(Week {}, Week { workdays })))
+    set_workdays(lead, workdays)
+    before.week.workdays = workdays
 
-    after = lead.send(Server.capacity.show()).calendar
+    after = calendar_of(lead)
     for day in 1..=31 {
       is_closed = first <= day < first + days
       expect after.hours_on(march(day)) == if is_closed { 0 } else { before.hours_on(march(day)) }
@@ -134,7 +123,7 @@ test "both of the dialog's buttons act on the run that it shows, or refuse it an
   play(() => {
     lead = signed_in("admin")
     for run in earlier + [Run { first, days: 3, hours: 0 }] { set_run(lead, run) }
-    var expected = lead.send(Server.capacity.show()).calendar.special_days
+    var expected = calendar_of(lead).special_days
     last = match choice {
       :after_first(days) => march(first).plus_days(days)
       :blank => none
@@ -161,7 +150,7 @@ test "both of the dialog's buttons act on the run that it shows, or refuse it an
       }
     }
 
-    expect lead.send(Server.capacity.show()).calendar.special_days == expected
+    expect calendar_of(lead).special_days == expected
   })
 }
 
@@ -194,9 +183,7 @@ test "the shop's day begins at midnight in its own time zone" with scenarios, te
     expect lead.send(Server.capacity.show()).today == march(1)
     wait(1h)
     expect lead.send(Server.capacity.show()).today == march(2)
-    expect lead.send(
-      Server.capacity.set_zone(Edit.of(some("Asia/Tokyo"), some("Mars/Olympus")))
-    ) fails e and e.kind is :invalid
+    expect set_zone(lead, "Mars/Olympus") fails e and e.kind is :invalid
   })
 }
 
@@ -219,8 +206,7 @@ test "a designer can see the hours but not change them" with scenarios, test_tab
     ann = joined("ann")
     tab = ann.open_tab("/hours")
     expect tab.is_disabled("Tue, Mar 2: 8 h") and not tab.is_visible("Save the week")
-    expect ann.send(Server.capacity.set_week(Edit.of(Week {}, Week { daily_hours: 99 }))) fails e
-      and e.kind is :forbidden
+    expect set_daily_hours(ann, 99) fails e and e.kind is :forbidden
     expect ann.send(closing(march(2), march(2))) fails e and e.kind is :forbidden
     expect ann.send(Server.capacity.reset_days(march(2), march(2))) fails e and e.kind is :forbidden
   })

@@ -3,15 +3,15 @@ import calls { Edit, Seen }
 import tasks
 import test_tabs { css }
 import server/scenarios { becomes_true, checkpoint, kill, start, wait }
-import ../share/calendar { Spell, Week }
+import ../share/calendar { Week }
 import ./answers
 import ./bench
 import ./capacity
-import ./parts { PartDetails }
 import ./main { march, play }
 import ./shop {
   Shop, agree, ask, block, cancel, closing, estimate, finishes, half_agreed, lift, news, numbers,
-  open_shop, order, own_setbacks, part_id, set_daily_hours, set_need_by, summary,
+  open_shop, order, own_setbacks, set_daily_hours, set_hours_on, set_need_by, set_part_hours,
+  set_workdays, set_zone, summary,
 }
 import ./requests
 
@@ -36,8 +36,7 @@ test "after overtime, a request waits through an order and a restart for its ask
   play(() => {
     (Shop { lead, ann, bo, cy }, id) = half_agreed(by: :ann)
     since = checkpoint()
-    usual = Spell { last: march(1), hours: 8, note: "" }
-    _ = lead.send(Server.capacity.set_days(march(1), Edit.of(usual, Spell { ..usual, hours: 24 })))
+    set_hours_on(lead, 1, 24)
     expect numbers(cy) == [1, 2, 3, 4]
 
     _ = order(ann, "Grille", 31)
@@ -114,30 +113,21 @@ test "every other kind of figure leaves the request to its asker too" {
 
     // Ann's part would wait for Thursday, as the shop never works on Tuesday and is shut on the
     // 3rd.
-    short_week = Week { workdays: [:monday, :wednesday, :thursday] }
-    _ = lead.send(Server.capacity.set_week(Edit.of(Week {}, short_week)))
+    set_workdays(lead, [:monday, :wednesday, :thursday])
     _ = lead.send(closing(march(3), march(3)))
     _ = (order(ann, "Grille", 3), order(cy, "Grille", 1))
-    long_day = Spell { last: march(4), hours: 16, note: "" }
-    _ = lead.send(
-      Server.capacity.set_days(march(4), Edit.of(Spell { ..long_day, hours: 8 }, long_day))
-    )
+    set_hours_on(lead, 4, 16)
     id = ask(cy, 2, ahead_of: 1)
     wait(7h)
     expect summary(cy, id).waiting_for == ["ann"]
 
-    grille = PartDetails { name: "Grille", hours: 8 }
     match each(Figure.all) {
-      :part_hours => {
-        quicker = Edit.of(grille, PartDetails { ..grille, hours: 4 })
-        _ = lead.send(Server.parts.change(part_id(lead, "Grille"), quicker))
-      }
-      :workdays => _ = lead.send(Server.capacity.set_week(Edit.of(short_week, Week {})))
+      :part_hours => set_part_hours(lead, "Grille", 4)
+      :workdays => set_workdays(lead, Week {}.workdays)
       :usual_day => lead.send(Server.capacity.reset_days(march(3), march(3)))
 
       // Monday is over in Tokyo, so both jobs finish on Thursday in either order.
-      :time_zone =>
-        _ = lead.send(Server.capacity.set_zone(Edit.of(some("UTC"), some("Asia/Tokyo"))))
+      :time_zone => set_zone(lead, "Asia/Tokyo")
     }
 
     expect numbers(cy) == [1, 2] and summary(cy, id).waiting_for == ["cy"]

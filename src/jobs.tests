@@ -3,8 +3,9 @@ import test_tabs { css }
 import server/scenarios { wait }
 import ./bench
 import ./main { march, play }
-import ./parts { PartDetails }
-import ./shop { Shop, cancel, estimate, finishes, numbers, open_shop, order, part_id, set_need_by }
+import ./shop {
+  Shop, cancel, estimate, finishes, numbers, open_shop, order, set_need_by, set_part_hours,
+}
 
 with scenarios
 
@@ -50,9 +51,7 @@ test "a job keeps the lead's own estimate when its part's hours change" {
     Shop { lead, ann, .. } = open_shop()
     _ = (order(ann, "Grille", 9), order(ann, "Grille", 9))
     estimate(lead, 1, 2)
-    grille = PartDetails { name: "Grille", hours: 8 }
-    slower = Edit.of(grille, PartDetails { ..grille, hours: 9 })
-    _ = lead.send(Server.parts.change(part_id(lead, "Grille"), slower))
+    set_part_hours(lead, "Grille", 9)
     expect ann.send(Server.queue.list()).map(job => job.hours_left.units) == [200, 900]
     expect estimate(lead, 2, 0) fails e and e.message.contains("more than 0 hours")
   })

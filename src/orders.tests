@@ -1,11 +1,10 @@
-import calls { Edit }
 import tasks
 import server/scenarios { anonymous, kill, start, wait }
-import ../share/calendar { Week }
-import ./capacity
 import ./main { march, play }
-import ./parts { PartDetails }
-import ./shop { Shop, closing, finishes, numbers, open_shop, order, part_id }
+import ./parts
+import ./shop {
+  Shop, closing, finishes, numbers, open_shop, order, part_id, set_daily_hours, set_part_hours,
+}
 import ./queue
 
 with scenarios
@@ -19,7 +18,7 @@ test "orders join the back of the queue, and their dates follow the shop's hours
 
     _ = lead.send(closing(march(2), march(3)))
     expect finishes(ann) == [4, 10]
-    _ = lead.send(Server.capacity.set_week(Edit.of(Week {}, Week { daily_hours: 16 })))
+    set_daily_hours(lead, 16)
     expect finishes(ann) == [1, 5]
   })
 }
@@ -39,9 +38,7 @@ test "waiting jobs follow a change to their part's hours" {
   play(() => {
     Shop { lead, ann, .. } = open_shop()
     _ = (order(ann, "Bracket", 9, quantity: 2), order(ann, "Grille", 9))
-    bracket = PartDetails { name: "Bracket", hours: 4 }
-    slower = Edit.of(bracket, PartDetails { ..bracket, hours: 12 })
-    _ = lead.send(Server.parts.change(part_id(lead, "Bracket"), slower))
+    set_part_hours(lead, "Bracket", 12)
     expect finishes(ann) == [3, 4]
   })
 }
@@ -68,13 +65,9 @@ test "neither an order nor the lead can make the queue more than two years long"
     Shop { lead, ann, .. } = open_shop()
     _ = (order(ann, "Housing", 9, quantity: 99), order(ann, "Housing", 9, quantity: 99))
     expect order(ann, "Housing", 9, quantity: 99) fails e and e.message.contains("two years")
-    expect lead.send(Server.capacity.set_week(Edit.of(Week {}, Week { daily_hours: 4 }))) fails e
-      and e.message.contains("two years")
+    expect set_daily_hours(lead, 4) fails e and e.message.contains("two years")
 
-    housing = PartDetails { name: "Housing", hours: 16 }
-    slower = Edit.of(housing, PartDetails { ..housing, hours: 500 })
-    expect lead.send(Server.parts.change(part_id(lead, "Housing"), slower)) fails e
-      and e.message.contains("two years")
+    expect set_part_hours(lead, "Housing", 500) fails e and e.message.contains("two years")
   })
 }
 

@@ -2,9 +2,9 @@ import test_tabs { css }
 import server/scenarios { becomes_true, wait }
 import ./account { joined, signed_in }
 import ./main { play }
-import ./parts { PartDetails }
 import ./shop {
-  Shop, agree, ask, block, idle_shop, open_shop, order, rush_request, stuck_grille, stuck_housing,
+  Shop, add_part, agree, ask, block, idle_shop, open_shop, order, rush_request, stuck_grille,
+  stuck_housing,
 }
 
 with scenarios, test_tabs
@@ -189,7 +189,7 @@ test "a new shop's lead is shown what's left to set up" {
     lead = signed_in("admin")
     tab = lead.open_tab("/")
     expect tab.count(css(`[aria-label="To do"]`)) == 3
-    _ = lead.send(Server.parts.add(PartDetails { name: "Bracket", hours: 4 }))
+    add_part(lead, "Bracket", 4)
     expect becomes_true(3s, () => tab.count(css(`[aria-label="To do"]`)) == 2)
     _ = joined("ann")
     tab.reload()

@@ -1,5 +1,5 @@
 // What happens to an open request as the queue changes around it.
-import calls { Edit, Seen }
+import calls { Seen }
 import server/scenarios { checkpoint, kill, start, wait }
 import ./answers
 import ./asking
@@ -10,7 +10,7 @@ import ./queue
 import ./requests
 import ./shop {
   Shop, agree, ask, block, cancel, closing, estimate, finishes, half_agreed, lift, news, numbers,
-  open_shop, order, own_setbacks, proposal, rush_request, set_need_by, summary,
+  open_shop, order, own_setbacks, proposal, rush_request, set_need_by, set_zone, summary,
 }
 
 with scenarios
@@ -177,7 +177,7 @@ test "requests are reviewed at midnight in the shop's own zone" {
     (zone, until_midnight) =
       each(("Asia/Tokyo", 6h), ("Asia/Kolkata", 570m), ("America/Los_Angeles", 23h))
     shop = open_shop()
-    _ = shop.lead.send(Server.capacity.set_zone(Edit.of<Text?>("UTC", zone)))
+    set_zone(shop.lead, zone)
     id = rush_request(shop)
     agree(shop.bo, id)
     wait(until_midnight - 1m)
@@ -211,7 +211,7 @@ test "a time zone where it's still yesterday doesn't give the shop that day's ho
 
     // It's then 01:00 on Tuesday in UTC, and 17:00 on Monday in Los Angeles.
     wait(16h)
-    _ = lead.send(Server.capacity.set_zone(Edit.of(some("UTC"), some("America/Los_Angeles"))))
+    set_zone(lead, "America/Los_Angeles")
     for today in [1, 2] {
       expect lead.send(Server.capacity.show()).today == march(today)
       expect summary(cy, id).waiting_for == ["bo"] and finishes(cy) == [2, 3, 4]

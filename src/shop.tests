@@ -4,7 +4,7 @@ import calls { CallError, Edit, ExportCall, Seen }
 import test_tabs { BrowserTab, css }
 import time { Date }
 import server/scenarios { Checkpoint, TestClient, checkpoint, wait }
-import ../share/calendar { DailyHours, Spell, Week }
+import ../share/calendar { Calendar, DailyHours, DayNote, SpecialHours, Spell, Week, Workdays }
 import ../share/setback { Setback }
 import ./account { joined, signed_in }
 import ./answers
@@ -15,9 +15,9 @@ import ./capacity
 import ./jobs
 import ./main { march, play }
 import ./orders { Order, Terms }
-import ./parts { PartDetails }
+import ./parts { ListedPart, PartDetails }
 import ./queue
-import ./records { Note }
+import ./records { Note, PartHours, PartName }
 import ./requests { Summary }
 
 // ## Where a scene begins
@@ -26,9 +26,9 @@ pub data Shop { lead: TestClient, ann: TestClient, bo: TestClient, cy: TestClien
 
 pub fn open_shop() -> Shop {
   lead = signed_in("admin")
-  _ = lead.send(Server.parts.add(PartDetails { name: "Bracket", hours: 4 }))
-  _ = lead.send(Server.parts.add(PartDetails { name: "Grille", hours: 8 }))
-  _ = lead.send(Server.parts.add(PartDetails { name: "Housing", hours: 16 }))
+  add_part(lead, "Bracket", 4)
+  add_part(lead, "Grille", 8)
+  add_part(lead, "Housing", 16)
   Shop { lead, ann: joined("ann"), bo: joined("bo"), cy: joined("cy") }
 }
 
@@ -90,7 +90,7 @@ pub fn idle_shop() -> Shop {
 pub fn play_with_jobs(scene: fn()) {
   play(() => {
     lead = signed_in("admin")
-    _ = lead.send(Server.parts.add(PartDetails { name: "Jig", hours: 1 }))
+    add_part(lead, "Jig", 1)
     for _ in 0..2 { _ = order(lead, "Jig", 31) }
     scene()
   })
@@ -98,17 +98,52 @@ pub fn play_with_jobs(scene: fn()) {
 
 // ## Parts and hours
 
-pub fn part_id(client: TestClient, name: Str) -> Text {
-  listed = client.send(Server.parts.list())
-  copy (listed.first_where(part => part.details.name == name) else panic("no part {name}")).id
+pub fn add_part(lead: TestClient, name: PartName, hours: PartHours) {
+  _ = lead.send(Server.parts.add(PartDetails { name, hours }))
 }
 
+fn listed_part(client: TestClient, name: Str) -> ListedPart {
+  listed = client.send(Server.parts.list())
+  listed.first_where(part => part.details.name == name) else panic("no part {name}")
+}
+
+pub fn part_id(client: TestClient, name: Str) -> Text { listed_part(client, name).id }
+
+pub fn set_part_hours(lead: TestClient, name: Str, hours: PartHours) {
+  ListedPart { id, details, .. } = listed_part(lead, name)
+  _ = lead.send(Server.parts.change(id, Edit.of(details, PartDetails { ..details, hours })))
+}
+
+pub fn calendar_of(client: TestClient) -> Calendar { client.send(Server.capacity.show()).calendar }
+
 pub fn set_daily_hours(lead: TestClient, daily_hours: DailyHours) {
-  week = lead.send(Server.capacity.show()).calendar.week
+  week = calendar_of(lead).week
   _ = lead.send(Server.capacity.set_week(Edit.of(week, Week { ..week, daily_hours })))
 }
 
-// Closes the shop, from a day that had its usual 8 hours.
+pub fn set_workdays(lead: TestClient, workdays: Workdays) {
+  week = calendar_of(lead).week
+  _ = lead.send(Server.capacity.set_week(Edit.of(week, Week { ..week, workdays })))
+}
+
+pub fn set_zone(lead: TestClient, zone: Text) {
+  _ = lead.send(Server.capacity.set_zone(Edit.of<Text?>(calendar_of(lead).zone, zone)))
+}
+
+// Gives a day in March its own hours, or a run of days from it through `last`.
+pub fn set_hours_on(
+  lead: TestClient,
+  day: Int,
+  hours: SpecialHours,
+  last: Int? = none,
+  note: DayNote = "",
+) {
+  was = calendar_of(lead).spell_on(march(day))
+  spell = Spell { last: march(last else day), hours, note }
+  _ = lead.send(Server.capacity.set_days(march(day), Edit.of(was, spell)))
+}
+
+// The call that closes the shop, from a day that had its usual 8 hours.
 pub fn closing(first: Date, last: Date) -> ExportCall<Spell> {
   usual = Spell { last: first, hours: 8, note: "" }
   Server.capacity.set_days(first, Edit.of(usual, Spell { last, hours: 0, note: "" }))

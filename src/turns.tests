@@ -1,14 +1,12 @@
 // Starting jobs while one is blocked.
-import calls { Edit }
 import tasks
 import server/scenarios { TestClient, wait }
 import ./bench
-import ./capacity
 import ./jobs
 import ./main { march, play }
 import ./queue
 import ./shop {
-  Shop, ask, block, block_change, finishes, idle_shop, lift, numbers, open_shop, order,
+  Shop, ask, block, block_change, finishes, idle_shop, lift, numbers, open_shop, order, set_zone,
   stuck_grille, stuck_housing, summary,
 }
 
@@ -89,7 +87,7 @@ test "a block ends by itself when its day begins in the shop's zone" {
     // A scene begins at 09:00 in UTC.
     (zone, until_midnight) = each(("UTC", 15h), ("Asia/Tokyo", 6h), ("America/Los_Angeles", 23h))
     Shop { lead, .. } = idle_shop()
-    _ = lead.send(Server.capacity.set_zone(Edit.of<Text?>("UTC", zone)))
+    set_zone(lead, zone)
     wait(until_midnight - 1m)
     expect lead.send(Server.bench.start(1)) fails e and e.message.contains("is blocked")
 
@@ -105,9 +103,9 @@ test "a slip in the time zone doesn't release a job for good, or block one that'
     Shop { lead, .. } = idle_shop()
     block(lead, 2, 2)
     wait(7h)
-    _ = lead.send(Server.capacity.set_zone(Edit.of<Text?>("UTC", "Asia/Tokyo")))
+    set_zone(lead, "Asia/Tokyo")
     lead.send(Server.bench.start(1))
-    _ = lead.send(Server.capacity.set_zone(Edit.of<Text?>("Asia/Tokyo", "UTC")))
+    set_zone(lead, "UTC")
     expect lead.send(Server.jobs.show(1)).block is none and finishes(lead) == [2, 4]
     expect lead.send(Server.bench.start(2)) fails e and e.message.contains("is blocked")
   })

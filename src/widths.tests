@@ -6,8 +6,7 @@ import ./account { UserName }
 import ./bench
 import ./people
 import ./main { march, play }
-import ./parts { PartDetails }
-import ./shop { Shop, agree, ask, block, block_change, closing, open_shop, order }
+import ./shop { Shop, add_part, agree, ask, block, block_change, closing, open_shop, order }
 
 with scenarios, test_tabs
 
@@ -31,10 +30,7 @@ test "a drawing's name, a blocked job's day and the timeline's labels are whole"
   play(() => {
     Shop { lead, ann, bo, cy } = open_shop()
     names = ["LH", "RH"].map(hand => "AC2207_OUTDOOR_FAN_HOUSING_{hand}_REV3_PA6GF30_SLS")
-    for name in names {
-      _ = lead.send(Server.parts.add(PartDetails { name, hours: 8 }))
-    }
-
+    for name in names { add_part(lead, name, 8) }
     _ = (order(ann, names[0], 1), order(cy, names[1], 1), order(bo, "Grille", 31))
     block(lead, 3, 15)
     width = each(360, 800, 820, 1024, 1280)
@@ -61,7 +57,7 @@ const long_part: Text = "W".repeat(80)
 // The names are as long and as wide as is allowed, with nowhere to break. Returns a request's id.
 fn fill_with_long_names(shop: Shop) -> Text {
   Shop { lead, ann, bo, cy } = shop
-  _ = lead.send(Server.parts.add(PartDetails { name: long_part, hours: 8 }))
+  add_part(lead, long_part, 8)
   lead.send(Server.people.invite("W".repeat(100), "{"w".repeat(60)}@example.com", :designer))
   for (person, name) in [(lead, "Admin"), (ann, "ann"), (bo, "bo"), (cy, "cy")] {
     _ = person.send(Server.account.rename(Edit.of<UserName>(name, name.pad_end(100, fill: 'W'))))
