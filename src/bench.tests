@@ -5,7 +5,8 @@ import server/scenarios { wait }
 import ./main { march, play }
 import ./queue
 import ./shop {
-  Shop, ask, closing, estimate, finishes, numbers, open_shop, order, set_daily_hours, summary,
+  Shop, ask, cancel, closing, estimate, finishes, numbers, open_shop, order, set_daily_hours,
+  set_hours_on, summary,
 }
 
 with scenarios
@@ -169,6 +170,32 @@ test "a job that an earlier Done has put back goes no further, unless the lead g
     wait(48h)
     lead.send(Server.bench.finish(3))
     expect ann.send(Server.queue.list())[0].hours_left == if is_given_hours { 32 } else { 24 }
+  })
+}
+
+test "a started job gets none of the hours that went to one that's cancelled" {
+  play(() => {
+    Shop { lead, ann, bo, .. } = open_shop()
+    _ = (order(ann, "Grille", 31, quantity: 4), order(bo, "Housing", 31))
+    for number in [1, 2] { lead.send(Server.bench.start(number)) }
+    wait(48h)
+    expect finishes(bo) == [4, 8]
+    cancel(lead, 1)
+    expect bo.send(Server.queue.list())[0].hours_left == 16 and finishes(bo) == [4]
+    wait(24h)
+    expect bo.send(Server.queue.list())[0].hours_left == 8 and finishes(bo) == [4]
+  })
+}
+
+test "overtime that's added after a job is done is all free" {
+  play(() => {
+    Shop { lead, ann, bo, .. } = open_shop()
+    _ = (order(ann, "Housing", 31), order(bo, "Grille", 31))
+    lead.send(Server.bench.start(1))
+    lead.send(Server.bench.finish(1))
+    expect finishes(bo) == [2]
+    set_hours_on(lead, 1, 16)
+    expect finishes(bo) == [1]
   })
 }
 

@@ -3,7 +3,8 @@ import server/scenarios { anonymous, kill, start, wait }
 import ./main { march, play }
 import ./parts
 import ./shop {
-  Shop, closing, finishes, numbers, open_shop, order, part_id, set_daily_hours, set_part_hours,
+  Shop, closing, estimate, finishes, numbers, open_shop, order, part_id, set_daily_hours,
+  set_part_hours,
 }
 import ./queue
 
@@ -68,6 +69,27 @@ test "neither an order nor the lead can make the queue more than two years long"
     expect set_daily_hours(lead, 4) fails e and e.message.contains("two years")
 
     expect set_part_hours(lead, "Housing", 500) fails e and e.message.contains("two years")
+  })
+}
+
+test "an order can be for exactly two years ahead, and the queue exactly two years long" {
+  play(() => {
+    Shop { lead, ann, .. } = open_shop()
+    last_day = Date { year: 2029, month: 2, day: 26 }
+    housings = Order { part_id: part_id(ann, "Housing"), quantity: 99, need_by: last_day }
+    a_day_later = Order { ..housings, need_by: Date { ..last_day, day: 27 } }
+    expect ann.send(Server.orders.place(a_day_later)) fails e
+      and e.message == "Choose a day within the next two years."
+    for quantity in [99, 99, 62] {
+      _ = ann.send(Server.orders.place(Order { ..housings, quantity }))
+    }
+
+    expect ann.send(Server.queue.list())[2].finish == Date { ..last_day, day: 23 }
+
+    too_long = "That would make the queue more than two years long."
+    expect order(ann, "Grille", 31) fails e and e.message == too_long
+    expect estimate(lead, 3, 992.01) fails e and e.message == too_long
+    expect ann.send(Server.queue.list())[2].hours_left == 992
   })
 }
 

@@ -6,9 +6,11 @@ import ./answers
 import ./bench
 import ./jobs
 import ./main { play }
+import ./people { invited }
+import ./requests
 import ./shop {
   Shop, agree, ask, block, cancel, estimate, finishes, half_agreed, news, numbers, open_shop, order,
-  own_setbacks, put_backs, set_need_by, stuck_grille,
+  own_setbacks, put_backs, set_need_by, short_rush_request, stuck_grille,
 }
 
 with scenarios
@@ -177,5 +179,24 @@ test "the line has the days at the move, and not those at the asking" {
     wait(48h)
     agree(ann, id)
     expect put_backs(bo, 2) == [("cy", 3, 4, 5)]
+  })
+}
+
+test "a lead who is made a designer still reads the line, but no longer its reason or its request" {
+  play(() => {
+    (Shop { lead, ann, .. }, id) = half_agreed(by: :bo, asking: short_rush_request)
+    agree(ann, id)
+    (di, dis_id) = invited("di", :lead)
+    expect reasons(di, 1) == ["The lab is booked."]
+
+    lead.send(Server.people.set_role(dis_id, :designer))
+    expect put_backs(di, 1) == [("cy", 3, 1, 2)] and reasons(di, 1).is_empty()
+    expect di.send(Server.requests.open()).is_empty()
+      and di.send(Server.requests.ended()).is_empty()
+    for wanted in [id, "no-such-request"] {
+      expect di.send(Server.requests.show(wanted)) fails e
+        and e.kind is :not_found
+        and e.message == "There's no such request, or it doesn't involve you."
+    }
   })
 }

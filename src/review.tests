@@ -6,11 +6,13 @@ import ./asking
 import ./bench
 import ./capacity
 import ./main { march, play }
+import ./people { id_of }
 import ./queue
 import ./requests
 import ./shop {
   Shop, agree, ask, block, cancel, closing, estimate, finishes, half_agreed, lift, news, numbers,
-  open_shop, order, own_setbacks, proposal, rush_request, set_need_by, set_zone, summary,
+  open_shop, order, own_setbacks, proposal, rush_request, set_need_by, set_zone, short_rush_request,
+  summary,
 }
 
 with scenarios
@@ -217,5 +219,17 @@ test "a time zone where it's still yesterday doesn't give the shop that day's ho
       expect summary(cy, id).waiting_for == ["bo"] and finishes(cy) == [2, 3, 4]
       wait(16h)
     }
+  })
+}
+
+test "a request waits for someone whose account is disabled, until a lead cancels their job" {
+  play(() => {
+    shop = open_shop()
+    id = short_rush_request(shop)
+    shop.lead.send(Server.people.set_disabled(id_of(shop.lead, "ann"), true))
+    agree(shop.bo, id)
+    expect summary(shop.cy, id).waiting_for == ["ann"] and numbers(shop.cy) == [1, 2, 3]
+    cancel(shop.lead, 1)
+    expect numbers(shop.cy) == [3, 2] and finishes(shop.cy) == [1, 2]
   })
 }

@@ -9,8 +9,8 @@ import ./capacity
 import ./main { play }
 import ./requests
 import ./shop {
-  Shop, agree, checkpoint_after_mail, estimate, finishes, half_agreed, news, numbers,
-  set_daily_hours, set_need_by, short_rush_request, summary,
+  Shop, agree, ask, checkpoint_after_mail, estimate, finishes, half_agreed, news, numbers,
+  open_shop, order, set_daily_hours, set_need_by, short_rush_request, summary,
 }
 
 with scenarios
@@ -99,5 +99,25 @@ test "if taking back a yes races with the correction, that yes doesn't count eit
     expect standing == (:open, ["ann", "bo"]) or standing == (:declined, [])
     if standing.0 is :open { agree(ann, id) }
     expect numbers(cy) == [1, 2, 3]
+  })
+}
+
+test "someone who took back a yes for two parts is asked afresh when one of them is hurt again" {
+  play(() => {
+    Shop { ann, bo, cy, .. } = open_shop()
+    _ = (order(ann, "Grille", 1), order(bo, "Grille", 2), order(bo, "Grille", 3))
+    id = ask(cy, order(cy, "Grille", 1), ahead_of: 1)
+    agree(bo, id)
+    for number in [2, 3] { set_need_by(bo, number, 31) }
+    since = checkpoint_after_mail()
+    bo.send(Server.answers.decline(id, ""))
+    for name in ["admin", "ann", "bo", "cy"] { expect news(name, since).is_empty() }
+
+    set_need_by(bo, 3, 3)
+    expect news("bo", since) == ["cy (cy@example.com) asks to go ahead with Grille."]
+    agree(ann, id)
+    expect numbers(cy) == [1, 2, 3, 4]
+    agree(bo, id)
+    expect numbers(cy) == [4, 1, 2, 3] and finishes(cy) == [1, 2, 3, 4]
   })
 }
