@@ -4,6 +4,7 @@ import calls
 import server/backend { User }
 import server/private_rows { Private }
 import ../share/roles { Role }
+import ../share/standing { Standing }
 import ./outlook { Outlook }
 import ./records { Job, Remark, Request, Stage }
 import ./state { State }
@@ -126,50 +127,36 @@ pub fn request(db: State, user: User, id: Str, action: RequestAction) -> Request
 
   saved = db.requests.get(id) else fail unknown_request
   if not may_see(user, saved) { fail unknown_request }
-  if request_refusal(user, saved, action) is some(reason) { fail calls.forbidden(reason) }
+  if request_refusal(action, standing(user, saved)) is some(reason) { fail calls.forbidden(reason) }
   saved
 }
 
 pub const unknown_request = calls.not_found("There's no such request, or it doesn't involve you.")
 
-pub fn request_refusal(user: User, saved: Request, action: RequestAction) -> Str? {
-  standing = if saved.awaited().has(user.id) {
-    Standing.awaited
-  } else if saved.consents.any(consent => consent.owner_id == user.id) {
-    Standing.agreed
-  } else {
-    Standing.unaffected
+pub fn standing(user: User, saved: Request) -> Standing {
+  if not saved.is_open() { return :ended }
+  is_awaited = saved.awaited().has(user.id)
+  if saved.asker_id == user.id {
+    if saved.is_held { return :held }
+    return if is_awaited { :costs_more } else { :asking }
   }
 
-  who_may_answer(
-    action,
-    is_open: saved.is_open(),
-    is_asker: saved.asker_id == user.id,
-    standing: standing,
-  )
+  if is_awaited { return :asked }
+  if not saved.consents.any(consent => consent.owner_id == user.id) { return :unaffected }
+  if saved.setbacks_for(user.id).is_empty() { :agreed_but_unhurt } else { :agreed }
 }
 
-// Someone has `agreed` for as long as their yes is saved, even while the move wouldn't hurt them.
-type Standing = awaited | agreed | unaffected
-
-// The asker is awaited once the move would cost their other parts more than they were shown, or
-// once new figures have left nobody else to ask.
-table who_may_answer(
-  action: RequestAction,
-  is_open: Bool,
-  is_asker: Bool,
-  standing: Standing,
-) -> Str? {
-  :read     | _     | _    | _           => none
-  _         | false | _    | _           => "This request has already ended."
-  :withdraw | _     | true | _           => none
-  :withdraw | _     | _    | _           => "That isn't your request."
-  :agree    | _     | _    | :awaited    => none
-  :agree    | _     | true | _           => "You can't answer your own request while it's waiting for a colleague."
-  _         | _     | true | _           => "You can't answer your own request."
-  _         | _     | _    | :unaffected => "This move wouldn't make any part of yours late, so it doesn't need your answer."
-  :agree    | _     | _    | :agreed     => "You've already agreed."
-  _         | _     | _    | _           => none
+pub table request_refusal(action: RequestAction, standing: Standing) -> Str? {
+  :read     | _                               => none
+  _         | :ended                          => "This request has already ended."
+  :withdraw | :asking or :held or :costs_more => none
+  :withdraw | _                               => "That isn't your request."
+  :agree    | :held or :costs_more or :asked  => none
+  :agree    | :asking                         => "You can't answer your own request while it's waiting for a colleague."
+  :agree    | :agreed or :agreed_but_unhurt   => "You've already agreed."
+  _         | :asking or :held or :costs_more => "You can't answer your own request."
+  _         | :unaffected                     => "This move wouldn't make any part of yours late, so it doesn't need your answer."
+  _         | _                               => none
 }
 
 // The ids of the open requests that `user` may see, oldest first.

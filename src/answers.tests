@@ -72,7 +72,7 @@ test "a colleague who is passed but stays on time isn't shown the request" {
     Shop { ann, bo, cy, .. } = open_shop()
     _ = (order(ann, "Grille", 1), order(bo, "Grille", 3), order(cy, "Grille", 1))
     id = ask(cy, 3, ahead_of: 1)
-    expect ann.send(Server.requests.open()).map(it => it.needs_my_answer) == [true]
+    expect ann.send(Server.requests.open()).map(it => it.standing.needs_answer()) == [true]
     for outsider in [copy bo, joined("di")] {
       expect outsider.send(Server.requests.open()).is_empty()
       expect outsider.send(Server.requests.show(id)) fails e and e.kind is :not_found

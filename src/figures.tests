@@ -94,7 +94,7 @@ test "a block that leaves nobody to ask holds the request, until it's lifted" {
     (Shop { lead, cy, .. }, id) = half_agreed(by: :ann)
     block(lead, 2, 8)
     expect numbers(cy) == [1, 2, 3, 4] and finishes(cy) == [1, 8, 2, 3]
-    expect summary(cy, id).is_held and summary(cy, id).waiting_for == ["cy"]
+    expect summary(cy, id).standing is :held and summary(cy, id).waiting_for == ["cy"]
     lift(lead, 2)
     expect numbers(cy) == [1, 2, 3, 4] and summary(cy, id).waiting_for == ["bo"]
 

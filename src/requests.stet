@@ -2,6 +2,7 @@
 import calls { CallError }
 import server/backend { User }
 import ../share/setback { Setback }
+import ../share/standing { Standing }
 import ./access { is_involved, unknown_request }
 import ./account
 import ./records { RemarkKind, Request }
@@ -18,8 +19,7 @@ pub data Summary {
   asked_at: Moment,
   outcome: Outcome,
   waiting_for: List<Text>,  // names
-  needs_my_answer: Bool,
-  is_held: Bool,  // New figures have left nobody to ask but the asker.
+  standing: Standing,       // the user's own
 }
 
 // `own` is for the asker's other jobs, unless they need the asker's consent again.
@@ -42,7 +42,6 @@ pub data RequestDetails {
   gain: Setback,
   affected: List<Affected>,
   conversation: List<Said>,
-  may_decline: Bool,
   may_withdraw: Bool,
 }
 
@@ -66,13 +65,13 @@ export query show(user: User, db: State, id: Text) -> RequestDetails {
   claim if not is_involved(db, user, id) { fails CallError(refusal) and refusal == unknown_request }
 
   request = access.request(db, user, id, :read)
+  brief = summary(db, user, id)
   RequestDetails {
-    summary: summary(db, user, id),
+    summary: brief,
     gain: request.gain,
     affected: request.setbacks.map(setback => affected(db, user, request, setback)),
     conversation: conversation(db, user, id),
-    may_decline: access.request_refusal(user, request, :decline) is none,
-    may_withdraw: access.request_refusal(user, request, :withdraw) is none,
+    may_withdraw: access.request_refusal(:withdraw, brief.standing) is none,
   }
 }
 
@@ -100,8 +99,7 @@ fn summary(db: State, user: User, id: Str) -> Summary {
       :blocked => :blocked
     },
     waiting_for: request.awaited().map(person_id => account.name_of(db, person_id)),
-    needs_my_answer: access.request_refusal(user, request, :agree) is none,
-    is_held: request.is_open() and request.is_held,
+    standing: access.standing(user, request),
   }
 }
 

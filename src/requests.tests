@@ -417,7 +417,7 @@ fn Twins.compare_requests(self) {
   for index, request in @model.requests {
     shown = @client(:lead).send(Server.requests.show(@request_ids[index]))
     expect shown.summary.outcome == outcome_of(request)
-    expect shown.summary.is_held == (request.ending is :open and request.waits_for_asker)
+    expect shown.summary.standing == plain_standing(request, :lead)
     expect shown.affected.map(it => (it.setback, it.answer))
       == request.delays.map(delay => (@setback(delay), plain_answer(request, delay)))
     if request.ending is :open {
@@ -429,7 +429,7 @@ fn Twins.compare_requests(self) {
 
   for person in Person.all {
     client = @client(person)
-    var open = List<(Text, Bool)>(), ended = List<Text>()
+    var open = List<(Text, Standing, Bool)>(), ended = List<Text>()
     for index, request in @model.requests {
       id = @request_ids[index]
       who_asked = Server.requests.asker_address(id)
@@ -439,10 +439,15 @@ fn Twins.compare_requests(self) {
       }
 
       expect client.send(who_asked) == address(request.asker)
-      if request.ending is :open { open.push((id, request.awaits(person))) } else { ended.push(id) }
+      if request.ending is :open {
+        open.push((id, plain_standing(request, person), request.awaits(person)))
+      } else {
+        ended.push(id)
+      }
     }
 
-    expect client.send(Server.requests.open()).map(it => (it.id, it.needs_my_answer)) == open
+    listed = client.send(Server.requests.open())
+    expect listed.map(it => (it.id, it.standing, it.standing.needs_answer())) == open
     expect client.send(Server.requests.ended()).map(it => it.id) == ended.reversed()
   }
 }
@@ -540,4 +545,21 @@ fn plain_answer(request: PlainRequest, delay: Delay) -> Answer {
   if delay.owner == request.asker and not lacks_consent { return :own }
   if request.ending == :declined(delay.owner) { return :declined }
   if request.has_consent_for(delay) { :agreed } else { :awaited }
+}
+
+fn plain_standing(request: PlainRequest, person: Person) -> Standing {
+  is_hurt = request.delays.any(delay => delay.owner == person)
+  has_agreed = request.agreed.any(delay => delay.owner == person)
+  if request.ending is not :open { return :ended }
+  if person == request.asker {
+    if request.waits_for_asker { return :held }
+    return if request.awaits(person) { :costs_more } else { :asking }
+  }
+
+  match (is_hurt, has_agreed) {
+    (true, false) => :asked
+    (true, true) => :agreed
+    (false, true) => :agreed_but_unhurt
+    (false, false) => :unaffected
+  }
 }

@@ -2,6 +2,7 @@
 import calls { CallError }
 import test_tabs { css }
 import server/scenarios { TestClient }
+import ../share/standing { Standing }
 import ./answers
 import ./main { play }
 import ./shop {
@@ -9,8 +10,6 @@ import ./shop {
 }
 
 with scenarios
-
-type Standing = asking | held | costs_more | asked | agreed | agreed_but_unhurt | unaffected | ended
 
 // Returns someone who stands there, and the request's id.
 fn someone_who_is(standing: Standing) -> (TestClient, Text) {

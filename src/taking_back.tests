@@ -64,7 +64,7 @@ test "only Bo takes back his yes to a held request, which stays held through a r
     bo.send(Server.answers.decline(id, ""))
     kill()
     start([])
-    expect summary(cy, id).is_held and numbers(cy) == [1, 2, 3]
+    expect summary(cy, id).standing is :held and numbers(cy) == [1, 2, 3]
     set_daily_hours(lead, 8)
     expect summary(cy, id).waiting_for == ["ann", "bo"]
   })

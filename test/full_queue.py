@@ -125,7 +125,7 @@ def block(lead, job, days):
 
 
 def held_requests(ann):
-    return [it["id"] for it in ann.call("requests/open") if it["is_held"]]
+    return [it["id"] for it in ann.call("requests/open") if it["standing"] == "held"]
 
 
 def open_shop():

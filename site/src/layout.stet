@@ -35,7 +35,10 @@ pub view Shell(children: view()) in Layout {
   <div class="shell">
     <header>
       <a class="brand" href="/"><Icon name={icons.fan}/>"May I Go Ahead"</a>
-      <Navigation is_lead={@me.is_lead} to_answer={@open_requests.count(it => it.needs_my_answer)}/>
+      <Navigation
+        is_lead={@me.is_lead}
+        to_answer={@open_requests.count(it => it.standing.needs_answer())}
+      />
       <div class="row">
         <a class="me" href="/account" aria-label="Your account">
           <Avatar name={@me.name}/>

@@ -32,7 +32,7 @@ view QueueScreen() at "/" in Shell {
         </button>
       </div>
     </header>
-    for request in @open_requests if request.needs_my_answer { <Asking request={request}/> }
+    for request in @open_requests if request.standing.needs_answer() { <Asking request={request}/> }
     if @jobs.first_where(job => job.is_next) is some(next) and next.blocked_until is some(day) {
       <p class="alert waiting-for">
         <span>
@@ -57,15 +57,15 @@ view QueueScreen() at "/" in Shell {
 
 view Asking(request: Summary) {
   <div class="alert warning asking">
-    if request.is_held {
-      <span>"{held_news} Do you still want to move up your {request.title}?"</span>
-    } else if request.is_mine {
-      <span>"Moving up your {request.title} would now cost your other parts more."</span>
-    } else {
-      <span>"{request.asker} asks to go ahead with {request.title}."</span>
-    }
+    <span>
+      match request.standing {
+        :held => "{held_news} Do you still want to move up your {request.title}?"
+        :costs_more => "Moving up your {request.title} would now cost your other parts more."
+        else => "{request.asker} asks to go ahead with {request.title}."
+      }
+    </span>
     <a class="button small" href="/requests/{request.id}">
-      if request.is_held { "See the new dates" } else { "See what it costs you" }
+      if request.standing is :held { "See the new dates" } else { "See what it costs you" }
     </a>
   </div>
 }

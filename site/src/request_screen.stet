@@ -28,7 +28,7 @@ view RequestScreen(id: Text) at "/requests/{id}" in Shell {
             <bdi>{@summary.asker}</bdi> " ({@address}) asked to move up {@summary.title}"
           }
         </h1>
-        <p class="standing">{standing(@summary)}</p>
+        <p class="standing">{status_line(@summary)}</p>
       </hgroup>
       if @request.may_withdraw { <WithdrawButton id={id}/> }
     </header>
@@ -53,7 +53,7 @@ view RequestScreen(id: Text) at "/requests/{id}" in Shell {
         if @request.affected.is_empty() { <p class="empty">"Nobody's part is made late."</p> }
       </div>
       <aside class="stack">
-        if @request.may_decline or @summary.needs_my_answer { <AnswerForm request={@request}/> }
+        if prompt_for(@summary) is some(prompt) { <AnswerForm request={@request} prompt={prompt}/> }
         <h2>"So far"</h2>
         <ul class="conversation">
           for said in @request.conversation { <SaidLine said={said}/> }
@@ -70,10 +70,10 @@ pub fn headline(summary: Summary) -> Text {
 
 pub const held_news = "The shop's figures have changed, and nobody is left to ask."
 
-pub fn standing(summary: Summary) -> Text {
+pub fn status_line(summary: Summary) -> Text {
   match summary.outcome {
-    :open if summary.is_held and summary.is_mine => "{held_news} Waiting for your answer."
-    :open if summary.needs_my_answer => "Waiting for your answer."
+    :open if summary.standing is :held => "{held_news} Waiting for your answer."
+    :open if summary.standing.needs_answer() => "Waiting for your answer."
     :open => "Waiting for {locale.list(summary.waiting_for)}."
     :moved => "The job has moved up."
     :declined => "The answer was no, so the job kept its place."
@@ -123,39 +123,50 @@ view AffectedCard(affected: Affected, is_open: Bool) {
   </div>
 }
 
-view AnswerForm(request: RequestDetails) {
+// The words on the answer form. Without a `no_label`, it has no button for a no.
+data Prompt { heading: Text, advice: Text, no_label: Text? = none }
+
+// This is none for someone who has nothing to answer or take back.
+fn prompt_for(summary: Summary) -> Prompt? {
+  match summary.standing {
+    :asking | :unaffected | :ended => none
+    :held => Prompt {
+      heading: "Do you still want to go ahead?",
+      advice: "Your job stays put until you say yes. A move can't be undone, so if these dates look wrong, ask the shop lead first.",
+    }
+    :costs_more => Prompt {
+      heading: "Do you still want to go ahead?",
+      advice: "The move would now cost your other parts more than you were shown. If that's too much, withdraw the request.",
+    }
+    :asked => Prompt {
+      heading: "May {summary.asker} go ahead?",
+      advice: "You'd only be agreeing to these dates. If your delay grows before the job moves, you'll be asked again.",
+      no_label: "No, I can't wait",
+    }
+    :agreed => Prompt {
+      heading: "You've agreed",
+      advice: "You can change your mind until the job has moved.",
+      no_label: "No, I can't wait",
+    }
+    :agreed_but_unhurt => Prompt {
+      heading: "You've agreed",
+      advice: "The move wouldn't make any part of yours late now, but your yes would count if that changed. You can change your mind until the job has moved.",
+      no_label: "Take back my yes",
+    }
+  }
+}
+
+view AnswerForm(request: RequestDetails, prompt: Prompt) {
   live id = request.summary.id
   live decision = calls.deciding_on(request.affected.filter(it => it.is_mine).map(it => it.setback))
-  live is_hurt = request.affected.any(it => it.is_mine)
   var words = ""
 
   <div class="card stack answer-form">
-    if request.summary.is_mine {
-      <h2>"Do you still want to go ahead?"</h2>
-      <p class="muted">
-        if request.summary.is_held {
-          "Your job stays put until you say yes. A move can't be undone, so if these dates look wrong, ask the shop lead first."
-        } else {
-          "The move would now cost your other parts more than you were shown. If that's too much, withdraw the request."
-        }
-      </p>
-    } else if request.summary.needs_my_answer {
-      <h2>"May {request.summary.asker} go ahead?"</h2>
-      <p class="muted">
-        "You'd only be agreeing to these dates. If your delay grows before the job moves, you'll be asked again."
-      </p>
-    } else {
-      <h2>"You've agreed"</h2>
-      <p class="muted">
-        if not @is_hurt {
-          "The move wouldn't make any part of yours late now, but your yes would count if that changed. "
-        }
-        "You can change your mind until the job has moved."
-      </p>
-    }
+    <h2>{prompt.heading}</h2>
+    <p class="muted">{prompt.advice}</p>
     <label>"Add a word (optional)" <textarea maxlength="500" value={edit @words}></textarea></label>
     <div class="row">
-      if request.summary.needs_my_answer {
+      if request.summary.standing.needs_answer() {
         <button
           class="primary"
           on.click={
@@ -166,10 +177,8 @@ view AnswerForm(request: RequestDetails) {
           "Yes, go ahead"
         </button>
       }
-      if request.may_decline {
-        <button on.click={await Server.answers.decline(@id, @words)}>
-          if @is_hurt { "No, I can't wait" } else { "Take back my yes" }
-        </button>
+      if prompt.no_label is some(label) {
+        <button on.click={await Server.answers.decline(@id, @words)}>{label}</button>
       }
     </div>
   </div>

@@ -3,7 +3,7 @@ import avatar { Avatar }
 import widgets/relative_time { RelativeTime }
 import ../../src/requests { Outcome, Summary }
 import ./layout { Shell }
-import ./request_screen { headline, standing }
+import ./request_screen { headline, status_line }
 
 view RequestsScreen() at "/requests" in Shell {
   live open = await Server.requests.open()
@@ -19,8 +19,8 @@ view RequestsScreen() at "/requests" in Shell {
         "None yet. If a part of yours is running late, choose Move up beside it in the queue."
       </p>
     }
-    <Group title="For you to answer" listed={@open.filter(it => it.needs_my_answer)}/>
-    <Group title="Waiting for others" listed={@open.filter(it => not it.needs_my_answer)}/>
+    <Group title="For you to answer" listed={@open.filter(it => it.standing.needs_answer())}/>
+    <Group title="Waiting for others" listed={@open.filter(it => not it.standing.needs_answer())}/>
     <Group title="Recently ended" listed={@ended}/>
   </main>
 }
@@ -36,7 +36,7 @@ view Group(title: Str, listed: List<Summary>) {
             <div>
               <a class="job-title" href="/requests/{summary.id}">{headline(summary)}</a>
               <small>
-                <RelativeTime at={summary.asked_at} is_past={true}/> ". {standing(summary)}"
+                <RelativeTime at={summary.asked_at} is_past={true}/> ". {status_line(summary)}"
               </small>
             </div>
             <OutcomeBadge outcome={summary.outcome}/>
