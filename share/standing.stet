@@ -2,10 +2,9 @@
 // refusals and the screens go by it.
 pub type Standing =
   // The asker
-  | asking  // is waiting for colleagues
-  | held    // has to say yes, as new figures have left nobody else to ask
-  // has to say yes, as the move would cost their other parts more than they were shown
-  | costs_more
+  | asking      // is waiting for colleagues
+  | held        // has to say yes, as new figures have left nobody else to ask
+  | costs_more  // has to say yes, as the move would now cost their other parts more
 
   // Anyone else
   | asked              // has to answer

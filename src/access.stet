@@ -103,7 +103,7 @@ table when_in_turn(action: JobAction, is_blocked: Bool, is_next: Bool, is_first:
 
 // ## Requests
 
-pub type RequestAction = read | agree | decline | withdraw
+pub type RequestAction = read | agree | withhold_consent | withdraw
 
 pub fn may_see(user: User, saved: Request) -> Bool {
   is_lead(user) or saved.asker_id == user.id or saved.shown_to.has(user.id)
@@ -120,7 +120,7 @@ pub fn request(db: State, user: User, id: Str, action: RequestAction) -> Request
   claim if succeeds { db.requests.row(id) == result and may_see(user, result) }
   claim if not is_involved(db, user, id) { fails refusal and refusal == unknown_request }
   claim if is_involved(db, user, id) and action is :read { succeeds }
-  claim if succeeds and action is :decline {
+  claim if succeeds and action is :withhold_consent {
     (any setback in result.setbacks { setback.owner_id == user.id })
       or any consent in result.consents { consent.owner_id == user.id }
   }

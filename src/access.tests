@@ -140,7 +140,7 @@ test "a colleague who isn't asked can't tell that someone has taken back a yes" 
     _ = worlds.secretly(
       owner: shop.ann,
       outsiders: [copy shop.bo, anonymous()],
-      () => shop.ann.post_call(Server.answers.decline(id, "")),
+      () => shop.ann.post_call(Server.answers.withhold_consent(id, "")),
     )
     try_answers(shop.bo, id)
     try_writes(shop.bo)
@@ -153,14 +153,14 @@ fn take_turn(shop: Shop, id: Str, turn: Turn) -> Reply {
       person = if turn is :ann_agrees { shop.ann } else { shop.lead }
       person.post_call(Server.answers.agree(id, Seen.of(own_setbacks(person, id)), ""))
     }
-    :ann_declines => shop.ann.post_call(Server.answers.decline(id, ""))
+    :ann_declines => shop.ann.post_call(Server.answers.withhold_consent(id, ""))
     :cy_withdraws => shop.cy.post_call(Server.answers.withdraw(id))
   }
 }
 
 fn try_answers(outsider: TestClient, id: Str) {
   _ = outsider.post_call(Server.answers.agree(id, Seen.of([]), ""))
-  _ = outsider.post_call(Server.answers.decline(id, ""))
+  _ = outsider.post_call(Server.answers.withhold_consent(id, ""))
   _ = outsider.post_call(Server.answers.withdraw(id))
 }
 
@@ -217,7 +217,9 @@ fn use_the_shop(lead: TestClient, user: TestClient, colleague: TestClient) {
   block(lead, own, 8)
   lift(lead, own)
   user.send(Server.answers.withdraw(ask(user, own, ahead_of: theirs)))
-  colleague.send(Server.answers.decline(ask(user, own, ahead_of: theirs), "Not this time."))
+  colleague.send(
+    Server.answers.withhold_consent(ask(user, own, ahead_of: theirs), "Not this time.")
+  )
   agree(colleague, ask(user, own, ahead_of: theirs))
   _ = ask(colleague, theirs, ahead_of: own)
 

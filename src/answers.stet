@@ -1,4 +1,5 @@
-// Answering a request to move up, or taking one back. review.stet then moves the job if it may.
+// Saying yes or no to a request to move up, taking back a yes, and withdrawing the request.
+// review.stet then moves the job if it may.
 import calls { CallError, Seen }
 import server/backend { Tx, User }
 import ../share/setback { Setback }
@@ -41,9 +42,9 @@ export mutation agree(
   db.add_remark(id, Remark { at: tx.now, person_id: user.id, kind: :agreed, words })
 }
 
-// Someone who has agreed can still do this, until the job has moved. If the move wouldn't hurt them
-// now, it only takes back their yes.
-export mutation decline(user: User, edit db: State, edit tx: Tx, id: Text, words: Note) {
+// Declines the request, or just takes back the caller's yes if the move wouldn't hurt them. It's
+// one call, since which of those it is may have changed since their screen was drawn.
+export mutation withhold_consent(user: User, edit db: State, edit tx: Tx, id: Text, words: Note) {
   claim if not is_involved(old db, user, id) {
     fails CallError(refusal) and refusal == unknown_request
   }
@@ -68,22 +69,28 @@ export mutation decline(user: User, edit db: State, edit tx: Tx, id: Text, words
       }
   }
 
-  var request = access.request(db, user, id, :decline)
-  if not request.would_hurt(user.id) {
-    request.consents.retain(consent => consent.owner_id != user.id)
-
-    // If they're asked again, it won't be because their delay has grown.
-    request.lapsed.retain(consent => consent.owner_id != user.id)
-    db.requests.put(id, request)
-    db.add_remark(id, Remark { at: tx.now, person_id: user.id, kind: :took_back, words })
-    return
+  request = access.request(db, user, id, :withhold_consent)
+  if access.standing(user, request) is :agreed_but_unhurt {
+    take_back_yes(edit db, tx, id, request, user.id, words)
+  } else {
+    decline(edit db, edit tx, id, request, user.id, words)
   }
+}
 
-  db.requests.put(id, Request { ..request, status: :declined(user.id) })
-  db.add_remark(id, Remark { at: tx.now, person_id: user.id, kind: :declined, words })
+fn decline(edit db: State, edit tx: Tx, id: Str, request: Request, person_id: Str, words: Str) {
+  db.requests.put(id, Request { ..request, status: :declined(person_id) })
+  db.add_remark(id, Remark { at: tx.now, person_id, kind: :declined, words })
 
-  news = "{account.name_of(db, user.id)} said no to moving up your {db.title_of(request.job)}"
+  news = "{account.name_of(db, person_id)} said no to moving up your {db.title_of(request.job)}"
   notices.tell(edit tx, request.asker_id, news, :request(id))
+}
+
+// Their lapsed consents go too: if they're asked again, it won't be because their delay has grown.
+fn take_back_yes(edit db: State, tx: Tx, id: Str, request: Request, person_id: Str, words: Str) {
+  consents = request.consents.filter(consent => consent.owner_id != person_id)
+  lapsed = request.lapsed.filter(consent => consent.owner_id != person_id)
+  db.requests.put(id, Request { ..request, consents, lapsed })
+  db.add_remark(id, Remark { at: tx.now, person_id, kind: :took_back, words })
 }
 
 export mutation withdraw(user: User, edit db: State, edit tx: Tx, id: Text) {

@@ -22,7 +22,7 @@ test "a job moves when the last of those it would make late agrees" {
     expect agree(shop.bo, id) fails e and e.message == "You've already agreed."
     agree(shop.ann, id)
     expect summary(shop.cy, id).outcome is :moved and numbers(shop.cy) == [4, 1, 2, 3]
-    expect shop.ann.send(Server.answers.decline(id, "")) fails e
+    expect shop.ann.send(Server.answers.withhold_consent(id, "")) fails e
       and e.message == "This request has already ended."
   })
 }
@@ -32,7 +32,7 @@ test "one refusal ends a request, even from someone who had agreed" {
     shop = open_shop()
     id = rush_request(shop)
     agree(shop.bo, id)
-    shop.bo.send(Server.answers.decline(id, "On second thoughts, no."))
+    shop.bo.send(Server.answers.withhold_consent(id, "On second thoughts, no."))
     expect agree(shop.ann, id) fails e and e.message == "This request has already ended."
     expect summary(shop.cy, id).outcome is :declined and numbers(shop.cy) == [1, 2, 3, 4]
 
@@ -52,7 +52,8 @@ test "only the asker withdraws a request, and only those it would hurt answer it
     ] {
       expect person.send(Server.answers.agree(id, anns_dates, "")) fails e
         and e.message.contains(refusal)
-      expect person.send(Server.answers.decline(id, "")) fails e and e.message.contains(refusal)
+      expect person.send(Server.answers.withhold_consent(id, "")) fails e
+        and e.message.contains(refusal)
     }
 
     expect shop.bo.send(Server.answers.agree(id, anns_dates, "")) fails e
@@ -76,7 +77,7 @@ test "a colleague who is passed but stays on time isn't shown the request" {
     for outsider in [copy bo, joined("di")] {
       expect outsider.send(Server.requests.open()).is_empty()
       expect outsider.send(Server.requests.show(id)) fails e and e.kind is :not_found
-      expect outsider.send(Server.answers.decline(id, "")) fails e and e.kind is :not_found
+      expect outsider.send(Server.answers.withhold_consent(id, "")) fails e and e.kind is :not_found
     }
 
     agree(ann, id)
@@ -206,7 +207,7 @@ test "an asker whose own delay has grown is asked, and goes ahead" with test_tab
     expect summary(cy, id).waiting_for == ["ann"]
     estimate(lead, 3, 16)
     agree(ann, id)
-    expect cy.send(Server.answers.decline(id, "")) fails e and e.kind is :forbidden
+    expect cy.send(Server.answers.withhold_consent(id, "")) fails e and e.kind is :forbidden
 
     tab = cy.open_tab("/")
     expect tab.is_visible("Moving up your Grille would now cost your other parts more.")

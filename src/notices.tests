@@ -102,7 +102,7 @@ test "the asker hears of a refusal" {
   play(() => {
     shop = open_shop()
     since = checkpoint()
-    shop.ann.send(Server.answers.decline(rush_request(shop), "Sorry."))
+    shop.ann.send(Server.answers.withhold_consent(rush_request(shop), "Sorry."))
     expect news("cy", since) == ["ann said no to moving up your Grille."]
   })
 }

@@ -62,7 +62,7 @@ test "the line and its link outlast both jobs, and a restart" with test_tabs {
 test "a refusal, an estimate, a block and a start leave no such line" {
   play(() => {
     (Shop { lead, bo, .. }, id) = half_agreed(by: :ann)
-    bo.send(Server.answers.decline(id, ""))
+    bo.send(Server.answers.withhold_consent(id, ""))
     estimate(lead, 1, 16)
     block(lead, 1, 8)
     lead.send(Server.bench.start(2))

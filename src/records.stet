@@ -109,10 +109,6 @@ pub fn Request.setbacks_for(self, person_id: Str) -> List<Setback> {
   @setbacks.filter(setback => setback.owner_id == person_id)
 }
 
-pub fn Request.would_hurt(self, person_id: Str) -> Bool {
-  @setbacks.any(setback => setback.owner_id == person_id)
-}
-
 // The ids of the people whose answers it's waiting for.
 pub fn Request.awaited(self) -> List<Text> {
   claim every id: Text {

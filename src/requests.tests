@@ -378,7 +378,7 @@ fn Twins.answer(edit self, step: Step, by: Person?, pick: Int) {
       own = request.delays.filter(it => it.owner == person).map(it => @setback(it))
       client.send(Server.answers.agree(id, Seen.of(own), ""))
     }
-    :decline(_, _) | :take_back(_) => client.send(Server.answers.decline(id, ""))
+    :decline(_, _) | :take_back(_) => client.send(Server.answers.withhold_consent(id, ""))
     else => client.send(Server.answers.withdraw(id))
   })
 

@@ -87,7 +87,7 @@ test "someone who is newly hurt is asked too, and someone who no longer is isn't
     expect summary(shop.cy, id).waiting_for == ["ann", "Admin"]
     set_need_by(shop.ann, 1, 2)
     expect summary(shop.ann, id).waiting_for == ["Admin"]
-    expect shop.ann.send(Server.answers.decline(id, "")) fails e and e.kind is :forbidden
+    expect shop.ann.send(Server.answers.withhold_consent(id, "")) fails e and e.kind is :forbidden
   })
 }
 

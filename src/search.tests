@@ -41,7 +41,9 @@ fn set_up(name: Str) -> Customer {
   agree(lead, ask(user, users_job, ahead_of: leads_job))
   agree(user, ask(lead, leads_job, ahead_of: users_job))
   user.send(Server.answers.withdraw(ask(user, users_job, ahead_of: leads_job)))
-  lead.send(Server.answers.decline(ask(user, users_job, ahead_of: leads_job), "Not this time."))
+  lead.send(
+    Server.answers.withhold_consent(ask(user, users_job, ahead_of: leads_job), "Not this time.")
+  )
 
   for day in [2, 1] { set_need_by(user, users_job, day) }
   there_and_back(

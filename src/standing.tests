@@ -131,7 +131,7 @@ test "each answer is accepted or refused by where someone stands" {
     (person, id) = someone_who_is(standing)
     expect refusal(standing, reply) == refusal_of(() => match reply {
       :yes => agree(person, id)
-      :no => person.send(Server.answers.decline(id, ""))
+      :no => person.send(Server.answers.withhold_consent(id, ""))
       :withdraw => person.send(Server.answers.withdraw(id))
     })
   })

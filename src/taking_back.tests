@@ -43,7 +43,7 @@ test "taking back a yes only stops a move that would hurt" {
     (Shop { ann, bo, cy, .. }, id) = half_agreed(by: :bo, asking: short_rush_request)
     is_hurt = each(false, true)
     if not is_hurt { set_need_by(bo, 2, 31) }
-    bo.send(Server.answers.decline(id, ""))
+    bo.send(Server.answers.withhold_consent(id, ""))
     if is_hurt {
       expect summary(cy, id).outcome is :declined and numbers(cy) == [1, 2, 3]
     } else {
@@ -58,10 +58,10 @@ test "only Bo takes back his yes to a held request, which stays held through a r
     (Shop { lead, ann, bo, cy }, id) = half_agreed(by: :bo, asking: short_rush_request)
     set_daily_hours(lead, 80)
     for other in [copy ann, copy cy, copy lead] {
-      expect other.send(Server.answers.decline(id, "")) fails e and e.kind is :forbidden
+      expect other.send(Server.answers.withhold_consent(id, "")) fails e and e.kind is :forbidden
     }
 
-    bo.send(Server.answers.decline(id, ""))
+    bo.send(Server.answers.withhold_consent(id, ""))
     kill()
     start([])
     expect summary(cy, id).standing is :held and numbers(cy) == [1, 2, 3]
@@ -76,8 +76,8 @@ test "someone who took back their yes isn't told that an older one was outgrown"
     estimate(lead, 3, 16)
     agree(bo, id)
     set_need_by(bo, 2, 31)
-    bo.send(Server.answers.decline(id, ""))
-    expect bo.send(Server.answers.decline(id, "")) fails e and e.kind is :forbidden
+    bo.send(Server.answers.withhold_consent(id, ""))
+    expect bo.send(Server.answers.withhold_consent(id, "")) fails e and e.kind is :forbidden
 
     since = checkpoint_after_mail()
     set_need_by(bo, 2, 2)
@@ -92,7 +92,11 @@ test "if taking back a yes races with the correction, that yes doesn't count eit
     set_daily_hours(lead, 12)
     correction = Server.capacity.set_week(Edit.of(Week { daily_hours: 12 }, Week {}))
     _ = simulate(only: [], () => tasks.map_index(2, i => {
-      if i == 0 { bo.send(Server.answers.decline(id, "")) } else { _ = lead.send(correction) }
+      if i == 0 {
+        bo.send(Server.answers.withhold_consent(id, ""))
+      } else {
+        _ = lead.send(correction)
+      }
     }))
 
     standing = (summary(cy, id).outcome, summary(cy, id).waiting_for)
@@ -110,7 +114,7 @@ test "someone who took back a yes for two parts is asked afresh when one of them
     agree(bo, id)
     for number in [2, 3] { set_need_by(bo, number, 31) }
     since = checkpoint_after_mail()
-    bo.send(Server.answers.decline(id, ""))
+    bo.send(Server.answers.withhold_consent(id, ""))
     for name in ["admin", "ann", "bo", "cy"] { expect news(name, since).is_empty() }
 
     set_need_by(bo, 3, 3)

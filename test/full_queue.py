@@ -208,7 +208,9 @@ try:
     # On this figure the whole queue is made in a day, so no request has anybody left to ask.
     print(f"a slip took {seconds_for(lambda: set_part_hours(lead, 0.01)):.2f} s")
     assert held_requests(ann) == requests[:-1]
-    taking_back = seconds_for(lambda: lead.call("answers/decline", id=requests[0], words="w" * 500))
+    taking_back = seconds_for(
+        lambda: lead.call("answers/withhold_consent", id=requests[0], words="w" * 500)
+    )
     print(f"taking back a yes took {taking_back:.2f} s")
     print(f"the asker's yes took {seconds_for(lambda: agree(ann, requests[-2])):.2f} s")
     print(f"the correction took {seconds_for(lambda: set_part_hours(lead, 13)):.2f} s")

@@ -178,7 +178,7 @@ view AnswerForm(request: RequestDetails, prompt: Prompt) {
         </button>
       }
       if prompt.no_label is some(label) {
-        <button on.click={await Server.answers.decline(@id, @words)}>{label}</button>
+        <button on.click={await Server.answers.withhold_consent(@id, @words)}>{label}</button>
       }
     </div>
   </div>
