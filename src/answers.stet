@@ -4,9 +4,8 @@ import calls { CallError, Seen }
 import server/backend { Tx, User }
 import ../share/setback { Setback }
 import ./access { is_involved, unknown_request }
-import ./account
-import ./notices
 import ./records { Note, Remark, Request }
+import ./request_mail
 import ./state { State }
 
 // `seen` is what the person was told that the move would do to their parts.
@@ -78,11 +77,10 @@ export mutation withhold_consent(user: User, edit db: State, edit tx: Tx, id: Te
 }
 
 fn decline(edit db: State, edit tx: Tx, id: Str, request: Request, person_id: Str, words: Str) {
-  db.requests.put(id, Request { ..request, status: :declined(person_id) })
+  declined = Request { ..request, status: :declined(person_id) }
+  db.requests.put(id, declined)
   db.add_remark(id, Remark { at: tx.now, person_id, kind: :declined, words })
-
-  news = "{account.name_of(db, person_id)} said no to moving up your {db.title_of(request.job)}"
-  notices.tell(edit tx, request.asker_id, news, :request(id))
+  request_mail.tell_outcome(db, edit tx, id, declined)
 }
 
 // Their lapsed consents go too: if they're asked again, it won't be because their delay has grown.

@@ -2,18 +2,17 @@
 // mutation can forget it, and again each midnight, since dates also move as days pass.
 import server/jobs
 import server/saved_state { Tx }
-import ./account
 import ./basis { basis_of }
 import ./history_claims { are_recorded, is_recorded }
 import ./moves { Move }
-import ./notices
 import ./outlook { Outlook }
 import ./put_back
 import ./queue_claims {
   Grant, Trail, has_dates, has_sound_queue, is_asked_for, is_granted, moves_fairly,
 }
-import ./records { Remark, Request, owners_of }
+import ./records { Remark, RemarkKind, Request, Status, owners_of }
 import ./request_claims { are_followed_up, are_up_to_date, fits, holds_no_more, is_followed_up }
+import ./request_mail
 import ./request_rules { waits_just_for_consent }
 import ./review_proof { has_refreshed, is_reviewed, only_reviews, started_lead }
 import ./shop_time
@@ -144,9 +143,7 @@ fn grant(edit db: State, edit tx: Tx, id: Str, outlook: Outlook) -> Move {
   db.queue = move.apply(db.queue)
   db.requests.put(id, moved)
   db.add_remark(id, Remark { at: tx.now, person_id: request.asker_id, kind: :moved })
-
-  news = "Your {db.title_of(request.job)} has moved up the queue"
-  notices.tell(edit tx, request.asker_id, news, :request(id))
+  request_mail.tell_outcome(db, edit tx, id, moved)
   move
 }
 
@@ -202,9 +199,9 @@ fn refresh(edit db: State, edit tx: Tx, id: Str, outlook: Outlook) {
   }
 
   saved = open_request(db, id)
-  move = move_for(saved, outlook) else return end_as_overtaken(edit db, edit tx, id, saved)
+  move = move_for(saved, outlook) else return end(edit db, edit tx, id, saved, :overtaken)
   if outlook.slots[move.from].blocked_until is not none {
-    return end_as_blocked(edit db, edit tx, id, saved)
+    return end(edit db, edit tx, id, saved, :blocked)
   }
 
   request = refreshed(saved, move, outlook, shop_time.next_midnight(db.calendar, tx.now))
@@ -215,26 +212,23 @@ fn refresh(edit db: State, edit tx: Tx, id: Str, outlook: Outlook) {
   // A hold that begins or ends is a new question, even for an asker who was awaited already.
   were_awaited = if request.is_held == saved.is_held { saved.awaited() } else { [] }
   for person_id in request.awaited().filter(it => not were_awaited.has(it)) {
-    mail_question(db, edit tx, id, request, person_id)
+    request_mail.ask_for_answer(db, edit tx, id, request, person_id)
   }
 
   if request != saved { db.requests.put(id, request) }
 }
 
-fn end_as_overtaken(edit db: State, edit tx: Tx, id: Str, request: Request) {
-  db.requests.put(id, Request { ..request, status: :overtaken })
-  db.add_remark(id, Remark { at: tx.now, person_id: request.asker_id, kind: :overtaken })
-  if db.job(request.job).stage.is_in_queue() {
-    news = "The queue has moved on, so your request for {db.title_of(request.job)} has ended"
-    notices.tell(edit tx, request.asker_id, news, :request(id))
-  }
+// Why a request can end by itself without being granted.
+table Obstacle | status: Status | remark: RemarkKind {
+  overtaken    | :overtaken     | :overtaken
+  blocked      | :blocked       | :blocked
 }
 
-fn end_as_blocked(edit db: State, edit tx: Tx, id: Str, request: Request) {
-  db.requests.put(id, Request { ..request, status: :blocked })
-  db.add_remark(id, Remark { at: tx.now, person_id: request.asker_id, kind: :blocked })
-  news = "A blocked job can't move up, so your request for {db.title_of(request.job)} has ended"
-  notices.tell(edit tx, request.asker_id, news, :request(id))
+fn end(edit db: State, edit tx: Tx, id: Str, saved: Request, obstacle: Obstacle) {
+  ended = Request { ..saved, status: obstacle.status }
+  db.requests.put(id, ended)
+  db.add_remark(id, Remark { at: tx.now, person_id: saved.asker_id, kind: obstacle.remark })
+  request_mail.tell_outcome(db, edit tx, id, ended)
 }
 
 // A consent that's dropped is gone for good, even if the delay shrinks back.
@@ -280,25 +274,4 @@ fn refreshed(saved: Request, move: Move, outlook: Outlook, review_at: Moment) ->
   }
 
   request
-}
-
-// Anyone can take any name, so the mail's body gives the asker's address beside it.
-fn mail_question(db: State, edit tx: Tx, id: Str, request: Request, person_id: Str) {
-  (name, title) = (account.name_of(db, request.asker_id), db.title_of(request.job))
-  address = account.address_of(tx.members, request.asker_id)
-  subject = question(request, person_id, name, title)
-  body = question(request, person_id, "{name} ({address})", title)
-  notices.ask_for_answer(edit tx, person_id, subject, body, id)
-}
-
-fn question(request: Request, person_id: Str, asker: Str, title: Str) -> Text {
-  if request.is_held {
-    "The shop's figures have changed and nobody is left to ask, so moving up your {title} needs your answer"
-  } else if person_id == request.asker_id {
-    "Moving up your {title} would now cost your other parts more, so it needs your answer"
-  } else if request.lapsed.any(earlier => earlier.owner_id == person_id) {
-    "Your delay has grown, so {asker} asks again to go ahead with {title}"
-  } else {
-    "{asker} asks to go ahead with {title}"
-  }
 }
