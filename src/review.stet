@@ -1,20 +1,19 @@
 // Keeps the open requests in step with the queue. It runs at the end of every change, so no
-// mutation can forget it, and again each midnight, since dates also move as days pass.
+// mutation can forget it, and again each midnight, since dates also move as days pass. It saves
+// what decisions.stet decides, and request_mail.stet words its mail.
 import server/jobs
 import server/saved_state { Tx }
 import ./basis { basis_of }
+import ./decisions { is_ready, move_for }
 import ./history_claims { are_recorded, is_recorded }
 import ./moves { Move }
 import ./outlook { Outlook }
 import ./put_back
-import ./queue_claims {
-  Grant, Trail, has_dates, has_sound_queue, is_asked_for, is_granted, moves_fairly,
-}
+import ./queue_claims { Trail, has_sound_queue, is_granted, moves_fairly }
 import ./records { Remark, RemarkKind, Request, Status, owners_of }
-import ./request_claims { are_followed_up, are_up_to_date, fits, holds_no_more, is_followed_up }
+import ./request_claims { are_followed_up, are_up_to_date, holds_no_more }
 import ./request_mail
-import ./request_rules { waits_just_for_consent }
-import ./review_proof { has_refreshed, is_reviewed, only_reviews, started_lead }
+import ./review_proof { has_refreshed, none_is_ready, only_reviews, started_lead }
 import ./shop_time
 import ./state { State, database }
 
@@ -86,41 +85,7 @@ fn open_request(db: State, id: Str) -> Request {
   request
 }
 
-// The move that a request asks for as the queue stands, if there's still one to make.
-fn move_for(request: Request, outlook: Outlook) -> Move? {
-  claim if result is some(move) { is_asked_for(move, request, outlook.slots) }
-  claim every move: Move {
-    if is_asked_for(move, request, outlook.slots) { result == move }
-  }
-
-  from = try outlook.slots.find_where(
-    slot => slot.job == request.job and slot.owner_id == request.asker_id
-  )
-  to = try outlook.slots.find_where(slot => not slot.is_started and request.passing.has(slot.job))
-  if to < from { Move { from, to } } else { none }
-}
-
-fn is_ready(request: Request, outlook: Outlook) -> Bool {
-  move = move_for(request, outlook) else return false
-  not request.is_held and move.is_allowed(outlook.slots, outlook.runway, request.consents)
-}
-
-spec fn none_is_ready(db: State, ids: [Text], outlook: Outlook) -> Bool {
-  every id in ids {
-    db.requests.row(id) is some(saved) and not is_ready(saved, outlook)
-  }
-}
-
-fn with_dates(request: Request, move: Move, outlook: Outlook) -> Request {
-  claim has_dates(result, move, outlook)
-
-  Request {
-    ..request,
-    gain: move.effect(outlook.slots, outlook.runway, move.from),
-    setbacks: move.setbacks(outlook.slots, outlook.runway),
-  }
-}
-
+// Makes a ready request's move, and records it.
 fn grant(edit db: State, edit tx: Tx, id: Str, outlook: Outlook) -> Move {
   proved require basis_of(db, tx.now).gives(db.queue, outlook)
   proved require db.requests.row(id) is some(saved) and is_ready(saved, outlook)
@@ -137,7 +102,7 @@ fn grant(edit db: State, edit tx: Tx, id: Str, outlook: Outlook) -> Move {
   request = open_request(db, id)
   move = move_for(request, outlook) else panic("a request that's ready has a move")
   proof review_proof.slots_are_distinct(db, outlook, tx.now)
-  moved = granted(request, move, outlook)
+  moved = decisions.as_moved(request, move, outlook)
   put_back.record_move(edit db, tx, id, moved, move, outlook)
   prove basis_of(db, tx.now).gives(db.queue, outlook)
   db.queue = move.apply(db.queue)
@@ -145,26 +110,6 @@ fn grant(edit db: State, edit tx: Tx, id: Str, outlook: Outlook) -> Move {
   db.add_remark(id, Remark { at: tx.now, person_id: request.asker_id, kind: :moved })
   request_mail.tell_outcome(db, edit tx, id, moved)
   move
-}
-
-fn granted(saved: Request, move: Move, outlook: Outlook) -> Request {
-  proved require saved.is_open() and move_for(saved, outlook) == move and is_ready(saved, outlook)
-  claim identical(result, Request {
-    ..saved,
-    status: :moved,
-    gain: result.gain,
-    setbacks: result.setbacks,
-  })
-
-  claim has_dates(result, move, outlook)
-  claim is_followed_up(saved, result)
-  claim waits_just_for_consent(result)
-
-  request = Request { ..with_dates(saved, move, outlook), status: :moved }
-  prove moves.unagreed(request.setbacks, saved.consents).size == 0
-  prove every setback in request.setbacks { moves.is_covered(setback, saved.consents) }
-
-  request
 }
 
 fn refresh_all(edit db: State, edit tx: Tx, ids: [Text], outlook: Outlook) {
@@ -187,6 +132,7 @@ fn refresh_all(edit db: State, edit tx: Tx, ids: [Text], outlook: Outlook) {
   }
 }
 
+// Brings a request that isn't being granted up to date, or ends it if its job can't move.
 fn refresh(edit db: State, edit tx: Tx, id: Str, outlook: Outlook) {
   claim review_proof.is_refreshed(old db, db, id, outlook)
   claim only_reviews(old db, db) and identical(db.queue, old db.queue) and tx.now == old tx.now
@@ -204,7 +150,8 @@ fn refresh(edit db: State, edit tx: Tx, id: Str, outlook: Outlook) {
     return end(edit db, edit tx, id, saved, :blocked)
   }
 
-  request = refreshed(saved, move, outlook, shop_time.next_midnight(db.calendar, tx.now))
+  request =
+    decisions.as_still_open(saved, move, outlook, shop_time.next_midnight(db.calendar, tx.now))
   for person_id in owners_of(saved.consents.filter(consent => not request.consents.has(consent))) {
     db.add_remark(id, Remark { at: tx.now, person_id, kind: :lapsed })
   }
@@ -229,49 +176,4 @@ fn end(edit db: State, edit tx: Tx, id: Str, saved: Request, obstacle: Obstacle)
   db.requests.put(id, ended)
   db.add_remark(id, Remark { at: tx.now, person_id: saved.asker_id, kind: obstacle.remark })
   request_mail.tell_outcome(db, edit tx, id, ended)
-}
-
-// A consent that's dropped is gone for good, even if the delay shrinks back.
-fn refreshed(saved: Request, move: Move, outlook: Outlook, review_at: Moment) -> Request {
-  proved require saved.is_open() and move_for(saved, outlook) == move
-  proved require outlook.slots[move.from].blocked_until is none
-  claim result.is_open() and is_reviewed(saved, result)
-  claim is_followed_up(saved, result)
-  claim fits(result, outlook)
-  claim waits_just_for_consent(result)
-  claim if started_lead(outlook.slots) and result.is_held {
-    saved.is_held or is_ready(saved, outlook)
-  }
-
-  var request = with_dates(saved, move, outlook)
-  request.consents = moves.standing_consents(saved.consents, request.setbacks)
-  outgrown = saved.consents.filter(consent => not request.consents.has(consent))
-  asked_again = owners_of(outgrown)
-  request.lapsed = saved.lapsed.filter(earlier => not asked_again.has(earlier.owner_id)) + outgrown
-  request.shown_to += owners_of(request.setbacks)
-    .filter(id => id != saved.asker_id and not saved.shown_to.has(id))
-  request.review_at = review_at
-  request.is_held = moves.unagreed(request.setbacks, request.consents).is_empty()
-
-  prove is_asked_for(move, request, outlook.slots) and has_dates(request, move, outlook)
-  prove every setback in request.setbacks {
-    setback.owner_id == saved.asker_id or request.shown_to.has(setback.owner_id)
-  }
-
-  prove every id in request.shown_to {
-    saved.shown_to.has(id) or any setback in request.setbacks { setback.owner_id == id }
-  }
-
-  prove if started_lead(outlook.slots) and not saved.is_held and not is_ready(saved, outlook) {
-    not request.is_held
-  } by {
-    prove every place in move.to..=move.from { not outlook.slots[place].is_started }
-    prove not move.is_allowed(outlook.slots, outlook.runway, saved.consents)
-    unagreed = moves.unagreed(request.setbacks, saved.consents)
-    prove unagreed.size > 0
-    prove request.setbacks.has(unagreed[0])
-    prove not moves.is_covered(unagreed[0], request.consents)
-  }
-
-  request
 }

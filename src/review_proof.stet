@@ -1,5 +1,6 @@
 // The steps by which review.stet proves what queue_claims.stet and request_claims.stet say.
 import ./basis { Basis, basis_of }
+import ./decisions { is_ready }
 import ./forecast { Slot }
 import ./history_claims { History, are_recorded, is_recorded }
 import ./moves { Move }
@@ -146,6 +147,12 @@ pub spec fn started_lead(slots: [Slot]) -> Bool {
 pub proof fn started_slots_lead(db: State, outlook: Outlook, now: Moment) {
   require basis_of(db, now).gives(db.queue, outlook)
   claim if has_sound_queue(db) { started_lead(outlook.slots) }
+}
+
+pub spec fn none_is_ready(db: State, ids: [Text], outlook: Outlook) -> Bool {
+  every id in ids {
+    db.requests.row(id) is some(saved) and not is_ready(saved, outlook)
+  }
 }
 
 pub spec fn is_just_granted(before: State, after: State, id: Str) -> Bool {
