@@ -1,11 +1,12 @@
 // What a review decides about one request. These are plain functions of the request and the
 // outlook, and review.stet saves what they return.
+import ../share/setback { Setback }
 import ./moves { Move }
 import ./outlook { Outlook }
 import ./queue_claims { has_dates, is_asked_for }
 import ./records { Request, owners_of }
 import ./request_claims { fits, is_followed_up }
-import ./request_rules { waits_just_for_consent }
+import ./request_rules { has_no_outgrown_consent, keeps_standing_consents, waits_just_for_consent }
 import ./review_proof { is_reviewed, started_lead }
 
 // The move that a request asks for as the queue stands, if there's still one to make.
@@ -42,15 +43,10 @@ pub fn as_moved(saved: Request, move: Move, outlook: Outlook) -> Request {
   claim is_followed_up(saved, result)
   claim waits_just_for_consent(result)
 
-  request = Request { ..with_dates(saved, move, outlook), status: :moved }
-  prove moves.unagreed(request.setbacks, saved.consents).size == 0
-  prove every setback in request.setbacks { moves.is_covered(setback, saved.consents) }
-
-  request
+  Request { ..with_dates(saved, move, outlook), status: :moved }
 }
 
-// The request as it's saved while it goes on waiting. A consent that's dropped is gone for good,
-// even if the delay shrinks back.
+// The request as it's saved while it goes on waiting.
 pub fn as_still_open(saved: Request, move: Move, outlook: Outlook, review_at: Moment) -> Request {
   proved require saved.is_open() and move_for(saved, outlook) == move
   proved require outlook.slots[move.from].blocked_until is none
@@ -63,36 +59,42 @@ pub fn as_still_open(saved: Request, move: Move, outlook: Outlook, review_at: Mo
   }
 
   var request = with_dates(saved, move, outlook)
-  request.consents = moves.standing_consents(saved.consents, request.setbacks)
-  outgrown = saved.consents.filter(consent => not request.consents.has(consent))
-  asked_again = owners_of(outgrown)
-  request.lapsed = saved.lapsed.filter(earlier => not asked_again.has(earlier.owner_id)) + outgrown
-  request.shown_to += owners_of(request.setbacks)
-    .filter(id => id != saved.asker_id and not saved.shown_to.has(id))
+  drop_outgrown_consents(edit request)
+  request.shown_to = audience(saved, request.setbacks)
   request.review_at = review_at
   request.is_held = moves.unagreed(request.setbacks, request.consents).is_empty()
-
-  prove is_asked_for(move, request, outlook.slots) and has_dates(request, move, outlook)
-  prove every setback in request.setbacks {
-    setback.owner_id == saved.asker_id or request.shown_to.has(setback.owner_id)
-  }
-
-  prove every id in request.shown_to {
-    saved.shown_to.has(id) or any setback in request.setbacks { setback.owner_id == id }
-  }
-
-  prove if started_lead(outlook.slots) and not saved.is_held and not is_ready(saved, outlook) {
-    not request.is_held
-  } by {
-    prove every place in move.to..=move.from { not outlook.slots[place].is_started }
-    prove not move.is_allowed(outlook.slots, outlook.runway, saved.consents)
-    unagreed = moves.unagreed(request.setbacks, saved.consents)
-    prove unagreed.size > 0
-    prove request.setbacks.has(unagreed[0])
-    prove not moves.is_covered(unagreed[0], request.consents)
-  }
-
+  proof review_proof.is_held_just_if_agreed(saved, request, move, outlook)
   request
+}
+
+// A consent that's dropped is gone for good, even if the delay shrinks back.
+fn drop_outgrown_consents(edit request: Request) {
+  spec was = old request
+  claim identical(request, Request { ..was, consents: request.consents, lapsed: request.lapsed })
+  claim request.consents.size <= was.consents.size
+  claim every consent in request.consents { was.consents.has(consent) }
+  claim has_no_outgrown_consent(request) and keeps_standing_consents(request, was.consents)
+
+  standing = moves.standing_consents(request.consents, request.setbacks)
+  outgrown = request.consents.filter(consent => not standing.has(consent))
+  asked_again = owners_of(outgrown)
+  request.lapsed =
+    request.lapsed.filter(earlier => not asked_again.has(earlier.owner_id)) + outgrown
+  request.consents = standing
+}
+
+// Those that it has been put to before, and any other colleague who has one of the setbacks.
+fn audience(saved: Request, setbacks: [Setback]) -> List<Text> {
+  claim every setback in setbacks {
+    setback.owner_id == saved.asker_id or result.has(setback.owner_id)
+  }
+
+  claim every id in result {
+    saved.shown_to.has(id) or any setback in setbacks { setback.owner_id == id }
+  }
+
+  saved.shown_to
+    + owners_of(setbacks).filter(id => id != saved.asker_id and not saved.shown_to.has(id))
 }
 
 fn with_dates(request: Request, move: Move, outlook: Outlook) -> Request {

@@ -6,7 +6,7 @@ import ./history_claims { History, are_recorded, is_recorded }
 import ./moves { Move }
 import ./outlook { Outlook }
 import ./put_back { has_each_job_once }
-import ./queue_claims { Grant, Trail, has_sound_queue, is_granted, moves_fairly }
+import ./queue_claims { Grant, Trail, has_sound_queue, is_asked_for, is_granted, moves_fairly }
 import ./records { Request }
 import ./request_claims { are_followed_up, are_up_to_date, fits, is_followed_up }
 import ./request_rules { waits_just_for_consent }
@@ -152,6 +152,37 @@ pub proof fn started_slots_lead(db: State, outlook: Outlook, now: Moment) {
 pub spec fn none_is_ready(db: State, ids: [Text], outlook: Outlook) -> Bool {
   every id in ids {
     db.requests.row(id) is some(saved) and not is_ready(saved, outlook)
+  }
+}
+
+// If a request is left with nobody to ask, its move was already allowed.
+pub proof fn is_held_just_if_agreed(
+  saved: Request,
+  request: Request,
+  move: Move,
+  outlook: Outlook,
+) {
+  spec slots = outlook.slots
+  spec runway = outlook.runway
+
+  require request.is_open()
+    and is_asked_for(move, saved, slots)
+    and slots[move.from].blocked_until is none
+  require move.setbacks(slots, runway) returns _
+    and move.setbacks(slots, runway) == request.setbacks
+  require every consent in request.consents { saved.consents.has(consent) }
+  require request.is_held
+    == (every setback in request.setbacks { moves.is_covered(setback, request.consents) })
+
+  claim waits_just_for_consent(request)
+  claim if started_lead(slots)
+      and request.is_held
+      and move.is_allowed(slots, runway, saved.consents) returns is_allowed {
+    is_allowed
+  } by {
+    prove every place in move.to..=move.from { not slots[place].is_started }
+    prove every setback in request.setbacks { moves.is_covered(setback, saved.consents) }
+    prove moves.unagreed(request.setbacks, saved.consents).size == 0
   }
 }
 
