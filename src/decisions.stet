@@ -75,12 +75,12 @@ fn drop_outgrown_consents(edit request: Request) {
   claim every consent in request.consents { was.consents.has(consent) }
   claim has_no_outgrown_consent(request) and keeps_standing_consents(request, was.consents)
 
-  standing = moves.standing_consents(request.consents, request.setbacks)
-  outgrown = request.consents.filter(consent => not standing.has(consent))
+  kept = moves.standing_consents(request.consents, request.setbacks)
+  outgrown = request.consents.filter(consent => not kept.has(consent))
   asked_again = owners_of(outgrown)
   request.lapsed =
     request.lapsed.filter(earlier => not asked_again.has(earlier.owner_id)) + outgrown
-  request.consents = standing
+  request.consents = kept
 }
 
 // Those that it has been put to before, and any other colleague who has one of the setbacks.

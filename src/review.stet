@@ -5,15 +5,15 @@ import server/jobs
 import server/saved_state { Tx }
 import ./basis { basis_of }
 import ./decisions { is_ready, move_for }
-import ./history_claims { are_recorded, is_recorded }
+import ./history_claims { is_recorded }
 import ./moves { Move }
 import ./outlook { Outlook }
 import ./put_back
-import ./queue_claims { Trail, has_sound_queue, is_granted, moves_fairly }
+import ./queue_claims { has_sound_queue, is_granted, moves_fairly }
 import ./records { Remark, RemarkKind, Request, Status, owners_of }
 import ./request_claims { are_followed_up, are_up_to_date, holds_no_more }
 import ./request_mail
-import ./review_proof { has_refreshed, none_is_ready, only_reviews, started_lead }
+import ./review_proof { has_only_granted, has_refreshed, none_is_ready, only_reviews, started_lead }
 import ./shop_time
 import ./state { State, database }
 
@@ -33,47 +33,24 @@ pub fn settle(edit db: State, edit tx: Tx, has_new_figures: Bool) {
   claim if has_new_figures { identical(db.queue, old db.queue) }
   claim if has_sound_queue(old db) and not has_new_figures { holds_no_more(old db, db) }
 
-  spec before = db
-  spec var trail = Trail { start: db.queue, grants: [] }
-  spec basis = basis_of(db, tx.now)
+  proof review_proof.begins(db, tx.now)
 
   // One move can change what the next would cost, so each gets a fresh outlook.
   loop {
-    invariant only_reviews(old db, db)
-    invariant if has_sound_queue(old db) { has_sound_queue(db) }
-    invariant tx.now == old tx.now and identical(basis_of(db, tx.now), basis)
-    invariant identical(trail.start, before.queue) and trail.leads_to(db.queue)
-    invariant trail.is_fair(basis)
-    invariant if has_sound_queue(old db) { are_recorded(trail.grants, before.history, db.history) }
-    invariant review_proof.only_grants(before, db)
-    invariant trail.has_each_grant_once(before, db)
+    invariant tx.now == old tx.now and has_only_granted(old db, db, tx.now)
     invariant if has_new_figures { identical(db.queue, old db.queue) }
-    invariant holds_no_more(old db, db)
 
     open_ids = db.open_requests()
-    proof review_proof.explains(trail, basis, before, db, tx.now)
-    if open_ids.is_empty() {
-      proof review_proof.none_is_left(before, db, tx.now)
-      return
-    }
-
+    if open_ids.is_empty() { return }
     outlook = Outlook(db, tx.now)
     spec was = db
     if not has_new_figures
         and open_ids.first_where(id => is_ready(db.request(id), outlook)) is some(id) {
       move = grant(edit db, edit tx, id, outlook)
-      spec made = review_proof.grant_between(was, db, id, move, outlook)
-      proof review_proof.counts_a_grant(trail, made, before, was, db)
-      proof review_proof.stays_fair(trail, made, basis)
-      proof review_proof.stays_recorded(trail, made, before.history)
-      proof review_proof.grants_one_more(before, was, db, id)
-      spec trail = review_proof.extended(trail, made)
+      proof review_proof.grants_one_more(old db, was, db, id, move, outlook, tx.now)
     } else {
-      proof review_proof.started_slots_lead(db, outlook, tx.now)
       refresh_all(edit db, edit tx, open_ids, outlook)
-      proof review_proof.all_are_refreshed(before, was, db, outlook, tx.now)
-      proof review_proof.keeps_its_grants(trail, before, was, db)
-      proof review_proof.explains(trail, basis, before, db, tx.now)
+      proof review_proof.ends(old db, was, db, open_ids, outlook, tx.now)
       return
     }
   }

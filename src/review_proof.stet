@@ -1,4 +1,5 @@
-// The steps by which review.stet proves what queue_claims.stet and request_claims.stet say.
+// The steps by which review.stet and decisions.stet prove what queue_claims.stet and
+// request_claims.stet say. None of this runs.
 import ./basis { Basis, basis_of }
 import ./decisions { is_ready }
 import ./forecast { Slot }
@@ -8,7 +9,7 @@ import ./outlook { Outlook }
 import ./put_back { has_each_job_once }
 import ./queue_claims { Grant, Trail, has_sound_queue, is_asked_for, is_granted, moves_fairly }
 import ./records { Request }
-import ./request_claims { are_followed_up, are_up_to_date, fits, is_followed_up }
+import ./request_claims { are_followed_up, are_up_to_date, fits, holds_no_more, is_followed_up }
 import ./request_rules { waits_just_for_consent }
 import ./state { State }
 
@@ -48,7 +49,91 @@ pub spec fn is_reviewed(was: Request, now: Request) -> Bool {
     and every consent in now.consents { was.consents.has(consent) }
 }
 
+// ## A review grants requests one at a time, and then refreshes the rest
+
+// What holds between one grant and the next.
+pub spec fn has_only_granted(first: State, db: State, now: Moment) -> Bool {
+  only_reviews(first, db)
+    and only_grants(first, db)
+    and moves_fairly(first, db, now)
+    and holds_no_more(first, db)
+    and if has_sound_queue(first) { has_sound_queue(db) }
+}
+
+pub proof fn begins(db: State, now: Moment) {
+  claim has_only_granted(db, db, now)
+
+  explains(Trail { start: db.queue, grants: [] }, basis_of(db, now), db, db, now)
+}
+
+pub proof fn grants_one_more(
+  first: State,
+  was: State,
+  db: State,
+  id: Str,
+  move: Move,
+  outlook: Outlook,
+  now: Moment,
+) {
+  require has_only_granted(first, was, now) and only_reviews(was, db) and holds_no_more(was, db)
+  require db.requests.differs_only_at(was.requests, id) and is_just_granted(was, db, id)
+  require grant_between(was, db, id, move, outlook).is_fair(basis_of(db, now))
+  require if has_sound_queue(was) {
+    has_sound_queue(db) and is_recorded(grant_between(was, db, id, move, outlook))
+  }
+
+  claim has_only_granted(first, db, now)
+
+  made = grant_between(was, db, id, move, outlook)
+  basis = basis_of(was, now)
+  prove identical(basis_of(db, now), basis) and made.is_fair(basis)
+  prove every trail: Trail {
+    if is_trail_of(trail, first, was, now) { moves_fairly(first, db, now) }
+  } by {
+    counts_a_grant(trail, made, first, was, db)
+    stays_fair(trail, made, basis)
+    stays_recorded(trail, made, first.history)
+    explains(extended(trail, made), basis, first, db, now)
+  }
+}
+
+pub proof fn ends(
+  first: State,
+  was: State,
+  db: State,
+  open_ids: [Text],
+  outlook: Outlook,
+  now: Moment,
+) {
+  require has_only_granted(first, was, now) and basis_of(was, now).gives(was.queue, outlook)
+  require every id: Text { open_ids.has(id) == (was.requests.row(id)?.status == :open) }
+  require has_refreshed(was, db, open_ids, outlook)
+  claim moves_fairly(first, db, now)
+  claim are_followed_up(first, db) and are_up_to_date(first, db, now)
+  claim if has_sound_queue(first) { started_lead(outlook.slots) }
+
+  prove identical(basis_of(db, now), basis_of(was, now))
+
+  started_slots_lead(was, outlook, now)
+  all_are_refreshed(first, was, db, outlook, now)
+  prove every trail: Trail {
+    if is_trail_of(trail, first, was, now) { moves_fairly(first, db, now) }
+  } by {
+    keeps_its_grants(trail, first, was, db)
+    explains(trail, basis_of(was, now), first, db, now)
+  }
+}
+
 // ## The trail grows by one grant at a time
+
+// It's a trail that `moves_fairly` asks for.
+spec fn is_trail_of(trail: Trail, before: State, after: State, now: Moment) -> Bool {
+  identical(trail.start, before.queue)
+    and trail.leads_to(after.queue)
+    and trail.is_fair(basis_of(after, now))
+    and trail.has_each_grant_once(before, after)
+    and if has_sound_queue(before) { are_recorded(trail.grants, before.history, after.history) }
+}
 
 pub spec fn grant_between(was: State, now: State, id: Str, move: Move, outlook: Outlook) -> Grant {
   require now.requests.row(id) is not none
@@ -65,11 +150,11 @@ pub spec fn grant_between(was: State, now: State, id: Str, move: Move, outlook: 
   }
 }
 
-pub spec fn extended(trail: Trail, grant: Grant) -> Trail {
+spec fn extended(trail: Trail, grant: Grant) -> Trail {
   Trail { ..trail, grants: trail.grants + [grant] }
 }
 
-pub proof fn stays_fair(trail: Trail, grant: Grant, basis: Basis) {
+proof fn stays_fair(trail: Trail, grant: Grant, basis: Basis) {
   require trail.leads_to(grant.was) and trail.is_fair(basis) and grant.is_fair(basis)
   claim extended(trail, grant).leads_to(grant.becomes)
   claim extended(trail, grant).is_fair(basis)
@@ -90,13 +175,13 @@ pub proof fn slots_are_distinct(db: State, outlook: Outlook, now: Moment) {
   claim if has_sound_queue(db) { has_each_job_once(outlook) }
 }
 
-pub proof fn stays_recorded(trail: Trail, grant: Grant, first: History) {
+proof fn stays_recorded(trail: Trail, grant: Grant, first: History) {
   claim if are_recorded(trail.grants, first, grant.history_was) and is_recorded(grant) {
     are_recorded(extended(trail, grant).grants, first, grant.history_becomes)
   }
 }
 
-pub proof fn counts_a_grant(trail: Trail, grant: Grant, first: State, was: State, now: State) {
+proof fn counts_a_grant(trail: Trail, grant: Grant, first: State, was: State, now: State) {
   require trail.has_each_grant_once(first, was)
   require now.requests.differs_only_at(was.requests, grant.id)
   require identical(now.requests.row(grant.id), some(grant.request))
@@ -111,7 +196,7 @@ pub proof fn counts_a_grant(trail: Trail, grant: Grant, first: State, was: State
   }
 }
 
-pub proof fn keeps_its_grants(trail: Trail, first: State, was: State, now: State) {
+proof fn keeps_its_grants(trail: Trail, first: State, was: State, now: State) {
   require trail.has_each_grant_once(first, was)
   require every id: Text {
     if is_granted(was, id) or is_granted(now, id) {
@@ -122,7 +207,7 @@ pub proof fn keeps_its_grants(trail: Trail, first: State, was: State, now: State
   claim trail.has_each_grant_once(first, now)
 }
 
-pub proof fn explains(trail: Trail, basis: Basis, before: State, after: State, now: Moment) {
+proof fn explains(trail: Trail, basis: Basis, before: State, after: State, now: Moment) {
   require identical(trail.start, before.queue) and trail.leads_to(after.queue)
   require identical(basis, basis_of(after, now))
   require trail.is_fair(basis) and trail.has_each_grant_once(before, after)
@@ -144,7 +229,7 @@ pub spec fn started_lead(slots: [Slot]) -> Bool {
   }
 }
 
-pub proof fn started_slots_lead(db: State, outlook: Outlook, now: Moment) {
+proof fn started_slots_lead(db: State, outlook: Outlook, now: Moment) {
   require basis_of(db, now).gives(db.queue, outlook)
   claim if has_sound_queue(db) { started_lead(outlook.slots) }
 }
@@ -195,7 +280,7 @@ pub spec fn is_just_granted(before: State, after: State, id: Str) -> Bool {
     and waits_just_for_consent(now)
 }
 
-pub spec fn only_grants(before: State, after: State) -> Bool {
+spec fn only_grants(before: State, after: State) -> Bool {
   every id: Text {
     identical(after.requests.row(id), before.requests.row(id)) or is_just_granted(before, after, id)
   }
@@ -223,26 +308,7 @@ pub spec fn has_refreshed(before: State, after: State, ids: [Text], outlook: Out
   }
 }
 
-pub proof fn grants_one_more(first: State, was: State, now: State, id: Str) {
-  require only_grants(first, was) and is_just_granted(was, now, id)
-  require now.requests.differs_only_at(was.requests, id)
-  claim only_grants(first, now)
-}
-
-pub proof fn none_is_left(before: State, after: State, now: Moment) {
-  require only_grants(before, after)
-  require every id: Text { after.requests.row(id)?.status != :open }
-  claim are_followed_up(before, after)
-  claim are_up_to_date(before, after, now)
-}
-
-pub proof fn all_are_refreshed(
-  first: State,
-  was: State,
-  after: State,
-  outlook: Outlook,
-  now: Moment,
-) {
+proof fn all_are_refreshed(first: State, was: State, after: State, outlook: Outlook, now: Moment) {
   require only_grants(first, was) and basis_of(after, now).gives(after.queue, outlook)
   require every id: Text {
     if was.requests.row(id)?.status == :open {
