@@ -6,6 +6,7 @@ import ./access
 import ./notices
 import ./outlook { Outlook }
 import ./queue_claims { brings_one_forward, has_sound_queue, is_next_to_start }
+import ./queue_limits
 import ./records { Job }
 import ./shop_time
 import ./state { State }
@@ -77,7 +78,7 @@ export mutation estimate(
 
   hours = db.progress.worked_on(number) + hours_left
   db.jobs.put(number, Job { ..job, fixed_hours: hours })
-  outlook.check_fits(db)
+  queue_limits.check_room(db)
   db.record(tx, number, :new_estimate(hours))
   hours_left
 }

@@ -5,6 +5,7 @@ import tzdata
 import server/backend { Now, Staff, User }
 import ../share/calendar { Calendar, SpecialDay, Spell, Week }
 import ./outlook
+import ./queue_limits
 import ./shop_time
 import ./state { State }
 
@@ -19,7 +20,7 @@ export query zones(_: Staff) -> List<Text> { tzdata.names() }
 export mutation set_week(_: Staff, edit db: State, now: Now, change: Edit<Week>) -> Week {
   outlook.save_progress(edit db, now)
   db.calendar.week = change.over(db.calendar.week)
-  outlook.check_fits(db)
+  queue_limits.check_room(db)
   db.calendar.week
 }
 

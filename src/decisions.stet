@@ -5,7 +5,7 @@ import ./moves { Move }
 import ./outlook { Outlook }
 import ./queue_claims { has_dates, is_asked_for }
 import ./records { Request, owners_of }
-import ./request_claims { fits, is_followed_up }
+import ./request_claims { is_followed_up, matches_outlook }
 import ./request_rules { has_no_outgrown_consent, keeps_standing_consents, waits_just_for_consent }
 import ./review_proof { is_reviewed, started_lead }
 
@@ -52,7 +52,7 @@ pub fn as_still_open(saved: Request, move: Move, outlook: Outlook, review_at: Mo
   proved require outlook.slots[move.from].blocked_until is none
   claim result.is_open() and is_reviewed(saved, result)
   claim is_followed_up(saved, result)
-  claim fits(result, outlook)
+  claim matches_outlook(result, outlook)
   claim waits_just_for_consent(result)
   claim if started_lead(outlook.slots) and result.is_held {
     saved.is_held or is_ready(saved, outlook)

@@ -8,6 +8,7 @@ import ./forecast { Slot }
 import ./notices
 import ./outlook { Outlook }
 import ./parts
+import ./queue_limits
 import ./records { Job, Note, Quantity, Stage }
 import ./shop_time
 import ./state { State }
@@ -19,7 +20,7 @@ pub data Quote { hours: Hours, finish: Date }
 // When a new order would be ready, from the back of the queue.
 export query quote(user: User, db: State, now: Now, part_id: Text, quantity: Quantity) -> Quote? {
   hours = (try db.parts.get(part_id)).hours * quantity
-  if not outlook.fits(db, extra: hours) { return none }
+  if not queue_limits.has_room(db, extra: hours) { return none }
   Outlook { slots, runway, .. } = Outlook(db, now, extra: hours)
   new = Slot { job: next_number(db), owner_id: user.id, hours_left: hours, need_by: runway.today }
   Quote { hours, finish: runway.finish(slots + [new], slots.size) }
@@ -36,11 +37,11 @@ export mutation place(user: User, edit db: State, edit tx: Tx, order: Order) -> 
   }
 
   shop_time.check_upcoming(need_by, shop_time.today(db.calendar, tx.now), "need_by")
-  if db.queue.size >= outlook.max_jobs {
+  if db.queue.size >= queue_limits.max_jobs {
     fail calls.invalid("The queue is full. Please talk to the shop lead.")
   }
 
-  outlook.check_fits(db, extra: part.hours * quantity)
+  queue_limits.check_room(db, extra: part.hours * quantity)
 
   number = next_number(db)
   db.jobs.insert(number, Job { owner_id: user.id, part_id, quantity, need_by, note })

@@ -1,7 +1,5 @@
 // The queue as it stands at one moment, with what's needed to put dates on it.
-import calls
 import time { Date }
-import ../share/calendar { horizon_weeks }
 import ../share/hours { Hours }
 import ./basis { basis_of }
 import ./forecast { Runway, Slot }
@@ -72,19 +70,5 @@ fn saved_slot(db: State, number: Int, today: Date) -> Slot {
     need_by: job.need_by,
     is_started: job.stage == :started,
     blocked_until: job.block_on(today)?.until,
-  }
-}
-
-// Every change goes through the whole queue, so it can't be allowed to grow without end.
-pub const max_jobs = 300
-
-// Whether the shop could get through the queue, and `extra`, in the time that it plans for.
-pub fn fits(db: State, extra: Hours = 0) -> Bool {
-  db.queue.sum(number => db.hours_left(number)) + extra <= db.calendar.week.total() * horizon_weeks
-}
-
-pub fn check_fits(db: State, extra: Hours = 0) {
-  if not fits(db, extra: extra) {
-    fail calls.invalid("That would make the queue more than two years long.")
   }
 }

@@ -3,7 +3,7 @@ import calls { Edit }
 import fields
 import unicode
 import server/backend { Staff, Tx, User }
-import ./outlook
+import ./queue_limits
 import ./records { Part, PartHours, PartName }
 import ./state { State }
 
@@ -41,7 +41,7 @@ export mutation change(
   details = change.over(details_of(part))
   check_name_is_free(db, details.name, id)
   db.parts.put(id, Part { ..part, name: details.name, hours: details.hours })
-  outlook.check_fits(db)
+  queue_limits.check_room(db)
   details
 }
 

@@ -31,13 +31,14 @@ pub spec fn are_up_to_date(before: State, after: State, now: Moment) -> Bool {
 
 pub spec fn is_up_to_date(request: Request, queue: [Int], basis: Basis) -> Bool {
   opaque
-  request.status is :moved
-    or any outlook: Outlook { basis.gives(queue, outlook) and fits(request, outlook) }
+  request.status is :moved or any outlook: Outlook {
+    basis.gives(queue, outlook) and matches_outlook(request, outlook)
+  }
 }
 
 // An open request shows what its move would do now, and its job isn't blocked. One only ends if it
 // has no move left, or its job is.
-pub spec fn fits(request: Request, outlook: Outlook) -> Bool {
+pub spec fn matches_outlook(request: Request, outlook: Outlook) -> Bool {
   opaque
   match request.status {
     :open => any move: Move {

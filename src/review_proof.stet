@@ -9,7 +9,9 @@ import ./outlook { Outlook }
 import ./put_back { has_each_job_once }
 import ./queue_claims { Grant, Trail, has_sound_queue, is_asked_for, is_granted, moves_fairly }
 import ./records { Request }
-import ./request_claims { are_followed_up, are_up_to_date, fits, holds_no_more, is_followed_up }
+import ./request_claims {
+  are_followed_up, are_up_to_date, holds_no_more, is_followed_up, matches_outlook,
+}
 import ./request_rules { waits_just_for_consent }
 import ./state { State }
 
@@ -291,7 +293,7 @@ pub spec fn is_refreshed(before: State, after: State, id: Str, outlook: Outlook)
   now = after.requests.row(id) else return false
   now.status is not :moved
     and is_followed_up(was, now)
-    and fits(now, outlook)
+    and matches_outlook(now, outlook)
     and waits_just_for_consent(now)
 }
 
