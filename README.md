@@ -79,7 +79,7 @@ The proved rules about the queue's order and about consent are checked then too,
 
 **Privacy.** A request is for the asker, the leads and those it has been put to. It's proved that only they can open what's written in it, even as the reason in a job's history, find it in the lists of requests, or get a link to it from the queue. Anyone else who tries to open, answer or withdraw it gets the same refusal as for one that doesn't exist. That no other reply gives away whether it exists, what it says, who has answered or how it ended is only tested, by playing a scene twice. That only they are given the asker's address, and that designers get no other, is only tested too. Everyone can see that a job has moved up and which jobs it put back, and nothing tests the timing of replies.
 
-**Only tested:** everything else, including the screens, the mail, the limits on orders and blocks, the dates on the order form, and that valid calls are accepted. src/requests.tests plays generated weeks on the server and on a plain model, which have to agree on what's refused, on the queue and its dates, on every request, on the lines about jobs that were put back and who reads their reasons, and on who is mailed for an answer or about a block. src/search.tests looks for a call that breaks a rule, and gets every route to save a change but joining and setting a password. src/widths.tests measures the screens with the longest names, at several widths from 360 to 1,280 pixels. Other tests have several people act at once, lose replies and crash the server.
+**Only tested:** everything else, including the screens, the mail, the limits on orders and blocks, the dates on the order form, and that valid calls are accepted. src/model_comparison.tests plays generated weeks on the server and on a plain model, which have to agree on what's refused, on the queue and its dates, on every request, on the lines about jobs that were put back and who reads their reasons, and on who is mailed for an answer or about a block. src/search.tests looks for a call that breaks a rule, and gets every route to save a change but joining and setting a password. src/widths.tests measures the screens with the longest names, at several widths from 360 to 1,280 pixels. Other tests have several people act at once, lose replies and crash the server.
 
 ## Finding your way
 - src/records.stet and src/state.stet have the saved data and its rules, and src/access.stet says who may see and do what.

@@ -1,5 +1,6 @@
 // The shop as NOTES.md describes it, with no server. It shares no code with the server and is told
-// nothing by it, so that requests.tests can compare the two. Days count from Monday the 1st as 0.
+// nothing by it, so that model_comparison.tests can compare the two. Days count from Monday the 1st
+// as 0.
 import ../share/hours { Hours }
 
 pub type Person = ann | bo | cy | lead

@@ -241,7 +241,9 @@ pub State is saved_state.Stored {
     kept_history = tx.keeps_rule("history isn't rewritten", rules.history_is_fixed(before, after))
     proved require kept_history
 
-    // These five check at run time what `add_to_change` proves, by code of their own.
+    // These five are only checked, by code of their own. `add_to_change` proves much the same of
+    // each move, but not that a start keeps the dates, or how several moves in one change are
+    // ordered and add up.
     tx.guard_rule(
       "nothing jumps ahead of a started job",
       request_rules.started_jobs_stay_ahead(before, after),

@@ -1,4 +1,4 @@
-// Which job is next to start, and where in the queue that puts it.
+// Which job is next to start. `State.start_job` then moves it in the queue.
 import ./forecast { Slot }
 import ./stretches { Stretch }
 
@@ -27,5 +27,5 @@ pub spec fn is_next(slots: [Slot], stretches: [Stretch], next: Int) -> Bool {
     }
 }
 
-// The place just behind the jobs that have been started.
+// The place of the first job that hasn't been started, which has nothing to pass.
 pub fn first_waiting(slots: [Slot]) -> Size? { slots.find_where(slot => not slot.is_started) }

@@ -9,6 +9,7 @@ import server/scenarios { Checkpoint, TestClient, checkpoint, kill, start, wait 
 import ../share/calendar { Spell, Week, Weekday }
 import ../share/hours { Hours }
 import ../share/setback { Setback }
+import ../share/standing { Standing }
 import ./account { UserName }
 import ./answers
 import ./asking { Proposal }
@@ -22,6 +23,7 @@ import ./people
 import ./plain_shop { Delay, Person, PlainPart, PlainRequest, PlainShop, Verdict }
 import ./queue
 import ./records { Happening }
+import ./requests { Answer, Outcome }
 import ./shop { Shop, block_change, cancel, estimate, lift, numbers, open_shop, part_id, proposal }
 
 with scenarios
