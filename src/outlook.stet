@@ -3,7 +3,6 @@ import time { Date }
 import ../share/hours { Hours }
 import ./basis { basis_of }
 import ./forecast { Runway, Slot }
-import ./progress { Progress }
 import ./shop_time
 import ./state { State }
 import ./stretches { Stretch }
@@ -45,9 +44,7 @@ pub fn save_progress(edit db: State, now: Moment) {
     slots.filter(slot => slot.is_started),
     slot => (slot.job, db.hours_for(db.job(slot.job)) - slot.hours_left),
   )
-  db.progress.confirmed.retain((number, _) => worked.has(number))
-  db.progress.worked_at_start.retain((number, _) => worked.has(number))
-  db.progress = Progress { ..db.progress, day: runway.today, worked, spent: 0 }
+  db.progress.advance_to(runway.today, worked)
   db.calendar.special_days.retain((day, _) => day >= runway.today)
 }
 

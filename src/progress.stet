@@ -1,21 +1,24 @@
 // Counts the shop's hours against the jobs that are started. Without this, a three-day job would
 // still be three days from done on its last morning, unless the lead updated it every day.
 import time { Date }
+import server/store
 import ../share/calendar { Calendar, days_after }
 import ../share/hours { Hours }
 import ./forecast { Slot }
 
 pub data Progress {
   day: Date = Date { year: 1970, month: 1, day: 1 },
-  worked: Map<Int, Hours> = Map(),  // the hours that each started job had had before `day`
-  spent: Hours = 0,                 // how much of `day` has gone to jobs that are now done
-
-  // What `worked` was when the lead last said how much of a job was left.
-  confirmed: Map<Int, Hours> = Map(),
-
-  // What `worked` was when each job was started, without the jobs that have been confirmed since.
-  worked_at_start: Map<Int, Map<Int, Hours>> = Map(),
+  worked: Map<Int, Hours> = Map(),        // the hours that each started job had had before `day`
+  spent: Hours = 0,                       // how much of `day` has gone to jobs that are now done
+  floors: Map<Int, List<Floor>> = Map(),  // by job
 }
+
+// Hours that a job has had, and keeps when another is marked done. Starting a job gives each of the
+// others a floor `against` that one, and the lead's figure is a floor against them all. An older
+// release set none at a start, so only the lead's figures hold against a job that it started.
+pub data Floor { worked: Hours, against: Int? = none }
+
+fn Floor.holds_against(self, done: Int) -> Bool { @against is none or @against == done }
 
 pub fn Progress.worked_on(self, job: Int) -> Hours { @worked.get(job) else 0 }
 
@@ -31,20 +34,33 @@ pub fn Progress.spent_on(self, day: Date) -> Hours {
   if day == @day { @spent } else { 0 }
 }
 
+// `worked` has every started job, and the floors of or against any other are no longer needed.
+pub fn Progress.advance_to(edit self, day: Date, take worked: Map<Int, Hours>) {
+  @floors.retain((job, _) => worked.has(job))
+  for _, edit floors in @floors {
+    floors.retain(floor => if floor.against is some(other) { worked.has(other) } else { true })
+  }
+
+  @day = day
+  @worked = worked
+  @spent = 0
+}
+
 pub fn Progress.count_as_started(edit self, started: Int) {
-  @worked_at_start[started] = copy @worked
+  for job, worked in @worked {
+    if worked > 0 {
+      @floors.get_or_insert(job, []).push(Floor { worked, against: started })
+    }
+  }
 }
 
 // The lead has said how much of this job is left, which outranks whatever was counted before.
-pub fn Progress.confirm(edit self, job: Int) {
-  @confirmed[job] = @worked_on(job)
-  for _, edit worked in @worked_at_start { _ = worked.swap_remove(job) }
-}
+pub fn Progress.confirm(edit self, job: Int) { @floors[job] = [Floor { worked: @worked_on(job) }] }
 
-// The hours of `job` that can't have gone to `other`, as they were counted before that was started,
-// or before the lead's last figure.
-fn Progress.settled(self, job: Int, other: Int) -> Hours {
-  @worked_at_start.get(other)?.get(job) else (@confirmed.get(job) else 0)
+// The hours of `job` that can't have gone to `done`.
+fn Progress.highest_floor(self, job: Int, done: Int) -> Hours {
+  floors = @floors.get(job) else return 0
+  floors.filter(floor => floor.holds_against(done)).map(floor => floor.worked).max() else 0
 }
 
 // A job that's done has had the hours that it had left, so no other job can have them too. They
@@ -56,10 +72,12 @@ pub fn Progress.count_as_done(
   shop: Calendar,
   ahead: [Int],
 ) {
-  // No job loses an hour that it had when this one was started, unless it has been confirmed since.
-  claim every job: Int {
-    if (old @worked_at_start).get(done) is some(then) and then.get(job) is some(had) {
-      @worked_on(job) >= min(had, (old self).worked_on(job))
+  // No job loses an hour that's on record from this one's start, or from the lead's last figure.
+  claim every job, floors in old @floors {
+    every floor in floors {
+      if floor.against is none or floor.against == done {
+        @worked_on(job) >= min(floor.worked, (old self).worked_on(job))
+      }
     }
   }
 
@@ -69,7 +87,7 @@ pub fn Progress.count_as_done(
   var owed = hours_left - from_today
   for job in reverse ahead {
     // An earlier Done may have put it back further than this one could.
-    taken_back = min(owed, max(0, @worked_on(job) - @settled(job, done)))
+    taken_back = min(owed, max(0, @worked_on(job) - @highest_floor(job, done)))
     @worked[job] = @worked_on(job) - taken_back
     owed -= taken_back
   }
@@ -144,3 +162,31 @@ fn Progress.hours_before(self, today: Date, shop: Calendar, enough: Hours) -> Ho
 
   total
 }
+
+// ## What older releases saved
+
+pub Progress is store.Row {
+  version = 2
+
+  fn upgrade(take old: ProgressV1) -> Progress {
+    var floors = Map<Int, List<Floor>>()
+    for job, worked in old.confirmed { floors[job] = [Floor { worked }] }
+    for started, others in old.worked_at_start {
+      for job, worked in others {
+        floors.get_or_insert(job, []).push(Floor { worked, against: started })
+      }
+    }
+
+    Progress { day: old.day, worked: old.worked, spent: old.spent, floors }
+  }
+}
+
+data ProgressV1 {
+  day: Date = Date { year: 1970, month: 1, day: 1 },
+  worked: Map<Int, Hours> = Map(),
+  spent: Hours = 0,
+  confirmed: Map<Int, Hours> = Map(),  // what `worked` was at the lead's last figure for each job
+  worked_at_start: Map<Int, Map<Int, Hours>> = Map(),  // and when each job was started
+}
+
+pub ProgressV1 is store.Row
